@@ -1,0 +1,82 @@
+// Cuts pasted text into cells, and finds where its stamps are.
+import csv
+import ./stamp { DateOrder, Stamp }
+
+pub data Line { number: Int, cells: List<Text> }
+
+pub fn Line.cell(self, column: Int) -> Str {
+  if column < @cells.size { @cells[column].trim() } else { "" }
+}
+
+// The columns that hold a line's stamp. There are two if the date and the time are apart.
+pub data StampColumns { first: Int, count: Int }
+
+pub fn StampColumns.text_in(self, line: Line) -> Text {
+  if @count == 1 { line.cell(@first) } else { "{line.cell(@first)} {line.cell(@first + 1)}" }
+}
+
+// `body` begins at the first line that has a stamp, and `headings` is the line above it.
+pub data Layout { headings: Line, body: List<Line>, stamps: StampColumns }
+
+// How many lines of titles and notes may come before the readings.
+const longest_preamble = 50
+
+pub fn Layout.find(text: Str) -> Layout? {
+  for separator in [
+    csv.Separator('\t'), csv.Separator(';'), csv.Separator(','), csv.Separator('|'),
+  ] {
+    if not text.has(separator) { continue }
+    lines = split(text, separator) catch _ { continue }
+    for at, line in lines[..min(lines.size, longest_preamble)] {
+      stamps = stamp_columns(line) else continue
+      headings = if at > 0 { lines[at - 1] } else { Line { number: 0, cells: [] } }
+      return Layout { headings, body: lines[at..], stamps }
+    }
+  }
+
+  none
+}
+
+fn split(text: Str, separator: csv.Separator) -> List<Line> {
+  repaired =
+    csv.repair(text, separator, csv.Leniency { quotes: :allow_stray, trim_around_quotes: true })
+  var reader = csv.reader(repaired, separator), lines = List<Line>()
+  while reader.next() { lines.push(Line { number: reader.line, cells: reader.row }) }
+  lines
+}
+
+// A stamp counts only if another cell follows it, which a title such as "Exported, 1/2/26 10:00"
+// lacks.
+fn stamp_columns(line: Line) -> StampColumns? {
+  var found = List<StampColumns>()
+  for first in 0..line.cells.size {
+    for count in 1..=2 {
+      columns = StampColumns { first, count }
+      text = columns.text_in(line)
+      is_stamp = DateOrder.all.any(order => Stamp.parse(text, order) is not none)
+      if is_stamp and first + count < line.cells.size { found.push(columns) }
+    }
+  }
+
+  // A serial number can pass for Unix time, so a written date comes first.
+  found.first_where(columns => line.cell(columns.first).to_int() is none) else found.first()
+}
+
+// The order that reads the most dates, and failing that, the one that keeps them closest together.
+// It's none if they're equally good and disagree, as for a single day of 03/04/2026.
+pub fn Layout.date_order(self) -> DateOrder? {
+  (by_day, by_month) = (@sample_stamps(:day_first), @sample_stamps(:month_first))
+  if by_day == by_month or fit(by_day) > fit(by_month) { return :day_first }
+  if fit(by_month) > fit(by_day) { :month_first } else { none }
+}
+
+fn Layout.sample_stamps(self, order: DateOrder) -> List<Int> {
+  var stamps = List<Int>()
+  for at in 0..@body.size by @body.size / 200 + 1 {
+    if Stamp.parse(@stamps.text_in(@body[at]), order) is some(stamp) { stamps.push(stamp.minute) }
+  }
+
+  stamps
+}
+
+fn fit(stamps: [Int]) -> (Int, Int) { (stamps.size, (stamps.min() else 0) - (stamps.max() else 0)) }

@@ -1,0 +1,132 @@
+// Reads one roof's export into rows, without yet deciding what its stamps and numbers mean.
+import ../rules/wall_clock { Offset, day_minutes, hour }
+import ./figure { Figure }
+import ./layout { Layout }
+import ./stamp { DateOrder, Stamp }
+
+pub data Row { line: Int, stamp: Int, offset: Offset? = none, figure: Figure }
+
+// The stamp with its written offset taken off, which puts rows in order across a clock change.
+pub fn Row.plain_stamp(self) -> Int { @stamp - (@offset else 0) }
+
+// The usual number of minutes between two readings.
+pub type Step = Int where 1 <= it <= hour
+
+pub data Column { key index: Int, heading: Text }
+
+pub data Sheet {
+  rows: List<Row>,  // Oldest first, and otherwise as they were pasted.
+  step: Step,
+  stamp_heading: Text = "",
+  heading: Text = "",
+  skipped_lines: List<Int> = [],  // These have no stamp or no number.
+}
+
+pub fn Sheet.has_offsets(self) -> Bool { @rows.all(row => row.offset is not none) }
+
+pub type Unreadable =
+  | no_stamps
+  | no_numbers
+  | one_reading
+  | too_coarse(minutes: Int)
+  | running_total
+  | mixed_stamps
+
+// The columns that hold numbers, with the likeliest to be the roof's output first.
+pub fn number_columns(layout: Layout) -> List<Column> {
+  var columns = List<Column>()
+  for index in 0..(layout.body.map(line => line.cells.size).max() else 0) {
+    if 0 <= index - layout.stamps.first < layout.stamps.count { continue }
+    if not layout.body.any(line => is_number(line.cell(index))) { continue }
+    heading = layout.headings.cell(index)
+    columns.push(Column {
+      index,
+      heading: if heading.is_empty() { "Column {index + 1}" } else { heading },
+    })
+  }
+
+  columns.sort_by(column => -promise(column.heading.lower_ascii()))
+  columns
+}
+
+fn is_number(cell: Str) -> Bool {
+  figure.Mark.all.any(mark => figure.parse(cell, mark) is not none)
+}
+
+fn promise(heading: Str) -> Int {
+  mentions = [
+    "produc", "generat", "solar", "pv", "power", "energy", "yield", "wh", "kw", "(w)", "[w]",
+  ]
+  warnings = ["total", "lifetime", "today", "consum", "import", "export", "grid"]
+  min(mentions.count(word => heading.contains(word)), 1)
+    - 2 * warnings.count(word => heading.contains(word))
+}
+
+// Reads the given column, or else the likeliest, with the given order of dates, or else the
+// likeliest.
+pub fn Sheet.read(layout: Layout, column: Int? = none, order: DateOrder? = none) -> Sheet {
+  columns = number_columns(layout)
+  chosen = columns.first_where(other => other.index == column)
+    else columns.first()
+    else fail Unreadable.no_numbers
+  (rows, skipped_lines) =
+    read_rows(layout, chosen.index, order else layout.date_order() else :day_first)
+  spacing = usual_spacing(rows) else fail Unreadable.one_reading
+  step = Step.of(spacing) else fail Unreadable.too_coarse(spacing)
+  if 0 < rows.count(row => row.offset is none) < rows.size { fail Unreadable.mixed_stamps }
+  if is_running_total(rows) { fail Unreadable.running_total }
+  stamp_heading = layout.stamps.text_in(layout.headings)
+  Sheet { rows, step, stamp_heading, heading: chosen.heading, skipped_lines }
+}
+
+pub fn Sheet.parse(text: Str, column: Int? = none, order: DateOrder? = none) -> Sheet {
+  Sheet.read(Layout.find(text) else fail Unreadable.no_stamps, column: column, order: order)
+}
+
+fn read_rows(layout: Layout, column: Int, order: DateOrder) -> (List<Row>, List<Int>) {
+  mark = figure.mark_of(layout.body.map(line => line.cell(column)))
+  var rows = List<Row>(), skipped_lines = List<Int>()
+  for line in layout.body {
+    written = Stamp.parse(layout.stamps.text_in(line), order)
+    if written is some(stamp) and figure.parse(line.cell(column), mark) is some(number) {
+      rows.push(Row {
+        line: line.number,
+        stamp: stamp.minute,
+        offset: stamp.offset,
+        figure: number,
+      })
+    } else {
+      skipped_lines.push(line.number)
+    }
+  }
+
+  // Sorting would lose the order of the two passes through a repeated hour.
+  if spacings(rows).count(minutes => minutes < 0) * 2 >= rows.size { rows.reverse() }
+  (rows, skipped_lines)
+}
+
+fn spacings(rows: [Row]) -> List<Int> {
+  List.filled_by(max(rows.size - 1, 0), at => rows[at + 1].plain_stamp() - rows[at].plain_stamp())
+}
+
+fn usual_spacing(rows: [Row]) -> Int? {
+  var counts = Map<Int, Int>()
+  for minutes in spacings(rows) {
+    if minutes != 0 { counts.get_or_insert(minutes.abs(), 0) += 1 }
+  }
+
+  counts.keys().max_by(minutes => (counts.get(minutes) else 0, -minutes))
+}
+
+// A roof's output falls about as often as it rises. A meter's total falls once a day at most.
+fn is_running_total(rows: [Row]) -> Bool {
+  var rises = 0, falls = 0
+  for at in 1..rows.size {
+    if rows[at].figure > rows[at - 1].figure { rises += 1 }
+    if rows[at].figure < rows[at - 1].figure { falls += 1 }
+  }
+
+  rises >= 8
+    and rises > 4 * falls
+    and rows[rows.size - 1].stamp - rows[0].stamp >= day_minutes - hour
+}

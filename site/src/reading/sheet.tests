@@ -1,0 +1,52 @@
+const noon = 20_751 * day_minutes + 12 * hour  // 25 October 2026
+
+fn readings(sheet: Sheet) -> List<(Int, Int)> {
+  sheet.rows.map(row => (row.stamp - noon, Int(row.figure) / 1000))
+}
+
+test "exports are read in the shapes that they come in" {
+  text = each(
+    "Time,Power (W)\n2026-10-25 12:00,1.5\n2026-10-25 12:15,2\n",
+    "2026-10-25 12:00\t1,5\r\n2026-10-25 12:15\t2",
+    "sep=;\nPlant 7\n\nDatum;Uhrzeit;kW\n25.10.2026;12:00;1,5\n25.10.2026;12:15;2,0\n",
+    "Serial,When,Volts,Produced (Wh)\n2130012345,\"10/25/2026 12:00 PM\",230,\"1.5\"\n2130012345,\"10/25/2026 12:15 PM\",231,2\n",
+    "newest first,W\n2026-10-25 12:15,2\n2026-10-25 12:00,1.5\n",
+  )
+  sheet = Sheet.parse(text)
+  expect readings(sheet) == [(0, 1500), (15, 2000)]
+  expect sheet.step == 15 and sheet.skipped_lines.is_empty()
+}
+
+test "lines without a reading are listed, and aren't taken for zero" {
+  sheet = Sheet.parse(
+    "t,W\n2026-10-25 12:00,1\n2026-10-25 12:05,n/a\n\n2026-10-25 12:10,3\n2026-10-25 12:15,4\nTotal,8"
+  )
+  expect readings(sheet) == [(0, 1000), (10, 3000), (15, 4000)]
+  expect sheet.skipped_lines == [3, 7] and sheet.step == 5
+}
+
+test "another column can be chosen" {
+  text = "t,Total yield (kWh),Power (W)\n2026-10-25 12:00,7,1\n2026-10-25 12:15,8,2"
+  expect Sheet.parse(text).heading == "Power (W)"
+  expect readings(Sheet.parse(text, column: 1)) == [(0, 7000), (15, 8000)]
+}
+
+test "the order of day and month is the one that keeps the readings together" {
+  expect Layout.find("03/04/2026 23:45,1\n03/05/2026 00:00,1")?.date_order() == :month_first
+  expect Layout.find("03/04/2026 23:45,1\n04/04/2026 00:00,1")?.date_order() == :day_first
+  expect Layout.find("03/04/2026 10:00,1\n03/04/2026 10:15,1")?.date_order() is none
+}
+
+test "what can't be put on a quarter-hour timeline is refused" {
+  expect Sheet.parse("Dear treasurer, hello") fails :no_stamps
+  expect Sheet.parse("2026-10-25 12:00,off\n2026-10-25 12:15,off") fails :no_numbers
+  expect Sheet.parse("2026-10-25 12:00,1") fails :one_reading
+  expect Sheet.parse("2026-10-25 00:00,1\n2026-10-26 00:00,1") fails :too_coarse(1440)
+  expect Sheet.parse("2026-10-25 12:00Z,1\n2026-10-25 12:15,1") fails :mixed_stamps
+  meter = List.filled_by(24, at => "2026-10-25 {at}:00,{5000 + at.clamp(7, 17)}").join("\n")
+  expect Sheet.parse(meter) fails :running_total
+}
+
+test "no text makes it panic" (before: Text, after: Text) {
+  _ = Sheet.parse("{before}2026-10-25 12:00,1\n2026-10-25 12:15,{after}") catch _ { return }
+}
