@@ -54,20 +54,25 @@ pub fn WallClock.offset_at(self, instant: Int) -> Offset {
   if passed == 0 { @first } else { @changes[passed - 1].offset }
 }
 
+// What the clock shows, for claims, whose numbers have no limit.
+pub spec fn WallClock.shows(self, instant: Int) -> Int {
+  instant + @offset_at(instant.clamp(Int.min_value(), Int.max_value()))
+}
+
 pub fn WallClock.stamp_at(self, instant: Int) -> Int { instant + @offset_at(instant) }
 
 // Returns each instant at which the clock shows `stamp`, earliest first. There are two in the hour
 // that's repeated when the clocks go back, and none in the hour that's skipped when they go
 // forward.
 pub fn WallClock.instants_of(self, stamp: Int) -> List<Int> {
-  claim every instant in result { instant + @offset_at(instant) == stamp }
+  claim every instant in result { @shows(instant) == stamp }
   claim every instant: Int {
-    if instant + @offset_at(instant) == stamp { result.has(instant) }
+    if @shows(instant) == stamp { result.has(instant) }
   }
 
   var instants = List<Int>()
   for at, offset in @offsets {
-    invariant every instant in instants { instant + @offset_at(instant) == stamp }
+    invariant every instant in instants { @shows(instant) == stamp }
     invariant every tried in @offsets[..at] {
       if @offset_at(stamp - tried) == tried { instants.has(stamp - tried) }
     }
@@ -101,12 +106,12 @@ pub fn WallClock.first_quarter(self, day: Int) -> Int {
   }
 
   var quarter = day * usual_quarters - widest_offset / quarter_hour
-  while not @has_reached(day, quarter) { quarter += 1 }
+  while @stamp_at(quarter * quarter_hour) < day * day_minutes { quarter += 1 }
   quarter
 }
 
-fn WallClock.has_reached(self, day: Int, quarter: Int) -> Bool {
-  @stamp_at(quarter * quarter_hour) >= day * day_minutes
+spec fn WallClock.has_reached(self, day: Int, quarter: Int) -> Bool {
+  @shows(quarter * quarter_hour) >= day * day_minutes
 }
 
 pub fn WallClock.quarters_in(self, day: Int) -> Int {
