@@ -1,0 +1,14 @@
+import time
+import ./rules/wall_clock { WallClock, day_minutes }
+
+pub fn berlin() -> WallClock { WallClock.named("Europe/Berlin") else panic("that's a zone") }
+
+// The start of a date such as "2026-10-25", as a stamp or an instant.
+pub fn midnight(date: Str) -> Int {
+  (time.Date.read(date) else panic("that's a date")).day_number() * day_minutes
+}
+
+// An export for one date, from readings such as "02:00=5 02:15=7".
+pub fn export_of(date: Str, readings: Str) -> Text {
+  readings.words().list().map(word => "{date} {word.replace("=", ",")}").join("\n")
+}

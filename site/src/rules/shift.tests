@@ -1,0 +1,106 @@
+import ../helpers { berlin, export_of, midnight }
+import ./convention { Timebase }
+
+const autumn = "2026-10-25"
+
+// Each span's start in minutes from midnight UTC, its length and its watt-hours.
+fn spans(
+  date: Str,
+  readings: Str,
+  timebase: Timebase,
+  edge: Edge = :start,
+) -> List<(Int, Int, Int)> {
+  sheet = Sheet.parse(export_of(date, readings))
+  shifted = shift(sheet, Convention { unit: :watt_hours, timebase, edge }, berlin())
+  shifted.spans.map(
+    span => (span.start - midnight(date), Int(span.minutes), span.energy / watt_hour)
+  )
+}
+
+test "each clock and edge puts a reading at its own time" {
+  readings = "12:00=1 12:30=2"
+  expect spans("2026-07-01", readings, :local) == [(600, 30, 1), (630, 30, 2)]
+  expect spans("2026-07-01", readings, :winter) == [(660, 30, 1), (690, 30, 2)]
+  expect spans("2026-07-01", readings, :universal) == [(720, 30, 1), (750, 30, 2)]
+  expect spans("2026-07-01", readings, :local, edge: :end) == [(570, 30, 1), (600, 30, 2)]
+}
+
+test "a written offset overrules the chosen clock" {
+  expect spans(autumn, "02:00+02:00=1 02:00+01:00=2", :winter) == [(0, 60, 1), (60, 60, 2)]
+}
+
+test "the repeated hour is kept, though its readings are the same" {
+  expect spans(autumn, "01:00=0 02:00=5 02:00=5 03:00=0", :local)
+    == [(-60, 60, 0), (0, 60, 5), (60, 60, 5), (120, 60, 0)]
+}
+
+test "a clock with no room for the repeated hour is refused" {
+  timebase = each(Timebase.universal, Timebase.winter)
+  readings = each(
+    "01:30=0 02:00=0 02:30=0 02:00=0 02:30=0 03:00=0",
+    "01:30=0 02:00=0 02:00=0 02:30=0",
+    "02:00=1 02:30=2 02:00=3 02:30=4",
+  )
+  expect spans(autumn, readings, timebase) fails Clash { kind: :repeated_hour, .. }
+}
+
+test "so is an hour that's repeated on another zone's night" {
+  readings = "00:30=0 01:00=0 01:30=0 01:00=0 01:30=0 02:00=0"
+  expect spans("2026-11-01", readings, :local) fails Clash { kind: :repeated_hour, .. }
+}
+
+test "an export that's pasted twice counts once, with its repeated hour" {
+  once = "01:00=1 02:00=2 02:00=3 03:00=4"
+  expect spans(autumn, "{once} {once}", :local) == spans(autumn, once, :local)
+  expect spans(autumn, "{once} {once}", :local).size == 4
+}
+
+test "no reading that has energy is dropped" {
+  expect spans(autumn, "12:00=1 12:15=2 12:15=3", :local) fails Clash {
+    kind: :two_values,
+    row: Row { line: 3, .. },
+  }
+
+  expect spans("2026-03-29", "01:00=0 02:00=7 03:00=0", :local) fails Clash {
+    kind: :skipped_time,
+    ..,
+  }
+
+  expect spans("2026-03-29", "01:00=1 02:00=0 03:00=2", :local) == [(0, 60, 1), (60, 60, 2)]
+  expect spans(autumn, "12:00=1 12:15=999999999", :local) fails Clash { kind: :too_large, .. }
+}
+
+test "a missing reading leaves a gap, and a late one doesn't" {
+  found = spans(autumn, "12:00=1 12:05=1 12:10=1 12:20=1 12:26=1 12:30=1", :universal)
+  expect found.map(span => span.1) == [5, 5, 5, 6, 4, 4]
+}
+
+test "a logger whose interval was changed has no gaps" {
+  times = List.filled_by(13, at => at * 5) + List.filled_by(8, at => 75 + at * 15)
+  readings = times.map(minute => "{minute / 60}:{(minute % 60).zero_pad(2)}=1").join(" ")
+  expect spans(autumn, readings, :universal).map(span => span.1)
+    == List.filled(12, 5) + List.filled(9, 15)
+}
+
+test "spans never overlap, and hold all of the energy" (
+  times: List<u8>,
+  edge: Edge,
+  timebase: Timebase,
+) {
+  distinct = Set.of(times)
+  var readings = "12:00=1 12:01=1"
+  for minute in distinct {
+    readings.add(" {minute / 60}:{(minute % 60).zero_pad(2)}={minute}")
+  }
+
+  var total = 2
+  for minute in distinct { total += minute }
+  found = spans(autumn, readings, timebase, edge: edge) catch _ {
+    // Scattered times may be too far apart to read at all.
+    expect Sheet.parse(export_of(autumn, readings)) fails :too_coarse(_)
+    return
+  }
+
+  expect found.sum(span => span.2) == total
+  for at in 1..found.size { expect found[at - 1].0 + found[at - 1].1 <= found[at].0 }
+}
