@@ -1,0 +1,146 @@
+// The third stage: estimates a roof's short gaps from what a neighbor measured.
+import ./resample { Measured }
+import ./wall_clock { quarter_hour, usual_quarters }
+
+// The quarter hours from `from` up to `to`, none of which was measured in full.
+pub data Gap { from: Int, to: Int }
+
+pub fn Gap.size(self) -> Int { @to - @from }
+
+// `neighbor` is a position in the list of roofs.
+pub type Outcome = filled(neighbor: Int) | too_long | no_neighbor
+
+// An estimate covers only the minutes that weren't measured, and is kept apart from those that
+// were.
+pub data Filled { estimates: List<Int?>, gaps: List<(Gap, Outcome)> }
+
+// Fills `own`'s gaps of at most `limit` quarter hours, each from the first of `neighbors` that can.
+pub fn fill(own: [Measured], roofs: [List<Measured>], neighbors: [Int], limit: Int) -> Filled {
+  require every neighbor in neighbors {
+    0 <= neighbor < roofs.size and roofs[neighbor].size == own.size
+  }
+
+  claim result.estimates.size == own.size
+
+  // No part of a gap that's longer than the limit is estimated.
+  claim every at in 0..own.size {
+    if result.estimates[at] is not none { is_in_short_gap(own, at, limit) }
+  }
+
+  // An estimate rests on a measurement, and is never more than the roof's best quarter hour.
+  claim every at in 0..own.size {
+    if result.estimates[at] is some(energy) {
+      0 <= energy <= best_quarter(own)
+        and any neighbor in neighbors { roofs[neighbor][at].is_whole() }
+    }
+  }
+
+  ceiling = best_quarter(own)
+  var estimates: List<Int?> = List.filled(own.size, none), gaps = List<(Gap, Outcome)>()
+  for gap in find_gaps(own) {
+    if gap.size() > limit {
+      gaps.push((gap, :too_long))
+    } else if choose_neighbor(own, roofs, neighbors, gap, ceiling) is some((neighbor, scale)) {
+      for at in gap.from..gap.to {
+        estimates[at] = estimate(own[at], roofs[neighbor][at], scale, ceiling)
+      }
+
+      gaps.push((gap, :filled(neighbor)))
+    } else {
+      gaps.push((gap, :no_neighbor))
+    }
+  }
+
+  Filled { estimates, gaps }
+}
+
+spec fn is_in_short_gap(own: [Measured], at: Int, limit: Int) -> Bool {
+  any gap: Gap {
+    is_gap(own, gap) and gap.from <= at < gap.to and gap.to - gap.from <= limit
+  }
+}
+
+// Before a roof's first reading and after its last, nobody knows how long the silence is.
+spec fn is_gap(own: [Measured], gap: Gap) -> Bool {
+  0 < gap.from < gap.to < own.size
+    and own[gap.from - 1].minutes >= quarter_hour
+    and own[gap.to].minutes >= quarter_hour
+    and every at in gap.from..gap.to { own[at].minutes < quarter_hour }
+}
+
+fn find_gaps(own: [Measured]) -> List<Gap> {
+  claim every gap in result { is_gap(own, gap) }
+
+  var gaps = List<Gap>(), last_whole = -1
+  for at, quarter in own {
+    invariant every gap in gaps { is_gap(own, gap) }
+    invariant -1 <= last_whole < at and (last_whole < 0 or own[last_whole].minutes >= quarter_hour)
+    invariant every since in last_whole + 1..at { own[since].minutes < quarter_hour }
+
+    if not quarter.is_whole() { continue }
+    if 0 <= last_whole < at - 1 { gaps.push(Gap { from: last_whole + 1, to: at }) }
+    last_whole = at
+  }
+
+  gaps
+}
+
+fn best_quarter(own: [Measured]) -> Int {
+  claim result >= 0
+  claim result == 0 or any quarter in own { quarter.energy == result }
+
+  var best = 0
+  for quarter in own { best = max(best, quarter.energy) }
+  best
+}
+
+fn choose_neighbor(
+  own: [Measured],
+  roofs: [List<Measured>],
+  neighbors: [Int],
+  gap: Gap,
+  ceiling: Int,
+) -> (Int, F64)? {
+  require 0 <= gap.from <= gap.to
+  claim if result is some((neighbor, _)) {
+    neighbors.has(neighbor) and every at in gap.from..gap.to { roofs[neighbor][at].is_whole() }
+  }
+
+  for neighbor in neighbors {
+    if not roofs[neighbor][gap.from..gap.to].all(quarter => quarter.is_whole()) { continue }
+    if scale_near(own, roofs[neighbor], gap, ceiling) is some(scale) { return (neighbor, scale) }
+  }
+
+  none
+}
+
+// How much this roof makes for each watt-hour of its neighbor's. The hour on either side is best,
+// since it has the same shadows, but a wider look is needed if that hour was nearly dark.
+fn scale_near(own: [Measured], theirs: [Measured], gap: Gap, ceiling: Int) -> F64? {
+  in_gap = theirs[gap.from..gap.to].sum(quarter => quarter.energy)
+  for reach in [4, usual_quarters, 7 * usual_quarters] {
+    var own_sum = 0, their_sum = 0
+    for at in max(gap.from - reach, 0)..min(gap.to + reach, own.size) {
+      if not (own[at].is_whole() and theirs[at].is_whole()) { continue }
+      own_sum += own[at].energy
+      their_sum += theirs[at].energy
+    }
+
+    // A neighbor that says zero while this roof is in the sun is switched off.
+    if in_gap <= 0 {
+      return if their_sum <= 0 and own_sum > ceiling { none } else { 0.0 }
+    }
+
+    if their_sum * 4 >= in_gap { return F64(own_sum) / F64(their_sum) }
+  }
+
+  none
+}
+
+fn estimate(own: Measured, theirs: Measured, scale: F64, ceiling: Int) -> Int {
+  require ceiling >= 0
+  claim 0 <= result <= ceiling
+
+  whole = (F64(theirs.energy) * scale).round().to_int_clamped(0, ceiling)
+  whole * (quarter_hour - own.minutes.clamp(0, quarter_hour)) / quarter_hour
+}
