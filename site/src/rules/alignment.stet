@@ -1,0 +1,141 @@
+// Runs the later stages over every roof, to put them all on one timeline.
+import ./entry { Entry, Total }
+import ./fill { Gap, Outcome }
+import ./likeness { likeness }
+import ./resample { Measured }
+import ./shift { Span }
+import ./timeline { Timeline }
+import ./wall_clock { WallClock, day_minutes, usual_quarters }
+
+// One mistyped year would otherwise make a table of millions of rows.
+pub const most_days = 800
+
+// `neighbor` is the position of the roof that fills this one's gaps, or none for the best match.
+pub data Input { spans: List<Span>, neighbor: Int? = none }
+
+// There's an entry for each quarter hour of the timeline, and a total for each of its days.
+pub data Roof {
+  spans: List<Span>,
+  entries: List<Entry>,
+  totals: List<Total>,
+  gaps: List<(Gap, Outcome)>,
+}
+
+// `is_night` says, for each quarter hour, that no roof makes anything at that time of that week.
+pub data Alignment { timeline: Timeline, roofs: List<Roof>, is_night: List<Bool> }
+
+pub type Unaligned = no_roofs | too_long(first_day: Int, last_day: Int)
+
+// `limit` is the longest gap to fill, in quarter hours.
+pub fn align(inputs: [Input], zone: WallClock, limit: Int) -> Alignment {
+  claim if succeeds {
+    result.roofs.size == inputs.size
+      and every at in 0..inputs.size { keeps_energy(result.roofs[at], inputs[at]) }
+  }
+
+  timeline = timeline_for(inputs, zone)
+  measured = inputs.map(input => resample.resample(input.spans, timeline.first, timeline.size))
+  curves = measured.map(quarters => curve(quarters))
+  var roofs = List<Roof>()
+  for at, input in inputs {
+    neighbors = if input.neighbor is some(chosen) {
+      [chosen].list()
+    } else {
+      most_alike(at, curves)
+    }
+
+    filled = fill.fill(measured[at], measured, neighbors, limit)
+    entries = entries_of(measured[at], filled.estimates)
+    roofs.push(Roof {
+      spans: input.spans,
+      totals: daily_totals(entries, timeline),
+      entries,
+      gaps: filled.gaps,
+    })
+  }
+
+  Alignment { is_night: nights(measured, timeline.size), timeline, roofs }
+}
+
+// What a roof measured is all in its quarter hours, and all in its daily totals.
+spec fn keeps_energy(roof: Roof, input: Input) -> Bool {
+  measured = input.spans.sum(span => span.energy)
+  roof.entries.sum(entry => entry.measured) == measured
+    and roof.totals.sum(total => total.measured) == measured
+}
+
+fn timeline_for(inputs: [Input], zone: WallClock) -> Timeline {
+  from = inputs.filter_map(input => input.spans.first()?.start).min() else fail Unaligned.no_roofs
+  to = inputs.filter_map(input => input.spans.last()?.end()).max() else from
+  if to - from > most_days * day_minutes {
+    fail Unaligned.too_long(zone.day_at(from), zone.day_at(to - 1))
+  }
+
+  Timeline.covering(zone, from, to)
+}
+
+fn entries_of(measured: [Measured], estimates: [Int?]) -> List<Entry> {
+  claim result.sum(entry => entry.measured) == measured.sum(quarter => quarter.energy)
+
+  var found = List<Entry>()
+  for at, quarter in measured { found.push(Entry(quarter, estimates[at])) }
+  found
+}
+
+fn daily_totals(entries: [Entry], timeline: Timeline) -> List<Total> {
+  require entries.size == timeline.size
+  claim result.sum(total => total.measured) == entries.sum(entry => entry.measured)
+
+  var totals = List<Total>()
+  for at, day in timeline.days {
+    invariant totals.sum(total => total.measured)
+      == entries[..if at == 0 { 0 } else { timeline.days[at - 1].to }].sum(entry => entry.measured)
+
+    totals.push(Total.of(entries[day.from..day.to]))
+  }
+
+  totals
+}
+
+fn curve(quarters: [Measured]) -> List<F64?> {
+  quarters.map(quarter => if quarter.is_whole() { some(F64(quarter.energy)) } else { none })
+}
+
+// The other roofs, beginning with the one whose output follows this one's most closely.
+fn most_alike(roof: Int, curves: [List<F64?>]) -> List<Int> {
+  scores = curves.map(other => ((likeness(curves[roof], other) else 0.0) * 1e6).to_int_clamped())
+  List.filled_by(curves.size, at => at).filter(at => at != roof).sorted_by(at => -scores[at])
+}
+
+// Many inverters write nothing in the dark, and those gaps shouldn't hide the ones that matter.
+// In a week with no output at all there's no telling, so none of it counts as night.
+fn nights(measured: [List<Measured>], size: Int) -> List<Bool> {
+  is_lit = List.filled_by(size, at => measured.any(quarters => quarters[at].energy > 0))
+  var is_night = List<Bool>()
+  for day_start in 0..size by usual_quarters {
+    var is_dark = List.filled(usual_quarters, true)
+    for at in max(day_start - 3 * usual_quarters, 0)..min(day_start + 4 * usual_quarters, size) {
+      if is_lit[at] { is_dark[at % usual_quarters] = false }
+    }
+
+    if not is_dark.has(false) { is_dark.fill(false) }
+    is_night.extend(is_dark[..min(usual_quarters, size - day_start)])
+  }
+
+  is_night
+}
+
+// How many of a roof's quarter hours in this range lack energy that the sun may have given.
+pub fn Alignment.missing_in_daylight(self, roof: Int, from: Int, to: Int) -> Int {
+  var count = 0
+  for at in from..to {
+    if @roofs[roof].entries[at].is_missing() and not @is_night[at] { count += 1 }
+  }
+
+  count
+}
+
+// Every roof together, over a range of the timeline.
+pub fn Alignment.total(self, from: Int, to: Int) -> Total {
+  Total.of(@roofs.flat_map(roof => roof.entries[from..to].list()))
+}
