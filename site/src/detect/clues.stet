@@ -1,0 +1,107 @@
+// What one export says about its own clock and edge, before it's compared with any other.
+import ../reading/sheet { Row, Sheet }
+import ../rules/convention { Edge, Timebase }
+import ../rules/wall_clock { Change, WallClock, day_minutes, hour }
+import ./daylight
+import ./reason { Reason }
+
+// Evidence for some choices over the rest. One point is about what it takes to overturn a habit.
+pub data Clue<T> { choices: List<T>, points: F64, reason: Reason }
+
+const conclusive = 100.0
+
+pub fn clock_clues(sheet: Sheet, zone: WallClock) -> List<Clue<Timebase>> {
+  if sheet.has_offsets() {
+    return [Clue { choices: [:universal], points: conclusive, reason: :written_offsets }]
+  }
+
+  var clues = zone.changes.filter_map(change => clue_at(change, sheet, zone))
+  for heading in [sheet.stamp_heading, sheet.heading] {
+    if mentions(heading, ["utc", "gmt"]) and not heading.has('+') and not heading.has('-') {
+      clues.push(Clue { choices: [:universal], points: 4.0, reason: :heading(heading) })
+    } else if mentions(heading, ["local", "ortszeit"]) {
+      clues.push(Clue { choices: [:local], points: 2.0, reason: :heading(heading) })
+    }
+  }
+
+  clues
+}
+
+// What an export does at one of the zone's clock changes.
+fn clue_at(change: Change, sheet: Sheet, zone: WallClock) -> Clue<Timebase>? {
+  jump = change.offset - zone.offset_at(change.at - 1)
+  stamp = change.at + min(change.offset, change.offset - jump)
+  if jump == 0 or not (sheet.rows[0].stamp <= stamp < sheet.rows[sheet.rows.size - 1].stamp) {
+    return none
+  }
+
+  day = stamp / day_minutes
+  count = rows_between(sheet, stamp, stamp + hour + sheet.step).size
+  around = [stamp - 2 * hour, stamp + 2 * hour].map(
+    from => rows_between(sheet, from, from + hour + sheet.step).size
+  )
+
+  // The window is a step wider than the hour, since an end stamp may be on either side of it.
+  if jump < 0
+      and around.all(usual => count > usual)
+      and has_repeats(rows_between(sheet, stamp, stamp + hour + 1)) {
+    return Clue { choices: [:local], points: conclusive, reason: :repeats_hour(day) }
+  }
+
+  if jump > 0 and around.all(usual => usual - count >= jump / sheet.step and usual > count) {
+    return Clue { choices: [:local], points: 10.0, reason: :skips_hour(day) }
+  }
+
+  // An export may leave out the night, or hide the change by dropping or padding an hour.
+  moved = daylight.minutes_after(
+    try midday_between(sheet, stamp, stamp + 5 * day_minutes),
+    try midday_between(sheet, stamp - 5 * day_minutes, stamp),
+  )
+  if (moved - jump).abs() < moved.abs() {
+    Clue { choices: [:local], points: 3.0, reason: :daylight_jumps(day) }
+  } else {
+    Clue { choices: [:universal, :winter], points: 3.0, reason: :daylight_steady(day) }
+  }
+}
+
+fn rows_between(sheet: Sheet, from: Int, to: Int) -> List<Row> {
+  sheet.rows.filter(row => from <= row.stamp < to)
+}
+
+fn has_repeats(rows: [Row]) -> Bool { Set.of(rows.map(row => row.stamp)).size < rows.size }
+
+// Part of one day would be lopsided, so this needs light on more than one.
+fn midday_between(sheet: Sheet, from: Int, to: Int) -> Int? {
+  lit = rows_between(sheet, from, to).filter(row => row.figure > 0)
+  if (try lit.last()).stamp - lit[0].stamp < day_minutes { return none }
+  daylight.midday(lit.map(row => (row.stamp, Int(row.figure))), sheet.step)
+}
+
+pub fn edge_clues(sheet: Sheet) -> List<Clue<Edge>> {
+  var clues = List<Clue<Edge>>()
+  if mentions(sheet.stamp_heading, ["start", "starting", "begin", "beginning", "from", "von"]) {
+    clues.push(Clue { choices: [:start], points: 4.0, reason: :heading(sheet.stamp_heading) })
+  } else if mentions(sheet.stamp_heading, ["end", "ending", "until", "bis"]) {
+    clues.push(Clue { choices: [:end], points: 4.0, reason: :heading(sheet.stamp_heading) })
+  }
+
+  // People export whole days, which run from 00:00 to 23:45, or else from 00:15 to 24:00.
+  bounds = (sheet.rows[0].stamp % day_minutes, sheet.rows[sheet.rows.size - 1].stamp % day_minutes)
+  if bounds == (0, day_minutes - sheet.step) {
+    clues.push(Clue { choices: [:start], points: 2.0, reason: :whole_days })
+  } else if bounds == (Int(sheet.step), 0) {
+    clues.push(Clue { choices: [:end], points: 2.0, reason: :whole_days })
+  }
+
+  clues
+}
+
+// Whether a heading has one of these as a whole word, as "ac_power_w" has "w".
+pub fn mentions(heading: Str, words: [Str]) -> Bool {
+  var spaced = ""
+  for byte in heading.lower_ascii().bytes {
+    spaced.push(if byte is 'a'..='z' { byte } else { ' ' })
+  }
+
+  spaced.words().list().any(word => words.has(word))
+}

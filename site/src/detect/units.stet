@@ -1,0 +1,56 @@
+// Suggests whether an export has power or energy, and in what unit.
+import ../reading/figure
+import ../reading/sheet { Sheet }
+import ../rules/convention { Unit }
+import ../rules/wall_clock { hour }
+import ./clues { mentions }
+import ./reason { Finding }
+
+const typical_peak_watts = 6000.0
+
+pub fn suggest(sheets: [Sheet]) -> List<Finding<Unit>> {
+  known_peaks =
+    sheets.filter_map(sheet => stated_unit(sheet.heading).map(unit => peak_watts(sheet, unit)))
+  lit_peaks = known_peaks.filter(watts => watts > 0.0).sorted()
+  reference = lit_peaks.get(lit_peaks.size / 2) else typical_peak_watts
+  sheets.map(sheet => suggest_one(sheet, reference))
+}
+
+// Without a unit in its heading, a roof is taken to be about the size of the others.
+fn suggest_one(sheet: Sheet, reference_watts: F64) -> Finding<Unit> {
+  if stated_unit(sheet.heading) is some(unit) {
+    return Finding { choice: unit, reasons: [:heading(sheet.heading)], is_guess: false }
+  }
+
+  says_power = mentions(sheet.heading, ["power", "leistung"])
+  says_energy = mentions(sheet.heading, ["energy", "yield", "ertrag"])
+  is_kind_known = says_power != says_energy
+  possible = Unit.all.filter(unit => not is_kind_known or unit.is_power == says_power)
+  choice = possible.min_by(
+    unit => (max(peak_watts(sheet, unit), 0.001) / reference_watts).ln().abs()
+  ) else panic("each kind has a unit")
+  var finding = Finding {
+    choice,
+    reasons: [:peak(peak_watts(sheet, choice).to_int_clamped())],
+    is_guess: not is_kind_known,
+  }
+
+  if is_kind_known { finding.reasons.insert(0, :heading(sheet.heading)) }
+  finding
+}
+
+fn stated_unit(heading: Str) -> Unit? {
+  has_hours = mentions(heading, ["hour", "hours"])
+  if mentions(heading, ["kwh"]) { return :kilowatt_hours }
+  if mentions(heading, ["wh"]) { return :watt_hours }
+  if mentions(heading, ["kilowatt", "kilowatts"]) and has_hours { return :kilowatt_hours }
+  if mentions(heading, ["watt", "watts"]) and has_hours { return :watt_hours }
+  if mentions(heading, ["kw", "kilowatts"]) { return :kilowatts }
+  if mentions(heading, ["w", "watts"]) { :watts } else { none }
+}
+
+fn peak_watts(sheet: Sheet, unit: Unit) -> F64 {
+  largest = F64(sheet.rows.map(row => Int(row.figure)).max() else 0) / F64(figure.one)
+  scale = if unit is :kilowatts | :kilowatt_hours { 1000.0 } else { 1.0 }
+  largest * scale * (if unit.is_power { 1.0 } else { F64(hour) / F64(sheet.step) })
+}
