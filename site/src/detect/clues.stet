@@ -85,15 +85,24 @@ pub fn edge_clues(sheet: Sheet) -> List<Clue<Edge>> {
     clues.push(Clue { choices: [:end], points: 4.0, reason: :heading(sheet.stamp_heading) })
   }
 
-  // People export whole days, which run from 00:00 to 23:45, or else from 00:15 to 24:00.
-  bounds = (sheet.rows[0].stamp % day_minutes, sheet.rows[sheet.rows.size - 1].stamp % day_minutes)
-  if bounds == (0, day_minutes - sheet.step) {
-    clues.push(Clue { choices: [:start], points: 2.0, reason: :whole_days })
-  } else if bounds == (Int(sheet.step), 0) {
-    clues.push(Clue { choices: [:end], points: 2.0, reason: :whole_days })
+  if edge_of_whole_days(sheet) is some(edge) {
+    clues.push(Clue { choices: [edge], points: 2.0, reason: :whole_days })
   }
 
   clues
+}
+
+// People export whole days, which run from 00:00 to 23:45, or else from 00:15 to 24:00. On another
+// clock those days begin at another hour, which tells nothing if the readings are hourly.
+fn edge_of_whole_days(sheet: Sheet) -> Edge? {
+  first = sheet.rows[0].stamp
+  minutes = sheet.rows[sheet.rows.size - 1].stamp - first + sheet.step
+  if minutes < day_minutes - hour or not [-hour, 0, hour].has(daylight.minutes_after(minutes, 0)) {
+    return none
+  }
+
+  past = first % (if sheet.step < hour { hour } else { day_minutes })
+  if past == 0 { :start } else if past == sheet.step { :end } else { none }
 }
 
 // Whether a heading has one of these as a whole word, as "ac_power_w" has "w".

@@ -4,6 +4,9 @@ import ./figure { Figure }
 import ./layout { Layout }
 import ./stamp { DateOrder, Stamp }
 
+// One mistyped year would otherwise make a table of millions of rows.
+pub const most_days = 800
+
 pub data Row { line: Int, stamp: Int, offset: Offset? = none, figure: Figure }
 
 // The stamp with its written offset taken off, which puts rows in order across a clock change.
@@ -31,6 +34,7 @@ pub type Unreadable =
   | too_coarse(minutes: Int)
   | running_total
   | mixed_stamps
+  | too_long
 
 // The columns that hold numbers, with the likeliest to be the roof's output first.
 pub fn number_columns(layout: Layout) -> List<Column> {
@@ -74,6 +78,11 @@ pub fn Sheet.read(layout: Layout, column: Int? = none, order: DateOrder? = none)
   spacing = usual_spacing(rows) else fail Unreadable.one_reading
   step = Step.of(spacing) else fail Unreadable.too_coarse(spacing)
   if 0 < rows.count(row => row.offset is none) < rows.size { fail Unreadable.mixed_stamps }
+  stamps = rows.map(row => row.stamp)
+  if (stamps.max() else 0) - (stamps.min() else 0) > most_days * day_minutes {
+    fail Unreadable.too_long
+  }
+
   if is_running_total(rows) { fail Unreadable.running_total }
   stamp_heading = layout.stamps.text_in(layout.headings)
   Sheet { rows, step, stamp_heading, heading: chosen.heading, skipped_lines }

@@ -43,6 +43,7 @@ test "what can't be put on a quarter-hour timeline is refused" {
   expect Sheet.parse("2026-10-25 12:00,1") fails :one_reading
   expect Sheet.parse("2026-10-25 00:00,1\n2026-10-26 00:00,1") fails :too_coarse(1440)
   expect Sheet.parse("2026-10-25 12:00Z,1\n2026-10-25 12:15,1") fails :mixed_stamps
+  expect Sheet.parse("2026-10-25 12:00,1\n2026-10-25 12:15,1\n2062-10-25 12:30,1") fails :too_long
   meter = List.filled_by(24, at => "2026-10-25 {at}:00,{5000 + at.clamp(7, 17)}").join("\n")
   expect Sheet.parse(meter) fails :running_total
 }

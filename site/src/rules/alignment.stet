@@ -1,4 +1,5 @@
 // Runs the later stages over every roof, to put them all on one timeline.
+import ../reading/sheet { most_days }
 import ./entry { Entry, Total }
 import ./fill { Gap, Outcome }
 import ./likeness { likeness }
@@ -6,9 +7,6 @@ import ./resample { Measured }
 import ./shift { Span }
 import ./timeline { Timeline }
 import ./wall_clock { WallClock, day_minutes, usual_quarters }
-
-// One mistyped year would otherwise make a table of millions of rows.
-pub const most_days = 800
 
 // `neighbor` is the position of the roof that fills this one's gaps, or none for the best match.
 pub data Input { spans: List<Span>, neighbor: Int? = none }

@@ -1,0 +1,67 @@
+import ../example { Plant, Sky }
+import ../helpers { berlin, export_of, midnight }
+import ../rules/wall_clock { day_minutes }
+
+fn suggested(plants: [Plant], date: Str, days: Int, seed: Int) -> List<Suggestion> {
+  sky = Sky(berlin(), midnight(date) / day_minutes, days, seed)
+  suggest(plants.map(plant => Sheet.parse(plant.export(sky, berlin()))), berlin())
+}
+
+test "the example's conventions are found, in any weather and at either clock change" {
+  set_time_limit(120s)
+  date = each("2026-10-20", "2026-03-24")
+  for seed in 0..5 {
+    found = suggested(example.plants, date, 10, seed)
+    expect found.map(it => it.convention()) == example.plants.map(plant => plant.convention)
+    expect not found.any(it => it.timebase.is_guess or it.edge.is_guess or it.unit.is_guess)
+  }
+}
+
+// It gives no clue of its own, since it's silent at night and its heading says nothing of time.
+fn quiet(timebase: Timebase, edge: Edge, step: Int, facing: F64) -> Plant {
+  convention = Convention { unit: :watts, timebase, edge }
+  Plant {
+    name: "",
+    peak_watts: 4000.0,
+    facing,
+    convention,
+    step,
+    heading: "t,W",
+    sleeps_at_night: true,
+  }
+}
+
+test "in summer the curves alone find a roof's clock and edge, whichever way it faces" {
+  set_time_limit(120s)
+  plant = quiet(
+    each(Timebase.local, Timebase.universal, Timebase.winter),
+    each(Edge.start, Edge.end),
+    each(10, 15),
+    each(-80.0, 80.0),
+  )
+  known = Plant { ..example.plants[0], heading: "Start (local),Wh" }
+  found = suggested([known, plant], "2026-07-01", 5, 3)[1]
+  expect found.convention() == plant.convention
+  expect found.timebase.reasons is [:curves(_, _)] and found.edge.reasons is [:curves(_, _)]
+}
+
+test "an edge that nothing shows is called a guess" {
+  twins = [quiet(:local, :end, 15, 0.0), quiet(:local, :end, 15, 20.0)]
+  expect suggested(twins, "2026-07-01", 5, 1).all(it => it.edge.is_guess)
+  expect suggested(twins[..1], "2026-07-01", 5, 1)[0].edge.is_guess
+}
+
+test "a roof by itself gets the clock that puts the sun overhead at noon" {
+  plant = quiet(each(Timebase.local, Timebase.universal), :start, 15, 0.0)
+  found = suggested([plant], "2026-07-01", 5, 1)[0].timebase
+  expect found.choice == plant.convention.timebase and found.reasons is [:midday(_)]
+}
+
+test "roofs with no daylight or no days in common still get suggestions" {
+  sheets = [
+    export_of("2026-01-05", "01:00=0 01:15=0"),
+    export_of("2026-07-05", "12:00Z=5 12:15Z=6"),
+  ].map(text => Sheet.parse(text))
+  expect suggest(sheets, berlin()).map(it => it.timebase.choice) == [:local, :universal]
+  expect suggest([], berlin()).is_empty()
+}

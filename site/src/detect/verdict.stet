@@ -1,0 +1,51 @@
+// Gives the reasons for the option that a roof was given, and says how sure they are.
+import ../rules/convention { Edge, Timebase }
+import ./clues { Clue }
+import ./reason { Finding, Reason }
+import ./survey { Option, Survey }
+
+// A choice that leads by less than this is called a guess.
+const clear_lead = 1.5
+
+// For each of the survey's options, `totals` has the best score that all of the roofs can reach
+// with it, and `matches` has how well its curve fits the other roofs' chosen ones.
+pub data Verdict { survey: Survey, best: Int, totals: List<F64>, matches: List<F64?> }
+
+pub fn Verdict.timebase(self) -> Finding<Timebase> {
+  chosen = @survey.options[@best]
+  var finding = @finding(chosen.timebase, @survey.clock_clues, option => option.timebase)
+  if finding.reasons.is_empty() {
+    finding.reasons.push(if chosen.midday is some(minute) { :midday(minute) } else { :usual })
+  }
+
+  finding
+}
+
+pub fn Verdict.edge(self) -> Finding<Edge> {
+  var finding = @finding(@survey.options[@best].edge, @survey.edge_clues, option => option.edge)
+  if finding.reasons.is_empty() { finding.reasons.push(:usual) }
+  finding
+}
+
+fn Verdict.finding<T: Equal + Copy + Owned>(
+  self,
+  choice: T,
+  clues: [Clue<T>],
+  part_of: fn(Option) -> T,
+) -> Finding<T> {
+  rivals =
+    List.filled_by(@totals.size, at => at).filter(at => part_of(@survey.options[at]) != choice)
+
+  // A long export has a clue at each clock change, and the strongest says enough.
+  strongest = clues.filter(clue => clue.choices.has(choice)).min_by(clue => -clue.points)
+  reasons = [strongest?.reason, @curves_reason(rivals)].filter_map(reason => reason)
+  Finding { choice, reasons, is_guess: rivals.any(at => @totals[@best] - @totals[at] < clear_lead) }
+}
+
+fn Verdict.curves_reason(self, rivals: [Int]) -> Reason? {
+  own = percent(try @matches[@best])
+  runner_up = try rivals.filter_map(at => @matches[at].map(percent)).max()
+  if own >= runner_up + 3 { :curves(own, runner_up) } else { none }
+}
+
+fn percent(likeness: F64) -> Int { (likeness * 100.0).round().to_int_clamped(0, 100) }
