@@ -19,6 +19,12 @@ pub data Roof {
   gaps: List<(Gap, Outcome)>,
 }
 
+// The neighbor that a quarter hour was estimated from, if it was.
+pub fn Roof.neighbor_at(self, position: Int) -> Int? {
+  (gap, outcome) = try @gaps.get(@gaps.partition_point(((gap, _)) => gap.to <= position))
+  if gap.from <= position and outcome is :filled(neighbor) { neighbor } else { none }
+}
+
 // `is_night` says, for each quarter hour, that no roof makes anything at that time of that week.
 pub data Alignment { timeline: Timeline, roofs: List<Roof>, is_night: List<Bool> }
 

@@ -1,0 +1,98 @@
+// The one table that the treasurer exports: each quarter hour, and after each day its total.
+import csv
+import ./rules/alignment { Alignment, Roof }
+import ./rules/entry { Total }
+import ./rules/timeline { Day }
+import ./wording
+
+pub const all_roofs = "All roofs"
+
+// Spreadsheets that write a decimal comma expect semicolons.
+pub table Dialect | label: Str                    | separator: csv.Separator | decimal_mark: Str {
+  commas          | "1.5, with commas between"    | ','                      | "."
+  semicolons      | "1,5 with semicolons between" | ';'                      | ","
+}
+
+// `names` has one for each of the alignment's roofs.
+pub fn write(aligned: Alignment, names: [Text], dialect: Dialect) -> Text {
+  var out = csv.Writer.for_people(dialect.separator)
+  out.write_row(headings(names))
+  for index, day in aligned.timeline.days {
+    for position in day.from..day.to {
+      out.write_row(quarter_row(aligned, names, day, position, dialect))
+    }
+
+    out.write_row(total_row(aligned, index, dialect))
+  }
+
+  out.take_text()
+}
+
+fn headings(names: [Text]) -> List<Text> {
+  var cells: List<Text> = ["Row", "Date", "Local start", "Offset", "UTC start", "Quarter hours"]
+  for name in names + [Text(all_roofs)] {
+    cells.extend(["{name} (Wh)", "{name}, of which estimated (Wh)", "{name} status"])
+  }
+
+  cells
+}
+
+fn quarter_row(
+  aligned: Alignment,
+  names: [Text],
+  day: Day,
+  position: Int,
+  dialect: Dialect,
+) -> List<Text> {
+  instant = aligned.timeline.instant_at(position)
+  zone = aligned.timeline.zone
+  var cells: List<Text> = [
+    "quarter hour", "{day.date()}", wording.time(zone.stamp_at(instant)),
+    wording.offset(zone.offset_at(instant)), wording.universal(instant), "1",
+  ]
+  for roof in aligned.roofs {
+    cells.append(amounts(Total.of(roof.entries[position..position + 1]), dialect))
+    cells.push(status(roof, position, names))
+  }
+
+  together = aligned.total(position, position + 1)
+  cells + amounts(together, dialect) + [summary(together)]
+}
+
+fn total_row(aligned: Alignment, index: Int, dialect: Dialect) -> List<Text> {
+  day = aligned.timeline.days[index]
+  var cells: List<Text> = ["day total", "{day.date()}", "", "", "", "{day.size()}"]
+  for total in aligned.roofs.map(roof => roof.totals[index]) + [aligned.total(day.from, day.to)] {
+    cells.append(amounts(total, dialect) + [summary(total)])
+  }
+
+  cells
+}
+
+// Where nothing is known the cells are blank, since a zero would say that the roof made nothing.
+fn amounts(total: Total, dialect: Dialect) -> List<Text> {
+  [
+    if total.is_empty() { "" } else { number(total.energy(), dialect) },
+    if total.estimates == 0 { "" } else { number(total.estimated, dialect) },
+  ]
+}
+
+fn number(energy: Int, dialect: Dialect) -> Text {
+  wording.exact_watt_hours(energy).replace(".", dialect.decimal_mark)
+}
+
+pub fn status(roof: Roof, position: Int, names: [Text]) -> Text {
+  mark = roof.entries[position].mark.name
+  if roof.neighbor_at(position) is some(neighbor) { "{mark} from {names[neighbor]}" } else { mark }
+}
+
+fn summary(total: Total) -> Text {
+  counts = [
+    (total.estimates, "estimated"),
+    (total.spread, "spread"),
+    (total.partial, "partial"),
+    (total.empty, "empty"),
+  ]
+  parts = counts.filter(it => it.0 > 0).map(((count, mark)) => "{count} {mark}")
+  if parts.is_empty() { "measured" } else { parts.join(" + ") }
+}
