@@ -2,6 +2,7 @@
 import math { tau }
 import random
 import zone
+import ./roof { Source }
 import ./rules/convention { Convention }
 import ./rules/wall_clock { WallClock, day_minutes, hour }
 
@@ -145,4 +146,16 @@ fn sunlight(instant: Int, facing: F64, clearness: F64) -> F64 {
   west = declination.cos() * hour_angle.sin()
   direct = max(up * tilt.cos() + tilt.sin() * (south * turn.cos() + west * turn.sin()), 0.0)
   0.95 * direct * clearness * (-0.12 / up).exp() + 0.16 * up
+}
+
+// The example's exports by id, as if they had been pasted.
+pub fn sources() -> Map<Text, Source> {
+  place = WallClock.named(zone_name) else panic("the example's zone is a real one")
+  sky = Sky(place, first_day, day_count, 1)
+  var pasted = Map<Text, Source>()
+  for number, plant in plants {
+    pasted["example-{number}"] = Source { number, name: plant.name, text: plant.export(sky, place) }
+  }
+
+  pasted
 }

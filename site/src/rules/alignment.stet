@@ -25,7 +25,8 @@ pub fn Roof.neighbor_at(self, position: Int) -> Int? {
   if gap.from <= position and outcome is :filled(neighbor) { neighbor } else { none }
 }
 
-// `is_night` says, for each quarter hour, that no roof makes anything at that time of that week.
+// `is_night` says, for each quarter hour, that all through its week the roofs make under a
+// twentieth of their peak at that time of day.
 pub data Alignment { timeline: Timeline, roofs: List<Roof>, is_night: List<Bool> }
 
 pub type Unaligned = no_roofs | too_long(first_day: Int, last_day: Int)
@@ -114,16 +115,16 @@ fn most_alike(roof: Int, curves: [List<F64?>]) -> List<Int> {
 // Many inverters write nothing in the dark, and those gaps shouldn't hide the ones that matter.
 // In a week with no output at all there's no telling, so none of it counts as night.
 fn nights(measured: [List<Measured>], size: Int) -> List<Bool> {
-  is_lit = List.filled_by(size, at => measured.any(quarters => quarters[at].energy > 0))
+  output = List.filled_by(size, at => measured.sum(quarters => quarters[at].energy))
   var is_night = List<Bool>()
   for day_start in 0..size by usual_quarters {
-    var is_dark = List.filled(usual_quarters, true)
+    var best = List.filled(usual_quarters, 0)
     for at in max(day_start - 3 * usual_quarters, 0)..min(day_start + 4 * usual_quarters, size) {
-      if is_lit[at] { is_dark[at % usual_quarters] = false }
+      best[at % usual_quarters] = max(best[at % usual_quarters], output[at])
     }
 
-    if not is_dark.has(false) { is_dark.fill(false) }
-    is_night.extend(is_dark[..min(usual_quarters, size - day_start)])
+    peak = best.max() else 0
+    is_night.append(best[..min(usual_quarters, size - day_start)].map(energy => energy * 20 < peak))
   }
 
   is_night
