@@ -13,3 +13,25 @@ test "the page opens on the example's clock change" {
   tab.click("Show 20 Oct 2026")
   expect tab.is_disabled("Previous day")
 }
+
+test "each of the example's roofs shows its convention, and why" {
+  tab = open_tab("/")
+  expect tab.texts(css(".part option:checked")) == [
+    "Energy in Wh", "Local time", "Start of interval",
+    "Power in W", "Universal time (UTC)", "End of interval",
+    "Energy in kWh", "Local time", "End of interval",
+    "Power in kW", "Winter time all year", "End of interval",
+  ]
+  expect tab.texts(css(".why"))[1]
+    .starts_with("It repeats an hour on 25 Oct, when the clocks went back.")
+  expect tab.count(css(".badge", text: "Suggested")) == 12
+}
+
+test "a clock that would lose the repeated hour holds its roof back, until that's undone" {
+  tab = open_tab("/")
+  tab.type("Clock of School gym", "Universal time (UTC)")
+  expect tab.has_text(css("article .alert"), "Line 494 repeats 25 Oct 2026, 02:00")
+  expect tab.texts(css(".name strong")) == ["Bakery", "Weber barn", "Fire station"]
+  tab.click("Use the suggested clock of School gym")
+  expect tab.count(css("article .alert")) == 0 and tab.count(css(".lane")) == 4
+}

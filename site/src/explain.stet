@@ -1,0 +1,47 @@
+// The sentences in which the page gives its reasons.
+import ./detect/reason { Reason }
+import ./rules/shift { Clash }
+import ./wording
+
+pub fn reason(why: Reason) -> Text {
+  match why {
+    :written_offsets => "Each stamp gives its own offset from UTC."
+    :repeats_hour(day) =>
+      "It repeats an hour on {wording.short_day(day)}, when the clocks went back."
+    :skips_hour(day) =>
+      "It skips an hour on {wording.short_day(day)}, when the clocks went forward."
+    :daylight_jumps(day) => "Its daylight jumps at the clock change on {wording.short_day(day)}."
+    :daylight_steady(day) =>
+      "Its daylight runs on unmoved through the clock change on {wording.short_day(day)}."
+    :heading(text) => "Its heading says “{text}”."
+    :whole_days => "Read this way, it covers whole days."
+    :curves(percent, runner_up) => "Its daylight curve matches the other roofs' {percent}% this way, and at best {runner_up}% otherwise."
+    :midday(minute) =>
+      "This puts the middle of its daylight at {wording.time(minute)}, winter time."
+    :peak(watts) => "This makes its peak {wording.kilowatts(watts)} kW."
+    :usual => "Nothing in it says clearly. The inverter's manual should."
+  }
+}
+
+pub fn clash(found: Clash) -> Text {
+  (line, time) = (found.row.line, wording.date_and_time(found.row.stamp))
+  match found.kind {
+    :repeated_hour => "Line {line} repeats {time}, as when the clocks go back, but this clock has no room for that hour. Choose local time, and check the time zone. If the lines are only copies, delete them."
+    :skipped_time => "Line {line} has energy at {time}, a time that this clock skipped. Choose another clock, or check the time zone."
+    :two_values => "Line {line} gives a second, different reading for {time}. Edit the export, and delete the one that's wrong."
+    :too_large => "Line {line} comes to more than 100 MWh. Check the unit, or delete that line."
+  }
+}
+
+pub fn skipped_lines(lines: [Int]) -> Text {
+  shown = lines[..min(lines.size, 3)].map(line => "{line}").join(", ")
+  more = if lines.size > 3 { " and {(lines.size - 3).with_commas()} more" } else { "" }
+  if lines.size == 1 {
+    "Line {shown} has no reading."
+  } else {
+    "Lines {shown}{more} have no reading."
+  }
+}
+
+expect skipped_lines([7]) == "Line 7 has no reading."
+expect skipped_lines([1, 2, 3, 4, 5]) == "Lines 1, 2, 3 and 2 more have no reading."

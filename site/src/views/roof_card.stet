@@ -1,0 +1,144 @@
+// One roof's convention, with the reasons for it, and the controls that overrule it.
+import icons { Icon }
+import ../cooperative
+import ../detect/reason { Finding }
+import ../explain
+import ../roof { Choices, Roof }
+import ../rules/convention { Edge, Timebase, Unit }
+import ../rules/shift { Shifted }
+import ../wording
+
+pub view RoofCard(roof: Roof) {
+  live name = roof.export.name
+  live sheet = roof.export.sheet
+
+  fn choose(choices: Choices) { cooperative.choose(roof.export.id, choices) }
+
+  <article class="card roof-{roof.export.color}" aria-label={@name}>
+    <header>
+      <div>
+        <h3>{@name}</h3>
+        <small class="muted">
+          "{@sheet.rows.size.with_commas()} readings, every {wording.length(@sheet.step)}"
+        </small>
+      </div>
+    </header>
+    <Part
+      title="Unit"
+      roof={@name}
+      finding={roof.suggestion.unit}
+      chosen={roof.choices.unit}
+      options={Unit.all.map(it => (it, it.label()))}
+      on.choose={choose(Choices { ..roof.choices, unit: value })}
+    />
+    <Part
+      title="Clock"
+      roof={@name}
+      finding={roof.suggestion.timebase}
+      chosen={if @sheet.has_offsets() { none } else { roof.choices.timebase }}
+      options={
+        if @sheet.has_offsets() {
+          [(Timebase.universal, "As written")]
+        } else {
+          Timebase.all.map(it => (it, Text(it.label)))
+        }
+      }
+      on.choose={choose(Choices { ..roof.choices, timebase: value })}
+    />
+    <Part
+      title="Stamp"
+      roof={@name}
+      finding={roof.suggestion.edge}
+      chosen={roof.choices.edge}
+      options={Edge.all.map(it => (it, Text(it.label)))}
+      on.choose={choose(Choices { ..roof.choices, edge: value })}
+    />
+    <footer>
+      match roof.standing {
+        :shifted(shifted) => <Ledger
+          shifted={shifted}
+          on_timeline={cooperative.energy_on_timeline(roof.export.id)}
+        />
+        :held_back(clash) => <p class="alert danger" role="alert">
+          "Held back. {explain.clash(clash)}"
+        </p>
+      }
+      if not @sheet.skipped_lines.is_empty() {
+        <small class="note">{explain.skipped_lines(@sheet.skipped_lines)}</small>
+      }
+    </footer>
+  </article>
+}
+
+// One of the three parts of a convention. `on.choose` is given none to go back to the suggestion.
+view Part<T: Equal + Copy + Owned>(
+  title: Str,
+  roof: Str,
+  finding: Finding<T>,
+  chosen: T?,
+  options: List<(T, Text)>,
+  on.choose: T?,
+) {
+  live shown = options.find_where(option => option.0 == (chosen else finding.choice)) else 0
+
+  <div class="part">
+    <div class="row">
+      <strong>{title}</strong>
+      if chosen is not none {
+        <span class="badge end">"Your choice"</span>
+      } else if finding.is_guess {
+        <span class="badge warning end">"A guess"</span>
+      } else {
+        <span class="badge success end">"Suggested"</span>
+      }
+    </div>
+    <select aria-label="{title} of {roof}" value={@shown} on.change={on.choose(options[value].0)}>
+      for at, option in options key at { <option value={at}>{option.1}</option> }
+    </select>
+    <small class="why">
+      if chosen is some(choice) and choice != finding.choice {
+        "The page suggests “{options.first_where(option => option.0 == finding.choice)?.1 else ""}”. "
+        <button
+          class="link"
+          aria-label="Use the suggested {title.lower_ascii()} of {roof}"
+          on.click={on.choose(none)}
+        >
+          "Use that"
+        </button>
+      } else {
+        "{finding.reasons.map(explain.reason).join(" ")} "
+        if chosen is none and finding.is_guess {
+          <button
+            class="link"
+            aria-label="Confirm the {title.lower_ascii()} of {roof}"
+            on.click={on.choose(finding.choice)}
+          >
+            "Confirm"
+          </button>
+        }
+      }
+    </small>
+  </div>
+}
+
+// The two sums are made separately, before and after resampling, for the treasurer to compare.
+view Ledger(shifted: Shifted, on_timeline: Int?) {
+  live in_export = shifted.spans.sum(span => span.energy)
+
+  <dl>
+    <dt>"In the export"</dt>
+    <dd>"{wording.full_watt_hours(@in_export)} Wh"</dd>
+    if on_timeline is some(energy) {
+      <dt>"Resampled"</dt>
+      <dd>
+        if energy == @in_export { <Icon name={icons.check}/> }
+        "{wording.full_watt_hours(energy)} Wh"
+      </dd>
+    }
+  </dl>
+  if shifted.dropped > 0 {
+    <small class="note">
+      "Left out: {shifted.dropped.with_noun("line", "lines")} with an exact copy, or a zero in the skipped hour."
+    </small>
+  }
+}
