@@ -31,3 +31,4 @@ h1 { font-size: clamp(1.6rem, 4vw, 2.2rem); }
 h2 { font-size: 1.3rem; }
 
 .roofs { display: grid; grid-template-columns: repeat(auto-fill, minmax(16rem, 1fr)); gap: 1rem; }
+.example { color: var(--muted-foreground); }

@@ -1,9 +1,10 @@
-import test_tabs { css, open_tab }
+import test_tabs { css }
+import ./steps { open_page }
 
 with test_tabs
 
 test "the page opens on the example's clock change" {
-  tab = open_tab("/")
+  tab = open_page()
   expect tab.is_visible("Sunday 25 October 2026") and tab.is_visible("100 quarter hours")
   expect tab.is_visible("1 h repeats")
   expect tab.texts(css(".name strong")) == ["School gym", "Bakery", "Weber barn", "Fire station"]
@@ -15,7 +16,7 @@ test "the page opens on the example's clock change" {
 }
 
 test "each of the example's roofs shows its convention, and why" {
-  tab = open_tab("/")
+  tab = open_page()
   expect tab.texts(css(".part option:checked")) == [
     "Energy in Wh", "Local time", "Start of interval",
     "Power in W", "Universal time (UTC)", "End of interval",
@@ -28,7 +29,7 @@ test "each of the example's roofs shows its convention, and why" {
 }
 
 test "a clock that would lose the repeated hour holds its roof back, until that's undone" {
-  tab = open_tab("/")
+  tab = open_page()
   tab.type("Clock of School gym", "Universal time (UTC)")
   expect tab.has_text(css("article .alert"), "Line 494 repeats 25 Oct 2026, 02:00")
   expect tab.texts(css(".name strong")) == ["Bakery", "Weber barn", "Fire station"]

@@ -1,17 +1,46 @@
 // The page's state: the roofs' exports, the treasurer's choices, and all that follows from them.
+import json { Json }
+import locale
+import page
+import storage
+import unicode
 import ./detect/suggest
 import ./example
-import ./roof { Choices, Roof }
+import ./report
+import ./roof { Choices, Roof, Source }
 import ./rules/alignment { Alignment }
 import ./rules/wall_clock { WallClock }
 
-var choices = Map<Text, Choices>()
+// The longest gap to fill, in quarter hours.
+pub const longest_limit = 32
+pub type Limit = Int where 0 <= it <= longest_limit
 
-pub live sources = example.sources()
-pub live zone = WallClock.named(example.zone_name) else panic("the example's zone is a real one")
+// `choices` is by roof.
+data Setup { zone_name: Text = "UTC", limit: Limit = 8, choices: Map<Text, Choices> = Map() }
+Setup is Json
 
-live exports = @sources.keys().filter_map(id => @sources.get(id)?.read(id))
+// The exports are saved apart from the rest, so that a change of mind doesn't read them all again.
+live saved_sources = storage.records<Source>("exports")
+live saved_setup = storage.slot("setup", Setup {})
+var example_setup = Setup { zone_name: example.zone_name }
+
+// Until there's a roof of her own, the page works on the example, and saves nothing.
+pub live is_loading = @saved_sources.is_loading
+pub live is_example = @saved_sources.all.is_empty()
+pub live sources = if @is_example { example.sources() } else { @saved_sources.all }
+live setup = if @is_example { @example_setup } else { @saved_setup.value }
+
+pub live limit = @setup.limit
+pub live zone_name = @setup.zone_name
+live zone = WallClock.named(@zone_name) else WallClock.fixed(0)
+live choices = @setup.choices
+
+live ids = @sources.keys().sorted_by(id => (@sources.get(id)?.number else 0, id))
+live exports = @ids.filter_map(id => @sources.get(id)?.read(id))
 live suggestions = suggest.suggest(@exports.map(export => export.sheet), @zone)
+
+// Only an export that another version of the page saved can be among these.
+pub live unreadable = @ids.filter(id => not @exports.any(export => export.id == id))
 
 pub live roofs = List.filled_by(@exports.size, at => {
   Roof(@exports[at], @suggestions[at], @choices.get(@exports[at].id) else Choices {}, @zone)
@@ -19,8 +48,10 @@ pub live roofs = List.filled_by(@exports.size, at => {
 
 // The roofs on the timeline, in the order that `aligned` has them.
 pub live placed = @roofs.filter(roof => not roof.is_held_back())
+pub live names = @placed.map(roof => roof.export.name)
 
-pub live aligned: Alignment? = some(alignment.align(roof.inputs(@placed), @zone, 8)) catch _ {
+// It's none if no roof is placed, or if they're too far apart.
+pub live aligned: Alignment? = some(alignment.align(roof.inputs(@placed), @zone, @limit)) catch _ {
   none
 }
 
@@ -30,4 +61,35 @@ pub fn energy_on_timeline(id: Str) -> Int? {
   (try @aligned).roofs[at].entries.sum(entry => entry.measured)
 }
 
-pub fn choose(id: Str, chosen: Choices) { @choices[id] = chosen }
+fn change_setup(change: pure fn(edit Setup)) {
+  if @is_example { change(edit @example_setup) } else { @saved_setup.change(change) }
+}
+
+pub fn choose(id: Str, chosen: Choices) { change_setup((edit it) => it.choices[id] = chosen) }
+pub fn set_zone(name: Str) { change_setup((edit it) => it.zone_name = name) }
+
+// Whether a roof other than `id` has this name, so that the table couldn't tell the two apart.
+pub fn is_name_taken(name: Str, id: Str?) -> Bool {
+  key = unicode.name_key(name)
+  key == unicode.name_key(report.all_roofs)
+    or @saved_sources.all.any(
+      (other, source) => other != id and unicode.name_key(source.name) == key
+    )
+}
+
+pub fn add(source: Source) {
+  // The zone is kept from the first day, so that the table doesn't change when the laptop travels.
+  if @saved_setup.found is none {
+    @saved_setup.set(Setup { zone_name: locale.zone_name() else "UTC" })
+  }
+
+  number = (@saved_sources.all.values().map(other => other.number).max() else -1) + 1
+  @saved_sources.set(page.uuid(), Source { ..source, number })
+}
+
+pub fn replace(id: Str, source: Source) { @saved_sources.set(id, source) }
+
+pub fn remove(id: Str) {
+  @saved_sources.remove(id)
+  @saved_setup.change(it => _ = it.choices.swap_remove(id))
+}

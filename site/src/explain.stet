@@ -1,5 +1,6 @@
 // The sentences in which the page gives its reasons.
 import ./detect/reason { Reason }
+import ./reading/sheet { Sheet, Unreadable, most_days }
 import ./rules/shift { Clash }
 import ./wording
 
@@ -31,6 +32,26 @@ pub fn clash(found: Clash) -> Text {
     :two_values => "Line {line} gives a second, different reading for {time}. Edit the export, and delete the one that's wrong."
     :too_large => "Line {line} comes to more than 100 MWh. Check the unit, or delete that line."
   }
+}
+
+pub fn unreadable(problem: Unreadable) -> Text {
+  match problem {
+    :no_stamps => "No readings were found. Each line needs a date, a time and a number, as in 2026-10-25 13:15,840."
+    :no_numbers => "There are times here, but no numbers beside them."
+    :one_reading => "It takes readings at two different times to tell how long each one lasts."
+    :too_coarse(minutes) =>
+      "These readings are {wording.length(minutes)} apart. They need to be hourly or finer."
+    :running_total => "This column keeps rising, like a meter's running total. It needs the power or the energy of each interval."
+    :mixed_stamps =>
+      "Some of these stamps give an offset from UTC, and some don't. Add them as two roofs."
+    :too_long =>
+      "These readings cover more than {most_days} days. Look for a mistyped year, or paste fewer."
+  }
+}
+
+pub fn contents(sheet: Sheet) -> Text {
+  (first, last) = (sheet.rows[0].stamp, sheet.rows[sheet.rows.size - 1].stamp)
+  "{sheet.rows.size.with_commas()} readings, every {wording.length(sheet.step)}, from {wording.date_and_time(first)} to {wording.date_and_time(last)}."
 }
 
 pub fn skipped_lines(lines: [Int]) -> Text {

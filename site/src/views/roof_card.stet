@@ -8,7 +8,7 @@ import ../rules/convention { Edge, Timebase, Unit }
 import ../rules/shift { Shifted }
 import ../wording
 
-pub view RoofCard(roof: Roof) {
+pub view RoofCard(roof: Roof, on.edit, on.remove) {
   live name = roof.export.name
   live sheet = roof.export.sheet
 
@@ -22,6 +22,33 @@ pub view RoofCard(roof: Roof) {
           "{@sheet.rows.size.with_commas()} readings, every {wording.length(@sheet.step)}"
         </small>
       </div>
+      if cooperative.is_example {
+        <button
+          class="ghost icon small"
+          aria-label="See the export of {@name}"
+          title="See the export"
+          on.click={on.edit()}
+        >
+          <Icon name={icons.file_text}/>
+        </button>
+      } else {
+        <button
+          class="ghost icon small"
+          aria-label="Edit {@name}"
+          title="Edit"
+          on.click={on.edit()}
+        >
+          <Icon name={icons.pencil}/>
+        </button>
+        <button
+          class="ghost icon small"
+          aria-label="Remove {@name}"
+          title="Remove"
+          on.click={on.remove()}
+        >
+          <Icon name={icons.trash}/>
+        </button>
+      }
     </header>
     <Part
       title="Unit"

@@ -1,0 +1,134 @@
+import test_tabs { becomes_true, css, open_tab, role }
+import ./helpers { export_of }
+import ./steps { add_roof, open_page }
+
+with test_tabs
+
+fn noon(heading: Str) -> Text {
+  "Start (local),{heading}\n" + export_of("2026-07-01", "12:00=100 12:15=200 12:30=300")
+}
+
+test "a pasted roof replaces the example, and is kept with its choices" {
+  tab = open_page()
+  add_roof(tab, " Ash ", noon("W"))
+  expect tab.texts(css("h3")) == ["Ash"]
+    and tab.texts(css("article dd")) == ["150.000 Wh", "150.000 Wh"]
+  tab.type("Unit of Ash", "Energy in Wh")
+  tab.reload()
+  expect becomes_true(5s, () => tab.texts(css("article dd")) == ["600.000 Wh", "600.000 Wh"])
+  expect tab.value("Time zone") == "Europe/Berlin"
+}
+
+test "the form says what it lacks, and adds nothing until it has it" {
+  tab = open_page()
+  add_roof(tab, "", "")
+  expect tab.texts(role(:alert)) == ["Paste the roof's readings first."]
+  tab.type("Readings", "2026-07-01 00:00,5\n2026-07-02 00:00,6")
+  tab.click("Add roof")
+  expect tab.is_visible("These readings are 24 h apart. They need to be hourly or finer.")
+  tab.type("Readings", noon("W") + "\nTotal,600")
+  expect tab.is_visible(
+    "3 readings, every 15 min, from 1 Jul 2026, 12:00 to 1 Jul 2026, 12:30. Line 5 has no reading."
+  )
+  tab.click("Add roof")
+  expect tab.texts(role(:alert)) == ["Give the roof a name."]
+  tab.click("Cancel")
+  expect tab.is_visible("Example") and tab.count(css("h3")) == 4
+}
+
+test "two roofs can't share a name, but one that's edited keeps its own" {
+  tab = open_page()
+  add_roof(tab, "Ash", noon("W"))
+  add_roof(tab, "ash", noon("Wh"))
+  expect tab.texts(role(:alert)) == ["The table already has a column called “ash”."]
+  tab.type("Name", "Birch")
+  tab.click("Add roof")
+  tab.click("Edit Ash")
+  tab.type("Readings", noon("kW"))
+  tab.click("Save")
+  expect tab.texts(css("h3")) == ["Ash", "Birch"]
+  expect tab.texts(css(".name small")) == ["150.00 kWh", "0.60 kWh"]
+}
+
+test "the column and the order of an ambiguous date can be chosen" {
+  tab = open_page()
+  tab.click("Add a roof")
+  tab.type("Name", "Ash")
+  tab.type("Readings", "Time,East (Wh),West (Wh)\n03/04/2026 12:00,1,10\n03/04/2026 12:15,2,20")
+  tab.type("Column to use", "West (Wh)")
+  tab.type("These dates can be read two ways", "Month, then day")
+  tab.click("Add roof")
+  expect tab.is_visible("Wednesday 4 March 2026") and tab.texts(css("article dd"))[0] == "30.000 Wh"
+}
+
+test "a file in UTF-16 is opened, and names its roof" {
+  tab = open_page()
+  tab.add_file(
+    "Mill.csv",
+    "text/csv",
+    [u8(0xff), 0xfe].list() + noon("Wh").bytes.flat_map(byte => [byte, 0].list()),
+  )
+  tab.click("Add a roof")
+  tab.drop_files(css(".drop-zone"), ["Mill.csv"])
+  expect becomes_true(5s, () => tab.value("Name") == "Mill")
+  tab.click("Add roof")
+  expect tab.texts(css("article dd"))[0] == "600.000 Wh"
+}
+
+test "removing a roof asks first, and the example comes back after the last" {
+  tab = open_page()
+  add_roof(tab, "Ash", noon("W"))
+  tab.click("Remove Ash")
+  tab.click("Cancel")
+  expect tab.texts(css("h3")) == ["Ash"]
+  tab.click("Remove Ash")
+  tab.click("Remove")
+  expect tab.is_visible("Example")
+}
+
+test "the wrong time zone holds back a repeated hour, and the right one keeps it" {
+  tab = open_page()
+  add_roof(
+    tab,
+    "Ash",
+    "t,Wh\n" + export_of("2026-11-01", "00:00=1 01:00=2 01:00=2 02:00=4 03:00=0"),
+  )
+  expect tab.has_text(css("article .alert"), "Line 4 repeats 1 Nov 2026, 01:00")
+  tab.type("Time zone", "new yo")
+  tab.press("enter")
+  expect tab.is_visible("100 quarter hours")
+    and tab.texts(css("article dd")) == ["9.000 Wh", "9.000 Wh"]
+  tab.type("Time zone", "Atlantis")
+  tab.press("tab")
+  expect tab.value("Time zone") == "America/New_York"
+}
+
+test "a guess can be confirmed" {
+  tab = open_page()
+  add_roof(tab, "Ash", noon("value"))
+  expect tab.texts(css(".part .badge"))[0] == "A guess"
+  tab.click("Confirm the unit of Ash")
+  expect tab.texts(css(".part .badge"))[0] == "Your choice"
+}
+
+test "roofs that are years apart say so" {
+  tab = open_page()
+  add_roof(tab, "Ash", noon("W"))
+  add_roof(tab, "Birch", noon("W").replace("2026", "2062"))
+  expect tab.is_visible(
+    "Together these roofs cover more than 800 days. Check their years, or remove one."
+  )
+}
+
+test "two tabs that add roofs at the same time keep both" {
+  (first, second) = (open_page(), open_page())
+  second.click("Add a roof")
+  second.type("Name", "Birch")
+  second.type("Readings", noon("Wh"))
+  add_roof(first, "Ash", noon("W"))
+  second.click("Add roof")
+  expect becomes_true(
+    5s,
+    () => [first, second].all(tab => tab.texts(css("h3")).sorted() == ["Ash", "Birch"]),
+  )
+}
