@@ -32,3 +32,4 @@ h2 { font-size: 1.3rem; }
 
 .roofs { display: grid; grid-template-columns: repeat(auto-fill, minmax(16rem, 1fr)); gap: 1rem; }
 .example { color: var(--muted-foreground); }
+.badge.estimate { background: var(--estimate-fill); color: var(--foreground); }

@@ -5,6 +5,7 @@ import ./reading/sheet { most_days }
 import ./roof { Source }
 import ./views/day_panel { DayPanel }
 import ./views/export_dialog { ExampleDialog, ExportDialog }
+import ./views/gaps { Gaps }
 import ./views/roof_card { RoofCard }
 import ./views/zone_picker { ZonePicker }
 
@@ -83,6 +84,7 @@ view Workbench() {
       }
     </div>
   </section>
+  if cooperative.aligned is some(aligned) { <Gaps aligned={aligned}/> }
 }
 
 view Notices() {

@@ -66,6 +66,7 @@ fn change_setup(change: pure fn(edit Setup)) {
 }
 
 pub fn choose(id: Str, chosen: Choices) { change_setup((edit it) => it.choices[id] = chosen) }
+pub fn set_limit(quarters: Limit) { change_setup((edit it) => it.limit = quarters) }
 pub fn set_zone(name: Str) { change_setup((edit it) => it.zone_name = name) }
 
 // Whether a roof other than `id` has this name, so that the table couldn't tell the two apart.

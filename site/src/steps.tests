@@ -1,5 +1,6 @@
 // Steps that the page tests share.
 import test_tabs { BrowserTab, becomes_true, open_blank_tab }
+import ./helpers { export_of }
 
 // The page, once it has read what's saved, on a device that's set to Berlin's time.
 pub fn open_page() -> BrowserTab {
@@ -15,4 +16,17 @@ pub fn add_roof(tab: BrowserTab, name: Str, text: Str) {
   tab.type("Name", name)
   tab.type("Readings", text)
   tab.click("Add roof")
+}
+
+// Adds a roof from local watt-hours such as "12:00=5 12:15=7", on the day the clocks went back.
+pub fn add_plain_roof(tab: BrowserTab, name: Str, readings: Str) {
+  add_roof(tab, name, "Start (local),Wh\n" + export_of("2026-10-25", readings))
+}
+
+// Ash lacks 12:15 and 12:30, and makes twice what Birch does around then.
+pub fn open_two_roofs() -> BrowserTab {
+  tab = open_page()
+  add_plain_roof(tab, "Ash", "11:45=400 12:00=600 12:45=1000")
+  add_plain_roof(tab, "Birch", "11:45=200 12:00=300 12:15=450 12:30=350 12:45=500")
+  tab
 }

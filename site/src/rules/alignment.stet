@@ -3,10 +3,11 @@ import ../reading/sheet { most_days }
 import ./entry { Entry, Total }
 import ./fill { Gap, Outcome }
 import ./likeness { likeness }
+import ./night
 import ./resample { Measured }
 import ./shift { Span }
 import ./timeline { Timeline }
-import ./wall_clock { WallClock, day_minutes, usual_quarters }
+import ./wall_clock { WallClock, day_minutes }
 
 // `neighbor` is the position of the roof that fills this one's gaps, or none for the best match.
 pub data Input { spans: List<Span>, neighbor: Int? = none }
@@ -25,8 +26,7 @@ pub fn Roof.neighbor_at(self, position: Int) -> Int? {
   if gap.from <= position and outcome is :filled(neighbor) { neighbor } else { none }
 }
 
-// `is_night` says, for each quarter hour, that all through its week the roofs make under a
-// twentieth of their peak at that time of day.
+// `is_night` has an answer for each quarter hour.
 pub data Alignment { timeline: Timeline, roofs: List<Roof>, is_night: List<Bool> }
 
 pub type Unaligned = no_roofs | too_long(first_day: Int, last_day: Int)
@@ -59,7 +59,8 @@ pub fn align(inputs: [Input], zone: WallClock, limit: Int) -> Alignment {
     })
   }
 
-  Alignment { is_night: nights(measured, timeline.size), timeline, roofs }
+  output = List.filled_by(timeline.size, at => measured.sum(quarters => quarters[at].energy))
+  Alignment { is_night: night.nights(output), timeline, roofs }
 }
 
 // What a roof measured is all in its quarter hours, and all in its daily totals.
@@ -110,24 +111,6 @@ fn curve(quarters: [Measured]) -> List<F64?> {
 fn most_alike(roof: Int, curves: [List<F64?>]) -> List<Int> {
   scores = curves.map(other => ((likeness(curves[roof], other) else 0.0) * 1e6).to_int_clamped())
   List.filled_by(curves.size, at => at).filter(at => at != roof).sorted_by(at => -scores[at])
-}
-
-// Many inverters write nothing in the dark, and those gaps shouldn't hide the ones that matter.
-// In a week with no output at all there's no telling, so none of it counts as night.
-fn nights(measured: [List<Measured>], size: Int) -> List<Bool> {
-  output = List.filled_by(size, at => measured.sum(quarters => quarters[at].energy))
-  var is_night = List<Bool>()
-  for day_start in 0..size by usual_quarters {
-    var best = List.filled(usual_quarters, 0)
-    for at in max(day_start - 3 * usual_quarters, 0)..min(day_start + 4 * usual_quarters, size) {
-      best[at % usual_quarters] = max(best[at % usual_quarters], output[at])
-    }
-
-    peak = best.max() else 0
-    is_night.append(best[..min(usual_quarters, size - day_start)].map(energy => energy * 20 < peak))
-  }
-
-  is_night
 }
 
 // How many of a roof's quarter hours in this range lack energy that the sun may have given.
