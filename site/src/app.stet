@@ -6,6 +6,7 @@ import ./roof { Source }
 import ./views/day_panel { DayPanel }
 import ./views/export_dialog { ExampleDialog, ExportDialog }
 import ./views/gaps { Gaps }
+import ./views/results { Results }
 import ./views/roof_card { RoofCard }
 import ./views/zone_picker { ZonePicker }
 
@@ -84,7 +85,10 @@ view Workbench() {
       }
     </div>
   </section>
-  if cooperative.aligned is some(aligned) { <Gaps aligned={aligned}/> }
+  if cooperative.aligned is some(aligned) { 
+    <Gaps aligned={aligned}/>
+    <Results aligned={aligned}/>
+  }
 }
 
 view Notices() {

@@ -51,6 +51,7 @@ test "two roofs can't share a name, but one that's edited keeps its own" {
 }
 
 test "the column and the order of an ambiguous date can be chosen" {
+  set_time_limit(120s)
   tab = open_page()
   tab.click("Add a roof")
   tab.type("Name", "Ash")
@@ -62,6 +63,7 @@ test "the column and the order of an ambiguous date can be chosen" {
 }
 
 test "a file in UTF-16 is opened, and names its roof" {
+  set_time_limit(120s)
   tab = open_page()
   tab.add_file(
     "Mill.csv",

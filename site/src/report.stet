@@ -55,14 +55,15 @@ fn quarter_row(
     cells.push(status(roof, position, names))
   }
 
-  together = aligned.total(position, position + 1)
+  together = aligned.total(aligned.every_roof(), position, position + 1)
   cells + amounts(together, dialect) + [summary(together)]
 }
 
 fn total_row(aligned: Alignment, index: Int, dialect: Dialect) -> List<Text> {
   day = aligned.timeline.days[index]
   var cells: List<Text> = ["day total", "{day.date()}", "", "", "", "{day.size()}"]
-  for total in aligned.roofs.map(roof => roof.totals[index]) + [aligned.total(day.from, day.to)] {
+  for total in aligned.roofs.map(roof => roof.totals[index])
+      + [aligned.total(aligned.every_roof(), day.from, day.to)] {
     cells.append(amounts(total, dialect) + [summary(total)])
   }
 
@@ -86,7 +87,7 @@ pub fn status(roof: Roof, position: Int, names: [Text]) -> Text {
   if roof.neighbor_at(position) is some(neighbor) { "{mark} from {names[neighbor]}" } else { mark }
 }
 
-fn summary(total: Total) -> Text {
+pub fn summary(total: Total) -> Text {
   counts = [
     (total.estimates, "estimated"),
     (total.spread, "spread"),

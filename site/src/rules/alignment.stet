@@ -123,7 +123,9 @@ pub fn Alignment.missing_in_daylight(self, roof: Int, from: Int, to: Int) -> Int
   count
 }
 
-// Every roof together, over a range of the timeline.
-pub fn Alignment.total(self, from: Int, to: Int) -> Total {
-  Total.of(@roofs.flat_map(roof => roof.entries[from..to].list()))
+pub fn Alignment.every_roof(self) -> List<Int> { List.filled_by(@roofs.size, at => at) }
+
+// Some of the roofs together, over a range of the timeline.
+pub fn Alignment.total(self, roofs: [Int], from: Int, to: Int) -> Total {
+  Total.of(roofs.flat_map(roof => @roofs[roof].entries[from..to].list()))
 }
