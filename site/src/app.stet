@@ -85,7 +85,7 @@ view Workbench() {
       }
     </div>
   </section>
-  if cooperative.aligned is some(aligned) { 
+  if cooperative.aligned is some(aligned) {
     <Gaps aligned={aligned}/>
     <Results aligned={aligned}/>
   }
@@ -97,6 +97,13 @@ view Notices() {
       <span class="badge primary">"Example"</span>
       " Four made-up roofs in Germany, around the night the clocks went back. Your first roof replaces them."
     </p>
+  }
+  for roof in cooperative.roofs key roof.export.id {
+    if roof.is_held_back() {
+      <p class="alert danger">
+        "{roof.export.name} is held back from the timeline. Its card below says why."
+      </p>
+    }
   }
   for id in cooperative.unreadable {
     name = cooperative.sources.get(id)?.name else ""

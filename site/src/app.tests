@@ -1,5 +1,5 @@
 import test_tabs { css }
-import ./steps { open_page }
+import ./steps { open_page, open_two_roofs }
 
 with test_tabs
 
@@ -35,4 +35,34 @@ test "a clock that would lose the repeated hour holds its roof back, until that'
   expect tab.texts(css(".name strong")) == ["Bakery", "Weber barn", "Fire station"]
   tab.click("Use the suggested clock of School gym")
   expect tab.count(css("article .alert")) == 0 and tab.count(css(".lane")) == 4
+}
+
+test "pointing at the chart reads out each roof's quarter hour" {
+  set_time_limit(120s)
+  tab = open_two_roofs()
+  width = tab.bounding_box(css(".plots")).width
+
+  // 12:15 is the 54th of the day's 100 quarter hours.
+  tab.point_at(css(".plots"), width * 0.535, 20.0)
+  expect tab.is_visible("12:15 UTC+01:00")
+  expect tab.texts(css(".name small")) == ["900.0 Wh estimated from Birch", "450.0 Wh measured"]
+}
+
+test "estimates are drawn only at the last stage" {
+  tab = open_two_roofs()
+  expect tab.count(css("path.estimated")) == 2 and tab.count(css(".hole")) == 0
+  tab.click("Resampled")
+  expect tab.count(css("path.estimated")) == 0 and tab.attribute(css(".hole"), "x") == "795"
+}
+
+test "the page fits a phone" {
+  set_time_limit(120s)
+  tab = open_page()
+  tab.resize(360, 740)
+  expect not tab.overflows_horizontally(css("html"))
+}
+
+test "nothing that's clicked or typed breaks the page" {
+  set_time_limit(120s)
+  open_two_roofs().run_random_steps(60)
 }

@@ -16,7 +16,7 @@ pub fn reason(why: Reason) -> Text {
       "Its daylight runs on unmoved through the clock change on {wording.short_day(day)}."
     :heading(text) => "Its heading says “{text}”."
     :whole_days => "Read this way, it covers whole days."
-    :curves(percent, runner_up) => "Its daylight curve matches the other roofs' {percent}% this way, and at best {runner_up}% otherwise."
+    :curves(percent, runner_up) => "Its curve matches the other roofs at {percent}%, against {runner_up}% for the next best choice."
     :midday(minute) =>
       "This puts the middle of its daylight at {wording.time(minute)}, winter time."
     :peak(watts) => "This makes its peak {wording.kilowatts(watts)} kW."

@@ -13,7 +13,7 @@ test "a gap is filled up to the limit, and no further" {
   tab.type("Longest gap to fill", "1")
   expect tab.texts(css(".gaps tbody td"))[3..] == ["Empty: over the limit", ""]
   expect tab.is_visible("0 gaps filled, and 1 left empty in daylight.")
-  expect tab.texts(css(".name small")) == ["2.00 kWh", "1.80 kWh"]
+  expect tab.texts(css(".name small")) == ["2.00 kWh, incomplete", "1.80 kWh"]
 }
 
 test "a chosen neighbor is used until it's removed" {

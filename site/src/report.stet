@@ -8,9 +8,9 @@ import ./wording
 pub const all_roofs = "All roofs"
 
 // Spreadsheets that write a decimal comma expect semicolons.
-pub table Dialect | label: Str                    | separator: csv.Separator | decimal_mark: Str {
-  commas          | "1.5, with commas between"    | ','                      | "."
-  semicolons      | "1,5 with semicolons between" | ';'                      | ","
+pub table Dialect | label: Str            | separator: csv.Separator | decimal_mark: Str {
+  commas          | "Decimal point (1.5)" | ','                      | "."
+  semicolons      | "Decimal comma (1,5)" | ';'                      | ","
 }
 
 // `names` has one for each of the alignment's roofs.

@@ -37,8 +37,9 @@ fn Verdict.finding<T: Equal + Copy + Owned>(
     List.filled_by(@totals.size, at => at).filter(at => part_of(@survey.options[at]) != choice)
 
   // A long export has a clue at each clock change, and the strongest says enough.
-  strongest = clues.filter(clue => clue.choices.has(choice)).min_by(clue => -clue.points)
-  reasons = [strongest?.reason, @curves_reason(rivals)].filter_map(reason => reason)
+  agreeing = clues.filter(clue => clue.choices.has(choice))
+  strongest = agreeing.min_by(clue => -clue.points)?.reason
+  reasons = [strongest, @curves_reason(rivals)].filter_map(reason => reason)
   Finding { choice, reasons, is_guess: rivals.any(at => @totals[@best] - @totals[at] < clear_lead) }
 }
 

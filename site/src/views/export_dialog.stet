@@ -85,7 +85,13 @@ pub view ExportDialog(id: Text?, saved: Source, on.close) {
       <label>"Name" <input autofocus autocomplete="off" maxlength="60" value={edit @name}/></label>
       <label>
         "Readings"
-        <textarea wrap="off" spellcheck="false" placeholder={sample} value={edit @text}></textarea>
+        <textarea
+          wrap="off"
+          spellcheck="false"
+          placeholder={sample}
+          value={edit @text}
+          on.drop={if not event.files.is_empty() { open(event.files) }}
+        ></textarea>
       </label>
       <uploads.DropZone class="drop" on.files={open(value)}>
         <uploads.FileButton accept=".csv,.tsv,.txt" multiple={false} on.files={open(value)}>

@@ -32,11 +32,14 @@ path { vector-effect: non-scaling-stroke; stroke-linejoin: round; }
 .cursor small { bottom: 100%; left: 0; padding: 0 0.4rem; border-radius: 0.25rem; background: var(--foreground); color: var(--background); }
 .cursor.late small { left: auto; right: 0; }
 
-/* On a phone each name lies over its lane's night, where there's nothing to hide. */
+/* On a phone each name is above its lane. */
 @media (max-width: 44rem) {
-  .lanes { --lane: 6rem; grid-template-columns: 1fr; }
+  .lanes { --lane: 6rem; grid-template-columns: minmax(0, 1fr); }
   .names, .plots { grid-area: 1 / 1; }
-  .names { z-index: 1; pointer-events: none; width: 34%; }
-  .name { align-content: start; padding: 0.4rem 0 0; }
+  .names { z-index: 1; pointer-events: none; }
+  .name { display: flex; align-items: baseline; justify-content: space-between; gap: 0.5rem; padding: 0.4rem 0 0; }
+  .name strong, .name small { background: var(--card); white-space: nowrap; }
+  .lane { padding-top: 1.4rem; }
+  .peak { top: auto; bottom: 0.2rem; font-size: 0.7rem; }
   .tick small { font-size: 0.7rem; }
 }

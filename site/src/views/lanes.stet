@@ -47,7 +47,10 @@ pub view Lanes(aligned: Alignment, exports: List<Export>, index: Int, stage: Sta
 fn day_total(aligned: Alignment, roof: Int, index: Int) -> Text {
   total = aligned.roofs[roof].totals[index]
   if total.is_empty() { return "No readings" }
-  "{wording.kilowatt_hours(total.energy())} kWh{if total.estimates > 0 { ", with estimates" } else { "" }}"
+  day = aligned.timeline.days[index]
+  energy = "{wording.kilowatt_hours(total.energy())} kWh"
+  if aligned.missing_in_daylight(roof, day.from, day.to) > 0 { return "{energy}, incomplete" }
+  if total.estimates > 0 { "{energy}, with estimates" } else { energy }
 }
 
 fn reading_at(aligned: Alignment, roof: Int, position: Int, names: [Text]) -> Text {

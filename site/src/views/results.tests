@@ -13,6 +13,7 @@ test "the daily totals add up the roofs, and say what's estimated and what's mis
 }
 
 test "the quarter hours show both passes through the repeated hour, and mark what wasn't measured" {
+  set_time_limit(120s)
   tab = open_page()
   add_plain_roof(tab, "Ash", "00:00=4 00:15=8 00:45=16")
   add_plain_roof(tab, "Birch", "00:00=2 00:15=4 00:30=5 00:45=8")
@@ -25,7 +26,7 @@ test "the quarter hours show both passes through the repeated hour, and mark wha
 
 test "the download is the table, in the chosen format" {
   tab = open_two_roofs()
-  tab.type("Number format", "1,5 with semicolons between")
+  tab.type("Number format", "Decimal comma (1,5)")
   tab.click("Download table")
   [file] = tab.downloads() else panic("there's one download")
   lines = file.text().lines()
