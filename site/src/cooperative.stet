@@ -31,8 +31,9 @@ pub live sources = if @is_example { example.sources() } else { @saved_sources.al
 live setup = if @is_example { @example_setup } else { @saved_setup.value }
 
 pub live limit = @setup.limit
-pub live zone_name = @setup.zone_name
-live zone = WallClock.named(@zone_name) else WallClock.fixed(0)
+live wanted_zone = @setup.zone_name
+pub live zone_name = if WallClock.named(@wanted_zone) is none { "UTC" } else { @wanted_zone }
+live zone = WallClock.named(@zone_name) else panic("UTC is a zone")
 live choices = @setup.choices
 
 live ids = @sources.keys().sorted_by(id => (@sources.get(id)?.number else 0, id))

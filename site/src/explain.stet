@@ -50,7 +50,7 @@ pub fn unreadable(problem: Unreadable) -> Text {
 }
 
 pub fn contents(sheet: Sheet) -> Text {
-  (first, last) = (sheet.rows[0].stamp, sheet.rows[sheet.rows.size - 1].stamp)
+  (first, last) = (sheet.first_stamp, sheet.last_stamp)
   "{sheet.rows.size.with_commas()} readings, every {wording.length(sheet.step)}, from {wording.date_and_time(first)} to {wording.date_and_time(last)}."
 }
 

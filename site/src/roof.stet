@@ -41,13 +41,7 @@ pub fn Source.read(self, id: Str) -> Export? {
 // A roof that's held back isn't on the timeline, since it would lose a reading there.
 pub type Standing = shifted(Shifted) | held_back(Clash)
 
-pub data Roof {
-  export: Export,
-  suggestion: Suggestion,
-  choices: Choices,
-  convention: Convention,
-  standing: Standing,
-}
+pub data Roof { export: Export, suggestion: Suggestion, choices: Choices, standing: Standing }
 
 pub fn Roof.new(export: Export, suggestion: Suggestion, choices: Choices, zone: WallClock) -> Roof {
   convention = Convention {
@@ -60,7 +54,7 @@ pub fn Roof.new(export: Export, suggestion: Suggestion, choices: Choices, zone: 
     Standing.held_back(clash)
   }
 
-  Roof { export, suggestion, choices, convention, standing }
+  Roof { export, suggestion, choices, standing }
 }
 
 pub fn Roof.is_held_back(self) -> Bool { @standing is :held_back(_) }

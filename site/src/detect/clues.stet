@@ -31,9 +31,7 @@ pub fn clock_clues(sheet: Sheet, zone: WallClock) -> List<Clue<Timebase>> {
 fn clue_at(change: Change, sheet: Sheet, zone: WallClock) -> Clue<Timebase>? {
   jump = change.offset - zone.offset_at(change.at - 1)
   stamp = change.at + min(change.offset, change.offset - jump)
-  if jump == 0 or not (sheet.rows[0].stamp <= stamp < sheet.rows[sheet.rows.size - 1].stamp) {
-    return none
-  }
+  if jump == 0 or not (sheet.first_stamp <= stamp < sheet.last_stamp) { return none }
 
   day = stamp / day_minutes
   count = rows_between(sheet, stamp, stamp + hour + sheet.step).size
@@ -95,8 +93,8 @@ pub fn edge_clues(sheet: Sheet) -> List<Clue<Edge>> {
 // People export whole days, which run from 00:00 to 23:45, or else from 00:15 to 24:00. On another
 // clock those days begin at another hour, which tells nothing if the readings are hourly.
 fn edge_of_whole_days(sheet: Sheet) -> Edge? {
-  first = sheet.rows[0].stamp
-  minutes = sheet.rows[sheet.rows.size - 1].stamp - first + sheet.step
+  first = sheet.first_stamp
+  minutes = sheet.last_stamp - first + sheet.step
   if minutes < day_minutes - hour or not [-hour, 0, hour].has(daylight.minutes_after(minutes, 0)) {
     return none
   }

@@ -76,7 +76,6 @@ pub fn Curve.match_with(self, other: Curve) -> F64? {
 // A year has far more quarter hours than a comparison needs. These strides share no factor with 96,
 // so each still visits every time of day.
 pub fn stride_for(sheets: [Sheet]) -> Int {
-  minutes =
-    sheets.map(sheet => sheet.rows[sheet.rows.size - 1].stamp - sheet.rows[0].stamp).max() else 0
+  minutes = sheets.map(sheet => sheet.last_stamp - sheet.first_stamp).max() else 0
   [1, 5, 7].first_where(stride => minutes / quarter_hour / stride <= 6000) else 11
 }

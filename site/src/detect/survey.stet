@@ -20,7 +20,7 @@ pub data Survey {
 const usual_midday = 12 * hour + 15
 
 pub fn Survey.new(sheet: Sheet, zone: WallClock, stride: Int) -> Survey {
-  near = sheet.rows[0].stamp
+  near = sheet.first_stamp
   var options = List<Option>()
   for timebase in distinct_timebases(sheet, zone) {
     for edge in Edge.all {
@@ -44,7 +44,7 @@ fn distinct_timebases(sheet: Sheet, zone: WallClock) -> List<Timebase> {
   if sheet.has_offsets() { return [:universal] }
   var seen = Set<List<Int>>(), distinct = List<Timebase>()
   for timebase in Timebase.all {
-    clock = timebase.clock(zone, sheet.rows[0].stamp)
+    clock = timebase.clock(zone, sheet.first_stamp)
     offsets = sheet.rows.map(row => Int(clock.offset_at(row.stamp)))
     if not seen.has(offsets) { distinct.push(timebase) }
     seen.add(offsets)

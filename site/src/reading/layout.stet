@@ -18,8 +18,8 @@ pub fn StampColumns.text_in(self, line: Line) -> Text {
 // `body` begins at the first line that has a stamp, and `headings` is the line above it.
 pub data Layout { headings: Line, body: List<Line>, stamps: StampColumns }
 
-// How many lines of titles and notes may come before the readings.
-const longest_preamble = 50
+// The readings have to begin within this many lines.
+const lines_to_search = 50
 
 pub fn Layout.find(text: Str) -> Layout? {
   for separator in [
@@ -27,11 +27,14 @@ pub fn Layout.find(text: Str) -> Layout? {
   ] {
     if not text.has(separator) { continue }
     lines = split(text, separator) catch _ { continue }
-    for at, line in lines[..min(lines.size, longest_preamble)] {
-      stamps = stamp_columns(line) else continue
-      headings = if at > 0 { lines[at - 1] } else { Line { number: 0, cells: [] } }
-      return Layout { headings, body: lines[at..], stamps }
-    }
+    found = lines[..min(lines.size, lines_to_search)].map(stamp_columns)
+
+    // A title may have a date too, but the readings outnumber it.
+    stamps =
+      found.filter_map(it => it).max_by(it => found.count(other => other == it)) else continue
+    at = found.find(stamps) else continue
+    headings = if at > 0 { lines[at - 1] } else { Line { number: 0, cells: [] } }
+    return Layout { headings, body: lines[at..], stamps }
   }
 
   none

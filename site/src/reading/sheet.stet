@@ -20,6 +20,8 @@ pub data Column { key index: Int, heading: Text }
 pub data Sheet {
   rows: List<Row>,  // Oldest first, and otherwise as they were pasted.
   step: Step,
+  first_stamp: Int,
+  last_stamp: Int,
   stamp_heading: Text = "",
   heading: Text = "",
   skipped_lines: List<Int> = [],  // These have no stamp or no number.
@@ -79,13 +81,19 @@ pub fn Sheet.read(layout: Layout, column: Int? = none, order: DateOrder? = none)
   step = Step.of(spacing) else fail Unreadable.too_coarse(spacing)
   if 0 < rows.count(row => row.offset is none) < rows.size { fail Unreadable.mixed_stamps }
   stamps = rows.map(row => row.stamp)
-  if (stamps.max() else 0) - (stamps.min() else 0) > most_days * day_minutes {
-    fail Unreadable.too_long
-  }
-
+  (first_stamp, last_stamp) = (stamps.min() else 0, stamps.max() else 0)
+  if last_stamp - first_stamp > most_days * day_minutes { fail Unreadable.too_long }
   if is_running_total(rows) { fail Unreadable.running_total }
   stamp_heading = layout.stamps.text_in(layout.headings)
-  Sheet { rows, step, stamp_heading, heading: chosen.heading, skipped_lines }
+  Sheet {
+    rows,
+    step,
+    first_stamp,
+    last_stamp,
+    stamp_heading,
+    heading: chosen.heading,
+    skipped_lines,
+  }
 }
 
 pub fn Sheet.parse(text: Str, column: Int? = none, order: DateOrder? = none) -> Sheet {

@@ -10,6 +10,7 @@ test "exports are read in the shapes that they come in" {
     "2026-10-25 12:00\t1,5\r\n2026-10-25 12:15\t2",
     "sep=;\nPlant 7\n\nDatum;Uhrzeit;kW\n25.10.2026;12:00;1,5\n25.10.2026;12:15;2,0\n",
     "Serial,When,Volts,Produced (Wh)\n2130012345,\"10/25/2026 12:00 PM\",230,\"1.5\"\n2130012345,\"10/25/2026 12:15 PM\",231,2\n",
+    "Exported;01.11.2026 09:30;\nt;W;\n25.10.2026 12:00;1,5;\n25.10.2026 12:15;2;",
     "newest first,W\n2026-10-25 12:15,2\n2026-10-25 12:00,1.5\n",
   )
   sheet = Sheet.parse(text)
@@ -23,6 +24,12 @@ test "lines without a reading are listed, and aren't taken for zero" {
   )
   expect readings(sheet) == [(0, 1000), (10, 3000), (15, 4000)]
   expect sheet.skipped_lines == [3, 7] and sheet.step == 5
+}
+
+test "months that were pasted out of order still have their true ends" {
+  sheet =
+    Sheet.parse("2026-10-25 12:00,1\n2026-10-25 12:15,1\n2026-09-25 12:00,1\n2026-09-25 12:15,1")
+  expect (sheet.first_stamp, sheet.last_stamp) == (noon - 30 * day_minutes, noon + 15)
 }
 
 test "another column can be chosen" {

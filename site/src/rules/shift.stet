@@ -44,18 +44,21 @@ pub fn shift(sheet: Sheet, convention: Convention, zone: WallClock) -> Shifted {
   Shifted { spans, dropped: sheet.rows.size - spans.size }
 }
 
-// The clock that a sheet's plain stamps are on.
-pub fn clock_of(sheet: Sheet, convention: Convention, zone: WallClock) -> WallClock {
-  if sheet.has_offsets() { return WallClock.fixed(0) }
-  convention.timebase.clock(zone, sheet.rows[0].stamp)
+// Some loggers write a Z after a local time. So a written offset counts only in universal time.
+fn stamp_of(row: Row, convention: Convention) -> Int {
+  if convention.timebase == :universal { row.plain_stamp() } else { row.stamp }
 }
 
 // Returns the rows in order of time. One with no instant left is dropped only if it's an exact copy
 // or says zero for a time that never was.
 fn place_rows(sheet: Sheet, convention: Convention, zone: WallClock) -> List<Placed> {
-  clock = clock_of(sheet, convention, zone)
+  clock = convention.timebase.clock(zone, sheet.first_stamp)
   var kept = Map<Int, Row>(), left_over = List<Row>()
-  for at, found in placing.place(sheet.rows.map(row => row.plain_stamp()), clock, convention.edge) {
+  for at, found in placing.place(
+    sheet.rows.map(row => stamp_of(row, convention)),
+    clock,
+    convention.edge,
+  ) {
     if found is some(instant) {
       kept[instant] = sheet.rows[at]
     } else {
@@ -65,9 +68,9 @@ fn place_rows(sheet: Sheet, convention: Convention, zone: WallClock) -> List<Pla
 
   var repeats = List<Row>(), conflict: Row? = none
   for row in left_over {
-    instants = placing.meanings(row.plain_stamp(), clock, convention.edge)
+    instants = placing.meanings(stamp_of(row, convention), clock, convention.edge)
     if instants.is_empty() {
-      if row.figure != 0 { fail Clash { kind: :skipped_time, row } }
+      if row.figure != 0 or kept.is_empty() { fail Clash { kind: :skipped_time, row } }
       continue
     }
 

@@ -25,8 +25,14 @@ test "each clock and edge puts a reading at its own time" {
   expect spans("2026-07-01", readings, :local, edge: :end) == [(570, 30, 1), (600, 30, 2)]
 }
 
-test "a written offset overrules the chosen clock" {
-  expect spans(autumn, "02:00+02:00=1 02:00+01:00=2", :winter) == [(0, 60, 1), (60, 60, 2)]
+test "a written offset is used, unless the stamps are said to be local in spite of it" {
+  expect spans(autumn, "02:00+02:00=1 02:00+01:00=2", :universal) == [(0, 60, 1), (60, 60, 2)]
+  expect spans(autumn, "02:00Z=1 02:00Z=2 03:00Z=3", :local)
+    == [(0, 60, 1), (60, 60, 2), (120, 60, 3)]
+}
+
+test "an export that's all in the skipped hour is refused" {
+  expect spans("2026-03-29", "02:15=0 02:30=0", :local) fails Clash { kind: :skipped_time, .. }
 }
 
 test "the repeated hour is kept, though its readings are the same" {

@@ -3,6 +3,7 @@ import icons { Icon }
 import ../cooperative
 import ../detect/reason { Finding }
 import ../explain
+import ../reading/sheet { Sheet }
 import ../roof { Choices, Roof }
 import ../rules/convention { Edge, Timebase, Unit }
 import ../rules/shift { Shifted }
@@ -62,14 +63,8 @@ pub view RoofCard(roof: Roof, on.edit, on.remove) {
       title="Clock"
       roof={@name}
       finding={roof.suggestion.timebase}
-      chosen={if @sheet.has_offsets() { none } else { roof.choices.timebase }}
-      options={
-        if @sheet.has_offsets() {
-          [(Timebase.universal, "As written")]
-        } else {
-          Timebase.all.map(it => (it, Text(it.label)))
-        }
-      }
+      chosen={roof.choices.timebase}
+      options={Timebase.all.map(it => (it, clock_label(it, @sheet)))}
       on.choose={choose(Choices { ..roof.choices, timebase: value })}
     />
     <Part
@@ -95,6 +90,10 @@ pub view RoofCard(roof: Roof, on.edit, on.remove) {
       }
     </footer>
   </article>
+}
+
+fn clock_label(timebase: Timebase, sheet: Sheet) -> Text {
+  if timebase == :universal and sheet.has_offsets() { "As its stamps say" } else { timebase.label }
 }
 
 // One of the three parts of a convention. `on.choose` is given none to go back to the suggestion.
