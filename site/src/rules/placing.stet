@@ -95,3 +95,19 @@ fn choose(free: [Int], previous: Int, comes_again: Bool) -> Int? {
     free.first_where(instant => instant > previous) else earliest
   }
 }
+
+// The repeated hour is never discarded: if the clock showed a stamp twice, and the export has it no
+// more than twice, then both of those readings are placed.
+pub proof fn keeps_both_passes(
+  stamps: [Int],
+  clock: WallClock,
+  i: Int,
+  j: Int,
+  early: Int,
+  late: Int,
+) {
+  require 0 <= i < stamps.size and 0 <= j < stamps.size and stamps[i] == stamps[j]
+  require every other in 0..stamps.size { stamps[other] != stamps[i] or other == i or other == j }
+  require early < late and clock.shows(early) == stamps[i] and clock.shows(late) == stamps[i]
+  claim place(stamps, clock, :start)[i] is not none
+}

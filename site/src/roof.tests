@@ -1,0 +1,105 @@
+// These follow exports through every stage, from their text to the table.
+import ./example { Plant, Sky }
+import ./gap_list { GapList }
+import ./helpers { berlin, midnight }
+import ./plot { Stage }
+import ./report
+import ./rules/alignment
+import ./wording
+
+fn roofs_of(texts: [Text], zone: WallClock, choices: Choices = Choices {}) -> List<Roof> {
+  exports = texts.filter_map(text => Source { number: 0, name: "Roof", text }.read("id"))
+  suggestions = suggest.suggest(exports.map(export => export.sheet), zone)
+  List.filled_by(exports.size, at => Roof(exports[at], suggestions[at], choices, zone))
+}
+
+test "a year of the example comes out at what its texts add up to" {
+  set_time_limit(120s)
+  sky = Sky(berlin(), midnight("2026-01-01") / 1440, 365, 7)
+  texts = example.plants.map(plant => plant.export(sky, berlin()))
+  aligned = alignment.align(inputs(roofs_of(texts, berlin())), berlin(), 8)
+  odd_days = aligned.timeline.days.filter(day => day.size() != 96)
+  expect aligned.timeline.days.size == 365
+  expect odd_days.map(day => "{day.date()} {day.size()}") == ["2026-03-29 92", "2026-10-25 100"]
+
+  // In turn, a last digit is a watt-hour, a watt for 5 minutes, a watt-hour, and a watt for 15.
+  for at, per_watt_hour in [1, 12, 1, 4] {
+    digits = texts[at].lines()[1..].sum(line => last_number(line, example.plants[at]))
+    expect aligned.roofs[at].totals.sum(total => total.measured) == digits * 1000 / per_watt_hour
+  }
+}
+
+fn last_number(line: Str, plant: Plant) -> Int {
+  cell =
+    line.cut_last(plant.pattern[plant.pattern.size - 1]).1 else panic("each line has two cells")
+  cell.replace(".", "").replace(",", "").to_int() else panic("that's a number")
+}
+
+test "an estimate is near what the roof would have measured" {
+  sky = Sky(berlin(), example.first_day, example.day_count, 1)
+  totals = [example.plants, example.plants.map(plant => Plant { ..plant, outages: [] })].map(
+    plants => {
+      roofs = roofs_of(plants.map(plant => plant.export(sky, berlin())), berlin())
+      alignment.align(inputs(roofs), berlin(), 8).total([0, 1], 0, 964)
+    }
+  )
+  truth = totals[1].measured - totals[0].measured
+  expect truth > 0 and (totals[0].estimated - truth).abs() * 10 < truth
+}
+
+type Night = autumn | spring | midnight_change | half_hour_change
+
+table night_in(night: Night) -> (Str, Str) {
+  :autumn           => ("Europe/Berlin", "2025-10-26")
+  :spring           => ("America/New_York", "2025-03-09")
+  :midnight_change  => ("America/Santiago", "2025-04-06")
+  :half_hour_change => ("Australia/Lord_Howe", "2025-04-06")
+}
+
+// Each reading is some minutes after the last, which may be back in time.
+data Jumble { step: u8, readings: List<(i8, i32)> }
+
+fn Jumble.text(self, start: Int) -> Text {
+  var text = "", stamp = start
+  for (drift, figure) in @readings {
+    stamp += Int(@step % 60) + 1 + (if drift % 4 == 0 { Int(drift) } else { 0 })
+    text.add("{wording.universal(stamp).replace("Z", "")},{figure / 1000}\n")
+  }
+
+  text
+}
+
+test "any jumble around a clock change is either held back or kept whole" (
+  jumbles: List<Jumble>,
+  night: Night,
+  unit: Unit?,
+  timebase: Timebase?,
+  edge: Edge?,
+) {
+  set_time_limit(120s)
+  (name, date) = night_in(night)
+  zone = WallClock.named(name) else panic("that's a zone")
+  texts = jumbles[..min(jumbles.size, 3)].map(jumble => jumble.text(midnight(date) - 90))
+  roofs = roofs_of(texts, zone, choices: Choices { unit, timebase, edge })
+    .filter(roof => not roof.is_held_back())
+  if roofs.is_empty() { return }
+  aligned = alignment.align(inputs(roofs), zone, 8)
+  names = roofs.map(roof => roof.export.name)
+  expect report.write(aligned, names, :commas).lines().size
+    == 1 + aligned.timeline.size + aligned.timeline.days.size
+  _ = GapList(aligned, names)
+  for at, roof in aligned.roofs {
+    distinct = Set.of(
+      roofs[at].export.sheet.rows.filter(row => row.figure != 0).map(row => (row.stamp, row.figure))
+    )
+    expect roof.spans.size >= distinct.size
+    expect roof.totals.sum(total => total.measured) == roof.spans.sum(span => span.energy)
+    for day in aligned.timeline.days {
+      for stage in Stage.all {
+        _ = plot.outline(plot.measured_bars(roof, aligned.timeline, day, stage), 1.0)
+      }
+
+      _ = plot.line(plot.others_bars(aligned, at, day), 1.0)
+    }
+  }
+}
