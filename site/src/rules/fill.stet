@@ -73,9 +73,7 @@ fn find_gaps(own: [Measured]) -> List<Gap> {
 
   var gaps = List<Gap>(), last_whole = -1
   for at, quarter in own {
-    invariant every gap in gaps { is_gap(own, gap) }
     invariant -1 <= last_whole < at and (last_whole < 0 or own[last_whole].minutes >= quarter_hour)
-    invariant every since in last_whole + 1..at { own[since].minutes < quarter_hour }
 
     if not quarter.is_whole() { continue }
     if 0 <= last_whole < at - 1 { gaps.push(Gap { from: last_whole + 1, to: at }) }

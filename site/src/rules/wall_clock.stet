@@ -72,7 +72,6 @@ pub fn WallClock.instants_of(self, stamp: Int) -> List<Int> {
 
   var instants = List<Int>()
   for at, offset in @offsets {
-    invariant every instant in instants { @shows(instant) == stamp }
     invariant every tried in @offsets[..at] {
       if @offset_at(stamp - tried) == tried { instants.has(stamp - tried) }
     }
@@ -135,10 +134,9 @@ pub proof fn day_lengths(clock: WallClock, day: Int, change: Int, before: Offset
 
   spec start = day * usual_quarters - before / quarter_hour
   spec end = (day + 1) * usual_quarters - after / quarter_hour
-  prove clock.has_reached(day, clock.first_quarter(day))
-  prove clock.has_reached(day + 1, clock.first_quarter(day + 1))
   prove clock.has_reached(day, start)
   prove clock.has_reached(day + 1, end)
-  prove clock.first_quarter(day) == start
-  prove clock.first_quarter(day + 1) == end
+
+  // The day begins at midnight by the old offset, and ends at midnight by the new one.
+  prove clock.first_quarter(day) == start and clock.first_quarter(day + 1) == end
 }
