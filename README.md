@@ -40,7 +40,7 @@ are only tested. The suggestions have been tried on simulated roofs, and not on 
 - **A roof is held back rather than lose a reading.** That happens if its clock has no room for its
   repeated hour, if it has energy in the skipped hour, or if it gives two values for one time. There's
   no download until that's mended. Only an exact copy, or a zero in the skipped hour, is left out, and
-  the card counts those. An hour of copies between 01:00 and 05:00 is taken for a repeated hour.
+  the card counts those. An hour of copies in the small hours is taken for a repeated hour.
 - **There's a third clock,** winter time all year, since some loggers never follow daylight saving.
 - **A gap is counted in the quarter hours that it touches,** so ten minutes across a boundary count as
   thirty. Only its missing minutes are estimated. Time before a roof's first reading, or after its
@@ -58,7 +58,7 @@ are only tested. The suggestions have been tried on simulated roofs, and not on 
   A meter's running total is refused, if there's a day of it to recognize.
 - **The example isn't saved,** and neither is the day or the stage that's showing.
 
-With a year from each of six roofs, 325,000 readings in all, adding a roof took about four seconds
+With a year from each of six roofs, about 300,000 readings in all, adding a roof took about four seconds
 here, and changing a convention about one.
 
 ## The code

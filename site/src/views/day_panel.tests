@@ -1,0 +1,35 @@
+import test_tabs { css }
+import ../steps { add_roof, open_page, open_two_roofs }
+
+with test_tabs
+
+test "the chart draws a roof as it stands after the chosen stage" {
+  tab = open_page()
+  add_roof(tab, "Ash", "End (UTC),Wh\n2026-07-01 10:00,100\n2026-07-01 10:30,200")
+  expect tab.attribute(css("path.measured"), "d")
+    == "M690 100V56.0H705V56.0H720V12.0H735V12.0H750V100"
+  expect tab.is_visible("peak 0.4 kW")
+  tab.click("Shifted")
+  expect tab.attribute(css("path.measured"), "d") == "M690 100V56.0H720V12.0H750V100"
+  tab.click("As pasted")
+  expect tab.attribute(css("path.measured"), "d") == "M600 100V56.0H630V12.0H660V100"
+}
+
+test "the band covers both passes through the repeated hour, and a day's bar includes its estimates" {
+  tab = open_two_roofs()
+  expect tab.attribute(css(".change"), "style") == "left: 8%; width: 8%;"
+  expect tab.attribute("Show 25 Oct 2026", "title") == "5.40 kWh"
+}
+
+test "a long export opens on its clock change, and has a list of its days" {
+  tab = open_page()
+  add_roof(
+    tab,
+    "Ash",
+    "Start (local),Wh\n2026-03-01 12:00,5\n2026-03-01 12:15,5\n2026-03-31 12:00,5\n2026-03-31 12:15,5",
+  )
+  expect tab.is_visible("92 quarter hours") and tab.is_visible("1 h skipped")
+  expect tab.texts(css(".day small")).first() == "18" and tab.count(css(".day")) == 14
+  tab.type("Go to a day", "2 Mar 2026")
+  expect tab.is_visible("Monday 2 March 2026") and tab.texts(css(".name small")) == ["No readings"]
+}
