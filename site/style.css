@@ -31,6 +31,7 @@ h1 { font-size: clamp(1.6rem, 4vw, 2.2rem); }
 h2 { font-size: 1.3rem; }
 
 .roofs { display: grid; grid-template-columns: repeat(auto-fill, minmax(16rem, 1fr)); gap: 1rem; }
+main .alert { max-width: none; }
 .example { max-width: none; color: var(--muted-foreground); }
 .badge.estimate { background: var(--estimate-fill); color: var(--foreground); }
 .results { margin-top: 0.75rem; }

@@ -140,10 +140,10 @@ view QuarterCell(aligned: Alignment, row: Row, column: Int) {
     report.summary(@total)
   }
 
-  if @status != "measured" {
-    <small class="mark" class.estimate={@total.estimates > 0}>{@status}</small>
-  }
   if not @total.is_empty() {
     <span class="figure">{wording.watt_hours(@total.energy())}</span>
+  }
+  if @status != "measured" {
+    <small class="mark" class.estimate={@total.estimates > 0}>{@status}</small>
   }
 }
