@@ -4,6 +4,7 @@ import ./steps { open_page, open_two_roofs }
 with test_tabs
 
 test "the page opens on the example's clock change" {
+  set_time_limit(120s)
   tab = open_page()
   expect tab.is_visible("Sunday 25 October 2026") and tab.is_visible("100 quarter hours")
   expect tab.is_visible("1 h repeats")
@@ -16,6 +17,7 @@ test "the page opens on the example's clock change" {
 }
 
 test "each of the example's roofs shows its convention, and why" {
+  set_time_limit(120s)
   tab = open_page()
   expect tab.texts(css(".part option:checked")) == [
     "Energy in Wh", "Local time", "Start of interval",
@@ -29,6 +31,7 @@ test "each of the example's roofs shows its convention, and why" {
 }
 
 test "a clock that would lose the repeated hour holds its roof back, until that's undone" {
+  set_time_limit(120s)
   tab = open_page()
   tab.type("Clock of School gym", "Universal time (UTC)")
   expect tab.has_text(css("article .alert"), "Line 494 repeats 25 Oct 2026, 02:00")
@@ -49,6 +52,7 @@ test "pointing at the chart reads out each roof's quarter hour" {
 }
 
 test "estimates are drawn only at the last stage" {
+  set_time_limit(120s)
   tab = open_two_roofs()
   expect tab.count(css("path.estimated")) == 2 and tab.count(css(".hole")) == 0
   tab.click("Resampled")

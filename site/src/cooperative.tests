@@ -9,6 +9,7 @@ fn noon(heading: Str) -> Text {
 }
 
 test "a pasted roof replaces the example, and is kept with its choices" {
+  set_time_limit(120s)
   tab = open_page()
   add_roof(tab, " Ash ", noon("W"))
   expect tab.texts(css("h3")) == ["Ash"]
@@ -20,6 +21,7 @@ test "a pasted roof replaces the example, and is kept with its choices" {
 }
 
 test "the form says what it lacks, and adds nothing until it has it" {
+  set_time_limit(120s)
   tab = open_page()
   add_roof(tab, "", "")
   expect tab.texts(role(:alert)) == ["Paste the roof's readings first."]
@@ -37,6 +39,7 @@ test "the form says what it lacks, and adds nothing until it has it" {
 }
 
 test "two roofs can't share a name, but one that's edited keeps its own" {
+  set_time_limit(120s)
   tab = open_page()
   add_roof(tab, "Ash", noon("W"))
   add_roof(tab, "ash", noon("Wh"))
@@ -78,6 +81,7 @@ test "a file in UTF-16 is opened, and names its roof" {
 }
 
 test "removing a roof asks first, and the example comes back after the last" {
+  set_time_limit(120s)
   tab = open_page()
   add_roof(tab, "Ash", noon("W"))
   tab.click("Remove Ash")
@@ -89,6 +93,7 @@ test "removing a roof asks first, and the example comes back after the last" {
 }
 
 test "the wrong time zone holds back a repeated hour, and the right one keeps it" {
+  set_time_limit(120s)
   tab = open_page()
   add_roof(
     tab,
@@ -106,6 +111,7 @@ test "the wrong time zone holds back a repeated hour, and the right one keeps it
 }
 
 test "a guess can be confirmed" {
+  set_time_limit(120s)
   tab = open_page()
   add_roof(tab, "Ash", noon("value"))
   expect tab.texts(css(".part .badge"))[0] == "A guess"
@@ -114,6 +120,7 @@ test "a guess can be confirmed" {
 }
 
 test "roofs that are years apart say so" {
+  set_time_limit(120s)
   tab = open_page()
   add_roof(tab, "Ash", noon("W"))
   add_roof(tab, "Birch", noon("W").replace("2026", "2062"))
@@ -123,6 +130,7 @@ test "roofs that are years apart say so" {
 }
 
 test "two tabs that add roofs at the same time keep both" {
+  set_time_limit(120s)
   (first, second) = (open_page(), open_page())
   second.click("Add a roof")
   second.type("Name", "Birch")

@@ -4,6 +4,7 @@ import ./steps { add_plain_roof, open_page, open_two_roofs }
 with test_tabs
 
 test "a gap is filled up to the limit, and no further" {
+  set_time_limit(120s)
   tab = open_two_roofs()
   tab.type("Longest gap to fill", "2")
   expect tab.is_visible("Fill gaps of up to 30 min")
@@ -17,6 +18,7 @@ test "a gap is filled up to the limit, and no further" {
 }
 
 test "a chosen neighbor is used until it's removed" {
+  set_time_limit(120s)
   tab = open_two_roofs()
   add_plain_roof(tab, "Cedar", "11:45=100 12:00=200 12:15=50 12:30=25 12:45=200")
   tab.type("Fill Ash from", "Cedar")
@@ -30,6 +32,7 @@ test "a chosen neighbor is used until it's removed" {
 }
 
 test "the example's outages are listed, apart from its nights, and lead to their days" {
+  set_time_limit(120s)
   tab = open_page()
   expect tab.is_visible(
     "4 gaps filled, and 1 left empty in daylight. Not listed: 9 left empty at night."

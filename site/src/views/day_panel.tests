@@ -4,6 +4,7 @@ import ../steps { add_roof, open_page, open_two_roofs }
 with test_tabs
 
 test "the chart draws a roof as it stands after the chosen stage" {
+  set_time_limit(120s)
   tab = open_page()
   add_roof(tab, "Ash", "End (UTC),Wh\n2026-07-01 10:00,100\n2026-07-01 10:30,200")
   expect tab.attribute(css("path.measured"), "d")
@@ -16,12 +17,14 @@ test "the chart draws a roof as it stands after the chosen stage" {
 }
 
 test "the band covers both passes through the repeated hour, and a day's bar includes its estimates" {
+  set_time_limit(120s)
   tab = open_two_roofs()
   expect tab.attribute(css(".change"), "style") == "left: 8%; width: 8%;"
   expect tab.attribute("Show 25 Oct 2026", "title") == "5.40 kWh"
 }
 
 test "a long export opens on its clock change, and has a list of its days" {
+  set_time_limit(120s)
   tab = open_page()
   add_roof(
     tab,

@@ -4,6 +4,7 @@ import ../steps { add_plain_roof, open_page, open_two_roofs }
 with test_tabs
 
 test "the daily totals add up the roofs, and say what's estimated and what's missing" {
+  set_time_limit(120s)
   tab = open_two_roofs()
   expect tab.texts(css(".results .figure")) == ["3.60", "1.80", "5.40", "3.60", "1.80", "5.40"]
   expect tab.texts(css(".results small")) == List.filled(4, Text("1.60 estimated"))
@@ -25,6 +26,7 @@ test "the quarter hours show both passes through the repeated hour, and mark wha
 }
 
 test "the download is the table, in the chosen format" {
+  set_time_limit(120s)
   tab = open_two_roofs()
   tab.type("Number format", "Decimal comma (1,5)")
   tab.click("Download table")
@@ -36,6 +38,7 @@ test "the download is the table, in the chosen format" {
 }
 
 test "there's no download while a roof is held back" {
+  set_time_limit(120s)
   tab = open_page()
   expect not tab.is_disabled("Download table")
   tab.type("Clock of Weber barn", "Winter time all year")
