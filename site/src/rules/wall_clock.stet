@@ -20,9 +20,11 @@ pub data Change { at: Int, offset: Offset }
 
 pub type WallClock { first: Offset, pub readonly changes: List<Change>, offsets: List<Offset> }
   claim @offsets.has(@first) and every change in @changes { @offsets.has(change.offset) }
+  claim every at in 1..@changes.size { @changes[at - 1].at <= @changes[at].at }
 
-// `changes` is in order of time.
 pub fn WallClock.new(first: Offset, take changes: List<Change>) -> WallClock {
+  require every at in 1..changes.size { changes[at - 1].at <= changes[at].at }
+
   var offsets: List<Offset> = [first]
   for change in changes {
     if not offsets.has(change.offset) { offsets.push(change.offset) }
@@ -49,6 +51,13 @@ pub fn WallClock.named(name: Str) -> WallClock? {
 
 pub fn WallClock.offset_at(self, instant: Int) -> Offset {
   claim @offsets.has(result)
+
+  // Each change holds until the next.
+  claim every at, change in @changes {
+    if change.at <= instant and (at + 1 == @changes.size or instant < @changes[at + 1].at) {
+      result == change.offset
+    }
+  }
 
   passed = @changes.partition_point(change => change.at <= instant)
   if passed == 0 { @first } else { @changes[passed - 1].offset }
@@ -99,14 +108,17 @@ pub fn WallClock.day_at(self, instant: Int) -> Int { @stamp_at(instant).floor_di
 // The first quarter hour in which the clock has reached `day`. That isn't always at midnight, since
 // some places skip midnight.
 pub fn WallClock.first_quarter(self, day: Int) -> Int {
-  claim @has_reached(day, result)
-  claim every earlier: Int {
-    if earlier < result { not @has_reached(day, earlier) }
-  }
+  claim @begins_day(day, result)
 
   var quarter = day * usual_quarters - widest_offset / quarter_hour
   while @stamp_at(quarter * quarter_hour) < day * day_minutes { quarter += 1 }
   quarter
+}
+
+pub spec fn WallClock.begins_day(self, day: Int, quarter: Int) -> Bool {
+  @has_reached(day, quarter) and not @has_reached(day, quarter - 1) and every earlier: Int {
+    if earlier < quarter { not @has_reached(day, earlier) }
+  }
 }
 
 spec fn WallClock.has_reached(self, day: Int, quarter: Int) -> Bool {
@@ -139,4 +151,30 @@ pub proof fn day_lengths(clock: WallClock, day: Int, change: Int, before: Offset
 
   // The day begins at midnight by the old offset, and ends at midnight by the new one.
   prove clock.first_quarter(day) == start and clock.first_quarter(day + 1) == end
+}
+
+// The days on either side of a change have 96, like any other.
+pub proof fn days_beside_a_change(
+  clock: WallClock,
+  day: Int,
+  change: Int,
+  before: Offset,
+  after: Offset,
+) {
+  require 0 <= day <= 100_000
+  require every quarter in (day - 1) * usual_quarters..(day + 2) * usual_quarters {
+    clock.offset_at(quarter * quarter_hour) == if quarter < change { before } else { after }
+  }
+
+  spec is_over = change * quarter_hour + max(before, after) <= day * day_minutes
+  spec is_ahead = change * quarter_hour + min(before, after) >= (day + 1) * day_minutes
+
+  require is_over or is_ahead
+
+  claim clock.quarters_in(day) == 96
+
+  spec start = day * usual_quarters - (if is_over { after } else { before }) / quarter_hour
+  prove clock.has_reached(day, start)
+  prove clock.has_reached(day + 1, start + usual_quarters)
+  prove clock.first_quarter(day) == start and clock.first_quarter(day + 1) == start + usual_quarters
 }

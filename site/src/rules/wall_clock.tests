@@ -41,3 +41,18 @@ test "every zone has a clock" {
   for name in tzdata.names() { expect WallClock.named(name) is not none }
   expect WallClock.named("Mars/Olympus") is none
 }
+
+test "every zone's days begin when the time zone database says that they do" {
+  set_time_limit(120s)
+  for name in tzdata.names() {
+    (place, theirs) = (clock(name), tzdata.load(name) else panic("that's a zone"))
+    for change in place.changes.filter(
+      it => day("2020-01-01") <= it.at / day_minutes < day("2030-01-01")
+    ) {
+      for number in change.at / day_minutes - 1..=change.at / day_minutes + 2 {
+        start = theirs.start_of_day(time.Date.from_day_number(number))
+        expect (name, place.first_quarter(number) * quarter_hour) == (name, start.seconds() / 60)
+      }
+    }
+  }
+}
