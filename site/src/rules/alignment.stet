@@ -1,10 +1,10 @@
 // Runs the later stages over every roof, to put them all on one timeline.
 import ../reading/sheet { most_days }
-import ./entry { Entry, Total }
+import ./entry { Entry, Total, is_total_of }
 import ./fill { Gap, Outcome }
 import ./likeness { likeness }
 import ./night
-import ./resample { Measured }
+import ./resample { Measured, energy_in }
 import ./shift { Span }
 import ./timeline { Timeline }
 import ./wall_clock { WallClock, day_minutes }
@@ -38,6 +38,12 @@ pub fn align(inputs: [Input], zone: WallClock, limit: Int) -> Alignment {
       and every at in 0..inputs.size { keeps_energy(result.roofs[at], inputs[at]) }
   }
 
+  claim if succeeds {
+    result.timeline.zone == zone and every at in 0..inputs.size {
+      keeps_time(result.roofs[at], inputs[at].spans, result.timeline)
+    }
+  }
+
   timeline = timeline_for(inputs, zone)
   measured = inputs.map(input => resample.resample(input.spans, timeline.first, timeline.size))
   curves = measured.map(quarters => curve(quarters))
@@ -51,12 +57,16 @@ pub fn align(inputs: [Input], zone: WallClock, limit: Int) -> Alignment {
 
     filled = fill.fill(measured[at], measured, neighbors, limit)
     entries = entries_of(measured[at], filled.estimates)
-    roofs.push(Roof {
-      spans: input.spans,
-      totals: daily_totals(entries, timeline),
-      entries,
-      gaps: filled.gaps,
-    })
+    totals = daily_totals(entries, timeline)
+    prove has_quarters(entries, input.spans, timeline)
+    prove every day in timeline.days {
+      entries[day.from..day.to].sum(entry => entry.measured)
+        == energy_in(input.spans, timeline.first + day.from, timeline.first + day.to)
+    } by {
+      quarters_add_up(entries, input.spans, timeline, day.from, day.to)
+    }
+
+    roofs.push(Roof { spans: input.spans, entries, totals, gaps: filled.gaps })
   }
 
   output = List.filled_by(timeline.size, at => measured.sum(quarters => quarters[at].energy))
@@ -68,6 +78,45 @@ spec fn keeps_energy(roof: Roof, input: Input) -> Bool {
   measured = input.spans.sum(span => span.energy)
   roof.entries.sum(entry => entry.measured) == measured
     and roof.totals.sum(total => total.measured) == measured
+}
+
+// Each quarter hour has what the roof measured during it, and so has each day. No energy moves from
+// one to another.
+pub spec fn keeps_time(roof: Roof, spans: [Span], timeline: Timeline) -> Bool {
+  has_quarters(roof.entries, spans, timeline)
+    and has_days(roof.totals, roof.entries, spans, timeline)
+}
+
+spec fn has_quarters(entries: [Entry], spans: [Span], timeline: Timeline) -> Bool {
+  entries.size == timeline.size and every at, entry in entries {
+    entry.measured == energy_in(spans, timeline.first + at, timeline.first + at + 1)
+  }
+}
+
+spec fn has_days(totals: [Total], entries: [Entry], spans: [Span], timeline: Timeline) -> Bool {
+  totals.size == timeline.days.size and every at, day in timeline.days {
+    0 <= day.from <= day.to <= entries.size
+      and is_total_of(totals[at], entries[day.from..day.to])
+      and totals[at].measured
+        == energy_in(spans, timeline.first + day.from, timeline.first + day.to)
+  }
+}
+
+proof fn quarters_add_up(entries: [Entry], spans: [Span], timeline: Timeline, from: Int, to: Int) {
+  require has_quarters(entries, spans, timeline) and 0 <= from <= to <= entries.size
+  claim entries[from..to].sum(entry => entry.measured)
+    == energy_in(spans, timeline.first + from, timeline.first + to)
+  decreases to - from
+
+  if from < to {
+    quarters_add_up(entries, spans, timeline, from, to - 1)
+    resample.stretches_add_up(
+      spans,
+      timeline.first + from,
+      timeline.first + to - 1,
+      timeline.first + to,
+    )
+  }
 }
 
 fn timeline_for(inputs: [Input], zone: WallClock) -> Timeline {
@@ -82,6 +131,8 @@ fn timeline_for(inputs: [Input], zone: WallClock) -> Timeline {
 
 fn entries_of(measured: [Measured], estimates: [Int?]) -> List<Entry> {
   claim result.sum(entry => entry.measured) == measured.sum(quarter => quarter.energy)
+  claim result.size == measured.size
+  claim every at, quarter in measured { result[at].measured == quarter.energy }
 
   var found = List<Entry>()
   for at, quarter in measured { found.push(Entry(quarter, estimates[at])) }
@@ -91,6 +142,10 @@ fn entries_of(measured: [Measured], estimates: [Int?]) -> List<Entry> {
 fn daily_totals(entries: [Entry], timeline: Timeline) -> List<Total> {
   require entries.size == timeline.size
   claim result.sum(total => total.measured) == entries.sum(entry => entry.measured)
+  claim result.size == timeline.days.size
+  claim every at, day in timeline.days {
+    0 <= day.from <= day.to <= entries.size and is_total_of(result[at], entries[day.from..day.to])
+  }
 
   var totals = List<Total>()
   for at, day in timeline.days {

@@ -20,6 +20,13 @@ test "the timeline has whole local days, and totals each one" {
   expect aligned.roofs[0].totals.map(total => total.energy()) == [7, 700, 7]
 }
 
+test "a reading across midnight is shared between its two days" {
+  start = midnight("2026-07-01") - 120
+  spans: List<Span> = [Span { start: start - 20, minutes: 60, energy: 600 }]
+  expect align([Input { spans }], berlin(), 4).roofs[0].totals.map(total => total.measured)
+    == [200, 400]
+}
+
 test "a gap is filled from the roof that's most alike, unless another is chosen" {
   start = midnight("2026-07-01") + 360
   hill = List.filled_by(24, at => at * (24 - at) * 10)

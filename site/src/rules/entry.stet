@@ -47,6 +47,8 @@ pub data Total {
 }
 
 pub fn Total.of(entries: [Entry]) -> Total {
+  claim is_total_of(result, entries)
+
   Total {
     measured: entries.sum(entry => entry.measured),
     estimated: entries.sum(entry => entry.estimated),
@@ -56,6 +58,13 @@ pub fn Total.of(entries: [Entry]) -> Total {
     partial: entries.count(entry => entry.mark == :partial),
     empty: entries.count(entry => entry.mark == :empty),
   }
+}
+
+// A total keeps its estimates apart, and says how many there are.
+pub spec fn is_total_of(total: Total, entries: [Entry]) -> Bool {
+  total.measured == entries.sum(entry => entry.measured)
+    and total.estimated == entries.sum(entry => entry.estimated)
+    and total.estimates == entries.count(entry => entry.mark == :estimated)
 }
 
 pub fn Total.energy(self) -> Int { @measured + @estimated }

@@ -26,9 +26,60 @@ pub fn resample(spans: [Span], first: Int, count: Size) -> List<Measured> {
     result[at] == Measured {} or any span in spans { touches(span, first + at) }
   }
 
+  // Each quarter hour has its own share of every reading.
+  claim every at in 0..count {
+    result[at].energy == energy_in(spans, first + at, first + at + 1)
+      and result[at].minutes == minutes_in(spans, first + at)
+  }
+
   var quarters = List.filled(count, Measured {})
-  for span in spans { spread(span, first, edit quarters) }
+  for done, span in spans {
+    invariant every at in 0..count {
+      quarters[at].energy == energy_in(spans[..done], first + at, first + at + 1)
+        and quarters[at].minutes == minutes_in(spans[..done], first + at)
+    }
+
+    spread(span, first, edit quarters)
+  }
+
   quarters
+}
+
+// What the readings measured in the quarter hours numbered from `from` up to `to`.
+pub spec fn energy_in(spans: [Span], from: Int, to: Int) -> Int {
+  spans.sum(span => energy_before(span, to) - energy_before(span, from))
+}
+
+// How many minutes of a quarter hour the readings cover.
+pub spec fn minutes_in(spans: [Span], quarter: Int) -> Int {
+  spans.sum(span => minutes_before(span, quarter + 1) - minutes_before(span, quarter))
+}
+
+spec fn minutes_before(span: Span, quarter: Int) -> Int {
+  (quarter * quarter_hour - span.start).clamp(0, span.minutes)
+}
+
+spec fn energy_before(span: Span, quarter: Int) -> Int {
+  (span.energy * minutes_before(span, quarter)).floor_div(span.minutes)
+}
+
+// A reading gives a stretch of time all of its energy if it's inside, and none if it's outside.
+// Otherwise it gives its minutes' worth, to within a milliwatt-hour.
+pub proof fn shares_are_fair(span: Span, from: Int, to: Int) {
+  require from <= to
+
+  spec inside =
+    min(span.start + span.minutes, to * quarter_hour) - max(span.start, from * quarter_hour)
+  spec share = energy_in([span], from, to)
+  claim if inside == span.minutes { share == span.energy }
+  claim if inside <= 0 { share == 0 }
+  claim if inside > 0 {
+    (share * span.minutes - span.energy * inside).abs() < span.minutes
+  }
+}
+
+pub proof fn stretches_add_up(spans: [Span], from: Int, middle: Int, to: Int) {
+  claim energy_in(spans, from, middle) + energy_in(spans, middle, to) == energy_in(spans, from, to)
 }
 
 spec fn touches(span: Span, quarter: Int) -> Bool {
@@ -46,10 +97,26 @@ fn spread(span: Span, first: Int, edit quarters: List<Measured>) {
     quarters[at] == (old quarters)[at] or touches(span, first + at)
   }
 
+  claim every at in 0..quarters.size {
+    gains_share((old quarters)[at], quarters[at], span, first + at)
+  }
+
   var minutes_given = 0, energy_given = 0
   while minutes_given < span.minutes {
     invariant quarters.sum(it => it.energy) == (old quarters).sum(it => it.energy) + energy_given
     invariant if minutes_given >= span.minutes { energy_given == span.energy }
+    invariant 0 <= minutes_given <= span.minutes
+    invariant energy_given == (span.energy * minutes_given).floor_div(span.minutes)
+    invariant minutes_given == 0
+      or minutes_given == span.minutes
+      or (span.start + minutes_given).floor_mod(quarter_hour) == 0
+    invariant every at in 0..quarters.size {
+      if minutes_before(span, first + at + 1) <= minutes_given {
+        gains_share((old quarters)[at], quarters[at], span, first + at)
+      } else {
+        quarters[at] == (old quarters)[at]
+      }
+    }
 
     quarter = (span.start + minutes_given).floor_div(quarter_hour)
     minutes_due = min((quarter + 1) * quarter_hour - span.start, span.minutes)
@@ -64,4 +131,10 @@ fn spread(span: Span, first: Int, edit quarters: List<Measured>) {
 
     (minutes_given, energy_given) = (minutes_due, energy_due)
   }
+}
+
+spec fn gains_share(before: Measured, after: Measured, span: Span, quarter: Int) -> Bool {
+  after.energy - before.energy == energy_before(span, quarter + 1) - energy_before(span, quarter)
+    and after.minutes - before.minutes
+      == minutes_before(span, quarter + 1) - minutes_before(span, quarter)
 }
