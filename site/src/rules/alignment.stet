@@ -4,10 +4,13 @@ import ./entry { Entry, Total, is_total_of }
 import ./fill { Gap, Outcome }
 import ./likeness { likeness }
 import ./night
+import ./promises
 import ./resample { Measured, energy_in }
 import ./shift { Span }
 import ./timeline { Timeline }
 import ./wall_clock { WallClock, day_minutes }
+
+part proofs/alignment
 
 // `neighbor` is the position of the roof that fills this one's gaps, or none for the best match.
 pub data Input { spans: List<Span>, neighbor: Int? = none }
@@ -34,14 +37,11 @@ pub type Unaligned = no_roofs | too_long(first_day: Int, last_day: Int)
 // `limit` is the longest gap to fill, in quarter hours.
 pub fn align(inputs: [Input], zone: WallClock, limit: Int) -> Alignment {
   claim if succeeds {
-    result.roofs.size == inputs.size
-      and every at in 0..inputs.size { keeps_energy(result.roofs[at], inputs[at]) }
-  }
-
-  claim if succeeds {
-    result.timeline.zone == zone and every at in 0..inputs.size {
-      keeps_time(result.roofs[at], inputs[at].spans, result.timeline)
-    }
+    result.timeline.zone == zone
+      and result.roofs.size == inputs.size
+      and every at in 0..inputs.size {
+        promises.are_kept(result.roofs[at], inputs[at], inputs, result.timeline, limit)
+      }
   }
 
   timeline = timeline_for(inputs, zone)
@@ -49,74 +49,77 @@ pub fn align(inputs: [Input], zone: WallClock, limit: Int) -> Alignment {
   curves = measured.map(quarters => curve(quarters))
   var roofs = List<Roof>()
   for at, input in inputs {
+    invariant roofs.size == at and every done in 0..at {
+      promises.are_kept(roofs[done], inputs[done], inputs, timeline, limit)
+    }
+
     neighbors = if input.neighbor is some(chosen) {
       [chosen].list()
     } else {
       most_alike(at, curves)
     }
 
-    filled = fill.fill(measured[at], measured, neighbors, limit)
-    entries = entries_of(measured[at], filled.estimates)
-    totals = daily_totals(entries, timeline)
-    prove has_quarters(entries, input.spans, timeline)
-    prove every day in timeline.days {
-      entries[day.from..day.to].sum(entry => entry.measured)
-        == energy_in(input.spans, timeline.first + day.from, timeline.first + day.to)
-    } by {
-      quarters_add_up(entries, input.spans, timeline, day.from, day.to)
-    }
-
-    roofs.push(Roof { spans: input.spans, entries, totals, gaps: filled.gaps })
+    roofs.push(align_roof(at, inputs, measured, neighbors, timeline, limit))
   }
 
   output = List.filled_by(timeline.size, at => measured.sum(quarters => quarters[at].energy))
   Alignment { is_night: night.nights(output), timeline, roofs }
 }
 
-// What a roof measured is all in its quarter hours, and all in its daily totals.
-spec fn keeps_energy(roof: Roof, input: Input) -> Bool {
-  measured = input.spans.sum(span => span.energy)
-  roof.entries.sum(entry => entry.measured) == measured
-    and roof.totals.sum(total => total.measured) == measured
-}
+fn align_roof(
+  at: Int,
+  inputs: [Input],
+  measured: [List<Measured>],
+  neighbors: [Int],
+  timeline: Timeline,
+  limit: Int,
+) -> Roof {
+  proved require 0 <= at < inputs.size and measured.size == inputs.size
+  proved require every roof, input in inputs { is_resampled(measured[roof], input.spans, timeline) }
+  proved require every neighbor in neighbors { (inputs[at].neighbor else neighbor) == neighbor }
+  claim promises.keeps_energy(result, inputs[at])
+  claim promises.has_quarters(result.entries, inputs[at].spans, timeline)
+  claim promises.has_days(result, inputs[at].spans, timeline)
+  claim promises.keeps_limit(result.entries, limit)
+  claim promises.has_modest_estimates(result.entries)
+  claim promises.lists_gaps(result, limit)
+  claim promises.follows_neighbors(result, inputs[at], inputs, timeline.first)
 
-// Each quarter hour has what the roof measured during it, and so has each day. No energy moves from
-// one to another.
-pub spec fn keeps_time(roof: Roof, spans: [Span], timeline: Timeline) -> Bool {
-  has_quarters(roof.entries, spans, timeline)
-    and has_days(roof.totals, roof.entries, spans, timeline)
-}
-
-spec fn has_quarters(entries: [Entry], spans: [Span], timeline: Timeline) -> Bool {
-  entries.size == timeline.size and every at, entry in entries {
-    entry.measured == energy_in(spans, timeline.first + at, timeline.first + at + 1)
+  spans = inputs[at].spans
+  filled = fill.fill(measured[at], measured, neighbors, limit)
+  entries = entries_of(measured[at], filled.estimates)
+  totals = daily_totals(entries, timeline)
+  proof days_add_up(entries, spans, timeline)
+  proof gaps_carry_over(entries, measured[at], filled.estimates)
+  prove every listed in filled.gaps {
+    if listed.1 is :filled(other) {
+      promises.is_shaped_like(entries, listed.0, spans, inputs[other].spans, timeline.first)
+    }
+  } by {
+    if listed.1 is :filled(other) {
+      shape_carries_over(
+        entries,
+        filled.estimates,
+        listed.0,
+        measured[at],
+        measured[other],
+        spans,
+        inputs[other].spans,
+        timeline,
+      )
+    }
   }
+
+  Roof { spans, entries, totals, gaps: filled.gaps }
 }
 
-spec fn has_days(totals: [Total], entries: [Entry], spans: [Span], timeline: Timeline) -> Bool {
-  totals.size == timeline.days.size and every at, day in timeline.days {
-    0 <= day.from <= day.to <= entries.size
-      and is_total_of(totals[at], entries[day.from..day.to])
-      and totals[at].measured
-        == energy_in(spans, timeline.first + day.from, timeline.first + day.to)
-  }
-}
-
-proof fn quarters_add_up(entries: [Entry], spans: [Span], timeline: Timeline, from: Int, to: Int) {
-  require has_quarters(entries, spans, timeline) and 0 <= from <= to <= entries.size
-  claim entries[from..to].sum(entry => entry.measured)
-    == energy_in(spans, timeline.first + from, timeline.first + to)
-  decreases to - from
-
-  if from < to {
-    quarters_add_up(entries, spans, timeline, from, to - 1)
-    resample.stretches_add_up(
-      spans,
-      timeline.first + from,
-      timeline.first + to - 1,
-      timeline.first + to,
-    )
-  }
+spec fn is_resampled(quarters: [Measured], spans: [Span], timeline: Timeline) -> Bool {
+  quarters.size == timeline.size
+    and quarters.sum(it => it.energy) == spans.sum(span => span.energy)
+    and every at, quarter in quarters {
+      quarter.energy == energy_in(spans, timeline.first + at, timeline.first + at + 1)
+        and quarter.minutes == resample.minutes_in(spans, timeline.first + at)
+    }
 }
 
 fn timeline_for(inputs: [Input], zone: WallClock) -> Timeline {
@@ -131,12 +134,17 @@ fn timeline_for(inputs: [Input], zone: WallClock) -> Timeline {
 
 fn entries_of(measured: [Measured], estimates: [Int?]) -> List<Entry> {
   claim result.sum(entry => entry.measured) == measured.sum(quarter => quarter.energy)
-  claim result.size == measured.size
-  claim every at, quarter in measured { result[at].measured == quarter.energy }
+  claim are_entries_of(result, measured, estimates)
 
   var found = List<Entry>()
   for at, quarter in measured { found.push(Entry(quarter, estimates[at])) }
   found
+}
+
+spec fn are_entries_of(entries: [Entry], measured: [Measured], estimates: [Int?]) -> Bool {
+  entries.size == measured.size
+    and estimates.size >= measured.size
+    and every at, quarter in measured { entries[at] == Entry(quarter, estimates[at]) }
 }
 
 fn daily_totals(entries: [Entry], timeline: Timeline) -> List<Total> {

@@ -35,9 +35,33 @@ pub fn fill(own: [Measured], roofs: [List<Measured>], neighbors: [Int], limit: I
     }
   }
 
+  // Every gap is listed, in order, and the list says what was really done.
+  claim every gap: Gap {
+    if is_gap(own, gap) {
+      any listed in result.gaps { listed.0 == gap }
+    }
+  }
+
+  claim are_in_order(result.gaps)
+  claim every listed in result.gaps {
+    is_gap(own, listed.0)
+      and is_done(listed.0, listed.1, own, roofs, neighbors, limit, result.estimates)
+  }
+
   ceiling = best_quarter(own)
   var estimates: List<Int?> = List.filled(own.size, none), gaps = List<(Gap, Outcome)>()
-  for gap in find_gaps(own) {
+  found = find_gaps(own)
+  for done, gap in found {
+    invariant estimates.size == own.size and gaps.size == done
+    invariant every at in 0..done { gaps[at].0 == found[at] }
+    invariant every at in 0..own.size {
+      estimates[at] is none or (done > 0 and at < found[done - 1].to)
+    }
+
+    invariant every listed in gaps {
+      is_done(listed.0, listed.1, own, roofs, neighbors, limit, estimates)
+    }
+
     if gap.size() > limit {
       gaps.push((gap, :too_long))
     } else if choose_neighbor(own, roofs, neighbors, gap, ceiling) is some((neighbor, scale)) {
@@ -45,6 +69,7 @@ pub fn fill(own: [Measured], roofs: [List<Measured>], neighbors: [Int], limit: I
         estimates[at] = estimate(own[at], roofs[neighbor][at], scale, ceiling)
       }
 
+      prove is_scaled(estimates, gap, own, roofs[neighbor], scale, ceiling)
       gaps.push((gap, :filled(neighbor)))
     } else {
       gaps.push((gap, :no_neighbor))
@@ -54,6 +79,53 @@ pub fn fill(own: [Measured], roofs: [List<Measured>], neighbors: [Int], limit: I
   Filled { estimates, gaps }
 }
 
+pub spec fn are_in_order(gaps: [(Gap, Outcome)]) -> Bool {
+  every later in 0..gaps.size {
+    every earlier in 0..later { gaps[earlier].0.to < gaps[later].0.from }
+  }
+}
+
+pub spec fn is_done(
+  gap: Gap,
+  outcome: Outcome,
+  own: [Measured],
+  roofs: [List<Measured>],
+  neighbors: [Int],
+  limit: Int,
+  estimates: [Int?],
+) -> Bool {
+  (outcome == :too_long) == (gap.to - gap.from > limit) and match outcome {
+    :filled(neighbor) => neighbors.has(neighbor) and any scale: F64 {
+      any ceiling: Int {
+        is_scaled(estimates, gap, own, roofs[neighbor], scale, ceiling)
+      }
+    }
+    else => every at in gap.from..gap.to { estimates[at] is none }
+  }
+}
+
+pub spec fn is_scaled(
+  estimates: [Int?],
+  gap: Gap,
+  own: [Measured],
+  theirs: [Measured],
+  scale: F64,
+  ceiling: Int,
+) -> Bool {
+  every at in gap.from..gap.to {
+    theirs[at].minutes >= quarter_hour
+      and estimates[at] == some(scaled(theirs[at].energy, own[at].minutes, scale, ceiling))
+  }
+}
+
+// The neighbor's energy at this roof's size, for the minutes that this roof didn't measure.
+pub spec fn scaled(theirs: Int, own_minutes: Int, scale: F64, ceiling: Int) -> Int {
+  energy = F64(theirs.clamp(Int.min_value(), Int.max_value()))
+  missing = quarter_hour - own_minutes.clamp(0, quarter_hour)
+  (energy * scale).round().to_int_clamped(0, ceiling.clamp(0, Int.max_value())) * missing
+    / quarter_hour
+}
+
 spec fn is_in_short_gap(own: [Measured], at: Int, limit: Int) -> Bool {
   any gap: Gap {
     is_gap(own, gap) and gap.from <= at < gap.to and gap.to - gap.from <= limit
@@ -61,7 +133,7 @@ spec fn is_in_short_gap(own: [Measured], at: Int, limit: Int) -> Bool {
 }
 
 // Before a roof's first reading and after its last, nobody knows how long the silence is.
-spec fn is_gap(own: [Measured], gap: Gap) -> Bool {
+pub spec fn is_gap(own: [Measured], gap: Gap) -> Bool {
   0 < gap.from < gap.to < own.size
     and own[gap.from - 1].minutes >= quarter_hour
     and own[gap.to].minutes >= quarter_hour
@@ -70,10 +142,22 @@ spec fn is_gap(own: [Measured], gap: Gap) -> Bool {
 
 fn find_gaps(own: [Measured]) -> List<Gap> {
   claim every gap in result { is_gap(own, gap) }
+  claim every gap: Gap {
+    if is_gap(own, gap) { result.has(gap) }
+  }
+
+  claim every later in 0..result.size {
+    every earlier in 0..later { result[earlier].to < result[later].from }
+  }
 
   var gaps = List<Gap>(), last_whole = -1
   for at, quarter in own {
     invariant -1 <= last_whole < at and (last_whole < 0 or own[last_whole].minutes >= quarter_hour)
+    invariant every other in last_whole + 1..at { own[other].minutes < quarter_hour }
+    invariant every gap in gaps { gap.to <= last_whole }
+    invariant every gap: Gap {
+      if is_gap(own, gap) and gap.to < at { gaps.has(gap) }
+    }
 
     if not quarter.is_whole() { continue }
     if 0 <= last_whole < at - 1 { gaps.push(Gap { from: last_whole + 1, to: at }) }
@@ -138,6 +222,7 @@ fn scale_near(own: [Measured], theirs: [Measured], gap: Gap, ceiling: Int) -> F6
 fn estimate(own: Measured, theirs: Measured, scale: F64, ceiling: Int) -> Int {
   require ceiling >= 0
   claim 0 <= result <= ceiling
+  claim result == scaled(theirs.energy, own.minutes, scale, ceiling)
 
   whole = (F64(theirs.energy) * scale).round().to_int_clamped(0, ceiling)
   whole * (quarter_hour - own.minutes.clamp(0, quarter_hour)) / quarter_hour

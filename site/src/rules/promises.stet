@@ -1,0 +1,145 @@
+// What the aligned table promises about a roof, in terms of its readings. `align` claims all of it.
+import ./alignment { Input, Roof }
+import ./entry { Entry, Total, is_total_of }
+import ./fill { Gap, Outcome, scaled }
+import ./resample { energy_in, minutes_in }
+import ./shift { Span }
+import ./timeline { Timeline }
+import ./wall_clock { quarter_hour }
+
+pub spec fn are_kept(
+  roof: Roof,
+  input: Input,
+  inputs: [Input],
+  timeline: Timeline,
+  limit: Int,
+) -> Bool {
+  keeps_energy(roof, input)
+    and has_quarters(roof.entries, input.spans, timeline)
+    and has_days(roof, input.spans, timeline)
+    and keeps_limit(roof.entries, limit)
+    and has_modest_estimates(roof.entries)
+    and lists_gaps(roof, limit)
+    and follows_neighbors(roof, input, inputs, timeline.first)
+}
+
+// What a roof measured is all in its quarter hours, and all in its daily totals.
+pub spec fn keeps_energy(roof: Roof, input: Input) -> Bool {
+  measured = input.spans.sum(span => span.energy)
+  roof.entries.sum(entry => entry.measured) == measured
+    and roof.totals.sum(total => total.measured) == measured
+}
+
+// Each quarter hour has what the roof measured during it, and is marked by how much of it that
+// covers.
+pub spec fn has_quarters(entries: [Entry], spans: [Span], timeline: Timeline) -> Bool {
+  entries.size == timeline.size
+    and every at, entry in entries { is_entry_for(entry, spans, timeline.first + at) }
+}
+
+pub spec fn is_entry_for(entry: Entry, spans: [Span], quarter: Int) -> Bool {
+  minutes = minutes_in(spans, quarter)
+  entry.measured == energy_in(spans, quarter, quarter + 1)
+    and is_whole(entry) == (minutes >= quarter_hour)
+    and (entry.mark == :estimated or (entry.mark == :empty) == (minutes == 0))
+}
+
+pub spec fn is_whole(entry: Entry) -> Bool { entry.mark is :measured | :spread }
+
+// Each day's total is that of its own quarter hours, so no energy moves from one day to another.
+pub spec fn has_days(roof: Roof, spans: [Span], timeline: Timeline) -> Bool {
+  roof.totals.size == timeline.days.size and every at, day in timeline.days {
+    0 <= day.from <= day.to <= roof.entries.size
+      and is_total_of(roof.totals[at], roof.entries[day.from..day.to])
+      and roof.totals[at].measured
+        == energy_in(spans, timeline.first + day.from, timeline.first + day.to)
+  }
+}
+
+pub spec fn is_gap(entries: [Entry], gap: Gap) -> Bool {
+  0 < gap.from < gap.to < entries.size
+    and is_whole(entries[gap.from - 1])
+    and is_whole(entries[gap.to])
+    and every at in gap.from..gap.to { not is_whole(entries[at]) }
+}
+
+// Nothing is estimated outside a gap that's within the limit.
+pub spec fn keeps_limit(entries: [Entry], limit: Int) -> Bool {
+  every at, entry in entries {
+    if entry.mark == :estimated {
+      any gap: Gap {
+        is_gap(entries, gap) and gap.from <= at < gap.to and gap.to - gap.from <= limit
+      }
+    }
+  }
+}
+
+// An estimate is never negative, or more than the roof measured in some quarter hour.
+pub spec fn has_modest_estimates(entries: [Entry]) -> Bool {
+  every entry in entries {
+    entry.estimated == 0 or any best in entries { 0 < entry.estimated <= best.measured }
+  }
+}
+
+// Every gap is listed, in order, and just those over the limit are called too long. One that's
+// called filled is marked all through, and any other has no estimate.
+pub spec fn lists_gaps(roof: Roof, limit: Int) -> Bool {
+  fill.are_in_order(roof.gaps)
+    and (every gap: Gap {
+      if is_gap(roof.entries, gap) {
+        any listed in roof.gaps { listed.0 == gap }
+      }
+    })
+    and every listed in roof.gaps { is_listed_truly(listed.0, listed.1, roof.entries, limit) }
+}
+
+spec fn is_listed_truly(gap: Gap, outcome: Outcome, entries: [Entry], limit: Int) -> Bool {
+  is_gap(entries, gap)
+    and (outcome == :too_long) == (gap.to - gap.from > limit)
+    and every at in gap.from..gap.to { (entries[at].mark == :estimated) == (outcome is :filled(_)) }
+}
+
+// A gap is filled from the neighbor that was chosen, if one was.
+pub spec fn follows_neighbors(roof: Roof, input: Input, inputs: [Input], first: Int) -> Bool {
+  every listed in roof.gaps {
+    if listed.1 is :filled(neighbor) {
+      0 <= neighbor < inputs.size
+        and (input.neighbor else neighbor) == neighbor
+        and is_shaped_like(roof.entries, listed.0, input.spans, inputs[neighbor].spans, first)
+    }
+  }
+}
+
+// Each estimate comes from what the neighbor measured in that very quarter hour, and the whole gap
+// has one scale.
+pub spec fn is_shaped_like(
+  entries: [Entry],
+  gap: Gap,
+  own: [Span],
+  theirs: [Span],
+  first: Int,
+) -> Bool {
+  any scale: F64 {
+    any ceiling: Int { is_scaled(entries, gap, own, theirs, first, scale, ceiling) }
+  }
+}
+
+pub spec fn is_scaled(
+  entries: [Entry],
+  gap: Gap,
+  own: [Span],
+  theirs: [Span],
+  first: Int,
+  scale: F64,
+  ceiling: Int,
+) -> Bool {
+  0 <= gap.from and gap.to <= entries.size and every at in gap.from..gap.to {
+    minutes_in(theirs, first + at) >= quarter_hour
+      and entries[at].estimated == scaled(
+        energy_in(theirs, first + at, first + at + 1),
+        minutes_in(own, first + at),
+        scale,
+        ceiling,
+      )
+  }
+}
