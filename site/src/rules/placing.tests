@@ -32,3 +32,21 @@ test "a third pass, and the skipped hour, have no instant" {
   expect place([150, 150, 150], autumn, :start) == [some(30), some(90), none]
   expect place([90, 150, 180], spring, :start) == [some(30), none, some(60)]
 }
+
+test "a logger's complete export gets its true instants, at any step and phase" {
+  (clock, edge) = (each(autumn, spring), each(Edge.start, Edge.end))
+  stamps_by_old_time = edge == :end and each(false, true)
+  for step in [1, 5, 10, 15, 20, 30, 60] {
+    for phase in 0..min(step, 3) {
+      truth = List.filled_by(360 / step, at => phase - 120 + at * step)
+      stamps = truth.map(it => if stamps_by_old_time {
+        clock.stamp_at(it - 1) + 1
+      } else {
+        clock.stamp_at(it)
+      })
+
+      expect instants(stamps, clock, edge) == truth
+      expect instants(stamps.sorted(), clock, edge).sorted() == truth
+    }
+  }
+}

@@ -74,6 +74,7 @@ pub fn WallClock.stamp_at(self, instant: Int) -> Int { instant + @offset_at(inst
 // that's repeated when the clocks go back, and none in the hour that's skipped when they go
 // forward.
 pub fn WallClock.instants_of(self, stamp: Int) -> List<Int> {
+  claim every at in 1..result.size { result[at - 1] <= result[at] }
   claim every instant in result { @shows(instant) == stamp }
   claim every instant: Int {
     if @shows(instant) == stamp { result.has(instant) }
