@@ -15,22 +15,36 @@ fn parts(reading: Reading, unit: Unit) -> Int {
   if unit.is_power { reading.figure * reading.minutes } else { reading.figure }
 }
 
+// The same from the units' definitions, for claims. A figure is in millionths, so this is in
+// microwatt-minutes.
+pub spec fn worth(figure: Int, minutes: Int, unit: Unit) -> Int {
+  match unit {
+    :watts => figure * minutes
+    :kilowatts => 1000 * figure * minutes
+    :watt_hours => figure * 60
+    :kilowatt_hours => 1000 * figure * 60
+  }
+}
+
+// What a milliwatt-hour is worth.
+pub const milliwatt_hour = 1000 * 60
+
 // Converts each reading to energy. A watt for five minutes isn't a whole number of milliwatt-hours,
 // so what's left over is carried to the next reading, and the total is off by less than one.
 pub fn energies(readings: [Reading], unit: Unit) -> List<Int> {
   claim result.size == readings.size
-  claim 0
-    <= readings.sum(reading => parts(reading, unit)) - result.sum() * unit.divisor
-    < unit.divisor
-  claim every i in 0..readings.size {
-    (result[i] * unit.divisor - parts(readings[i], unit)).abs() < unit.divisor
+  claim result.sum()
+    == readings.sum(it => worth(it.figure, it.minutes, unit)).floor_div(milliwatt_hour)
+  claim every at, reading in readings {
+    (result[at] * milliwatt_hour - worth(reading.figure, reading.minutes, unit)).abs()
+      < milliwatt_hour
   }
 
   var converted = List<Int>(), carried = 0
   for at, reading in readings {
     invariant 0 <= carried < unit.divisor
-    invariant converted.sum() * unit.divisor + carried
-      == readings[..at].sum(done => parts(done, unit))
+    invariant converted.sum() * milliwatt_hour + carried * (milliwatt_hour / unit.divisor)
+      == readings[..at].sum(it => worth(it.figure, it.minutes, unit))
 
     due = parts(reading, unit) + carried
     converted.push(due.floor_div(unit.divisor))

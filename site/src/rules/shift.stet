@@ -111,13 +111,20 @@ fn repeated_hour(repeats: [Row], step: Step, zone: WallClock) -> Row? {
 
 // A reading lasts until the one beside it, unless that's so far off that some must be missing.
 fn lengths(instants: [Int], step: Step, edge: Edge) -> List<Length> {
+  claim instants.is_empty() or are_lengths(result, instants, step, edge)
+
   distances = List.filled_by(max(instants.size - 1, 0), at => instants[at + 1] - instants[at])
   var found = List<Length>()
   while found.size < distances.size {
+    invariant found.size <= distances.size
+    invariant every at in 0..found.size { is_length(found[at], instants, at, step) }
+
     distance = distances[found.size]
     run = distances[found.size..].find_where(other => other != distance)
       else (distances.size - found.size)
     is_whole = 2 * distance < 3 * step or (run >= steady_run and distance <= hour)
+    prove every at in found.size..found.size + run { distances[at] == distance }
+    prove if run >= steady_run { is_steady(instants, found.size, found.size + run) }
     found.grow_by(run, if is_whole { distance } else { step })
   }
 
@@ -128,4 +135,29 @@ fn lengths(instants: [Int], step: Step, edge: Edge) -> List<Length> {
   }
 
   found
+}
+
+spec fn are_lengths(minutes: [Length], instants: [Int], step: Step, edge: Edge) -> Bool {
+  (outermost, beside) = if edge == :start { (instants.size - 1, instants.size - 2) } else { (0, 1) }
+  minutes.size == instants.size > 0
+    and minutes[outermost] == (if instants.size > 1 { Int(minutes[beside]) } else { Int(step) })
+    and every at in 0..instants.size - 1 {
+      is_length(minutes[if edge == :start { at } else { at + 1 }], instants, at, step)
+    }
+}
+
+// The reading between the instants at `at` and `at + 1` isn't stretched over a missing one.
+spec fn is_length(minutes: Int, instants: [Int], at: Int, step: Step) -> Bool {
+  distance = instants[at + 1] - instants[at]
+  if 2 * distance < 3 * step { return minutes == distance }
+  minutes == step
+    or (minutes == distance and distance <= hour and any from in 0..=at {
+      any to in at + 1..instants.size { is_steady(instants, from, to) }
+    })
+}
+
+spec fn is_steady(instants: [Int], from: Int, to: Int) -> Bool {
+  0 <= from and from + steady_run <= to < instants.size and every at in from..to {
+    instants[at + 1] - instants[at] == instants[from + 1] - instants[from]
+  }
 }
