@@ -7,7 +7,9 @@ test "each of the example's exports reads by its own convention, with the sun up
   for plant in plants {
     sheet = Sheet.parse(plant.export(sky, berlin()))
     shifted = shift.shift(sheet, plant.convention, berlin())
-    expect sheet.step == plant.step and sheet.skipped_lines.is_empty() and shifted.dropped == 0
+    expect sheet.step == plant.step
+      and sheet.skipped_lines.is_empty()
+      and shifted.left_out.is_empty()
     for span in shifted.spans {
       if span.energy > 0 { expect 5 <= span.start % day_minutes / hour <= 16 }
     }

@@ -35,7 +35,7 @@ pub fn measured_bars(roof: Roof, timeline: Timeline, day: Day, stage: Stage) -> 
   first = roof.spans.partition_point(span => span.end() <= start)
   last = roof.spans.partition_point(span => span.start < end)
   roof.spans[first..max(first, last)].map(span => {
-    error = if stage == :pasted { span.stamp - timeline.zone.stamp_at(span.start) } else { 0 }
+    error = if stage == :pasted { span.row.stamp - timeline.zone.stamp_at(span.start) } else { 0 }
     from = span.start + error - start
     Bar { from, to: from + span.minutes, watts: watts(span.energy, span.minutes) }
   })

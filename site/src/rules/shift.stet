@@ -1,17 +1,23 @@
 // The first stage: turns an export's rows into spans of real time, each with its energy.
 import ../reading/sheet { Row, Sheet, Step }
-import ./convention { Convention, Edge }
-import ./energy { Length, Reading, watt_hour }
-import ./placing
+import ./convention { Convention, Edge, Unit }
+import ./energy { Length, Reading, milliwatt_hour, watt_hour, worth }
+import ./placing { Passes }
+import ./row_promises
 import ./wall_clock { WallClock, day_minutes, hour }
 
-// `stamp` is the time that the export gave it, and `start` is an instant.
-pub data Span { start: Int, minutes: Length, energy: Int, stamp: Int = 0 }
+// `start` is an instant, and `row` is the export's row that it was made from.
+pub data Span {
+  start: Int,
+  minutes: Length,
+  energy: Int,
+  row: Row = Row { line: 0, stamp: 0, figure: 0 },
+}
 
 pub fn Span.end(self) -> Int { @start + @minutes }
 
-// The spans are in order and don't overlap. `dropped` counts the rows that had nothing to add.
-pub data Shifted { spans: List<Span>, dropped: Int }
+// `left_out` has the rows that had nothing to add.
+pub data Shifted { spans: List<Span>, left_out: List<Row> }
 
 // Why an export can't be read by a convention without losing one of its readings.
 pub type ClashKind = repeated_hour | skipped_time | two_values | too_large
@@ -21,12 +27,19 @@ pub data Clash { kind: ClashKind, row: Row }
 const most_energy = 100_000_000 * watt_hour
 
 // This many readings in a row, all equally far apart, mean that the logger's interval was changed.
-const steady_run = 8
+pub const steady_run = 8
 
-data Placed { instant: Int, row: Row }
+pub data Placed { instant: Int, row: Row }
 
 pub fn shift(sheet: Sheet, convention: Convention, zone: WallClock) -> Shifted {
-  placed = place_rows(sheet, convention, zone)
+  claim if succeeds { row_promises.are_kept(result, sheet, convention, zone) }
+
+  // An export that a logger wrote by this convention is held back only for an impossible amount.
+  claim if row_promises.is_true_export(sheet, convention, zone) {
+    succeeds or fails Clash { kind: :too_large, .. }
+  }
+
+  (placed, left_out) = place_rows(sheet, convention, zone)
   minutes = lengths(placed.map(it => it.instant), sheet.step, convention.edge)
   readings = List.filled_by(placed.size, at => Reading {
     figure: placed[at].row.figure,
@@ -34,14 +47,31 @@ pub fn shift(sheet: Sheet, convention: Convention, zone: WallClock) -> Shifted {
   })
 
   var spans = List<Span>()
-  for at, energy in energy.energies(readings, convention.unit) {
+  converted = energy.energies(readings, convention.unit)
+  for at, energy in converted {
+    invariant spans.size == at
+    invariant every i in 0..at {
+      spans[i].row == placed[i].row
+        and row_promises.stamped(spans[i], convention.edge) == placed[i].instant
+        and spans[i].minutes == minutes[i]
+        and spans[i].energy == converted[i]
+    }
+
+    invariant spans.sum(span => span.energy) == converted[..at].sum()
+    invariant spans.sum(span => worth(span.row.figure, span.minutes, convention.unit))
+      == readings[..at].sum(it => worth(it.figure, it.minutes, convention.unit))
+
     Placed { instant, row } = placed[at]
     if energy.abs() > most_energy { fail Clash { kind: :too_large, row } }
     start = if convention.edge == :start { instant } else { instant - minutes[at] }
-    spans.push(Span { start, minutes: minutes[at], energy, stamp: row.stamp })
+    spans.push(Span { start, minutes: minutes[at], energy, row })
   }
 
-  Shifted { spans, dropped: sheet.rows.size - spans.size }
+  prove row_promises.placed_of(spans, convention.edge) == placed
+  prove spans.map(span => row_promises.stamped(span, convention.edge))
+    == placed.map(it => it.instant)
+  prove spans.is_empty() or spans.map(span => span.minutes) == minutes
+  Shifted { spans, left_out }
 }
 
 // Some loggers write a Z after a local time. So a written offset counts only in universal time.
@@ -51,23 +81,121 @@ fn stamp_of(row: Row, convention: Convention) -> Int {
 
 // Returns the rows in order of time. One with no instant left is dropped only if it's an exact copy
 // or says zero for a time that never was.
-fn place_rows(sheet: Sheet, convention: Convention, zone: WallClock) -> List<Placed> {
+fn place_rows(sheet: Sheet, convention: Convention, zone: WallClock) -> (List<Placed>, List<Row>) {
+  claim if succeeds {
+    row_promises.accounts_for_rows(result.0, result.1, sheet, convention, zone)
+  }
+
+  claim if succeeds { is_rising(result.0) }
+  claim if row_promises.is_true_export(sheet, convention, zone) { succeeds }
+
   clock = convention.timebase.clock(zone, sheet.first_stamp)
-  var kept = Map<Int, Row>(), left_over = List<Row>()
-  for at, found in placing.place(
-    sheet.rows.map(row => stamp_of(row, convention)),
-    clock,
-    convention.edge,
-  ) {
-    if found is some(instant) {
-      kept[instant] = sheet.rows[at]
+  stamps = sheet.rows.map(row => stamp_of(row, convention))
+  instants = placing.place(stamps, clock, convention.edge)
+  (kept, left_over) = divide(sheet.rows, instants)
+  prove stamps == row_promises.stamps_of(sheet, convention)
+  prove every passes: Passes {
+    if placing.are_both_passes(stamps, passes, clock, convention.edge) {
+      instants[passes.first] == some(passes.early) and instants[passes.second] == some(passes.late)
+    }
+  } by {
+    placing.keeps_both_passes(instants, stamps, passes, clock, convention.edge)
+  }
+
+  prove every times: List<Int> {
+    if placing.could_be_times(stamps, times, clock, convention.edge) { left_over.is_empty() }
+  } by {
+    placing.keeps_a_true_export(instants, stamps, times, clock, convention.edge, stamps.size)
+  }
+
+  prove every at, found in instants {
+    if found is none {
+      row_promises.is_full(sheet.rows[at], kept, convention, clock)
+    }
+  } by {
+    prove placing.is_placed_well(instants, at, stamps, clock, convention.edge)
+  }
+
+  prove every row in left_over { row_promises.is_full(row, kept, convention, clock) }
+
+  check_left_over(left_over, kept, sheet.step, convention, clock, zone)
+  (kept, left_over)
+}
+
+// Returns the rows that have an instant, in order of time, and those that have none.
+fn divide(rows: [Row], instants: [Int?]) -> (List<Placed>, List<Row>) {
+  proved require instants.size == rows.size
+  proved require every at, found in instants {
+    if found is some(instant) { placing.is_free(instants, at, instant) }
+  }
+
+  claim is_permutation(result.0.map(it => it.row) + result.1, rows)
+  claim is_rising(result.0)
+  claim every it in result.0 {
+    any at, row in rows { it.row == row and instants[at] == some(it.instant) }
+  }
+
+  claim every row in result.1 {
+    any at in 0..rows.size { rows[at] == row and instants[at] is none }
+  }
+
+  claim every at, row in rows {
+    if instants[at] is some(instant) { result.0.has(Placed { instant, row }) }
+  }
+
+  var kept = List<Placed>(), left_over = List<Row>()
+  for at, row in rows {
+    invariant is_permutation(kept.map(it => it.row) + left_over, rows[..at])
+    invariant every it in kept {
+      any i in 0..at { it.row == rows[i] and instants[i] == some(it.instant) }
+    }
+
+    invariant every other in left_over {
+      any i in 0..at { rows[i] == other and instants[i] is none }
+    }
+
+    invariant every i in 0..at {
+      if instants[i] is some(instant) { kept.has(Placed { instant, row: rows[i] }) }
+    }
+
+    invariant every i in 0..kept.size {
+      every j in 0..i { kept[i].instant != kept[j].instant }
+    }
+
+    if instants[at] is some(instant) {
+      kept.push(Placed { instant, row })
     } else {
-      left_over.push(sheet.rows[at])
+      left_over.push(row)
     }
   }
 
+  kept.sort_by(it => it.instant)
+  (kept, left_over)
+}
+
+spec fn is_rising(kept: [Placed]) -> Bool {
+  every at in 1..kept.size { kept[at - 1].instant < kept[at].instant }
+}
+
+// Fails unless each row that's left over is a copy, or a zero in the skipped hour.
+fn check_left_over(
+  left_over: [Row],
+  kept: [Placed],
+  step: Step,
+  convention: Convention,
+  clock: WallClock,
+  zone: WallClock,
+) {
+  claim if left_over.is_empty() { succeeds }
+  claim if succeeds {
+    every row in left_over { row_promises.adds_nothing(row, kept, convention, clock) }
+  }
+
   var repeats = List<Row>(), conflict: Row? = none
-  for row in left_over {
+  for at, row in left_over {
+    invariant conflict is not none
+      or every done in left_over[..at] { row_promises.adds_nothing(done, kept, convention, clock) }
+
     instants = placing.meanings(stamp_of(row, convention), clock, convention.edge)
     if instants.is_empty() {
       if row.figure != 0 or kept.is_empty() { fail Clash { kind: :skipped_time, row } }
@@ -75,16 +203,19 @@ fn place_rows(sheet: Sheet, convention: Convention, zone: WallClock) -> List<Pla
     }
 
     repeats.push(row)
-    is_copy = instants.any(instant => kept.get(instant)?.figure == row.figure)
+    is_copy = instants.any(instant => has_figure(kept, instant, row.figure))
     if not is_copy and conflict is none { conflict = row }
   }
 
-  if repeated_hour(repeats, sheet.step, zone) is some(row) {
-    fail Clash { kind: :repeated_hour, row }
-  }
+  if repeated_hour(repeats, step, zone) is some(row) { fail Clash { kind: :repeated_hour, row } }
 
   if conflict is some(row) { fail Clash { kind: :two_values, row } }
-  kept.map((instant, row) => Placed { instant, row }).sorted_by(it => it.instant)
+}
+
+fn has_figure(kept: [Placed], instant: Int, figure: Int) -> Bool {
+  kept.get(kept.partition_point(it => it.instant < instant)) is some(it)
+    and it.instant == instant
+    and it.row.figure == figure
 }
 
 // The clocks go back at night, when every reading is zero, so the second pass looks just like a
@@ -111,20 +242,23 @@ fn repeated_hour(repeats: [Row], step: Step, zone: WallClock) -> Row? {
 
 // A reading lasts until the one beside it, unless that's so far off that some must be missing.
 fn lengths(instants: [Int], step: Step, edge: Edge) -> List<Length> {
-  claim instants.is_empty() or are_lengths(result, instants, step, edge)
+  claim instants.is_empty() or row_promises.are_lengths(result, instants, step, edge)
 
   distances = List.filled_by(max(instants.size - 1, 0), at => instants[at + 1] - instants[at])
   var found = List<Length>()
   while found.size < distances.size {
     invariant found.size <= distances.size
-    invariant every at in 0..found.size { is_length(found[at], instants, at, step) }
+    invariant every at in 0..found.size { row_promises.is_length(found[at], instants, at, step) }
 
     distance = distances[found.size]
     run = distances[found.size..].find_where(other => other != distance)
       else (distances.size - found.size)
     is_whole = 2 * distance < 3 * step or (run >= steady_run and distance <= hour)
     prove every at in found.size..found.size + run { distances[at] == distance }
-    prove if run >= steady_run { is_steady(instants, found.size, found.size + run) }
+    prove if run >= steady_run {
+      row_promises.is_steady(instants, found.size, found.size + run)
+    }
+
     found.grow_by(run, if is_whole { distance } else { step })
   }
 
@@ -135,29 +269,4 @@ fn lengths(instants: [Int], step: Step, edge: Edge) -> List<Length> {
   }
 
   found
-}
-
-spec fn are_lengths(minutes: [Length], instants: [Int], step: Step, edge: Edge) -> Bool {
-  (outermost, beside) = if edge == :start { (instants.size - 1, instants.size - 2) } else { (0, 1) }
-  minutes.size == instants.size > 0
-    and minutes[outermost] == (if instants.size > 1 { Int(minutes[beside]) } else { Int(step) })
-    and every at in 0..instants.size - 1 {
-      is_length(minutes[if edge == :start { at } else { at + 1 }], instants, at, step)
-    }
-}
-
-// The reading between the instants at `at` and `at + 1` isn't stretched over a missing one.
-spec fn is_length(minutes: Int, instants: [Int], at: Int, step: Step) -> Bool {
-  distance = instants[at + 1] - instants[at]
-  if 2 * distance < 3 * step { return minutes == distance }
-  minutes == step
-    or (minutes == distance and distance <= hour and any from in 0..=at {
-      any to in at + 1..instants.size { is_steady(instants, from, to) }
-    })
-}
-
-spec fn is_steady(instants: [Int], from: Int, to: Int) -> Bool {
-  0 <= from and from + steady_run <= to < instants.size and every at in from..to {
-    instants[at + 1] - instants[at] == instants[from + 1] - instants[from]
-  }
 }

@@ -61,6 +61,13 @@ test "an export that's pasted twice counts once, with its repeated hour" {
   expect spans(autumn, "{once} {once}", :local).size == 4
 }
 
+test "each line becomes a span or is listed as left out" {
+  sheet = Sheet.parse(export_of("2026-03-29", "01:00=1 02:00=0 03:00=2 12:00=3 13:00=4 12:00=3"))
+  shifted = shift(sheet, Convention { unit: :watts, timebase: :local, edge: :start }, berlin())
+  expect shifted.spans.map(span => span.row.line) == [1, 3, 4, 5]
+  expect shifted.left_out.map(row => row.line) == [2, 6]
+}
+
 test "no reading that has energy is dropped" {
   expect spans(autumn, "12:00=1 12:15=2 12:15=3", :local) fails Clash {
     kind: :two_values,

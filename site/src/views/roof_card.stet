@@ -162,9 +162,9 @@ view Ledger(shifted: Shifted, on_timeline: Int?) {
       </dd>
     }
   </dl>
-  if shifted.dropped > 0 {
+  if not shifted.left_out.is_empty() {
     <small class="note">
-      "Left out: {shifted.dropped.with_noun("line", "lines")} with an exact copy, or a zero in the skipped hour."
+      "Left out: {shifted.left_out.size.with_noun("line", "lines")} with an exact copy, or a zero in the skipped hour."
     </small>
   }
 }
