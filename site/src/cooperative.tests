@@ -20,6 +20,15 @@ test "a pasted roof replaces the example, and is kept with its choices" {
   expect tab.value("Time zone") == "Europe/Berlin"
 }
 
+test "a card ticks off its export's energy, and counts the copies that it left out" {
+  set_time_limit(120s)
+  tab = open_page()
+  add_roof(tab, "Ash", noon("W") + "\n2026-07-01 12:15,200")
+  expect tab.texts(css("article dd")) == ["150.000 Wh", "150.000 Wh"]
+  expect tab.count(css("article dd svg")) == 1
+  expect tab.is_visible("Left out: 1 line with an exact copy, or a zero in the skipped hour.")
+}
+
 test "the form says what it lacks, and adds nothing until it has it" {
   set_time_limit(120s)
   tab = open_page()

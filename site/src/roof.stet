@@ -44,12 +44,7 @@ pub type Standing = shifted(Shifted) | held_back(Clash)
 pub data Roof { export: Export, suggestion: Suggestion, choices: Choices, standing: Standing }
 
 pub fn Roof.new(export: Export, suggestion: Suggestion, choices: Choices, zone: WallClock) -> Roof {
-  convention = Convention {
-    unit: choices.unit else suggestion.unit.choice,
-    timebase: choices.timebase else suggestion.timebase.choice,
-    edge: choices.edge else suggestion.edge.choice,
-  }
-
+  convention = choices.convention(suggestion)
   standing = Standing.shifted(shift.shift(export.sheet, convention, zone)) catch clash {
     Standing.held_back(clash)
   }
@@ -57,6 +52,16 @@ pub fn Roof.new(export: Export, suggestion: Suggestion, choices: Choices, zone: 
   Roof { export, suggestion, choices, standing }
 }
 
+// The parts of the convention that the treasurer hasn't overruled are as suggested.
+fn Choices.convention(self, suggestion: Suggestion) -> Convention {
+  Convention {
+    unit: @unit else suggestion.unit.choice,
+    timebase: @timebase else suggestion.timebase.choice,
+    edge: @edge else suggestion.edge.choice,
+  }
+}
+
+pub fn Roof.convention(self) -> Convention { @choices.convention(@suggestion) }
 pub fn Roof.is_held_back(self) -> Bool { @standing is :held_back(_) }
 
 // What to align, for roofs of which none is held back. A chosen neighbor that isn't among them

@@ -6,7 +6,7 @@ import ../explain
 import ../reading/sheet { Sheet }
 import ../roof { Choices, Roof }
 import ../rules/convention { Edge, Timebase, Unit }
-import ../rules/shift { Shifted }
+import ../rules/ledger
 import ../wording
 
 pub view RoofCard(roof: Roof, on.edit, on.remove) {
@@ -78,7 +78,8 @@ pub view RoofCard(roof: Roof, on.edit, on.remove) {
     <footer>
       match roof.standing {
         :shifted(shifted) => <Ledger
-          shifted={shifted}
+          in_export={ledger.energy_in_export(@sheet, shifted, roof.convention().unit)}
+          left_out={shifted.left_out.size}
           on_timeline={cooperative.energy_on_timeline(roof.export.id)}
         />
         :held_back(clash) => <p class="alert danger" role="alert">
@@ -147,24 +148,23 @@ view Part<T: Equal + Copy + Owned>(
   </div>
 }
 
-// The two sums are made separately, before and after resampling, for the treasurer to compare.
-view Ledger(shifted: Shifted, on_timeline: Int?) {
-  live in_export = shifted.spans.sum(span => span.energy)
-
+// The two sums are made separately, from the export's rows and from the table, for the treasurer to
+// compare.
+view Ledger(in_export: Int, left_out: Int, on_timeline: Int?) {
   <dl>
     <dt>"In the export"</dt>
-    <dd>"{wording.full_watt_hours(@in_export)} Wh"</dd>
+    <dd>"{wording.full_watt_hours(in_export)} Wh"</dd>
     if on_timeline is some(energy) {
       <dt>"Resampled"</dt>
       <dd>
-        if energy == @in_export { <Icon name={icons.check}/> }
+        if energy == in_export { <Icon name={icons.check}/> }
         "{wording.full_watt_hours(energy)} Wh"
       </dd>
     }
   </dl>
-  if not shifted.left_out.is_empty() {
+  if left_out > 0 {
     <small class="note">
-      "Left out: {shifted.left_out.size.with_noun("line", "lines")} with an exact copy, or a zero in the skipped hour."
+      "Left out: {left_out.with_noun("line", "lines")} with an exact copy, or a zero in the skipped hour."
     </small>
   }
 }
