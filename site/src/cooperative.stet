@@ -52,9 +52,7 @@ pub live placed = @roofs.filter(roof => not roof.is_held_back())
 pub live names = @placed.map(roof => roof.export.name)
 
 // It's none if no roof is placed, or if they're too far apart.
-pub live aligned: Alignment? = some(alignment.align(roof.inputs(@placed), @zone, @limit)) catch _ {
-  none
-}
+pub live aligned: Alignment? = some(roof.align(@placed, @zone, @limit)) catch _ { none }
 
 // What the timeline holds of the energy that a roof measured.
 pub fn energy_on_timeline(id: Str) -> Int? {

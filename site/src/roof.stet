@@ -3,8 +3,10 @@ import json { Json }
 import ./detect/suggest { Suggestion }
 import ./reading/sheet { Sheet }
 import ./reading/stamp { DateOrder }
-import ./rules/alignment { Input }
+import ./rules/alignment { Alignment, Input }
 import ./rules/convention { Convention, Edge, Timebase, Unit }
+import ./rules/end_to_end { Journey }
+import ./rules/row_promises
 import ./rules/shift { Clash, Shifted }
 import ./rules/wall_clock { WallClock }
 
@@ -44,6 +46,9 @@ pub type Standing = shifted(Shifted) | held_back(Clash)
 pub data Roof { export: Export, suggestion: Suggestion, choices: Choices, standing: Standing }
 
 pub fn Roof.new(export: Export, suggestion: Suggestion, choices: Choices, zone: WallClock) -> Roof {
+  claim result.export == export and result.choices == choices
+  claim result.is_shifted_by(zone)
+
   convention = choices.convention(suggestion)
   standing = Standing.shifted(shift.shift(export.sheet, convention, zone)) catch clash {
     Standing.held_back(clash)
@@ -64,9 +69,48 @@ fn Choices.convention(self, suggestion: Suggestion) -> Convention {
 pub fn Roof.convention(self) -> Convention { @choices.convention(@suggestion) }
 pub fn Roof.is_held_back(self) -> Bool { @standing is :held_back(_) }
 
-// What to align, for roofs of which none is held back. A chosen neighbor that isn't among them
-// gives way to the best match.
-pub fn inputs(roofs: [Roof]) -> List<Input> {
+pub spec fn Roof.is_shifted_by(self, zone: WallClock) -> Bool {
+  if @standing is :shifted(shifted) {
+    row_promises.are_kept(shifted, @export.sheet, @convention(), zone)
+  } else {
+    true
+  }
+}
+
+// The table for roofs of which none is held back. `limit` is the longest gap to fill, in quarter
+// hours.
+pub fn align(roofs: [Roof], zone: WallClock, limit: Int) -> Alignment {
+  claim if succeeds {
+    result.roofs.size == roofs.size and every at, roof in roofs {
+      if roof.is_shifted_by(zone) and roof.standing is :shifted(shifted) {
+        Journey {
+          sheet: roof.export.sheet,
+          convention: roof.convention(),
+          limit,
+          shifted,
+          column: result.roofs[at],
+          timeline: result.timeline,
+        }.keeps_promises()
+      }
+    }
+  }
+
+  alignment.align(inputs(roofs), zone, limit)
+}
+
+// A chosen neighbor that isn't among these roofs gives way to the best match.
+fn inputs(roofs: [Roof]) -> List<Input> {
+  claim result.size == roofs.size
+  claim every at, roof in roofs {
+    roof.standing is :shifted(shifted) and result[at].spans == shifted.spans
+  }
+
+  claim every at, roof in roofs {
+    if result[at].neighbor is some(other) {
+      0 <= other < roofs.size and roofs[other].export.id == roof.choices.neighbor
+    }
+  }
+
   roofs.map(roof => {
     :shifted(shifted) = roof.standing else panic("a roof that's held back isn't aligned")
     Input {

@@ -4,7 +4,6 @@ import ./gap_list { GapList }
 import ./helpers { berlin, midnight }
 import ./plot { Stage }
 import ./report
-import ./rules/alignment
 import ./wording
 
 fn roofs_of(texts: [Text], zone: WallClock, choices: Choices = Choices {}) -> List<Roof> {
@@ -17,7 +16,7 @@ test "a year of the example comes out at what its texts add up to" {
   set_time_limit(120s)
   sky = Sky(berlin(), midnight("2026-01-01") / 1440, 365, 7)
   texts = example.plants.map(plant => plant.export(sky, berlin()))
-  aligned = alignment.align(inputs(roofs_of(texts, berlin())), berlin(), 8)
+  aligned = align(roofs_of(texts, berlin()), berlin(), 8)
   odd_days = aligned.timeline.days.filter(day => day.size() != 96)
   expect aligned.timeline.days.size == 365
   expect odd_days.map(day => "{day.date()} {day.size()}") == ["2026-03-29 92", "2026-10-25 100"]
@@ -40,7 +39,7 @@ test "an estimate is near what the roof would have measured" {
   totals = [example.plants, example.plants.map(plant => Plant { ..plant, outages: [] })].map(
     plants => {
       roofs = roofs_of(plants.map(plant => plant.export(sky, berlin())), berlin())
-      alignment.align(inputs(roofs), berlin(), 8).total([0, 1], 0, 964)
+      align(roofs, berlin(), 8).total([0, 1], 0, 964)
     }
   )
   truth = totals[1].measured - totals[0].measured
@@ -83,7 +82,7 @@ test "any jumble around a clock change is either held back or kept whole" (
   roofs = roofs_of(texts, zone, choices: Choices { unit, timebase, edge })
     .filter(roof => not roof.is_held_back())
   if roofs.is_empty() { return }
-  aligned = alignment.align(inputs(roofs), zone, 8)
+  aligned = align(roofs, zone, 8)
   names = roofs.map(roof => roof.export.name)
   expect report.write(aligned, names, :commas).lines().size
     == 1 + aligned.timeline.size + aligned.timeline.days.size

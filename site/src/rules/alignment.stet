@@ -77,7 +77,7 @@ fn align_roof(
   proved require 0 <= at < inputs.size and measured.size == inputs.size
   proved require every roof, input in inputs { is_resampled(measured[roof], input.spans, timeline) }
   proved require every neighbor in neighbors { (inputs[at].neighbor else neighbor) == neighbor }
-  claim promises.keeps_energy(result, inputs[at])
+  claim promises.keeps_energy(result, inputs[at].spans)
   claim promises.has_quarters(result.entries, inputs[at].spans, timeline)
   claim promises.has_days(result, inputs[at].spans, timeline)
   claim promises.keeps_limit(result.entries, limit)
@@ -114,7 +114,8 @@ fn align_roof(
 }
 
 spec fn is_resampled(quarters: [Measured], spans: [Span], timeline: Timeline) -> Bool {
-  quarters.size == timeline.size
+  promises.has_room(timeline, spans)
+    and quarters.size == timeline.size
     and quarters.sum(it => it.energy) == spans.sum(span => span.energy)
     and every at, quarter in quarters {
       quarter.energy == energy_in(spans, timeline.first + at, timeline.first + at + 1)

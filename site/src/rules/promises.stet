@@ -14,7 +14,8 @@ pub spec fn are_kept(
   timeline: Timeline,
   limit: Int,
 ) -> Bool {
-  keeps_energy(roof, input)
+  keeps_energy(roof, input.spans)
+    and has_room(timeline, input.spans)
     and has_quarters(roof.entries, input.spans, timeline)
     and has_days(roof, input.spans, timeline)
     and keeps_limit(roof.entries, limit)
@@ -24,10 +25,17 @@ pub spec fn are_kept(
 }
 
 // What a roof measured is all in its quarter hours, and all in its daily totals.
-pub spec fn keeps_energy(roof: Roof, input: Input) -> Bool {
-  measured = input.spans.sum(span => span.energy)
+pub spec fn keeps_energy(roof: Roof, spans: [Span]) -> Bool {
+  measured = spans.sum(span => span.energy)
   roof.entries.sum(entry => entry.measured) == measured
     and roof.totals.sum(total => total.measured) == measured
+}
+
+pub spec fn has_room(timeline: Timeline, spans: [Span]) -> Bool {
+  every span in spans {
+    timeline.first * quarter_hour <= span.start
+      and span.start + span.minutes <= (timeline.first + timeline.size) * quarter_hour
+  }
 }
 
 // Each quarter hour has what the roof measured during it, and is marked by how much of it that

@@ -16,6 +16,7 @@ pub spec fn are_kept(
   accounts_for_rows(placed_of(spans, edge), shifted.left_out, sheet, convention, zone)
     and has_energies(spans, convention.unit)
     and are_in_order(spans)
+    and (every span in spans { stamped(span, edge) <= Int.max_value() })
     and (spans.is_empty()
       or are_lengths(
         spans.map(span => span.minutes),
