@@ -191,31 +191,39 @@ fn check_left_over(
     every row in left_over { row_promises.adds_nothing(row, kept, convention, clock) }
   }
 
-  var repeats = List<Row>(), conflict: Row? = none
+  // An export that's pasted twice has its repeated hour four times, among a whole round of copies
+  // that would hide it. So each round is looked at by itself.
+  var rounds = Map<Int, List<Row>>(), repeats = Map<Int, Int>(), conflict: Row? = none
   for at, row in left_over {
     invariant conflict is not none
       or every done in left_over[..at] { row_promises.adds_nothing(done, kept, convention, clock) }
 
-    instants = placing.meanings(stamp_of(row, convention), clock, convention.edge)
+    stamp = stamp_of(row, convention)
+    instants = placing.meanings(stamp, clock, convention.edge)
     if instants.is_empty() {
       if row.figure != 0 or kept.is_empty() { fail Clash { kind: :skipped_time, row } }
       continue
     }
 
-    repeats.push(row)
-    is_copy = instants.any(instant => has_figure(kept, instant, row.figure))
+    in_each_round = max(instants.count(instant => row_at(kept, instant)?.stamp == row.stamp), 1)
+    earlier = repeats.get(stamp) else 0
+    rounds.get_or_insert(earlier / in_each_round, []).push(row)
+    repeats[stamp] = earlier + 1
+
+    is_copy = instants.any(instant => row_at(kept, instant)?.figure == row.figure)
     if not is_copy and conflict is none { conflict = row }
   }
 
-  if repeated_hour(repeats, step, zone) is some(row) { fail Clash { kind: :repeated_hour, row } }
+  for _, round in rounds {
+    if repeated_hour(round, step, zone) is some(row) { fail Clash { kind: :repeated_hour, row } }
+  }
 
   if conflict is some(row) { fail Clash { kind: :two_values, row } }
 }
 
-fn has_figure(kept: [Placed], instant: Int, figure: Int) -> Bool {
-  kept.get(kept.partition_point(it => it.instant < instant)) is some(it)
-    and it.instant == instant
-    and it.row.figure == figure
+fn row_at(kept: [Placed], instant: Int) -> Row? {
+  found = try kept.get(kept.partition_point(it => it.instant < instant))
+  if found.instant == instant { found.row } else { none }
 }
 
 // The clocks go back at night, when every reading is zero, so the second pass looks just like a

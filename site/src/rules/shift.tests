@@ -61,6 +61,17 @@ test "an export that's pasted twice counts once, with its repeated hour" {
   expect spans(autumn, "{once} {once}", :local).size == 4
 }
 
+test "nor does pasting it again hide its repeated hour from a clock that has no room for it" {
+  (timebase, edge) = (each(Timebase.universal, Timebase.winter), each(Edge.start, Edge.end))
+  once = each(
+    "00:00=0 01:00=0 02:00=0 02:00=0 03:00=0 04:00=0",
+    "01:00=0 01:30=0 02:00=0 02:30=0 02:00=0 02:30=0 03:00=0 03:30=0 04:00=0",
+  )
+  pasted = List.filled(each(2, 3), once).join(" ")
+  expect spans(autumn, pasted, timebase, edge: edge) fails Clash { kind: :repeated_hour, .. }
+  expect spans(autumn, pasted, :local, edge: edge) == spans(autumn, once, :local, edge: edge)
+}
+
 test "each line becomes a span or is listed as left out" {
   sheet = Sheet.parse(export_of("2026-03-29", "01:00=1 02:00=0 03:00=2 12:00=3 13:00=4 12:00=3"))
   shifted = shift(sheet, Convention { unit: :watts, timebase: :local, edge: :start }, berlin())
