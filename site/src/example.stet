@@ -12,14 +12,16 @@ pub const zone_name = "Europe/Berlin"
 pub const first_day = 20_746
 pub const day_count = 10
 
-const latitude = 51.3
-const longitude = 9.5
+// In degrees north and east.
+pub data Site { latitude: F64, longitude: F64 }
+
+const kassel = Site { latitude: 51.3, longitude: 9.5 }
 
 // The sky is worked out this many minutes at a time.
 const tick = 5
 
-// `facing` is in degrees west of south. Each outage is a start and a length, in minutes from the
-// first midnight.
+// `facing` is in degrees west of the equator's direction. Each outage is a start and a length, in
+// minutes from the first midnight.
 pub data Plant {
   name: Text,
   peak_watts: F64,
@@ -79,9 +81,9 @@ pub const plants: List<Plant> = [
 fn at(day: Int, hours: Int) -> Int { day * day_minutes + hours * hour }
 
 // How much sun gets through in each tick from the instant `start`, from 0 to 1.
-pub data Sky { start: Int, clearness: List<F64> }
+pub data Sky { start: Int, clearness: List<F64>, site: Site }
 
-pub fn Sky.new(place: WallClock, day: Int, days: Int, seed: Int) -> Sky {
+pub fn Sky.new(place: WallClock, day: Int, days: Int, seed: Int, site: Site = kassel) -> Sky {
   start = place.first_quarter(day) * wall_clock.quarter_hour
   end = place.first_quarter(day + days) * wall_clock.quarter_hour
   var dice = random.new(seed), cloud = 0.0, weather = 0.0, clearness = List<F64>()
@@ -91,14 +93,14 @@ pub fn Sky.new(place: WallClock, day: Int, days: Int, seed: Int) -> Sky {
     clearness.push(1.0 / (1.0 + (-weather - cloud).exp()))
   }
 
-  Sky { start, clearness }
+  Sky { start, clearness, site }
 }
 
 // The text that a plant's logger would export.
 pub fn Plant.export(self, sky: Sky, place: WallClock) -> Text {
   clock = @convention.timebase.clock(place, sky.start)
   var text = "{@heading}\n"
-  for from in 0..sky.clearness.size * tick by @step {
+  for from in 0..=sky.clearness.size * tick - @step by @step {
     if @outages.any(((start, length)) => start <= from < start + length) { continue }
     watts = @mean_watts(sky, from)
     if @sleeps_at_night and watts == 0.0 { continue }
@@ -128,18 +130,21 @@ fn Plant.mean_watts(self, sky: Sky, from: Int) -> F64 {
     // A cloud's edge doesn't cross every roof alike.
     patchiness = 1.0 + 0.06 * (F64(minute) * 0.037 + @facing).sin()
     sum += patchiness
-      * sunlight(sky.start + minute + tick / 2, @facing, sky.clearness[minute / tick])
+      * sunlight(sky.site, sky.start + minute + tick / 2, @facing, sky.clearness[minute / tick])
   }
 
   @peak_watts * sum / F64(@step / tick)
 }
 
 // The share of its peak that a panel tilted at 30 degrees makes.
-fn sunlight(instant: Int, facing: F64, clearness: F64) -> F64 {
+fn sunlight(site: Site, instant: Int, facing: F64, clearness: F64) -> F64 {
   days = F64(instant) / F64(day_minutes)
-  declination = (-23.44 * (tau * (days + 10.0) / 365.2422).cos()).to_radians()
-  hour_angle = tau * (days - days.floor() - 0.5) + longitude.to_radians()
-  (north, tilt, turn) = (latitude.to_radians(), (30.0).to_radians(), facing.to_radians())
+
+  // South of the equator it's all a mirror image, with the seasons the other way around.
+  hemisphere = if site.latitude < 0.0 { -1.0 } else { 1.0 }
+  declination = (-23.44 * hemisphere * (tau * (days + 10.0) / 365.2422).cos()).to_radians()
+  hour_angle = tau * (days - days.floor() - 0.5) + site.longitude.to_radians()
+  (north, tilt, turn) = (site.latitude.abs().to_radians(), (30.0).to_radians(), facing.to_radians())
   up = north.sin() * declination.sin() + north.cos() * declination.cos() * hour_angle.cos()
   if up <= 0.0 { return 0.0 }
   south = north.sin() * declination.cos() * hour_angle.cos() - north.cos() * declination.sin()

@@ -2,6 +2,7 @@
 import ../reading/sheet { Row, Sheet }
 import ../rules/convention { Edge, Timebase }
 import ../rules/wall_clock { Change, WallClock, day_minutes, hour }
+import ./curve
 import ./daylight
 import ./reason { Reason }
 
@@ -75,7 +76,8 @@ fn midday_between(sheet: Sheet, from: Int, to: Int) -> Int? {
   daylight.midday(lit.map(row => (row.stamp, Int(row.figure))), sheet.step)
 }
 
-pub fn edge_clues(sheet: Sheet) -> List<Clue<Edge>> {
+// What an export says about its edge, supposing that it keeps `clock`.
+pub fn edge_clues(sheet: Sheet, clock: WallClock, zone: WallClock) -> List<Clue<Edge>> {
   var clues = List<Clue<Edge>>()
   if mentions(sheet.stamp_heading, ["start", "starting", "begin", "beginning", "from", "von"]) {
     clues.push(Clue { choices: [:start], points: 4.0, reason: :heading(sheet.stamp_heading) })
@@ -83,24 +85,27 @@ pub fn edge_clues(sheet: Sheet) -> List<Clue<Edge>> {
     clues.push(Clue { choices: [:end], points: 4.0, reason: :heading(sheet.stamp_heading) })
   }
 
-  if edge_of_whole_days(sheet) is some(edge) {
-    clues.push(Clue { choices: [edge], points: 2.0, reason: :whole_days })
+  fitting = Edge.all.filter(edge => covers_whole_days(sheet, edge, clock, zone))
+  if not fitting.is_empty() {
+    clues.push(Clue { choices: fitting, points: 2.0, reason: :whole_days })
   }
 
   clues
 }
 
-// People export whole days, which run from 00:00 to 23:45, or else from 00:15 to 24:00. On another
-// clock those days begin at another hour, which tells nothing if the readings are hourly.
-fn edge_of_whole_days(sheet: Sheet) -> Edge? {
-  first = sheet.first_stamp
-  minutes = sheet.last_stamp - first + sheet.step
+// People export whole days, which run from 00:00 to 23:45, or else from 00:15 to 24:00. Those may
+// be the logger's days or the local ones, and in universal time India's begin at 18:30. Unless the
+// readings are hourly, it's enough that the minutes past the hour are right.
+fn covers_whole_days(sheet: Sheet, edge: Edge, clock: WallClock, zone: WallClock) -> Bool {
+  minutes = sheet.last_stamp - sheet.first_stamp + sheet.step
   if minutes < day_minutes - hour or not [-hour, 0, hour].has(daylight.minutes_after(minutes, 0)) {
-    return none
+    return false
   }
 
-  past = first % (if sheet.step < hour { hour } else { day_minutes })
-  if past == 0 { :start } else if past == sheet.step { :end } else { none }
+  start = sheet.first_stamp - (if edge == :end { Int(sheet.step) } else { 0 })
+  local_start = zone.stamp_at(curve.rough_instant(start, clock))
+  period = if sheet.step < hour { hour } else { day_minutes }
+  start % period == 0 or local_start % period == 0
 }
 
 // Whether a heading has one of these as a whole word, as "ac_power_w" has "w".

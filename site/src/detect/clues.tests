@@ -48,7 +48,9 @@ test "the other clocks run straight through" {
   expect reasons("2026-07-01", timebase, :end, step).is_empty()
 }
 
-fn edges(text: Str) -> List<Edge> { edge_clues(Sheet.parse(text)).flat_map(clue => clue.choices) }
+fn edges(text: Str) -> List<Edge> {
+  edge_clues(Sheet.parse(text), berlin(), berlin()).flat_map(clue => clue.choices)
+}
 
 test "a heading, or the ends of a whole day, give away the edge" {
   expect edges("Interval ending,W\n" + export_of("2026-07-01", "12:00=1 12:15=1")) == [:end]

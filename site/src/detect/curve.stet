@@ -31,7 +31,7 @@ pub fn Curve.new(sheet: Sheet, clock: WallClock, edge: Edge, stride: Int) -> Cur
 }
 
 // This may be an hour out on the night of a clock change, when there's no daylight to compare.
-fn rough_instant(stamp: Int, clock: WallClock) -> Int {
+pub fn rough_instant(stamp: Int, clock: WallClock) -> Int {
   stamp - clock.offset_at(stamp - clock.offset_at(stamp))
 }
 

@@ -8,13 +8,15 @@ import ./daylight
 
 // One way to read a roof's stamps. `midday` is where that puts the middle of its daylight, in
 // winter time.
-pub data Option { timebase: Timebase, edge: Edge, curve: Curve, midday: Int? }
-
-pub data Survey {
-  clock_clues: List<Clue<Timebase>>,
+pub data Option {
+  timebase: Timebase,
+  edge: Edge,
+  curve: Curve,
+  midday: Int?,
   edge_clues: List<Clue<Edge>>,
-  options: List<Option>,
 }
+
+pub data Survey { clock_clues: List<Clue<Timebase>>, options: List<Option> }
 
 // Most places lie a little west of their zone's meridian.
 const usual_midday = 12 * hour + 15
@@ -23,19 +25,17 @@ pub fn Survey.new(sheet: Sheet, zone: WallClock, stride: Int) -> Survey {
   near = sheet.first_stamp
   var options = List<Option>()
   for timebase in distinct_timebases(sheet, zone) {
+    clock = timebase.clock(zone, near)
+    edge_clues = clues.edge_clues(sheet, clock, zone)
     for edge in Edge.all {
-      curve = Curve(sheet, timebase.clock(zone, near), edge, stride)
+      curve = Curve(sheet, clock, edge, stride)
       midday =
         curve.midday.map(minute => (minute + zone.winter_offset(near)).floor_mod(day_minutes))
-      options.push(Option { timebase, edge, curve, midday })
+      options.push(Option { timebase, edge, curve, midday, edge_clues })
     }
   }
 
-  Survey {
-    clock_clues: clues.clock_clues(sheet, zone),
-    edge_clues: clues.edge_clues(sheet),
-    options,
-  }
+  Survey { clock_clues: clues.clock_clues(sheet, zone), options }
 }
 
 // In January, winter time is local time, and in London both are universal time. A clock that puts
@@ -60,7 +60,7 @@ pub fn Survey.plausibility(self, option: Option) -> F64 {
     if clue.choices.has(option.timebase) { points += clue.points }
   }
 
-  for clue in @edge_clues {
+  for clue in option.edge_clues {
     if clue.choices.has(option.edge) { points += clue.points }
   }
 

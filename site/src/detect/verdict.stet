@@ -1,6 +1,8 @@
 // Gives the reasons for the option that a roof was given, and says how sure they are.
 import ../rules/convention { Edge, Timebase }
+import ../rules/wall_clock { hour }
 import ./clues { Clue }
+import ./daylight
 import ./reason { Finding, Reason }
 import ./survey { Option, Survey }
 
@@ -16,13 +18,23 @@ pub fn Verdict.timebase(self) -> Finding<Timebase> {
   var finding = @finding(chosen.timebase, @survey.clock_clues, option => option.timebase)
   if finding.reasons.is_empty() {
     finding.reasons.push(if chosen.midday is some(minute) { :midday(minute) } else { :usual })
+    if @survey.options.any(option => is_look_alike(option, chosen)) { finding.is_guess = true }
   }
 
   finding
 }
 
+// The sun is more than an hour late in the west of Spain. So without the site's longitude, midday
+// can't tell between two clocks that are only an hour apart.
+fn is_look_alike(option: Option, chosen: Option) -> Bool {
+  option.timebase != chosen.timebase
+    and option.edge == chosen.edge
+    and daylight.minutes_after(option.midday else 0, chosen.midday else 0).abs() <= hour
+}
+
 pub fn Verdict.edge(self) -> Finding<Edge> {
-  var finding = @finding(@survey.options[@best].edge, @survey.edge_clues, option => option.edge)
+  chosen = @survey.options[@best]
+  var finding = @finding(chosen.edge, chosen.edge_clues, option => option.edge)
   if finding.reasons.is_empty() { finding.reasons.push(:usual) }
   finding
 }
