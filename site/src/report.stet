@@ -83,6 +83,8 @@ fn number(energy: Int, dialect: Dialect) -> Text {
 }
 
 pub fn status(roof: Roof, position: Int, names: [Text]) -> Text {
+  claim result.starts_with("estimated") == (roof.entries[position].mark == :estimated)
+
   mark = roof.entries[position].mark.name
   if roof.neighbor_at(position) is some(neighbor) { "{mark} from {names[neighbor]}" } else { mark }
 }

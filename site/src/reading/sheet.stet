@@ -1,7 +1,7 @@
 // Reads one roof's export into rows, without yet deciding what its stamps and numbers mean.
 import ../rules/wall_clock { Offset, day_minutes, hour }
 import ./figure { Figure }
-import ./layout { Layout }
+import ./layout { Layout, Line }
 import ./stamp { DateOrder, Stamp }
 
 // One mistyped year would otherwise make a table of millions of rows.
@@ -71,6 +71,10 @@ fn promise(heading: Str) -> Int {
 // Reads the given column, or else the likeliest, with the given order of dates, or else the
 // likeliest.
 pub fn Sheet.read(layout: Layout, column: Int? = none, order: DateOrder? = none) -> Sheet {
+  claim if succeeds {
+    has_every_line(result.rows, result.skipped_lines, layout.body)
+  }
+
   columns = number_columns(layout)
   chosen = columns.first_where(other => other.index == column)
     else columns.first()
@@ -100,10 +104,19 @@ pub fn Sheet.parse(text: Str, column: Int? = none, order: DateOrder? = none) -> 
   Sheet.read(Layout.find(text) else fail Unreadable.no_stamps, column: column, order: order)
 }
 
+// No line goes missing unnoticed: each becomes one row, or is listed as having no reading.
+spec fn has_every_line(rows: [Row], skipped_lines: [Int], lines: [Line]) -> Bool {
+  is_permutation(rows.map(row => row.line) + skipped_lines, lines.map(line => line.number))
+}
+
 fn read_rows(layout: Layout, column: Int, order: DateOrder) -> (List<Row>, List<Int>) {
+  claim has_every_line(result.0, result.1, layout.body)
+
   mark = figure.mark_of(layout.body.map(line => line.cell(column)))
   var rows = List<Row>(), skipped_lines = List<Int>()
-  for line in layout.body {
+  for at, line in layout.body {
+    invariant has_every_line(rows, skipped_lines, layout.body[..at])
+
     written = Stamp.parse(layout.stamps.text_in(line), order)
     if written is some(stamp) and figure.parse(line.cell(column), mark) is some(number) {
       rows.push(Row {
