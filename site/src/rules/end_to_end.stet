@@ -24,7 +24,7 @@ pub data Journey {
   timeline: Timeline,
 }
 
-// `roof.align` claims this of every roof on the page.
+// `roof.align` claims this of every roof that `Roof.new` made for the same zone.
 pub spec fn Journey.keeps_promises(self) -> Bool {
   row_promises.are_kept(@shifted, @sheet, @convention, @timeline.zone)
     and promises.keeps_energy(@column, @shifted.spans)

@@ -85,6 +85,7 @@ pub spec fn are_in_order(gaps: [(Gap, Outcome)]) -> Bool {
   }
 }
 
+// Just a gap over the limit is too long, and just one that's filled has estimates.
 pub spec fn is_done(
   gap: Gap,
   outcome: Outcome,
@@ -104,6 +105,7 @@ pub spec fn is_done(
   }
 }
 
+// Each of the gap's estimates is made from the same quarter hour of `theirs`.
 pub spec fn is_scaled(
   estimates: [Int?],
   gap: Gap,
@@ -153,11 +155,6 @@ fn find_gaps(own: [Measured]) -> List<Gap> {
   var gaps = List<Gap>(), last_whole = -1
   for at, quarter in own {
     invariant -1 <= last_whole < at and (last_whole < 0 or own[last_whole].minutes >= quarter_hour)
-    invariant every other in last_whole + 1..at { own[other].minutes < quarter_hour }
-    invariant every gap in gaps { gap.to <= last_whole }
-    invariant every gap: Gap {
-      if is_gap(own, gap) and gap.to < at { gaps.has(gap) }
-    }
 
     if not quarter.is_whole() { continue }
     if 0 <= last_whole < at - 1 { gaps.push(Gap { from: last_whole + 1, to: at }) }

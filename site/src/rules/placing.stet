@@ -19,7 +19,6 @@ pub fn meanings(stamp: Int, clock: WallClock, edge: Edge) -> List<Int> {
   if edge == :start { return instants }
   minutes_before = clock.instants_of(stamp - 1)
   for at, minute_before in minutes_before {
-    invariant every instant in instants { could_mean(stamp, instant, clock, edge) }
     invariant every instant: Int {
       if clock.shows(instant) == stamp { instants.has(instant) }
     }
@@ -163,16 +162,6 @@ pub proof fn keeps_both_passes(
 ) {
   require is_placing(placed, stamps, clock, edge) and are_both_passes(stamps, passes, clock, edge)
   claim placed[passes.first] == some(passes.early) and placed[passes.second] == some(passes.late)
-
-  prove is_placed_well(placed, passes.first, stamps, clock, edge)
-  prove is_placed_well(placed, passes.second, stamps, clock, edge)
-  prove every j in 0..passes.second {
-    j == passes.first or (placed[j] != some(passes.early) and placed[j] != some(passes.late))
-  } by {
-    prove is_placed_well(placed, j, stamps, clock, edge)
-  }
-
-  prove placed[passes.first] == some(passes.early)
 }
 
 // Readings made at these instants, one after another, could have been given these stamps.
@@ -202,9 +191,8 @@ pub proof fn keeps_a_true_export(
   claim every at in 0..count { placed[at] is some(found) and found <= instants[at] }
   decreases count
 
+  // No line above was put later than its true time, so this line's own is still free.
   if count > 0 {
     keeps_a_true_export(placed, stamps, instants, clock, edge, count - 1)
-    prove is_placed_well(placed, count - 1, stamps, clock, edge)
-    prove is_after_all(placed, count - 1, instants[count - 1])
   }
 }

@@ -78,10 +78,6 @@ pub proof fn shares_are_fair(span: Span, from: Int, to: Int) {
   }
 }
 
-pub proof fn stretches_add_up(spans: [Span], from: Int, middle: Int, to: Int) {
-  claim energy_in(spans, from, middle) + energy_in(spans, middle, to) == energy_in(spans, from, to)
-}
-
 spec fn touches(span: Span, quarter: Int) -> Bool {
   span.start < (quarter + 1) * quarter_hour and quarter * quarter_hour < span.start + span.minutes
 }
@@ -105,7 +101,6 @@ fn spread(span: Span, first: Int, edit quarters: List<Measured>) {
   while minutes_given < span.minutes {
     invariant quarters.sum(it => it.energy) == (old quarters).sum(it => it.energy) + energy_given
     invariant if minutes_given >= span.minutes { energy_given == span.energy }
-    invariant 0 <= minutes_given <= span.minutes
     invariant energy_given == (span.energy * minutes_given).floor_div(span.minutes)
     invariant minutes_given == 0
       or minutes_given == span.minutes

@@ -132,6 +132,7 @@ pub spec fn are_in_order(spans: [Span]) -> Bool {
   }
 }
 
+// A reading lasts until the one beside it, and the outermost is like the one next to it.
 pub spec fn are_lengths(minutes: [Length], instants: [Int], step: Step, edge: Edge) -> Bool {
   (outermost, beside) = if edge == :start { (instants.size - 1, instants.size - 2) } else { (0, 1) }
   minutes.size == instants.size > 0

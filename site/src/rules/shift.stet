@@ -79,8 +79,8 @@ fn stamp_of(row: Row, convention: Convention) -> Int {
   if convention.timebase == :universal { row.plain_stamp() } else { row.stamp }
 }
 
-// Returns the rows in order of time. One with no instant left is dropped only if it's an exact copy
-// or says zero for a time that never was.
+// Returns the rows in order of time, and those that are left out. One with no instant left is left
+// out only if it's an exact copy or says zero for a time that never was.
 fn place_rows(sheet: Sheet, convention: Convention, zone: WallClock) -> (List<Placed>, List<Row>) {
   claim if succeeds {
     row_promises.accounts_for_rows(result.0, result.1, sheet, convention, zone)
@@ -116,8 +116,6 @@ fn place_rows(sheet: Sheet, convention: Convention, zone: WallClock) -> (List<Pl
     prove placing.is_placed_well(instants, at, stamps, clock, convention.edge)
   }
 
-  prove every row in left_over { row_promises.is_full(row, kept, convention, clock) }
-
   check_left_over(left_over, kept, sheet.step, convention, clock, zone)
   (kept, left_over)
 }
@@ -148,14 +146,6 @@ fn divide(rows: [Row], instants: [Int?]) -> (List<Placed>, List<Row>) {
     invariant is_permutation(kept.map(it => it.row) + left_over, rows[..at])
     invariant every it in kept {
       any i in 0..at { it.row == rows[i] and instants[i] == some(it.instant) }
-    }
-
-    invariant every other in left_over {
-      any i in 0..at { rows[i] == other and instants[i] is none }
-    }
-
-    invariant every i in 0..at {
-      if instants[i] is some(instant) { kept.has(Placed { instant, row: rows[i] }) }
     }
 
     invariant every i in 0..kept.size {
@@ -255,14 +245,12 @@ fn lengths(instants: [Int], step: Step, edge: Edge) -> List<Length> {
   distances = List.filled_by(max(instants.size - 1, 0), at => instants[at + 1] - instants[at])
   var found = List<Length>()
   while found.size < distances.size {
-    invariant found.size <= distances.size
     invariant every at in 0..found.size { row_promises.is_length(found[at], instants, at, step) }
 
     distance = distances[found.size]
     run = distances[found.size..].find_where(other => other != distance)
       else (distances.size - found.size)
     is_whole = 2 * distance < 3 * step or (run >= steady_run and distance <= hour)
-    prove every at in found.size..found.size + run { distances[at] == distance }
     prove if run >= steady_run {
       row_promises.is_steady(instants, found.size, found.size + run)
     }

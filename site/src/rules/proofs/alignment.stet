@@ -18,15 +18,7 @@ proof fn quarters_add_up(entries: [Entry], spans: [Span], timeline: Timeline, fr
     == energy_in(spans, timeline.first + from, timeline.first + to)
   decreases to - from
 
-  if from < to {
-    quarters_add_up(entries, spans, timeline, from, to - 1)
-    resample.stretches_add_up(
-      spans,
-      timeline.first + from,
-      timeline.first + to - 1,
-      timeline.first + to,
-    )
-  }
+  if from < to { quarters_add_up(entries, spans, timeline, from, to - 1) }
 }
 
 proof fn gaps_carry_over(entries: [Entry], measured: [Measured], estimates: [Int?]) {

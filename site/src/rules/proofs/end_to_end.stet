@@ -24,30 +24,11 @@ proof fn others_keep_out(spans: [Span], own: Int, quarter: Int) {
 
   spec before = spans[..own]
   spec after = spans[own + 1..]
-  prove spans == before + [spans[own]] + after
-  prove minutes_in(before, quarter) >= 0 and minutes_in(after, quarter) >= 0
-  prove every at in 0..own { spans[at].start + spans[at].minutes <= spans[own].start } by {
-    are_apart(spans, at, own)
-  }
-
-  prove every at in own + 1..spans.size {
-    spans[own].start + spans[own].minutes <= spans[at].start
-  } by {
-    are_apart(spans, own, at)
-  }
 
   if minutes_in([spans[own]], quarter) >= quarter_hour {
     silence_is_blank(before, spans[own].start, spans[own].start + spans[own].minutes, quarter)
     silence_is_blank(after, spans[own].start, spans[own].start + spans[own].minutes, quarter)
   }
-}
-
-proof fn are_apart(spans: [Span], earlier: Int, later: Int) {
-  require are_in_order(spans) and 0 <= earlier < later < spans.size
-  claim spans[earlier].start + spans[earlier].minutes <= spans[later].start
-  decreases later
-
-  if earlier + 1 < later { are_apart(spans, earlier, later - 1) }
 }
 
 proof fn silence_is_blank(spans: [Span], from: Int, to: Int, quarter: Int) {
