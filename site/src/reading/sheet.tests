@@ -58,3 +58,16 @@ test "what can't be put on a quarter-hour timeline is refused" {
 test "no text makes it panic" (before: Text, after: Text) {
   _ = Sheet.parse("{before}2026-10-25 12:00,1\n2026-10-25 12:15,{after}") catch _ { return }
 }
+
+test "a word with a full stop in it doesn't decide the decimal mark" {
+  sheet = Sheet.parse(
+    "Zeit;kW\n25.10.2026 11:30;k.A.\n25.10.2026 11:45;k.A.\n25.10.2026 12:00;0,950\n25.10.2026 12:15;1,234"
+  )
+  expect readings(sheet) == [(0, 950), (15, 1234)]
+}
+
+test "a decimal comma among decimal points isn't taken for thousands" {
+  text = "t;kW\n25.10.2026 12:00;0.5\n25.10.2026 12:15;0.75\n25.10.2026 12:30;0,950"
+  expect readings(Sheet.parse(text)) == [(0, 500), (15, 750)]
+  expect Sheet.parse("{text}\n25.10.2026 12:45;1,234") fails _
+}
