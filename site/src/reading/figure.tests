@@ -22,3 +22,39 @@ test "six decimals are kept exactly" (figure: Figure) {
   sign = if figure < 0 { "-" } else { "" }
   expect parse("{sign}{figure.abs() / one}.{(figure.abs() % one).zero_pad(6)}", :point) == figure
 }
+
+// A number of thousandths, with three decimals.
+fn written(thousandths: Int, mark: Mark) -> Text {
+  "{thousandths / 1000}{mark.decimal}{(thousandths % 1000).zero_pad(3)}"
+}
+
+type Cell = number(u16) | other_mark(u16) | word(u8)
+
+const words: List<Text> = ["", "-", "k.A.", "n.a.", "off, no sun", "25.10.2026", "-,--"]
+
+test "whatever else is in a column, a number is read as it was meant or not at all" (
+  cells: List<Cell>,
+  mark: Mark,
+) {
+  other: Mark = if mark == :point { :comma } else { :point }
+
+  // Like any roof's, the column has a dawn, which is under 1.
+  var meant = List<(Text, Int?)>()
+  for cell in [Cell.number(20)].list() + cells {
+    match cell {
+      :number(amount) => meant.push((written(amount, mark), Int(amount) * 1000))
+      :other_mark(amount) =>
+        meant.extend([(written(20, other), 20_000), (written(amount, other), Int(amount) * 1000)])
+      :word(at) => meant.push((words[at % words.size], none))
+    }
+  }
+
+  is_mixed = cells.any(cell => cell is :other_mark(_))
+  found: Mark? = mark_of(meant.map(it => it.0))
+  if not is_mixed { expect found == mark }
+  chosen = found else return
+  for (text, figure) in meant {
+    read = parse(text, chosen).map(it => Int(it))
+    expect read == figure or (is_mixed and read is none)
+  }
+}
