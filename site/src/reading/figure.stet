@@ -17,25 +17,32 @@ pub fn parse(text: Str, mark: Mark) -> Figure? {
   Figure.of(try (number * F64(one)).round().to_int())
 }
 
-// Without this, a stray "1,5" among decimal points would be read as 15.
+// Without this, a stray "1,5" among decimal points would be read as 15, and "0,950" as 950.
 fn is_grouped_in_threes(text: Str, mark: Mark) -> Bool {
   if not text.contains(mark.grouping) { return true }
-  (whole, fraction) = text.cut_text(mark.decimal)
+  (whole, fraction) = (text.strip_prefix("-") else text).cut_text(mark.decimal)
   groups = whole.split_text(mark.grouping).list()
-  groups[1..].all(group => group.size == 3) and not (fraction else "").contains(mark.grouping)
+  1 <= groups[0].size <= 3
+    and not groups[0].starts_with("0")
+    and groups[1..].all(group => group.size == 3)
+    and not (fraction else "").contains(mark.grouping)
 }
 
-// Works out a column's decimal mark. 1,234 could be either, so a number that couldn't decides.
-pub fn mark_of(cells: [Str]) -> Mark {
-  var points = 0, commas = 0
+// Works out a column's decimal mark. 1,234 could be either, so the numbers that couldn't decide.
+// It's none if they disagree, and there's such a number to get wrong.
+pub fn mark_of(cells: [Str]) -> Mark? {
+  var points = 0, commas = 0, unsure = List<Str>()
   for cell in cells {
-    match certain_mark(cell) {
-      some(:point) => points += 1
-      some(:comma) => commas += 1
-      none => {}
+    if not cell.has('.') and not cell.has(',') { continue }
+    match (parse(cell, :point), parse(cell, :comma)) {
+      (some(_), none) => points += 1
+      (none, some(_)) => commas += 1
+      (some(_), some(_)) => unsure.push(cell)
+      (none, none) => {}
     }
   }
 
+  if points > 0 and commas > 0 and not unsure.is_empty() { return none }
   if points + commas > 0 {
     return if commas > points { :comma } else { :point }
   }
@@ -43,14 +50,5 @@ pub fn mark_of(cells: [Str]) -> Mark {
   // Beside a bare 950, a mark separates thousands.
   has_hundreds = cells.any(cell => (cell.to_int() else 0) >= 100)
   sign_of_decimal_comma = if has_hundreds { "." } else { "," }
-  if cells.any(cell => cell.contains(sign_of_decimal_comma)) { :comma } else { :point }
-}
-
-fn certain_mark(cell: Str) -> Mark? {
-  (point, comma) = (cell.bytes.find_last('.') else -1, cell.bytes.find_last(',') else -1)
-  if point == comma { return none }
-  at = max(point, comma)
-  whole = cell[..at].strip_prefix("-") else cell[..at]
-  could_be_thousands = cell.size - at == 4 and 1 <= whole.size <= 3 and not whole.starts_with("0")
-  if could_be_thousands { none } else if point > comma { :point } else { :comma }
+  if unsure.any(cell => cell.contains(sign_of_decimal_comma)) { :comma } else { :point }
 }

@@ -50,7 +50,7 @@ test "whatever else is in a column, a number is read as it was meant or not at a
   }
 
   is_mixed = cells.any(cell => cell is :other_mark(_))
-  found: Mark? = mark_of(meant.map(it => it.0))
+  found = mark_of(meant.map(it => it.0))
   if not is_mixed { expect found == mark }
   chosen = found else return
   for (text, figure) in meant {

@@ -1,6 +1,6 @@
 // Reads one roof's export into rows, without yet deciding what its stamps and numbers mean.
 import ../rules/wall_clock { Offset, day_minutes, hour }
-import ./figure { Figure }
+import ./figure { Figure, Mark }
 import ./layout { Layout, Line }
 import ./stamp { DateOrder, Stamp }
 
@@ -32,6 +32,7 @@ pub fn Sheet.has_offsets(self) -> Bool { @rows.all(row => row.offset is not none
 pub type Unreadable =
   | no_stamps
   | no_numbers
+  | mixed_marks
   | one_reading
   | too_coarse(minutes: Int)
   | running_total
@@ -55,9 +56,7 @@ pub fn number_columns(layout: Layout) -> List<Column> {
   columns
 }
 
-fn is_number(cell: Str) -> Bool {
-  figure.Mark.all.any(mark => figure.parse(cell, mark) is not none)
-}
+fn is_number(cell: Str) -> Bool { Mark.all.any(mark => figure.parse(cell, mark) is not none) }
 
 fn promise(heading: Str) -> Int {
   mentions = [
@@ -79,8 +78,10 @@ pub fn Sheet.read(layout: Layout, column: Int? = none, order: DateOrder? = none)
   chosen = columns.first_where(other => other.index == column)
     else columns.first()
     else fail Unreadable.no_numbers
+  mark = figure.mark_of(layout.body.map(line => line.cell(chosen.index)))
+    else fail Unreadable.mixed_marks
   (rows, skipped_lines) =
-    read_rows(layout, chosen.index, order else layout.date_order() else :day_first)
+    read_rows(layout, chosen.index, mark, order else layout.date_order() else :day_first)
   spacing = usual_spacing(rows) else fail Unreadable.one_reading
   step = Step.of(spacing) else fail Unreadable.too_coarse(spacing)
   if 0 < rows.count(row => row.offset is none) < rows.size { fail Unreadable.mixed_stamps }
@@ -109,10 +110,9 @@ spec fn has_every_line(rows: [Row], skipped_lines: [Int], lines: [Line]) -> Bool
   is_permutation(rows.map(row => row.line) + skipped_lines, lines.map(line => line.number))
 }
 
-fn read_rows(layout: Layout, column: Int, order: DateOrder) -> (List<Row>, List<Int>) {
+fn read_rows(layout: Layout, column: Int, mark: Mark, order: DateOrder) -> (List<Row>, List<Int>) {
   claim has_every_line(result.0, result.1, layout.body)
 
-  mark = figure.mark_of(layout.body.map(line => line.cell(column)))
   var rows = List<Row>(), skipped_lines = List<Int>()
   for at, line in layout.body {
     invariant has_every_line(rows, skipped_lines, layout.body[..at])

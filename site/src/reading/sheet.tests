@@ -69,5 +69,5 @@ test "a word with a full stop in it doesn't decide the decimal mark" {
 test "a decimal comma among decimal points isn't taken for thousands" {
   text = "t;kW\n25.10.2026 12:00;0.5\n25.10.2026 12:15;0.75\n25.10.2026 12:30;0,950"
   expect readings(Sheet.parse(text)) == [(0, 500), (15, 750)]
-  expect Sheet.parse("{text}\n25.10.2026 12:45;1,234") fails _
+  expect Sheet.parse("{text}\n25.10.2026 12:45;1,234") fails :mixed_marks
 }
