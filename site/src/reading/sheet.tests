@@ -71,3 +71,8 @@ test "a decimal comma among decimal points isn't taken for thousands" {
   expect readings(Sheet.parse(text)) == [(0, 500), (15, 750)]
   expect Sheet.parse("{text}\n25.10.2026 12:45;1,234") fails :mixed_marks
 }
+
+test "a number isn't cut in two at its own comma" {
+  expect Sheet.parse("Time,kWh\n2026-10-25 12:00,0,75\n2026-10-25 12:15,1,25") fails _
+  expect Sheet.parse("Time,W\n2026-10-25 12:00,950\n2026-10-25 12:15,1,250") fails _
+}
