@@ -1,0 +1,70 @@
+// Writes known readings as portals and spreadsheets do, well or badly. Each export has to be read
+// as it was meant, or else refused for a fault that it really has.
+import ../helpers { midnight }
+import ../rules/wall_clock { hour }
+import ../wording
+import ./figure { Mark }
+import ./sheet { Sheet }
+
+// A stamp, and a number of thousandths.
+type Reading = (Int, Int)
+
+fn readings_in(sheet: Sheet) -> List<Reading> {
+  sheet.rows.map(row => (row.stamp, row.figure / 1000))
+}
+
+// Quarter hours from noon, the first two of which are under 1.
+fn afternoon(amounts: [u32]) -> List<Reading> {
+  all = [250, 500].list() + amounts.map(amount => Int(amount) % 9_000_000)
+  List.filled_by(min(all.size, 40), at => (midnight("2026-07-01") + 12 * hour + at * 15, all[at]))
+}
+
+fn plain_stamp(stamp: Int) -> Text { wording.universal(stamp).replace("Z", "") }
+
+table Separator | text: Str {
+  tab           | "\t"
+  semicolon     | ";"
+  comma         | ","
+  bar           | "|"
+}
+
+data Style {
+  separator: Separator,
+  mark: Mark,
+  is_grouped: Bool,
+  is_quoted: Bool,
+  ends_in_separator: Bool,
+}
+
+fn Style.number(self, amount: Int) -> Text {
+  whole = (amount / 1000).with_commas().replace(",", if @is_grouped { @mark.grouping } else { "" })
+  "{whole}{@mark.decimal}{(amount % 1000).zero_pad(3)}"
+}
+
+fn Style.line(self, cells: [Text]) -> Text {
+  joined = cells.map(cell => if @is_quoted { "\"{cell}\"" } else { cell }).join(@separator.text)
+  "{joined}{if @ends_in_separator { @separator.text } else { "" }}\n"
+}
+
+// Whether this cell would fall in two.
+fn Style.splits(self, cell: Str) -> Bool { not @is_quoted and cell.contains(@separator.text) }
+
+test "a number is read whole, whatever its marks and whatever is between the cells" (
+  style: Style,
+  amounts: List<u32>,
+  has_status: Bool,
+) {
+  (truth, width) = (afternoon(amounts), if has_status { 3 } else { 2 })
+  headings: List<Text> = ["Time", "Power (W)", "Status"]
+  var text = style.line(headings[..width])
+  for (stamp, amount) in truth {
+    text.add(style.line([plain_stamp(stamp), style.number(amount), "ok"][..width]))
+  }
+
+  sheet = Sheet.parse(text) catch _ {
+    expect truth.any(reading => style.splits(style.number(reading.1)))
+    return
+  }
+
+  expect readings_in(sheet) == truth
+}
