@@ -38,6 +38,7 @@ pub fn unreadable(problem: Unreadable) -> Text {
   match problem {
     :no_stamps => "No readings were found. Each line needs a date, a time and a number, as in 2026-10-25 13:15,840."
     :no_numbers => "There are times here, but no numbers beside them."
+    :split_number(line) => "Line {line} has more cells than there are headings, as when a number has a comma in it. Put semicolons between the cells, or give each column a heading."
     :mixed_marks => "Some of these numbers have a decimal point and some a decimal comma, so 1,234 could be read two ways. Write them all one way."
     :one_reading => "It takes readings at two different times to tell how long each one lasts."
     :too_coarse(minutes) =>

@@ -16,7 +16,7 @@ pub fn StampColumns.text_in(self, line: Line) -> Text {
 }
 
 // `body` begins at the first line that has a stamp, and `headings` is the line above it.
-pub data Layout { headings: Line, body: List<Line>, stamps: StampColumns }
+pub data Layout { headings: Line, body: List<Line>, stamps: StampColumns, separator: csv.Separator }
 
 // The readings have to begin within this many lines.
 const lines_to_search = 50
@@ -34,7 +34,7 @@ pub fn Layout.find(text: Str) -> Layout? {
       found.filter_map(it => it).max_by(it => found.count(other => other == it)) else continue
     at = found.find(stamps) else continue
     headings = if at > 0 { lines[at - 1] } else { Line { number: 0, cells: [] } }
-    return Layout { headings, body: lines[at..], stamps }
+    return Layout { headings, body: lines[at..], stamps, separator }
   }
 
   none
@@ -64,6 +64,31 @@ fn stamp_columns(line: Line) -> StampColumns? {
   // A serial number can pass for Unix time, so a written date comes first.
   found.first_where(columns => line.cell(columns.first).to_int() is none) else found.first()
 }
+
+// Between commas, an unquoted 0,75 or 1,250 falls into two cells. Only the headings give that away,
+// by being too few.
+pub fn Layout.line_with_split_number(self) -> Int? {
+  numbers_from = @stamps.first + @stamps.count
+  if @separator != ',' or @headings.width() <= numbers_from { return none }
+  @body.first_where(line => {
+    line.cells.size > @headings.cells.size
+      and line.width() > @headings.width()
+      and line.has_split_number(numbers_from)
+  })?.number
+}
+
+// How many cells there are, without the blank ones at the end.
+fn Line.width(self) -> Int { (@cells.find_last_where(cell => not cell.is_blank()) else -1) + 1 }
+
+fn Line.has_split_number(self, from: Int) -> Bool {
+  for column in from..@cells.size - 1 {
+    if @cell(column).to_float() is not none and begins_with_digit(@cell(column + 1)) { return true }
+  }
+
+  false
+}
+
+fn begins_with_digit(text: Str) -> Bool { not text.is_empty() and text[0].is_digit() }
 
 // The order that reads the most dates, and failing that, the one that keeps them closest together.
 // It's none if they're equally good and disagree, as for a single day of 03/04/2026.

@@ -32,6 +32,7 @@ pub fn Sheet.has_offsets(self) -> Bool { @rows.all(row => row.offset is not none
 pub type Unreadable =
   | no_stamps
   | no_numbers
+  | split_number(line: Int)
   | mixed_marks
   | one_reading
   | too_coarse(minutes: Int)
@@ -74,6 +75,7 @@ pub fn Sheet.read(layout: Layout, column: Int? = none, order: DateOrder? = none)
     has_every_line(result.rows, result.skipped_lines, layout.body)
   }
 
+  if layout.line_with_split_number() is some(line) { fail Unreadable.split_number(line) }
   columns = number_columns(layout)
   chosen = columns.first_where(other => other.index == column)
     else columns.first()

@@ -73,6 +73,9 @@ test "a decimal comma among decimal points isn't taken for thousands" {
 }
 
 test "a number isn't cut in two at its own comma" {
-  expect Sheet.parse("Time,kWh\n2026-10-25 12:00,0,75\n2026-10-25 12:15,1,25") fails _
-  expect Sheet.parse("Time,W\n2026-10-25 12:00,950\n2026-10-25 12:15,1,250") fails _
+  expect Sheet.parse("Time,kWh\n2026-10-25 12:00,0,75\n2026-10-25 12:15,1,25") fails :split_number(
+    2
+  )
+  expect Sheet.parse("Time,W\n2026-10-25 12:00,950\n2026-10-25 12:15,1,250") fails :split_number(3)
+  expect Sheet.parse("Time,W,Note\n2026-10-25 12:00,950,\n2026-10-25 12:15,990,wet, cold") succeeds
 }
