@@ -79,3 +79,7 @@ test "a number isn't cut in two at its own comma" {
   expect Sheet.parse("Time,W\n2026-10-25 12:00,950\n2026-10-25 12:15,1,250") fails :split_number(3)
   expect Sheet.parse("Time,W,Note\n2026-10-25 12:00,950,\n2026-10-25 12:15,990,wet, cold") succeeds
 }
+
+test "the end of a range of times isn't taken for an offset from UTC" {
+  expect Sheet.parse("Datum;Zeit;kWh\n25.10.2026;12:00-12:15;1\n25.10.2026;12:15-12:30;2") fails _
+}
