@@ -68,3 +68,36 @@ test "a number is read whole, whatever its marks and whatever is between the cel
 
   expect readings_in(sheet) == truth
 }
+
+table Interval | minutes: Int {
+  five         | 5
+  quarter      | 15
+  half         | 30
+  hourly       | 60
+}
+
+// What follows a time. An offset is in quarter hours behind UTC.
+type Suffix = nothing | offset(u8) | range
+
+test "whatever follows a time, its reading is put at that time" (
+  suffix: Suffix,
+  interval: Interval,
+  from_hour: u8,
+  more: u8,
+) {
+  (step, start) = (interval.minutes, midnight("2026-07-01") + Int(from_hour % 24) * hour)
+  stamps = List.filled_by(6 + Int(more), at => start + at * step)
+  behind = if suffix is :offset(quarters) { Int(quarters % 49) * 15 } else { 0 }
+  lines = stamps.map(stamp => match suffix {
+    :nothing => "{plain_stamp(stamp)},1"
+    :offset(_) => "{plain_stamp(stamp)}-{wording.time(behind)},1"
+    :range => "{plain_stamp(stamp)}-{wording.time(stamp + step)},1"
+  })
+
+  sheet = Sheet.parse(lines.join("\n")) catch _ {
+    expect suffix == :range
+    return
+  }
+
+  expect sheet.rows.map(row => row.plain_stamp()) == stamps.map(stamp => stamp + behind)
+}
