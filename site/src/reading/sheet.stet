@@ -34,6 +34,7 @@ pub type Unreadable =
   | no_numbers
   | split_number(line: Int)
   | mixed_marks
+  | time_ranges
   | one_reading
   | too_coarse(minutes: Int)
   | running_total
@@ -84,6 +85,7 @@ pub fn Sheet.read(layout: Layout, column: Int? = none, order: DateOrder? = none)
     else fail Unreadable.mixed_marks
   (rows, skipped_lines) =
     read_rows(layout, chosen.index, mark, order else layout.date_order() else :day_first)
+  if are_ranges(rows) { fail Unreadable.time_ranges }
   spacing = usual_spacing(rows) else fail Unreadable.one_reading
   step = Step.of(spacing) else fail Unreadable.too_coarse(spacing)
   if 0 < rows.count(row => row.offset is none) < rows.size { fail Unreadable.mixed_stamps }
@@ -135,6 +137,14 @@ fn read_rows(layout: Layout, column: Int, mark: Mark, order: DateOrder) -> (List
   // Sorting would lose the order of the two passes through a repeated hour.
   if spacings(rows).count(minutes => minutes < 0) * 2 >= rows.size { rows.reverse() }
   (rows, skipped_lines)
+}
+
+// 04:45-05:00 could be a time in New York, but there the offset doesn't keep pace with the time.
+fn are_ranges(rows: [Row]) -> Bool {
+  ranges = rows.count(
+    row => row.offset is some(offset) and (-offset - row.stamp).floor_mod(day_minutes) <= hour
+  )
+  ranges * 2 > rows.size and rows.any(row => row.offset != rows[0].offset)
 }
 
 fn spacings(rows: [Row]) -> List<Int> {

@@ -81,5 +81,7 @@ test "a number isn't cut in two at its own comma" {
 }
 
 test "the end of a range of times isn't taken for an offset from UTC" {
-  expect Sheet.parse("Datum;Zeit;kWh\n25.10.2026;12:00-12:15;1\n25.10.2026;12:15-12:30;2") fails _
+  expect Sheet.parse(
+    "Datum;Zeit;kWh\n25.10.2026;12:00-12:15;1\n25.10.2026;12:15-12:30;2"
+  ) fails :time_ranges
 }
