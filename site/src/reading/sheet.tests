@@ -85,3 +85,14 @@ test "the end of a range of times isn't taken for an offset from UTC" {
     "Datum;Zeit;kWh\n25.10.2026;12:00-12:15;1\n25.10.2026;12:15-12:30;2"
   ) fails :time_ranges
 }
+
+test "a meter's total is refused if its days are out of order, or it leaves out the night" {
+  shuffled = [2, 3, 0, 1].flat_map(
+    day => List.filled_by(
+      24,
+      at => "2026-07-0{day + 1} {at}:00,{5000 + day * 10 + at.clamp(7, 17)}",
+    )
+  )
+  daylight = List.filled_by(16, at => "2026-07-01 {at + 5}:00,{at * 3}")
+  expect Sheet.parse(each(shuffled, daylight).join("\n")) fails :running_total
+}
