@@ -1,7 +1,8 @@
 // Writes known readings as portals and spreadsheets do, well or badly. Each export has to be read
 // as it was meant, or else refused for a fault that it really has.
-import ../helpers { midnight }
-import ../rules/wall_clock { hour }
+import ../example { Sky }
+import ../helpers { berlin, midnight }
+import ../rules/wall_clock { day_minutes, hour }
 import ../wording
 import ./figure { Mark }
 import ./sheet { Sheet }
@@ -100,4 +101,50 @@ test "whatever follows a time, its reading is put at that time" (
   }
 
   expect sheet.rows.map(row => row.plain_stamp()) == stamps.map(stamp => stamp + behind)
+}
+
+// The watt-hours that the example's first roof makes in each interval of some days.
+fn simulated(date: Str, days: Int, interval: Interval, seed: Int) -> List<(Int, Int)> {
+  plant = example.Plant { ..example.plants[0], step: interval.minutes, outages: [] }
+  sky = Sky(berlin(), midnight(date) / day_minutes, days, seed)
+  readings_in(Sheet.parse(plant.export(sky, berlin())))
+    .map(((stamp, amount)) => (stamp, amount / 1000))
+}
+
+type Counter = each_interval | since_midnight | lifetime
+
+test "a day or more of a running total is refused, and a roof's own output never is" (
+  counter: Counter,
+  interval: Interval,
+  more_days: u8,
+  first_pasted: u8,
+  is_winter: Bool,
+  has_nights: Bool,
+  seed: u8,
+) {
+  days = 1 + Int(more_days % 4)
+
+  // One short day of such a total can't be told from a clear morning.
+  if counter == :since_midnight and is_winter and days == 1 { return }
+  date = if is_winter { "2026-02-01" } else { "2026-07-01" }
+  var lines = List<(Int, Text)>(), lifetime = 5_000_000, today = 0
+  for (stamp, energy) in simulated(date, days, interval, seed) {
+    today = energy + (if stamp % day_minutes == 0 { 0 } else { today })
+    lifetime += energy
+    shown = match counter {
+      :each_interval => energy
+      :since_midnight => today
+      :lifetime => lifetime
+    }
+
+    place = (stamp / day_minutes + first_pasted) % days
+    if has_nights or energy > 0 { lines.push((place, "{plain_stamp(stamp)},{shown}")) }
+  }
+
+  text = lines.sorted_by(line => line.0).map(line => line.1).join("\n")
+  if counter == :each_interval {
+    expect Sheet.parse(text) succeeds
+  } else {
+    expect Sheet.parse(text) fails :running_total
+  }
 }
