@@ -92,7 +92,7 @@ pub fn Sheet.read(layout: Layout, column: Int? = none, order: DateOrder? = none)
   stamps = rows.map(row => row.stamp)
   (first_stamp, last_stamp) = (stamps.min() else 0, stamps.max() else 0)
   if last_stamp - first_stamp > most_days * day_minutes { fail Unreadable.too_long }
-  if is_running_total(rows) { fail Unreadable.running_total }
+  if is_running_total(rows.sorted_by(row => row.stamp)) { fail Unreadable.running_total }
   stamp_heading = layout.stamps.text_in(layout.headings)
   Sheet {
     rows,
@@ -161,6 +161,7 @@ fn usual_spacing(rows: [Row]) -> Int? {
 }
 
 // A roof's output falls about as often as it rises. A meter's total falls once a day at most.
+// `rows` are in order of their stamps.
 fn is_running_total(rows: [Row]) -> Bool {
   var rises = 0, falls = 0
   for at in 1..rows.size {
@@ -168,7 +169,13 @@ fn is_running_total(rows: [Row]) -> Bool {
     if rows[at].figure < rows[at - 1].figure { falls += 1 }
   }
 
-  rises >= 8
-    and rises > 4 * falls
-    and rows[rows.size - 1].stamp - rows[0].stamp >= day_minutes - hour
+  if rises < 8 or rises <= 4 * falls { return false }
+  (first, last) = (rows[0], rows[rows.size - 1])
+  if last.stamp - first.stamp >= day_minutes - hour { return true }
+
+  // Less than a day may be a clear morning. That's over within twelve hours, and gains more than a
+  // tenth in three.
+  first_rise = rows.first_where(row => row.figure > first.figure) else last
+  climb = last.stamp - first_rise.stamp
+  falls == 0 and (climb >= 12 * hour or (climb >= 3 * hour and 10 * first.figure > 9 * last.figure))
 }

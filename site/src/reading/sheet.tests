@@ -96,3 +96,8 @@ test "a meter's total is refused if its days are out of order, or it leaves out 
   daylight = List.filled_by(16, at => "2026-07-01 {at + 5}:00,{at * 3}")
   expect Sheet.parse(each(shuffled, daylight).join("\n")) fails :running_total
 }
+
+test "a clear morning isn't taken for a running total" {
+  morning = List.filled_by(13, at => "2026-07-01 {at}:00,{max(at - 4, 0) * 500}")
+  expect Sheet.parse(morning[each(0, 5)..].join("\n")) succeeds
+}
