@@ -101,3 +101,9 @@ test "a clear morning isn't taken for a running total" {
   morning = List.filled_by(13, at => "2026-07-01 {at}:00,{max(at - 4, 0) * 500}")
   expect Sheet.parse(morning[each(0, 5)..].join("\n")) succeeds
 }
+
+test "a second export isn't read by the first one's headings" {
+  first = "Time,Power (W)\n2026-10-25 12:00,1500\n2026-10-25 12:15,1600"
+  expect Sheet.parse("{first}\nTime,Power (kW)\n2026-10-26 12:00,1.5") fails _
+  expect Sheet.parse("{first}\nTime,Power (W)\n2026-10-26 12:00,1500").rows.size == 3
+}
