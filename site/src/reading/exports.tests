@@ -148,3 +148,43 @@ test "a day or more of a running total is refused, and a roof's own output never
     expect Sheet.parse(text) fails :running_total
   }
 }
+
+// One of several exports that are pasted together. It has two readings of 1,500 W.
+data Part {
+  is_universal: Bool,
+  in_kilowatts: Bool,
+  has_use_first: Bool,
+  has_title: Bool,
+  has_footer: Bool,
+}
+
+fn Part.headings(self) -> List<Text> {
+  clock: Text = if @is_universal { "Time (UTC)" } else { "Time" }
+  output: Text = if @in_kilowatts { "Produced (kW)" } else { "Produced (W)" }
+  if @has_use_first { [clock, "Consumed (W)", output] } else { [clock, output, "Consumed (W)"] }
+}
+
+fn Part.text(self, day: Int) -> Text {
+  output = if @in_kilowatts { "1.5" } else { "1500" }
+  var text = "{if @has_title { "Plant,Ash,Ash\n" } else { "" }}{@headings().join(",")}\n"
+  for minute in [720, 735] {
+    stamp = plain_stamp(midnight("2026-07-01") + day * day_minutes + minute)
+    text.add(if @has_use_first { "{stamp},7,{output}\n" } else { "{stamp},{output},7\n" })
+  }
+
+  if @has_footer { text + "Total,sum,sum\n" } else { text }
+}
+
+test "exports that are pasted together are read if their headings agree, and otherwise refused" (
+  first: Part,
+  others: List<Part>,
+) {
+  parts = [first].list() + others[..min(others.size, 3)]
+  text = List.filled_by(parts.size, day => parts[day].text(day)).join("")
+  if parts.all(part => part.headings() == first.headings()) {
+    expect readings_in(Sheet.parse(text)).map(reading => reading.1)
+      == List.filled(2 * parts.size, if first.in_kilowatts { 1500 } else { 1_500_000 })
+  } else {
+    expect Sheet.parse(text) fails _
+  }
+}
