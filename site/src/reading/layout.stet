@@ -77,6 +77,24 @@ pub fn Layout.line_with_split_number(self) -> Int? {
   })?.number
 }
 
+// Exports that are pasted together may differ in their units, their clocks or the order of their
+// columns. As at the top, the headings are the line just above a run of readings.
+pub fn Layout.line_with_other_headings(self, column: Int) -> Int? {
+  if @headings.cell(column).is_empty() { return none }
+  for at in 1..@body.size {
+    above = @body[at - 1]
+    if @begins_like_a_reading(above) or not @begins_like_a_reading(@body[at]) { continue }
+    if above.cell(column).is_empty() or begins_with_digit(above.cell(column)) { continue }
+    if above.cell(column) != @headings.cell(column) or @stamps.text_in(above) != @stamps.text_in(@headings) {
+      return above.number
+    }
+  }
+
+  none
+}
+
+fn Layout.begins_like_a_reading(self, line: Line) -> Bool { begins_with_digit(line.cell(@stamps.first)) }
+
 // How many cells there are, without the blank ones at the end.
 fn Line.width(self) -> Int { (@cells.find_last_where(cell => not cell.is_blank()) else -1) + 1 }
 

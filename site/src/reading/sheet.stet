@@ -33,6 +33,7 @@ pub type Unreadable =
   | no_stamps
   | no_numbers
   | split_number(line: Int)
+  | other_headings(line: Int)
   | mixed_marks
   | time_ranges
   | one_reading
@@ -81,6 +82,10 @@ pub fn Sheet.read(layout: Layout, column: Int? = none, order: DateOrder? = none)
   chosen = columns.first_where(other => other.index == column)
     else columns.first()
     else fail Unreadable.no_numbers
+  if layout.line_with_other_headings(chosen.index) is some(line) {
+    fail Unreadable.other_headings(line)
+  }
+
   mark = figure.mark_of(layout.body.map(line => line.cell(chosen.index)))
     else fail Unreadable.mixed_marks
   (rows, skipped_lines) =

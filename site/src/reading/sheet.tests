@@ -104,6 +104,6 @@ test "a clear morning isn't taken for a running total" {
 
 test "a second export isn't read by the first one's headings" {
   first = "Time,Power (W)\n2026-10-25 12:00,1500\n2026-10-25 12:15,1600"
-  expect Sheet.parse("{first}\nTime,Power (kW)\n2026-10-26 12:00,1.5") fails _
+  expect Sheet.parse("{first}\nTime,Power (kW)\n2026-10-26 12:00,1.5") fails :other_headings(4)
   expect Sheet.parse("{first}\nTime,Power (W)\n2026-10-26 12:00,1500").rows.size == 3
 }
