@@ -107,3 +107,17 @@ test "a second export isn't read by the first one's headings" {
   expect Sheet.parse("{first}\nTime,Power (kW)\n2026-10-26 12:00,1.5") fails :other_headings(4)
   expect Sheet.parse("{first}\nTime,Power (W)\n2026-10-26 12:00,1500").rows.size == 3
 }
+
+test "lines above the first readable stamp are listed, and aren't taken for the headings" {
+  sheet = Sheet.parse(
+    "t,Wh\n2026-10-24 12:00 BST,500\n2026-10-24 13:00 BST,500\n2026-10-25 12:00 GMT,1\n2026-10-25 13:00 GMT,2"
+  )
+  expect sheet.skipped_lines == [2, 3] and sheet.heading == "Wh"
+}
+
+test "ditto marks don't swallow the lines between them" {
+  sheet = Sheet.parse(
+    "t,W,Note\n2026-10-25 12:00,1,wet\n2026-10-25 12:15,2,\"\n2026-10-25 12:30,3,\"\n2026-10-25 12:45,4,"
+  )
+  expect readings(sheet) == [(0, 1000), (15, 2000), (30, 3000), (45, 4000)]
+}
