@@ -188,3 +188,34 @@ test "exports that are pasted together are read if their headings agree, and oth
     expect Sheet.parse(text) fails _
   }
 }
+
+type Damage = intact | date_alone | zone_name | no_number | ditto_mark | open_quote
+
+test "however its lines are damaged, each of an export's readings is read or listed" (
+  style: Style,
+  damages: List<Damage>,
+  is_cut_short: Bool,
+) {
+  all = damages[..min(damages.size, 30)] + List.filled(3, Damage.intact)
+  truth = afternoon(List.filled(all.size - 2, u32(0)))
+  var text = style.line(["Time", "Wh", "Note"])
+  for at, damage in all {
+    stamp = plain_stamp(truth[at].0)
+    text.add(match damage {
+      :intact => style.line([stamp, "5", "ok"])
+      :date_alone => style.line([stamp.cut('T').0, "5", "ok"])
+      :zone_name => style.line(["{stamp} BST", "5", "ok"])
+      :no_number => "{stamp}\n"
+      :ditto_mark => "{stamp}{style.separator.text}5{style.separator.text}\"\n"
+      :open_quote => "{stamp}{style.separator.text}5{style.separator.text}\"wet\n"
+    })
+  }
+
+  sheet = Sheet.parse(if is_cut_short { text[..text.size - 4] } else { text[..] })
+  expect (sheet.rows.map(row => row.line) + sheet.skipped_lines).sorted()
+    == List.filled_by(all.size, at => at + 2)
+  expect sheet.heading == "Wh"
+  for at, damage in all[..all.size - 1] {
+    if damage == :intact { expect readings_in(sheet).has((truth[at].0, 5000)) }
+  }
+}
