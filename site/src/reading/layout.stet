@@ -15,7 +15,10 @@ pub fn StampColumns.text_in(self, line: Line) -> Text {
   if @count == 1 { line.cell(@first) } else { "{line.cell(@first)} {line.cell(@first + 1)}" }
 }
 
-// `body` begins at the first line that has a stamp, and `headings` is the line above it.
+// Its stamp may still turn out to be unreadable.
+fn StampColumns.seem_filled_in(self, line: Line) -> Bool { begins_with_digit(line.cell(@first)) }
+
+// `body` begins at the first line that seems to have a stamp, and `headings` is the line above it.
 pub data Layout { headings: Line, body: List<Line>, stamps: StampColumns, separator: csv.Separator }
 
 // The readings have to begin within this many lines.
@@ -26,13 +29,14 @@ pub fn Layout.find(text: Str) -> Layout? {
     csv.Separator('\t'), csv.Separator(';'), csv.Separator(','), csv.Separator('|'),
   ] {
     if not text.has(separator) { continue }
-    lines = split(text, separator) catch _ { continue }
+    lines = split(text, separator)
     found = lines[..min(lines.size, lines_to_search)].map(stamp_columns)
 
     // A title may have a date too, but the readings outnumber it.
     stamps =
       found.filter_map(it => it).max_by(it => found.count(other => other == it)) else continue
-    at = found.find(stamps) else continue
+    var at = found.find(stamps) else continue
+    while at > 0 and stamps.seem_filled_in(lines[at - 1]) { at -= 1 }
     headings = if at > 0 { lines[at - 1] } else { Line { number: 0, cells: [] } }
     return Layout { headings, body: lines[at..], stamps, separator }
   }
@@ -40,7 +44,32 @@ pub fn Layout.find(text: Str) -> Layout? {
   none
 }
 
+// A stray quote would make one cell of all the lines up to the next. Where that has happened, or the
+// quotes don't pair up, each line is read by itself.
 fn split(text: Str, separator: csv.Separator) -> List<Line> {
+  whole = read_csv(text, separator) catch _ { return split_each_line(text, separator) }
+  has_swallowed = whole.any(line => line.cells.any(cell => has_digits_on_later_line(cell)))
+  if has_swallowed { split_each_line(text, separator) } else { whole }
+}
+
+fn has_digits_on_later_line(cell: Str) -> Bool {
+  cell.cut('\n').1 is some(later) and later.bytes.any(byte => byte.is_digit())
+}
+
+fn split_each_line(text: Str, separator: csv.Separator) -> List<Line> {
+  var lines = List<Line>()
+  for at, line in text.lines() {
+    read = read_csv(line, separator) catch _ {
+      [Line { number: 0, cells: line.split(separator).list().map(cell => Text(cell)) }].list()
+    }
+
+    if read.first() is some(found) { lines.push(Line { ..found, number: at + 1 }) }
+  }
+
+  lines
+}
+
+fn read_csv(text: Str, separator: csv.Separator) -> List<Line> {
   repaired =
     csv.repair(text, separator, csv.Leniency { quotes: :allow_stray, trim_around_quotes: true })
   var reader = csv.reader(repaired, separator), lines = List<Line>()
@@ -83,7 +112,7 @@ pub fn Layout.line_with_other_headings(self, column: Int) -> Int? {
   if @headings.cell(column).is_empty() { return none }
   for at in 1..@body.size {
     above = @body[at - 1]
-    if @begins_like_a_reading(above) or not @begins_like_a_reading(@body[at]) { continue }
+    if @stamps.seem_filled_in(above) or not @stamps.seem_filled_in(@body[at]) { continue }
     if above.cell(column).is_empty() or begins_with_digit(above.cell(column)) { continue }
     if above.cell(column) != @headings.cell(column) or @stamps.text_in(above) != @stamps.text_in(@headings) {
       return above.number
@@ -92,8 +121,6 @@ pub fn Layout.line_with_other_headings(self, column: Int) -> Int? {
 
   none
 }
-
-fn Layout.begins_like_a_reading(self, line: Line) -> Bool { begins_with_digit(line.cell(@stamps.first)) }
 
 // How many cells there are, without the blank ones at the end.
 fn Line.width(self) -> Int { (@cells.find_last_where(cell => not cell.is_blank()) else -1) + 1 }
