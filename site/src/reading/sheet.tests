@@ -121,3 +121,8 @@ test "ditto marks don't swallow the lines between them" {
   )
   expect readings(sheet) == [(0, 1000), (15, 2000), (30, 3000), (45, 4000)]
 }
+
+test "the order of day and month can rest on the very last line" {
+  day = List.filled_by(287, at => "05/05/2026 {(at + 1) / 12}:{((at + 1) % 12 * 5).zero_pad(2)},1")
+  expect Layout.find(day.join("\n") + "\n05/06/2026 00:00,1")?.date_order() == :month_first
+}
