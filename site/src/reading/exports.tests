@@ -1,11 +1,14 @@
 // Writes known readings as portals and spreadsheets do, well or badly. Each export has to be read
 // as it was meant, or else refused for a fault that it really has.
+import zone
 import ../example { Sky }
 import ../helpers { berlin, midnight }
 import ../rules/wall_clock { day_minutes, hour }
 import ../wording
 import ./figure { Mark }
+import ./layout { Layout }
 import ./sheet { Sheet }
+import ./stamp { DateOrder }
 
 // A stamp, and a number of thousandths.
 type Reading = (Int, Int)
@@ -218,4 +221,25 @@ test "however its lines are damaged, each of an export's readings is read or lis
   for at, damage in all[..all.size - 1] {
     if damage == :intact { expect readings_in(sheet).has((truth[at].0, 5000)) }
   }
+}
+
+test "dates in either order are read rightly, unless the page asks which it is" (
+  order: DateOrder,
+  month: u8,
+  day: u8,
+  interval: Interval,
+  more_days: u8,
+  has_end_stamps: Bool,
+) {
+  // Days that could be months are the hard ones, and above all the one that's the same as its
+  // month.
+  date = "2026-{(month % 12 + 1).zero_pad(2)}-{(month % 12 + 1 + day % 2).zero_pad(2)}"
+  (step, pattern) =
+    (interval.minutes, if order == :day_first { "%d/%m/%Y %H:%M" } else { "%m/%d/%Y %H:%M" })
+  start = midnight(date) + (if has_end_stamps { step } else { 0 })
+  stamps = List.filled_by((1 + Int(more_days % 3)) * day_minutes / step, at => start + at * step)
+  lines = stamps.map(stamp => "{zone.format(pattern, Moment.from_seconds(stamp * 60))},1")
+  layout = Layout.find(lines.join("\n")) else panic("it has stamps")
+  sheet = Sheet.read(layout, order: layout.date_order() else order)
+  expect sheet.rows.map(row => row.stamp) == stamps
 }
