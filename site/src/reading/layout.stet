@@ -15,6 +15,8 @@ pub fn StampColumns.text_in(self, line: Line) -> Text {
   if @count == 1 { line.cell(@first) } else { "{line.cell(@first)} {line.cell(@first + 1)}" }
 }
 
+fn StampColumns.date_in(self, line: Line) -> Str { line.cell(@first).cut(' ').0.cut('T').0 }
+
 // Its stamp may still turn out to be unreadable.
 fn StampColumns.seem_filled_in(self, line: Line) -> Bool { begins_with_digit(line.cell(@first)) }
 
@@ -143,10 +145,12 @@ pub fn Layout.date_order(self) -> DateOrder? {
   if fit(by_month) > fit(by_day) { :month_first } else { none }
 }
 
+// The first stamp of each date is enough.
 fn Layout.sample_stamps(self, order: DateOrder) -> List<Int> {
   var stamps = List<Int>()
-  for at in 0..@body.size by @body.size / 200 + 1 {
-    if Stamp.parse(@stamps.text_in(@body[at]), order) is some(stamp) { stamps.push(stamp.minute) }
+  for at, line in @body {
+    if at > 0 and @stamps.date_in(line) == @stamps.date_in(@body[at - 1]) { continue }
+    if Stamp.parse(@stamps.text_in(line), order) is some(stamp) { stamps.push(stamp.minute) }
   }
 
   stamps
