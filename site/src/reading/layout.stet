@@ -18,7 +18,12 @@ pub fn StampColumns.text_in(self, line: Line) -> Text {
 fn StampColumns.date_in(self, line: Line) -> Str { line.cell(@first).cut(' ').0.cut('T').0 }
 
 // Its stamp may still turn out to be unreadable.
-fn StampColumns.seem_filled_in(self, line: Line) -> Bool { begins_with_digit(line.cell(@first)) }
+fn StampColumns.seem_filled_in(self, line: Line) -> Bool { seems_dated(line.cell(@first)) }
+
+// The shortest date is like 1/7/26.
+fn seems_dated(text: Str) -> Bool { begins_with_digit(text) and digits_in(text) >= 4 }
+fn begins_with_digit(text: Str) -> Bool { not text.is_empty() and text[0].is_digit() }
+fn digits_in(text: Str) -> Int { text.bytes.count(byte => byte.is_digit()) }
 
 // `body` begins at the first line that seems to have a stamp, and `headings` is the line above it.
 pub data Layout { headings: Line, body: List<Line>, stamps: StampColumns, separator: csv.Separator }
@@ -46,16 +51,15 @@ pub fn Layout.find(text: Str) -> Layout? {
   none
 }
 
+// As in 1/7/26 9:00.
+const fewest_stamp_digits = 7
+
 // A stray quote would make one cell of all the lines up to the next. Where that has happened, or the
 // quotes don't pair up, each line is read by itself.
 fn split(text: Str, separator: csv.Separator) -> List<Line> {
   whole = read_csv(text, separator) catch _ { return split_each_line(text, separator) }
-  has_swallowed = whole.any(line => line.cells.any(cell => has_digits_on_later_line(cell)))
+  has_swallowed = whole.any(line => line.cells.any(cell => digits_in(cell.cut('\n').1 else "") >= fewest_stamp_digits))
   if has_swallowed { split_each_line(text, separator) } else { whole }
-}
-
-fn has_digits_on_later_line(cell: Str) -> Bool {
-  cell.cut('\n').1 is some(later) and later.bytes.any(byte => byte.is_digit())
 }
 
 fn split_each_line(text: Str, separator: csv.Separator) -> List<Line> {
@@ -135,8 +139,6 @@ fn Line.has_split_number(self, from: Int) -> Bool {
   false
 }
 
-fn begins_with_digit(text: Str) -> Bool { not text.is_empty() and text[0].is_digit() }
-
 // The order that reads the most dates, and failing that, the one that keeps them closest together.
 // It's none if they're equally good and disagree, as for a single day of 03/04/2026.
 pub fn Layout.date_order(self) -> DateOrder? {
@@ -147,10 +149,12 @@ pub fn Layout.date_order(self) -> DateOrder? {
 
 // The first stamp of each date is enough.
 fn Layout.sample_stamps(self, order: DateOrder) -> List<Int> {
-  var stamps = List<Int>()
-  for at, line in @body {
-    if at > 0 and @stamps.date_in(line) == @stamps.date_in(@body[at - 1]) { continue }
-    if Stamp.parse(@stamps.text_in(line), order) is some(stamp) { stamps.push(stamp.minute) }
+  var stamps = List<Int>(), last_date = ""
+  for line in @body {
+    if @stamps.date_in(line) == last_date { continue }
+    stamp = Stamp.parse(@stamps.text_in(line), order) else continue
+    stamps.push(stamp.minute)
+    last_date = @stamps.date_in(line)
   }
 
   stamps

@@ -126,3 +126,14 @@ test "the order of day and month can rest on the very last line" {
   day = List.filled_by(287, at => "05/05/2026 {(at + 1) / 12}:{((at + 1) % 12 * 5).zero_pad(2)},1")
   expect Layout.find(day.join("\n") + "\n05/06/2026 00:00,1")?.date_order() == :month_first
 }
+
+test "a heading may begin with a digit, or have one on a second line" {
+  headings = each("15-min interval,Wh", "Time,\"Wh\nInverter 1\"")
+  sheet = Sheet.parse("{headings}\n2026-10-25 12:00,1\n2026-10-25 12:15,2")
+  expect sheet.heading.starts_with("Wh") and sheet.skipped_lines.is_empty()
+}
+
+test "a midnight without its time doesn't hide the order of day and month" {
+  text = "03/04/2026,0\n03/04/2026 00:15,1\n03/05/2026,0\n03/05/2026 00:15,1"
+  expect Layout.find(text)?.date_order() == :month_first
+}
