@@ -20,3 +20,11 @@ test "without one, the unit makes the roof about as large as the others" {
   found = suggested([("kW", "20"), ("Power", "5.2"), ("value", "5100"), ("value", "19000")])
   expect found[1..] == [(Unit.kilowatts, false), (Unit.watt_hours, true), (Unit.watts, true)]
 }
+
+test "kilowatt-hours aren't kilowatts, however they're spelled" {
+  expect suggested([("Energy (kW·h)", "1")]) == [(Unit.kilowatt_hours, false)]
+}
+
+test "megawatt-hours aren't taken for kilowatt-hours" {
+  expect suggested([("Energy (MWh)", "0.004")]) fails _
+}
