@@ -28,3 +28,44 @@ test "kilowatt-hours aren't kilowatts, however they're spelled" {
 test "megawatt-hours aren't taken for kilowatt-hours" {
   expect suggested([("Energy (MWh)", "0.004")]) fails _
 }
+
+// A unit that the page can't read is none.
+const spellings: List<(Text, Unit?)> = [
+  ("W", :watts), ("watts", :watts), ("kW", :kilowatts), ("KW", :kilowatts),
+  ("kilowatts", :kilowatts),
+  ("Wh", :watt_hours), ("W·h", :watt_hours), ("W*h", :watt_hours), ("watt-hours", :watt_hours),
+  ("kWh", :kilowatt_hours), ("kW h", :kilowatt_hours), ("kW-hr", :kilowatt_hours),
+  ("kWhr", :kilowatt_hours), ("kilowatt hours", :kilowatt_hours),
+  ("MW", none), ("MWh", none), ("kJ", none), ("W/m²", none), ("kWh/kWp", none), ("%", none),
+]
+
+test "however a heading gives its unit, it's that unit, or a guess, or refused if there's no such" {
+  (spelling, unit) = each(spellings)
+  is_power = unit?.is_power else true
+  peak = match unit else :kilowatts {
+    :watts => "6000"
+    :kilowatts => "6"
+    :watt_hours => "1500"
+    :kilowatt_hours => "1.5"
+  }
+
+  for roof in ["", "Barn 10kW ", "Barn 10 kWp ", "Roof W "] {
+    for name in ["", if is_power { "Power" } else { "Energy" }] {
+      for heading in ["{name} ({spelling})", "{name} [{spelling}]", "{name}_{spelling}"] {
+        found = suggested([(roof + heading, peak)]) catch _ {
+          expect unit is none
+          continue
+        }
+
+        // A roof's name may have a unit in it too, and leave some doubt.
+        (choice, is_guess) = found[0]
+        expect unit is not none
+        expect if roof.is_empty() {
+          choice == unit and not is_guess
+        } else {
+          choice == unit or is_guess
+        }
+      }
+    }
+  }
+}
