@@ -40,6 +40,7 @@ pub fn unreadable(problem: Unreadable) -> Text {
     :no_numbers => "There are times here, but no numbers beside them."
     :split_number(line) => "Line {line} has more cells than there are headings, as when a number has a comma in it. Put semicolons between the cells, or give each column a heading."
     :other_headings(line) => "Line {line} looks like the start of another export, with other headings. If its columns mean the same, delete that line. If not, add it as a roof of its own."
+    :other_unit(heading) => "This column is headed “{heading}”. It needs to be in W, kW, Wh or kWh."
     :mixed_marks => "Some of these numbers have a decimal point and some a decimal comma, so 1,234 could be read two ways. Write them all one way."
     :time_ranges => "These times are ranges, such as 12:00-12:15. Keep just the start of each."
     :one_reading => "It takes readings at two different times to tell how long each one lasts."

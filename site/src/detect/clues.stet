@@ -1,4 +1,5 @@
 // What one export says about its own clock and edge, before it's compared with any other.
+import ../reading/heading { mentions }
 import ../reading/sheet { Row, Sheet }
 import ../rules/convention { Edge, Timebase }
 import ../rules/wall_clock { Change, WallClock, day_minutes, hour }
@@ -106,14 +107,4 @@ fn covers_whole_days(sheet: Sheet, edge: Edge, clock: WallClock, zone: WallClock
   local_start = zone.stamp_at(curve.rough_instant(start, clock))
   period = if sheet.step < hour { hour } else { day_minutes }
   start % period == 0 or local_start % period == 0
-}
-
-// Whether a heading has one of these as a whole word, as "ac_power_w" has "w".
-pub fn mentions(heading: Str, words: [Str]) -> Bool {
-  var spaced = ""
-  for byte in heading.lower_ascii().bytes {
-    spaced.push(if byte is 'a'..='z' { byte } else { ' ' })
-  }
-
-  spaced.words().list().any(word => words.has(word))
 }

@@ -1,9 +1,9 @@
 // Suggests whether an export has power or energy, and in what unit.
 import ../reading/figure
+import ../reading/heading { mentions, stated_unit }
 import ../reading/sheet { Sheet }
 import ../rules/convention { Unit }
 import ../rules/wall_clock { hour }
-import ./clues { mentions }
 import ./reason { Finding }
 
 const typical_peak_watts = 6000.0
@@ -37,16 +37,6 @@ fn suggest_one(sheet: Sheet, reference_watts: F64) -> Finding<Unit> {
 
   if is_kind_known { finding.reasons.insert(0, :heading(sheet.heading)) }
   finding
-}
-
-fn stated_unit(heading: Str) -> Unit? {
-  has_hours = mentions(heading, ["hour", "hours"])
-  if mentions(heading, ["kwh"]) { return :kilowatt_hours }
-  if mentions(heading, ["wh"]) { return :watt_hours }
-  if mentions(heading, ["kilowatt", "kilowatts"]) and has_hours { return :kilowatt_hours }
-  if mentions(heading, ["watt", "watts"]) and has_hours { return :watt_hours }
-  if mentions(heading, ["kw", "kilowatts"]) { return :kilowatts }
-  if mentions(heading, ["w", "watts"]) { :watts } else { none }
 }
 
 fn peak_watts(sheet: Sheet, unit: Unit) -> F64 {

@@ -26,7 +26,7 @@ test "kilowatt-hours aren't kilowatts, however they're spelled" {
 }
 
 test "megawatt-hours aren't taken for kilowatt-hours" {
-  expect suggested([("Energy (MWh)", "0.004")]) fails _
+  expect suggested([("Energy (MWh)", "0.004")]) fails :other_unit(_)
 }
 
 // A unit that the page can't read is none.

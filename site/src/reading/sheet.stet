@@ -1,6 +1,7 @@
 // Reads one roof's export into rows, without yet deciding what its stamps and numbers mean.
 import ../rules/wall_clock { Offset, day_minutes, hour }
 import ./figure { Figure, Mark }
+import ./heading { has_other_unit }
 import ./layout { Layout, Line }
 import ./stamp { DateOrder, Stamp }
 
@@ -34,6 +35,7 @@ pub type Unreadable =
   | no_numbers
   | split_number(line: Int)
   | other_headings(line: Int)
+  | other_unit(heading: Text)
   | mixed_marks
   | time_ranges
   | one_reading
@@ -82,6 +84,7 @@ pub fn Sheet.read(layout: Layout, column: Int? = none, order: DateOrder? = none)
   chosen = columns.first_where(other => other.index == column)
     else columns.first()
     else fail Unreadable.no_numbers
+  if has_other_unit(chosen.heading) { fail Unreadable.other_unit(chosen.heading) }
   if layout.line_with_other_headings(chosen.index) is some(line) {
     fail Unreadable.other_headings(line)
   }

@@ -1,0 +1,39 @@
+// What a column's heading says about its numbers.
+import ../rules/convention { Unit }
+
+// Whether a heading has one of these as a whole word, as "ac_power_w" has "w".
+pub fn mentions(heading: Str, words: [Str]) -> Bool { words_of(heading).any(word => words.has(word)) }
+
+fn words_of(heading: Str) -> List<Text> {
+  var spaced = ""
+  for byte in heading.lower_ascii().bytes {
+    spaced.push(if byte is 'a'..='z' { byte } else { ' ' })
+  }
+
+  spaced.words().list().map(word => Text(word))
+}
+
+// It's none if the heading has two, as "Barn 10 kW (Wh)" does.
+pub fn stated_unit(heading: Str) -> Unit? {
+  words = words_of(heading)
+  var units = List<Unit>()
+  for at, word in words {
+    has_hours = (words.get(at + 1) else "") is "h" | "hr" | "hrs" | "hour" | "hours"
+    match word {
+      "w" | "watt" | "watts" => units.push(if has_hours { :watt_hours } else { :watts })
+      "kw" | "kilowatt" | "kilowatts" => units.push(if has_hours { :kilowatt_hours } else { :kilowatts })
+      "wh" | "whr" => units.push(:watt_hours)
+      "kwh" | "kwhr" => units.push(:kilowatt_hours)
+      else => {}
+    }
+  }
+
+  if units.all(unit => unit == units[0]) { units.first() } else { none }
+}
+
+// Whether it gives a unit that none of the page's four can stand for.
+pub fn has_other_unit(heading: Str) -> Bool {
+  tight = heading.lower_ascii().replace(" ", "")
+  mentions(heading, ["mw", "mwh", "kj", "mj"])
+    or ["%", "w/m2", "w/m²", "wh/m2", "wh/m²", "/kwp"].any(sign => tight.contains(sign))
+}
