@@ -137,3 +137,8 @@ test "a midnight without its time doesn't hide the order of day and month" {
   text = "03/04/2026,0\n03/04/2026 00:15,1\n03/05/2026,0\n03/05/2026 00:15,1"
   expect Layout.find(text)?.date_order() == :month_first
 }
+
+test "a panel's voltage isn't taken for its output" {
+  text = "Time,Vpv1(V),Ipv1(A),Pac(W)\n2026-10-25 12:00,310,4,1200\n2026-10-25 12:15,312,4,1300"
+  expect Sheet.parse(text).heading == "Pac(W)"
+}
