@@ -243,3 +243,44 @@ test "dates in either order are read rightly, unless the page asks which it is" 
   sheet = Sheet.read(layout, order: layout.date_order() else order)
   expect sheet.rows.map(row => row.stamp) == stamps
 }
+
+const output_headings: List<Text> = [
+  "Pac(W)",
+  "AC power (kW)",
+  "Energy produced (Wh)",
+  "Ertrag [kWh]",
+  "ac_power_w",
+  "Production",
+  "Power",
+]
+
+const other_headings: List<Text> = [
+  "Vpv1(V)",
+  "Ipv1(A)",
+  "PV voltage",
+  "PV1 current [A]",
+  "Solar irradiance (W/m2)",
+  "Power factor",
+  "PV module temperature",
+  "Reactive power (kvar)",
+  "Battery power (W)",
+  "Load power (W)",
+  "DC power (W)",
+  "Grid frequency (Hz)",
+  "Total yield (kWh)",
+  "Consumed (Wh)",
+  "Site number",
+]
+
+test "the roof's output is picked from among any other columns, wherever it stands" (
+  output: u8,
+  others: List<u8>,
+  place: u8,
+) {
+  wanted = output_headings[output % output_headings.size]
+  var headings = others[..min(others.size, 8)].map(at => other_headings[at % other_headings.size])
+  headings.insert(place % (headings.size + 1), wanted)
+  cells = ",1".repeat(headings.size)
+  text = "Time,{headings.join(",")}\n2026-07-01 12:00{cells}\n2026-07-01 12:15{cells}"
+  expect Sheet.parse(text).heading == wanted
+}
