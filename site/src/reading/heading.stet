@@ -37,3 +37,19 @@ pub fn has_other_unit(heading: Str) -> Bool {
   mentions(heading, ["mw", "mwh", "kj", "mj"])
     or ["%", "w/m2", "w/m²", "wh/m2", "wh/m²", "/kwp"].any(sign => tight.contains(sign))
 }
+
+// How likely a column is to be the roof's output, beside the others in its export.
+pub fn promise(heading: Str) -> Int {
+  has_unit = stated_unit(heading) is not none
+  if has_other_unit(heading) or (not has_unit and is_other_quantity(heading)) { return -100 }
+  lower = heading.lower_ascii()
+  signs = ["produc", "generat", "solar", "pv", "power", "energy", "yield", "wh", "kw", "(w)", "[w]"]
+  warnings = ["total", "lifetime", "today", "consum", "import", "export", "grid", "batter"]
+  doubts = warnings.count(word => lower.contains(word)) + (if mentions(heading, ["dc", "load"]) { 1 } else { 0 })
+  (if signs.any(word => lower.contains(word)) { 1 } else { 0 }) + (if has_unit { 1 } else { 0 }) - 3 * doubts
+}
+
+fn is_other_quantity(heading: Str) -> Bool {
+  ["(v)", "[v]", "(a)", "[a]"].any(sign => heading.lower_ascii().contains(sign))
+    or mentions(heading, ["voltage", "temperature", "irradiance", "frequency", "factor", "reactive"])
+}

@@ -1,7 +1,7 @@
 // Reads one roof's export into rows, without yet deciding what its stamps and numbers mean.
 import ../rules/wall_clock { Offset, day_minutes, hour }
 import ./figure { Figure, Mark }
-import ./heading { has_other_unit }
+import ./heading { has_other_unit, promise }
 import ./layout { Layout, Line }
 import ./stamp { DateOrder, Stamp }
 
@@ -57,20 +57,11 @@ pub fn number_columns(layout: Layout) -> List<Column> {
     })
   }
 
-  columns.sort_by(column => -promise(column.heading.lower_ascii()))
+  columns.sort_by(column => -promise(column.heading))
   columns
 }
 
 fn is_number(cell: Str) -> Bool { Mark.all.any(mark => figure.parse(cell, mark) is not none) }
-
-fn promise(heading: Str) -> Int {
-  mentions = [
-    "produc", "generat", "solar", "pv", "power", "energy", "yield", "wh", "kw", "(w)", "[w]",
-  ]
-  warnings = ["total", "lifetime", "today", "consum", "import", "export", "grid"]
-  min(mentions.count(word => heading.contains(word)), 1)
-    - 2 * warnings.count(word => heading.contains(word))
-}
 
 // Reads the given column, or else the likeliest, with the given order of dates, or else the
 // likeliest.
