@@ -43,3 +43,10 @@ test "with a steady neighbor, just the short gaps are filled" (is_measured: List
     expect estimates(filled)[at] == if not is_there and is_short { 60 } else { -1 }
   }
 }
+
+test "a neighbor that's switched off is passed over on a dull day too" {
+  own = roof([1000, 100, 100, 100, 100, -1, 100, 100])
+  (off, on) = (roof(List.filled(8, 0)), roof([100, 10, 10, 10, 10, 10, 10, 10]))
+  expect estimates(fill(own, [off, on], [0, 1], 4))[5] == 100
+  expect fill(own, [off, on], [0], 4).gaps[0].1 == :no_neighbor
+}
