@@ -50,3 +50,36 @@ test "a neighbor that's switched off is passed over on a dull day too" {
   expect estimates(fill(own, [off, on], [0, 1], 4))[5] == 100
   expect fill(own, [off, on], [0], 4).gaps[0].1 == :no_neighbor
 }
+
+// Three days of eight hours' light. The first has the roof's best quarter hour, of 10,000.
+fn sunlight(percent: Int) -> List<Int> {
+  List.filled_by(3 * usual_quarters, at => {
+    is_lit = 34 <= at % usual_quarters < 64
+    if not is_lit { 0 } else if at < usual_quarters { 10_000 } else { 100 * percent }
+  })
+}
+
+// How long a neighbor says zero for.
+type Outage = just_the_gap | that_day | all_along
+
+test "a gap gets its sunlight from a neighbor that saw it, and never zeros from one that's dead" (
+  dullness: u8,
+  start: u8,
+  length: u8,
+  outage: Outage,
+) {
+  sun = sunlight(100 - Int(dullness % 94))
+  from = usual_quarters + Int(start % 64)
+  to = from + 32 - Int(length % 32)
+  (off_from, off_to) = match outage {
+    :just_the_gap => (from, to)
+    :that_day => (usual_quarters, 2 * usual_quarters)
+    :all_along => (0, sun.size)
+  }
+
+  own = roof(List.filled_by(sun.size, at => if from <= at < to { -1 } else { sun[at] }))
+  off = roof(List.filled_by(sun.size, at => if off_from <= at < off_to { 0 } else { sun[at] }))
+  roofs = [off, roof(sun.map(energy => energy / 2))]
+  expect estimates(fill(own, roofs, [0, 1], 32))[from..to] == sun[from..to]
+  if outage == :all_along { expect fill(own, roofs, [0], 32).gaps[0].1 == :no_neighbor }
+}
