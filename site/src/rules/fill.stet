@@ -185,35 +185,64 @@ fn choose_neighbor(
     neighbors.has(neighbor) and every at in gap.from..gap.to { roofs[neighbor][at].is_whole() }
   }
 
+  // A neighbor that says zero may be in the dark, or may have tripped. So it's believed only if no
+  // later one saw the sun.
+  var in_the_dark: Int? = none
   for neighbor in neighbors {
-    if not roofs[neighbor][gap.from..gap.to].all(quarter => quarter.is_whole()) { continue }
-    if scale_near(own, roofs[neighbor], gap, ceiling) is some(scale) { return (neighbor, scale) }
+    invariant if in_the_dark is some(other) {
+      neighbors.has(other) and every at in gap.from..gap.to { roofs[other][at].is_whole() }
+    }
+
+    theirs = roofs[neighbor]
+    if not theirs[gap.from..gap.to].all(quarter => quarter.is_whole()) { continue }
+    in_gap = theirs[gap.from..gap.to].sum(quarter => quarter.energy)
+    if in_gap <= 0 {
+      if in_the_dark is none and not is_switched_off(own, theirs, gap, ceiling) {
+        in_the_dark = neighbor
+      }
+    } else if scale_near(own, theirs, gap, in_gap) is some(scale) {
+      if in_the_dark is none or is_sunlight(F64(in_gap) * scale, ceiling) {
+        return (neighbor, scale)
+      }
+    }
+  }
+
+  (try in_the_dark, 0.0)
+}
+
+// More than a glimmer, for a roof whose best quarter hour is `ceiling`.
+fn is_sunlight(energy: F64, ceiling: Int) -> Bool { energy * 20.0 > F64(ceiling) }
+
+// It made nothing in the hour or the day on either side, though this roof had sun.
+fn is_switched_off(own: [Measured], theirs: [Measured], gap: Gap, ceiling: Int) -> Bool {
+  [4, usual_quarters].any(reach => {
+    (own_sum, their_sum) = sums_near(own, theirs, gap, reach)
+    their_sum <= 0 and is_sunlight(F64(own_sum), ceiling)
+  })
+}
+
+// How much this roof makes for each watt-hour of its neighbor's, which made `in_gap`. The hour on
+// either side is best, since it has the same shadows, but a wider look is needed if that hour was
+// nearly dark.
+fn scale_near(own: [Measured], theirs: [Measured], gap: Gap, in_gap: Int) -> F64? {
+  for reach in [4, usual_quarters, 7 * usual_quarters] {
+    (own_sum, their_sum) = sums_near(own, theirs, gap, reach)
+    if their_sum * 4 >= in_gap { return F64(own_sum) / F64(their_sum) }
   }
 
   none
 }
 
-// How much this roof makes for each watt-hour of its neighbor's. The hour on either side is best,
-// since it has the same shadows, but a wider look is needed if that hour was nearly dark.
-fn scale_near(own: [Measured], theirs: [Measured], gap: Gap, ceiling: Int) -> F64? {
-  in_gap = theirs[gap.from..gap.to].sum(quarter => quarter.energy)
-  for reach in [4, usual_quarters, 7 * usual_quarters] {
-    var own_sum = 0, their_sum = 0
-    for at in max(gap.from - reach, 0)..min(gap.to + reach, own.size) {
-      if not (own[at].is_whole() and theirs[at].is_whole()) { continue }
-      own_sum += own[at].energy
-      their_sum += theirs[at].energy
-    }
-
-    // A neighbor that says zero while this roof is in the sun is switched off.
-    if in_gap <= 0 {
-      return if their_sum <= 0 and own_sum > ceiling { none } else { 0.0 }
-    }
-
-    if their_sum * 4 >= in_gap { return F64(own_sum) / F64(their_sum) }
+// What each roof made within `reach` quarter hours of the gap, while both were measuring.
+fn sums_near(own: [Measured], theirs: [Measured], gap: Gap, reach: Int) -> (Int, Int) {
+  var own_sum = 0, their_sum = 0
+  for at in max(gap.from - reach, 0)..min(gap.to + reach, own.size) {
+    if not (own[at].is_whole() and theirs[at].is_whole()) { continue }
+    own_sum += own[at].energy
+    their_sum += theirs[at].energy
   }
 
-  none
+  (own_sum, their_sum)
 }
 
 fn estimate(own: Measured, theirs: Measured, scale: F64, ceiling: Int) -> Int {
