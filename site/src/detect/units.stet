@@ -18,13 +18,14 @@ pub fn suggest(sheets: [Sheet]) -> List<Finding<Unit>> {
 
 // Without a unit in its heading, a roof is taken to be about the size of the others.
 fn suggest_one(sheet: Sheet, reference_watts: F64) -> Finding<Unit> {
-  if stated_unit(sheet.heading) is some(unit) {
-    return Finding { choice: unit, reasons: [:heading(sheet.heading)], is_guess: false }
-  }
-
   says_power = mentions(sheet.heading, ["power", "leistung"])
   says_energy = mentions(sheet.heading, ["energy", "yield", "ertrag"])
   is_kind_known = says_power != says_energy
+  if stated_unit(sheet.heading) is some(unit) {
+    is_guess = is_kind_known and unit.is_power != says_power
+    return Finding { choice: unit, reasons: [:heading(sheet.heading)], is_guess }
+  }
+
   possible = Unit.all.filter(unit => not is_kind_known or unit.is_power == says_power)
   choice = possible.min_by(
     unit => (max(peak_watts(sheet, unit), 0.001) / reference_watts).ln().abs()

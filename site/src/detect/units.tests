@@ -69,3 +69,11 @@ test "however a heading gives its unit, it's that unit, or a guess, or refused i
     }
   }
 }
+
+test "a heading that contradicts itself is a guess" {
+  expect suggested([("Energy (kW)", "1"), ("Power (Wh)", "1")]).all(found => found.1)
+}
+
+test "a roof's name isn't taken for a unit that the page lacks" {
+  expect suggested([("MJ Smith 50% share (kWh)", "1")]) == [(Unit.kilowatt_hours, false)]
+}

@@ -34,8 +34,13 @@ pub fn stated_unit(heading: Str) -> Unit? {
 // Whether it gives a unit that none of the page's four can stand for.
 pub fn has_other_unit(heading: Str) -> Bool {
   tight = heading.lower_ascii().replace(" ", "")
-  mentions(heading, ["mw", "mwh", "kj", "mj"])
-    or ["%", "w/m2", "w/m²", "wh/m2", "wh/m²", "/kwp"].any(sign => tight.contains(sign))
+  if ["w/m2", "w/m²", "wh/m2", "wh/m²", "/kwp"].any(sign => tight.contains(sign)) { return true }
+
+  // Beside one of the four, only the end counts, since a roof's name can look like anything.
+  words = words_of(heading)
+  from = if stated_unit(heading) is none { 0 } else { words.size - 1 }
+  words[from..].any(word => word is "mw" | "mwh" | "kj" | "mj")
+    or ["%", "%)", "%]"].any(sign => tight.ends_with(sign))
 }
 
 // How likely a column is to be the roof's output, beside the others in its export.
