@@ -65,3 +65,14 @@ test "roofs with no daylight or no days in common still get suggestions" {
   expect suggest(sheets, berlin()).map(it => it.timebase.choice) == [:local, :universal]
   expect suggest([], berlin()).is_empty()
 }
+
+test "two roofs that are an hour out together don't vouch for each other" {
+  twins = [quiet(:winter, :end, 15, 70.0), quiet(:winter, :start, 30, 80.0)].map(plant => Plant {
+    ..plant,
+    sleeps_at_night: false,
+  })
+
+  for found in suggested(twins, "2026-07-01", 10, 1) {
+    expect found.timebase.is_guess or found.timebase.choice == :winter
+  }
+}
