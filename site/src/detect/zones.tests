@@ -103,3 +103,26 @@ test "a local roof's clock change and whole days leave nothing to guess" {
     expect not found.edge.is_guess
   }
 }
+
+test "roofs that keep one clock are either read rightly, or told that it's a guess" {
+  set_time_limit(120s)
+  town = each(Town.all)
+  (zone, skies) = (town.zone(), town.skies())
+  for timebase in Timebase.all {
+    plants = [
+      lone_roof(timebase, :start, 15, true),
+      lone_roof(timebase, :end, 15, false),
+      lone_roof(timebase, :start, 30, false),
+    ]
+    for sky in skies {
+      sheets = plants.map(plant => Sheet.parse(plant.export(sky, zone)))
+      for count in 2..=sheets.size {
+        for at, found in suggest.suggest(sheets[..count], zone) {
+          suggested = Convention { ..plants[at].convention, timebase: found.timebase.choice }
+          expect found.timebase.is_guess
+            or times(sheets[at], suggested, zone) == times(sheets[at], plants[at].convention, zone)
+        }
+      }
+    }
+  }
+}
