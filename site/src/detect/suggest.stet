@@ -22,7 +22,13 @@ const match_points = 20.0
 pub fn suggest(sheets: [Sheet], zone: WallClock) -> List<Suggestion> {
   stride = curve.stride_for(sheets)
   surveys = sheets.map(sheet => Survey(sheet, zone, stride))
-  solution = scores(surveys).solve()
+  plausible = scores(surveys)
+  solution = plausible.solve()
+  evident = Scores {
+    ..plausible,
+    alone: surveys.map(survey => survey.options.map(option => survey.evidence(option))),
+  }.solve()
+
   chosen = List.filled_by(surveys.size, roof => surveys[roof].options[solution.best[roof]].curve)
   var suggestions = List<Suggestion>()
   for roof, unit in units.suggest(sheets) {
@@ -31,6 +37,7 @@ pub fn suggest(sheets: [Sheet], zone: WallClock) -> List<Suggestion> {
       survey: surveys[roof],
       best: solution.best[roof],
       totals: solution.held[roof],
+      evidence: evident.held[roof],
       matches: surveys[roof].options.map(option => mean_match(option.curve, others)),
     }
 

@@ -53,9 +53,9 @@ fn distinct_timebases(sheet: Sheet, zone: WallClock) -> List<Timebase> {
   distinct
 }
 
-// How likely an option is by the roof's own clues, in points.
-pub fn Survey.plausibility(self, option: Option) -> F64 {
-  var points = habit(option.timebase) + (if option.edge == :start { 0.1 } else { 0.0 })
+// What the roof's own clues say for an option, in points.
+pub fn Survey.evidence(self, option: Option) -> F64 {
+  var points = 0.0
   for clue in @clock_clues {
     if clue.choices.has(option.timebase) { points += clue.points }
   }
@@ -64,9 +64,16 @@ pub fn Survey.plausibility(self, option: Option) -> F64 {
     if clue.choices.has(option.edge) { points += clue.points }
   }
 
+  points
+}
+
+// The same, with what's usual taken into account.
+pub fn Survey.plausibility(self, option: Option) -> F64 {
+  usual = habit(option.timebase) + (if option.edge == :start { 0.1 } else { 0.0 })
+
   // The site's longitude isn't known, so only a midday that's far off counts against an option.
   minutes_off = daylight.minutes_after(option.midday else usual_midday, usual_midday).abs()
-  points - F64(max(minutes_off - 40, 0)) / 40.0
+  @evidence(option) + usual - F64(max(minutes_off - 40, 0)) / 40.0
 }
 
 // How common each clock is, for when nothing else decides.

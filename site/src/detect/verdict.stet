@@ -10,15 +10,22 @@ import ./survey { Option, Survey }
 const clear_lead = 1.5
 
 // For each of the survey's options, `totals` has the best score that all of the roofs can reach
-// with it, and `matches` has how well its curve fits the other roofs' chosen ones.
-pub data Verdict { survey: Survey, best: Int, totals: List<F64>, matches: List<F64?> }
+// with it, `evidence` has the same by clues and curves alone, and `matches` has how well its curve
+// fits the other roofs' chosen ones.
+pub data Verdict { survey: Survey, best: Int, totals: List<F64>, evidence: List<F64>, matches: List<F64?> }
 
 pub fn Verdict.timebase(self) -> Finding<Timebase> {
   chosen = @survey.options[@best]
   var finding = @finding(chosen.timebase, @survey.clock_clues, option => option.timebase)
+
+  // Curves that match would still match if every roof were an hour out.
+  for at, option in @survey.options {
+    is_ruled_out = not finding.reasons.is_empty() and @evidence[@best] - @evidence[at] >= clear_lead
+    if is_look_alike(option, chosen) and not is_ruled_out { finding.is_guess = true }
+  }
+
   if finding.reasons.is_empty() {
     finding.reasons.push(if chosen.midday is some(minute) { :midday(minute) } else { :usual })
-    if @survey.options.any(option => is_look_alike(option, chosen)) { finding.is_guess = true }
   }
 
   finding
