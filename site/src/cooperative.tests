@@ -1,6 +1,7 @@
 import test_tabs { becomes_true, css, open_tab, role }
-import ./helpers { export_of }
-import ./steps { add_roof, open_page }
+import ./example { Plant, Sky }
+import ./helpers { berlin, export_of, midnight }
+import ./steps { add_roof, open_page, paste_roof }
 
 with test_tabs
 
@@ -150,4 +151,17 @@ test "two tabs that add roofs at the same time keep both" {
     5s,
     () => [first, second].all(tab => tab.texts(css("h3")).sorted() == ["Ash", "Birch"]),
   )
+}
+
+test "when a roof's clock is overruled, a roof that was matched to it follows" {
+  set_time_limit(120s)
+  sky = Sky(berlin(), midnight("2026-07-01") / 1440, 3, 1)
+  local = Plant { ..example.plants[0], outages: [] }
+  tab = open_page()
+  paste_roof(tab, "Ash", Plant { ..local, pattern: "%FT%TZ," }.export(sky, berlin()))
+  paste_roof(tab, "Birch", Plant { ..local, facing: 20.0 }.export(sky, berlin()))
+  clocks = css("select[aria-label^=Clock] option:checked")
+  expect tab.texts(clocks) == ["As its stamps say", "Universal time (UTC)"]
+  tab.type("Clock of Ash", "Local time")
+  expect tab.texts(clocks) == ["Local time", "Local time"]
 }

@@ -18,6 +18,14 @@ pub fn add_roof(tab: BrowserTab, name: Str, text: Str) {
   tab.click("Add roof")
 }
 
+// Typing a long export takes too long.
+pub fn paste_roof(tab: BrowserTab, name: Str, text: Str) {
+  tab.click("Add a roof")
+  tab.type("Name", name)
+  tab.paste("Readings", text)
+  tab.click("Add roof")
+}
+
 // Adds a roof from local watt-hours such as "12:00=5 12:15=7", on the day the clocks went back.
 pub fn add_plain_roof(tab: BrowserTab, name: Str, readings: Str) {
   add_roof(tab, name, "Start (local),Wh\n" + export_of("2026-10-25", readings))
