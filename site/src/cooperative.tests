@@ -1,6 +1,7 @@
 import test_tabs { becomes_true, css, open_tab, role }
 import ./example { Plant, Sky }
 import ./helpers { berlin, export_of, midnight }
+import ./rules/convention { Convention, Edge, Timebase }
 import ./steps { add_roof, open_page, paste_roof }
 
 with test_tabs
@@ -164,4 +165,18 @@ test "when a roof's clock is overruled, a roof that was matched to it follows" {
   expect tab.texts(clocks) == ["As its stamps say", "Universal time (UTC)"]
   tab.type("Clock of Ash", "Local time")
   expect tab.texts(clocks) == ["Local time", "Local time"]
+}
+
+test "once one roof's clock and stamp are known, a roof with no clues is put beside it" {
+  set_time_limit(120s)
+  sky = Sky(berlin(), midnight("2026-07-01") / 1440, 3, 1)
+  convention = Convention { unit: :watt_hours, timebase: each(Timebase.all), edge: each(Edge.all) }
+  plant = Plant { ..example.plants[0], convention, sleeps_at_night: true, outages: [] }
+  tab = open_page()
+  paste_roof(tab, "Ash", plant.export(sky, berlin()))
+  paste_roof(tab, "Birch", Plant { ..plant, facing: 20.0 }.export(sky, berlin()))
+  tab.type("Clock of Ash", convention.timebase.label)
+  tab.type("Stamp of Ash", convention.edge.label)
+  expect tab.texts(css(".part option:checked"))[4..]
+    == [convention.timebase.label, convention.edge.label]
 }
