@@ -4,7 +4,8 @@ import locale
 import page
 import storage
 import unicode
-import ./detect/suggest
+import ./detect/suggest { Comparison }
+import ./detect/survey { Known }
 import ./example
 import ./report
 import ./roof { Choices, Roof, Source }
@@ -38,13 +39,17 @@ live choices = @setup.choices
 
 live ids = @sources.keys().sorted_by(id => (@sources.get(id)?.number else 0, id))
 live exports = @ids.filter_map(id => @sources.get(id)?.read(id))
-live suggestions = suggest.suggest(@exports.map(export => export.sheet), @zone)
+live comparison = Comparison(@exports.map(export => export.sheet), @zone)
+live choices_in_order = @exports.map(export => @choices.get(export.id) else Choices {})
+
+live suggestions =
+  @comparison.suggest(@choices_in_order.map(it => Known { timebase: it.timebase, edge: it.edge }))
 
 // Only an export that another version of the page saved can be among these.
 pub live unreadable = @ids.filter(id => not @exports.any(export => export.id == id))
 
 pub live roofs = List.filled_by(@exports.size, at => {
-  Roof(@exports[at], @suggestions[at], @choices.get(@exports[at].id) else Choices {}, @zone)
+  Roof(@exports[at], @suggestions[at], @choices_in_order[at], @zone)
 })
 
 // The roofs on the timeline, in the order that `aligned` has them.

@@ -5,8 +5,8 @@ import ../rules/convention { Convention, Edge, Timebase, Unit }
 import ../rules/wall_clock { WallClock }
 import ./curve { Curve }
 import ./reason { Finding }
-import ./search { Scores }
-import ./survey { Option, Survey }
+import ./search { Scores, Solution }
+import ./survey { Known, Option, Survey }
 import ./units
 import ./verdict { Verdict }
 
@@ -19,41 +19,88 @@ pub fn Suggestion.convention(self) -> Convention {
 // What a perfect match between a roof and all of the others is worth, in a clue's points.
 const match_points = 20.0
 
-pub fn suggest(sheets: [Sheet], zone: WallClock) -> List<Suggestion> {
+// The slow part of the work, which the treasurer's choices don't change. `together` is as in
+// Scores.
+pub type Comparison {
+  units: List<Finding<Unit>>,
+  surveys: List<Survey>,
+  together: List<List<List<List<F64>>>>,
+}
+
+pub fn Comparison.new(sheets: [Sheet], zone: WallClock) -> Comparison {
   stride = curve.stride_for(sheets)
   surveys = sheets.map(sheet => Survey(sheet, zone, stride))
-  plausible = scores(surveys)
-  solution = plausible.solve()
-  evident = Scores {
-    ..plausible,
-    alone: surveys.map(survey => survey.options.map(option => survey.evidence(option))),
-  }.solve()
+  weight = match_points / F64(max(surveys.size - 1, 1))
+  together =
+    surveys.map(survey => survey.options.map(option => agreements(option, surveys, weight)))
+  Comparison { units: units.suggest(sheets), surveys, together }
+}
 
-  chosen = List.filled_by(surveys.size, roof => surveys[roof].options[solution.best[roof]].curve)
+// The suggestions before the treasurer has chosen anything.
+pub fn suggest(sheets: [Sheet], zone: WallClock) -> List<Suggestion> {
+  Comparison(sheets, zone).suggest(List.filled(sheets.size, Known {}))
+}
+
+// `known` has one for each roof. A suggestion takes every choice as true, apart from the one that
+// overrules it.
+pub fn Comparison.suggest(self, known: [Known]) -> List<Suggestion> {
+  with_all = @solve(known)
   var suggestions = List<Suggestion>()
-  for roof, unit in units.suggest(sheets) {
-    others = chosen[..roof] + chosen[roof + 1..]
-    verdict = Verdict {
-      survey: surveys[roof],
-      best: solution.best[roof],
-      totals: solution.held[roof],
-      evidence: evident.held[roof],
-      matches: surveys[roof].options.map(option => mean_match(option.curve, others)),
+  for roof, own in known {
+    verdict = @verdict(roof, with_all)
+    timebase = if own.timebase is none {
+      verdict.timebase()
+    } else {
+      @verdict_given(roof, Known { edge: own.edge }, known).timebase()
     }
 
-    suggestions.push(Suggestion { unit, timebase: verdict.timebase(), edge: verdict.edge() })
+    edge = if own.edge is none {
+      verdict.edge()
+    } else {
+      @verdict_given(roof, Known { timebase: own.timebase }, known).edge()
+    }
+
+    suggestions.push(Suggestion { unit: @units[roof], timebase, edge })
   }
 
   suggestions
 }
 
-fn scores(surveys: [Survey]) -> Scores {
-  weight = match_points / F64(max(surveys.size - 1, 1))
-  Scores {
-    alone: surveys.map(survey => survey.options.map(option => survey.plausibility(option))),
-    together: surveys.map(
-      survey => survey.options.map(option => agreements(option, surveys, weight))
-    ),
+// The verdict on a roof if `own` were all that's known about it.
+fn Comparison.verdict_given(self, roof: Int, own: Known, known: [Known]) -> Verdict {
+  @verdict(roof, @solve(List.filled_by(known.size, at => if at == roof { own } else { known[at] })))
+}
+
+// The best that the roofs can do together, by all that's known and by clues and curves alone.
+data Solutions { plausible: Solution, evident: Solution }
+
+fn Comparison.solve(self, known: [Known]) -> Solutions {
+  Solutions {
+    plausible: @scores(known, (survey, option) => survey.plausibility(option)).solve(),
+    evident: @scores(known, (survey, option) => survey.evidence(option)).solve(),
+  }
+}
+
+fn Comparison.scores(self, known: [Known], points: fn(Survey, Option) -> F64) -> Scores {
+  alone = List.filled_by(@surveys.size, roof => @surveys[roof].options.map(option => {
+    if known[roof].allows(option) { points(@surveys[roof], option) } else { -F64.infinity() }
+  }))
+
+  Scores { alone, together: @together }
+}
+
+fn Comparison.verdict(self, roof: Int, solutions: Solutions) -> Verdict {
+  best = solutions.plausible.best
+  others = List
+    .filled_by(best.size, at => at)
+    .filter(at => at != roof)
+    .map(at => @surveys[at].options[best[at]].curve)
+  Verdict {
+    survey: @surveys[roof],
+    best: best[roof],
+    totals: solutions.plausible.held[roof],
+    evidence: solutions.evident.held[roof],
+    matches: @surveys[roof].options.map(option => mean_match(option.curve, others)),
   }
 }
 

@@ -76,3 +76,18 @@ test "two roofs that are an hour out together don't vouch for each other" {
     expect found.timebase.is_guess or found.timebase.choice == :winter
   }
 }
+
+test "a choice is never its own suggestion's reason, and confirming a guess changes no choice" {
+  plants = [quiet(:local, :end, 15, 0.0), quiet(:local, :end, 15, 20.0)]
+  sky = Sky(berlin(), midnight(each("2026-01-10", "2026-07-01")) / day_minutes, 5, 1)
+  comparison = Comparison(plants.map(plant => Sheet.parse(plant.export(sky, berlin()))), berlin())
+  before = comparison.suggest([Known {}, Known {}])
+  for timebase in Timebase.all {
+    expect comparison.suggest([Known { timebase }, Known {}])[0].timebase == before[0].timebase
+  }
+
+  confirmed = Known { timebase: before[0].timebase.choice, edge: before[0].edge.choice }
+  after = comparison.suggest([confirmed, Known {}])
+  expect after.map(it => it.convention()) == before.map(it => it.convention())
+  expect before[1].edge.is_guess and not after[1].edge.is_guess
+}

@@ -6,14 +6,24 @@ import ./clues { Clue }
 import ./curve { Curve }
 import ./daylight
 
-// One way to read a roof's stamps. `midday` is where that puts the middle of its daylight, in
-// winter time.
+// One way to read a roof's stamps. `timebases` has each clock that gives these times, the first of
+// which is the one to suggest. `midday` is where that puts the middle of its daylight, in winter
+// time.
 pub data Option {
-  timebase: Timebase,
+  timebases: List<Timebase>,
   edge: Edge,
   curve: Curve,
   midday: Int?,
   edge_clues: List<Clue<Edge>>,
+}
+
+pub fn Option.timebase(self) -> Timebase { @timebases[0] }
+
+// What the treasurer has said about a roof's stamps.
+pub data Known { timebase: Timebase? = none, edge: Edge? = none }
+
+pub fn Known.allows(self, option: Option) -> Bool {
+  option.timebases.has(@timebase else option.timebase()) and option.edge == (@edge else option.edge)
 }
 
 pub data Survey { clock_clues: List<Clue<Timebase>>, options: List<Option> }
@@ -24,14 +34,14 @@ const usual_midday = 12 * hour + 15
 pub fn Survey.new(sheet: Sheet, zone: WallClock, stride: Int) -> Survey {
   near = sheet.first_stamp
   var options = List<Option>()
-  for timebase in distinct_timebases(sheet, zone) {
-    clock = timebase.clock(zone, near)
+  for timebases in alike_timebases(sheet, zone) {
+    clock = timebases[0].clock(zone, near)
     edge_clues = clues.edge_clues(sheet, clock, zone)
     for edge in Edge.all {
-      curve = Curve(sheet, clock, edge, stride)
+      curve = Curve(sheet, timebases[0], clock, edge, stride)
       midday =
         curve.midday.map(minute => (minute + zone.winter_offset(near)).floor_mod(day_minutes))
-      options.push(Option { timebase, edge, curve, midday, edge_clues })
+      options.push(Option { timebases, edge, curve, midday, edge_clues })
     }
   }
 
@@ -40,24 +50,23 @@ pub fn Survey.new(sheet: Sheet, zone: WallClock, stride: Int) -> Survey {
 
 // In January, winter time is local time, and in London both are universal time. A clock that puts
 // every row where an earlier one does isn't a rival to it.
-fn distinct_timebases(sheet: Sheet, zone: WallClock) -> List<Timebase> {
-  if sheet.has_offsets() { return [:universal] }
-  var seen = Set<List<Int>>(), distinct = List<Timebase>()
-  for timebase in Timebase.all {
+fn alike_timebases(sheet: Sheet, zone: WallClock) -> List<List<Timebase>> {
+  in_order: List<Timebase> = if sheet.has_offsets() { [:universal, :local, :winter] } else { Timebase.all }
+  var by_offsets = Map<List<Int>, List<Timebase>>()
+  for timebase in in_order {
     clock = timebase.clock(zone, sheet.first_stamp)
-    offsets = sheet.rows.map(row => Int(clock.offset_at(row.stamp)))
-    if not seen.has(offsets) { distinct.push(timebase) }
-    seen.add(offsets)
+    offsets = sheet.rows.map(row => clock.offset_at(row.stamp) + row.stamp - row.stamp_by(timebase))
+    by_offsets.get_or_insert(offsets, []).push(timebase)
   }
 
-  distinct
+  by_offsets.values()
 }
 
 // What the roof's own clues say for an option, in points.
 pub fn Survey.evidence(self, option: Option) -> F64 {
   var points = 0.0
   for clue in @clock_clues {
-    if clue.choices.has(option.timebase) { points += clue.points }
+    if clue.choices.has(option.timebase()) { points += clue.points }
   }
 
   for clue in option.edge_clues {
@@ -69,7 +78,7 @@ pub fn Survey.evidence(self, option: Option) -> F64 {
 
 // The same, with what's usual taken into account.
 pub fn Survey.plausibility(self, option: Option) -> F64 {
-  usual = habit(option.timebase) + (if option.edge == :start { 0.1 } else { 0.0 })
+  usual = habit(option.timebase()) + (if option.edge == :start { 0.1 } else { 0.0 })
 
   // The site's longitude isn't known, so only a midday that's far off counts against an option.
   minutes_off = daylight.minutes_after(option.midday else usual_midday, usual_midday).abs()

@@ -11,12 +11,12 @@ const clear_lead = 1.5
 
 // For each of the survey's options, `totals` has the best score that all of the roofs can reach
 // with it, `evidence` has the same by clues and curves alone, and `matches` has how well its curve
-// fits the other roofs' chosen ones.
+// fits the other roofs' chosen ones. An option that the treasurer has ruled out scores -∞.
 pub data Verdict { survey: Survey, best: Int, totals: List<F64>, evidence: List<F64>, matches: List<F64?> }
 
 pub fn Verdict.timebase(self) -> Finding<Timebase> {
   chosen = @survey.options[@best]
-  var finding = @finding(chosen.timebase, @survey.clock_clues, option => option.timebase)
+  var finding = @finding(chosen.timebase(), @survey.clock_clues, option => option.timebase())
 
   // Curves that match would still match if every roof were an hour out.
   for at, option in @survey.options {
@@ -34,7 +34,7 @@ pub fn Verdict.timebase(self) -> Finding<Timebase> {
 // The sun is more than an hour late in the west of Spain. So without the site's longitude, midday
 // can't tell between two clocks that are only an hour apart.
 fn is_look_alike(option: Option, chosen: Option) -> Bool {
-  option.timebase != chosen.timebase
+  option.timebase() != chosen.timebase()
     and option.edge == chosen.edge
     and daylight.minutes_after(option.midday else 0, chosen.midday else 0).abs() <= hour
 }
@@ -52,8 +52,8 @@ fn Verdict.finding<T: Equal + Copy + Owned>(
   clues: [Clue<T>],
   part_of: fn(Option) -> T,
 ) -> Finding<T> {
-  rivals =
-    List.filled_by(@totals.size, at => at).filter(at => part_of(@survey.options[at]) != choice)
+  rivals = List.filled_by(@totals.size, at => at)
+    .filter(at => part_of(@survey.options[at]) != choice and @totals[at].is_finite())
 
   // A long export has a clue at each clock change, and the strongest says enough.
   agreeing = clues.filter(clue => clue.choices.has(choice))

@@ -1,4 +1,5 @@
 // Reads one roof's export into rows, without yet deciding what its stamps and numbers mean.
+import ../rules/convention { Timebase }
 import ../rules/wall_clock { Offset, day_minutes, hour }
 import ./figure { Figure, Mark }
 import ./heading { has_other_unit, promise }
@@ -12,6 +13,11 @@ pub data Row { line: Int, stamp: Int, offset: Offset? = none, figure: Figure }
 
 // The stamp with its written offset taken off, which puts rows in order across a clock change.
 pub fn Row.plain_stamp(self) -> Int { @stamp - (@offset else 0) }
+
+// Some loggers write a Z after a local time. So a written offset counts only in universal time.
+pub fn Row.stamp_by(self, timebase: Timebase) -> Int {
+  if timebase == :universal { @plain_stamp() } else { @stamp }
+}
 
 // The usual number of minutes between two readings.
 pub type Step = Int where 1 <= it <= hour

@@ -74,11 +74,6 @@ pub fn shift(sheet: Sheet, convention: Convention, zone: WallClock) -> Shifted {
   Shifted { spans, left_out }
 }
 
-// Some loggers write a Z after a local time. So a written offset counts only in universal time.
-fn stamp_of(row: Row, convention: Convention) -> Int {
-  if convention.timebase == :universal { row.plain_stamp() } else { row.stamp }
-}
-
 // Returns the rows in order of time, and those that are left out. One with no instant left is left
 // out only if it's an exact copy or says zero for a time that never was.
 fn place_rows(sheet: Sheet, convention: Convention, zone: WallClock) -> (List<Placed>, List<Row>) {
@@ -90,7 +85,7 @@ fn place_rows(sheet: Sheet, convention: Convention, zone: WallClock) -> (List<Pl
   claim if row_promises.is_true_export(sheet, convention, zone) { succeeds }
 
   clock = convention.timebase.clock(zone, sheet.first_stamp)
-  stamps = sheet.rows.map(row => stamp_of(row, convention))
+  stamps = sheet.rows.map(row => row.stamp_by(convention.timebase))
   instants = placing.place(stamps, clock, convention.edge)
   (kept, left_over) = divide(sheet.rows, instants)
   prove stamps == row_promises.stamps_of(sheet, convention)
@@ -188,7 +183,7 @@ fn check_left_over(
     invariant conflict is not none
       or every done in left_over[..at] { row_promises.adds_nothing(done, kept, convention, clock) }
 
-    stamp = stamp_of(row, convention)
+    stamp = row.stamp_by(convention.timebase)
     instants = placing.meanings(stamp, clock, convention.edge)
     if instants.is_empty() {
       if row.figure != 0 or kept.is_empty() { fail Clash { kind: :skipped_time, row } }
