@@ -15,9 +15,16 @@ const reach = 6
 // A roof that faces east peaks hours before one that faces west, so their broad shapes say little
 // about their clocks. What they share is dawn, dusk and each passing cloud. So a curve keeps only
 // how each quarter hour differs from those around it.
-pub fn Curve.new(sheet: Sheet, timebase: Timebase, clock: WallClock, edge: Edge, stride: Int) -> Curve {
+pub fn Curve.new(
+  sheet: Sheet,
+  timebase: Timebase,
+  clock: WallClock,
+  edge: Edge,
+  stride: Int,
+) -> Curve {
   lead = if edge == :end { Int(sheet.step) } else { 0 }
-  starts = sheet.rows.map(row => (rough_instant(row.stamp_by(timebase) - lead, clock), Int(row.figure)))
+  starts =
+    sheet.rows.map(row => (rough_instant(row.stamp_by(timebase) - lead, clock), Int(row.figure)))
   first = (starts.map(it => it.0).min() else 0) / quarter_hour / stride
   levels = levels_from(first * stride, starts, sheet.step)
   Curve {

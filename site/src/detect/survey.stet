@@ -51,7 +51,12 @@ pub fn Survey.new(sheet: Sheet, zone: WallClock, stride: Int) -> Survey {
 // In January, winter time is local time, and in London both are universal time. A clock that puts
 // every row where an earlier one does isn't a rival to it.
 fn alike_timebases(sheet: Sheet, zone: WallClock) -> List<List<Timebase>> {
-  in_order: List<Timebase> = if sheet.has_offsets() { [:universal, :local, :winter] } else { Timebase.all }
+  in_order: List<Timebase> = if sheet.has_offsets() {
+    [:universal, :local, :winter]
+  } else {
+    Timebase.all
+  }
+
   var by_offsets = Map<List<Int>, List<Timebase>>()
   for timebase in in_order {
     clock = timebase.clock(zone, sheet.first_stamp)

@@ -12,7 +12,13 @@ const clear_lead = 1.5
 // For each of the survey's options, `totals` has the best score that all of the roofs can reach
 // with it, `evidence` has the same by clues and curves alone, and `matches` has how well its curve
 // fits the other roofs' chosen ones. An option that the treasurer has ruled out scores -∞.
-pub data Verdict { survey: Survey, best: Int, totals: List<F64>, evidence: List<F64>, matches: List<F64?> }
+pub data Verdict {
+  survey: Survey,
+  best: Int,
+  totals: List<F64>,
+  evidence: List<F64>,
+  matches: List<F64?>,
+}
 
 pub fn Verdict.timebase(self) -> Finding<Timebase> {
   chosen = @survey.options[@best]
@@ -52,7 +58,8 @@ fn Verdict.finding<T: Equal + Copy + Owned>(
   clues: [Clue<T>],
   part_of: fn(Option) -> T,
 ) -> Finding<T> {
-  rivals = List.filled_by(@totals.size, at => at)
+  rivals = List
+    .filled_by(@totals.size, at => at)
     .filter(at => part_of(@survey.options[at]) != choice and @totals[at].is_finite())
 
   // A long export has a clue at each clock change, and the strongest says enough.

@@ -2,7 +2,9 @@
 import ../rules/convention { Unit }
 
 // Whether a heading has one of these as a whole word, as "ac_power_w" has "w".
-pub fn mentions(heading: Str, words: [Str]) -> Bool { words_of(heading).any(word => words.has(word)) }
+pub fn mentions(heading: Str, words: [Str]) -> Bool {
+  words_of(heading).any(word => words.has(word))
+}
 
 fn words_of(heading: Str) -> List<Text> {
   var spaced = ""
@@ -21,7 +23,8 @@ pub fn stated_unit(heading: Str) -> Unit? {
     has_hours = (words.get(at + 1) else "") is "h" | "hr" | "hrs" | "hour" | "hours"
     match word {
       "w" | "watt" | "watts" => units.push(if has_hours { :watt_hours } else { :watts })
-      "kw" | "kilowatt" | "kilowatts" => units.push(if has_hours { :kilowatt_hours } else { :kilowatts })
+      "kw" | "kilowatt" | "kilowatts" =>
+        units.push(if has_hours { :kilowatt_hours } else { :kilowatts })
       "wh" | "whr" => units.push(:watt_hours)
       "kwh" | "kwhr" => units.push(:kilowatt_hours)
       else => {}
@@ -50,11 +53,16 @@ pub fn promise(heading: Str) -> Int {
   lower = heading.lower_ascii()
   signs = ["produc", "generat", "solar", "pv", "power", "energy", "yield", "wh", "kw", "(w)", "[w]"]
   warnings = ["total", "lifetime", "today", "consum", "import", "export", "grid", "batter"]
-  doubts = warnings.count(word => lower.contains(word)) + (if mentions(heading, ["dc", "load"]) { 1 } else { 0 })
-  (if signs.any(word => lower.contains(word)) { 1 } else { 0 }) + (if has_unit { 1 } else { 0 }) - 3 * doubts
+  doubts = warnings.count(word => lower.contains(word))
+    + (if mentions(heading, ["dc", "load"]) { 1 } else { 0 })
+  (if signs.any(word => lower.contains(word)) { 1 } else { 0 })
+    + (if has_unit { 1 } else { 0 })
+    - 3 * doubts
 }
 
 fn is_other_quantity(heading: Str) -> Bool {
   ["(v)", "[v]", "(a)", "[a]"].any(sign => heading.lower_ascii().contains(sign))
-    or mentions(heading, ["voltage", "temperature", "irradiance", "frequency", "factor", "reactive"])
+    or mentions(heading, [
+      "voltage", "temperature", "irradiance", "frequency", "factor", "reactive",
+    ])
 }

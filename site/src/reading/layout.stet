@@ -54,11 +54,13 @@ pub fn Layout.find(text: Str) -> Layout? {
 // As in 1/7/26 9:00.
 const fewest_stamp_digits = 7
 
-// A stray quote would make one cell of all the lines up to the next. Where that has happened, or the
-// quotes don't pair up, each line is read by itself.
+// A stray quote would make one cell of all the lines up to the next. Where that has happened, or
+// the quotes don't pair up, each line is read by itself.
 fn split(text: Str, separator: csv.Separator) -> List<Line> {
   whole = read_csv(text, separator) catch _ { return split_each_line(text, separator) }
-  has_swallowed = whole.any(line => line.cells.any(cell => digits_in(cell.cut('\n').1 else "") >= fewest_stamp_digits))
+  has_swallowed = whole.any(
+    line => line.cells.any(cell => digits_in(cell.cut('\n').1 else "") >= fewest_stamp_digits)
+  )
   if has_swallowed { split_each_line(text, separator) } else { whole }
 }
 
@@ -120,7 +122,8 @@ pub fn Layout.line_with_other_headings(self, column: Int) -> Int? {
     above = @body[at - 1]
     if @stamps.seem_filled_in(above) or not @stamps.seem_filled_in(@body[at]) { continue }
     if above.cell(column).is_empty() or begins_with_digit(above.cell(column)) { continue }
-    if above.cell(column) != @headings.cell(column) or @stamps.text_in(above) != @stamps.text_in(@headings) {
+    if above.cell(column) != @headings.cell(column)
+        or @stamps.text_in(above) != @stamps.text_in(@headings) {
       return above.number
     }
   }
@@ -129,7 +132,9 @@ pub fn Layout.line_with_other_headings(self, column: Int) -> Int? {
 }
 
 // How many cells there are, without the blank ones at the end.
-fn Line.width(self) -> Int { (@cells.find_last_where(cell => not cell.is_blank()) else -1) + 1 }
+fn Line.width(self) -> Int {
+  (@cells.find_last_where(cell => not cell.is_blank()) else -1) + 1
+}
 
 fn Line.has_split_number(self, from: Int) -> Bool {
   for column in from..@cells.size - 1 {
