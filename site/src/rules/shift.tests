@@ -128,3 +128,16 @@ test "spans never overlap, and hold all of the energy" (
   expect found.sum(span => span.2) == total
   for at in 1..found.size { expect found[at - 1].0 + found[at - 1].1 <= found[at].0 }
 }
+
+test "an hour that's repeated before midnight, as in Chile, isn't dropped under another zone" {
+  expect spans(
+    "2026-04-04",
+    "22:00=0 22:30=0 23:00=0 23:30=0 23:00=0 23:30=0 24:00=0",
+    :local,
+  ) fails Clash { kind: :repeated_hour, .. }
+}
+
+test "an overlap of two exports doesn't hide the repeated hour beside it" {
+  readings = "01:00=0 02:00=0 02:00=0 03:00=0 04:00=0 03:00=0 04:00=0 05:00=0"
+  expect spans(autumn, readings, :winter) fails Clash { kind: :repeated_hour, .. }
+}
