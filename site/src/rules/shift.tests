@@ -1,4 +1,5 @@
 import ../helpers { berlin, export_of, midnight }
+import ../wording
 import ./convention { Timebase }
 
 const autumn = "2026-10-25"
@@ -140,4 +141,52 @@ test "an hour that's repeated before midnight, as in Chile, isn't dropped under 
 test "an overlap of two exports doesn't hide the repeated hour beside it" {
   readings = "01:00=0 02:00=0 02:00=0 03:00=0 04:00=0 03:00=0 04:00=0 05:00=0"
   expect spans(autumn, readings, :winter) fails Clash { kind: :repeated_hour, .. }
+}
+
+// Between them, these go back at every hour from 21:00 to 03:00, and by half an hour.
+const zones_going_back: List<Text> = [
+  "Pacific/Easter", "America/Santiago", "Africa/Cairo", "America/Havana", "Atlantic/Azores",
+  "Europe/London", "Europe/Berlin", "Europe/Athens", "Australia/Lord_Howe", "Pacific/Chatham",
+]
+
+// Where a second export begins and the first ends, in hours from six before the change.
+data Overlap { from: u8, to: u8 }
+
+fn zone_at(position: u8) -> WallClock {
+  WallClock.named(zones_going_back[position % zones_going_back.size]) else panic("that's a zone")
+}
+
+fn zeros_at(stamps: [Int]) -> Sheet {
+  Sheet.parse(stamps.map(stamp => "{wording.universal(stamp).replace("Z", "")},0").join("\n"))
+}
+
+test "under any zone and clock, a night that the clocks went back is kept whole or held back" (
+  true_zone: u8,
+  chosen_zone: u8,
+  timebase: Timebase,
+  edge: Edge,
+  is_hourly: Bool,
+  overlap: Overlap?,
+) {
+  logger = zone_at(true_zone)
+  change = logger.changes.first_where(
+    it => it.at > midnight("2025-01-01") and it.offset < logger.offset_at(it.at - 1)
+  ) else panic("its clocks go back")
+  step = if is_hourly and logger.offset_at(change.at - 1) - change.offset == hour { 60 } else { 15 }
+  night = List.filled_by(12 * hour / step, at => logger.stamp_at(change.at - 6 * hour + at * step))
+  from = Int((overlap?.from else 0) % 12) * hour / step
+  to = min(from + Int((overlap?.to else 0) % 12) * hour / step, night.size)
+  sheet = zeros_at(night[..to].list() + night[from..])
+  convention = Convention { unit: :watt_hours, timebase, edge }
+  shifted = shift(sheet, convention, zone_at(chosen_zone)) catch _ { return }
+  expect shifted.spans.size >= night.size
+}
+
+test "exports that overlap on a night of a clock change, in universal time, count once" {
+  step = each(15, 60)
+  night = List.filled_by(24 * hour / step, at => midnight(autumn) - 12 * hour + at * step)
+  pasted = night + night[each(0, 6) * hour / step..]
+  sheet = zeros_at(if each(false, true) { pasted.sorted() } else { pasted })
+  convention = Convention { unit: :watt_hours, timebase: :universal, edge: :start }
+  expect shift(sheet, convention, berlin()).spans.size == night.size
 }
