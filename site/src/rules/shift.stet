@@ -3,8 +3,9 @@ import ../reading/sheet { Row, Sheet, Step }
 import ./convention { Convention, Edge, Unit }
 import ./energy { Length, Reading, milliwatt_hour, watt_hour, worth }
 import ./placing { Passes }
+import ./repeats
 import ./row_promises
-import ./wall_clock { WallClock, day_minutes, hour }
+import ./wall_clock { WallClock, hour }
 
 // `start` is an instant, and `row` is the export's row that it was made from.
 pub data Span {
@@ -111,7 +112,7 @@ fn place_rows(sheet: Sheet, convention: Convention, zone: WallClock) -> (List<Pl
     prove placing.is_placed_well(instants, at, stamps, clock, convention.edge)
   }
 
-  check_left_over(left_over, kept, sheet.step, convention, clock, zone)
+  check_left_over(left_over, kept, sheet, convention, clock, zone)
   (kept, left_over)
 }
 
@@ -166,7 +167,7 @@ spec fn is_rising(kept: [Placed]) -> Bool {
 fn check_left_over(
   left_over: [Row],
   kept: [Placed],
-  step: Step,
+  sheet: Sheet,
   convention: Convention,
   clock: WallClock,
   zone: WallClock,
@@ -178,7 +179,7 @@ fn check_left_over(
 
   // An export that's pasted twice has its repeated hour four times, among a whole round of copies
   // that would hide it. So each round is looked at by itself.
-  var rounds = Map<Int, List<Row>>(), repeats = Map<Int, Int>(), conflict: Row? = none
+  var rounds = Map<Int, List<Row>>(), seen = Map<Int, Int>(), conflict: Row? = none
   for at, row in left_over {
     invariant conflict is not none
       or every done in left_over[..at] { row_promises.adds_nothing(done, kept, convention, clock) }
@@ -191,16 +192,23 @@ fn check_left_over(
     }
 
     in_each_round = max(instants.count(instant => row_at(kept, instant)?.stamp == row.stamp), 1)
-    earlier = repeats.get(stamp) else 0
+    earlier = seen.get(stamp) else 0
     rounds.get_or_insert(earlier / in_each_round, []).push(row)
-    repeats[stamp] = earlier + 1
+    seen[stamp] = earlier + 1
 
     is_copy = instants.any(instant => row_at(kept, instant)?.figure == row.figure)
     if not is_copy and conflict is none { conflict = row }
   }
 
   for _, round in rounds {
-    if repeated_hour(round, step, zone) is some(row) { fail Clash { kind: :repeated_hour, row } }
+    if repeats.among_copies(round, sheet.step, zone) is some(row) {
+      fail Clash { kind: :repeated_hour, row }
+    }
+  }
+
+  if not left_over.is_empty()
+      and repeats.at_step_back(sheet.rows, sheet.step, convention, clock) is some(row) {
+    fail Clash { kind: :repeated_hour, row }
   }
 
   if conflict is some(row) { fail Clash { kind: :two_values, row } }
@@ -209,28 +217,6 @@ fn check_left_over(
 fn row_at(kept: [Placed], instant: Int) -> Row? {
   found = try kept.get(kept.partition_point(it => it.instant < instant))
   if found.instant == instant { found.row } else { none }
-}
-
-// The clocks go back at night, when every reading is zero, so the second pass looks just like a
-// copy. Two exports that overlap are told from it by repeating more than an hour, or another time.
-fn repeated_hour(repeats: [Row], step: Step, zone: WallClock) -> Row? {
-  sorted = repeats.sorted_by(row => row.stamp)
-  var first = 0
-  for at, row in sorted {
-    if sorted.get(at + 1) is some(next) and next.stamp - row.stamp <= step { continue }
-    minutes = row.stamp - sorted[first].stamp + step
-    is_in_zone = placing.meanings(row.stamp, zone, :end).size > 1
-
-    // This catches the hour when the wrong time zone has been chosen, too.
-    is_small_hours = 1 <= row.stamp % day_minutes / hour <= 4
-    if (minutes <= hour and is_in_zone) or (minutes == hour and is_small_hours) {
-      return sorted[first]
-    }
-
-    first = at + 1
-  }
-
-  none
 }
 
 // A reading lasts until the one beside it, unless that's so far off that some must be missing.

@@ -1,0 +1,75 @@
+// Tells a repeated hour from copies, when the chosen clock has no room for it. The clocks go back
+// at night, when every reading is zero, so the second pass looks just like a copy.
+import tzdata
+import ../reading/sheet { Row, Step }
+import ./convention { Convention }
+import ./placing
+import ./wall_clock { WallClock, day_minutes, hour }
+
+// The first stamp and the length of each stretch that some zone's clocks show twice, in order.
+const known_repeats: List<(Int, Int)> = repeats_of_every_zone()
+
+fn repeats_of_every_zone() -> List<(Int, Int)> {
+  var found = Set<(Int, Int)>()
+  for zone in tzdata.names().filter_map(name => WallClock.named(name)) {
+    for change in zone.changes {
+      minutes = zone.offset_at(change.at - 1) - change.offset
+      if minutes > 0 { found.add((change.at + change.offset, minutes)) }
+    }
+  }
+
+  var sorted = List<(Int, Int)>()
+  for repeat in found { sorted.push(repeat) }
+  sorted.sorted()
+}
+
+// Whether some zone's clocks went back by `minutes`, to within a step before `stamp`.
+fn is_repeated_somewhere(stamp: Int, minutes: Int, step: Step) -> Bool {
+  from = known_repeats.partition_point(repeat => repeat.0 < stamp - step)
+  to = known_repeats.partition_point(repeat => repeat.0 <= stamp)
+  known_repeats[from..to].any(repeat => repeat.1 == minutes)
+}
+
+// Finds it among the rows that were left over. Two exports that overlap are told from it by
+// repeating more than an hour, or another time.
+pub fn among_copies(copies: [Row], step: Step, zone: WallClock) -> Row? {
+  sorted = copies.sorted_by(row => row.stamp)
+  var first = 0
+  for at, row in sorted {
+    if sorted.get(at + 1) is some(next) and next.stamp - row.stamp <= step { continue }
+    minutes = row.stamp - sorted[first].stamp + step
+    is_in_zone = placing.meanings(row.stamp, zone, :end).size > 1
+
+    // This catches a logger that changes on the wrong night, too.
+    is_small_hours = 1 <= row.stamp % day_minutes / hour <= 4
+    if (minutes <= hour and is_in_zone)
+        or (minutes == hour and is_small_hours)
+        or is_repeated_somewhere(sorted[first].stamp, minutes, step) {
+      return sorted[first]
+    }
+
+    first = at + 1
+  }
+
+  none
+}
+
+// Finds it by where the export steps back in time, which shows even inside an overlap.
+pub fn at_step_back(rows: [Row], step: Step, convention: Convention, clock: WallClock) -> Row? {
+  stamps = rows.map(row => row.stamp_by(convention.timebase))
+  for at in 1..stamps.size {
+    if stamps[at] > stamps[at - 1] { continue }
+
+    // In an overlap that has been sorted, every stamp comes twice.
+    if stamps.get(at - 3) == stamps.get(at - 2) and stamps.get(at + 1) == stamps.get(at + 2) {
+      continue
+    }
+
+    if is_repeated_somewhere(stamps[at], stamps[at - 1] + step - stamps[at], step)
+        and placing.meanings(stamps[at], clock, convention.edge).size < 2 {
+      return rows[at]
+    }
+  }
+
+  none
+}
