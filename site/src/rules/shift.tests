@@ -190,3 +190,11 @@ test "exports that overlap on a night of a clock change, in universal time, coun
   convention = Convention { unit: :watt_hours, timebase: :universal, edge: :start }
   expect shift(sheet, convention, berlin()).spans.size == night.size
 }
+
+test "an outage is a gap while the logger's interval is shorter than usual" {
+  times = List.filled_by(12, at => at * 5) + List.filled_by(12, at => 135 + at * 5)
+  hourly = List.filled_by(30, at => 4 * hour + at * hour)
+  sheet = zeros_at((times + hourly).map(minute => midnight("2026-07-01") + minute))
+  convention = Convention { unit: :watts, timebase: :universal, edge: :start }
+  expect shift(sheet, convention, berlin()).spans[11].minutes == 5
+}
