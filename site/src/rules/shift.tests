@@ -198,3 +198,27 @@ test "an outage is a gap while the logger's interval is shorter than usual" {
   convention = Convention { unit: :watts, timebase: :universal, edge: :start }
   expect shift(sheet, convention, berlin()).spans[11].minutes == 5
 }
+
+// A logger writes 12 readings or more at one interval, is off for some, and then writes 12 more.
+data Setting { interval: u8, more: u8, missed: u8 }
+
+test "every reading lasts as long as its logger was set to, on either side of an outage" (
+  first: Setting,
+  others: List<Setting>,
+  edge: Edge,
+) {
+  var truth = List<(Int, Int)>(), now = midnight("2026-07-01")
+  for setting in [first].list() + others[..min(others.size, 3)] {
+    (minutes, before, missed) =
+      ([5, 10, 15, 30, 60][setting.interval % 5], 12 + Int(setting.more), Int(setting.missed % 20))
+    for at in 0..before + missed + 12 {
+      if not (before <= at < before + missed) { truth.push((now, minutes)) }
+      now += minutes
+    }
+  }
+
+  sheet =
+    zeros_at(truth.map(((start, minutes)) => if edge == :start { start } else { start + minutes }))
+  shifted = shift(sheet, Convention { unit: :watts, timebase: :universal, edge }, berlin())
+  expect shifted.spans.map(span => (span.start, Int(span.minutes))) == truth
+}
