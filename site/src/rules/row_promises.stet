@@ -4,7 +4,7 @@ import ./convention { Convention, Edge, Unit }
 import ./energy { Length, milliwatt_hour, worth }
 import ./placing { Passes, are_both_passes, could_be_times, could_mean }
 import ./shift { Placed, Shifted, Span, steady_run }
-import ./wall_clock { WallClock, hour }
+import ./wall_clock { WallClock }
 
 pub spec fn are_kept(
   shifted: Shifted,
@@ -145,11 +145,25 @@ pub spec fn are_lengths(minutes: [Length], instants: [Int], step: Step, edge: Ed
 // The reading between the instants at `at` and `at + 1` isn't stretched over a missing one.
 pub spec fn is_length(minutes: Int, instants: [Int], at: Int, step: Step) -> Bool {
   distance = instants[at + 1] - instants[at]
-  if 2 * distance < 3 * step { return minutes == distance }
-  minutes == step
-    or (minutes == distance and distance <= hour and any from in 0..=at {
+  any interval: Step {
+    is_interval(interval, instants, at, step)
+      and minutes == if 2 * distance < 3 * interval { distance } else { interval }
+  }
+}
+
+// It's the usual interval, or one that the logger kept steadily both before and after `at`.
+pub spec fn is_interval(interval: Step, instants: [Int], at: Int, step: Step) -> Bool {
+  interval == step
+    or ((any before in 0..=at { is_steady_at(interval, instants, before) })
+      and any after in at..instants.size - 1 { is_steady_at(interval, instants, after) })
+}
+
+pub spec fn is_steady_at(interval: Step, instants: [Int], at: Int) -> Bool {
+  0 <= at < instants.size - 1
+    and instants[at + 1] - instants[at] == interval
+    and any from in 0..=at {
       any to in at + 1..instants.size { is_steady(instants, from, to) }
-    })
+    }
 }
 
 pub spec fn is_steady(instants: [Int], from: Int, to: Int) -> Bool {

@@ -5,7 +5,7 @@ import ./energy { Length, Reading, milliwatt_hour, watt_hour, worth }
 import ./placing { Passes }
 import ./repeats
 import ./row_promises
-import ./wall_clock { WallClock, hour }
+import ./wall_clock { WallClock }
 
 // `start` is an instant, and `row` is the export's row that it was made from.
 pub data Span {
@@ -223,26 +223,60 @@ fn row_at(kept: [Placed], instant: Int) -> Row? {
 fn lengths(instants: [Int], step: Step, edge: Edge) -> List<Length> {
   claim instants.is_empty() or row_promises.are_lengths(result, instants, step, edge)
 
-  distances = List.filled_by(max(instants.size - 1, 0), at => instants[at + 1] - instants[at])
   var found = List<Length>()
-  while found.size < distances.size {
-    invariant every at in 0..found.size { row_promises.is_length(found[at], instants, at, step) }
+  for at, interval in intervals(instants, step) {
+    invariant found.size == at
+    invariant every done in 0..at { row_promises.is_length(found[done], instants, done, step) }
 
-    distance = distances[found.size]
-    run = distances[found.size..].find_where(other => other != distance)
-      else (distances.size - found.size)
-    is_whole = 2 * distance < 3 * step or (run >= steady_run and distance <= hour)
-    prove if run >= steady_run {
-      row_promises.is_steady(instants, found.size, found.size + run)
-    }
-
-    found.grow_by(run, if is_whole { distance } else { step })
+    distance = instants[at + 1] - instants[at]
+    found.push(if 2 * distance < 3 * interval { distance } else { interval })
   }
 
   // The outermost reading has nothing beside it, and is taken to be like the one next to it.
   match edge {
     :start => found.push(found.last() else step)
     :end => found.insert(0, found.first() else step)
+  }
+
+  found
+}
+
+// What the logger was set to between each instant and the next. That's the usual interval, unless
+// the nearest steady runs on either side agree on another.
+fn intervals(instants: [Int], step: Step) -> List<Step> {
+  claim result.size == max(instants.size - 1, 0)
+  claim every at, interval in result { row_promises.is_interval(interval, instants, at, step) }
+
+  steady = steady_distances(instants)
+  var found = List.filled(steady.size, step), last: Int? = none
+  for at, distance in steady {
+    interval = distance else continue
+    from = if last is some(before) and steady[before] == distance { before } else { at }
+    for between in from..=at { found[between] = interval }
+    last = at
+  }
+
+  found
+}
+
+// The distance from each instant to the next, where that's part of a steady run.
+fn steady_distances(instants: [Int]) -> List<Step?> {
+  claim result.size == max(instants.size - 1, 0)
+  claim every at, distance in result {
+    if distance is some(interval) { row_promises.is_steady_at(interval, instants, at) }
+  }
+
+  distances = List.filled_by(max(instants.size - 1, 0), at => instants[at + 1] - instants[at])
+  var found = List<Step?>()
+  while found.size < distances.size {
+    distance = distances[found.size]
+    run = distances[found.size..].find_where(other => other != distance)
+      else (distances.size - found.size)
+    prove if run >= steady_run {
+      row_promises.is_steady(instants, found.size, found.size + run)
+    }
+
+    found.grow_by(run, if run >= steady_run { Step.of(distance) } else { none })
   }
 
   found

@@ -1,6 +1,7 @@
 import ../helpers { berlin, export_of, midnight }
 import ../wording
 import ./convention { Timebase }
+import ./wall_clock { hour }
 
 const autumn = "2026-10-25"
 
