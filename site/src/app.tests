@@ -70,3 +70,13 @@ test "nothing that's clicked or typed breaks the page" {
   set_time_limit(120s)
   open_two_roofs().run_random_steps(60)
 }
+
+test "the date that Samoa skipped can be pointed at" {
+  set_time_limit(120s)
+  tab = open_page()
+  steps.add_roof(tab, "Ash", "t,Wh\n2011-12-29 12:00,5\n2011-12-29 12:15,5\n2011-12-31 12:00,5")
+  tab.type("Time zone", "apia")
+  tab.press("enter")
+  tab.hover(css(".plots"))
+  expect tab.is_visible("0 quarter hours") and tab.texts(css(".name small")) == ["No readings"]
+}
