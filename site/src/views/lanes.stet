@@ -12,8 +12,13 @@ pub view Lanes(aligned: Alignment, exports: List<Export>, index: Int, stage: Sta
   // How far across the day the pointer is, from 0 to 1.
   var pointer: F64? = none
   live day = aligned.timeline.days[index]
-  live pointed =
-    @pointer.map(x => @day.from + (x * F64(@day.size())).floor().to_int_clamped(0, @day.size() - 1))
+
+  // A date that the zone skipped has no quarter hours.
+  live pointed = if @pointer is some(x) and @day.size() > 0 {
+    some(@day.from + (x * F64(@day.size())).floor().to_int_clamped(0, @day.size() - 1))
+  } else {
+    none
+  }
 
   <div class="lanes">
     <div class="names">
