@@ -142,3 +142,8 @@ test "a panel's voltage isn't taken for its output" {
   text = "Time,Vpv1(V),Ipv1(A),Pac(W)\n2026-10-25 12:00,310,4,1200\n2026-10-25 12:15,312,4,1300"
   expect Sheet.parse(text).heading == "Pac(W)"
 }
+
+test "a title's date, in the stamps' own column, isn't taken for a reading's" {
+  text = "01.08.2026 09:30;Plant 7\nTime;Energy (Wh)\n01.07.2026 12:00;950\n01.07.2026 12:15;990"
+  expect Layout.find(text)?.date_order() is none and Sheet.parse(text).heading == "Energy (Wh)"
+}
