@@ -284,3 +284,21 @@ test "the roof's output is picked from among any other columns, wherever it stan
   text = "Time,{headings.join(",")}\n2026-07-01 12:00{cells}\n2026-07-01 12:15{cells}"
   expect Sheet.parse(text).heading == wanted
 }
+
+const titles: List<Text> = [
+  "Plant 7",
+  "Plant;7",
+  "Exported;01.08.2026 09:30",
+  "01.08.2026 09:30;Plant 7",
+  "01.08.2026 09:30;",
+  "01.07.2026 - 31.07.2026",
+  "",
+]
+
+test "titles above the headings change nothing" (chosen: List<u8>) {
+  plain = "Time;Energy (Wh)\n01.07.2026 12:00;9\n01.07.2026 12:15;8\n01.07.2026 12:30;7"
+  above = chosen[..min(chosen.size, 5)].map(at => titles[at % titles.size])
+  sheet = Sheet.parse("{above.join("\n")}\n{plain}")
+  expect readings_in(sheet) == readings_in(Sheet.parse(plain))
+  expect sheet.heading == "Energy (Wh)" and sheet.skipped_lines.is_empty()
+}
