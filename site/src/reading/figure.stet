@@ -17,6 +17,8 @@ pub fn parse(text: Str, mark: Mark) -> Figure? {
   Figure.of(try (number * F64(one)).round().to_int())
 }
 
+pub fn is_number(text: Str) -> Bool { Mark.all.any(mark => parse(text, mark) is not none) }
+
 // Without this, a stray "1,5" among decimal points would be read as 15, and "0,950" as 950.
 fn is_grouped_in_threes(text: Str, mark: Mark) -> Bool {
   if not text.contains(mark.grouping) { return true }

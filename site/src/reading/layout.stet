@@ -1,5 +1,6 @@
 // Cuts pasted text into cells, and finds where its stamps are.
 import csv
+import ./figure
 import ./stamp { DateOrder, Stamp }
 
 pub data Line { number: Int, cells: List<Text> }
@@ -16,6 +17,12 @@ pub fn StampColumns.text_in(self, line: Line) -> Text {
 }
 
 fn StampColumns.date_in(self, line: Line) -> Str { line.cell(@first).cut(' ').0.cut('T').0 }
+
+// A title may have a date in these columns too, but it has no number after that.
+fn StampColumns.hold_a_reading(self, line: Line) -> Bool {
+  stamp_columns(line) == self
+    and line.cells[@first + @count..].any(cell => figure.is_number(cell.trim()))
+}
 
 // Its stamp may still turn out to be unreadable.
 fn StampColumns.seem_filled_in(self, line: Line) -> Bool { seems_dated(line.cell(@first)) }
@@ -42,7 +49,8 @@ pub fn Layout.find(text: Str) -> Layout? {
     // A title may have a date too, but the readings outnumber it.
     stamps =
       found.filter_map(it => it).max_by(it => found.count(other => other == it)) else continue
-    var at = found.find(stamps) else continue
+    var at =
+      lines.find_where(line => stamps.hold_a_reading(line)) else found.find(stamps) else continue
     while at > 0 and stamps.seem_filled_in(lines[at - 1]) { at -= 1 }
     headings = if at > 0 { lines[at - 1] } else { Line { number: 0, cells: [] } }
     return Layout { headings, body: lines[at..], stamps, separator }

@@ -55,7 +55,7 @@ pub fn number_columns(layout: Layout) -> List<Column> {
   var columns = List<Column>()
   for index in 0..(layout.body.map(line => line.cells.size).max() else 0) {
     if 0 <= index - layout.stamps.first < layout.stamps.count { continue }
-    if not layout.body.any(line => is_number(line.cell(index))) { continue }
+    if not layout.body.any(line => figure.is_number(line.cell(index))) { continue }
     heading = layout.headings.cell(index)
     columns.push(Column {
       index,
@@ -66,8 +66,6 @@ pub fn number_columns(layout: Layout) -> List<Column> {
   columns.sort_by(column => -promise(column.heading))
   columns
 }
-
-fn is_number(cell: Str) -> Bool { Mark.all.any(mark => figure.parse(cell, mark) is not none) }
 
 // Reads the given column, or else the likeliest, with the given order of dates, or else the
 // likeliest.
