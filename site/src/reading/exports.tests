@@ -199,7 +199,8 @@ test "however its lines are damaged, each of an export's readings is read or lis
   damages: List<Damage>,
   is_cut_short: Bool,
 ) {
-  all = damages[..min(damages.size, 30)] + List.filled(3, Damage.intact)
+  // Enough stay intact that the readings are usually less than an hour apart, as they have to be.
+  all = damages[..min(damages.size, 30)] + List.filled(9, Damage.intact)
   truth = afternoon(List.filled(all.size - 2, u32(0)))
   var text = style.line(["Time", "Wh", "Note"])
   for at, damage in all {
