@@ -91,3 +91,13 @@ test "a choice is never its own suggestion's reason, and confirming a guess chan
   expect after.map(it => it.convention()) == before.map(it => it.convention())
   expect before[1].edge.is_guess and not after[1].edge.is_guess
 }
+
+// One faces east, and the other west with hourly readings, so they have little in common.
+fn unlike_pair() -> List<Plant> {
+  [quiet(:local, :start, 15, -60.0), quiet(:universal, :end, 60, 60.0)]
+}
+
+test "a chance match over two winter days isn't taken as certain" {
+  found = suggested(unlike_pair(), "2026-01-10", 2, 39)[0].timebase
+  expect found.is_guess or found.choice == :local
+}
