@@ -101,3 +101,13 @@ test "a chance match over two winter days isn't taken as certain" {
   found = suggested(unlike_pair(), "2026-01-10", 2, 39)[0].timebase
   expect found.is_guess or found.choice == :local
 }
+
+test "however few its days, a roof is either read rightly or told that it's a guess" {
+  set_time_limit(120s)
+  (date, days) = (each("2026-01-10", "2026-07-01"), each(1, 2, 3, 5, 7))
+  for seed in 0..50 {
+    found = suggested(unlike_pair(), date, days, seed)[0]
+    expect found.timebase.is_guess or found.timebase.choice == :local
+    expect found.edge.is_guess or found.edge.choice == :start
+  }
+}
