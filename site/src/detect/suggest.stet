@@ -91,16 +91,15 @@ fn Comparison.scores(self, known: [Known], points: fn(Survey, Option) -> F64) ->
 
 fn Comparison.verdict(self, roof: Int, solutions: Solutions) -> Verdict {
   best = solutions.plausible.best
-  others = List
-    .filled_by(best.size, at => at)
-    .filter(at => at != roof)
-    .map(at => @surveys[at].options[best[at]].curve)
+  others = List.filled_by(best.size, at => at).filter(at => at != roof)
+  curves = others.map(at => @surveys[at].options[best[at]].curve)
   Verdict {
     survey: @surveys[roof],
     best: best[roof],
     totals: solutions.plausible.held[roof],
     evidence: solutions.evident.held[roof],
-    matches: @surveys[roof].options.map(option => mean_match(option.curve, others)),
+    matches: @surveys[roof].options.map(option => mean_match(option.curve, curves)),
+    are_others_brief: others.all(at => @surveys[at].is_brief),
   }
 }
 

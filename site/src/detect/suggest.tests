@@ -79,7 +79,7 @@ test "two roofs that are an hour out together don't vouch for each other" {
 
 test "a choice is never its own suggestion's reason, and confirming a guess changes no choice" {
   plants = [quiet(:local, :end, 15, 0.0), quiet(:local, :end, 15, 20.0)]
-  sky = Sky(berlin(), midnight(each("2026-01-10", "2026-07-01")) / day_minutes, 5, 1)
+  sky = Sky(berlin(), midnight(each("2026-01-10", "2026-07-01")) / day_minutes, 7, 1)
   comparison = Comparison(plants.map(plant => Sheet.parse(plant.export(sky, berlin()))), berlin())
   before = comparison.suggest([Known {}, Known {}])
   for timebase in Timebase.all {

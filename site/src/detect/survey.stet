@@ -26,7 +26,9 @@ pub fn Known.allows(self, option: Option) -> Bool {
   option.timebases.has(@timebase else option.timebase()) and option.edge == (@edge else option.edge)
 }
 
-pub data Survey { clock_clues: List<Clue<Timebase>>, options: List<Option> }
+// `is_brief` says that the export has under a week of days, so its curve may match another by
+// chance.
+pub data Survey { clock_clues: List<Clue<Timebase>>, options: List<Option>, is_brief: Bool }
 
 // Most places lie a little west of their zone's meridian.
 const usual_midday = 12 * hour + 15
@@ -45,7 +47,11 @@ pub fn Survey.new(sheet: Sheet, zone: WallClock, stride: Int) -> Survey {
     }
   }
 
-  Survey { clock_clues: clues.clock_clues(sheet, zone), options }
+  Survey {
+    clock_clues: clues.clock_clues(sheet, zone),
+    options,
+    is_brief: sheet.last_stamp - sheet.first_stamp <= 6 * day_minutes,
+  }
 }
 
 // In January, winter time is local time, and in London both are universal time. A clock that puts

@@ -18,6 +18,7 @@ pub data Verdict {
   totals: List<F64>,
   evidence: List<F64>,
   matches: List<F64?>,
+  are_others_brief: Bool,
 }
 
 pub fn Verdict.timebase(self) -> Finding<Timebase> {
@@ -66,7 +67,9 @@ fn Verdict.finding<T: Equal + Copy + Owned>(
   agreeing = clues.filter(clue => clue.choices.has(choice))
   strongest = agreeing.min_by(clue => -clue.points)?.reason
   reasons = [strongest, @curves_reason(rivals)].filter_map(reason => reason)
-  Finding { choice, reasons, is_guess: rivals.any(at => @totals[@best] - @totals[at] < clear_lead) }
+  is_close = rivals.any(at => @totals[@best] - @totals[at] < clear_lead)
+  may_be_chance = reasons is [:curves(_, _)] and (@survey.is_brief or @are_others_brief)
+  Finding { choice, reasons, is_guess: is_close or may_be_chance }
 }
 
 fn Verdict.curves_reason(self, rivals: [Int]) -> Reason? {
