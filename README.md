@@ -11,13 +11,33 @@ It's written in Stet, whose pages are experimental, and has been tried only in C
     stet prove          # proves the claims
     stet release        # writes the site to site/dist
 
+## Questions for the owner
+
+The brief doesn't settle these, and each can put a wrong figure in the table without a warning.
+
+1. **Should a figure that's far too large be held back?** An inverter's error code of 65535 counts as
+   65 kW. Only a reading over 100 MWh is stopped. Doing better needs each roof's size.
+2. **Should an export that gives its output as negative be turned over?** Now its totals are negative,
+   and its gaps are filled with zeros.
+3. **Is every second reading missing, or was the logger reset?** Eight such gaps in a row are taken for
+   a longer interval, even if the lines are there and blank. An export of energy then lacks half of it,
+   marked only as "spread". Calling them gaps would break a sheet whose hourly column has blanks between.
+4. **Should a neighbor's zeros fill a gap at midday,** if it ran before and after, and no other roof
+   can say better? They do, as is right for a power cut. The gap could stay empty instead.
+5. **Should two overlapping exports with different stamps be refused,** as with 12:00 and 12:15 in one,
+   and 12:05 and 12:20 in the other? Their energy is added, as is right for two inverters on one roof.
+6. **Should the page ask about text that can be read two ways?** One winter day of a total since
+   midnight passes for each interval's energy. 26-07-01 is read as 26 July 2001. With commas between
+   the cells and no headings, 0,75 is read as two columns.
+
 ## Using it
 
 The page opens on an example, which your first roof replaces.
 
 1. **Add a roof,** by pasting its export or opening the file. Check the time zone at the top.
 2. **Check its card.** Each suggestion gives its reasons, and one that's weak is called a guess. You
-   can overrule any of them. The chart's tabs show a day at each stage, beside the other roofs' curve.
+   can overrule any of them, and the other suggestions then take your choice as true. The chart's tabs
+   show a day at each stage, beside the other roofs' curve.
 3. **Choose the longest gap to fill,** from none to 8 hours, and if you like each roof's neighbor.
 4. **Download the table.** It has a row for each quarter hour, and a total after each day, so filter
    by its first column before adding one up.
@@ -28,16 +48,17 @@ The proofs run from an export's rows, once its text has been read, to the table 
 
 | Rule | What's proved | What's only tested |
 |-|-|-|
-| Resampling keeps each roof's measured watt-hours exactly. | Each row becomes one reading, at a time that its stamp could mean, or is left out as a copy or as a zero in the skipped hour. A reading has its own row's energy, in any unit, to within a milliwatt-hour, and a whole export loses less than one. Readings never overlap. One lasts until the next if that's near, and otherwise for the usual interval, unless it's in a run of eight equal ones. Each quarter hour and each day has its minutes' share of every reading, and the shares add up exactly. | Finding the usual interval, and that a run of eight is taken for a changed one. |
+| Resampling keeps each roof's measured watt-hours exactly. | Each row becomes one reading, at a time that its stamp could mean, or is left out as a copy or as a zero in the skipped hour. A reading has its own row's energy, in any unit, to within a milliwatt-hour, and a whole export loses less than one. Readings never overlap. One lasts until the next if that's near, and otherwise for one interval: the usual one, or one that the logger kept steadily before and after. Each quarter hour and each day has its minutes' share of every reading, and the shares add up exactly. | Finding the usual interval, and noticing when it changed. So a reading's length, and with it the energy of a reading of power, rests partly on tests. |
 | Clock change days have 92 or 100 quarter hours. | A day within which the clocks go forward an hour has 92, back an hour 100, and with no change 96, if there's at most one change from the day before to the day after. The timeline's days have those lengths, on consecutive dates, with nothing between them. Each begins at 00:00 local time, or if the clocks change just then, as soon as they reach its date. | Finding the changes in the time zone database. |
 | The repeated hour is never discarded as a duplicate. | A row is left out only if every instant at which the chosen clock showed its stamp already has a reading. If a logger wrote an export in order by the chosen convention, no row is left out, and the roof can be held back only because a reading is called too large. In any order, the first two lines with a stamp from the repeated hour reach the table as its first pass and its second, unless the roof is held back. For end stamps, that leaves out the minute of the change itself, if a line above could mean it too. | Holding a roof back when the chosen clock or zone has no room for its repeated hour (see below). Which pass a stamp gets if it comes only once. That too large means over 100 MWh. |
-| Gaps longer than the limit stay empty. | If a roof has no reading for longer than the limit, no quarter hour that touches that time is estimated, and those within it are empty. Every gap is listed, and just those over the limit are called too long. A gap's estimates come from the same quarter hours of one neighbor, at one scale, and that's the chosen neighbor if there is one. An estimate is never negative, or more than the roof's best quarter hour. | That short gaps do get filled, which neighbor is the best match, and the scale. |
+| Gaps longer than the limit stay empty. | If a roof has no reading for longer than the limit, no quarter hour that touches that time is estimated, and those within it are empty. Every gap is listed, and just those over the limit are called too long. A gap's estimates come from the same quarter hours of one neighbor, at one scale, and that's the chosen neighbor if there is one. An estimate is never negative, or more than the roof's best quarter hour. | That short gaps do get filled, which neighbor is the best match, and the scale. The proofs would allow an estimate of zero in full sun. |
 | Every estimate is marked. | Every quarter hour of a filled gap is marked as estimated, no other is, and no other has an estimate. Its status begins with "estimated". A roof's daily total keeps its estimates apart from what was measured, and counts them. | Showing the marks, the column for all roofs, and writing the download. |
 
 **Where the proofs stop.** These are only tested:
 
-- Reading the text. It's proved that each line, from the first with a stamp, becomes a row or is
-  listed as having none, but not that its stamp and number are read rightly.
+- Reading the text: cutting it into lines, finding where the readings begin, choosing the column, and
+  reading each stamp and number. It's proved only that each line that was found becomes a row or is
+  listed as having none.
 - Which offsets "local", "universal" and "winter time" stand for, that a choice overrules a suggestion,
   and that the page passes on the chosen zone, limit and neighbor.
 - That roofs within 800 days of each other get a table at all.
@@ -56,26 +77,34 @@ is added up from the export's own rows, less those that the card says were left 
 - **A roof is held back rather than lose a reading.** That happens if its clock has no room for its
   repeated hour, if it has energy in the skipped hour, or if it gives two values for one time. There's
   no download until that's mended. Only an exact copy, or a zero in the skipped hour, is left out, and
-  the card counts those. An hour of copies between 01:00 and 05:00, or in the zone's own repeated hour,
-  is taken for a repeated hour, even if the export was pasted twice. So with the wrong clock or zone, one
-  can still pass for copies if it's at another time, or right beside an overlap of two exports.
-- **A suggestion is called a guess** if another fits nearly as well. The site's longitude isn't asked
-  for, so the time of midday alone never settles between two clocks that are an hour apart.
+  the card counts those. Copies are taken for a repeated hour if they fill an hour between 01:00 and
+  05:00, lie in the zone's own repeated hour, or fill the very hour that any other zone repeated. If
+  they're only copies, delete them. With the wrong clock or zone, a repeated hour can still pass for
+  copies if it's beside an overlap of two exports whose lines were then sorted together.
+- **A suggestion is called a guess** if another fits nearly as well, or if it rests on comparing less
+  than a week of curves. The site's longitude isn't asked for, so the time of midday never settles
+  between two clocks that are an hour apart, however many roofs agree.
 - **There's a third clock,** winter time all year, since some loggers never follow daylight saving.
 - **A gap is counted in the quarter hours that it touches,** so ten minutes across a boundary count as
   thirty. Only its missing minutes are estimated. Time before a roof's first reading, or after its
   last, is never filled. A blank or unreadable value is a gap, and not a zero.
 - **An estimate** is the neighbor's output, scaled by how the two roofs compare in the hour on either
   side, or over a day or a week if that hour was too dark. It's never made from another estimate.
+  A neighbor that says zero is passed over if it's been off while this roof had sun, or if another
+  neighbor saw sun in the gap.
 - **A share of a longer reading is marked "spread".** It counts as measured, since its total was.
 - **Gaps at night** are empty in the download like any other, but the page doesn't call them missing.
   Night is the longest stretch of the day in which that week's output stays under 5% of its peak.
 - **A reading lasts until the next,** if that's less than one and a half usual intervals away. Eight
-  equal intervals in a row are taken for a logger whose setting was changed.
+  equal intervals in a row are taken for a logger whose setting was changed. Between two such runs of
+  one length, that length counts as the usual one.
 - **An export** has a date, a time and a number on each line, with commas, semicolons, tabs or bars
   between. Its readings are from a minute to an hour apart, in the years 2000 to 2099, over at most
   800 days. Times are rounded to the minute, and numbers to six decimals. Negative readings are kept.
-  A meter's running total is refused, if there's a day of it to recognize.
+  A number with a space in it, such as 1 234, is listed as having no reading.
+- **An export is refused, with the reason,** if it's a meter's running total, is in a unit such as MWh,
+  has times such as 12:00-12:15, or goes on under other headings. So is one whose numbers are in doubt,
+  because they have both decimal marks, or have a comma that also separates the cells.
 - **The example isn't saved,** and neither is the day or the stage that's showing.
 
 With a year from each of six roofs, about 300,000 readings in all, adding a roof took about four seconds
