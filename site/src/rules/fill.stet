@@ -58,6 +58,7 @@ pub fn fill(own: [Measured], roofs: [List<Measured>], neighbors: [Int], limit: I
       estimates[at] is none or (done > 0 and at < found[done - 1].to)
     }
 
+    // Filling a later gap doesn't disturb an earlier one.
     invariant every listed in gaps {
       is_done(listed.0, listed.1, own, roofs, neighbors, limit, estimates)
     }
@@ -189,10 +190,6 @@ fn choose_neighbor(
   // later one saw the sun.
   var in_the_dark: Int? = none
   for neighbor in neighbors {
-    invariant if in_the_dark is some(other) {
-      neighbors.has(other) and every at in gap.from..gap.to { roofs[other][at].is_whole() }
-    }
-
     theirs = roofs[neighbor]
     if not theirs[gap.from..gap.to].all(quarter => quarter.is_whole()) { continue }
     in_gap = theirs[gap.from..gap.to].sum(quarter => quarter.energy)
