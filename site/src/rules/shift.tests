@@ -223,3 +223,8 @@ test "every reading lasts as long as its logger was set to, on either side of an
   shifted = shift(sheet, Convention { unit: :watts, timebase: :universal, edge }, berlin())
   expect shifted.spans.map(span => (span.start, Int(span.minutes))) == truth
 }
+
+test "room for the first stamp of a repeated hour isn't room for all of it" {
+  athens = "02:30=0 03:00=0 03:30=0 03:00=0 03:30=0 04:00=0"
+  expect spans(autumn, athens, :local, edge: :end) fails Clash { kind: :repeated_hour, .. }
+}
