@@ -66,7 +66,9 @@ pub fn at_step_back(rows: [Row], step: Step, convention: Convention, clock: Wall
     }
 
     if is_repeated_somewhere(stamps[at], stamps[at - 1] + step - stamps[at], step)
-        and placing.meanings(stamps[at], clock, convention.edge).size < 2 {
+        and stamps[at - 1..=at].any(
+          stamp => placing.meanings(stamp, clock, convention.edge).size < 2
+        ) {
       return rows[at]
     }
   }
