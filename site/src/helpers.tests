@@ -12,3 +12,13 @@ pub fn midnight(date: Str) -> Int {
 pub fn export_of(date: Str, readings: Str) -> Text {
   readings.words().list().map(word => "{date} {word.replace("=", ",")}").join("\n")
 }
+
+// Lines 15 minutes apart from noon, from values such as "5|-|7". A dash is a missing line.
+pub fn from_noon(values: Str, date: Str = "2026-07-01", separator: Str = ",") -> Text {
+  var text = ""
+  for at, value in values.split('|').list() {
+    if value != "-" { text.add("{date} {12 + at / 4}:{(at % 4 * 15).zero_pad(2)}{separator}{value}\n") }
+  }
+
+  text
+}

@@ -1,7 +1,7 @@
 // These follow exports through every stage, from their text to the table.
 import ./example { Plant, Sky }
 import ./gap_list { GapList }
-import ./helpers { berlin, midnight }
+import ./helpers { berlin, from_noon, midnight }
 import ./plot { Stage }
 import ./report
 import ./wording
@@ -101,4 +101,35 @@ test "any jumble around a clock change is either held back or kept whole" (
       _ = plot.line(plot.others_bars(aligned, at, day), 1.0)
     }
   }
+}
+
+const local_starts = Choices { timebase: :local, edge: :start }
+
+// The table for roofs in Berlin, with gaps of up to two hours filled.
+fn table_of(texts: [Text]) -> Alignment {
+  align(roofs_of(texts, berlin(), choices: local_starts), berlin(), 8)
+}
+
+// The first roof's quarter hours from noon on one of the table's days, in watt-hours.
+fn afternoon(aligned: Alignment, count: Int, day: Int = 0) -> List<Text> {
+  noon = aligned.timeline.days[day].from + 48
+  aligned.roofs[0].entries[noon..noon + count].map(
+    entry => "{wording.exact_watt_hours(entry.energy()).replace(".000", "")} {entry.mark.name}"
+  )
+}
+
+fn first_day_total(aligned: Alignment) -> Text {
+  wording.full_watt_hours(aligned.roofs[0].totals[0].energy())
+}
+
+fn powers(values: Str) -> Text { "Time;Power (W)\n" + from_noon(values, separator: ";") }
+
+test "a space or an apostrophe may separate thousands" {
+  space = each(" ", "\u{a0}", "\u{202f}", "'", "’")
+  aligned = table_of([powers("800|1{space}200|1{space}600|800")])
+  expect afternoon(aligned, 4) == ["200 measured", "300 measured", "400 measured", "200 measured"]
+  expect first_day_total(aligned) == "1,100.000"
+  expect afternoon(table_of([powers("800|1{space}200,5|1{space}600|800")]), 2)[1]
+    == "300.125 measured"
+  expect Sheet.parse(powers("800|12{space}00|1{space}600|800")).skipped_lines == [3]
 }
