@@ -32,16 +32,29 @@ table Separator | text: Str {
   bar           | "|"
 }
 
+// What's between a number's thousands.
+type Grouping = nothing | other_mark | space | no_break | narrow_no_break | apostrophe | curly
+
 data Style {
   separator: Separator,
   mark: Mark,
-  is_grouped: Bool,
+  grouping: Grouping,
   is_quoted: Bool,
   ends_in_separator: Bool,
 }
 
 fn Style.number(self, amount: Int) -> Text {
-  whole = (amount / 1000).with_commas().replace(",", if @is_grouped { @mark.grouping } else { "" })
+  between = match @grouping {
+    :nothing => ""
+    :other_mark => @mark.grouping
+    :space => " "
+    :no_break => "\u{a0}"
+    :narrow_no_break => "\u{202f}"
+    :apostrophe => "'"
+    :curly => "’"
+  }
+
+  whole = (amount / 1000).with_commas().replace(",", between)
   "{whole}{@mark.decimal}{(amount % 1000).zero_pad(3)}"
 }
 

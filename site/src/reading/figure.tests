@@ -58,3 +58,24 @@ test "whatever else is in a column, a number is read as it was meant or not at a
     expect read == figure or (is_mixed and read is none)
   }
 }
+
+test "digits with spaces among them are a number just if the spaces set off thousands" {
+  (space, sign, mark) = (each(" ", "’"), each("", "-"), each(Mark.all))
+  for first in ["0", "7", "07", "70", "700", "7000"] {
+    for rest in ["5", "50", "500", "5000", "5e2", " 500", "500 050", "500 05", "50 050"] {
+      is_sound = first is "7" | "70" | "700" and rest is "500" | "500 050"
+      meant = "{sign}{first}{rest.replace(" ", "")}{mark.decimal}25"
+      text = "{sign}{first} {rest}{mark.decimal}25".replace(" ", space)
+      expect parse(text, mark) == if is_sound { parse(meant, mark) } else { none }
+    }
+  }
+
+  expect parse("1{mark.decimal}234{space}567", mark) is none
+  expect parse("1{space}234{mark.grouping}567", mark) is none
+}
+
+test "where spaces set off the thousands, a point or a comma doesn't" {
+  mark = each(Mark.all)
+  expect mark_of(["950", "1 200", "12{mark.decimal}345"]) == mark
+  expect mark_of(["950", "1 200{mark.decimal}345"]) == mark
+}
