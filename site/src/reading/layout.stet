@@ -146,7 +146,8 @@ fn Line.width(self) -> Int {
 
 fn Line.has_split_number(self, from: Int) -> Bool {
   for column in from..@cells.size - 1 {
-    if @cell(column).to_float() is not none and begins_with_digit(@cell(column + 1)) { return true }
+    is_front = not @cell(column).has(',') and figure.is_number(@cell(column))
+    if is_front and begins_with_digit(@cell(column + 1)) { return true }
   }
 
   false

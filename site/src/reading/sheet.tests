@@ -77,6 +77,9 @@ test "a number isn't cut in two at its own comma" {
     2
   )
   expect Sheet.parse("Time,W\n2026-10-25 12:00,950\n2026-10-25 12:15,1,250") fails :split_number(3)
+  expect Sheet.parse("Time,W\n2026-10-25 12:00,950\n2026-10-25 12:15,1 250,5") fails :split_number(
+    3
+  )
   expect Sheet.parse("Time,W,Note\n2026-10-25 12:00,950,\n2026-10-25 12:15,990,wet, cold") succeeds
 }
 
