@@ -133,3 +133,9 @@ test "a space or an apostrophe may separate thousands" {
     == "300.125 measured"
   expect Sheet.parse(powers("800|12{space}00|1{space}600|800")).skipped_lines == [3]
 }
+
+test "a temperature isn't offered in place of a total power" {
+  text = "Time,Temp (C),Total Power (W)\n" + from_noon("31,2000|32,2400|32,2200|31,1800")
+  expect Sheet.parse(text).heading == "Total Power (W)"
+  expect first_day_total(table_of([text])) == "2,100.000"
+}
