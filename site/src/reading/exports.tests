@@ -299,6 +299,38 @@ test "the roof's output is picked from among any other columns, wherever it stan
   expect Sheet.parse(text).heading == wanted
 }
 
+const temperature_headings: List<Text> = [
+  "Temp", "TEMP.", "temp_1", "PV temp", "Temperature", "°C", "Solar module [°F]", "Modul ° C",
+  "Inverter (C)", "Power stage (F)", "Panel [C]",
+]
+
+// Each has one of the four units, and something that could count against it.
+const doubtful_headings: List<Text> = [
+  "Total Power (W)",
+  "Total DC export to grid today (kWh)",
+  "Temp roof (Wh)",
+  "Barn (C) kW",
+  "Temp roof 10 kW (Wh)",
+]
+
+test "a temperature comes after every column that has a unit, however doubtful" (
+  temperatures: List<u8>,
+  outputs: List<u8>,
+) {
+  var headings = temperatures[..min(temperatures.size, 4)].map(
+    at => temperature_headings[at % temperature_headings.size]
+  )
+  wanted = outputs[..min(outputs.size, 3)].map(at => doubtful_headings[at % doubtful_headings.size])
+  for at, heading in wanted {
+    headings.insert(outputs[at] / 8 % (headings.size + 1), heading)
+  }
+
+  layout = Layout.find("Time,{headings.join(",")}\n2026-07-01 12:00{",1".repeat(headings.size)}")
+    else return
+  offered = sheet.number_columns(layout).map(column => column.heading)
+  expect offered[..wanted.size].sorted() == wanted.sorted()
+}
+
 const titles: List<Text> = [
   "Plant 7",
   "Plant;7",
