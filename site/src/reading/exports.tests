@@ -311,6 +311,7 @@ const doubtful_headings: List<Text> = [
   "Temp roof (Wh)",
   "Barn (C) kW",
   "Temp roof 10 kW (Wh)",
+  "Yield (kWh/kWp)",
 ]
 
 test "a temperature comes after every column that has a unit, however doubtful" (

@@ -17,6 +17,11 @@ fn words_of(heading: Str) -> List<Text> {
 
 // It's none if the heading has two, as "Barn 10 kW (Wh)" does.
 pub fn stated_unit(heading: Str) -> Unit? {
+  units = units_in(heading)
+  if units.all(unit => unit == units[0]) { units.first() } else { none }
+}
+
+fn units_in(heading: Str) -> List<Unit> {
   words = words_of(heading)
   var units = List<Unit>()
   for at, word in words {
@@ -31,7 +36,7 @@ pub fn stated_unit(heading: Str) -> Unit? {
     }
   }
 
-  if units.all(unit => unit == units[0]) { units.first() } else { none }
+  units
 }
 
 // Whether it gives a unit that none of the page's four can stand for.
@@ -48,6 +53,7 @@ pub fn has_other_unit(heading: Str) -> Bool {
 
 // How likely a column is to be the roof's output, beside the others in its export.
 pub fn promise(heading: Str) -> Int {
+  if is_temperature(heading) and units_in(heading).is_empty() { return -200 }
   has_unit = stated_unit(heading) is not none
   if has_other_unit(heading) or (not has_unit and is_other_quantity(heading)) { return -100 }
   lower = heading.lower_ascii()
@@ -60,9 +66,13 @@ pub fn promise(heading: Str) -> Int {
     - 3 * doubts
 }
 
+fn is_temperature(heading: Str) -> Bool {
+  tight = heading.lower_ascii().replace(" ", "")
+  ["°c", "°f", "(c)", "(f)", "[c]", "[f]"].any(sign => tight.contains(sign))
+    or mentions(heading, ["temp", "temperature"])
+}
+
 fn is_other_quantity(heading: Str) -> Bool {
   ["(v)", "[v]", "(a)", "[a]"].any(sign => heading.lower_ascii().contains(sign))
-    or mentions(heading, [
-      "voltage", "temperature", "irradiance", "frequency", "factor", "reactive",
-    ])
+    or mentions(heading, ["voltage", "irradiance", "frequency", "factor", "reactive"])
 }
