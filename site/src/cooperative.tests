@@ -1,6 +1,6 @@
 import test_tabs { becomes_true, css, open_tab, role }
 import ./example { Plant, Sky }
-import ./helpers { berlin, export_of, midnight }
+import ./helpers { berlin, export_of, from_noon, midnight }
 import ./rules/convention { Convention, Edge, Timebase }
 import ./steps { add_roof, open_page, paste_roof }
 
@@ -179,4 +179,38 @@ test "once one roof's clock and stamp are known, a roof with no clues is put bes
   tab.type("Stamp of Ash", convention.edge.label)
   expect tab.texts(css(".part option:checked"))[4..]
     == [convention.timebase.label, convention.edge.label]
+}
+
+fn with_watts(values: Str) -> Text { "Start (local),Power (W)\n" + from_noon(values) }
+
+test "an error code holds back a roof that has a size, until one of the two is cleared" {
+  set_time_limit(120s)
+  tab = open_page()
+  add_roof(tab, "B", with_watts("1000|1000|1000|1000|1000"))
+  tab.click("Add a roof")
+  tab.type("Name", "A")
+  tab.type("Size in kW", "5")
+  tab.type("Readings", with_watts("2000|2000|65535|2000|2000"))
+  tab.click("Add roof")
+  held_back = "Held back. Line 4 comes to 65.5 kW, which is more than twice this roof's size. If it's an error code, blank it. If not, check the unit and the size."
+  expect tab.texts(css("article .alert")) == [held_back] and tab.is_disabled("Download table")
+  tab.reload()
+  expect becomes_true(5s, () => tab.texts(css("article .alert")) == [held_back])
+  expect tab.is_disabled("Download table")
+  expect tab.texts(css("article header small"))
+    == ["5 readings, every 15 min", "5 kW · 5 readings, every 15 min"]
+
+  tab.click("Edit A")
+  tab.type("Readings", with_watts("2000|2000||2000|2000"))
+  tab.click("Save")
+  expect tab.texts(css(".gaps tbody td"))
+    == ["A", "1 Jul 2026, 12:30", "15 min", "Filled from B", "500.0"]
+  expect tab.texts(css(".name small"))[1] == "2.50 kWh, with estimates"
+  expect tab.is_visible("5 kW · 4 readings, every 15 min") and not tab.is_disabled("Download table")
+
+  tab.click("Edit A")
+  tab.type("Readings", with_watts("2000|2000|65535|2000|2000"))
+  tab.type("Size in kW", "")
+  tab.click("Save")
+  expect tab.texts(css("article dd"))[2..] == ["18,383.750 Wh", "18,383.750 Wh"]
 }
