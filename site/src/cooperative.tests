@@ -214,3 +214,27 @@ test "an error code holds back a roof that has a size, until one of the two is c
   tab.click("Save")
   expect tab.texts(css("article dd"))[2..] == ["18,383.750 Wh", "18,383.750 Wh"]
 }
+
+test "a size is a number above zero, and may have decimals" {
+  set_time_limit(120s)
+  tab = open_page()
+  tab.click("Add a roof")
+  tab.type("Name", "A")
+  tab.type("Readings", noon("W"))
+  for size in ["0", "-5", "big"] {
+    tab.type("Size in kW", size)
+    tab.click("Add roof")
+    expect tab.texts(role(:alert))
+      == ["Give the size as a number above zero, such as 9.8, or leave it blank."]
+  }
+
+  tab.type("Size in kW", "9.805")
+  tab.click("Add roof")
+  expect tab.is_visible("9.805 kW · 3 readings, every 15 min")
+  tab.click("Edit A")
+  expect tab.value("Size in kW") == "9.805"
+  tab.type("Size in kW", "big")
+  tab.click("Save")
+  tab.click("Cancel")
+  expect tab.is_visible("9.805 kW · 3 readings, every 15 min")
+}

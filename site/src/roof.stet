@@ -6,6 +6,7 @@ import ./reading/stamp { DateOrder }
 import ./rules/alignment { Alignment, Input }
 import ./rules/convention { Convention, Edge, Timebase, Unit }
 import ./rules/end_to_end { Journey }
+import ./rules/roof_size { RoofSize }
 import ./rules/row_promises
 import ./rules/shift { Clash, Shifted }
 import ./rules/wall_clock { WallClock }
@@ -17,6 +18,7 @@ pub data Source {
   text: Text,
   column: Int? = none,
   order: DateOrder? = none,
+  size: RoofSize? = none,
 }
 
 pub Source is Json
@@ -31,13 +33,13 @@ pub data Choices {
 
 pub Choices is Json
 
-pub data Export { key id: Text, name: Text, color: Int, sheet: Sheet }
+pub data Export { key id: Text, name: Text, color: Int, size: RoofSize?, sheet: Sheet }
 
 const color_count = 6
 
 pub fn Source.read(self, id: Str) -> Export? {
   sheet = Sheet.parse(@text, column: @column, order: @order) catch _ { return none }
-  Export { id, name: @name, color: @number.floor_mod(color_count), sheet }
+  Export { id, name: @name, color: @number.floor_mod(color_count), size: @size, sheet }
 }
 
 // A roof that's held back isn't on the timeline, since it would lose a reading there.
@@ -50,7 +52,9 @@ pub fn Roof.new(export: Export, suggestion: Suggestion, choices: Choices, zone: 
   claim result.is_shifted_by(zone)
 
   convention = choices.convention(suggestion)
-  standing = Standing.shifted(shift.shift(export.sheet, convention, zone)) catch clash {
+  standing = Standing.shifted(
+    shift.shift(export.sheet, convention, zone, size: export.size)
+  ) catch clash {
     Standing.held_back(clash)
   }
 
@@ -72,6 +76,7 @@ pub fn Roof.is_held_back(self) -> Bool { @standing is :held_back(_) }
 pub spec fn Roof.is_shifted_by(self, zone: WallClock) -> Bool {
   if @standing is :shifted(shifted) {
     row_promises.are_kept(shifted, @export.sheet, @convention(), zone)
+      and roof_size.is_kept(shifted.spans, @convention().unit, @export.size)
   } else {
     true
   }
@@ -86,6 +91,7 @@ pub fn align(roofs: [Roof], zone: WallClock, limit: Int) -> Alignment {
         Journey {
           sheet: roof.export.sheet,
           convention: roof.convention(),
+          size: roof.export.size,
           limit,
           shifted,
           column: result.roofs[at],

@@ -6,8 +6,13 @@ import ./plot { Stage }
 import ./report
 import ./wording
 
-fn roofs_of(texts: [Text], zone: WallClock, choices: Choices = Choices {}) -> List<Roof> {
-  exports = texts.filter_map(text => Source { number: 0, name: "Roof", text }.read("id"))
+fn roofs_of(
+  texts: [Text],
+  zone: WallClock,
+  choices: Choices = Choices {},
+  size: RoofSize? = none,
+) -> List<Roof> {
+  exports = texts.filter_map(text => Source { number: 0, name: "Roof", text, size }.read("id"))
   suggestions = suggest.suggest(exports.map(export => export.sheet), zone)
   List.filled_by(exports.size, at => Roof(exports[at], suggestions[at], choices, zone))
 }
@@ -138,4 +143,54 @@ test "a temperature isn't offered in place of a total power" {
   text = "Time,Temp (C),Total Power (W)\n" + from_noon("31,2000|32,2400|32,2200|31,1800")
   expect Sheet.parse(text).heading == "Total Power (W)"
   expect first_day_total(table_of([text])) == "2,100.000"
+}
+
+fn energies(values: Str) -> Text { "Time,Energy (Wh)\n" + from_noon(values) }
+
+fn five_kilowatts(text: Text) -> Roof {
+  roofs_of([text], berlin(), choices: local_starts, size: 5)[0]
+}
+
+test "twice a roof's size is kept, and any more is held back, whatever its sign" {
+  expect not five_kilowatts(energies("2500|2500|2500|2500|2500")).is_held_back()
+  expect five_kilowatts(energies("2500|2500|{each("2501", "-2501", "2500.000001")}|2500|2500"))
+    .is_held_back()
+}
+
+test "a size changes no suggestion" {
+  texts = example.sources().values().map(source => source.text)
+  expect roofs_of(texts, berlin(), size: 0.5).map(roof => roof.suggestion)
+    == roofs_of(texts, berlin()).map(roof => roof.suggestion)
+}
+
+// A reading's average power, as a percentage of the roof's size.
+type Percent = Int where -250 <= it <= 250
+
+test "a roof is held back just if a reading is over twice its size, in any unit and at any interval" (
+  percents: List<Percent>,
+  tenths: u8,
+  unit: Unit,
+  edge: Edge,
+  interval: u8,
+  is_newest_first: Bool,
+) {
+  (size_watts, minutes) = (100 * (Int(tenths) + 1), [3, 6, 15, 30, 60][interval % 5])
+
+  // After each drawn reading comes one at the very limit, so the sum is never negative.
+  drawn = percents[..min(percents.size, 8)].flat_map(it => [Int(it), 200, 200].list())
+  watts = ([200, 0].list() + drawn).map(percent => size_watts * percent / 100)
+  var lines = List.filled_by(watts.size, at => {
+    amount = F64(watts[at]) * (if unit.is_power { 1.0 } else { F64(minutes) / 60.0 })
+      / (if unit is :kilowatts | :kilowatt_hours { 1000.0 } else { 1.0 })
+    "{wording.universal(midnight("2026-07-01") + at * minutes)};{amount.to_fixed(6)}"
+  })
+
+  if is_newest_first { lines.reverse() }
+  size = roof_size.parse((F64(size_watts) / 1000.0).to_fixed(1))
+  roofs = roofs_of([lines.join("\n")], berlin(), choices: Choices { unit, edge }, size: size)
+  expect roofs[0].is_held_back() == watts.any(it => it.abs() > 2 * size_watts)
+  if roofs[0].is_held_back() { return }
+  for entry in align(roofs, berlin(), 8).roofs[0].entries {
+    expect entry.energy().abs() * 4 <= 2 * size_watts * 1000
+  }
 }

@@ -1,6 +1,7 @@
 // How times and amounts are written, on the page and in the exported table.
 import zone
 import ./rules/energy { watt_hour }
+import ./rules/roof_size { RoofSize }
 import ./rules/wall_clock { day_minutes, hour }
 
 fn formatted(pattern: Str, minute: Int) -> Text {
@@ -39,6 +40,13 @@ pub fn watt_hours(energy: Int) -> Text { rounded(energy, 100, 1) }
 pub fn kilowatt_hours(energy: Int) -> Text { rounded(energy, 10 * watt_hour, 2) }
 pub fn kilowatts(watts: Int) -> Text { rounded(watts, 100, 1) }
 
+// With just the decimals that it needs.
+pub fn roof_size(kw: RoofSize) -> Text {
+  var text = kw.text()
+  while text.ends_with("0") { text.truncate(text.size - 1) }
+  text.strip_suffix(".") else text
+}
+
 // Writes `amount` with `places` decimals, the last of which is worth `step`.
 fn rounded(amount: Int, step: Int, places: Int) -> Text {
   (steps, whole) = ((amount.abs() + step / 2) / step, Int(10).pow(places))
@@ -54,4 +62,5 @@ expect [45, 120, 135].map(length) == ["45 min", "2 h", "2 h 15 min"]
 expect exact_watt_hours(-5) == "-0.005" and exact_watt_hours(1_234_050) == "1234.050"
 expect full_watt_hours(1_234_050) == "1,234.050"
 expect watt_hours(1950) == "2.0" and watt_hours(-49) == "0.0" and watt_hours(-50) == "-0.1"
+expect roof_size(1000) == "1000" and roof_size(9.805) == "9.805"
 expect kilowatt_hours(1_234_565_000) == "1,234.57"

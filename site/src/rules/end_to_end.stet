@@ -7,6 +7,7 @@ import ./entry { Entry }
 import ./placing { Passes }
 import ./promises
 import ./resample { energy_in, minutes_in }
+import ./roof_size { RoofSize }
 import ./row_promises { are_in_order, stamped }
 import ./shift { Shifted, Span }
 import ./timeline { Timeline }
@@ -18,6 +19,7 @@ part proofs/end_to_end
 pub data Journey {
   sheet: Sheet,
   convention: Convention,
+  size: RoofSize?,
   limit: Int,
   shifted: Shifted,
   column: Roof,
@@ -27,6 +29,7 @@ pub data Journey {
 // `roof.align` claims this of every roof that `Roof.new` made for the same zone.
 pub spec fn Journey.keeps_promises(self) -> Bool {
   row_promises.are_kept(@shifted, @sheet, @convention, @timeline.zone)
+    and roof_size.is_kept(@shifted.spans, @convention.unit, @size)
     and promises.keeps_energy(@column, @shifted.spans)
     and promises.has_room(@timeline, @shifted.spans)
     and promises.has_quarters(@column.entries, @shifted.spans, @timeline)

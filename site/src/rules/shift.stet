@@ -4,6 +4,7 @@ import ./convention { Convention, Edge, Unit }
 import ./energy { Length, Reading, milliwatt_hour, watt_hour, worth }
 import ./placing { Passes }
 import ./repeats
+import ./roof_size { RoofSize }
 import ./row_promises
 import ./wall_clock { WallClock }
 
@@ -32,8 +33,9 @@ pub const steady_run = 8
 
 pub data Placed { instant: Int, row: Row }
 
-pub fn shift(sheet: Sheet, convention: Convention, zone: WallClock) -> Shifted {
+pub fn shift(sheet: Sheet, convention: Convention, zone: WallClock, size: RoofSize? = none) -> Shifted {
   claim if succeeds { row_promises.are_kept(result, sheet, convention, zone) }
+  claim if succeeds { roof_size.is_kept(result.spans, convention.unit, size) }
 
   // An export that a logger wrote by this convention is held back only for an impossible amount.
   claim if row_promises.is_true_export(sheet, convention, zone) {

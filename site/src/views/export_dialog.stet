@@ -9,6 +9,8 @@ import ../reading/layout { Layout }
 import ../reading/sheet { Sheet, Unreadable }
 import ../reading/stamp { DateOrder }
 import ../roof { Source }
+import ../rules/roof_size
+import ../wording
 
 type Preview = readable(Sheet) | unreadable(Unreadable)
 
@@ -28,6 +30,7 @@ fn decode(bytes: [u8]) -> Text {
 // `id` is that of the roof to edit, or none for a new one.
 pub view ExportDialog(id: Text?, saved: Source, on.close) {
   var name = saved.name
+  var size = saved.size.map(wording.roof_size) else ""
   var text = saved.text
   var column = saved.column
   var order = saved.order else DateOrder.day_first
@@ -63,12 +66,15 @@ pub view ExportDialog(id: Text?, saved: Source, on.close) {
       text: @text,
       column: @column,
       order: @chosen_order,
+      size: roof_size.parse(@size),
     }
 
     if @preview is not :readable(_) {
       @problem = if @text.is_blank() { "Paste the roof's readings first." } else { "" }
     } else if source.name.is_empty() {
       @problem = "Give the roof a name."
+    } else if source.size is none and not @size.is_blank() {
+      @problem = "Give the size as a number above zero, such as 9.8, or leave it blank."
     } else if cooperative.is_name_taken(source.name, id) {
       @problem = "The table already has a column called “{source.name}”."
     } else {
@@ -83,6 +89,10 @@ pub view ExportDialog(id: Text?, saved: Source, on.close) {
         if id is none { "Add a roof" } else { "Edit {saved.name}" }
       </h2>
       <label>"Name" <input autofocus autocomplete="off" maxlength="60" value={edit @name}/></label>
+      <label>
+        "Size in kW"
+        <input inputmode="decimal" autocomplete="off" placeholder="Optional. It catches error codes." value={edit @size}/>
+      </label>
       <label>
         "Readings"
         <textarea
