@@ -31,6 +31,7 @@ pub fn clash(found: Clash) -> Text {
     :skipped_time => "Line {line} has energy at {time}, a time that this clock skipped. Choose another clock, or check the time zone."
     :two_values => "Line {line} gives a second, different reading for {time}. Edit the export, and delete the one that's wrong."
     :too_large => "Line {line} comes to more than 100 MWh. Check the unit, or delete that line."
+    :over_size(watts) => "Line {line} comes to {wording.kilowatts(watts)} kW, which is more than twice this roof's size. If it's an error code, blank it. If not, check the unit and the size."
   }
 }
 

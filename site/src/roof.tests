@@ -157,6 +157,11 @@ test "twice a roof's size is kept, and any more is held back, whatever its sign"
     .is_held_back()
 }
 
+test "the first line that's over the size is named, though a later one is over 100 MWh" {
+  expect five_kilowatts(energies("2500|3000|999999999|2500")).standing
+    is :held_back(Clash { kind: :over_size(12_000), row: sheet.Row { line: 3, .. } })
+}
+
 test "a size changes no suggestion" {
   texts = example.sources().values().map(source => source.text)
   expect roofs_of(texts, berlin(), size: 0.5).map(roof => roof.suggestion)
@@ -189,7 +194,13 @@ test "a roof is held back just if a reading is over twice its size, in any unit 
   size = roof_size.parse((F64(size_watts) / 1000.0).to_fixed(1))
   roofs = roofs_of([lines.join("\n")], berlin(), choices: Choices { unit, edge }, size: size)
   expect roofs[0].is_held_back() == watts.any(it => it.abs() > 2 * size_watts)
-  if roofs[0].is_held_back() { return }
+  if roofs[0].standing is :held_back(clash) {
+    in_lines = if is_newest_first { watts.reversed() } else { watts }
+    first = in_lines.find_where(it => it.abs() > 2 * size_watts) else panic("one is over")
+    expect clash.row.line == first + 1 and clash.kind == :over_size(in_lines[first])
+    return
+  }
+
   for entry in align(roofs, berlin(), 8).roofs[0].entries {
     expect entry.energy().abs() * 4 <= 2 * size_watts * 1000
   }

@@ -29,6 +29,13 @@ pub spec fn worth(figure: Int, minutes: Int, unit: Unit) -> Int {
 // What a milliwatt-hour is worth.
 pub const milliwatt_hour = 1000 * 60
 
+// What a reading is worth, for code.
+pub fn exact(reading: Reading, unit: Unit) -> i128 {
+  claim result == worth(reading.figure, reading.minutes, unit)
+
+  i128(parts(reading, unit)) * (milliwatt_hour / unit.divisor)
+}
+
 // Converts each reading to energy. A watt for five minutes isn't a whole number of milliwatt-hours,
 // so what's left over is carried to the next reading, and the total is off by less than one.
 pub fn energies(readings: [Reading], unit: Unit) -> List<Int> {

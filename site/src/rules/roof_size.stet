@@ -1,8 +1,8 @@
 // A roof's size, by which an inverter's error code is told from a reading.
 import ../reading/figure
 import ./convention { Unit }
-import ./energy { worth }
-import ./shift { Span }
+import ./energy { Reading, worth }
+import ./shift { Clash, Span }
 
 pub type Kilowatts = Decimal(6)
 pub type RoofSize = Kilowatts where it > 0
@@ -25,4 +25,22 @@ pub spec fn is_kept(spans: [Span], unit: Unit, size: RoofSize?) -> Bool {
   } else {
     true
   }
+}
+
+// Fails with the first line that's over, which needn't be the earliest reading.
+pub fn enforce(spans: [Span], unit: Unit, size: RoofSize) {
+  claim succeeds == is_kept(spans, unit, size)
+  claim succeeds or fails Clash { kind: :over_size(_), .. }
+
+  first = spans
+    .filter(span => exact_energy(span, unit).abs() > i128(size.units) * 2000 * span.minutes)
+    .min_by(span => span.row.line)
+    else return
+  watts = Int(exact_energy(first, unit) / (first.minutes * figure.one))
+  fail Clash { kind: :over_size(watts), row: first.row }
+}
+
+// In microwatt-minutes. A span's own energy has been rounded.
+fn exact_energy(span: Span, unit: Unit) -> i128 {
+  energy.exact(Reading { figure: span.row.figure, minutes: span.minutes }, unit)
 }

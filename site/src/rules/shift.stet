@@ -22,7 +22,7 @@ pub fn Span.end(self) -> Int { @start + @minutes }
 pub data Shifted { spans: List<Span>, left_out: List<Row> }
 
 // Why an export can't be read by a convention without losing one of its readings.
-pub type ClashKind = repeated_hour | skipped_time | two_values | too_large
+pub type ClashKind = repeated_hour | skipped_time | two_values | too_large | over_size(watts: Int)
 pub data Clash { kind: ClashKind, row: Row }
 
 // No roof makes 100 MWh in one reading, and under this limit no total can overflow.
@@ -33,13 +33,20 @@ pub const steady_run = 8
 
 pub data Placed { instant: Int, row: Row }
 
-pub fn shift(sheet: Sheet, convention: Convention, zone: WallClock, size: RoofSize? = none) -> Shifted {
+pub fn shift(
+  sheet: Sheet,
+  convention: Convention,
+  zone: WallClock,
+  size: RoofSize? = none,
+) -> Shifted {
   claim if succeeds { row_promises.are_kept(result, sheet, convention, zone) }
   claim if succeeds { roof_size.is_kept(result.spans, convention.unit, size) }
 
   // An export that a logger wrote by this convention is held back only for an impossible amount.
   claim if row_promises.is_true_export(sheet, convention, zone) {
-    succeeds or fails Clash { kind: :too_large, .. }
+    succeeds
+      or fails Clash { kind: :too_large, .. }
+      or (size is not none and fails Clash { kind: :over_size(_), .. })
   }
 
   (placed, left_out) = place_rows(sheet, convention, zone)
@@ -65,9 +72,13 @@ pub fn shift(sheet: Sheet, convention: Convention, zone: WallClock, size: RoofSi
       == readings[..at].sum(it => worth(it.figure, it.minutes, convention.unit))
 
     Placed { instant, row } = placed[at]
-    if energy.abs() > most_energy { fail Clash { kind: :too_large, row } }
     start = if convention.edge == :start { instant } else { instant - minutes[at] }
     spans.push(Span { start, minutes: minutes[at], energy, row })
+  }
+
+  if size is some(known) { roof_size.enforce(spans, convention.unit, known) }
+  if spans.first_where(span => span.energy.abs() > most_energy) is some(span) {
+    fail Clash { kind: :too_large, row: span.row }
   }
 
   prove row_promises.placed_of(spans, convention.edge) == placed
