@@ -1,5 +1,6 @@
 // These follow exports through every stage, from their text to the table.
 import ./example { Plant, Sky }
+import ./explain
 import ./gap_list { GapList }
 import ./helpers { berlin, from_noon, midnight }
 import ./plot { Stage }
@@ -204,4 +205,34 @@ test "a roof is held back just if a reading is over twice its size, in any unit 
   for entry in align(roofs, berlin(), 8).roofs[0].entries {
     expect entry.energy().abs() * 4 <= 2 * size_watts * 1000
   }
+}
+
+fn in_watt_hours(readings: Str, date: Str = "2026-07-01") -> Text {
+  "Time,Energy (Wh)\n" + helpers.export_of(date, readings)
+}
+
+// What the roof's card says, if it's held back.
+fn complaint(text: Text) -> Text? {
+  roof = roofs_of([text], berlin(), choices: local_starts)[0]
+  if roof.standing is :held_back(clash) { explain.clash(clash) } else { none }
+}
+
+test "two exports that overlap with different stamps are held back" {
+  text =
+    in_watt_hours("12:00=500 12:15=500 12:30=500 12:45=500 12:05=500 12:20=500 12:35=500 12:50=500")
+  expect complaint(text)
+    == "Line 6 has 1 Jul 2026, 12:05, a time that the lines above already cover, and so does the next. If two exports overlap, delete one's part of the overlap. If they're from two inverters, add them as two roofs."
+}
+
+test "lines below may fill a real gap" {
+  aligned = table_of([in_watt_hours("12:00=500 12:15=500 13:00=500 13:15=500 12:30=500 12:45=500")])
+  expect afternoon(aligned, 6) == List.filled(6, "500 measured")
+  expect first_day_total(aligned) == "3,000.000"
+}
+
+test "the repeated hour's second pass may have other stamps than its first" {
+  first = List.filled_by(8, at => "{wording.time(60 + at * 15)}=1")
+  second = List.filled_by(8, at => "{wording.time(121 + at * 15)}=2")
+  aligned = table_of([in_watt_hours((first + second).join(" "), date: "2026-10-25")])
+  expect first_day_total(aligned) == "24.000" and aligned.timeline.days[0].size() == 100
 }
