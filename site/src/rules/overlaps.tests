@@ -1,0 +1,103 @@
+// Pastes exports below one another, and expects that no time is counted twice and no gap is
+// refused.
+import ../helpers { berlin, midnight }
+import ../reading/sheet { Sheet }
+import ../wording
+import ./convention { Convention, Edge }
+import ./shift { Clash, Shifted }
+
+table Interval | minutes: Int {
+  two          | 2
+  five         | 5
+  ten          | 10
+  quarter      | 15
+  hourly       | 60
+}
+
+// Each instant gets a line of 1 Wh, in Berlin's local time.
+fn shifted(instants: [Int], edge: Edge) -> Shifted {
+  zone = berlin()
+  lines = instants.map(it => "{wording.universal(zone.stamp_at(it)).replace("Z", "")},1")
+  shift.shift(
+    Sheet.parse(lines.join("\n")),
+    Convention { unit: :watt_hours, timebase: :local, edge },
+    zone,
+  )
+}
+
+// A logger that has no outage writes three readings or more.
+data Logger { start: u8, interval: Interval, more: u8, is_newest_first: Bool }
+
+fn Logger.instants(self) -> List<Int> {
+  rising = List.filled_by(
+    3 + Int(@more % 40),
+    at => midnight("2026-07-01") + @start + at * @interval.minutes,
+  )
+  if @is_newest_first { rising.reversed() } else { rising }
+}
+
+test "a second export is stopped at the first two lines in a row that the first one covers" (
+  first: Logger,
+  second: Logger,
+  edge: Edge,
+) {
+  (above, below) = (first.instants(), second.instants())
+  covered = first_two_within(above, below, 0)
+
+  // A line just outside the first export may lie between its end and the line before, with no gap.
+  nearly_covered = first_two_within(above, below, first.interval.minutes / 2)
+  _ = shifted(above + below, edge) catch problem {
+    Clash(clash) = problem else panic("the text can be read")
+    expect [covered, nearly_covered].has(clash.row.line - above.size - 1)
+    return
+  }
+
+  expect covered is none
+}
+
+fn first_two_within(above: [Int], below: [Int], margin: Int) -> Int? {
+  is_within = below.map(
+    it => above.any(other => other - margin < it)
+      and above.any(other => other + margin > it)
+      and not above.has(it)
+  )
+  List.filled_by(below.size - 1, at => is_within[at] and is_within[at + 1]).find(true)
+}
+
+// It runs for 12 readings or more, and then is off for some.
+data Stretch { more: u8, missed: u8 }
+
+test "lines that fill the outages of an export above are all kept" (
+  stretches: List<Stretch>,
+  interval: Interval,
+  is_autumn_night: Bool,
+  is_newest_first: Bool,
+  edge: Edge,
+) {
+  var now = midnight(if is_autumn_night { "2026-10-25" } else { "2026-07-01" }) - 180
+  var above = List<Int>(), below = List<Int>()
+  for stretch in stretches[..min(stretches.size, 4)].list() + [Stretch { more: 0, missed: 0 }] {
+    running = 12 + Int(stretch.more % 20)
+    for at in 0..running + Int(stretch.missed % 10) {
+      if at < running { above.push(now) } else { below.push(now) }
+      now += interval.minutes
+    }
+  }
+
+  pasted = if is_newest_first { above.reversed() + below.reversed() } else { above + below }
+
+  // Out of order, an end stamp at the change itself could be either pass's, and may be held back.
+  expect shifted(pasted, if is_autumn_night { :start } else { edge }).spans.size == pasted.size
+}
+
+test "days may be pasted in any order, each with its own interval" (days: List<(u8, Interval)>) {
+  var pasted = List<Int>(), seen = Set<Int>()
+  for (number, interval) in [(u8(3), Interval.hourly)].list() + days {
+    if seen.has(number % 6) { continue }
+    seen.add(number % 6)
+    start = midnight("2026-07-01") + Int(number % 6) * 1440
+    pasted.append(List.filled_by(1440 / interval.minutes, at => start + at * interval.minutes))
+  }
+
+  expect shifted(pasted, :start).spans.size == pasted.size
+}
