@@ -154,7 +154,7 @@ fn spacings(rows: [Row]) -> List<Int> {
   List.filled_by(max(rows.size - 1, 0), at => rows[at + 1].plain_stamp() - rows[at].plain_stamp())
 }
 
-fn usual_spacing(rows: [Row]) -> Int? {
+pub fn usual_spacing(rows: [Row]) -> Int? {
   var counts = Map<Int, Int>()
   for minutes in spacings(rows) {
     if minutes != 0 { counts.get_or_insert(minutes.abs(), 0) += 1 }

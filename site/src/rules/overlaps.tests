@@ -45,10 +45,17 @@ test "a second export is stopped at the first two lines in a row that the first 
   covered = first_two_within(above, below, 0)
 
   // A line just outside the first export may lie between its end and the line before, with no gap.
-  nearly_covered = first_two_within(above, below, first.interval.minutes / 2)
+  nearly_covered = first_two_within(above, below, 3 * first.interval.minutes / 2)
   _ = shifted(above + below, edge) catch problem {
     Clash(clash) = problem else panic("the text can be read")
-    expect [covered, nearly_covered].has(clash.row.line - above.size - 1)
+    if clash.kind == :overlap {
+      named = clash.row.line - above.size - 1
+      expect nearly_covered is some(earliest) and earliest <= named <= (covered else named)
+    } else {
+      // An hour of exact copies in the small hours is taken for a repeated hour.
+      expect clash.kind == :repeated_hour and covered is none and below.any(it => above.has(it))
+    }
+
     return
   }
 

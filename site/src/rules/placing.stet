@@ -196,3 +196,35 @@ pub proof fn keeps_a_true_export(
     keeps_a_true_export(placed, stamps, instants, clock, edge, count - 1)
   }
 }
+
+// Whether the stamps could have been written one after another. `placed` is what `place` made of
+// them, which mostly saves looking up their meanings again.
+pub fn are_in_order(stamps: [Int], placed: [Int?], clock: WallClock, edge: Edge) -> Bool {
+  proved require is_placing(placed, stamps, clock, edge)
+  claim every times: List<Int> {
+    if could_be_times(stamps, times, clock, edge) { result }
+  }
+
+  prove every times: List<Int> {
+    if could_be_times(stamps, times, clock, edge) {
+      every at in 0..stamps.size { placed[at] is some(found) and found <= times[at] }
+    }
+  } by {
+    keeps_a_true_export(placed, stamps, times, clock, edge, stamps.size)
+  }
+
+  var latest = 0
+  for at, stamp in stamps {
+    invariant every times: List<Int> {
+      if could_be_times(stamps, times, clock, edge) { latest <= if at == 0 { 0 } else { times[at - 1] } }
+    }
+
+    latest = if placed[at] is some(instant) and instant > latest {
+      instant
+    } else {
+      meanings(stamp, clock, edge).first_where(instant => instant > latest) else return false
+    }
+  }
+
+  true
+}

@@ -2,6 +2,7 @@
 import ../reading/sheet { Row, Sheet, Step }
 import ./convention { Convention, Edge, Unit }
 import ./energy { Length, Reading, milliwatt_hour, watt_hour, worth }
+import ./overlaps
 import ./placing { Passes }
 import ./repeats
 import ./roof_size { RoofSize }
@@ -22,7 +23,14 @@ pub fn Span.end(self) -> Int { @start + @minutes }
 pub data Shifted { spans: List<Span>, left_out: List<Row> }
 
 // Why an export can't be read by a convention without losing one of its readings.
-pub type ClashKind = repeated_hour | skipped_time | two_values | too_large | over_size(watts: Int)
+pub type ClashKind =
+  | repeated_hour
+  | skipped_time
+  | two_values
+  | overlap
+  | too_large
+  | over_size(watts: Int)
+
 pub data Clash { kind: ClashKind, row: Row }
 
 // No roof makes 100 MWh in one reading, and under this limit no total can overflow.
@@ -123,6 +131,11 @@ fn place_rows(sheet: Sheet, convention: Convention, zone: WallClock) -> (List<Pl
     }
   } by {
     prove placing.is_placed_well(instants, at, stamps, clock, convention.edge)
+  }
+
+  if not placing.are_in_order(stamps, instants, clock, convention.edge)
+      and overlaps.first_line(sheet.rows, instants, sheet.step) is some(row) {
+    fail Clash { kind: :overlap, row }
   }
 
   check_left_over(left_over, kept, sheet, convention, clock, zone)
@@ -242,7 +255,7 @@ fn lengths(instants: [Int], step: Step, edge: Edge) -> List<Length> {
     invariant every done in 0..at { row_promises.is_length(found[done], instants, done, step) }
 
     distance = instants[at + 1] - instants[at]
-    found.push(if 2 * distance < 3 * interval { distance } else { interval })
+    found.push(if is_near(distance, interval) { distance } else { interval })
   }
 
   // The outermost reading has nothing beside it, and is taken to be like the one next to it.
@@ -254,9 +267,12 @@ fn lengths(instants: [Int], step: Step, edge: Edge) -> List<Length> {
   found
 }
 
+// Whether two readings that are `distance` apart have no gap between them.
+pub fn is_near(distance: Int, interval: Step) -> Bool { 2 * distance < 3 * interval }
+
 // What the logger was set to between each instant and the next. That's the usual interval, unless
 // the nearest steady runs on either side agree on another.
-fn intervals(instants: [Int], step: Step) -> List<Step> {
+pub fn intervals(instants: [Int], step: Step) -> List<Step> {
   claim result.size == max(instants.size - 1, 0)
   claim every at, interval in result { row_promises.is_interval(interval, instants, at, step) }
 

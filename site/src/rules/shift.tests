@@ -113,22 +113,27 @@ test "spans never overlap, and hold all of the energy" (
   edge: Edge,
   timebase: Timebase,
 ) {
-  distinct = Set.of(times)
-  var readings = "12:00=1 12:01=1"
-  for minute in distinct {
-    readings.add(" {minute / 60}:{(minute % 60).zero_pad(2)}={minute}")
-  }
+  for pasted in [times, times.sorted()] {
+    var readings = "12:00=1 12:01=1", total = 2
+    for minute in Set.of(pasted) {
+      readings.add(" {minute / 60}:{(minute % 60).zero_pad(2)}={minute}")
+      total += minute
+    }
 
-  var total = 2
-  for minute in distinct { total += minute }
-  found = spans(autumn, readings, timebase, edge: edge) catch _ {
-    // Scattered times may be too far apart to read at all.
-    expect Sheet.parse(export_of(autumn, readings)) fails :too_coarse(_)
-    return
-  }
+    found = spans(autumn, readings, timebase, edge: edge) catch problem {
+      // Scattered times may be too far apart to read at all, or go back over those above them.
+      if problem is Clash(clash) {
+        expect clash.kind == :overlap and pasted != times.sorted()
+      } else {
+        expect Sheet.parse(export_of(autumn, readings)) fails :too_coarse(_)
+      }
 
-  expect found.sum(span => span.2) == total
-  for at in 1..found.size { expect found[at - 1].0 + found[at - 1].1 <= found[at].0 }
+      continue
+    }
+
+    expect found.sum(span => span.2) == total
+    for at in 1..found.size { expect found[at - 1].0 + found[at - 1].1 <= found[at].0 }
+  }
 }
 
 test "an hour that's repeated before midnight, as in Chile, isn't dropped under another zone" {
