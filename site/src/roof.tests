@@ -251,3 +251,16 @@ test "an overlap is found below a coarser export, or one with the newest first" 
 test "one line between two others isn't an overlap" {
   expect complaint(in_watt_hours("12:00=1 12:15=1 12:30=1 12:45=1 12:05=1 12:15=1 12:20=1")) is none
 }
+
+test "a neighbor's zeros don't fill a gap that has sun on both sides" {
+  neighbor = energies("250|250|0|0|250|250")
+  aligned = table_of([energies("500|500|-|-|500|500"), neighbor])
+  expect afternoon(aligned, 4)[2..] == ["0 empty", "0 empty"]
+  expect GapList(aligned, ["A", "B"]).rows.map(row => row.outcome)
+    == ["Empty: no neighbor to go by"]
+
+  // 25 is just 5% of the best quarter hour.
+  dim = table_of([energies(each("500|25|-|-|500|500", "500|500|-|-|25|500")), neighbor])
+  expect afternoon(dim, 4)[2..] == ["0 estimated", "0 estimated"]
+  expect GapList(dim, ["A", "B"]).rows.map(row => row.outcome) == ["Filled from B"]
+}
