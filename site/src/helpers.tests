@@ -17,7 +17,9 @@ pub fn export_of(date: Str, readings: Str) -> Text {
 pub fn from_noon(values: Str, date: Str = "2026-07-01", separator: Str = ",") -> Text {
   var text = ""
   for at, value in values.split('|').list() {
-    if value != "-" { text.add("{date} {12 + at / 4}:{(at % 4 * 15).zero_pad(2)}{separator}{value}\n") }
+    if value != "-" {
+      text.add("{date} {12 + at / 4}:{(at % 4 * 15).zero_pad(2)}{separator}{value}\n")
+    }
   }
 
   text

@@ -216,7 +216,9 @@ pub fn are_in_order(stamps: [Int], placed: [Int?], clock: WallClock, edge: Edge)
   var latest = 0
   for at, stamp in stamps {
     invariant every times: List<Int> {
-      if could_be_times(stamps, times, clock, edge) { latest <= if at == 0 { 0 } else { times[at - 1] } }
+      if could_be_times(stamps, times, clock, edge) {
+        latest <= if at == 0 { 0 } else { times[at - 1] }
+      }
     }
 
     latest = if placed[at] is some(instant) and instant > latest {

@@ -33,8 +33,8 @@ pub fn enforce(spans: [Span], unit: Unit, size: RoofSize) {
   claim succeeds or fails Clash { kind: :over_size(_), .. }
 
   first = spans
-    .filter(span => exact_energy(span, unit).abs() > i128(size.units) * 2000 * span.minutes)
-    .min_by(span => span.row.line)
+      .filter(span => exact_energy(span, unit).abs() > i128(size.units) * 2000 * span.minutes)
+      .min_by(span => span.row.line)
     else return
   watts = Int(exact_energy(first, unit) / (first.minutes * figure.one))
   fail Clash { kind: :over_size(watts), row: first.row }

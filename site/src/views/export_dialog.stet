@@ -91,7 +91,12 @@ pub view ExportDialog(id: Text?, saved: Source, on.close) {
       <label>"Name" <input autofocus autocomplete="off" maxlength="60" value={edit @name}/></label>
       <label>
         "Size in kW"
-        <input inputmode="decimal" autocomplete="off" placeholder="Optional. It catches error codes." value={edit @size}/>
+        <input
+          inputmode="decimal"
+          autocomplete="off"
+          placeholder="Optional. It catches error codes."
+          value={edit @size}
+        />
       </label>
       <label>
         "Readings"
