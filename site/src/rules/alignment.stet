@@ -84,6 +84,7 @@ fn align_roof(
   claim promises.has_modest_estimates(result.entries)
   claim promises.lists_gaps(result, limit)
   claim promises.follows_neighbors(result, inputs[at], inputs, timeline.first)
+  claim promises.takes_no_zeros_in_sun(result, inputs, timeline.first)
 
   spans = inputs[at].spans
   filled = fill.fill(measured[at], measured, neighbors, limit)

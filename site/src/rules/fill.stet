@@ -35,6 +35,13 @@ pub fn fill(own: [Measured], roofs: [List<Measured>], neighbors: [Int], limit: I
     }
   }
 
+  // No gap with sun on both sides is filled from a neighbor that made nothing in it.
+  claim every listed in result.gaps {
+    if listed.1 is :filled(neighbor) and has_sun_around(own, listed.0) {
+      made_in(roofs[neighbor], listed.0) > 0
+    }
+  }
+
   // Every gap is listed, in order, and the list says what was really done.
   claim every gap: Gap {
     if is_gap(own, gap) {
@@ -127,6 +134,17 @@ pub spec fn scaled(theirs: Int, own_minutes: Int, scale: F64, ceiling: Int) -> I
   missing = quarter_hour - own_minutes.clamp(0, quarter_hour)
   (energy * scale).round().to_int_clamped(0, ceiling.clamp(0, Int.max_value())) * missing
     / quarter_hour
+}
+
+// The quarter hours just before and just after the gap both have over 5% of any other.
+pub spec fn has_sun_around(own: [Measured], gap: Gap) -> Bool {
+  0 < gap.from <= gap.to < own.size and every quarter in own {
+    20 * own[gap.from - 1].energy > quarter.energy and 20 * own[gap.to].energy > quarter.energy
+  }
+}
+
+pub spec fn made_in(theirs: [Measured], gap: Gap) -> Int {
+  theirs[gap.from..gap.to].sum(quarter => quarter.energy)
 }
 
 spec fn is_in_short_gap(own: [Measured], at: Int, limit: Int) -> Bool {

@@ -22,6 +22,7 @@ pub spec fn are_kept(
     and has_modest_estimates(roof.entries)
     and lists_gaps(roof, limit)
     and follows_neighbors(roof, input, inputs, timeline.first)
+    and takes_no_zeros_in_sun(roof, inputs, timeline.first)
 }
 
 // What a roof measured is all in its quarter hours, and all in its daily totals.
@@ -115,6 +116,24 @@ pub spec fn follows_neighbors(roof: Roof, input: Input, inputs: [Input], first: 
         and (input.neighbor else neighbor) == neighbor
         and is_shaped_like(roof.entries, listed.0, input.spans, inputs[neighbor].spans, first)
     }
+  }
+}
+
+// No gap with sun on both sides is filled from a neighbor that made nothing in it.
+pub spec fn takes_no_zeros_in_sun(roof: Roof, inputs: [Input], first: Int) -> Bool {
+  every listed in roof.gaps {
+    if listed.1 is :filled(neighbor) and has_sun_around(roof.entries, listed.0) {
+      0 <= neighbor < inputs.size
+        and energy_in(inputs[neighbor].spans, first + listed.0.from, first + listed.0.to) > 0
+    }
+  }
+}
+
+// The quarter hours just before and just after the gap both have over 5% of the roof's best.
+pub spec fn has_sun_around(entries: [Entry], gap: Gap) -> Bool {
+  0 < gap.from <= gap.to < entries.size and every entry in entries {
+    20 * entries[gap.from - 1].measured > entry.measured
+      and 20 * entries[gap.to].measured > entry.measured
   }
 }
 
