@@ -40,3 +40,14 @@ test "the example's outages are listed, apart from its nights, and lead to their
   tab.click("27 Oct 2026, 08:00")
   expect tab.is_visible("Tuesday 27 October 2026") and tab.count(css(".hole")) == 1
 }
+
+test "a chosen neighbor's zeros at midday are passed over" {
+  set_time_limit(120s)
+  tab = open_two_roofs()
+  add_plain_roof(tab, "Cedar", "11:45=100 12:00=200 12:15=0 12:30=0 12:45=200")
+  tab.type("Fill Ash from", "Cedar")
+  expect tab.texts(css(".gaps tbody td"))[3..] == ["Filled from Birch", "1,600.0"]
+  tab.click("Remove Birch")
+  tab.click("Remove")
+  expect tab.texts(css(".gaps tbody td"))[3..] == ["Empty: no neighbor to go by", ""]
+}

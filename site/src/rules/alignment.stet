@@ -12,7 +12,8 @@ import ./wall_clock { WallClock, day_minutes }
 
 part proofs/alignment
 
-// `neighbor` is the position of the roof that fills this one's gaps, or none for the best match.
+// `neighbor` is the position of the roof chosen to fill this one's gaps, or none for the best
+// match.
 pub data Input { spans: List<Span>, neighbor: Int? = none }
 
 // There's an entry for each quarter hour of the timeline, and a total for each of its days.
@@ -48,18 +49,12 @@ pub fn align(inputs: [Input], zone: WallClock, limit: Int) -> Alignment {
   measured = inputs.map(input => resample.resample(input.spans, timeline.first, timeline.size))
   curves = measured.map(quarters => curve(quarters))
   var roofs = List<Roof>()
-  for at, input in inputs {
+  for at in 0..inputs.size {
     invariant roofs.size == at and every done in 0..at {
       promises.are_kept(roofs[done], inputs[done], inputs, timeline, limit)
     }
 
-    neighbors = if input.neighbor is some(chosen) {
-      [chosen].list()
-    } else {
-      most_alike(at, curves)
-    }
-
-    roofs.push(align_roof(at, inputs, measured, neighbors, timeline, limit))
+    roofs.push(align_roof(at, inputs, measured, most_alike(at, curves), timeline, limit))
   }
 
   output = List.filled_by(timeline.size, at => measured.sum(quarters => quarters[at].energy))
@@ -76,7 +71,6 @@ fn align_roof(
 ) -> Roof {
   proved require 0 <= at < inputs.size and measured.size == inputs.size
   proved require every roof, input in inputs { is_resampled(measured[roof], input.spans, timeline) }
-  proved require every neighbor in neighbors { (inputs[at].neighbor else neighbor) == neighbor }
   claim promises.keeps_energy(result, inputs[at].spans)
   claim promises.has_quarters(result.entries, inputs[at].spans, timeline)
   claim promises.has_days(result, inputs[at].spans, timeline)
@@ -87,7 +81,7 @@ fn align_roof(
   claim promises.takes_no_zeros_in_sun(result, inputs, timeline.first)
 
   spans = inputs[at].spans
-  filled = fill.fill(measured[at], measured, neighbors, limit)
+  filled = fill.fill(measured[at], measured, neighbors, limit, chosen: inputs[at].neighbor)
   entries = entries_of(measured[at], filled.estimates)
   totals = daily_totals(entries, timeline)
   proof days_add_up(entries, spans, timeline)
@@ -109,6 +103,21 @@ fn align_roof(
         timeline,
       )
     }
+  }
+
+  prove every listed in filled.gaps {
+    promises.has_sun_around(entries, listed.0) == fill.has_sun_around(measured[at], listed.0)
+  } by {
+    sun_carries_over(entries, measured[at], filled.estimates, listed.0)
+  }
+
+  prove every listed in filled.gaps {
+    every other, input in inputs {
+      fill.made_in(measured[other], listed.0)
+        == energy_in(input.spans, timeline.first + listed.0.from, timeline.first + listed.0.to)
+    }
+  } by {
+    measured_adds_up(measured[other], input.spans, timeline, listed.0.from, listed.0.to)
   }
 
   Roof { spans, entries, totals, gaps: filled.gaps }

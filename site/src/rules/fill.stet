@@ -15,7 +15,14 @@ pub type Outcome = filled(neighbor: Int) | too_long | no_neighbor
 pub data Filled { estimates: List<Int?>, gaps: List<(Gap, Outcome)> }
 
 // Fills `own`'s gaps of at most `limit` quarter hours, each from the first of `neighbors` that can.
-pub fn fill(own: [Measured], roofs: [List<Measured>], neighbors: [Int], limit: Int) -> Filled {
+// If one is `chosen`, the others are tried only where its zeros are passed over.
+pub fn fill(
+  own: [Measured],
+  roofs: [List<Measured>],
+  neighbors: [Int],
+  limit: Int,
+  chosen: Int? = none,
+) -> Filled {
   require every neighbor in neighbors {
     0 <= neighbor < roofs.size and roofs[neighbor].size == own.size
   }
@@ -40,6 +47,10 @@ pub fn fill(own: [Measured], roofs: [List<Measured>], neighbors: [Int], limit: I
     if listed.1 is :filled(neighbor) and has_sun_around(own, listed.0) {
       made_in(roofs[neighbor], listed.0) > 0
     }
+  }
+
+  claim every listed in result.gaps {
+    if listed.1 is :filled(neighbor) { respects_choice(neighbor, chosen, own, roofs, listed.0) }
   }
 
   // Every gap is listed, in order, and the list says what was really done.
@@ -72,7 +83,13 @@ pub fn fill(own: [Measured], roofs: [List<Measured>], neighbors: [Int], limit: I
 
     if gap.size() > limit {
       gaps.push((gap, :too_long))
-    } else if choose_neighbor(own, roofs, neighbors, gap, ceiling) is some((neighbor, scale)) {
+    } else if choose_neighbor(
+      own,
+      roofs,
+      candidates(own, roofs, neighbors, chosen, gap, ceiling),
+      gap,
+      ceiling,
+    ) is some((neighbor, scale)) {
       for at in gap.from..gap.to {
         estimates[at] = estimate(own[at], roofs[neighbor][at], scale, ceiling)
       }
@@ -147,6 +164,23 @@ pub spec fn made_in(theirs: [Measured], gap: Gap) -> Int {
   theirs[gap.from..gap.to].sum(quarter => quarter.energy)
 }
 
+// Another neighbor stands in only if the chosen one's readings came to nothing, with sun around.
+pub spec fn respects_choice(
+  neighbor: Int,
+  chosen: Int?,
+  own: [Measured],
+  roofs: [List<Measured>],
+  gap: Gap,
+) -> Bool {
+  wanted = chosen else neighbor
+  wanted == neighbor
+    or (0 <= wanted < roofs.size
+      and roofs[wanted].size == own.size
+      and has_sun_around(own, gap)
+      and made_in(roofs[wanted], gap) <= 0
+      and any at in gap.from..gap.to { roofs[wanted][at].minutes > 0 })
+}
+
 spec fn is_in_short_gap(own: [Measured], at: Int, limit: Int) -> Bool {
   any gap: Gap {
     is_gap(own, gap) and gap.from <= at < gap.to and gap.to - gap.from <= limit
@@ -186,10 +220,35 @@ fn find_gaps(own: [Measured]) -> List<Gap> {
 fn best_quarter(own: [Measured]) -> Int {
   claim result >= 0
   claim result == 0 or any quarter in own { quarter.energy == result }
+  claim every quarter in own { quarter.energy <= result }
 
   var best = 0
   for quarter in own { best = max(best, quarter.energy) }
   best
+}
+
+// The neighbors that may fill a gap, in order.
+fn candidates(
+  own: [Measured],
+  roofs: [List<Measured>],
+  neighbors: [Int],
+  chosen: Int?,
+  gap: Gap,
+  ceiling: Int,
+) -> List<Int> {
+  is_sunny = 20 * min(own[gap.from - 1].energy, own[gap.to].energy) > ceiling
+  believed = neighbors.filter(
+    neighbor => not (is_sunny and says_nothing_was_made(roofs[neighbor][gap.from..gap.to]))
+  )
+  if chosen is some(wanted) and (believed.has(wanted) or not neighbors.has(wanted)) {
+    believed.filter(neighbor => neighbor == wanted)
+  } else {
+    believed
+  }
+}
+
+fn says_nothing_was_made(quarters: [Measured]) -> Bool {
+  quarters.any(quarter => quarter.minutes > 0) and quarters.sum(quarter => quarter.energy) <= 0
 }
 
 fn choose_neighbor(

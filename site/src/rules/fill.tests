@@ -83,3 +83,22 @@ test "a gap gets its sunlight from a neighbor that saw it, and never zeros from 
   expect estimates(fill(own, roofs, [0, 1], 32))[from..to] == sun[from..to]
   if outage == :all_along { expect fill(own, roofs, [0], 32).gaps[0].1 == :no_neighbor }
 }
+
+test "with sun on both sides, even a chosen neighbor's zeros give way to another's readings" {
+  (own, on) = (roof([100, -1, -1, 100]), roof([10, 5, 6, 10]))
+  off = roof([10, 0, each(0, -1), 10])
+  expect estimates(fill(own, [off, on], [1, 0], 4, chosen: 0)) == [-1, 50, 60, -1]
+  expect fill(own, [off], [0], 4, chosen: 0).gaps[0].1 == :no_neighbor
+}
+
+test "a chosen neighbor gives way for no other reason" {
+  on = roof([10, 5, 6, 10])
+  for (own, chosen, outcome) in [
+    ([100, -1, -1, 100], [10, -1, -1, 10], Outcome.no_neighbor),
+    ([100, -1, -1, 100], [10, 1, -1, 10], Outcome.no_neighbor),
+    ([100, -1, -1, 100], [10, 1, 0, 10], Outcome.filled(0)),
+    ([100, -1, -1, 5], [10, 0, 0, 10], Outcome.filled(0)),
+  ] {
+    expect fill(roof(own), [roof(chosen), on], [1, 0], 4, chosen: 0).gaps[0].1 == outcome
+  }
+}

@@ -108,15 +108,25 @@ spec fn is_listed_truly(gap: Gap, outcome: Outcome, entries: [Entry], limit: Int
     and every at in gap.from..gap.to { (entries[at].mark == :estimated) == (outcome is :filled(_)) }
 }
 
-// A gap is filled from the neighbor that was chosen, if one was.
+// A gap is filled from the neighbor that was chosen, if one was and it isn't passed over.
 pub spec fn follows_neighbors(roof: Roof, input: Input, inputs: [Input], first: Int) -> Bool {
   every listed in roof.gaps {
     if listed.1 is :filled(neighbor) {
+      wanted = input.neighbor else neighbor
       0 <= neighbor < inputs.size
-        and (input.neighbor else neighbor) == neighbor
+        and (wanted == neighbor
+          or (0 <= wanted < inputs.size
+            and is_passed_over(roof.entries, listed.0, inputs[wanted].spans, first)))
         and is_shaped_like(roof.entries, listed.0, input.spans, inputs[neighbor].spans, first)
     }
   }
+}
+
+// The gap has sun on both sides, and the neighbor has readings in it that come to nothing.
+pub spec fn is_passed_over(entries: [Entry], gap: Gap, theirs: [Span], first: Int) -> Bool {
+  has_sun_around(entries, gap)
+    and energy_in(theirs, first + gap.from, first + gap.to) <= 0
+    and any at in gap.from..gap.to { minutes_in(theirs, first + at) > 0 }
 }
 
 // No gap with sun on both sides is filled from a neighbor that made nothing in it.

@@ -56,3 +56,25 @@ proof fn shape_carries_over(
     }
   }
 }
+
+proof fn sun_carries_over(entries: [Entry], measured: [Measured], estimates: [Int?], gap: Gap) {
+  require are_entries_of(entries, measured, estimates)
+  claim promises.has_sun_around(entries, gap) == fill.has_sun_around(measured, gap)
+
+  prove every at in 0..entries.size { entries[at].measured == measured[at].energy }
+}
+
+proof fn measured_adds_up(
+  quarters: [Measured],
+  spans: [Span],
+  timeline: Timeline,
+  from: Int,
+  to: Int,
+) {
+  require is_resampled(quarters, spans, timeline) and 0 <= from <= to <= quarters.size
+  claim quarters[from..to].sum(quarter => quarter.energy)
+    == energy_in(spans, timeline.first + from, timeline.first + to)
+  decreases to - from
+
+  if from < to { measured_adds_up(quarters, spans, timeline, from, to - 1) }
+}
