@@ -264,3 +264,8 @@ test "a neighbor's zeros don't fill a gap that has sun on both sides" {
   expect afternoon(dim, 4)[2..] == ["0 estimated", "0 estimated"]
   expect GapList(dim, ["A", "B"]).rows.map(row => row.outcome) == ["Filled from B"]
 }
+
+test "output that's written as negative is refused, but a standby's draw is kept" {
+  expect Sheet.parse(powers("-2000|-2000|-2000|-2000")) fails _
+  expect first_day_total(table_of([powers("-2|-2|2000|-2")])) == "498.500"
+}
