@@ -349,3 +349,18 @@ test "titles above the headings change nothing" (chosen: List<u8>) {
   expect readings_in(sheet) == readings_in(Sheet.parse(plain))
   expect sheet.heading == "Energy (Wh)" and sheet.skipped_lines.is_empty()
 }
+
+test "an export is refused just if its numbers add up to less than zero" (
+  amounts: List<i32>,
+  nudge: i8,
+) {
+  // The last number brings the sum to within a few thousandths of zero.
+  drawn = [0].list() + amounts[..min(amounts.size, 6)].map(amount => Int(amount))
+  all = drawn + [nudge % 3 - drawn.sum()]
+  text = helpers.from_noon(all.map(amount => (F64(amount) / 1000.0).to_fixed(3)).join("|"))
+  if all.sum() < 0 {
+    expect Sheet.parse(text) fails _
+  } else {
+    expect readings_in(Sheet.parse(text)).map(reading => reading.1) == all
+  }
+}

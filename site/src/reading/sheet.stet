@@ -74,6 +74,8 @@ pub fn Sheet.read(layout: Layout, column: Int? = none, order: DateOrder? = none)
     has_every_line(result.rows, result.skipped_lines, layout.body)
   }
 
+  claim if succeeds { result.rows.sum(row => row.figure) >= 0 }
+
   if layout.line_with_split_number() is some(line) { fail Unreadable.split_number(line) }
   columns = number_columns(layout)
   chosen = columns.first_where(other => other.index == column)
