@@ -49,6 +49,7 @@ pub fn unreadable(problem: Unreadable) -> Text {
     :too_coarse(minutes) =>
       "These readings are {wording.length(minutes)} apart. They need to be hourly or finer."
     :running_total => "This column keeps rising, like a meter's running total. It needs the power or the energy of each interval."
+    :negative_output => "These numbers add up to less than zero. Output must be positive, so turn their signs over, or choose another column."
     :mixed_stamps =>
       "Some of these stamps give an offset from UTC, and some don't. Add them as two roofs."
     :too_long =>

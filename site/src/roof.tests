@@ -65,10 +65,12 @@ table night_in(night: Night) -> (Str, Str) {
 data Jumble { step: u8, readings: List<(i8, i32)> }
 
 fn Jumble.text(self, start: Int) -> Text {
+  // An export that adds up to less than zero wouldn't get as far as the stages.
+  sign = if @readings.sum(reading => Int(reading.1) / 1000) < 0 { -1 } else { 1 }
   var text = "", stamp = start
   for (drift, figure) in @readings {
     stamp += Int(@step % 60) + 1 + (if drift % 4 == 0 { Int(drift) } else { 0 })
-    text.add("{wording.universal(stamp).replace("Z", "")},{figure / 1000}\n")
+    text.add("{wording.universal(stamp).replace("Z", "")},{sign * (figure / 1000)}\n")
   }
 
   text
@@ -266,6 +268,6 @@ test "a neighbor's zeros don't fill a gap that has sun on both sides" {
 }
 
 test "output that's written as negative is refused, but a standby's draw is kept" {
-  expect Sheet.parse(powers("-2000|-2000|-2000|-2000")) fails _
+  expect Sheet.parse(powers("-2000|-2000|-2000|-2000")) fails :negative_output
   expect first_day_total(table_of([powers("-2|-2|2000|-2")])) == "498.500"
 }

@@ -359,7 +359,7 @@ test "an export is refused just if its numbers add up to less than zero" (
   all = drawn + [nudge % 3 - drawn.sum()]
   text = helpers.from_noon(all.map(amount => (F64(amount) / 1000.0).to_fixed(3)).join("|"))
   if all.sum() < 0 {
-    expect Sheet.parse(text) fails _
+    expect Sheet.parse(text) fails :negative_output
   } else {
     expect readings_in(Sheet.parse(text)).map(reading => reading.1) == all
   }

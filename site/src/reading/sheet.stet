@@ -19,6 +19,14 @@ pub fn Row.stamp_by(self, timebase: Timebase) -> Int {
   if timebase == :universal { @plain_stamp() } else { @stamp }
 }
 
+pub fn sum_of(rows: [Row]) -> i128 {
+  claim result == rows.sum(row => row.figure)
+
+  var sum: i128 = 0
+  for row in rows { sum += row.figure }
+  sum
+}
+
 // The usual number of minutes between two readings.
 pub type Step = Int where 1 <= it <= hour
 
@@ -47,6 +55,7 @@ pub type Unreadable =
   | one_reading
   | too_coarse(minutes: Int)
   | running_total
+  | negative_output
   | mixed_stamps
   | too_long
 
@@ -98,6 +107,7 @@ pub fn Sheet.read(layout: Layout, column: Int? = none, order: DateOrder? = none)
   (first_stamp, last_stamp) = (stamps.min() else 0, stamps.max() else 0)
   if last_stamp - first_stamp > most_days * day_minutes { fail Unreadable.too_long }
   if is_running_total(rows.sorted_by(row => row.stamp)) { fail Unreadable.running_total }
+  if sum_of(rows) < 0 { fail Unreadable.negative_output }
   stamp_heading = layout.stamps.text_in(layout.headings)
   Sheet {
     rows,

@@ -1,5 +1,5 @@
 // What an export comes to by its own rows, for the treasurer to set beside what's on the timeline.
-import ../reading/sheet { Row, Sheet }
+import ../reading/sheet { Sheet, sum_of }
 import ./convention { Unit }
 import ./energy { milliwatt_hour, worth }
 import ./shift { Shifted, Span }
@@ -14,7 +14,7 @@ pub fn energy_in_export(sheet: Sheet, shifted: Shifted, unit: Unit) -> Int {
       .floor_div(milliwatt_hour)
   }
 
-  var parts = figures(sheet.rows) - figures(shifted.left_out)
+  var parts = sum_of(sheet.rows) - sum_of(shifted.left_out)
   if unit.is_power {
     parts *= sheet.step
     for at, span in shifted.spans {
@@ -35,14 +35,6 @@ pub fn energy_in_export(sheet: Sheet, shifted: Shifted, unit: Unit) -> Int {
   )
   proof worth_adds_up(shifted.spans, unit)
   Int(parts.floor_div(unit.divisor))
-}
-
-fn figures(rows: [Row]) -> i128 {
-  claim result == rows.sum(row => row.figure)
-
-  var sum: i128 = 0
-  for row in rows { sum += row.figure }
-  sum
 }
 
 proof fn worth_adds_up(spans: [Span], unit: Unit) {
