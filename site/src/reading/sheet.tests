@@ -150,3 +150,10 @@ test "a title's date, in the stamps' own column, isn't taken for a reading's" {
   text = "01.08.2026 09:30;Plant 7\nTime;Energy (Wh)\n01.07.2026 12:00;950\n01.07.2026 12:15;990"
   expect Layout.find(text)?.date_order() is none and Sheet.parse(text).heading == "Energy (Wh)"
 }
+
+test "with no headings, a number that may be cut at its comma is refused" {
+  expect Sheet.parse("2026-07-01 12:00,0,75\n2026-07-01 12:15,0,80") fails _
+  expect Sheet.parse("2026-07-01 12:00,0.75\n2026-07-01 12:15,0.80").rows
+      .map(row => Int(row.figure))
+    == [750_000, 800_000]
+}
