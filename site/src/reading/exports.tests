@@ -66,14 +66,24 @@ fn Style.line(self, cells: [Text]) -> Text {
 // Whether this cell would fall in two.
 fn Style.splits(self, cell: Str) -> Bool { not @is_quoted and cell.contains(@separator.text) }
 
+// What's above the readings.
+type Top = headings | title | stamp_heading_alone | nothing
+
 test "a number is read whole, whatever its marks and whatever is between the cells" (
   style: Style,
   amounts: List<u32>,
   has_status: Bool,
+  top: Top,
 ) {
   (truth, width) = (afternoon(amounts), if has_status { 3 } else { 2 })
   headings: List<Text> = ["Time", "Power (W)", "Status"]
-  var text = style.line(headings[..width])
+  var text: Text = match top {
+    :headings => style.line(headings[..width])
+    :title => "Plant 7\n"
+    :stamp_heading_alone => style.line(headings[..1])
+    :nothing => ""
+  }
+
   for (stamp, amount) in truth {
     text.add(style.line([plain_stamp(stamp), style.number(amount), "ok"][..width]))
   }
@@ -84,6 +94,25 @@ test "a number is read whole, whatever its marks and whatever is between the cel
   }
 
   expect readings_in(sheet) == truth
+}
+
+test "with no headings, two cells are refused just if they could be one number" {
+  (above, stamp) = ("1782900000,7\n", "1782900900")
+  for cells in [
+    "0,75", "-0,75", "1,250", "1,250.5", "1,250,000", "1.250,5", "1 250,5", "0,75 kWh", "0.5,3,25",
+  ] {
+    expect Sheet.parse("{above}{stamp},{cells}") fails _
+  }
+
+  for cells in [
+    "0.75,230", "75,2.5", "75,-2", "75,ok", "75,", "75,,2", "75, 2", "\"0,75\"", "75,12:30",
+    "75,2026-07-01",
+  ] {
+    expect Sheet.parse("{above}{stamp},{cells}") succeeds
+  }
+
+  expect Sheet.parse("0,75,2026-07-01 12:00,ok\n0,80,2026-07-01 12:15,ok") fails _
+  expect Sheet.parse("2026-07-01 12:00;0;75\n2026-07-01 12:15;0;80") succeeds
 }
 
 table Interval | minutes: Int {
