@@ -238,3 +238,14 @@ test "a size is a number above zero, and may have decimals" {
   tab.click("Cancel")
   expect tab.is_visible("9.805 kW · 3 readings, every 15 min")
 }
+
+test "the form asks for headings, and for positive output" {
+  set_time_limit(120s)
+  tab = open_page()
+  add_roof(tab, "Ash", from_noon("0,75|0,80"))
+  expect tab.has_text(css("dialog .alert"), "Line 1 could have a number that's cut in two")
+  expect tab.has_text(css("dialog .alert"), "Add a line of headings")
+  tab.type("Readings", with_watts("-2000|-2000|-2000|-2000"))
+  tab.click("Add roof")
+  expect tab.has_text(css("dialog .alert"), "Output must be positive") and tab.is_visible("Example")
+}

@@ -41,6 +41,7 @@ pub fn unreadable(problem: Unreadable) -> Text {
     :no_stamps => "No readings were found. Each line needs a date, a time and a number, as in 2026-10-25 13:15,840."
     :no_numbers => "There are times here, but no numbers beside them."
     :split_number(line) => "Line {line} has more cells than there are headings, as when a number has a comma in it. Put semicolons between the cells, or give each column a heading."
+    :needs_headings(line) => "Line {line} could have a number that's cut in two at its comma, as 0,75 would be. Add a line of headings above the readings, with one for each column."
     :other_headings(line) => "Line {line} looks like the start of another export, with other headings. If its columns mean the same, delete that line. If not, add it as a roof of its own."
     :other_unit(heading) => "This column is headed “{heading}”. It needs to be in W, kW, Wh or kWh."
     :mixed_marks => "Some of these numbers have a decimal point and some a decimal comma, so 1,234 could be read two ways. Write them all one way."

@@ -101,7 +101,7 @@ test "with no headings, two cells are refused just if they could be one number" 
   for cells in [
     "0,75", "-0,75", "1,250", "1,250.5", "1,250,000", "1.250,5", "1 250,5", "0,75 kWh", "0.5,3,25",
   ] {
-    expect Sheet.parse("{above}{stamp},{cells}") fails _
+    expect Sheet.parse("{above}{stamp},{cells}") fails :needs_headings(2)
   }
 
   for cells in [
@@ -111,7 +111,7 @@ test "with no headings, two cells are refused just if they could be one number" 
     expect Sheet.parse("{above}{stamp},{cells}") succeeds
   }
 
-  expect Sheet.parse("0,75,2026-07-01 12:00,ok\n0,80,2026-07-01 12:15,ok") fails _
+  expect Sheet.parse("0,75,2026-07-01 12:00,ok\n0,80,2026-07-01 12:15,ok") fails :needs_headings(1)
   expect Sheet.parse("2026-07-01 12:00;0;75\n2026-07-01 12:15;0;80") succeeds
 }
 

@@ -114,12 +114,43 @@ fn stamp_columns(line: Line) -> StampColumns? {
 // by being too few.
 pub fn Layout.line_with_split_number(self) -> Int? {
   numbers_from = @stamps.first + @stamps.count
-  if @separator != ',' or @headings.width() <= numbers_from { return none }
+  if @separator != ',' or not @has_headings() { return none }
   @body.first_where(line => {
     line.cells.size > @headings.cells.size
       and line.width() > @headings.width()
       and line.has_split_number(numbers_from)
   })?.number
+}
+
+// With no headings to count, any two cells that would make one number are in doubt.
+pub fn Layout.line_needing_headings(self) -> Int? {
+  if @separator != ',' or @has_headings() { return none }
+  @body.first_where(line => {
+    [(0, @stamps.first), (@stamps.first + @stamps.count, line.cells.size)].any(
+      ((from, to)) => line.could_join(from, min(to, line.cells.size))
+    )
+  })?.number
+}
+
+// A title doesn't reach as far as the numbers.
+fn Layout.has_headings(self) -> Bool { @headings.width() > @stamps.first + @stamps.count }
+
+// A unit may follow the digits. The marks of a date or a time are kept, so that one isn't a number.
+const number_or_stamp = ascii_set("0123456789.:/-")
+
+fn Line.could_join(self, from: Int, to: Int) -> Bool {
+  for column in from..to - 1 {
+    (front, back) = (@cells[column], @cells[column + 1])
+    if front.is_empty() or not front[front.size - 1].is_digit() or not begins_with_digit(back) {
+      continue
+    }
+
+    if figure.is_number("{front.trim()},{back[..back.bytes.skip(0, number_or_stamp)]}") {
+      return true
+    }
+  }
+
+  false
 }
 
 // Exports that are pasted together may differ in their units, their clocks or the order of their

@@ -48,6 +48,7 @@ pub type Unreadable =
   | no_stamps
   | no_numbers
   | split_number(line: Int)
+  | needs_headings(line: Int)
   | other_headings(line: Int)
   | other_unit(heading: Text)
   | mixed_marks
@@ -86,6 +87,7 @@ pub fn Sheet.read(layout: Layout, column: Int? = none, order: DateOrder? = none)
   claim if succeeds { result.rows.sum(row => row.figure) >= 0 }
 
   if layout.line_with_split_number() is some(line) { fail Unreadable.split_number(line) }
+  if layout.line_needing_headings() is some(line) { fail Unreadable.needs_headings(line) }
   columns = number_columns(layout)
   chosen = columns.first_where(other => other.index == column)
     else columns.first()

@@ -152,7 +152,7 @@ test "a title's date, in the stamps' own column, isn't taken for a reading's" {
 }
 
 test "with no headings, a number that may be cut at its comma is refused" {
-  expect Sheet.parse("2026-07-01 12:00,0,75\n2026-07-01 12:15,0,80") fails _
+  expect Sheet.parse("2026-07-01 12:00,0,75\n2026-07-01 12:15,0,80") fails :needs_headings(1)
   expect Sheet.parse("2026-07-01 12:00,0.75\n2026-07-01 12:15,0.80").rows
       .map(row => Int(row.figure))
     == [750_000, 800_000]
