@@ -271,3 +271,19 @@ test "output that's written as negative is refused, but a standby's draw is kept
   expect Sheet.parse(powers("-2000|-2000|-2000|-2000")) fails :negative_output
   expect first_day_total(table_of([powers("-2|-2|2000|-2")])) == "498.500"
 }
+
+test "an estimate is scaled by the hour on either side, before the day" {
+  aligned = table_of([
+    energies("900|900|200|200|200|200|-|200|200|200|200"),
+    energies(List.filled(11, "100").join("|")),
+  ])
+  expect afternoon(aligned, 7)[6] == "200 estimated"
+}
+
+test "an estimate is scaled by the week, if the day was too dark" {
+  aligned = table_of([
+    energies("600|600|600") + from_noon("0|-|0", date: "2026-07-04"),
+    energies("200|200|200") + from_noon("0|100|0", date: "2026-07-04"),
+  ])
+  expect afternoon(aligned, 2, day: 3)[1] == "300 estimated"
+}

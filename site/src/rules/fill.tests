@@ -102,3 +102,21 @@ test "a chosen neighbor gives way for no other reason" {
     expect fill(roof(own), [roof(chosen), on], [1, 0], 4, chosen: 0).gaps[0].1 == outcome
   }
 }
+
+test "the scale comes from the nearest of an hour, a day and a week that had light" {
+  middle = 700
+  (distance, side) = (each(1, 4, 5, 96, 97, 672, 673), each(-1, 1))
+  var own = List.filled(2 * middle, 0), theirs = List.filled(2 * middle, 0)
+  (own[middle], theirs[middle]) = (-1, 100)
+
+  // This roof makes twice as much at that distance, and eight times just past each reach beyond it.
+  (own[middle + side * distance], theirs[middle + side * distance]) = (200, 100)
+  for reach in [4, 96, 672] {
+    if reach >= distance {
+      (own[middle - side * (reach + 1)], theirs[middle - side * (reach + 1)]) = (800, 100)
+    }
+  }
+
+  expect estimates(fill(roof(own), [roof(theirs)], [0], 1))[middle]
+    == if distance <= 672 { 200 } else { -1 }
+}
