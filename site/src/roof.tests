@@ -287,3 +287,12 @@ test "an estimate is scaled by the week, if the day was too dark" {
   ])
   expect afternoon(aligned, 2, day: 3)[1] == "300 estimated"
 }
+
+test "an outage isn't counted as measured because steady runs further off were coarser" {
+  minutes = List.filled_by(12, at => at * 30)
+    + List.filled_by(40, at => 360 + at * 15).filter(minute => minute != 660)
+    + List.filled_by(12, at => 960 + at * 30)
+  readings = minutes.map(minute => "{wording.time(minute)}=1000").join(" ")
+  aligned = table_of(["Time,Power (W)\n" + helpers.export_of("2026-07-01", readings)])
+  expect aligned.roofs[0].entries[44].mark == :empty and first_day_total(aligned) == "21,750.000"
+}

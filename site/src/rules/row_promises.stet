@@ -151,11 +151,22 @@ pub spec fn is_length(minutes: Int, instants: [Int], at: Int, step: Step) -> Boo
   }
 }
 
-// It's the usual interval, or one that the logger kept steadily both before and after `at`.
+// It's the usual interval, or the one that the nearest steady runs on both sides of `at` keep.
 pub spec fn is_interval(interval: Step, instants: [Int], at: Int, step: Step) -> Bool {
-  interval == step
-    or ((any before in 0..=at { is_steady_at(interval, instants, before) })
-      and any after in at..instants.size - 1 { is_steady_at(interval, instants, after) })
+  interval == step or any before in 0..=at {
+    any after in at..instants.size - 1 { are_nearest_runs(interval, instants, before, after) }
+  }
+}
+
+// Both are in steady runs of this interval, and there's no other steady run between them.
+pub spec fn are_nearest_runs(interval: Step, instants: [Int], before: Int, after: Int) -> Bool {
+  is_steady_at(interval, instants, before)
+    and is_steady_at(interval, instants, after)
+    and every between in before + 1..after { is_unsteady_at(instants, between) }
+}
+
+pub spec fn is_unsteady_at(instants: [Int], at: Int) -> Bool {
+  every interval: Step { not is_steady_at(interval, instants, at) }
 }
 
 pub spec fn is_steady_at(interval: Step, instants: [Int], at: Int) -> Bool {
@@ -170,4 +181,13 @@ pub spec fn is_steady(instants: [Int], from: Int, to: Int) -> Bool {
   0 <= from and from + steady_run <= to < instants.size and every at in from..to {
     instants[at + 1] - instants[at] == instants[from + 1] - instants[from]
   }
+}
+
+// If the distance changes at `from` and again at `to`, too soon, no steady run has a part between.
+pub proof fn short_run_is_unsteady(instants: [Int], from: Int, to: Int, at: Int) {
+  require 0 <= from <= at < to < instants.size and to - from < steady_run
+  require from == 0 or instants[from] - instants[from - 1] != instants[from + 1] - instants[from]
+  require to == instants.size - 1
+    or instants[to] - instants[to - 1] != instants[to + 1] - instants[to]
+  claim is_unsteady_at(instants, at)
 }
