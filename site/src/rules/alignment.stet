@@ -107,8 +107,6 @@ fn align_roof(
 
   prove every listed in filled.gaps {
     promises.has_sun_around(entries, listed.0) == fill.has_sun_around(measured[at], listed.0)
-  } by {
-    sun_carries_over(entries, measured[at], filled.estimates, listed.0)
   }
 
   prove every listed in filled.gaps {

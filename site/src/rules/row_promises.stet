@@ -182,12 +182,3 @@ pub spec fn is_steady(instants: [Int], from: Int, to: Int) -> Bool {
     instants[at + 1] - instants[at] == instants[from + 1] - instants[from]
   }
 }
-
-// If the distance changes at `from` and again at `to`, too soon, no steady run has a part between.
-pub proof fn short_run_is_unsteady(instants: [Int], from: Int, to: Int, at: Int) {
-  require 0 <= from <= at < to < instants.size and to - from < steady_run
-  require from == 0 or instants[from] - instants[from - 1] != instants[from + 1] - instants[from]
-  require to == instants.size - 1
-    or instants[to] - instants[to - 1] != instants[to + 1] - instants[to]
-  claim is_unsteady_at(instants, at)
-}

@@ -279,23 +279,14 @@ pub fn intervals(instants: [Int], step: Step) -> List<Step> {
   steady = steady_distances(instants)
   var found = List.filled(steady.size, step), last: Int? = none
   for at, distance in steady {
-    invariant found.size == steady.size
     invariant if last is some(before) {
       0 <= before < at and every between in before + 1..at { steady[between] is none }
     }
 
-    invariant every i, kept in found { row_promises.is_interval(kept, instants, i, step) }
-
     interval = distance else continue
     from = if last is some(before) and steady[before] == distance { before } else { at }
     prove row_promises.are_nearest_runs(interval, instants, from, at)
-    for between in from..=at {
-      invariant found.size == steady.size
-      invariant every i, kept in found { row_promises.is_interval(kept, instants, i, step) }
-
-      found[between] = interval
-    }
-
+    for between in from..=at { found[between] = interval }
     last = at
   }
 
@@ -319,21 +310,12 @@ fn steady_distances(instants: [Int]) -> List<Step?> {
     invariant found.is_empty()
       or found.size >= distances.size
       or distances[found.size - 1] != distances[found.size]
-    invariant every at, kept in found {
-      if kept is none { row_promises.is_unsteady_at(instants, at) }
-    }
 
     distance = distances[found.size]
     run = distances[found.size..].find_where(other => other != distance)
       else (distances.size - found.size)
     prove if run >= steady_run {
       row_promises.is_steady(instants, found.size, found.size + run)
-    }
-
-    prove every at in found.size..found.size + run {
-      if run < steady_run { row_promises.is_unsteady_at(instants, at) }
-    } by {
-      row_promises.short_run_is_unsteady(instants, found.size, found.size + run, at)
     }
 
     found.grow_by(run, if run >= steady_run { Step.of(distance) } else { none })

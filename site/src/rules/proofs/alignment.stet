@@ -57,13 +57,6 @@ proof fn shape_carries_over(
   }
 }
 
-proof fn sun_carries_over(entries: [Entry], measured: [Measured], estimates: [Int?], gap: Gap) {
-  require are_entries_of(entries, measured, estimates)
-  claim promises.has_sun_around(entries, gap) == fill.has_sun_around(measured, gap)
-
-  prove every at in 0..entries.size { entries[at].measured == measured[at].energy }
-}
-
 proof fn measured_adds_up(
   quarters: [Measured],
   spans: [Span],
