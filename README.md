@@ -11,30 +11,12 @@ It's written in Stet, whose pages are experimental, and has been tried only in C
     stet prove          # proves the claims
     stet release        # writes the site to site/dist
 
-## Questions for the owner
-
-The brief doesn't settle these, and each can put a wrong figure in the table without a warning.
-
-1. **Should a figure that's far too large be held back?** An inverter's error code of 65535 counts as
-   65 kW. Only a reading over 100 MWh is stopped. Doing better needs each roof's size.
-2. **Should an export that gives its output as negative be turned over?** Now its totals are negative,
-   and its gaps are filled with zeros.
-3. **Is every second reading missing, or was the logger reset?** Eight such gaps in a row are taken for
-   a longer interval, even if the lines are there and blank. An export of energy then lacks half of it,
-   marked only as "spread". Calling them gaps would break a sheet whose hourly column has blanks between.
-4. **Should a neighbor's zeros fill a gap at midday,** if it ran before and after, and no other roof
-   can say better? They do, as is right for a power cut. The gap could stay empty instead.
-5. **Should two overlapping exports with different stamps be refused,** as with 12:00 and 12:15 in one,
-   and 12:05 and 12:20 in the other? Their energy is added, as is right for two inverters on one roof.
-6. **Should the page ask about text that can be read two ways?** One winter day of a total since
-   midnight passes for each interval's energy. 26-07-01 is read as 26 July 2001. With commas between
-   the cells and no headings, 0,75 is read as two columns.
-
 ## Using it
 
 The page opens on an example, which your first roof replaces.
 
-1. **Add a roof,** by pasting its export or opening the file. Check the time zone at the top.
+1. **Add a roof,** by pasting its export or opening the file. Give its size if you know it, so that
+   an error code is caught. Check the time zone at the top.
 2. **Check its card.** Each suggestion gives its reasons, and one that's weak is called a guess. You
    can overrule any of them, and the other suggestions then take your choice as true. The chart's tabs
    show a day at each stage, beside the other roofs' curve.
@@ -42,23 +24,61 @@ The page opens on an example, which your first roof replaces.
 4. **Download the table.** It has a row for each quarter hour, and a total after each day, so filter
    by its first column before adding one up.
 
+## Where it stops you
+
+The page would rather stop you than give a wrong total.
+
+- **A reading of more than twice the roof's size** holds the roof back, whatever its sign. That goes
+  by its average power, and the card names the first such line and its kW. The size is optional, and is
+  a number of kW above zero, with a point or a comma before any decimals. It changes no suggestion.
+- **Two exports that overlap with different stamps** hold the roof back, once two lines in a row each
+  fall strictly between two readings above that have no gap between them. The card names the first.
+  Each run of three lines or more that goes one way in time is judged by its own interval. Exact
+  copies, lines that fill a gap, and the repeated hour's second pass aren't an overlap. Add two
+  inverters as two roofs.
+- **A neighbor that made nothing doesn't fill a gap with sun on both sides,** which means over 5% of
+  this roof's best quarter hour, both just before and just after. If it's the neighbor that you chose,
+  the others are tried, the best match first. If none can fill the gap, it stays empty and is listed.
+- **An export whose numbers add up to less than zero** is refused. Otherwise negative readings are kept.
+- **An export with commas between its cells and no headings** is refused if two cells side by side
+  could be one number, as in 0,75 or 500,230, even if they're quoted. Give it a line of headings.
+
+### What can still give a wrong figure without a warning
+
+- Without a size, an error code of 65535 counts as 65 kW, and only a reading over 100 MWh is stopped.
+  With one, a code that comes to twice the size or less still counts.
+- Overlapping exports with different stamps count twice if their lines were sorted together, or if no
+  two lines in a row fall in the overlap.
+- Eight alternate blanks in a row are taken for a longer interval. An export of energy then lacks half
+  of it, marked only as "spread".
+- 26-07-01 is read as 26 July 2001.
+- A short running total, such as one winter day's since midnight, can pass for each interval's energy.
+- Under a wrong clock or zone, a repeated hour can pass for copies if it's beside an overlap of two
+  exports whose lines were then sorted together.
+- Between commas, an unquoted 0,75 is still cut in two if the headings have a cell to spare for the 75.
+- A neighbor's zeros still fill a gap that has 5% or less on one side, as at dawn.
+
 ## Its rules
 
 The proofs run from an export's rows, once its text has been read, to the table that the page holds.
 
 | Rule | What's proved | What's only tested |
 |-|-|-|
-| Resampling keeps each roof's measured watt-hours exactly. | Each row becomes one reading, at a time that its stamp could mean, or is left out as a copy or as a zero in the skipped hour. A reading has its own row's energy, in any unit, to within a milliwatt-hour, and a whole export loses less than one. Readings never overlap. One lasts until the next if that's near, and otherwise for one interval: the usual one, or one that the logger kept steadily before and after. Each quarter hour and each day has its minutes' share of every reading, and the shares add up exactly. | Finding the usual interval, and noticing when it changed. So a reading's length, and with it the energy of a reading of power, rests partly on tests. |
+| Resampling keeps each roof's measured watt-hours exactly. | Each row becomes one reading, at a time that its stamp could mean, or is left out as a copy or as a zero in the skipped hour. A reading has its own row's energy, in any unit, to within a milliwatt-hour, and a whole export loses less than one. Readings never overlap. One lasts until the next if that's near, and otherwise for one interval: the usual one, or the one that the nearest steady runs on both sides keep. Each quarter hour and each day has its minutes' share of every reading, and the shares add up exactly. | Finding the usual interval, and that another is used wherever the nearest runs agree on it. So a reading's length, and with it the energy of a reading of power, rests partly on tests. |
 | Clock change days have 92 or 100 quarter hours. | A day within which the clocks go forward an hour has 92, back an hour 100, and with no change 96, if there's at most one change from the day before to the day after. The timeline's days have those lengths, on consecutive dates, with nothing between them. Each begins at 00:00 local time, or if the clocks change just then, as soon as they reach its date. | Finding the changes in the time zone database. |
-| The repeated hour is never discarded as a duplicate. | A row is left out only if every instant at which the chosen clock showed its stamp already has a reading. If a logger wrote an export in order by the chosen convention, no row is left out, and the roof can be held back only because a reading is called too large. In any order, the first two lines with a stamp from the repeated hour reach the table as its first pass and its second, unless the roof is held back. For end stamps, that leaves out the minute of the change itself, if a line above could mean it too. | Holding a roof back when the chosen clock or zone has no room for its repeated hour (see below). Which pass a stamp gets if it comes only once. That too large means over 100 MWh. |
-| Gaps longer than the limit stay empty. | If a roof has no reading for longer than the limit, no quarter hour that touches that time is estimated, and those within it are empty. Every gap is listed, and just those over the limit are called too long. A gap's estimates come from the same quarter hours of one neighbor, at one scale, and that's the chosen neighbor if there is one. An estimate is never negative, or more than the roof's best quarter hour. | That short gaps do get filled, which neighbor is the best match, and the scale. The proofs would allow an estimate of zero in full sun. |
+| The repeated hour is never discarded as a duplicate. | A row is left out only if every instant at which the chosen clock showed its stamp already has a reading. If a logger wrote an export in order by the chosen convention, no row is left out, and the roof can be held back only because a reading is called too large, or is over twice its size. In any order, the first two lines with a stamp from the repeated hour reach the table as its first pass and its second, unless the roof is held back. For end stamps, that leaves out the minute of the change itself, if a line above could mean it too. | Holding a roof back when the chosen clock or zone has no room for its repeated hour (see below). Which pass a stamp gets if it comes only once. That too large means over 100 MWh. |
+| Gaps longer than the limit stay empty. | If a roof has no reading for longer than the limit, no quarter hour that touches that time is estimated, and those within it are empty. Every gap is listed, and just those over the limit are called too long. A gap's estimates come from the same quarter hours of one neighbor, at one scale, and that's the chosen neighbor if there is one, unless its zeros were passed over. An estimate is never negative, or more than the roof's best quarter hour. | That short gaps do get filled, which neighbor is the best match, and the scale. The proofs allow any scale, even zero. |
 | Every estimate is marked. | Every quarter hour of a filled gap is marked as estimated, no other is, and no other has an estimate. Its status begins with "estimated". A roof's daily total keeps its estimates apart from what was measured, and counts them. | Showing the marks, the column for all roofs, and writing the download. |
+| A roof with a size has no reading of more than twice that power in the table. | No reading that reaches the table averages more than twice the size, in any unit and of either sign. The check of the size fails only if one does. | Reading and saving the size, and which line and kW the card names. A reading's power rests on its length, as above. |
+| No gap with sun on both sides is filled from a neighbor that made nothing in it. | If the quarter hours just before and after a filled gap both have over 5% of the roof's best, its neighbor's readings in the gap add up to more than zero. | That another neighbor then does fill it. |
 
 **Where the proofs stop.** These are only tested:
 
 - Reading the text: cutting it into lines, finding where the readings begin, choosing the column, and
   reading each stamp and number. It's proved only that each line that was found becomes a row or is
-  listed as having none.
+  listed as having none, and that the rows of an export that's accepted add up to zero or more.
+- Finding an overlap with different stamps. It's proved only that an export that's in order is never
+  held back for one.
 - Which offsets "local", "universal" and "winter time" stand for, that a choice overrules a suggestion,
   and that the page passes on the chosen zone, limit and neighbor.
 - That roofs within 800 days of each other get a table at all.
@@ -79,8 +99,7 @@ is added up from the export's own rows, less those that the card says were left 
   no download until that's mended. Only an exact copy, or a zero in the skipped hour, is left out, and
   the card counts those. Copies are taken for a repeated hour if they fill an hour between 01:00 and
   05:00, lie in the zone's own repeated hour, or fill the very hour that any other zone repeated. If
-  they're only copies, delete them. With the wrong clock or zone, a repeated hour can still pass for
-  copies if it's beside an overlap of two exports whose lines were then sorted together.
+  they're only copies, delete them.
 - **A suggestion is called a guess** if another fits nearly as well, or if it rests on comparing less
   than a week of curves. The site's longitude isn't asked for, so the time of midday never settles
   between two clocks that are an hour apart, however many roofs agree.
@@ -90,8 +109,8 @@ is added up from the export's own rows, less those that the card says were left 
   last, is never filled. A blank or unreadable value is a gap, and not a zero.
 - **An estimate** is the neighbor's output, scaled by how the two roofs compare in the hour on either
   side, or over a day or a week if that hour was too dark. It's never made from another estimate.
-  A neighbor that says zero is passed over if it's been off while this roof had sun, or if another
-  neighbor saw sun in the gap.
+  A neighbor that says zero is also passed over if it's been off while this roof had sun, or if
+  another neighbor saw sun in the gap. In those cases no other stands in for one that you chose.
 - **A share of a longer reading is marked "spread".** It counts as measured, since its total was.
 - **Gaps at night** are empty in the download like any other, but the page doesn't call them missing.
   Night is the longest stretch of the day in which that week's output stays under 5% of its peak.
@@ -100,8 +119,11 @@ is added up from the export's own rows, less those that the card says were left 
   one length, that length counts as the usual one.
 - **An export** has a date, a time and a number on each line, with commas, semicolons, tabs or bars
   between. Its readings are from a minute to an hour apart, in the years 2000 to 2099, over at most
-  800 days. Times are rounded to the minute, and numbers to six decimals. Negative readings are kept.
-  A number with a space in it, such as 1 234, is listed as having no reading.
+  800 days. Times are rounded to the minute, and numbers to six decimals. A space (plain, no-break or
+  narrow no-break) or an apostrophe (' or ’) between groups of three digits separates thousands, and in
+  such a column 1,234 has decimals. Any other space, as in 12 00, leaves the line with no reading.
+- **The column that's offered** is the likeliest by its heading. One that's headed Temp, °C, °F, (C) or
+  (F), with none of W, kW, Wh and kWh, comes last.
 - **An export is refused, with the reason,** if it's a meter's running total, is in a unit such as MWh,
   has times such as 12:00-12:15, or goes on under other headings. So is one whose numbers are in doubt,
   because they have both decimal marks, or have a comma that also separates the cells.
@@ -114,7 +136,7 @@ here, and changing a convention about one.
 
 In site/src, reading/ turns text into rows, detect/ makes the suggestions, and rules/ has the stages
 and their claims. cooperative.stet holds the state, and views/ draws it. To see just what's proved, read
-row_promises.stet, promises.stet and end_to_end.stet in rules/.
+row_promises.stet, promises.stet, roof_size.stet and end_to_end.stet in rules/.
 
 The page uses Stet's look, icons, data tables, tabs, dialogs, combobox and file drop zone. It leaves
 out `uploads`' queue, since nothing is sent, and tooltips, since the chart's readout follows the
