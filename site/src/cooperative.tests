@@ -198,7 +198,7 @@ test "an error code holds back a roof that has a size, until one of the two is c
   expect becomes_true(5s, () => tab.texts(css("article .alert")) == [held_back])
   expect tab.is_disabled("Download table")
   expect tab.texts(css("article header small"))
-    == ["5 readings, every 15 min", "5 kW · 5 readings, every 15 min"]
+    == ["5 readings, every 15 min", "5 readings, every 15 min", "Size: 5 kW"]
 
   tab.click("Edit A")
   tab.type("Readings", with_watts("2000|2000||2000|2000"))
@@ -206,7 +206,7 @@ test "an error code holds back a roof that has a size, until one of the two is c
   expect tab.texts(css(".gaps tbody td"))
     == ["A", "1 Jul 2026, 12:30", "15 min", "Filled from B", "500.0"]
   expect tab.texts(css(".name small"))[1] == "2.50 kWh, with estimates"
-  expect tab.is_visible("5 kW · 4 readings, every 15 min") and not tab.is_disabled("Download table")
+  expect tab.is_visible("Size: 5 kW") and not tab.is_disabled("Download table")
 
   tab.click("Edit A")
   tab.type("Readings", with_watts("2000|2000|65535|2000|2000"))
@@ -230,13 +230,13 @@ test "a size is a number above zero, and may have decimals" {
 
   tab.type("Size in kW", "9.805")
   tab.click("Add roof")
-  expect tab.is_visible("9.805 kW · 3 readings, every 15 min")
+  expect tab.is_visible("Size: 9.805 kW")
   tab.click("Edit A")
   expect tab.value("Size in kW") == "9.805"
   tab.type("Size in kW", "big")
   tab.click("Save")
   tab.click("Cancel")
-  expect tab.is_visible("9.805 kW · 3 readings, every 15 min")
+  expect tab.is_visible("Size: 9.805 kW")
 }
 
 test "the form asks for headings, and for positive output" {

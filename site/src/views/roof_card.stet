@@ -20,9 +20,11 @@ pub view RoofCard(roof: Roof, on.edit, on.remove) {
       <div>
         <h3>{@name}</h3>
         <small class="muted">
-          if roof.export.size is some(size) { "{wording.roof_size(size)} kW · " }
           "{@sheet.rows.size.with_commas()} readings, every {wording.length(@sheet.step)}"
         </small>
+        if roof.export.size is some(size) {
+          <div><small class="muted">"Size: {wording.roof_size(size)} kW"</small></div>
+        }
       </div>
       if cooperative.is_example {
         <button
