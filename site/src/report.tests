@@ -40,8 +40,8 @@ test "the table has both passes through the repeated hour, each estimate, and th
 }
 
 test "a spring day has 92 rows, and can be written with decimal commas" {
-  rows = table_of(["01:30=0 01:45=1.5 03:00=-2"], :semicolons, date: "2026-03-29")
-  expect rows.size == 1 + 92 + 1
+  rows = table_of(["01:30=0 01:45=1.5 03:00=-2 24:00=1"], :semicolons, date: "2026-03-29")
+  expect rows.size == 1 + 92 + 1 + 96 + 1
   expect rows[8..10].map(row => "{row[2]} {row[6]} {row[8]}")
     == ["01:45 1,500 measured", "03:00 -2,000 measured"]
   expect rows[93][5..7] == ["92", "-0,500"]
