@@ -1,8 +1,8 @@
 # Solar Readings Clock Repair
 
 A web page that puts a cooperative's rooftop solar exports onto one quarter-hour timeline. It works
-out whether each has power or energy, which clock it keeps, and which end of an interval it stamps.
-It has no server, and the readings stay in your browser.
+out whether each has power, energy or a running total, which clock it keeps, and which end of an
+interval it stamps. It has no server, and the readings stay in your browser.
 
 It's written in Stet, whose pages are experimental, and has been tried only in Chromium.
 
@@ -23,6 +23,44 @@ The page opens on an example, which your first roof replaces.
 3. **Choose the longest gap to fill,** from none to 8 hours, and if you like each roof's neighbor.
 4. **Download the table.** It has a row for each quarter hour, and a total after each day, so filter
    by its first column before adding one up.
+
+## A meter's running total
+
+Any roof's unit can be a running total in Wh or kWh. That's suggested for a column that keeps rising,
+as a guess if its heading gives neither Wh nor kWh. A stamp is when the meter was read, so there's no
+Stamp to choose. The clock's suggestion, the chart and the match between neighbors go by the rises.
+
+Two rules must always hold:
+
+- Its quarter hours and its unplaced energy add up to its last reading less its first, to the
+  milliwatt-hour, whatever the limit and the neighbors. So do its daily totals.
+- None of its quarter hours is negative.
+
+The others:
+
+- **The rise from each reading to the next,** in order of real time, is the energy between them.
+  Readings that are one and a half intervals or more apart leave all the time between them missing.
+- **A gap within the limit gets exactly its rise,** shared among its missing minutes in the shape of a
+  neighbor, which is picked as for any roof. The neighbor's negative quarter hours count as zero.
+- **It's "estimated evenly"** if there's no such neighbor, if that made nothing in the gap, or if its
+  shape would put a quarter hour above this roof's best. An even share may exceed that best. Both
+  kinds are estimates, and never fill another roof's gap.
+- **The rise over a longer gap is "unplaced",** and so is the rise over missing time that has no fully
+  measured quarter hour before it, or none after. It counts in the day that holds its last missing
+  minute, in no quarter hour, and isn't an estimate. The download gives such a day an "unplaced" row
+  just before its total, which includes it.
+- **A lone reading inside a gap still counts.** The gap is one gap, for the limit and the neighbor, but
+  each rise stays between its own two readings, and if it's unplaced, counts in the day where it ends.
+  If the neighbor made nothing during one of them, each is shared evenly.
+- **The card's "In the export"** is the last reading less the first. Its tick means that the quarter
+  hours, shares included, and the unplaced energy add up to that.
+- **A reading that's lower than the one before it in time** holds the roof back, and the card names
+  the first such line. Blank it if it's an error. A new meter is a second roof, and a total that
+  restarts each day can't be used.
+- **The size and the 100 MWh limit apply to each rise,** and never to the total. A rise's power is
+  averaged over all its time, missing or not, and the card names its later line.
+- **Copies, overlaps and the repeated hour** are as for any roof. In the skipped hour, a line that
+  repeats the reading before is left out, and any other holds the roof back.
 
 ## Where it stops you
 
@@ -124,7 +162,7 @@ is added up from the export's own rows, less those that the card says were left 
   such a column 1,234 has decimals. Any other space, as in 12 00, leaves the line with no reading.
 - **The column that's offered** is the likeliest by its heading. One that's headed Temp, °C, °F, (C) or
   (F), with none of W, kW, Wh and kWh, comes last.
-- **An export is refused, with the reason,** if it's a meter's running total, is in a unit such as MWh,
+- **An export is refused, with the reason,** if it's in a unit such as MWh,
   has times such as 12:00-12:15, or goes on under other headings. So is one whose numbers are in doubt,
   because they have both decimal marks, or have a comma that also separates the cells.
 - **The example isn't saved,** and neither is the day or the stage that's showing.
