@@ -3,10 +3,10 @@ import csv
 import tzdata
 import zone { Zone }
 import ./detect/suggest
-import ./helpers { midnight }
+import ./helpers { IntervalUnit, midnight }
 import ./report
 import ./roof { Choices, Roof, Source }
-import ./rules/convention { Edge, Timebase, Unit }
+import ./rules/convention { Edge, Timebase }
 import ./rules/wall_clock { WallClock }
 
 table Place | zone_name: Str       | date: Str    | winter_offset: Int | quarters: Int {
@@ -34,7 +34,7 @@ type Limit = Int where 0 <= it <= 8
 // that day.
 data Logger {
   place: Place,
-  unit: Unit,
+  unit: IntervalUnit,
   timebase: Timebase,
   edge: Edge,
   interval: Interval,
@@ -75,6 +75,7 @@ fn Logger.text(self, is_neighbor: Bool) -> Text {
       :kilowatts => power / 1000.0
       :watt_hours => power * F64(step) / 60.0
       :kilowatt_hours => power * F64(step) / 60_000.0
+      else => panic("this logger keeps no total")
     }
 
     text.add("{time},{figure.to_fixed(4)}\n")

@@ -119,6 +119,7 @@ fn Plant.figure(self, watts: F64) -> Text {
     :kilowatts => (watts / 1000.0).to_fixed(3)
     :watt_hours => (watts * hours).to_fixed(0)
     :kilowatt_hours => (watts * hours / 1000.0).to_fixed(3)
+    :total_watt_hours | :total_kilowatt_hours => panic("no plant has a running total")
   }
 
   if @has_decimal_comma { written.replace(".", ",") } else { written }

@@ -33,6 +33,8 @@ pub fn clash(found: Clash) -> Text {
     :overlap => "Line {line} has {time}, a time that the lines above already cover, and so does the next. If two exports overlap, delete one's part of the overlap. If they're from two inverters, add them as two roofs. If the clocks went back then, check the clock and the time zone."
     :too_large => "Line {line} comes to more than 100 MWh. Check the unit, or delete that line."
     :over_size(watts) => "Line {line} comes to {wording.kilowatts(watts)} kW, which is more than twice this roof's size. If it's an error code, blank it. If not, check the unit and the size."
+    :falls => "Line {line} is lower than the reading before it in time, and a running total can't fall. If either is an error, blank it. If it's a new meter, add that as a second roof. A total that restarts each day can't be used."
+    :one_reading => "By this clock it has just one reading, and a running total needs two. Check the clock and the time zone."
   }
 }
 

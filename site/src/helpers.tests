@@ -1,4 +1,5 @@
 import time
+import ./rules/convention { Unit }
 import ./rules/wall_clock { WallClock, day_minutes }
 
 pub fn berlin() -> WallClock { WallClock.named("Europe/Berlin") else panic("that's a zone") }
@@ -24,3 +25,6 @@ pub fn from_noon(values: Str, date: Str = "2026-07-01", separator: Str = ",") ->
 
   text
 }
+
+// Power or energy, which has a figure for each interval.
+pub type IntervalUnit = Unit where not it.is_total

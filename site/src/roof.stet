@@ -6,6 +6,7 @@ import ./reading/stamp { DateOrder }
 import ./rules/alignment { Alignment, Input }
 import ./rules/convention { Convention, Edge, Timebase, Unit }
 import ./rules/end_to_end { Journey }
+import ./rules/rises
 import ./rules/roof_size { RoofSize }
 import ./rules/row_promises
 import ./rules/shift { Clash, Shifted }
@@ -53,7 +54,11 @@ pub fn Roof.new(export: Export, suggestion: Suggestion, choices: Choices, zone: 
 
   convention = choices.convention(suggestion)
   standing = Standing.shifted(
-    shift.shift(export.sheet, convention, zone, size: export.size)
+    if convention.unit.is_total {
+      rises.take_rises(export.sheet, convention, zone, export.size)
+    } else {
+      shift.shift(export.sheet, convention, zone, size: export.size)
+    }
   ) catch clash {
     Standing.held_back(clash)
   }
@@ -61,12 +66,14 @@ pub fn Roof.new(export: Export, suggestion: Suggestion, choices: Choices, zone: 
   Roof { export, suggestion, choices, standing }
 }
 
-// The parts of the convention that the treasurer hasn't overruled are as suggested.
+// The parts of the convention that the treasurer hasn't overruled are as suggested. A running
+// total has no edge to choose, since each rise starts at a stamp.
 fn Choices.convention(self, suggestion: Suggestion) -> Convention {
+  unit = @unit else suggestion.unit.choice
   Convention {
-    unit: @unit else suggestion.unit.choice,
+    unit,
     timebase: @timebase else suggestion.timebase.choice,
-    edge: @edge else suggestion.edge.choice,
+    edge: if unit.is_total { :start } else { @edge else suggestion.edge.choice },
   }
 }
 

@@ -2,7 +2,7 @@
 import ./example { Plant, Sky }
 import ./explain
 import ./gap_list { GapList }
-import ./helpers { berlin, from_noon, midnight }
+import ./helpers { IntervalUnit, berlin, from_noon, midnight }
 import ./plot { Stage }
 import ./report
 import ./wording
@@ -79,7 +79,7 @@ fn Jumble.text(self, start: Int) -> Text {
 test "any jumble around a clock change is either held back or kept whole" (
   jumbles: List<Jumble>,
   night: Night,
-  unit: Unit?,
+  unit: IntervalUnit?,
   timebase: Timebase?,
   edge: Edge?,
 ) {
@@ -177,7 +177,7 @@ type Percent = Int where -250 <= it <= 250
 test "a roof is held back just if a reading is over twice its size, in any unit and at any interval" (
   percents: List<Percent>,
   tenths: u8,
-  unit: Unit,
+  unit: IntervalUnit,
   edge: Edge,
   interval: u8,
   is_newest_first: Bool,

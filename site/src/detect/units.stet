@@ -26,7 +26,9 @@ fn suggest_one(sheet: Sheet, reference_watts: F64) -> Finding<Unit> {
     return Finding { choice: unit, reasons: [:heading(sheet.heading)], is_guess }
   }
 
-  possible = Unit.all.filter(unit => not is_kind_known or unit.is_power == says_power)
+  possible = Unit.all.filter(
+    unit => not unit.is_total and (not is_kind_known or unit.is_power == says_power)
+  )
   choice = possible.min_by(
     unit => (max(peak_watts(sheet, unit), 0.001) / reference_watts).ln().abs()
   ) else panic("each kind has a unit")

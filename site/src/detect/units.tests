@@ -47,6 +47,7 @@ test "however a heading gives its unit, it's that unit, or a guess, or refused i
     :kilowatts => "6"
     :watt_hours => "1500"
     :kilowatt_hours => "1.5"
+    else => panic("no spelling is a total's")
   }
 
   for roof in ["", "Barn 10kW ", "Barn 10 kWp ", "Roof W "] {

@@ -3,14 +3,20 @@
 import ./wall_clock { WallClock }
 
 // A figure, times its minutes if it's a power, is `divisor` times its energy in milliwatt-hours.
-pub table Unit   | symbol: Str | is_power: Bool | divisor: Int {
-  watts          | "W"         | true           | 60_000
-  kilowatts      | "kW"        | true           | 60
-  watt_hours     | "Wh"        | false          | 1000
-  kilowatt_hours | "kWh"       | false          | 1
+// For a meter's running total, that goes for the rise from one figure to another.
+pub table Unit         | symbol: Str | is_power: Bool | is_total: Bool | divisor: Int {
+  watts                | "W"         | true           | false          | 60_000
+  kilowatts            | "kW"        | true           | false          | 60
+  watt_hours           | "Wh"        | false          | false          | 1000
+  kilowatt_hours       | "kWh"       | false          | false          | 1
+  total_watt_hours     | "Wh"        | false          | true           | 1000
+  total_kilowatt_hours | "kWh"       | false          | true           | 1
 }
 
-pub fn Unit.label(self) -> Text { "{if @is_power { "Power" } else { "Energy" }} in {@symbol}" }
+pub fn Unit.label(self) -> Text {
+  kind = if @is_total { "Running total" } else if @is_power { "Power" } else { "Energy" }
+  "{kind} in {@symbol}"
+}
 
 // Some loggers are set to local time once, and never follow daylight saving.
 pub table Timebase | label: Str {

@@ -21,8 +21,8 @@ pub spec fn worth(figure: Int, minutes: Int, unit: Unit) -> Int {
   match unit {
     :watts => figure * minutes
     :kilowatts => 1000 * figure * minutes
-    :watt_hours => figure * 60
-    :kilowatt_hours => 1000 * figure * 60
+    :watt_hours | :total_watt_hours => figure * 60
+    :kilowatt_hours | :total_kilowatt_hours => 1000 * figure * 60
   }
 }
 
@@ -63,7 +63,8 @@ pub fn energies(readings: [Reading], unit: Unit) -> List<Int> {
 
 test "power is multiplied by its time, and energy isn't" {
   ten_minutes = [Reading { figure: 3_000_000, minutes: 10 }]
-  expect Unit.all.map(unit => energies(ten_minutes, unit)[0]) == [500, 500_000, 3000, 3_000_000]
+  units = Unit.all.filter(unit => not unit.is_total)
+  expect units.map(unit => energies(ten_minutes, unit)[0]) == [500, 500_000, 3000, 3_000_000]
 }
 
 test "a watt for an hour makes a watt-hour, in pieces that aren't whole" {

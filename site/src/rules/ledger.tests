@@ -11,7 +11,8 @@ fn shifted_as(sheet: Sheet, unit: Unit) -> Shifted {
 
 test "an export's rows count once each, for as long as they last" {
   sheet = Sheet.parse(export_of("2026-07-01", readings))
-  expect Unit.all.map(unit => energy_in_export(sheet, shifted_as(sheet, unit), unit))
+  units = Unit.all.filter(unit => not unit.is_total)
+  expect units.map(unit => energy_in_export(sheet, shifted_as(sheet, unit), unit))
     == [271_000, 271_000_000, 1_206_000, 1_206_000_000]
 }
 

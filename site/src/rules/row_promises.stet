@@ -67,7 +67,7 @@ pub spec fn accounts_for_rows(
     and (left_out.is_empty() or not is_true_export(sheet, convention, zone))
 }
 
-// The row says zero for a time that never was, or else just what a kept row says for its time.
+// The row has no energy for a time that never was, or else just what a kept row says for its time.
 pub spec fn adds_nothing(
   row: Row,
   kept: [Placed],
@@ -80,7 +80,21 @@ pub spec fn adds_nothing(
     could_mean(stamp, it.instant, clock, convention.edge) and it.row.figure == row.figure
   }
 
-  (is_skipped and row.figure == 0) or is_copy
+  is_idle = if convention.unit.is_total {
+    repeats_the_one_before(row, kept)
+  } else {
+    row.figure == 0
+  }
+
+  (is_skipped and is_idle) or is_copy
+}
+
+spec fn repeats_the_one_before(row: Row, kept: [Placed]) -> Bool {
+  any at, it in kept {
+    it.row.stamp < row.stamp
+      and it.row.figure == row.figure
+      and every later in kept[at + 1..] { later.row.stamp >= row.stamp }
+  }
 }
 
 // Every instant that the row's stamp could mean has a reading. So in the repeated hour, a row is a

@@ -5,6 +5,7 @@ import ./energy { Length, Reading, milliwatt_hour, watt_hour, worth }
 import ./overlaps
 import ./placing { Passes }
 import ./repeats
+import ./rises { Meter }
 import ./roof_size { RoofSize }
 import ./row_promises
 import ./wall_clock { WallClock }
@@ -19,8 +20,8 @@ pub data Span {
 
 pub fn Span.end(self) -> Int { @start + @minutes }
 
-// `left_out` has the rows that had nothing to add.
-pub data Shifted { spans: List<Span>, left_out: List<Row> }
+// `left_out` has the rows that had nothing to add. Only a running total has a `meter`.
+pub data Shifted { spans: List<Span>, left_out: List<Row>, meter: Meter? = none }
 
 // Why an export can't be read by a convention without losing one of its readings.
 pub type ClashKind =
@@ -30,11 +31,13 @@ pub type ClashKind =
   | overlap
   | too_large
   | over_size(watts: Int)
+  | falls
+  | one_reading
 
 pub data Clash { kind: ClashKind, row: Row }
 
 // No roof makes 100 MWh in one reading, and under this limit no total can overflow.
-const most_energy = 100_000_000 * watt_hour
+pub const most_energy = 100_000_000 * watt_hour
 
 // This many readings in a row, all equally far apart, mean that the logger's interval was changed.
 pub const steady_run = 8
@@ -47,6 +50,7 @@ pub fn shift(
   zone: WallClock,
   size: RoofSize? = none,
 ) -> Shifted {
+  require not convention.unit.is_total
   claim if succeeds { row_promises.are_kept(result, sheet, convention, zone) }
   claim if succeeds { roof_size.is_kept(result.spans, convention.unit, size) }
 
@@ -97,8 +101,12 @@ pub fn shift(
 }
 
 // Returns the rows in order of time, and those that are left out. One with no instant left is left
-// out only if it's an exact copy or says zero for a time that never was.
-fn place_rows(sheet: Sheet, convention: Convention, zone: WallClock) -> (List<Placed>, List<Row>) {
+// out only if it's an exact copy or has no energy for a time that never was.
+pub fn place_rows(
+  sheet: Sheet,
+  convention: Convention,
+  zone: WallClock,
+) -> (List<Placed>, List<Row>) {
   claim if succeeds {
     row_promises.accounts_for_rows(result.0, result.1, sheet, convention, zone)
   }
@@ -185,11 +193,11 @@ fn divide(rows: [Row], instants: [Int?]) -> (List<Placed>, List<Row>) {
   (kept, left_over)
 }
 
-spec fn is_rising(kept: [Placed]) -> Bool {
+pub spec fn is_rising(kept: [Placed]) -> Bool {
   every at in 1..kept.size { kept[at - 1].instant < kept[at].instant }
 }
 
-// Fails unless each row that's left over is a copy, or a zero in the skipped hour.
+// Fails unless each row that's left over is a copy, or is in the skipped hour with no energy.
 fn check_left_over(
   left_over: [Row],
   kept: [Placed],
@@ -213,7 +221,10 @@ fn check_left_over(
     stamp = row.stamp_by(convention.timebase)
     instants = placing.meanings(stamp, clock, convention.edge)
     if instants.is_empty() {
-      if row.figure != 0 or kept.is_empty() { fail Clash { kind: :skipped_time, row } }
+      if not has_no_energy(row, kept, convention.unit) or kept.is_empty() {
+        fail Clash { kind: :skipped_time, row }
+      }
+
       continue
     }
 
@@ -238,6 +249,12 @@ fn check_left_over(
   }
 
   if conflict is some(row) { fail Clash { kind: :two_values, row } }
+}
+
+// A running total says so by repeating the reading before.
+fn has_no_energy(row: Row, kept: [Placed], unit: Unit) -> Bool {
+  if not unit.is_total { return row.figure == 0 }
+  kept.last_where(it => it.row.stamp < row.stamp)?.row.figure == row.figure
 }
 
 fn row_at(kept: [Placed], instant: Int) -> Row? {
