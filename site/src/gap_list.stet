@@ -26,7 +26,7 @@ pub fn GapList.new(aligned: Alignment, names: [Text]) -> GapList {
   for at, roof in aligned.roofs {
     for (gap, outcome) in roof.gaps {
       first_light = aligned.is_night[gap.from..gap.to].find(false)
-      is_filled = outcome is :filled(_)
+      is_filled = outcome.is_filled()
       if first_light is none and not is_filled {
         at_night += 1
         continue
@@ -53,6 +53,7 @@ pub fn GapList.new(aligned: Alignment, names: [Text]) -> GapList {
 fn describe(outcome: Outcome, names: [Text]) -> Text {
   match outcome {
     :filled(neighbor) => "Filled from {names[neighbor]}"
+    :evenly => "Filled evenly"
     :too_long => "Empty: over the limit"
     :no_neighbor => "Empty: no neighbor to go by"
   }

@@ -22,7 +22,10 @@ pub fn write(aligned: Alignment, names: [Text], dialect: Dialect) -> Text {
       out.write_row(quarter_row(aligned, names, day, position, dialect))
     }
 
-    out.write_row(total_row(aligned, index, dialect))
+    totals = aligned.roofs.map(roof => roof.totals[index])
+      + [aligned.days_total(aligned.every_roof(), day.from, day.to)]
+    if totals.any(total => total.unplaced > 0) { out.write_row(unplaced_row(day, totals, dialect)) }
+    out.write_row(total_row(day, totals, dialect))
   }
 
   out.take_text()
@@ -59,13 +62,25 @@ fn quarter_row(
   cells + amounts(together, dialect) + [summary(together)]
 }
 
-fn total_row(aligned: Alignment, index: Int, dialect: Dialect) -> List<Text> {
-  day = aligned.timeline.days[index]
-  var cells: List<Text> = ["day total", "{day.date()}", "", "", "", "{day.size()}"]
-  for total in aligned.roofs.map(roof => roof.totals[index])
-      + [aligned.total(aligned.every_roof(), day.from, day.to)] {
-    cells.append(amounts(total, dialect) + [summary(total)])
+// `totals` has the day's for each roof, and then for them all.
+fn unplaced_row(day: Day, totals: [Total], dialect: Dialect) -> List<Text> {
+  var cells: List<Text> = ["unplaced", "{day.date()}", "", "", "", ""]
+  for total in totals {
+    cells.append(
+      if total.unplaced > 0 {
+        [number(total.unplaced, dialect), "", "unplaced"]
+      } else {
+        ["", "", ""]
+      }
+    )
   }
+
+  cells
+}
+
+fn total_row(day: Day, totals: [Total], dialect: Dialect) -> List<Text> {
+  var cells: List<Text> = ["day total", "{day.date()}", "", "", "", "{day.size()}"]
+  for total in totals { cells.append(amounts(total, dialect) + [summary(total)]) }
 
   cells
 }
@@ -85,8 +100,9 @@ fn number(energy: Int, dialect: Dialect) -> Text {
 pub fn status(roof: Roof, position: Int, names: [Text]) -> Text {
   claim result.starts_with("estimated") == (roof.entries[position].mark == :estimated)
 
-  mark = roof.entries[position].mark.name
-  if roof.neighbor_at(position) is some(neighbor) { "{mark} from {names[neighbor]}" } else { mark }
+  mark = roof.entries[position].mark
+  if roof.neighbor_at(position) is some(neighbor) { return "{mark.name} from {names[neighbor]}" }
+  if mark == :estimated { "estimated evenly" } else { mark.name }
 }
 
 pub fn summary(total: Total) -> Text {
@@ -96,6 +112,7 @@ pub fn summary(total: Total) -> Text {
     (total.partial, "partial"),
     (total.empty, "empty"),
   ]
-  parts = counts.filter(it => it.0 > 0).map(((count, mark)) => "{count} {mark}")
+  var parts = counts.filter(it => it.0 > 0).map(((count, mark)) => "{count} {mark}")
+  if total.unplaced > 0 { parts.push("unplaced") }
   if parts.is_empty() { "measured" } else { parts.join(" + ") }
 }

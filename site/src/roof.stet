@@ -128,6 +128,7 @@ fn inputs(roofs: [Roof]) -> List<Input> {
     :shifted(shifted) = roof.standing else panic("a roof that's held back isn't aligned")
     Input {
       spans: shifted.spans,
+      outages: shifted.meter?.outages,
       neighbor: roofs.find_where(other => other.export.id == roof.choices.neighbor),
     }
   })

@@ -6,6 +6,8 @@ import ./likeness { likeness }
 import ./night
 import ./promises
 import ./resample { Measured, energy_in }
+import ./rises { Outage }
+import ./shares
 import ./shift { Span }
 import ./timeline { Timeline }
 import ./wall_clock { WallClock, day_minutes }
@@ -13,16 +15,29 @@ import ./wall_clock { WallClock, day_minutes }
 part proofs/alignment
 
 // `neighbor` is the position of the roof chosen to fill this one's gaps, or none for the best
-// match.
-pub data Input { spans: List<Span>, neighbor: Int? = none }
+// match. Only a running total has `outages`.
+pub data Input { spans: List<Span>, neighbor: Int? = none, outages: List<Outage>? = none }
+
+fn Input.start(self) -> Int? {
+  [@spans.first()?.start, @outages?.first()?.start].filter_map(it => it).min()
+}
+
+fn Input.end(self) -> Int? {
+  [@spans.last()?.end(), @outages?.last()?.end].filter_map(it => it).max()
+}
 
 // There's an entry for each quarter hour of the timeline, and a total for each of its days.
+// A running total has `unplaced`, with the energy that's in no entry, by the quarter hour of its
+// last missing minute.
 pub data Roof {
   spans: List<Span>,
   entries: List<Entry>,
   totals: List<Total>,
   gaps: List<(Gap, Outcome)>,
+  unplaced: List<Int>? = none,
 }
+
+pub fn Roof.unplaced_in(self, from: Int, to: Int) -> Int? { (try @unplaced)[from..to].sum() }
 
 // The neighbor that a quarter hour was estimated from, if it was.
 pub fn Roof.neighbor_at(self, position: Int) -> Int? {
@@ -54,7 +69,14 @@ pub fn align(inputs: [Input], zone: WallClock, limit: Int) -> Alignment {
       promises.are_kept(roofs[done], inputs[done], inputs, timeline, limit)
     }
 
-    roofs.push(align_roof(at, inputs, measured, most_alike(at, curves), timeline, limit))
+    neighbors = most_alike(at, curves)
+    roofs.push(
+      if inputs[at].outages is some(outages) {
+        align_total(at, inputs, measured, neighbors, timeline, limit, outages)
+      } else {
+        align_roof(at, inputs, measured, neighbors, timeline, limit)
+      }
+    )
   }
 
   output = List.filled_by(timeline.size, at => measured.sum(quarters => quarters[at].energy))
@@ -121,6 +143,29 @@ fn align_roof(
   Roof { spans, entries, totals, gaps: filled.gaps }
 }
 
+fn align_total(
+  at: Int,
+  inputs: [Input],
+  measured: [List<Measured>],
+  neighbors: [Int],
+  timeline: Timeline,
+  limit: Int,
+  outages: [Outage],
+) -> Roof {
+  (filled, unplaced) = shares.share(
+    measured[at],
+    measured,
+    neighbors,
+    limit,
+    inputs[at].neighbor,
+    outages,
+    timeline.first,
+  )
+  entries = entries_of(measured[at], filled.estimates)
+  totals = with_unplaced(daily_totals(entries, timeline), unplaced, timeline)
+  Roof { spans: inputs[at].spans, entries, totals, gaps: filled.gaps, unplaced }
+}
+
 spec fn is_resampled(quarters: [Measured], spans: [Span], timeline: Timeline) -> Bool {
   promises.has_room(timeline, spans)
     and quarters.size == timeline.size
@@ -132,8 +177,8 @@ spec fn is_resampled(quarters: [Measured], spans: [Span], timeline: Timeline) ->
 }
 
 fn timeline_for(inputs: [Input], zone: WallClock) -> Timeline {
-  from = inputs.filter_map(input => input.spans.first()?.start).min() else fail Unaligned.no_roofs
-  to = inputs.filter_map(input => input.spans.last()?.end()).max() else from
+  from = inputs.filter_map(input => input.start()).min() else fail Unaligned.no_roofs
+  to = inputs.filter_map(input => input.end()).max() else from
   if to - from > most_days * day_minutes {
     fail Unaligned.too_long(zone.day_at(from), zone.day_at(to - 1))
   }
@@ -175,6 +220,15 @@ fn daily_totals(entries: [Entry], timeline: Timeline) -> List<Total> {
   totals
 }
 
+fn with_unplaced(totals: [Total], unplaced: [Int], timeline: Timeline) -> List<Total> {
+  var found = List<Total>()
+  for at, day in timeline.days {
+    found.push(Total { ..totals[at], unplaced: unplaced[day.from..day.to].sum() })
+  }
+
+  found
+}
+
 fn curve(quarters: [Measured]) -> List<F64?> {
   quarters.map(quarter => if quarter.is_whole() { some(F64(quarter.energy)) } else { none })
 }
@@ -197,7 +251,13 @@ pub fn Alignment.missing_in_daylight(self, roof: Int, from: Int, to: Int) -> Int
 
 pub fn Alignment.every_roof(self) -> List<Int> { List.filled_by(@roofs.size, at => at) }
 
-// Some of the roofs together, over a range of the timeline.
+// Some of the roofs' quarter hours together, over a range of the timeline.
 pub fn Alignment.total(self, roofs: [Int], from: Int, to: Int) -> Total {
   Total.of(roofs.flat_map(roof => @roofs[roof].entries[from..to].list()))
+}
+
+// The same for a range of whole days, with their unplaced energy.
+pub fn Alignment.days_total(self, roofs: [Int], from: Int, to: Int) -> Total {
+  unplaced = roofs.sum(roof => @roofs[roof].unplaced_in(from, to) else 0)
+  Total { ..@total(roofs, from, to), unplaced }
 }

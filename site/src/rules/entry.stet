@@ -5,7 +5,7 @@ import ./wall_clock { quarter_hour }
 pub table Mark | meaning: Str {
   measured     | "The roof measured all of it."
   spread       | "It's an even share of a longer reading, so only the whole reading was measured."
-  estimated    | "Some or all of it comes from a neighbor."
+  estimated    | "Some or all of it comes from a neighbor, or is a share of a running total's rise over a gap."
   partial      | "Some of its minutes are missing, and nothing was added for them."
   empty        | "Nothing was measured, and nothing was estimated."
 }
@@ -36,6 +36,8 @@ pub fn Entry.energy(self) -> Int { @measured + @estimated }
 pub fn Entry.is_missing(self) -> Bool { @mark is :partial | :empty }
 
 // The energy of some entries, and how many of them have each mark that a reader should know of.
+// Only a total of whole days has anything `unplaced`, which is energy that's in none of its
+// entries.
 pub data Total {
   measured: Int,
   estimated: Int,
@@ -44,6 +46,7 @@ pub data Total {
   estimates: Int,
   partial: Int,
   empty: Int,
+  unplaced: Int = 0,
 }
 
 pub fn Total.of(entries: [Entry]) -> Total {
@@ -67,5 +70,5 @@ pub spec fn is_total_of(total: Total, entries: [Entry]) -> Bool {
     and total.estimates == entries.count(entry => entry.mark == :estimated)
 }
 
-pub fn Total.energy(self) -> Int { @measured + @estimated }
-pub fn Total.is_empty(self) -> Bool { @empty == @size }
+pub fn Total.energy(self) -> Int { @measured + @estimated + @unplaced }
+pub fn Total.is_empty(self) -> Bool { @empty == @size and @unplaced == 0 }

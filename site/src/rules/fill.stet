@@ -7,8 +7,10 @@ pub data Gap { from: Int, to: Int }
 
 pub fn Gap.size(self) -> Int { @to - @from }
 
-// `neighbor` is a position in the list of roofs.
-pub type Outcome = filled(neighbor: Int) | too_long | no_neighbor
+// `neighbor` is a position in the list of roofs. Only a running total's gap is filled `evenly`.
+pub type Outcome = filled(neighbor: Int) | evenly | too_long | no_neighbor
+
+pub fn Outcome.is_filled(self) -> Bool { self is :filled(_) | :evenly }
 
 // An estimate covers only the minutes that weren't measured, and is kept apart from those that
 // were.
@@ -195,7 +197,7 @@ pub spec fn is_gap(own: [Measured], gap: Gap) -> Bool {
     and every at in gap.from..gap.to { own[at].minutes < quarter_hour }
 }
 
-fn find_gaps(own: [Measured]) -> List<Gap> {
+pub fn find_gaps(own: [Measured]) -> List<Gap> {
   claim every gap in result { is_gap(own, gap) }
   claim every gap: Gap {
     if is_gap(own, gap) { result.has(gap) }
@@ -217,7 +219,7 @@ fn find_gaps(own: [Measured]) -> List<Gap> {
   gaps
 }
 
-fn best_quarter(own: [Measured]) -> Int {
+pub fn best_quarter(own: [Measured]) -> Int {
   claim result >= 0
   claim result == 0 or any quarter in own { quarter.energy == result }
   claim every quarter in own { quarter.energy <= result }
@@ -228,7 +230,7 @@ fn best_quarter(own: [Measured]) -> Int {
 }
 
 // The neighbors that may fill a gap, in order.
-fn candidates(
+pub fn candidates(
   own: [Measured],
   roofs: [List<Measured>],
   neighbors: [Int],
@@ -251,7 +253,7 @@ fn says_nothing_was_made(quarters: [Measured]) -> Bool {
   quarters.any(quarter => quarter.minutes > 0) and quarters.sum(quarter => quarter.energy) <= 0
 }
 
-fn choose_neighbor(
+pub fn choose_neighbor(
   own: [Measured],
   roofs: [List<Measured>],
   neighbors: [Int],
