@@ -65,6 +65,13 @@ pub fn energy_on_timeline(id: Str) -> Int? {
   (try @aligned).roofs[at].entries.sum(entry => entry.measured)
 }
 
+// What a running total has in its quarter hours, shares included, and what's unplaced.
+pub fn rise_on_timeline(id: Str) -> (Int, Int)? {
+  at = try @placed.find_where(roof => roof.export.id == id)
+  column = (try @aligned).roofs[at]
+  (column.entries.sum(entry => entry.energy()), try column.unplaced_in(0, column.entries.size))
+}
+
 fn change_setup(change: pure fn(edit Setup)) {
   if @is_example { change(edit @example_setup) } else { @saved_setup.change(change) }
 }

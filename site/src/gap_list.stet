@@ -4,7 +4,8 @@ import ./rules/alignment { Alignment }
 import ./rules/fill { Outcome }
 import ./rules/wall_clock { quarter_hour }
 
-// `start` is an instant, and `day` is the one on which the gap first misses daylight.
+// `start` is an instant, and `day` is the one on which the gap first misses daylight. Only a
+// running total's gap that was left empty has `unplaced`.
 pub data GapRow {
   id: Text,
   roof: Text,
@@ -13,6 +14,7 @@ pub data GapRow {
   outcome: Text,
   is_filled: Bool,
   estimated: Int,
+  unplaced: Int?,
   day: Int,
 }
 
@@ -40,6 +42,7 @@ pub fn GapList.new(aligned: Alignment, names: [Text]) -> GapList {
         outcome: describe(outcome, names),
         is_filled,
         estimated: roof.entries[gap.from..gap.to].sum(entry => entry.estimated),
+        unplaced: if is_filled { none } else { roof.unplaced_in(gap.from, gap.to) },
         day: aligned.timeline.days[
           aligned.timeline.day_index(gap.from + (first_light else 0))
         ].number,

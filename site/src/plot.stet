@@ -10,7 +10,7 @@ pub table Stage | label: Str  | meaning: Str {
   pasted        | "As pasted" | "Each reading begins at the time that's written beside it, so the same cloud may come at different times."
   shifted       | "Shifted"   | "Each reading is moved to the time when it was really made."
   resampled     | "Resampled" | "The readings are added up or split into quarter hours, and keep every watt-hour."
-  filled        | "Filled"    | "Short gaps take a neighbor's shape, at this roof's size. Longer ones stay empty."
+  filled        | "Filled"    | "Short gaps take a neighbor's shape, at this roof's size or with a running total's own rise. Longer ones stay empty."
 }
 
 pub data Bar { from: Int, to: Int, watts: F64 }

@@ -37,6 +37,13 @@ pub fn energy_in_export(sheet: Sheet, shifted: Shifted, unit: Unit) -> Int {
   Int(parts.floor_div(unit.divisor))
 }
 
+// A running total's last reading less its first. It never falls, so those are its extremes, and
+// nothing is taken from the stages.
+pub fn rise_in_export(sheet: Sheet, unit: Unit) -> Int {
+  figures = sheet.rows.map(row => Int(row.figure))
+  ((figures.max() else 0) - (figures.min() else 0)).floor_div(unit.divisor)
+}
+
 proof fn worth_adds_up(spans: [Span], unit: Unit) {
   spec parts = if unit.is_power {
     spans.sum(it => it.row.figure * it.minutes)

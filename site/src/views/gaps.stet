@@ -10,13 +10,14 @@ import ../wording
 
 pub view Gaps(aligned: Alignment) {
   live list = GapList(aligned, cooperative.names)
+  live has_unplaced = @list.rows.any(row => row.unplaced is not none)
   live columns = [
     data_table.column("roof", "Roof"),
     data_table.column("start", "From"),
     data_table.column("minutes", "Length"),
     data_table.column("outcome", "Outcome"),
     data_table.column("estimated", "Estimate (Wh)"),
-  ]
+  ].list() + (if @has_unplaced { [data_table.column("unplaced", "Unplaced (Wh)")] } else { [] })
   live table = data_table.table(@list.rows, row => row.id, @columns, default_sort: "start")
 
   <section>
@@ -51,6 +52,7 @@ view Cell(row: GapRow, field: Str, zone: WallClock) {
     </button>
     "minutes" => "{wording.length(row.minutes)}"
     "outcome" => <span class="badge" class.estimate={row.is_filled}>{row.outcome}</span>
+    "unplaced" => if row.unplaced is some(energy) { "{wording.watt_hours(energy)}" }
     else => if row.is_filled { "{wording.watt_hours(row.estimated)}" }
   }
 }

@@ -54,6 +54,10 @@ fn day_total(aligned: Alignment, roof: Int, index: Int) -> Text {
   if total.is_empty() { return "No readings" }
   day = aligned.timeline.days[index]
   energy = "{wording.kilowatt_hours(total.energy())} kWh"
+  if total.unplaced > 0 {
+    return "{energy}, {wording.kilowatt_hours(total.unplaced)} unplaced"
+  }
+
   if aligned.missing_in_daylight(roof, day.from, day.to) > 0 { return "{energy}, incomplete" }
   if total.estimates > 0 { "{energy}, with estimates" } else { energy }
 }

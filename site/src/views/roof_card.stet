@@ -12,6 +12,7 @@ import ../wording
 pub view RoofCard(roof: Roof, on.edit, on.remove) {
   live name = roof.export.name
   live sheet = roof.export.sheet
+  live unit = roof.convention().unit
 
   fn choose(choices: Choices) { cooperative.choose(roof.export.id, choices) }
 
@@ -70,18 +71,25 @@ pub view RoofCard(roof: Roof, on.edit, on.remove) {
       options={Timebase.all.map(it => (it, clock_label(it, @sheet)))}
       on.choose={choose(Choices { ..roof.choices, timebase: value })}
     />
-    <Part
-      title="Stamp"
-      roof={@name}
-      finding={roof.suggestion.edge}
-      chosen={roof.choices.edge}
-      options={Edge.all.map(it => (it, Text(it.label)))}
-      on.choose={choose(Choices { ..roof.choices, edge: value })}
-    />
+    if not @unit.is_total {
+      <Part
+        title="Stamp"
+        roof={@name}
+        finding={roof.suggestion.edge}
+        chosen={roof.choices.edge}
+        options={Edge.all.map(it => (it, Text(it.label)))}
+        on.choose={choose(Choices { ..roof.choices, edge: value })}
+      />
+    }
     <footer>
       match roof.standing {
+        :shifted(shifted) if @unit.is_total => <MeterLedger
+          in_export={ledger.rise_in_export(@sheet, @unit)}
+          left_out={shifted.left_out.size}
+          on_timeline={cooperative.rise_on_timeline(roof.export.id)}
+        />
         :shifted(shifted) => <Ledger
-          in_export={ledger.energy_in_export(@sheet, shifted, roof.convention().unit)}
+          in_export={ledger.energy_in_export(@sheet, shifted, @unit)}
           left_out={shifted.left_out.size}
           on_timeline={cooperative.energy_on_timeline(roof.export.id)}
         />
@@ -168,6 +176,30 @@ view Ledger(in_export: Int, left_out: Int, on_timeline: Int?) {
   if left_out > 0 {
     <small class="note">
       "Left out: {left_out.with_noun("line", "lines")} with an exact copy, or a zero in the skipped hour."
+    </small>
+  }
+}
+
+// The same for a running total, whose tick says that the two parts add up to the export's rise.
+view MeterLedger(in_export: Int, left_out: Int, on_timeline: (Int, Int)?) {
+  <dl>
+    <dt>"In the export"</dt>
+    <dd>
+      if on_timeline is some((placed, unplaced)) and placed + unplaced == in_export {
+        <Icon name={icons.check}/>
+      }
+      "{wording.full_watt_hours(in_export)} Wh"
+    </dd>
+    if on_timeline is some((placed, unplaced)) {
+      <dt>"In quarter hours"</dt>
+      <dd>"{wording.full_watt_hours(placed)} Wh"</dd>
+      <dt>"Unplaced"</dt>
+      <dd>"{wording.full_watt_hours(unplaced)} Wh"</dd>
+    }
+  </dl>
+  if left_out > 0 {
+    <small class="note">
+      "Left out: {left_out.with_noun("line", "lines")} with an exact copy, or no rise in the skipped hour."
     </small>
   }
 }

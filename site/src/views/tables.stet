@@ -81,7 +81,7 @@ pub view DayTable(aligned: Alignment) {
 
 view DayCell(aligned: Alignment, row: Row, column: Int) {
   live roofs = roofs_in(aligned, column)
-  live total = aligned.total(@roofs, row.from, row.to)
+  live total = aligned.days_total(@roofs, row.from, row.to)
   live missing = @roofs.sum(roof => aligned.missing_in_daylight(roof, row.from, row.to))
 
   <span class="figure">
@@ -89,6 +89,9 @@ view DayCell(aligned: Alignment, row: Row, column: Int) {
   </span>
   if @total.estimates > 0 {
     <small class="estimate">"{wording.kilowatt_hours(@total.estimated)} estimated"</small>
+  }
+  if @total.unplaced > 0 {
+    <small class="muted">"{wording.kilowatt_hours(@total.unplaced)} unplaced"</small>
   }
   if @missing > 0 {
     <small class="danger">"{wording.length(@missing * quarter_hour)} missing"</small>

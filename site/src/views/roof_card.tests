@@ -1,0 +1,109 @@
+// What the page shows of a meter's running total.
+import test_tabs { BrowserTab, becomes_true, css }
+import ../helpers { export_of, from_noon }
+import ../steps { add_roof, open_page }
+
+with test_tabs
+
+fn add_meter(tab: BrowserTab, readings: Str, unit: Str = "Wh") {
+  add_roof(tab, "A", "Time (local),Meter\n{readings}")
+  tab.type("Unit of A", "Running total in {unit}")
+  tab.type("Clock of A", "Local time")
+}
+
+fn figures(tab: BrowserTab) -> List<Text> { tab.texts(css("article[aria-label=A] dd")) }
+fn has_tick(tab: BrowserTab) -> Bool { tab.count(css("article[aria-label=A] dd svg")) == 1 }
+
+test "a running total has no Stamp choice, ticks off its rise, and is kept after a reload" {
+  set_time_limit(120s)
+  tab = open_page()
+  add_meter(tab, from_noon("250000|250000.5|250001.25|250001.25|250002"), unit: "kWh")
+  for _ in 0..2 {
+    expect becomes_true(5s, () => figures(tab) == ["2,000.000 Wh", "2,000.000 Wh", "0.000 Wh"])
+    expect has_tick(tab) and tab.texts(css(".part strong")) == ["Unit", "Clock"]
+    expect tab.texts(css(".part option:checked")) == ["Running total in kWh", "Local time"]
+    expect tab.is_visible("peak 3.0 kW")
+    tab.reload()
+  }
+}
+
+test "an end stamp that was chosen earlier doesn't move a running total, and is remembered" {
+  set_time_limit(120s)
+  tab = open_page()
+  add_roof(tab, "A", "Time (local),Wh\n{export_of("2026-07-01", "12:00=100 12:30=300")}")
+  tab.type("Stamp of A", "End of interval")
+  tab.type("Unit of A", "Running total in Wh")
+  for stage in ["As pasted", "Shifted"] {
+    tab.click(stage)
+    expect tab.attribute(css("path.measured"), "d") == "M720 100V12.0H750V100"
+  }
+
+  tab.type("Unit of A", "Energy in Wh")
+  expect tab.texts(css(".part option:checked"))[2] == "End of interval"
+}
+
+test "a gap's rise is estimated within the limit, and unplaced over it" {
+  set_time_limit(120s)
+  tab = open_page()
+  add_meter(tab, from_noon("1000|1600|-|-|2800|3400"))
+  expect tab.texts(css(".gaps tbody td"))[2..] == ["45 min", "Filled evenly", "1,200.0"]
+  add_roof(tab, "B", "Start (local),Wh\n{from_noon("250|100|200|300|250")}")
+  expect tab.texts(css(".gaps tbody td"))[2..] == ["45 min", "Filled from B", "1,200.0"]
+  expect figures(tab) == ["2,400.000 Wh", "2,400.000 Wh", "0.000 Wh"] and has_tick(tab)
+  expect tab.texts(css(".results small")) == List.filled(4, Text("1.20 estimated"))
+
+  tab.type("Longest gap to fill", "2")
+  expect figures(tab) == ["2,400.000 Wh", "1,200.000 Wh", "1,200.000 Wh"] and has_tick(tab)
+  expect tab.texts(css(".gaps tbody td"))[3..] == ["Empty: over the limit", "", "1,200.0"]
+  expect tab.has_text(css(".gaps thead"), "Unplaced (Wh)")
+  expect tab.texts(css(".results .figure")) == ["2.40", "1.10", "3.50", "2.40", "1.10", "3.50"]
+  expect tab.texts(css(".results small.muted")) == List.filled(4, Text("1.20 unplaced"))
+  expect tab.texts(css(".name small")) == ["2.40 kWh, 1.20 unplaced", "1.10 kWh"]
+  expect tab.attribute("Show 1 Jul 2026", "title") == "3.50 kWh"
+}
+
+test "the quarter hours show an even share, and nothing that's unplaced" {
+  set_time_limit(120s)
+  tab = open_page()
+  add_meter(tab, export_of("2026-07-01", "00:00=0 00:15=1 00:45=9 01:00=11"))
+  tab.click("Quarter hours on 1 Jul")
+  expect tab.texts(css(".results td:nth-child(3) .figure")) == ["1.0", "4.0", "4.0", "2.0"]
+  expect tab.texts(css(".results .mark"))[..2] == ["estimated evenly", "1 estimated"]
+  tab.type("Longest gap to fill", "0")
+  expect tab.texts(css(".results .figure")) == ["1.0", "1.0", "2.0", "2.0"]
+}
+
+test "a day may have nothing but unplaced energy" {
+  set_time_limit(120s)
+  tab = open_page()
+  add_meter(
+    tab,
+    "2026-07-01 17:45,100\n2026-07-01 18:00,400\n2026-07-01 18:15,400\n2026-07-03 09:00,9400",
+  )
+  expect tab.texts(css(".results td:nth-child(3) .figure")) == ["9.30", "0.30", "–", "9.00"]
+  expect tab.texts(css(".results td:nth-child(3) small.muted"))
+    == List.filled(2, Text("9.00 unplaced"))
+}
+
+test "a fall holds the roof back until it's blanked" {
+  set_time_limit(120s)
+  tab = open_page()
+  add_roof(tab, "B", "Start (local),Wh\n{from_noon("5|5", date: "2026-07-02")}")
+  add_meter(tab, from_noon("1000|1500|0|2500|3000"))
+  expect tab.texts(css("article .alert")) == [
+    "Held back. Line 4 is lower than the reading before it in time, and a running total can't fall. If either is an error, blank it. If it's a new meter, add that as a second roof. A total that restarts each day can't be used.",
+  ]
+  expect tab.is_disabled("Download table")
+  tab.click("Edit A")
+  tab.type("Readings", "Time,Meter\n{from_noon("1000|1500||2500|3000")}")
+  tab.click("Save")
+  expect figures(tab)[0] == "2,000.000 Wh" and not tab.is_disabled("Download table")
+}
+
+test "the card counts a line that was left out of the skipped hour" {
+  set_time_limit(120s)
+  tab = open_page()
+  add_meter(tab, export_of("2026-03-29", "01:30=10 01:45=11 02:30=11 03:00=13 03:15=16"))
+  expect figures(tab) == ["6.000 Wh", "6.000 Wh", "0.000 Wh"] and has_tick(tab)
+  expect tab.is_visible("Left out: 1 line with an exact copy, or no rise in the skipped hour.")
+}
