@@ -39,8 +39,13 @@ live choices = @setup.choices
 
 live ids = @sources.keys().sorted_by(id => (@sources.get(id)?.number else 0, id))
 live exports = @ids.filter_map(id => @sources.get(id)?.read(id))
-live comparison = Comparison(@exports.map(export => export.sheet), @zone)
 live choices_in_order = @exports.map(export => @choices.get(export.id) else Choices {})
+
+live are_totals = List.filled_by(@exports.size, at => {
+  @choices_in_order[at].unit?.is_total else @exports[at].sheet.keeps_rising
+})
+
+live comparison = Comparison(@exports.map(export => export.sheet), @zone, @are_totals)
 
 live suggestions =
   @comparison.suggest(@choices_in_order.map(it => Known { timebase: it.timebase, edge: it.edge }))

@@ -15,6 +15,7 @@ pub fn reason(why: Reason) -> Text {
     :daylight_steady(day) =>
       "Its daylight runs on unmoved through the clock change on {wording.short_day(day)}."
     :heading(text) => "Its heading says “{text}”."
+    :keeps_rising => "Its numbers keep rising, as a meter's do."
     :whole_days => "Read this way, it covers whole days."
     :curves(percent, runner_up) => "Its curve matches the other roofs at {percent}%, against {runner_up}% for the next best choice."
     :midday(minute) =>
@@ -35,6 +36,7 @@ pub fn clash(found: Clash) -> Text {
     :over_size(watts) => "Line {line} comes to {wording.kilowatts(watts)} kW, which is more than twice this roof's size. If it's an error code, blank it. If not, check the unit and the size."
     :falls => "Line {line} is lower than the reading before it in time, and a running total can't fall. If either is an error, blank it. If it's a new meter, add that as a second roof. A total that restarts each day can't be used."
     :one_reading => "By this clock it has just one reading, and a running total needs two. Check the clock and the time zone."
+    :negative_output => "These numbers add up to less than zero, and output must be positive. They keep rising, so check whether they're a running total."
   }
 }
 
@@ -51,7 +53,6 @@ pub fn unreadable(problem: Unreadable) -> Text {
     :one_reading => "It takes readings at two different times to tell how long each one lasts."
     :too_coarse(minutes) =>
       "These readings are {wording.length(minutes)} apart. They need to be hourly or finer."
-    :running_total => "This column keeps rising, like a meter's running total. It needs the power or the energy of each interval."
     :negative_output => "These numbers add up to less than zero. Output must be positive, so turn their signs over, or choose another column."
     :mixed_stamps =>
       "Some of these stamps give an offset from UTC, and some don't. Add them as two roofs."

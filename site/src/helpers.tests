@@ -28,3 +28,15 @@ pub fn from_noon(values: Str, date: Str = "2026-07-01", separator: Str = ",") ->
 
 // Power or energy, which has a figure for each interval.
 pub type IntervalUnit = Unit where not it.is_total
+
+// What a meter would have shown beside an export with headings, end stamps and whole watt-hours.
+pub fn as_running_total(text: Str) -> Text {
+  var lines = [Text(text.lines()[0])].list(), total = 5_000_000
+  for line in text.lines()[1..] {
+    (stamp, energy) = line.cut(',')
+    total += energy?.to_int() else panic("that's a whole number")
+    lines.push("{stamp},{total}")
+  }
+
+  lines.join("\n")
+}

@@ -1,7 +1,7 @@
 // A roof on the page: what was pasted, what the treasurer chose, and what came of the two.
 import json { Json }
 import ./detect/suggest { Suggestion }
-import ./reading/sheet { Sheet }
+import ./reading/sheet { Sheet, sum_of }
 import ./reading/stamp { DateOrder }
 import ./rules/alignment { Alignment, Input }
 import ./rules/convention { Convention, Edge, Timebase, Unit }
@@ -52,18 +52,30 @@ pub fn Roof.new(export: Export, suggestion: Suggestion, choices: Choices, zone: 
   claim result.export == export and result.choices == choices
   claim result.is_shifted_by(zone)
 
+  // `Sheet.read` has seen to this for any other export.
+  claim if export.sheet.keeps_rising and not result.convention().unit.is_total {
+    result.is_held_back() or export.sheet.rows.sum(row => row.figure) >= 0
+  }
+
   convention = choices.convention(suggestion)
-  standing = Standing.shifted(
-    if convention.unit.is_total {
-      rises.take_rises(export.sheet, convention, zone, export.size)
-    } else {
-      shift.shift(export.sheet, convention, zone, size: export.size)
-    }
-  ) catch clash {
+  standing = Standing.shifted(first_stage(export, convention, zone)) catch clash {
     Standing.held_back(clash)
   }
 
   Roof { export, suggestion, choices, standing }
+}
+
+fn first_stage(export: Export, convention: Convention, zone: WallClock) -> Shifted {
+  sheet = export.sheet
+  if convention.unit.is_total {
+    return rises.take_rises(sheet, convention, zone, export.size)
+  }
+
+  if sheet.keeps_rising and sum_of(sheet.rows) < 0 {
+    fail Clash { kind: :negative_output, row: sheet.rows[0] }
+  }
+
+  shift.shift(sheet, convention, zone, size: export.size)
 }
 
 // The parts of the convention that the treasurer hasn't overruled are as suggested. A running

@@ -12,12 +12,13 @@ pub data Clue<T> { choices: List<T>, points: F64, reason: Reason }
 
 const conclusive = 100.0
 
-pub fn clock_clues(sheet: Sheet, zone: WallClock) -> List<Clue<Timebase>> {
+// A running total's stamps are counted in `sheet`, and its daylight is in its `rises`.
+pub fn clock_clues(sheet: Sheet, zone: WallClock, rises: Sheet? = none) -> List<Clue<Timebase>> {
   if sheet.has_offsets() {
     return [Clue { choices: [:universal], points: conclusive, reason: :written_offsets }]
   }
 
-  var clues = zone.changes.filter_map(change => clue_at(change, sheet, zone))
+  var clues = zone.changes.filter_map(change => clue_at(change, sheet, rises else sheet, zone))
   for heading in [sheet.stamp_heading, sheet.heading] {
     if mentions(heading, ["utc", "gmt"]) and not heading.has('+') and not heading.has('-') {
       clues.push(Clue { choices: [:universal], points: 4.0, reason: :heading(heading) })
@@ -30,7 +31,7 @@ pub fn clock_clues(sheet: Sheet, zone: WallClock) -> List<Clue<Timebase>> {
 }
 
 // What an export does at one of the zone's clock changes.
-fn clue_at(change: Change, sheet: Sheet, zone: WallClock) -> Clue<Timebase>? {
+fn clue_at(change: Change, sheet: Sheet, output: Sheet, zone: WallClock) -> Clue<Timebase>? {
   jump = change.offset - zone.offset_at(change.at - 1)
   stamp = change.at + min(change.offset, change.offset - jump)
   if jump == 0 or not (sheet.first_stamp <= stamp < sheet.last_stamp) { return none }
@@ -54,8 +55,8 @@ fn clue_at(change: Change, sheet: Sheet, zone: WallClock) -> Clue<Timebase>? {
 
   // An export may leave out the night, or hide the change by dropping or padding an hour.
   moved = daylight.minutes_after(
-    try midday_between(sheet, stamp, stamp + 5 * day_minutes),
-    try midday_between(sheet, stamp - 5 * day_minutes, stamp),
+    try midday_between(output, stamp, stamp + 5 * day_minutes),
+    try midday_between(output, stamp - 5 * day_minutes, stamp),
   )
   if (moved - jump).abs() < moved.abs() {
     Clue { choices: [:local], points: 3.0, reason: :daylight_jumps(day) }

@@ -7,6 +7,7 @@ pub type Reason =
   | daylight_jumps(day: Int)
   | daylight_steady(day: Int)
   | heading(text: Text)
+  | keeps_rising
   | whole_days
   // How well its curve matches the other roofs', in percent, and the best of the other readings.
   | curves(percent: Int, runner_up: Int)

@@ -19,31 +19,40 @@ pub fn Suggestion.convention(self) -> Convention {
 // What a perfect match between a roof and all of the others is worth, in a clue's points.
 const match_points = 20.0
 
-// The slow part of the work, which the treasurer's choices don't change. `together` is as in
-// Scores.
+// The slow part of the work, which the treasurer's choices don't change, apart from which roofs
+// `are_totals`. `together` is as in Scores.
 pub type Comparison {
+  are_totals: List<Bool>,
   units: List<Finding<Unit>>,
   surveys: List<Survey>,
   together: List<List<List<List<F64>>>>,
 }
 
-pub fn Comparison.new(sheets: [Sheet], zone: WallClock) -> Comparison {
+pub fn Comparison.new(sheets: [Sheet], zone: WallClock, are_totals: [Bool]) -> Comparison {
   stride = curve.stride_for(sheets)
-  surveys = sheets.map(sheet => Survey(sheet, zone, stride))
+  surveys = List.filled_by(sheets.size, at => Survey(sheets[at], zone, stride, are_totals[at]))
   weight = match_points / F64(max(surveys.size - 1, 1))
   together =
     surveys.map(survey => survey.options.map(option => agreements(option, surveys, weight)))
-  Comparison { units: units.suggest(sheets), surveys, together }
+  Comparison { are_totals, units: units.suggest(sheets, are_totals), surveys, together }
 }
 
 // The suggestions before the treasurer has chosen anything.
 pub fn suggest(sheets: [Sheet], zone: WallClock) -> List<Suggestion> {
-  Comparison(sheets, zone).suggest(List.filled(sheets.size, Known {}))
+  Comparison(sheets, zone, sheets.map(sheet => sheet.keeps_rising))
+    .suggest(List.filled(sheets.size, Known {}))
 }
 
-// `known` has one for each roof. A suggestion takes every choice as true, apart from the one that
+// `chosen` has one for each roof. A suggestion takes every choice as true, apart from the one that
 // overrules it.
-pub fn Comparison.suggest(self, known: [Known]) -> List<Suggestion> {
+pub fn Comparison.suggest(self, chosen: [Known]) -> List<Suggestion> {
+  // A running total's rises start at their stamps, whatever edge was chosen for another unit.
+  known = List.filled_by(chosen.size, at => if @are_totals[at] {
+    Known { ..chosen[at], edge: :start }
+  } else {
+    chosen[at]
+  })
+
   with_all = @solve(known)
   var suggestions = List<Suggestion>()
   for roof, own in known {

@@ -1,5 +1,5 @@
 import ../example { Plant, Sky }
-import ../helpers { berlin, export_of, midnight }
+import ../helpers { as_running_total, berlin, export_of, midnight }
 import ../rules/wall_clock { day_minutes }
 
 fn suggested(plants: [Plant], date: Str, days: Int, seed: Int) -> List<Suggestion> {
@@ -80,7 +80,9 @@ test "two roofs that are an hour out together don't vouch for each other" {
 test "a choice is never its own suggestion's reason, and confirming a guess changes no choice" {
   plants = [quiet(:local, :end, 15, 0.0), quiet(:local, :end, 15, 20.0)]
   sky = Sky(berlin(), midnight(each("2026-01-10", "2026-07-01")) / day_minutes, 7, 1)
-  comparison = Comparison(plants.map(plant => Sheet.parse(plant.export(sky, berlin()))), berlin())
+  comparison = Comparison(plants.map(plant => Sheet.parse(plant.export(sky, berlin()))), berlin(), [
+    false, false,
+  ])
   before = comparison.suggest([Known {}, Known {}])
   for timebase in Timebase.all {
     expect comparison.suggest([Known { timebase }, Known {}])[0].timebase == before[0].timebase
@@ -110,4 +112,49 @@ test "however few its days, a roof is either read rightly or told that it's a gu
     expect found.timebase.is_guess or found.timebase.choice == :local
     expect found.edge.is_guess or found.edge.choice == :start
   }
+}
+
+fn meter(timebase: Timebase, sleeps_at_night: Bool) -> Plant {
+  convention = Convention { unit: :watt_hours, timebase, edge: :end }
+  Plant {
+    ..quiet(timebase, :end, 15, 40.0),
+    convention,
+    heading: "t,Wh",
+    sleeps_at_night,
+    outages: [(2 * day_minutes + 700, 180)],
+  }
+}
+
+test "the curves find a running total's clock by its rises, whatever edge was once chosen" {
+  set_time_limit(120s)
+  plant = meter(each(Timebase.all), each(false, true))
+  sky = Sky(berlin(), midnight("2026-07-01") / day_minutes, 8, 3)
+  known = Plant { ..example.plants[0], heading: "Start (local),Wh" }
+  sheets = [known.export(sky, berlin()), as_running_total(plant.export(sky, berlin()))].map(
+    text => Sheet.parse(text)
+  )
+  comparison = Comparison(sheets, berlin(), [false, true])
+  found = comparison.suggest([Known {}, Known {}])[1]
+  expect found.unit.choice == :total_watt_hours
+  expect found.timebase.choice == plant.convention.timebase and not found.timebase.is_guess
+  as_energy = suggest([sheets[0], Sheet.parse(plant.export(sky, berlin()))], berlin())[1]
+  expect found.timebase.reasons is [:curves(percent, _)]
+    and as_energy.timebase.reasons is [:curves(expected, _)]
+    and percent == expected
+  expect comparison.suggest([Known {}, Known { edge: :end }])[1].timebase == found.timebase
+}
+
+test "a running total shows its clock at a clock change, as any roof does" {
+  set_time_limit(120s)
+  plant = Plant {
+    ..meter(each(Timebase.local, Timebase.universal), each(false, true)),
+    step: each(15, 60),
+  }
+
+  sky = Sky(berlin(), midnight(each("2026-10-20", "2026-03-24")) / day_minutes, 10, 1)
+  text = plant.export(sky, berlin())
+  [own, total] = [text, as_running_total(text)].map(
+    it => suggest([Sheet.parse(it)], berlin())[0].timebase
+  ) else panic("there are two")
+  expect total.choice == plant.convention.timebase and total == own
 }

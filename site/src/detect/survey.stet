@@ -5,6 +5,7 @@ import ../rules/wall_clock { WallClock, day_minutes, hour }
 import ./clues { Clue }
 import ./curve { Curve }
 import ./daylight
+import ./rough_rises
 
 // One way to read a roof's stamps. `timebases` has each clock that gives these times, the first of
 // which is the one to suggest. `midday` is where that puts the middle of its daylight, in winter
@@ -33,14 +34,21 @@ pub data Survey { clock_clues: List<Clue<Timebase>>, options: List<Option>, is_b
 // Most places lie a little west of their zone's meridian.
 const usual_midday = 12 * hour + 15
 
-pub fn Survey.new(sheet: Sheet, zone: WallClock, stride: Int) -> Survey {
+pub fn Survey.new(sheet: Sheet, zone: WallClock, stride: Int, is_total: Bool) -> Survey {
+  rises = if is_total { some(rough_rises.of(sheet)) } else { none }
   near = sheet.first_stamp
   var options = List<Option>()
   for timebases in alike_timebases(sheet, zone) {
     clock = timebases[0].clock(zone, near)
-    edge_clues = clues.edge_clues(sheet, clock, zone)
+    var edge_clues = clues.edge_clues(sheet, clock, zone)
+
+    // A meter's whole days may begin with the reading at midnight, or with the one after it.
+    if is_total {
+      for edit clue in edge_clues { clue.choices = Edge.all }
+    }
+
     for edge in Edge.all {
-      curve = Curve(sheet, timebases[0], clock, edge, stride)
+      curve = Curve(rises else sheet, timebases[0], clock, edge, stride)
       midday =
         curve.midday.map(minute => (minute + zone.winter_offset(near)).floor_mod(day_minutes))
       options.push(Option { timebases, edge, curve, midday, edge_clues })
@@ -48,7 +56,7 @@ pub fn Survey.new(sheet: Sheet, zone: WallClock, stride: Int) -> Survey {
   }
 
   Survey {
-    clock_clues: clues.clock_clues(sheet, zone),
+    clock_clues: clues.clock_clues(sheet, zone, rises: rises),
     options,
     is_brief: sheet.last_stamp - sheet.first_stamp <= 6 * day_minutes,
   }

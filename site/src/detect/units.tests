@@ -2,7 +2,7 @@ fn suggested(headings_and_peaks: [(Str, Str)]) -> List<(Unit, Bool)> {
   sheets = headings_and_peaks.map(
     ((heading, peak)) => Sheet.parse("t,{heading}\n2026-07-01 12:00,0\n2026-07-01 12:15,{peak}")
   )
-  suggest(sheets).map(finding => (finding.choice, finding.is_guess))
+  suggest(sheets, sheets.map(_ => false)).map(finding => (finding.choice, finding.is_guess))
 }
 
 test "a heading's unit is believed" {
@@ -77,4 +77,27 @@ test "a heading that contradicts itself is a guess" {
 
 test "a roof's name isn't taken for a unit that the page lacks" {
   expect suggested([("MJ Smith 50% share (kWh)", "1")]) == [(Unit.kilowatt_hours, false)]
+}
+
+// It rises by `rise` in each hour of a day's light.
+fn meter(heading: Str, rise: Int) -> Sheet {
+  lines = List.filled_by(24, at => "2026-07-01 {at}:00,{900_000 + rise * at.clamp(7, 17)}")
+  Sheet.parse("t,{heading}\n{lines.join("\n")}")
+}
+
+test "a column that keeps rising is a running total, and a guess if it says neither Wh nor kWh" {
+  for (heading, rise, unit, is_guess) in [
+    ("Total yield (kWh)", 5000, Unit.total_kilowatt_hours, false),
+    ("Barn 10 kW (Wh)", 5, Unit.total_watt_hours, false),
+    ("Energy", 5, Unit.total_kilowatt_hours, true),
+    ("Power (kW)", 5000, Unit.total_watt_hours, true),
+  ] {
+    found = suggest([meter(heading, rise)], [true])[0]
+    expect (found.choice, found.is_guess) == (unit, is_guess)
+  }
+}
+
+test "another roof is sized against a running total's rises" {
+  other = Sheet.parse("t,Power\n2026-07-01 12:00,0\n2026-07-01 12:15,5000")
+  expect suggest([meter("kWh", 5), other], [true, false])[1].choice == :watts
 }

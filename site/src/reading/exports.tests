@@ -158,7 +158,7 @@ fn simulated(date: Str, days: Int, interval: Interval, seed: Int) -> List<(Int, 
 
 type Counter = each_interval | since_midnight | lifetime
 
-test "a day or more of a running total is refused, and a roof's own output never is" (
+test "a day or more of a running total is taken for one, and a roof's own output never is" (
   counter: Counter,
   interval: Interval,
   more_days: u8,
@@ -187,11 +187,7 @@ test "a day or more of a running total is refused, and a roof's own output never
   }
 
   text = lines.sorted_by(line => line.0).map(line => line.1).join("\n")
-  if counter == :each_interval {
-    expect Sheet.parse(text) succeeds
-  } else {
-    expect Sheet.parse(text) fails :running_total
-  }
+  expect Sheet.parse(text).keeps_rising == (counter != :each_interval)
 }
 
 // One of several exports that are pasted together. It has two readings of 1,500 W.

@@ -21,6 +21,16 @@ pub fn stated_unit(heading: Str) -> Unit? {
   if units.all(unit => unit == units[0]) { units.first() } else { none }
 }
 
+// The same for a running total, which can't be in W or kW.
+pub fn stated_total(heading: Str) -> Unit? {
+  units = units_in(heading)
+  match (units.has(:watt_hours), units.has(:kilowatt_hours)) {
+    (true, false) => :total_watt_hours
+    (false, true) => :total_kilowatt_hours
+    else => none
+  }
+}
+
 fn units_in(heading: Str) -> List<Unit> {
   words = words_of(heading)
   var units = List<Unit>()

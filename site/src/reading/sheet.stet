@@ -40,6 +40,7 @@ pub data Sheet {
   stamp_heading: Text = "",
   heading: Text = "",
   skipped_lines: List<Int> = [],  // These have no stamp or no number.
+  keeps_rising: Bool = false,     // It looks like a meter's running total.
 }
 
 pub fn Sheet.has_offsets(self) -> Bool { @rows.all(row => row.offset is not none) }
@@ -55,7 +56,6 @@ pub type Unreadable =
   | time_ranges
   | one_reading
   | too_coarse(minutes: Int)
-  | running_total
   | negative_output
   | mixed_stamps
   | too_long
@@ -84,7 +84,10 @@ pub fn Sheet.read(layout: Layout, column: Int? = none, order: DateOrder? = none)
     has_every_line(result.rows, result.skipped_lines, layout.body)
   }
 
-  claim if succeeds { result.rows.sum(row => row.figure) >= 0 }
+  // A meter may stand below zero. `Roof.new` holds it back if its figures are to be added up.
+  claim if succeeds {
+    result.keeps_rising or result.rows.sum(row => row.figure) >= 0
+  }
 
   if layout.line_with_split_number() is some(line) { fail Unreadable.split_number(line) }
   if layout.line_needing_headings() is some(line) { fail Unreadable.needs_headings(line) }
@@ -108,8 +111,8 @@ pub fn Sheet.read(layout: Layout, column: Int? = none, order: DateOrder? = none)
   stamps = rows.map(row => row.stamp)
   (first_stamp, last_stamp) = (stamps.min() else 0, stamps.max() else 0)
   if last_stamp - first_stamp > most_days * day_minutes { fail Unreadable.too_long }
-  if is_running_total(rows.sorted_by(row => row.stamp)) { fail Unreadable.running_total }
-  if sum_of(rows) < 0 { fail Unreadable.negative_output }
+  keeps_rising = is_running_total(rows.sorted_by(row => row.stamp))
+  if not keeps_rising and sum_of(rows) < 0 { fail Unreadable.negative_output }
   stamp_heading = layout.stamps.text_in(layout.headings)
   Sheet {
     rows,
@@ -119,6 +122,7 @@ pub fn Sheet.read(layout: Layout, column: Int? = none, order: DateOrder? = none)
     stamp_heading,
     heading: chosen.heading,
     skipped_lines,
+    keeps_rising,
   }
 }
 

@@ -33,6 +33,7 @@ pub type ClashKind =
   | over_size(watts: Int)
   | falls
   | one_reading
+  | negative_output
 
 pub data Clash { kind: ClashKind, row: Row }
 

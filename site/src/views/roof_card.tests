@@ -1,7 +1,8 @@
 // What the page shows of a meter's running total.
 import test_tabs { BrowserTab, becomes_true, css }
-import ../helpers { export_of, from_noon }
-import ../steps { add_roof, open_page }
+import ../helpers { export_of, from_noon, midnight }
+import ../steps { add_roof, open_page, paste_roof }
+import ../wording
 
 with test_tabs
 
@@ -106,4 +107,59 @@ test "the card counts a line that was left out of the skipped hour" {
   add_meter(tab, export_of("2026-03-29", "01:30=10 01:45=11 02:30=11 03:00=13 03:15=16"))
   expect figures(tab) == ["6.000 Wh", "6.000 Wh", "0.000 Wh"] and has_tick(tab)
   expect tab.is_visible("Left out: 1 line with an exact copy, or no rise in the skipped hour.")
+}
+
+// Readings a quarter hour apart from the start of July, given as the number of quarter hours since.
+fn july(heading: Str, count: Int, reading: fn(Int) -> F64) -> Text {
+  lines = List.filled_by(count, at => {
+    "{wording.universal(midnight("2026-07-01") + at * 15).replace("Z", "")},{reading(at)}"
+  })
+
+  "{heading}\n{lines.join("\n")}"
+}
+
+// How many of the first quarter hours of July lie between 08:00 and 18:00.
+fn lit(quarters: Int) -> F64 { F64(quarters / 96 * 40 + (quarters % 96 - 32).clamp(0, 40)) }
+
+test "a column that keeps rising is accepted, and suggested as a running total" {
+  set_time_limit(120s)
+  tab = open_page()
+  paste_roof(tab, "A", july("Time,Total yield (kWh)", 193, at => 12_000.0 + 0.5 * lit(at)))
+  expect tab.texts(css(".part option:checked")) == ["Running total in kWh", "Local time"]
+  expect tab.texts(css(".part .badge"))[0] == "Suggested"
+  expect tab.texts(css(".why"))[0]
+    == "Its numbers keep rising, as a meter's do. Its heading says “Total yield (kWh)”."
+  expect tab.texts(css(".results tbody td:nth-child(1)"))
+    == ["All days", "1 Jul 2026", "2 Jul 2026"]
+  expect tab.texts(css(".results td:nth-child(3) .figure")) == ["40.00", "20.00", "20.00"]
+}
+
+test "a total that restarts each day is held back" {
+  set_time_limit(120s)
+  tab = open_page()
+  paste_roof(tab, "A", july("Time,Today (kWh)", 193, at => lit(at % 96)))
+  expect tab.has_text(css("article .alert"), "Line 98 is lower")
+}
+
+test "a meter that stands below zero can be read only as a running total" {
+  set_time_limit(120s)
+  tab = open_page()
+  paste_roof(tab, "A", july("Time,Wh", 97, at => lit(at) - 100.0))
+  expect figures(tab)[0] == "40.000 Wh" and has_tick(tab)
+  tab.type("Unit of A", "Energy in Wh")
+  expect tab.has_text(css("article .alert"), "These numbers add up to less than zero")
+}
+
+test "once a short export is said to be a running total, its clock goes by its rises" {
+  set_time_limit(120s)
+  tab = open_page()
+  add_roof(
+    tab,
+    "A",
+    "Time,Wh\n{export_of("2026-07-01", "09:00=50 10:00=51 11:00=59 12:00=60 13:00=60 14:00=60 15:00=60 16:00=60")}",
+  )
+  expect tab.texts(css(".part option:checked"))[1] == "Local time"
+  tab.type("Unit of A", "Running total in Wh")
+  expect tab.texts(css(".part option:checked"))[1] == "Universal time (UTC)"
+  expect tab.texts(css(".why"))[1].contains("daylight at 11:30, winter time")
 }
