@@ -5,6 +5,7 @@ import ./gap_list { GapList }
 import ./helpers { IntervalUnit, berlin, from_noon, midnight }
 import ./plot { Stage }
 import ./report
+import ./rules/ledger
 import ./wording
 
 fn roofs_of(
@@ -108,6 +109,40 @@ test "any jumble around a clock change is either held back or kept whole" (
 
       _ = plot.line(plot.others_bars(aligned, at, day), 1.0)
     }
+  }
+}
+
+test "any jumble of meter readings is either held back or adds up to its whole rise" (
+  jumbles: List<Jumble>,
+  night: Night,
+  timebase: Timebase?,
+  limit: u8,
+) {
+  set_time_limit(120s)
+  (name, date) = night_in(night)
+  zone = WallClock.named(name) else panic("that's a zone")
+
+  // Its figures rise down the lines, by amounts that aren't whole milliwatt-hours.
+  texts = jumbles[..min(jumbles.size, 3)].map(jumble => {
+    var text = "", total = 0
+    for at, line in jumble.text(midnight(date) - 90).lines() {
+      total += Int(jumble.readings[at].1).abs()
+      text.add("{line.cut(',').0};{(F64(total) / 1e6).to_fixed(6)}\n")
+    }
+
+    text
+  })
+
+  roofs = roofs_of(texts, zone, choices: Choices { unit: :total_watt_hours, timebase })
+    .filter(roof => not roof.is_held_back())
+  if roofs.is_empty() { return }
+  aligned = align(roofs, zone, limit % 33)
+  _ = GapList(aligned, roofs.map(roof => roof.export.name))
+  for at, roof in aligned.roofs {
+    rise = ledger.rise_in_export(roofs[at].export.sheet, :total_watt_hours)
+    expect roof.totals.sum(total => total.energy()) == rise
+    expect aligned.days_total([at], 0, aligned.timeline.size).energy() == rise
+    expect roof.entries.all(entry => entry.energy() >= 0)
   }
 }
 
