@@ -6,6 +6,7 @@ import ./reading/stamp { DateOrder }
 import ./rules/alignment { Alignment, Input }
 import ./rules/convention { Convention, Edge, Timebase, Unit }
 import ./rules/end_to_end { Journey }
+import ./rules/rise_promises
 import ./rules/rises
 import ./rules/roof_size { RoofSize }
 import ./rules/row_promises
@@ -66,6 +67,12 @@ pub fn Roof.new(export: Export, suggestion: Suggestion, choices: Choices, zone: 
 }
 
 fn first_stage(export: Export, convention: Convention, zone: WallClock) -> Shifted {
+  proved require not convention.unit.is_total or convention.edge == :start
+  claim if succeeds { keeps_promises(result, export, convention, zone) }
+  claim if succeeds and export.sheet.keeps_rising and not convention.unit.is_total {
+    export.sheet.rows.sum(row => row.figure) >= 0
+  }
+
   sheet = export.sheet
   if convention.unit.is_total {
     return rises.take_rises(sheet, convention, zone, export.size)
@@ -94,10 +101,26 @@ pub fn Roof.is_held_back(self) -> Bool { @standing is :held_back(_) }
 
 pub spec fn Roof.is_shifted_by(self, zone: WallClock) -> Bool {
   if @standing is :shifted(shifted) {
-    row_promises.are_kept(shifted, @export.sheet, @convention(), zone)
-      and roof_size.is_kept(shifted.spans, @convention().unit, @export.size)
+    keeps_promises(shifted, @export, @convention(), zone)
   } else {
     true
+  }
+}
+
+spec fn keeps_promises(
+  shifted: Shifted,
+  export: Export,
+  convention: Convention,
+  zone: WallClock,
+) -> Bool {
+  opaque
+
+  if convention.unit.is_total {
+    rise_promises.are_kept(shifted, export.sheet, convention, zone, export.size)
+  } else {
+    row_promises.are_kept(shifted, export.sheet, convention, zone)
+      and roof_size.is_kept(shifted.spans, convention.unit, export.size)
+      and shifted.meter is none
   }
 }
 
@@ -127,7 +150,9 @@ pub fn align(roofs: [Roof], zone: WallClock, limit: Int) -> Alignment {
 fn inputs(roofs: [Roof]) -> List<Input> {
   claim result.size == roofs.size
   claim every at, roof in roofs {
-    roof.standing is :shifted(shifted) and result[at].spans == shifted.spans
+    roof.standing is :shifted(shifted)
+      and result[at].spans == shifted.spans
+      and result[at].outages == shifted.meter?.outages
   }
 
   claim every at, roof in roofs {

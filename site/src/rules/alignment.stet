@@ -101,6 +101,7 @@ fn align_roof(
   claim promises.lists_gaps(result, limit)
   claim promises.follows_neighbors(result, inputs[at], inputs, timeline.first)
   claim promises.takes_no_zeros_in_sun(result, inputs, timeline.first)
+  claim promises.has_no_rises(result)
 
   spans = inputs[at].spans
   filled = fill.fill(measured[at], measured, neighbors, limit, chosen: inputs[at].neighbor)
@@ -152,6 +153,20 @@ fn align_total(
   limit: Int,
   outages: [Outage],
 ) -> Roof {
+  proved require 0 <= at < inputs.size and measured.size == inputs.size
+  proved require every roof, input in inputs { is_resampled(measured[roof], input.spans, timeline) }
+  claim promises.keeps_energy(result, inputs[at].spans)
+  claim promises.has_quarters(result.entries, inputs[at].spans, timeline)
+  claim promises.has_days(result, inputs[at].spans, timeline)
+  claim promises.keeps_limit(result.entries, limit)
+  claim promises.lists_gaps(result, limit)
+  claim promises.takes_no_zeros_in_sun(result, inputs, timeline.first)
+  claim promises.keeps_rises(result, outages)
+  claim promises.shares_rises(result, outages, timeline.first)
+  claim promises.follows_choice(result, inputs[at], inputs, timeline.first)
+  claim promises.has_modest_shapes(result)
+
+  spans = inputs[at].spans
   (filled, unplaced) = shares.share(
     measured[at],
     measured,
@@ -163,7 +178,29 @@ fn align_total(
   )
   entries = entries_of(measured[at], filled.estimates)
   totals = with_unplaced(daily_totals(entries, timeline), unplaced, timeline)
-  Roof { spans: inputs[at].spans, entries, totals, gaps: filled.gaps, unplaced }
+  proof days_add_up(entries, spans, timeline)
+  proof gaps_carry_over(entries, measured[at], filled.estimates)
+  prove every listed in filled.gaps {
+    promises.has_sun_around(entries, listed.0) == fill.has_sun_around(measured[at], listed.0)
+  }
+
+  prove every listed in filled.gaps {
+    every other, input in inputs {
+      fill.made_in(measured[other], listed.0)
+        == energy_in(input.spans, timeline.first + listed.0.from, timeline.first + listed.0.to)
+    }
+  } by {
+    measured_adds_up(measured[other], input.spans, timeline, listed.0.from, listed.0.to)
+  }
+
+  prove every listed in filled.gaps {
+    entries[listed.0.from..listed.0.to].sum(entry => entry.estimated)
+      == filled.estimates[listed.0.from..listed.0.to].sum(it => it else 0)
+  } by {
+    estimates_carry_over(entries, measured[at], filled.estimates, listed.0.from, listed.0.to)
+  }
+
+  Roof { spans, entries, totals, gaps: filled.gaps, unplaced }
 }
 
 spec fn is_resampled(quarters: [Measured], spans: [Span], timeline: Timeline) -> Bool {
@@ -204,7 +241,8 @@ spec fn are_entries_of(entries: [Entry], measured: [Measured], estimates: [Int?]
 fn daily_totals(entries: [Entry], timeline: Timeline) -> List<Total> {
   require entries.size == timeline.size
   claim result.sum(total => total.measured) == entries.sum(entry => entry.measured)
-  claim result.size == timeline.days.size
+  claim result.sum(total => total.estimated) == entries.sum(entry => entry.estimated)
+  claim result.size == timeline.days.size and every total in result { total.unplaced == 0 }
   claim every at, day in timeline.days {
     0 <= day.from <= day.to <= entries.size and is_total_of(result[at], entries[day.from..day.to])
   }
@@ -213,6 +251,8 @@ fn daily_totals(entries: [Entry], timeline: Timeline) -> List<Total> {
   for at, day in timeline.days {
     invariant totals.sum(total => total.measured)
       == entries[..if at == 0 { 0 } else { timeline.days[at - 1].to }].sum(entry => entry.measured)
+    invariant totals.sum(total => total.estimated)
+      == entries[..if at == 0 { 0 } else { timeline.days[at - 1].to }].sum(entry => entry.estimated)
 
     totals.push(Total.of(entries[day.from..day.to]))
   }
@@ -221,8 +261,17 @@ fn daily_totals(entries: [Entry], timeline: Timeline) -> List<Total> {
 }
 
 fn with_unplaced(totals: [Total], unplaced: [Int], timeline: Timeline) -> List<Total> {
+  proved require totals.size == timeline.days.size and unplaced.size == timeline.size
+  claim result.size == totals.size and result.sum(total => total.unplaced) == unplaced.sum()
+  claim result.sum(total => total.measured) == totals.sum(total => total.measured)
+  claim result.sum(total => total.estimated) == totals.sum(total => total.estimated)
+  claim every at, total in result { total == Total { ..totals[at], unplaced: total.unplaced } }
+
   var found = List<Total>()
   for at, day in timeline.days {
+    invariant found.sum(total => total.unplaced)
+      == unplaced[..if at == 0 { 0 } else { timeline.days[at - 1].to }].sum()
+
     found.push(Total { ..totals[at], unplaced: unplaced[day.from..day.to].sum() })
   }
 

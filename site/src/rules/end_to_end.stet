@@ -7,6 +7,8 @@ import ./entry { Entry }
 import ./placing { Passes }
 import ./promises
 import ./resample { energy_in, minutes_in }
+import ./rise_promises
+import ./rises { Meter }
 import ./roof_size { RoofSize }
 import ./row_promises { are_in_order, stamped }
 import ./shift { Shifted, Span }
@@ -28,8 +30,17 @@ pub data Journey {
 
 // `roof.align` claims this of every roof that `Roof.new` made for the same zone.
 pub spec fn Journey.keeps_promises(self) -> Bool {
-  row_promises.are_kept(@shifted, @sheet, @convention, @timeline.zone)
-    and roof_size.is_kept(@shifted.spans, @convention.unit, @size)
+  has_rows = if @convention.unit.is_total {
+    rise_promises.are_kept(@shifted, @sheet, @convention, @timeline.zone, @size)
+      and @shifted.meter is some(meter)
+      and promises.keeps_rises(@column, meter.outages)
+  } else {
+    row_promises.are_kept(@shifted, @sheet, @convention, @timeline.zone)
+      and roof_size.is_kept(@shifted.spans, @convention.unit, @size)
+      and promises.has_no_rises(@column)
+  }
+
+  has_rows
     and promises.keeps_energy(@column, @shifted.spans)
     and promises.has_room(@timeline, @shifted.spans)
     and promises.has_quarters(@column.entries, @shifted.spans, @timeline)
@@ -38,16 +49,40 @@ pub spec fn Journey.keeps_promises(self) -> Bool {
 
 // The daily totals come to what the rows are worth, apart from those that add nothing.
 pub proof fn totals_match_the_rows(journey: Journey) {
-  require journey.keeps_promises()
+  require journey.keeps_promises() and not journey.convention.unit.is_total
 
   spec exact =
     journey.shifted.spans.sum(span => worth(span.row.figure, span.minutes, journey.convention.unit))
   claim journey.column.totals.sum(total => total.measured) == exact.floor_div(milliwatt_hour)
 }
 
+// A running total's quarter hours and unplaced energy add up to its last reading less its first,
+// whatever the limit and the neighbors. So do its daily totals.
+pub proof fn running_total_adds_up(journey: Journey, meter: Meter) {
+  require journey.keeps_promises() and journey.convention.unit.is_total
+  require journey.shifted.meter == some(meter)
+
+  spec rise = rise_promises.whole_rise(meter.readings, journey.convention.unit)
+  claim journey.column.unplaced is some(unplaced)
+    and journey.column.entries.sum(entry => entry.measured + entry.estimated) + unplaced.sum()
+      == rise
+  claim journey.column.totals.sum(total => total.measured + total.estimated + total.unplaced)
+    == rise
+}
+
+// None of a running total's quarter hours is negative.
+pub proof fn running_total_is_never_negative(journey: Journey) {
+  require journey.keeps_promises() and journey.convention.unit.is_total
+  claim every entry in journey.column.entries { entry.measured >= 0 and entry.estimated >= 0 }
+
+  prove every at in 0..journey.column.entries.size { journey.column.entries[at].measured >= 0 } by {
+    shares_are_not_negative(journey.shifted.spans, journey.timeline.first + at)
+  }
+}
+
 // The repeated hour is in the table twice, with the first line's reading and then the second's.
 pub proof fn table_has_both_passes(journey: Journey, passes: Passes) {
-  require journey.keeps_promises()
+  require journey.keeps_promises() and not journey.convention.unit.is_total
 
   spec stamps = row_promises.stamps_of(journey.sheet, journey.convention)
   spec clock = journey.convention.timebase.clock(journey.timeline.zone, journey.sheet.first_stamp)

@@ -50,7 +50,7 @@ pub data Total {
 }
 
 pub fn Total.of(entries: [Entry]) -> Total {
-  claim is_total_of(result, entries)
+  claim is_total_of(result, entries) and result.unplaced == 0
 
   Total {
     measured: entries.sum(entry => entry.measured),

@@ -128,6 +128,7 @@ pub spec fn is_done(
         is_scaled(estimates, gap, own, roofs[neighbor], scale, ceiling)
       }
     }
+    :evenly => false
     else => every at in gap.from..gap.to { estimates[at] is none }
   }
 }
@@ -183,7 +184,7 @@ pub spec fn respects_choice(
       and any at in gap.from..gap.to { roofs[wanted][at].minutes > 0 })
 }
 
-spec fn is_in_short_gap(own: [Measured], at: Int, limit: Int) -> Bool {
+pub spec fn is_in_short_gap(own: [Measured], at: Int, limit: Int) -> Bool {
   any gap: Gap {
     is_gap(own, gap) and gap.from <= at < gap.to and gap.to - gap.from <= limit
   }

@@ -3,6 +3,8 @@ import ./alignment { Input, Roof }
 import ./entry { Entry, Total, is_total_of }
 import ./fill { Gap, Outcome, scaled }
 import ./resample { energy_in, minutes_in }
+import ./rises { Outage }
+import ./shares { rise_in }
 import ./shift { Span }
 import ./timeline { Timeline }
 import ./wall_clock { quarter_hour }
@@ -19,10 +21,18 @@ pub spec fn are_kept(
     and has_quarters(roof.entries, input.spans, timeline)
     and has_days(roof, input.spans, timeline)
     and keeps_limit(roof.entries, limit)
-    and has_modest_estimates(roof.entries)
     and lists_gaps(roof, limit)
-    and follows_neighbors(roof, input, inputs, timeline.first)
     and takes_no_zeros_in_sun(roof, inputs, timeline.first)
+    and if input.outages is some(outages) {
+      keeps_rises(roof, outages)
+        and shares_rises(roof, outages, timeline.first)
+        and follows_choice(roof, input, inputs, timeline.first)
+        and has_modest_shapes(roof)
+    } else {
+      has_modest_estimates(roof.entries)
+        and follows_neighbors(roof, input, inputs, timeline.first)
+        and has_no_rises(roof)
+    }
 }
 
 // What a roof measured is all in its quarter hours, and all in its daily totals.
@@ -105,11 +115,22 @@ pub spec fn lists_gaps(roof: Roof, limit: Int) -> Bool {
 spec fn is_listed_truly(gap: Gap, outcome: Outcome, entries: [Entry], limit: Int) -> Bool {
   is_gap(entries, gap)
     and (outcome == :too_long) == (gap.to - gap.from > limit)
-    and every at in gap.from..gap.to { (entries[at].mark == :estimated) == (outcome is :filled(_)) }
+    and every at in gap.from..gap.to {
+      (entries[at].mark == :estimated) == (outcome is :filled(_) | :evenly)
+    }
+}
+
+// A filled gap has its neighbor's shape.
+pub spec fn follows_neighbors(roof: Roof, input: Input, inputs: [Input], first: Int) -> Bool {
+  follows_choice(roof, input, inputs, first) and every listed in roof.gaps {
+    if listed.1 is :filled(neighbor) {
+      is_shaped_like(roof.entries, listed.0, input.spans, inputs[neighbor].spans, first)
+    }
+  }
 }
 
 // A gap is filled from the neighbor that was chosen, if one was and it isn't passed over.
-pub spec fn follows_neighbors(roof: Roof, input: Input, inputs: [Input], first: Int) -> Bool {
+pub spec fn follows_choice(roof: Roof, input: Input, inputs: [Input], first: Int) -> Bool {
   every listed in roof.gaps {
     if listed.1 is :filled(neighbor) {
       wanted = input.neighbor else neighbor
@@ -117,7 +138,6 @@ pub spec fn follows_neighbors(roof: Roof, input: Input, inputs: [Input], first: 
         and (wanted == neighbor
           or (0 <= wanted < inputs.size
             and is_passed_over(roof.entries, listed.0, inputs[wanted].spans, first)))
-        and is_shaped_like(roof.entries, listed.0, input.spans, inputs[neighbor].spans, first)
     }
   }
 }
@@ -178,5 +198,48 @@ pub spec fn is_scaled(
         scale,
         ceiling,
       )
+  }
+}
+
+// Only a running total has an even share, or anything unplaced.
+pub spec fn has_no_rises(roof: Roof) -> Bool {
+  roof.unplaced is none
+    and (every total in roof.totals { total.unplaced == 0 })
+    and every listed in roof.gaps { listed.1 != :evenly }
+}
+
+// The rise over a running total's outages is all either shared out or unplaced, by the quarter hour
+// and by the day. Neither part is ever negative.
+pub spec fn keeps_rises(roof: Roof, outages: [Outage]) -> Bool {
+  missing = outages.sum(it => it.energy)
+  roof.unplaced is some(unplaced)
+    and roof.entries.sum(entry => entry.estimated) + unplaced.sum() == missing
+    and roof.totals.sum(total => total.estimated) + roof.totals.sum(total => total.unplaced)
+      == missing
+    and (every entry in roof.entries { entry.estimated >= 0 })
+    and every energy in unplaced { energy >= 0 }
+}
+
+// Every gap that isn't too long is filled, with exactly the rise over the outages inside it.
+pub spec fn shares_rises(roof: Roof, outages: [Outage], first: Int) -> Bool {
+  every listed in roof.gaps {
+    (gap, outcome) = listed
+    outcome == :too_long
+      or (outcome != :no_neighbor
+        and 0 <= gap.from <= gap.to <= roof.entries.size
+        and roof.entries[gap.from..gap.to].sum(entry => entry.estimated)
+          == rise_in(gap, outages, first))
+  }
+}
+
+// A neighbor's shape never puts a quarter hour above the best that the roof measured.
+pub spec fn has_modest_shapes(roof: Roof) -> Bool {
+  every listed in roof.gaps {
+    if listed.1 is :filled(_) {
+      every at in listed.0.from..listed.0.to {
+        energy = roof.entries[at].measured + roof.entries[at].estimated
+        energy <= 0 or any best in roof.entries { energy <= best.measured }
+      }
+    }
   }
 }

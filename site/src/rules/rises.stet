@@ -3,12 +3,14 @@ import ../reading/figure
 import ../reading/sheet { Row, Sheet, Step }
 import ./convention { Convention, Unit }
 import ./energy { milliwatt_hour }
+import ./rise_promises { are_possible, has_rise, has_rises, keeps_size, never_falls }
 import ./roof_size { RoofSize }
-import ./shift { Clash, Placed, Shifted, Span, intervals, is_near, most_energy }
+import ./row_promises
+import ./shift { Clash, Placed, Shifted, Span, intervals, is_near, is_rising, most_energy }
 import ./wall_clock { WallClock }
 
 // Missing time between two readings, from the instant `start` up to `end`, and the rise over it.
-pub data Outage { start: Int, end: Int, energy: Int }
+pub data Outage { start: Int, end: Int, energy: Int } where start < end and energy >= 0
 
 // Both are in order of time. Any other rise is a span, which has its earlier reading's row.
 pub data Meter { readings: List<Placed>, outages: List<Outage> }
@@ -20,6 +22,14 @@ pub fn take_rises(
   size: RoofSize?,
 ) -> Shifted {
   require convention.unit.is_total and convention.edge == :start
+  claim if succeeds {
+    rise_promises.are_kept(result, sheet, convention, zone, size)
+  }
+
+  // A meter that was read by this clock is held back only for what it shows.
+  claim if row_promises.is_true_export(sheet, convention, zone) and sheet.rows.size > 1 {
+    succeeds or fails Clash { kind: :falls | :over_size(_) | :too_large, .. }
+  }
 
   (readings, left_out) = shift.place_rows(sheet, convention, zone)
   if readings.size < 2 { fail Clash { kind: :one_reading, row: sheet.rows[0] } }
@@ -30,6 +40,12 @@ pub fn take_rises(
 
 // A fall comes first, since the rise after a stray zero would look too large.
 fn check_rises(readings: [Placed], unit: Unit, size: RoofSize?) {
+  proved require unit.is_total
+  spec is_sound = never_falls(readings) and keeps_size(readings, unit, size)
+  claim if succeeds { is_sound }
+  claim if is_sound and are_possible(readings, unit) { succeeds }
+  claim succeeds or fails Clash { kind: :falls | :over_size(_) | :too_large, .. }
+
   if first_line(readings, at => readings[at].row.figure < readings[at - 1].row.figure) is some(at) {
     fail Clash { kind: :falls, row: readings[at].row }
   }
@@ -78,8 +94,19 @@ fn since_first(readings: [Placed], at: Int, unit: Unit) -> Int {
 }
 
 fn divide(readings: [Placed], step: Step, unit: Unit) -> (List<Span>, List<Outage>) {
+  proved require unit.is_total
+    and readings.size > 1
+    and is_rising(readings)
+    and never_falls(readings)
+  claim has_rises(result.0, result.1, readings, step, unit)
+
   var spans = List<Span>(), outages = List<Outage>()
   for at, interval in intervals(readings.map(it => it.instant), step) {
+    invariant spans.sum(span => span.energy) + outages.sum(it => it.energy)
+      == since_first(readings, at, unit)
+    invariant spans.size + outages.size == at
+    invariant every done in 0..at { has_rise(spans, outages, readings, done, step, unit) }
+
     (start, end) = (readings[at].instant, readings[at + 1].instant)
     energy = energy_to(readings, at + 1, unit)
     if is_near(end - start, interval) {

@@ -52,6 +52,7 @@ pub fn shift(
   size: RoofSize? = none,
 ) -> Shifted {
   require not convention.unit.is_total
+  claim if succeeds { result.meter is none }
   claim if succeeds { row_promises.are_kept(result, sheet, convention, zone) }
   claim if succeeds { roof_size.is_kept(result.spans, convention.unit, size) }
 

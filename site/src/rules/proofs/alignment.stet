@@ -71,3 +71,19 @@ proof fn measured_adds_up(
 
   if from < to { measured_adds_up(quarters, spans, timeline, from, to - 1) }
 }
+
+proof fn estimates_carry_over(
+  entries: [Entry],
+  measured: [Measured],
+  estimates: [Int?],
+  from: Int,
+  to: Int,
+) {
+  require are_entries_of(entries, measured, estimates) and 0 <= from <= to <= entries.size
+  claim entries[from..to].sum(entry => entry.estimated) == estimates[from..to].sum(it => it else 0)
+  decreases to - from
+
+  if from < to {
+    estimates_carry_over(entries, measured, estimates, from, to - 1)
+  }
+}

@@ -80,3 +80,14 @@ proof fn silence_is_not_estimated(
     )
   }
 }
+
+proof fn shares_are_not_negative(spans: [Span], quarter: Int) {
+  require every span in spans { span.energy >= 0 }
+  claim energy_in(spans, quarter, quarter + 1) >= 0
+  decreases spans.size
+
+  if spans.size > 0 {
+    shares_are_not_negative(spans[..spans.size - 1], quarter)
+    resample.shares_are_fair(spans[spans.size - 1], quarter, quarter + 1)
+  }
+}
