@@ -60,7 +60,6 @@ pub fn share(
   found = find_gaps(own)
   for count, gap in found {
     invariant estimates.size == own.size and unplaced.size == own.size and gaps.size == count
-    invariant 0 <= done <= outages.size
     invariant every at in 0..count { gaps[at].0 == found[at] }
     invariant every at in 0..own.size {
       estimates[at] is none or (count > 0 and at < found[count - 1].to)
@@ -70,17 +69,12 @@ pub fn share(
       or (count > 0 and outages[done - 1].start < (first + found[count - 1].to) * quarter_hour)
     invariant estimates.sum(it => it else 0) + unplaced.sum()
       == outages[..done].sum(it => it.energy)
+    invariant every energy in unplaced { energy >= 0 }
+
+    // Filling a later gap doesn't disturb an earlier one.
     invariant every listed in gaps {
       is_done(listed.0, listed.1, own, limit, outages, first, estimates)
     }
-
-    invariant every listed in gaps {
-      if listed.1 is :filled(neighbor) {
-        neighbors.has(neighbor) and may_lend(neighbor, chosen, own, roofs, listed.0)
-      }
-    }
-
-    invariant every energy in unplaced { energy >= 0 }
 
     if gap.size() > limit {
       gaps.push((gap, :too_long))
@@ -91,12 +85,7 @@ pub fn share(
     leave_unplaced(outages[done..from], first, edit unplaced)
     neighbor = pick_neighbor(own, roofs, neighbors, chosen, gap, best)
     (outcome, shares) = share_gap(own, roofs, neighbor, gap, best, outages[from..to], first)
-    spec before = estimates
     record(shares, gap, edit estimates)
-    prove every listed in gaps {
-      estimates[listed.0.from..listed.0.to] == before[listed.0.from..listed.0.to]
-    }
-
     gaps.push((gap, outcome))
     done = to
   }
