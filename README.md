@@ -22,7 +22,7 @@ The page opens on an example, which your first roof replaces.
    show a day at each stage, beside the other roofs' curve.
 3. **Choose the longest gap to fill,** from none to 8 hours, and if you like each roof's neighbor.
 4. **Download the table.** It has a row for each quarter hour, and a total after each day, so filter
-   by its first column before adding one up.
+   by its first column before adding one up. A running total can add an "unplaced" row.
 
 ## A meter's running total
 
@@ -60,7 +60,11 @@ The others:
 - **The size and the 100 MWh limit apply to each rise,** and never to the total. A rise's power is
   averaged over all its time, missing or not, and the card names its later line.
 - **Copies, overlaps and the repeated hour** are as for any roof. In the skipped hour, a line that
-  repeats the reading before is left out, and any other holds the roof back.
+  repeats the reading before is left out, and any other holds the roof back, even at 02:00 sharp.
+- **A meter may stand below zero,** if its column is seen to keep rising. It's then held back if you
+  choose power or energy for it.
+- **The list of gaps** shows what's unplaced in each. As for any roof, it leaves out a gap that stays
+  empty at night, and missing time at either end. The daily totals still show their energy.
 
 ## Where it stops you
 
@@ -77,7 +81,8 @@ The page would rather stop you than give a wrong total.
 - **A neighbor that made nothing doesn't fill a gap with sun on both sides,** which means over 5% of
   this roof's best quarter hour, both just before and just after. If it's the neighbor that you chose,
   the others are tried, the best match first. If none can fill the gap, it stays empty and is listed.
-- **An export whose numbers add up to less than zero** is refused. Otherwise negative readings are kept.
+- **An export whose numbers add up to less than zero** is refused, unless it keeps rising. Otherwise
+  negative readings are kept.
 - **An export with commas between its cells and no headings** is refused if two cells side by side
   could be one number, as in 0,75 or 500,230, even if they're quoted. Give it a line of headings.
 
@@ -90,7 +95,10 @@ The page would rather stop you than give a wrong total.
 - Eight alternate blanks in a row are taken for a longer interval. An export of energy then lacks half
   of it, marked only as "spread".
 - 26-07-01 is read as 26 July 2001.
-- A short running total, such as one winter day's since midnight, can pass for each interval's energy.
+- A short running total, such as one winter day's since midnight, can pass for each interval's energy,
+  until you choose its unit. And a unit that you chose stands, even for a column that keeps rising.
+- Without a size, a running total whose first reading is a stray zero, or whose last is a stray high
+  one, never falls. So that rise counts, up to 100 MWh.
 - Under a wrong clock or zone, a repeated hour can pass for copies if it's beside an overlap of two
   exports whose lines were then sorted together.
 - Between commas, an unquoted 0,75 is still cut in two if the headings have a cell to spare for the 75.
@@ -99,6 +107,7 @@ The page would rather stop you than give a wrong total.
 ## Its rules
 
 The proofs run from an export's rows, once its text has been read, to the table that the page holds.
+These are for a roof of power or energy, and a running total's follow.
 
 | Rule | What's proved | What's only tested |
 |-|-|-|
@@ -110,11 +119,23 @@ The proofs run from an export's rows, once its text has been read, to the table 
 | A roof with a size has no reading of more than twice that power in the table. | No reading that reaches the table averages more than twice the size, in any unit and of either sign. The check of the size fails only if one does. | Reading and saving the size, and which line and kW the card names. A reading's power rests on its length, as above. |
 | No gap with sun on both sides is filled from a neighbor that made nothing in it. | If the quarter hours just before and after a filled gap both have over 5% of the roof's best, its neighbor's readings in the gap add up to more than zero. | That another neighbor then does fill it. |
 
+For a running total, what's proved above holds too for the days' lengths, for resampling, for which rows
+are left out, for gaps over the limit, for the marks, and for a neighbor that's chosen or made nothing.
+
+| Rule for a running total | What's proved | What's only tested |
+|-|-|-|
+| It adds up to its last reading less its first. | Its quarter hours and unplaced energy come to exactly that, in whole milliwatt-hours, with any limit and any neighbors. So do its daily totals. | Which day has the unplaced energy. The card's sums, "All days", the column for all roofs, and the download. |
+| None of its quarter hours is negative. | Neither what was measured in one nor its share is, and nor is any unplaced energy. | |
+| A rise is the energy between two readings. | The readings are in order of real time, with both passes through the repeated hour. Each rise lies between its own two, is right to within a milliwatt-hour, and is missing time just if they're one and a half intervals or more apart. | Finding the interval, as above. |
+| A gap within the limit gets exactly its rise. | Every such gap is filled, and its shares add up to the rises that lie inside it. A neighbor's shape puts no quarter hour above the roof's best. | How the rise is divided within the gap, and that a neighbor's shape is used whenever it can be. |
+| A fall, or a rise over twice the size, holds it back. | The readings that reach the table never fall, and no rise averages more than twice the size. An export of two readings or more that was written in order by the chosen clock is held back only for a fall, for its size, or as too large. The check of the rises passes if none falls or is over either limit. | That a rise over 100 MWh is stopped, and which line the card names. |
+
 **Where the proofs stop.** These are only tested:
 
 - Reading the text: cutting it into lines, finding where the readings begin, choosing the column, and
   reading each stamp and number. It's proved only that each line that was found becomes a row or is
-  listed as having none, and that the rows of an export that's accepted add up to zero or more.
+  listed as having none, and that the rows of an export that's read as power or energy add up to zero or
+  more.
 - Finding an overlap with different stamps. It's proved only that an export that's in order is never
   held back for one.
 - Which offsets "local", "universal" and "winter time" stand for, that a choice overrules a suggestion,
@@ -123,12 +144,14 @@ The proofs run from an export's rows, once its text has been read, to the table 
 - The suggestions, the chart and all else that's drawn. The suggestions have been tried on simulated
   roofs in fourteen zones, and not on real ones.
 
-The download is compared, cell by cell, with a minute-by-minute model in seven zones.
+The download is compared, cell by cell, with a minute-by-minute model in seven zones, and a running
+total's with another, in Berlin.
 
 The proofs say nothing about a call that panics. A few conditions are checked at run time, and would
-panic: that a zone's changes are in order, that the timeline has room for every reading, and that no sum
-overflows. A card's tick is a check at run time too. It compares the table with "In the export", which
-is added up from the export's own rows, less those that the card says were left out.
+panic: that a zone's changes and a meter's missing times are in order, that the timeline has room for
+every reading, and that no sum overflows. A card's tick is a check at run time too. It compares the
+table with "In the export", which is added up from the export's own rows, less those that the card says
+were left out.
 
 ## Where the brief was silent
 
@@ -156,15 +179,17 @@ is added up from the export's own rows, less those that the card says were left 
   equal intervals in a row are taken for a logger whose setting was changed. Between two such runs of
   one length, that length counts as the usual one.
 - **An export** has a date, a time and a number on each line, with commas, semicolons, tabs or bars
-  between. Its readings are from a minute to an hour apart, in the years 2000 to 2099, over at most
-  800 days. Times are rounded to the minute, and numbers to six decimals. A space (plain, no-break or
-  narrow no-break) or an apostrophe (' or ’) between groups of three digits separates thousands, and in
-  such a column 1,234 has decimals. Any other space, as in 12 00, leaves the line with no reading.
+  between. Its readings are from a minute to an hour apart, in the years 2000 to 2099, over at most 800
+  days. Times are rounded to the minute, and numbers to six decimals. A number over a thousand million
+  is no reading, and its line is listed, so a meter past 1 GWh has to be given in kWh. A space (plain,
+  no-break or narrow no-break) or an apostrophe (' or ’) between groups of three digits separates
+  thousands, and in such a column 1,234 has decimals. Any other space, as in 12 00, leaves the line with
+  no reading.
 - **The column that's offered** is the likeliest by its heading. One that's headed Temp, °C, °F, (C) or
   (F), with none of W, kW, Wh and kWh, comes last.
-- **An export is refused, with the reason,** if it's in a unit such as MWh,
-  has times such as 12:00-12:15, or goes on under other headings. So is one whose numbers are in doubt,
-  because they have both decimal marks, or have a comma that also separates the cells.
+- **An export is refused, with the reason,** if it's in a unit such as MWh, has times such as
+  12:00-12:15, or goes on under other headings. So is one whose numbers are in doubt, because they have
+  both decimal marks, or have a comma that also separates the cells.
 - **The example isn't saved,** and neither is the day or the stage that's showing.
 
 With a year from each of six roofs, about 300,000 readings in all, adding a roof took about four seconds
@@ -172,9 +197,9 @@ here, and changing a convention about one.
 
 ## The code
 
-In site/src, reading/ turns text into rows, detect/ makes the suggestions, and rules/ has the stages
-and their claims. cooperative.stet holds the state, and views/ draws it. To see just what's proved, read
-row_promises.stet, promises.stet, roof_size.stet and end_to_end.stet in rules/.
+In site/src, reading/ turns text into rows, detect/ makes the suggestions, and rules/ has the stages and
+their claims. cooperative.stet holds the state, and views/ draws it. To see just what's proved, read
+row_promises.stet, rise_promises.stet, promises.stet, roof_size.stet and end_to_end.stet in rules/.
 
 The page uses Stet's look, icons, data tables, tabs, dialogs, combobox and file drop zone. It leaves
 out `uploads`' queue, since nothing is sent, and tooltips, since the chart's readout follows the

@@ -35,7 +35,7 @@ test "rises of less than a milliwatt-hour add up" {
 
 test "each pass through the repeated hour has its own rise, and copies count once" {
   once = "00:00=0 01:00=4 02:00=12 02:00=24 03:00=40 04:00=60"
-  expect spans("2026-10-25", each(once, "{once} {once}"))
+  expect spans("2026-10-25", each(once, "{once} {once}", once.words().list().reversed().join(" ")))
     == [(-120, 60, 4), (-60, 60, 8), (0, 60, 12), (60, 60, 16), (120, 60, 20)]
 }
 
