@@ -66,6 +66,30 @@ The others:
 - **The list of gaps** shows what's unplaced in each. As for any roof, it leaves out a gap that stays
   empty at night, and missing time at either end. The daily totals still show their energy.
 
+## Later lines that correct earlier ones
+
+If you paste a revised export under the last, turn on "Later lines correct earlier ones" on that roof's
+card. It starts off, is saved, changes no suggestion, and leaves your text and its line numbers alone.
+
+Three rules must always hold:
+
+- A corrected line adds nothing to any quarter hour or total.
+- The card counts every line that's left out.
+- With the checkbox off, no line is corrected, and a second, different reading holds the roof back.
+
+When it's on:
+
+- **Of the lines with one date and time, the one furthest down counts,** in any unit, and whichever way
+  the lines run in time. A line with a blank or unreadable value corrects nothing.
+- **Each of the others is a copy** if it has the value that counts, and otherwise it's corrected. The
+  card counts the two apart, and names the first corrected line. "In the export" leaves both out.
+- **The lines that count decide the rest:** the interval, the size, the 100 MWh limit, a running total's
+  fall, the skipped hour, gaps, estimates and the download. A correction is measured. Power or energy
+  whose corrected lines leave it adding up to less than zero is held back.
+- **Exports that overlap with different stamps** still hold the roof back. That goes by all the lines.
+- **The repeated hour still has two readings for each stamp.** Its second pass never corrects its first,
+  and a clock that has no room for it still holds the roof back.
+
 ## Where it stops you
 
 The page would rather stop you than give a wrong total.
