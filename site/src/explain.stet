@@ -31,12 +31,14 @@ pub fn clash(found: Clash) -> Text {
     :repeated_hour => "Line {line} repeats {time}, as when the clocks go back, but this clock has no room for that hour. Choose local time, and check the time zone. If the lines are only copies, delete them."
     :skipped_time => "Line {line} has energy at {time}, a time that this clock skipped. Choose another clock, or check the time zone."
     :two_values => "Line {line} gives a second, different reading for {time}. Edit the export, and delete the one that's wrong."
+    :unclear_correction => "Line {line} gives another reading for {time}, when the clocks change, and it isn't clear which line it corrects. Edit the export, and keep just the lines that are right, in order of time."
     :overlap => "Line {line} has {time}, a time that the lines above already cover, and so does the next. If two exports overlap, delete one's part of the overlap. If they're from two inverters, add them as two roofs. If the clocks went back then, check the clock and the time zone."
     :too_large => "Line {line} comes to more than 100 MWh. Check the unit, or delete that line."
     :over_size(watts) => "Line {line} comes to {wording.kilowatts(watts)} kW, which is more than twice this roof's size. If it's an error code, blank it. If not, check the unit and the size."
     :falls => "Line {line} is lower than the reading before it in time, and a running total can't fall. If either is an error, blank it. If it's a new meter, add that as a second roof. A total that restarts each day can't be used."
     :one_reading => "By this clock it has just one reading, and a running total needs two. Check the clock and the time zone."
     :negative_output => "These numbers add up to less than zero, and output must be positive. They keep rising, so check whether they're a running total."
+    :corrected_below_zero => "Once they're corrected, these numbers add up to less than zero, and output must be positive. Check the signs of the later lines."
   }
 }
 

@@ -5,6 +5,7 @@ import ./reading/sheet { Sheet, sum_of }
 import ./reading/stamp { DateOrder }
 import ./rules/alignment { Alignment, Input }
 import ./rules/convention { Convention, Edge, Timebase, Unit }
+import ./rules/corrections { Corrections }
 import ./rules/end_to_end { Journey }
 import ./rules/rise_promises
 import ./rules/rises
@@ -25,12 +26,13 @@ pub data Source {
 
 pub Source is Json
 
-// Each is none while the page's suggestion stands. `neighbor` is a roof's id.
+// The first four are none while the page's suggestion stands. `neighbor` is a roof's id.
 pub data Choices {
   unit: Unit? = none,
   timebase: Timebase? = none,
   edge: Edge? = none,
   neighbor: Text? = none,
+  later_lines_correct: Bool = false,
 }
 
 pub Choices is Json
@@ -47,7 +49,14 @@ pub fn Source.read(self, id: Str) -> Export? {
 // A roof that's held back isn't on the timeline, since it would lose a reading there.
 pub type Standing = shifted(Shifted) | held_back(Clash)
 
-pub data Roof { export: Export, suggestion: Suggestion, choices: Choices, standing: Standing }
+// It has no `corrections` unless its later lines correct its earlier ones.
+pub data Roof {
+  export: Export,
+  suggestion: Suggestion,
+  choices: Choices,
+  corrections: Corrections?,
+  standing: Standing,
+}
 
 pub fn Roof.new(export: Export, suggestion: Suggestion, choices: Choices, zone: WallClock) -> Roof {
   claim result.export == export and result.choices == choices
@@ -59,27 +68,42 @@ pub fn Roof.new(export: Export, suggestion: Suggestion, choices: Choices, zone: 
   }
 
   convention = choices.convention(suggestion)
-  standing = Standing.shifted(first_stage(export, convention, zone)) catch clash {
+  var found: Corrections? = none
+  standing = {
+    if choices.later_lines_correct { found = corrections.apply(export.sheet, convention, zone) }
+    Standing.shifted(first_stage(export, counted(export, found), convention, zone))
+  } catch clash {
     Standing.held_back(clash)
   }
 
-  Roof { export, suggestion, choices, standing }
+  Roof { export, suggestion, choices, corrections: found, standing }
 }
 
-fn first_stage(export: Export, convention: Convention, zone: WallClock) -> Shifted {
+// The export's sheet, less any lines that later ones replace.
+pub fn Roof.counted(self) -> read Sheet { counted(@export, @corrections) }
+
+fn counted(export: Export, found: Corrections?) -> read Sheet {
+  if found is some(made) { made.sheet } else { export.sheet }
+}
+
+// `sheet` has the export's lines that count.
+fn first_stage(export: Export, sheet: Sheet, convention: Convention, zone: WallClock) -> Shifted {
   proved require not convention.unit.is_total or convention.edge == :start
-  claim if succeeds { keeps_promises(result, export, convention, zone) }
+  claim if succeeds { keeps_promises(result, sheet, export.size, convention, zone) }
   claim if succeeds and export.sheet.keeps_rising and not convention.unit.is_total {
     export.sheet.rows.sum(row => row.figure) >= 0
   }
 
-  sheet = export.sheet
   if convention.unit.is_total {
     return rises.take_rises(sheet, convention, zone, export.size)
   }
 
-  if sheet.keeps_rising and sum_of(sheet.rows) < 0 {
+  if export.sheet.keeps_rising and sum_of(export.sheet.rows) < 0 {
     fail Clash { kind: :negative_output, row: sheet.rows[0] }
+  }
+
+  if sheet.is_corrected and sum_of(sheet.rows) < 0 {
+    fail Clash { kind: :corrected_below_zero, row: sheet.rows[0] }
   }
 
   shift.shift(sheet, convention, zone, size: export.size)
@@ -101,7 +125,7 @@ pub fn Roof.is_held_back(self) -> Bool { @standing is :held_back(_) }
 
 pub spec fn Roof.is_shifted_by(self, zone: WallClock) -> Bool {
   if @standing is :shifted(shifted) {
-    keeps_promises(shifted, @export, @convention(), zone)
+    keeps_promises(shifted, @counted(), @export.size, @convention(), zone)
   } else {
     true
   }
@@ -109,17 +133,18 @@ pub spec fn Roof.is_shifted_by(self, zone: WallClock) -> Bool {
 
 spec fn keeps_promises(
   shifted: Shifted,
-  export: Export,
+  sheet: Sheet,
+  size: RoofSize?,
   convention: Convention,
   zone: WallClock,
 ) -> Bool {
   opaque
 
   if convention.unit.is_total {
-    rise_promises.are_kept(shifted, export.sheet, convention, zone, export.size)
+    rise_promises.are_kept(shifted, sheet, convention, zone, size)
   } else {
-    row_promises.are_kept(shifted, export.sheet, convention, zone)
-      and roof_size.is_kept(shifted.spans, convention.unit, export.size)
+    row_promises.are_kept(shifted, sheet, convention, zone)
+      and roof_size.is_kept(shifted.spans, convention.unit, size)
       and shifted.meter is none
   }
 }
@@ -131,7 +156,7 @@ pub fn align(roofs: [Roof], zone: WallClock, limit: Int) -> Alignment {
     result.roofs.size == roofs.size and every at, roof in roofs {
       if roof.is_shifted_by(zone) and roof.standing is :shifted(shifted) {
         Journey {
-          sheet: roof.export.sheet,
+          sheet: roof.counted(),
           convention: roof.convention(),
           size: roof.export.size,
           limit,

@@ -28,12 +28,14 @@ pub type ClashKind =
   | repeated_hour
   | skipped_time
   | two_values
+  | unclear_correction
   | overlap
   | too_large
   | over_size(watts: Int)
   | falls
   | one_reading
   | negative_output
+  | corrected_below_zero
 
 pub data Clash { kind: ClashKind, row: Row }
 
@@ -143,13 +145,39 @@ pub fn place_rows(
     prove placing.is_placed_well(instants, at, stamps, clock, convention.edge)
   }
 
-  if not placing.are_in_order(stamps, instants, clock, convention.edge)
-      and overlaps.first_line(sheet.rows, instants, sheet.step) is some(row) {
-    fail Clash { kind: :overlap, row }
+  if not sheet.is_corrected {
+    check_overlap(sheet, stamps, instants, clock, convention.edge)
   }
 
   check_left_over(left_over, kept, sheet, convention, clock, zone)
   (kept, left_over)
+}
+
+// These two checks go by how the lines were pasted, so a sheet has them before it's corrected, and
+// not after. `instants` is what `placing.place` made of its stamps.
+pub fn check_as_pasted(
+  sheet: Sheet,
+  stamps: [Int],
+  instants: [Int?],
+  convention: Convention,
+  clock: WallClock,
+  zone: WallClock,
+) {
+  proved require placing.is_placing(instants, stamps, clock, convention.edge)
+  proved require stamps.size == sheet.rows.size
+
+  check_overlap(sheet, stamps, instants, clock, convention.edge)
+  (kept, left_over) = divide(sheet.rows, instants)
+  check_repeats(left_over, kept, sheet, convention, clock, zone)
+}
+
+fn check_overlap(sheet: Sheet, stamps: [Int], instants: [Int?], clock: WallClock, edge: Edge) {
+  proved require placing.is_placing(instants, stamps, clock, edge)
+
+  if not placing.are_in_order(stamps, instants, clock, edge)
+      and overlaps.first_line(sheet.rows, instants, sheet.step) is some(row) {
+    fail Clash { kind: :overlap, row }
+  }
 }
 
 // Returns the rows that have an instant, in order of time, and those that have none.
@@ -213,15 +241,12 @@ fn check_left_over(
     every row in left_over { row_promises.adds_nothing(row, kept, convention, clock) }
   }
 
-  // An export that's pasted twice has its repeated hour four times, among a whole round of copies
-  // that would hide it. So each round is looked at by itself.
-  var rounds = Map<Int, List<Row>>(), seen = Map<Int, Int>(), conflict: Row? = none
+  var conflict: Row? = none
   for at, row in left_over {
     invariant conflict is not none
       or every done in left_over[..at] { row_promises.adds_nothing(done, kept, convention, clock) }
 
-    stamp = row.stamp_by(convention.timebase)
-    instants = placing.meanings(stamp, clock, convention.edge)
+    instants = placing.meanings(row.stamp_by(convention.timebase), clock, convention.edge)
     if instants.is_empty() {
       if not has_no_energy(row, kept, convention.unit) or kept.is_empty() {
         fail Clash { kind: :skipped_time, row }
@@ -230,13 +255,39 @@ fn check_left_over(
       continue
     }
 
+    is_copy = instants.any(instant => row_at(kept, instant)?.figure == row.figure)
+    if not is_copy and conflict is none { conflict = row }
+  }
+
+  if not sheet.is_corrected {
+    check_repeats(left_over, kept, sheet, convention, clock, zone)
+  }
+
+  if conflict is some(row) {
+    fail Clash { kind: if sheet.is_corrected { :unclear_correction } else { :two_values }, row }
+  }
+}
+
+// Fails if the rows that are left over look like a repeated hour that this clock has no room for.
+fn check_repeats(
+  left_over: [Row],
+  kept: [Placed],
+  sheet: Sheet,
+  convention: Convention,
+  clock: WallClock,
+  zone: WallClock,
+) {
+  // An export that's pasted twice has its repeated hour four times, among a whole round of copies
+  // that would hide it. So each round is looked at by itself.
+  var rounds = Map<Int, List<Row>>(), seen = Map<Int, Int>()
+  for row in left_over {
+    stamp = row.stamp_by(convention.timebase)
+    instants = placing.meanings(stamp, clock, convention.edge)
+    if instants.is_empty() { continue }
     in_each_round = max(instants.count(instant => row_at(kept, instant)?.stamp == row.stamp), 1)
     earlier = seen.get(stamp) else 0
     rounds.get_or_insert(earlier / in_each_round, []).push(row)
     seen[stamp] = earlier + 1
-
-    is_copy = instants.any(instant => row_at(kept, instant)?.figure == row.figure)
-    if not is_copy and conflict is none { conflict = row }
   }
 
   for _, round in rounds {
@@ -249,8 +300,6 @@ fn check_left_over(
       and repeats.at_step_back(sheet.rows, sheet.step, convention, clock) is some(row) {
     fail Clash { kind: :repeated_hour, row }
   }
-
-  if conflict is some(row) { fail Clash { kind: :two_values, row } }
 }
 
 // A running total says so by repeating the reading before.

@@ -1,0 +1,158 @@
+// These follow a roof whose later lines correct its earlier ones, from its text to the download.
+import csv
+import ./detect/suggest
+import ./helpers { berlin, export_of }
+import ./report
+import ./roof { Choices, Roof, Source }
+import ./rules/roof_size { RoofSize }
+import ./rules/shift { ClashKind }
+
+const unchecked = Choices { unit: :watt_hours, timebase: :local, edge: :start }
+const checked = Choices { ..unchecked, later_lines_correct: true }
+const meter = Choices { ..checked, unit: :total_watt_hours }
+
+const spring = "2026-03-29"
+const autumn = "2026-10-25"
+
+fn roof_of(
+  readings: Str,
+  choices: Choices = checked,
+  date: Str = "2026-07-01",
+  size: RoofSize? = none,
+) -> Roof {
+  source = Source { number: 0, name: "", text: "Time,Value\n{export_of(date, readings)}", size }
+  export = source.read("id") else panic("it can be read")
+  Roof(export, suggest.suggest([export.sheet], berlin())[0], choices, berlin())
+}
+
+fn stop(it: Roof) -> (ClashKind, Int)? {
+  if it.standing is :held_back(clash) { (clash.kind, clash.row.line) } else { none }
+}
+
+// The figures and statuses in each row of one kind, without the decimals of a whole number.
+fn download(roofs: [Roof], kind: Str, limit: Int = 8) -> List<List<Text>> {
+  names: List<Text> = ["A", "B"]
+  text = report.write(roof.align(roofs, berlin(), limit), names[..roofs.size], :commas)
+  csv.rows(text.replace(".000", ""), ',').filter(row => row[0] == kind).map(row => row[6..].list())
+}
+
+// The watt-hours in the roof's quarter hours, apart from those that are empty.
+fn measured(it: Roof) -> Text {
+  rows = download([it], "quarter hour").filter(row => row[2] != "empty")
+  expect rows.all(row => row[2] == "measured")
+  rows.map(row => row[0]).join(" ")
+}
+
+// The numbers of the lines that are copies, and of those that are corrected.
+fn left_out(it: Roof) -> (List<Int>, List<Int>) {
+  found = it.corrections else panic("its checkbox is on")
+  (found.copies.map(row => row.line).sorted(), found.corrected.map(row => row.line).sorted())
+}
+
+test "a later line corrects an earlier one, but only with the checkbox on" {
+  readings = "12:00=100 12:15=200 12:30=50 12:15=200 12:30=300 12:45=400"
+  expect stop(roof_of(readings, choices: unchecked)) == (:two_values, 6)
+  expect measured(roof_of(readings)) == "100 200 300 400"
+  expect left_out(roof_of(readings)) == ([3], [4])
+}
+
+test "the last line with a value counts, and a copy is one that has that value" {
+  twice = roof_of("12:00=100 12:15=200 12:30=300 12:15=250 12:15=220 12:15={each("", "n/a")}")
+  expect measured(twice) == "100 220 300" and left_out(twice) == ([], [3, 5])
+  undone = roof_of("12:00=100 12:15=200 12:30=300 12:15=250 12:15=200 12:15=")
+  expect measured(undone) == "100 200 300" and left_out(undone) == ([3], [5])
+}
+
+test "with the newest first, it's still the line furthest down that counts" {
+  a = roof_of("12:45=400 12:30=300 12:30=50 12:15=200 12:00=100")
+  expect measured(a) == "100 200 50 400" and left_out(a) == ([], [3])
+  expect download([a], "day total")[0][0] == "750"
+}
+
+test "the size and the 100 MWh limit go by the lines that count" {
+  power = Choices { ..checked, unit: :watts }
+  mended = "12:00=2000 12:15=65535 12:30=2000 12:45=2000 12:15=2400"
+  spoiled = "12:00=2000 12:15=2400 12:30=2000 12:45=2000 12:15=65535"
+  expect measured(roof_of(mended, choices: power, size: 5)) == "500 600 500 500"
+  expect stop(roof_of(spoiled, choices: power, size: 5)) == (:over_size(65_535), 6)
+  expect measured(roof_of("12:00=1 12:15=999999999 12:15=2")) == "1 2"
+  expect stop(roof_of("12:00=1 12:15=2 12:15=999999999")) == (:too_large, 4)
+}
+
+test "a running total's rises and falls go by the lines that count" {
+  readings = "12:00=1000 12:15=1500 12:30=0 12:45=2500 12:30=2100 12:45=2500 13:00=3000"
+  expect measured(roof_of(readings, choices: meter)) == "500 600 400 500"
+  expect measured(roof_of("{readings} 13:00=3200", choices: meter)) == "500 600 400 700"
+  expect stop(roof_of("{readings} 12:30=2600", choices: meter)) == (:falls, 7)
+}
+
+test "a correction fills a neighbor's gap, and the neighbor has its own checkbox" {
+  a = roof_of("12:00=400 12:15=400 12:30=100 12:45=400 13:00=400 12:30=200")
+  b = "12:00=800 12:15=800 12:45=800 13:00=800"
+  expect download([a, roof_of(b, choices: unchecked)], "quarter hour")[50][..6].join("|")
+    == "200||measured|400|400|estimated from A"
+  expect stop(roof_of("{b} 13:00=900", choices: unchecked)) == (:two_values, 6)
+}
+
+test "a running total's unplaced energy goes by the lines that count" {
+  b = roof_of("12:00=250 12:15=250 12:30=250 12:45=250 13:00=250", choices: unchecked)
+  a = roof_of("12:00=1000 12:15=1600 13:00=2700 13:15=3400 13:00=2800", choices: meter)
+  expect download([b, a], "quarter hour", limit: 2)[48..53].map(row => row[3])
+    == ["600", "", "", "", "600"]
+  expect download([b, a], "unplaced", limit: 2).map(row => row.join("|"))
+    == ["|||1200||unplaced|1200||unplaced"]
+  total = download([b, a], "day total", limit: 2)[0]
+  expect total[3] == "2400" and total[6] == "3650"
+}
+
+test "exports that overlap with different stamps are still held back" {
+  readings = "12:00=100 12:15=100 12:30=100 12:45=100 12:05=100 12:20=100"
+  more = each("", "12:00=1 12:15=1 12:30=1 12:45=1")
+  expect stop(roof_of("{readings} {more}", choices: each(checked, unchecked))) == (:overlap, 6)
+}
+
+test "corrections of every other line are no overlap, and don't set the interval" {
+  first = "12:00=1 12:15=1 12:30=1 12:45=1 13:00=1 13:30=1"
+  below = List.filled(each(1, 4), "12:15=2 12:45=3").join(" ")
+  above = each(first, first.words().list().reversed().join(" "))
+  expect measured(roof_of("{above} {below}")) == "1 2 1 3 1 1"
+}
+
+test "corrections can't make a roof's output negative" {
+  expect stop(roof_of("12:00=100 12:15=100 12:00=-101"))?.0 == :corrected_below_zero
+  expect measured(roof_of("12:00=100 12:15=100 12:00=-100")) == "-100 100"
+}
+
+test "the skipped hour goes by the lines that count" {
+  mended = roof_of("01:30=1 01:45=2 02:00=7 03:00=3 03:15=4 02:00=0", date: spring)
+  expect measured(mended) == "1 2 3 4" and left_out(mended) == ([], [4])
+  expect stop(roof_of("01:30=1 01:45=2 02:00=0 03:00=3 03:15=4 02:00=7", date: spring))
+    == (:skipped_time, 7)
+}
+
+test "the two end stamps for the moment that the clocks go forward don't correct each other" {
+  ends = Choices { ..checked, edge: :end }
+  expect stop(roof_of("01:45=1 02:00=5 03:00=0 03:15=4", choices: ends, date: spring))
+    == (:unclear_correction, 4)
+}
+
+const both_passes = "02:00=1 02:15=2 02:30=3 02:45=4 02:00=5 02:15=6 02:30=7 02:45=8"
+const night = "01:30=0 01:45=0 {both_passes} 03:00=0 03:15=0"
+
+test "the repeated hour's second pass doesn't correct its first" {
+  expect measured(roof_of(night, date: autumn)) == "0 0 1 2 3 4 5 6 7 8 0 0"
+  a = roof_of("{night} 03:15=9", date: autumn)
+  expect measured(a) == "0 0 1 2 3 4 5 6 7 8 0 9" and left_out(a) == ([], [13])
+}
+
+test "nor does it under a clock that has no room for it, or on the wrong night" {
+  for choices in [
+    Choices { ..checked, timebase: :winter },
+    Choices { ..checked, timebase: :universal },
+  ] {
+    expect stop(roof_of(night, choices: choices, date: autumn)) == (:repeated_hour, 8)
+    expect stop(roof_of("{night} {night}", choices: choices, date: autumn))?.0 == :repeated_hour
+  }
+
+  expect stop(roof_of(night, date: each("2026-11-01", "2026-10-18"))) == (:repeated_hour, 8)
+}
