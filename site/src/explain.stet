@@ -1,6 +1,6 @@
 // The sentences in which the page gives its reasons.
 import ./detect/reason { Reason }
-import ./reading/sheet { Sheet, Unreadable, most_days }
+import ./reading/sheet { Row, Sheet, Unreadable, most_days }
 import ./rules/shift { Clash }
 import ./wording
 
@@ -30,7 +30,7 @@ pub fn clash(found: Clash) -> Text {
   match found.kind {
     :repeated_hour => "Line {line} repeats {time}, as when the clocks go back, but this clock has no room for that hour. Choose local time, and check the time zone. If the lines are only copies, delete them."
     :skipped_time => "Line {line} has energy at {time}, a time that this clock skipped. Choose another clock, or check the time zone."
-    :two_values => "Line {line} gives a second, different reading for {time}. Edit the export, and delete the one that's wrong."
+    :two_values => "Line {line} gives a second, different reading for {time}. Edit the export, and delete the one that's wrong. Or if the line further down is right, turn on “Later lines correct earlier ones”."
     :unclear_correction => "Line {line} gives another reading for {time}, when the clocks change, and it isn't clear which line it corrects. Edit the export, and keep just the lines that are right, in order of time."
     :overlap => "Line {line} has {time}, a time that the lines above already cover, and so does the next. If two exports overlap, delete one's part of the overlap. If they're from two inverters, add them as two roofs. If the clocks went back then, check the clock and the time zone."
     :too_large => "Line {line} comes to more than 100 MWh. Check the unit, or delete that line."
@@ -66,6 +66,16 @@ pub fn unreadable(problem: Unreadable) -> Text {
 pub fn contents(sheet: Sheet) -> Text {
   (first, last) = (sheet.first_stamp, sheet.last_stamp)
   "{sheet.rows.size.with_commas()} readings, every {wording.length(sheet.step)}, from {wording.date_and_time(first)} to {wording.date_and_time(last)}."
+}
+
+// It's none if no line was corrected.
+pub fn corrected_lines(rows: [Row]) -> Text? {
+  first = try rows.map(row => row.line).min()
+  if rows.size == 1 {
+    "Corrected: 1 line, which is line {first}."
+  } else {
+    "Corrected: {rows.size.with_commas()} lines, of which the first is line {first}."
+  }
 }
 
 pub fn skipped_lines(lines: [Int]) -> Text {

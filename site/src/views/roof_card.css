@@ -10,6 +10,7 @@ h3 { margin: 0; color: var(--roof); font-size: 1.05rem; overflow-wrap: anywhere;
 .why button { font-size: inherit; }
 
 footer { grid-row: 5; margin: 0; display: grid; grid-template-columns: minmax(0, 1fr); gap: 0.4rem; align-content: start; padding-top: 0.75rem; border-top: 1px solid var(--border); }
+footer label { margin-bottom: 0.2rem; font-size: 0.85rem; }
 footer p { margin: 0; font-size: 0.85rem; }
 dl { display: grid; grid-template-columns: auto 1fr; gap: 0.15rem 0.5rem; margin: 0; font-size: 0.8rem; }
 dt { color: var(--muted-foreground); font-weight: normal; }

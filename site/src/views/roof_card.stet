@@ -13,6 +13,7 @@ pub view RoofCard(roof: Roof, on.edit, on.remove) {
   live name = roof.export.name
   live sheet = roof.export.sheet
   live unit = roof.convention().unit
+  live copies = roof.corrections?.copies.size else 0
 
   fn choose(choices: Choices) { cooperative.choose(roof.export.id, choices) }
 
@@ -21,7 +22,7 @@ pub view RoofCard(roof: Roof, on.edit, on.remove) {
       <div>
         <h3>{@name}</h3>
         <small class="muted">
-          "{@sheet.rows.size.with_commas()} readings, every {wording.length(@sheet.step)}"
+          "{@sheet.rows.size.with_commas()} readings, every {wording.length(roof.counted().step)}"
         </small>
         if roof.export.size is some(size) {
           <div><small class="muted">"Size: {wording.roof_size(size)} kW"</small></div>
@@ -82,20 +83,33 @@ pub view RoofCard(roof: Roof, on.edit, on.remove) {
       />
     }
     <footer>
+      <label>
+        <input
+          type="checkbox"
+          aria-label="Later lines correct earlier ones for {@name}"
+          checked={roof.choices.later_lines_correct}
+          on.change={choose(Choices { ..roof.choices, later_lines_correct: checked })}
+        />
+        "Later lines correct earlier ones"
+      </label>
       match roof.standing {
         :shifted(shifted) if @unit.is_total => <MeterLedger
-          in_export={ledger.rise_in_export(@sheet, @unit)}
-          left_out={shifted.left_out.size}
+          in_export={ledger.rise_in_export(roof.counted(), @unit)}
+          left_out={shifted.left_out.size + @copies}
           on_timeline={cooperative.rise_on_timeline(roof.export.id)}
         />
         :shifted(shifted) => <Ledger
-          in_export={ledger.energy_in_export(@sheet, shifted, @unit)}
-          left_out={shifted.left_out.size}
+          in_export={ledger.energy_in_export(roof.counted(), shifted, @unit)}
+          left_out={shifted.left_out.size + @copies}
           on_timeline={cooperative.energy_on_timeline(roof.export.id)}
         />
         :held_back(clash) => <p class="alert danger" role="alert">
           "Held back. {explain.clash(clash)}"
         </p>
+      }
+      if roof.corrections is some(found)
+          and explain.corrected_lines(found.corrected) is some(note) {
+        <small class="note">{note}</small>
       }
       if not @sheet.skipped_lines.is_empty() {
         <small class="note">{explain.skipped_lines(@sheet.skipped_lines)}</small>

@@ -1,4 +1,4 @@
-// What the page shows of a meter's running total.
+// What the page shows of a meter's running total, and of lines that are corrected.
 import test_tabs { BrowserTab, becomes_true, css }
 import ../helpers { export_of, from_noon, midnight }
 import ../steps { add_roof, open_page, paste_roof }
@@ -162,4 +162,80 @@ test "once a short export is said to be a running total, its clock goes by its r
   tab.type("Unit of A", "Running total in Wh")
   expect tab.texts(css(".part option:checked"))[1] == "Universal time (UTC)"
   expect tab.texts(css(".why"))[1].contains("daylight at 11:30, winter time")
+}
+
+const checkbox = "Later lines correct earlier ones for A"
+const one_copy = "Left out: 1 line with an exact copy, or a zero in the skipped hour."
+
+fn add_energies(tab: BrowserTab, name: Str, readings: Str) {
+  add_roof(tab, name, "Start (local),Wh\n{export_of("2026-07-01", readings)}")
+}
+
+fn notes(tab: BrowserTab) -> List<Text> { tab.texts(css("article[aria-label=A] .note")) }
+
+test "the checkbox frees a roof that has a second reading, is saved, and can be turned off" {
+  set_time_limit(120s)
+  tab = open_page()
+  readings = "12:00=100 12:15=200 12:30=50 12:15=200 12:30=300 12:45=400"
+  add_energies(tab, "A", readings)
+  held_back = "Held back. Line 6 gives a second, different reading for 1 Jul 2026, 12:30. Edit the export, and delete the one that's wrong. Or if the line further down is right, turn on “Later lines correct earlier ones”."
+  expect tab.texts(css("article .alert")) == [held_back] and not tab.is_checked(checkbox)
+  suggestions = tab.texts(css(".part"))
+
+  tab.click(checkbox)
+  for is_reloaded in [false, true] {
+    if is_reloaded { tab.reload() }
+    expect becomes_true(5s, () => figures(tab) == ["1,000.000 Wh", "1,000.000 Wh"])
+    expect has_tick(tab) and tab.is_checked(checkbox) and not tab.is_disabled("Download table")
+    expect notes(tab) == [one_copy, "Corrected: 1 line, which is line 4."]
+    expect tab.texts(css(".part")) == suggestions
+  }
+
+  tab.click("Edit A")
+  expect tab.value("Readings") == "Start (local),Wh\n{export_of("2026-07-01", readings)}"
+  tab.click("Cancel")
+  tab.click(checkbox)
+  expect tab.texts(css("article .alert")) == [held_back] and notes(tab).is_empty()
+}
+
+test "the card names the first corrected line in the text, and each roof has its own checkbox" {
+  set_time_limit(120s)
+  tab = open_page()
+  add_energies(tab, "A", "13:00=5 12:45=4 12:30=3 12:15=2 12:00=1 12:45=40 12:30=30 12:15=")
+  add_energies(tab, "B", "12:00=800 12:15=800 12:45=800 13:00=800 13:00=900")
+  tab.click(checkbox)
+  expect figures(tab) == ["78.000 Wh", "78.000 Wh"]
+  expect notes(tab)
+    == ["Corrected: 2 lines, of which the first is line 3.", "Line 9 has no reading."]
+  expect tab.has_text(css("article[aria-label=B] .alert"), "Line 6 gives a second")
+}
+
+test "a running total's card leaves out a corrected reading, though it's the lowest or highest" {
+  set_time_limit(120s)
+  (more, rise, corrected) = each(
+    ("", "2,000.000 Wh", "1 line, which is"),
+    ("13:00=3200", "2,200.000 Wh", "2 lines, of which the first is"),
+    ("13:00=2900", "1,900.000 Wh", "2 lines, of which the first is"),
+  )
+  readings = "12:00=1000 12:15=1500 12:30=0 12:45=2500 12:30=2100 12:45=2500 13:00=3000"
+  tab = open_page()
+  add_meter(tab, export_of("2026-07-01", "{readings} {more}"))
+  tab.click(checkbox)
+  expect figures(tab) == [rise, rise, "0.000 Wh"] and has_tick(tab)
+  expect notes(tab) == [
+    "Left out: 1 line with an exact copy, or no rise in the skipped hour.",
+    "Corrected: {corrected} line 4.",
+  ]
+}
+
+test "choices that were saved before there was a checkbox open with it off" {
+  set_time_limit(120s)
+  tab = open_page()
+  add_meter(tab, from_noon("1000|1500"))
+  tab.click(checkbox)
+  saved = tab.stored(:local, "setup") else panic("the choices are saved")
+  tab.store(:local, "setup", saved.replace(`,"later_lines_correct":true`, ""))
+  tab.reload()
+  expect becomes_true(5s, () => figures(tab) == ["500.000 Wh", "500.000 Wh", "0.000 Wh"])
+  expect not tab.is_checked(checkbox)
 }
