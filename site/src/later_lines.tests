@@ -25,6 +25,8 @@ fn roof_of(
   Roof(export, suggest.suggest([export.sheet], berlin())[0], choices, berlin())
 }
 
+fn newest_first(readings: Str) -> Text { readings.words().list().reversed().join(" ") }
+
 fn stop(it: Roof) -> (ClashKind, Int)? {
   if it.standing is :held_back(clash) { (clash.kind, clash.row.line) } else { none }
 }
@@ -114,7 +116,7 @@ test "exports that overlap with different stamps are still held back" {
 test "corrections of every other line are no overlap, and don't set the interval" {
   first = "12:00=1 12:15=1 12:30=1 12:45=1 13:00=1 13:30=1"
   below = List.filled(each(1, 4), "12:15=2 12:45=3").join(" ")
-  above = each(first, first.words().list().reversed().join(" "))
+  above = each(first, newest_first(first))
   expect measured(roof_of("{above} {below}")) == "1 2 1 3 1 1"
 }
 
@@ -155,4 +157,55 @@ test "nor does it under a clock that has no room for it, or on the wrong night" 
   }
 
   expect stop(roof_of(night, date: each("2026-11-01", "2026-10-18"))) == (:repeated_hour, 8)
+}
+
+test "each pass of a later export corrects its own, whichever way each export runs" {
+  revised = night.replace("02:15=2", "02:15=20").replace("02:30=7", "02:30=3")
+  (above, below) = (each(Text(night), newest_first(night)), each(revised, newest_first(revised)))
+  a = roof_of("{above} {below}", date: autumn)
+  expect measured(a) == "0 0 1 20 3 4 5 6 3 8 0 0"
+  expect a.corrections?.corrected.map(row => row.figure / 1_000_000).sorted() == [2, 7].list()
+}
+
+test "an export may end or begin in the repeated hour, or have a blank there" {
+  for (readings, expected) in [
+    ("01:30=0 01:45=0 02:00=9 02:15=9 02:30=9 {night}", "1 2 3 4 5 6 7 8"),
+    ("{night} 02:30=70 02:45=80 03:00=0 03:15=0", "1 2 3 4 5 6 70 80"),
+    ("{night} 01:30=0 01:45=0 02:00=10 02:15=20 02:30=3", "10 20 3 4 5 6 7 8"),
+    ("{night} {night.replace("=2", "=").replace("=6", "=60")}", "1 2 3 4 5 60 7 8"),
+    ("{night.replace("=2", "=")} {night.replace("=6", "=")}", "1 2 3 4 5 6 7 8"),
+  ] {
+    expect measured(roof_of(readings, date: autumn)) == "0 0 {expected} 0 0"
+  }
+}
+
+test "lines whose order shows no pass take the two in turn, if they come in pairs" {
+  revised = night.replace("=2", "=20").replace("=7", "=70")
+  sorted = "{night} {revised}".words().list().sorted_by(word => word[..5]).join(" ")
+  expect measured(roof_of(sorted, date: autumn)) == "0 0 1 20 3 4 5 6 70 8 0 0"
+}
+
+test "a line that could correct either pass holds the roof back" {
+  expect stop(roof_of("{night} 02:30={each(3, 7, 9)}", date: autumn)) == (:unclear_correction, 14)
+}
+
+test "so does a correction that would be taken for a second pass that's missing" {
+  readings = "01:30=1 01:45=2 02:00=3 01:30=1 01:45=2 02:00=4"
+  expect stop(roof_of(readings, date: autumn)) == (:unclear_correction, 7)
+}
+
+test "an hour in the small hours can be corrected, unless it looks like a logger's repeating it" {
+  hours = "01:00=4 02:00=8 03:00=12"
+  expect left_out(roof_of("{hours} 02:00=80")) == ([], [3])
+  expect stop(roof_of("{hours} 03:00=80")) == (:repeated_hour, 5)
+  quarters = "01:30=0 01:45=0 02:00=1 02:15=2 02:30=3 02:45=4 03:00=0 03:15=0"
+  above = each(quarters, newest_first(quarters))
+  expect measured(roof_of("{above} 02:00=5 02:15=6 02:30=7 02:45=8")) == "0 0 5 6 7 8 0 0"
+}
+
+test "a written offset tells the passes apart" {
+  stated = Choices { ..checked, timebase: :universal }
+  once = "01:00+02:00=4 02:00+02:00=8 02:00+01:00=12 03:00+01:00=16"
+  a = roof_of("{once} 01:00+02:00=4 02:00+02:00=80", choices: stated, date: autumn)
+  expect download([a], "day total")[0][0] == "112" and left_out(a) == ([2], [3])
 }

@@ -16,7 +16,7 @@ pub fn apply(sheet: Sheet, convention: Convention, zone: WallClock) -> Correctio
   if instants.all(instant => instant is not none) { return Corrections { sheet } }
 
   shift.check_as_pasted(sheet, stamps, instants, convention, clock, zone)
-  found = passes.find(stamps, clock, convention.edge)
+  found = passes.find(sheet, stamps, instants, clock, convention.edge)
   times = List.filled_by(stamps.size, at => Time { stamp: stamps[at], pass: found[at] })
   (rows, copies, corrected) = divide(sheet.rows, times)
 

@@ -30,21 +30,66 @@ fn is_repeated_somewhere(stamp: Int, minutes: Int, step: Step) -> Bool {
   known_repeats[from..to].any(repeat => repeat.1 == minutes)
 }
 
+// What tells a few corrections from a repeated hour. The stamps in `kept_twice` got both passes.
+// Wherever the lines come back to a stamp within an hour's range, `loops` has the end of that range
+// by its start.
+pub type Leeway { kept_twice: Set<Int>, loops: Map<Int, Int> }
+
+pub fn Leeway.new(rows: [Row], kept: [Row]) -> Leeway {
+  var kept_once = Set<Int>(), kept_twice = Set<Int>()
+  for row in kept {
+    if kept_once.has(row.stamp) { kept_twice.add(row.stamp) }
+    kept_once.add(row.stamp)
+  }
+
+  var last_seen = Map<Int, Int>(), loops = Map<Int, Int>()
+  for at, row in rows {
+    if last_seen.get(row.stamp) is some(before)
+        and short_range(rows[before..at]) is some((first, last)) {
+      loops[first] = min(last, loops.get(first) else last)
+    }
+
+    last_seen[row.stamp] = at
+  }
+
+  Leeway { kept_twice, loops }
+}
+
+// The earliest stamp and the latest, if they're less than an hour apart.
+fn short_range(rows: [Row]) -> (Int, Int)? {
+  var first = rows[0].stamp, last = first
+  for row in rows {
+    (first, last) = (min(first, row.stamp), max(last, row.stamp))
+    if last - first >= hour { return none }
+  }
+
+  (first, last)
+}
+
+// A logger repeats an hour without leaving it. But on a night when some clocks did go back, even
+// lines that stand apart could be a second pass.
+fn Leeway.allows(self, stretch: [Row], did_go_back: Bool) -> Bool {
+  if stretch.any(row => @kept_twice.has(row.stamp)) { return true }
+  end = stretch[stretch.size - 1].stamp
+  not did_go_back and not stretch.any(row => @loops.get(row.stamp) is some(last) and last <= end)
+}
+
 // Finds it among the rows that were left over. Two exports that overlap are told from it by
-// repeating more than an hour, or another time.
-pub fn among_copies(copies: [Row], step: Step, zone: WallClock) -> Row? {
+// repeating more than an hour, or another time. Only a roof that takes corrections has `leeway`.
+pub fn among_copies(copies: [Row], step: Step, zone: WallClock, leeway: Leeway?) -> Row? {
   sorted = copies.sorted_by(row => row.stamp)
   var first = 0
   for at, row in sorted {
     if sorted.get(at + 1) is some(next) and next.stamp - row.stamp <= step { continue }
     minutes = row.stamp - sorted[first].stamp + step
     is_in_zone = placing.meanings(row.stamp, zone, :end).size > 1
+    did_go_back =
+      (minutes <= hour and is_in_zone) or is_repeated_somewhere(sorted[first].stamp, minutes, step)
 
     // This catches a logger that changes on the wrong night, too.
     is_small_hours = 1 <= row.stamp % day_minutes / hour <= 4
-    if (minutes <= hour and is_in_zone)
-        or (minutes == hour and is_small_hours)
-        or is_repeated_somewhere(sorted[first].stamp, minutes, step) {
+    if (did_go_back or (minutes == hour and is_small_hours))
+        and leeway?.allows(sorted[first..=at], did_go_back) != true {
       return sorted[first]
     }
 

@@ -4,7 +4,7 @@ import ./convention { Convention, Edge, Unit }
 import ./energy { Length, Reading, milliwatt_hour, watt_hour, worth }
 import ./overlaps
 import ./placing { Passes }
-import ./repeats
+import ./repeats { Leeway }
 import ./rises { Meter }
 import ./roof_size { RoofSize }
 import ./row_promises
@@ -168,7 +168,8 @@ pub fn check_as_pasted(
 
   check_overlap(sheet, stamps, instants, clock, convention.edge)
   (kept, left_over) = divide(sheet.rows, instants)
-  check_repeats(left_over, kept, sheet, convention, clock, zone)
+  leeway = Leeway(sheet.rows, kept.map(it => it.row))
+  check_repeats(left_over, kept, sheet, convention, clock, zone, leeway: leeway)
 }
 
 fn check_overlap(sheet: Sheet, stamps: [Int], instants: [Int?], clock: WallClock, edge: Edge) {
@@ -276,6 +277,7 @@ fn check_repeats(
   convention: Convention,
   clock: WallClock,
   zone: WallClock,
+  leeway: Leeway? = none,
 ) {
   // An export that's pasted twice has its repeated hour four times, among a whole round of copies
   // that would hide it. So each round is looked at by itself.
@@ -291,7 +293,7 @@ fn check_repeats(
   }
 
   for _, round in rounds {
-    if repeats.among_copies(round, sheet.step, zone) is some(row) {
+    if repeats.among_copies(round, sheet.step, zone, leeway) is some(row) {
       fail Clash { kind: :repeated_hour, row }
     }
   }
