@@ -4,6 +4,7 @@ import ./detect/suggest
 import ./helpers { berlin, export_of }
 import ./report
 import ./roof { Choices, Roof, Source }
+import ./rules/convention { Edge }
 import ./rules/roof_size { RoofSize }
 import ./rules/shift { ClashKind }
 
@@ -159,12 +160,43 @@ test "nor does it under a clock that has no room for it, or on the wrong night" 
   expect stop(roof_of(night, date: each("2026-11-01", "2026-10-18"))) == (:repeated_hour, 8)
 }
 
+test "nor in an export that runs the other way, beside an overlap" {
+  evening = List.filled_by(18, at => "2026-10-24 {12 + at / 4}:{(at % 4 * 15).zero_pad(2)},0\n")
+  text = evening.join("") + export_of(autumn, "01:30=0 01:45=0 {newest_first(night)}")
+  export = Source { number: 0, name: "", text }.read("id") else panic("it can be read")
+  suggestion = suggest.suggest([export.sheet], berlin())[0]
+  expect stop(Roof(export, suggestion, Choices { ..checked, timebase: :winter }, berlin()))?.0
+    == :repeated_hour
+  expect measured(Roof(export, suggestion, checked, berlin())).ends_with("0 1 2 3 4 5 6 7 8 0 0")
+}
+
+test "an export that runs the other way isn't taken for another zone's repeated hour" {
+  rising = "00:00=0 00:30=0 01:00=0 01:30=2 02:00=0 02:30=0 02:00=0 02:30=0 03:00=0"
+  a = roof_of("{rising} {newest_first(rising.replace("=2", "=4"))}", date: autumn)
+  expect stop(a) is none and left_out(a).1 == [5]
+  expect stop(roof_of("{rising} 01:30=4 02:00=0 00:00=0 00:30=0 01:00=0", date: autumn)) is none
+  hours = "00:00=0 01:00=0 02:00=0 02:00=0 03:00=0 04:00=0 05:00=0"
+  expect stop(roof_of("{hours} 02:00=4 03:00=4", date: autumn)) is none
+}
+
 test "each pass of a later export corrects its own, whichever way each export runs" {
   revised = night.replace("02:15=2", "02:15=20").replace("02:30=7", "02:30=3")
   (above, below) = (each(Text(night), newest_first(night)), each(revised, newest_first(revised)))
   a = roof_of("{above} {below}", date: autumn)
   expect measured(a) == "0 0 1 20 3 4 5 6 3 8 0 0"
   expect a.corrections?.corrected.map(row => row.figure / 1_000_000).sorted() == [2, 7].list()
+}
+
+test "hourly readings keep their passes too, with start stamps or either kind of end stamp" {
+  (once, edge) = each(
+    ("01:00=4 02:00=8 02:00=12 03:00=16", Edge.start),
+    ("02:00=4 02:00=8 03:00=12 04:00=16", Edge.end),
+    ("01:00=0 02:00=4 03:00=8 03:00=12 04:00=16", Edge.end),
+  )
+  revised = once.replace("=8", "=80").replace("=12", "=120")
+  a = roof_of("{once} {revised}", choices: Choices { ..checked, edge }, date: autumn)
+  expect download([a], "quarter hour")[4..20].chunks(4).map(rows => rows[0][0])
+    == ["1", "20", "30", "4"]
 }
 
 test "an export may end or begin in the repeated hour, or have a blank there" {
@@ -185,8 +217,20 @@ test "lines whose order shows no pass take the two in turn, if they come in pair
   expect measured(roof_of(sorted, date: autumn)) == "0 0 1 20 3 4 5 6 70 8 0 0"
 }
 
+test "a pair by itself goes the way that most of the lines do" {
+  (above, expected) = each((Text(night), "20 3 4 5 60"), (newest_first(night), "60 3 4 5 20"))
+  a = roof_of("{above} 02:15=20 02:15=60", date: autumn)
+  expect measured(a) == "0 0 1 {expected} 7 8 0 0"
+}
+
 test "a line that could correct either pass holds the roof back" {
   expect stop(roof_of("{night} 02:30={each(3, 7, 9)}", date: autumn)) == (:unclear_correction, 14)
+  expect stop(roof_of("{night} 02:30=9 02:45= 02:30=9", date: autumn)) == (:unclear_correction, 16)
+  rest = "02:30=7 02:45=8 03:00=0 03:15=0"
+  cut_off = "02:00=9 02:15= {rest} 02:00=5 02:15=6 {rest}"
+  expect stop(roof_of("{night} {cut_off}", date: autumn)) == (:unclear_correction, 20)
+  hours = "01:00=0 02:00=1 02:00=2 03:00=0 04:00=0 02:00=9 02:00= 03:00=0 04:00=0"
+  expect stop(roof_of(hours, date: autumn)) == (:unclear_correction, 7)
 }
 
 test "so does a correction that would be taken for a second pass that's missing" {

@@ -7,14 +7,29 @@ import ./wall_clock { WallClock }
 
 // Each row's pass, counted from 0. `placed` is what `placing.place` made of the stamps, and a stamp
 // has as many passes as it got instants there.
-pub fn find(sheet: Sheet, stamps: [Int], placed: [Int?], clock: WallClock, edge: Edge) -> List<Int> {
+pub fn find(
+  sheet: Sheet,
+  stamps: [Int],
+  placed: [Int?],
+  clock: WallClock,
+  edge: Edge,
+) -> List<Int> {
   meanings = stamps.map(stamp => placing.meanings(stamp, clock, edge))
-  shown = shown_by_runs(meanings, sheet.step)
+
+  // A whole hour of blanks would leave no gap in the stamps, so any blank ends a run.
+  blanks_above =
+    sheet.rows.map(row => Int(sheet.skipped_lines.partition_point(line => line < row.line)))
+  shown = shown_by_runs(meanings, blanks_above, sheet.step)
   repeated = List.filled_by(stamps.size, at => at).filter(at => meanings[at].size > 1)
   var found = List.filled(stamps.size, 0)
   for stamp in Set.of(repeated.map(at => stamps[at])) {
     positions = repeated.filter(at => stamps[at] == stamp)
-    lines = positions.map(at => Line { row: sheet.rows[at], shown: shown[at] })
+    lines = positions.map(at => Line {
+      row: sheet.rows[at],
+      shown: shown[at],
+      visit: (at - repeated.partition_point(other => other < at), blanks_above[at]),
+    })
+
     for index, pass in share_out(lines, positions.filter_map(at => placed[at])) {
       found[positions[index]] = pass
     }
@@ -23,8 +38,9 @@ pub fn find(sheet: Sheet, stamps: [Int], placed: [Int?], clock: WallClock, edge:
   found
 }
 
-// `shown` is its instant, if the lines around it show that.
-data Line { row: Row, shown: Int? }
+// `shown` is its instant, if the lines around it show that. Two lines have the same `visit` if
+// there's no blank between them, and no line from outside the repeated hour.
+data Line { row: Row, shown: Int?, visit: (Int, Int) }
 
 // For each of the lines with one stamp, the position of its own among that stamp's `instants`.
 fn share_out(lines: [Line], instants: [Int]) -> List<Int> {
@@ -40,8 +56,14 @@ fn share_out(lines: [Line], instants: [Int]) -> List<Int> {
 // Nothing speaks against each export's having both passes, one after the other.
 fn are_pairs(lines: [Line], instants: [Int]) -> Bool {
   if instants.size != 2 or lines.size % 2 != 0 { return false }
+  may_be_sorted = lines.size == 2 or lines.all(line => line.visit == lines[0].visit)
   for at, line in lines {
-    if line.shown is some(instant) and instant != instants[at % 2] { return false }
+    if line.shown is some(instant) {
+      if instant != instants[at % 2] { return false }
+    } else if not may_be_sorted {
+      partner = lines[if at % 2 == 0 { at + 1 } else { at - 1 }]
+      if partner.shown is not none or partner.visit != line.visit { return false }
+    }
   }
 
   true
@@ -69,10 +91,12 @@ fn as_shown(lines: [Line], instants: [Int]) -> List<Int>? {
 
 // Cuts the lines into runs that go one way in time with no gap, each as long as it can be. A run
 // shows its lines' instants, unless it could be read in two ways.
-fn shown_by_runs(meanings: [List<Int>], step: Step) -> List<Int?> {
+fn shown_by_runs(meanings: [List<Int>], blanks_above: [Int], step: Step) -> List<Int?> {
   var shown = List<Int?>()
   while shown.size < meanings.size {
-    rest = meanings[shown.size..]
+    from = shown.size
+    unbroken = blanks_above[from..].partition_point(blanks => blanks == blanks_above[from])
+    rest = meanings[from..from + unbroken]
     runs = rest[0].flat_map(start => [1, -1].map(way => run_from(start, way, rest[1..], step)))
     length = runs.map(run => run.size).max() else 1
     if runs.filter(run => run.size == length) is [longest] {

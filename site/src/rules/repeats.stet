@@ -100,10 +100,17 @@ pub fn among_copies(copies: [Row], step: Step, zone: WallClock, leeway: Leeway?)
 }
 
 // Finds it by where the export steps back in time, which shows even inside an overlap.
-pub fn at_step_back(rows: [Row], step: Step, convention: Convention, clock: WallClock) -> Row? {
+pub fn at_step_back(
+  rows: [Row],
+  step: Step,
+  convention: Convention,
+  clock: WallClock,
+  leeway: Leeway?,
+) -> Row? {
   stamps = rows.map(row => row.stamp_by(convention.timebase))
   for at in 1..stamps.size {
     if stamps[at] > stamps[at - 1] { continue }
+    if leeway?.allows_step_back(stamps, at, rows[at]) == true { continue }
 
     // In an overlap that has been sorted, every stamp comes twice.
     if stamps.get(at - 3) == stamps.get(at - 2) and stamps.get(at + 1) == stamps.get(at + 2) {
@@ -119,4 +126,16 @@ pub fn at_step_back(rows: [Row], step: Step, convention: Convention, clock: Wall
   }
 
   none
+}
+
+// A repeated hour begins with a short step back, to a row from which the lines go round again.
+fn Leeway.allows_step_back(self, stamps: [Int], at: Int, row: Row) -> Bool {
+  stamps[at - 1] - stamps[at] >= hour or not @loops.has(row.stamp) or runs_backward(stamps, at)
+}
+
+// An export that runs the other way steps back at every line, or stands still in its own repeated
+// hour.
+fn runs_backward(stamps: [Int], at: Int) -> Bool {
+  least = if stamps[at] == stamps[at - 1] { 1 } else { 0 }
+  [at - 1, at + 1].any(it => 0 < it < stamps.size and least <= stamps[it - 1] - stamps[it] <= hour)
 }

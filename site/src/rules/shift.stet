@@ -170,6 +170,12 @@ pub fn check_as_pasted(
   (kept, left_over) = divide(sheet.rows, instants)
   leeway = Leeway(sheet.rows, kept.map(it => it.row))
   check_repeats(left_over, kept, sheet, convention, clock, zone, leeway: leeway)
+
+  // One of the exports may run the other way, and its passes mustn't correct each other either.
+  if repeats.at_step_back(sheet.rows.reversed(), sheet.step, convention, clock, leeway)
+      is some(row) {
+    fail Clash { kind: :repeated_hour, row }
+  }
 }
 
 fn check_overlap(sheet: Sheet, stamps: [Int], instants: [Int?], clock: WallClock, edge: Edge) {
@@ -299,7 +305,7 @@ fn check_repeats(
   }
 
   if not left_over.is_empty()
-      and repeats.at_step_back(sheet.rows, sheet.step, convention, clock) is some(row) {
+      and repeats.at_step_back(sheet.rows, sheet.step, convention, clock, leeway) is some(row) {
     fail Clash { kind: :repeated_hour, row }
   }
 }
