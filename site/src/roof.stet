@@ -5,6 +5,7 @@ import ./reading/sheet { Sheet, sum_of }
 import ./reading/stamp { DateOrder }
 import ./rules/alignment { Alignment, Input }
 import ./rules/convention { Convention, Edge, Timebase, Unit }
+import ./rules/correction_promises
 import ./rules/corrections { Corrections }
 import ./rules/end_to_end { Journey }
 import ./rules/rise_promises
@@ -61,6 +62,13 @@ pub data Roof {
 pub fn Roof.new(export: Export, suggestion: Suggestion, choices: Choices, zone: WallClock) -> Roof {
   claim result.export == export and result.choices == choices
   claim result.is_shifted_by(zone)
+
+  // The stages get every row, unless later lines are to correct earlier ones.
+  claim if not choices.later_lines_correct { result.corrections is none }
+  claim if choices.later_lines_correct and not result.is_held_back() {
+    result.corrections is some(made)
+      and correction_promises.are_kept(made, export.sheet, result.convention(), zone)
+  }
 
   // `Sheet.read` has seen to this for any other export.
   claim if export.sheet.keeps_rising and not result.convention().unit.is_total {
@@ -147,6 +155,35 @@ spec fn keeps_promises(
       and roof_size.is_kept(shifted.spans, convention.unit, size)
       and shifted.meter is none
   }
+}
+
+// Each row that was pasted is just one of these: a reading that the table is made from, a line that
+// the card counts as left out, or one that it counts as corrected.
+pub proof fn every_row_is_used_or_counted(
+  roof: Roof,
+  shifted: Shifted,
+  found: Corrections,
+  zone: WallClock,
+) {
+  require roof.is_shifted_by(zone) and roof.standing == :shifted(shifted)
+  require roof.corrections == some(found)
+    and correction_promises.are_kept(found, roof.export.sheet, roof.convention(), zone)
+
+  spec used = if shifted.meter is some(meter) {
+    meter.readings.map(it => it.row)
+  } else {
+    shifted.spans.map(span => span.row)
+  }
+
+  claim is_permutation(
+    used + shifted.left_out + found.copies + found.corrected,
+    roof.export.sheet.rows,
+  )
+
+  prove keeps_promises(shifted, found.sheet, roof.export.size, roof.convention(), zone)
+  prove row_promises.placed_of(shifted.spans, roof.convention().edge).map(it => it.row)
+    == shifted.spans.map(span => span.row)
+  prove is_permutation(used + shifted.left_out, found.sheet.rows)
 }
 
 // The table for roofs of which none is held back. `limit` is the longest gap to fill, in quarter

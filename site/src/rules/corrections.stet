@@ -1,8 +1,10 @@
 // Comes before the first stage, for a roof whose later lines correct its earlier ones.
 import ../reading/sheet { Row, Sheet, Step, usual_spacing }
 import ./convention { Convention }
+import ./correction_promises
 import ./passes
-import ./placing
+import ./placing { Passes }
+import ./row_promises
 import ./shift
 import ./wall_clock { WallClock }
 
@@ -10,15 +12,48 @@ import ./wall_clock { WallClock }
 pub data Corrections { sheet: Sheet, copies: List<Row> = [], corrected: List<Row> = [] }
 
 pub fn apply(sheet: Sheet, convention: Convention, zone: WallClock) -> Corrections {
+  claim if succeeds {
+    correction_promises.are_kept(result, sheet, convention, zone)
+  }
+
+  claim if row_promises.is_true_export(sheet, convention, zone) { succeeds }
+
   clock = convention.timebase.clock(zone, sheet.first_stamp)
   stamps = sheet.rows.map(row => row.stamp_by(convention.timebase))
   instants = placing.place(stamps, clock, convention.edge)
+  prove stamps == row_promises.stamps_of(sheet, convention)
+  prove every written: List<Int> {
+    if placing.could_be_times(stamps, written, clock, convention.edge) {
+      instants.all(instant => instant is not none)
+    }
+  } by {
+    placing.keeps_a_true_export(instants, stamps, written, clock, convention.edge, stamps.size)
+  }
+
   if instants.all(instant => instant is not none) { return Corrections { sheet } }
 
   shift.check_as_pasted(sheet, stamps, instants, convention, clock, zone)
   found = passes.find(sheet, stamps, instants, clock, convention.edge)
   times = List.filled_by(stamps.size, at => Time { stamp: stamps[at], pass: found[at] })
-  (rows, copies, corrected) = divide(sheet.rows, times)
+  (counting, copies, corrected) = divide(sheet.rows, times)
+  rows = counting.map(at => sheet.rows[at])
+  prove every both: Passes {
+    if placing.are_both_passes(stamps, both, clock, convention.edge) {
+      passes.has_two(stamps[both.first], stamps, instants)
+        and correction_promises.is_repeated(stamps[both.first], clock, convention.edge)
+    }
+  } by {
+    placing.keeps_both_passes(instants, stamps, both, clock, convention.edge)
+  }
+
+  prove every one in 0..stamps.size {
+    any i in 0..rows.size {
+      row_promises.stamp_of(rows[i], convention) == stamps[one] and found[counting[i]] == found[one]
+    }
+  }
+
+  prove correction_promises.has_both_passes(rows, sheet, convention, clock)
+  prove is_permutation(rows + copies + corrected, sheet.rows)
 
   // Readings that are mostly over an hour apart have gaps between them, and not a new interval.
   spacing = usual_spacing(rows.sorted_by(row => row.plain_stamp()))
@@ -29,15 +64,45 @@ pub fn apply(sheet: Sheet, convention: Convention, zone: WallClock) -> Correctio
 // What a line is a reading for. Only the repeated hour has a `pass` other than 0.
 data Time { stamp: Int, pass: Int }
 
-// Returns the row that's furthest down the text for each time, its copies, and those it corrects.
-fn divide(rows: [Row], times: [Time]) -> (List<Row>, List<Row>, List<Row>) {
+// Returns the position of each time's row that's furthest down, its copies, and those it corrects.
+fn divide(rows: [Row], times: [Time]) -> (List<Int>, List<Row>, List<Row>) {
+  proved require times.size == rows.size
+  claim is_permutation(result.0.map(at => rows[at]) + result.1 + result.2, rows)
+  claim every at in result.0 { is_last(at, rows, times) }
+  claim every time in times {
+    any at in result.0 { times[at] == time }
+  }
+
+  claim every row in result.1 { is_replaced(row, true, result.0, rows, times) }
+  claim every row in result.2 { is_replaced(row, false, result.0, rows, times) }
+
   var last = Map<Time, Int>()
   for at, time in times {
+    invariant every key, latest in last { 0 <= latest < at and times[latest] == key }
+    invariant every done in 0..at {
+      last.get(times[done]) is some(latest) and rows[done].line <= rows[latest].line
+    }
+
     if rows[at].line >= rows[last.get(time) else at].line { last[time] = at }
   }
 
   var counting = List<Int>(), copies = List<Row>(), corrected = List<Row>()
   for at, row in rows {
+    invariant is_permutation(counting.map(it => rows[it]) + copies + corrected, rows[..at])
+    invariant every it in counting { 0 <= it < at and last.get(times[it]) == some(it) }
+    invariant every done in 0..at { last.get(times[done]) != some(done) or counting.has(done) }
+    invariant every it in copies {
+      any own in 0..at {
+        rows[own] == it and last.get(times[own]) is some(other) and rows[other].figure == it.figure
+      }
+    }
+
+    invariant every it in corrected {
+      any own in 0..at {
+        rows[own] == it and last.get(times[own]) is some(other) and rows[other].figure != it.figure
+      }
+    }
+
     latest = last.get(times[at]) else panic("each time has a last line")
     if latest == at {
       counting.push(at)
@@ -48,9 +113,30 @@ fn divide(rows: [Row], times: [Time]) -> (List<Row>, List<Row>, List<Row>) {
     }
   }
 
+  prove every time in times {
+    last.get(time) is some(at) and times[at] == time and counting.has(at)
+  }
+
   places = first_places(times)
+  spec unsorted = counting
   counting.sort_by(at => places.get(times[at]) else panic("a stamp has a line for each pass"))
-  (counting.map(at => rows[at]), copies, corrected)
+  prove every at in unsorted { counting.has(at) }
+  proof permutation_map(counting, unsorted, at => rows[at])
+  (counting, copies, corrected)
+}
+
+spec fn is_last(at: Int, rows: [Row], times: [Time]) -> Bool {
+  0 <= at < rows.size and every other in 0..rows.size {
+    times[other] != times[at] or rows[other].line <= rows[at].line
+  }
+}
+
+spec fn is_replaced(row: Row, is_copy: Bool, counting: [Int], rows: [Row], times: [Time]) -> Bool {
+  any own in 0..rows.size {
+    rows[own] == row and any at in counting {
+      times[at] == times[own] and is_copy == (rows[at].figure == row.figure)
+    }
+  }
 }
 
 // The next stage tells the passes apart by their order. So the row for a first pass takes the place

@@ -1,6 +1,7 @@
 // Tells which pass through the repeated hour a line is for, so that one never corrects the other.
 import ../reading/sheet { Row, Sheet, Step }
 import ./convention { Edge }
+import ./correction_promises { is_repeated }
 import ./placing
 import ./shift { Clash, is_near }
 import ./wall_clock { WallClock }
@@ -14,28 +15,146 @@ pub fn find(
   clock: WallClock,
   edge: Edge,
 ) -> List<Int> {
+  proved require placing.is_placing(placed, stamps, clock, edge)
+  claim if succeeds { result.size == stamps.size }
+  claim if succeeds {
+    every at, pass in result { pass == 0 or is_repeated(stamps[at], clock, edge) }
+  }
+
+  claim if succeeds {
+    every stamp in stamps {
+      if is_repeated(stamp, clock, edge) { keeps_passes(stamp, result, stamps, placed) }
+    }
+  }
+
   meanings = stamps.map(stamp => placing.meanings(stamp, clock, edge))
 
   // A whole hour of blanks would leave no gap in the stamps, so any blank ends a run.
   blanks_above =
     sheet.rows.map(row => Int(sheet.skipped_lines.partition_point(line => line < row.line)))
   shown = shown_by_runs(meanings, blanks_above, sheet.step)
-  repeated = List.filled_by(stamps.size, at => at).filter(at => meanings[at].size > 1)
+  repeated =
+    List.filled_by(stamps.size, at => at).filter(at => meanings[at].first() != meanings[at].last())
+  prove every at in repeated {
+    0 <= at < stamps.size and is_repeated(stamps[at], clock, edge)
+  }
+
+  prove every at, stamp in stamps {
+    if is_repeated(stamp, clock, edge) { repeated.has(at) }
+  }
+
+  prove is_increasing(repeated)
   var found = List.filled(stamps.size, 0)
-  for stamp in Set.of(repeated.map(at => stamps[at])) {
-    positions = repeated.filter(at => stamps[at] == stamp)
+  distinct = Set.of(repeated.map(at => stamps[at]))
+  for stamp in distinct {
+    invariant found.size == stamps.size
+    invariant every at, pass in found { pass == 0 or is_repeated(stamps[at], clock, edge) }
+    invariant every at in repeated {
+      _rest.has(stamps[at]) or keeps_passes(stamps[at], found, stamps, placed)
+    }
+
+    positions = with_stamp(stamp, repeated, stamps)
     lines = positions.map(at => Line {
       row: sheet.rows[at],
       shown: shown[at],
       visit: (at - repeated.partition_point(other => other < at), blanks_above[at]),
     })
 
-    for index, pass in share_out(lines, positions.filter_map(at => placed[at])) {
-      found[positions[index]] = pass
+    instants = instants_at(positions, placed)
+    prove is_repeated(stamp, clock, edge)
+    prove every at in 0..stamps.size { stamps[at] != stamp or positions.has(at) }
+    prove every at in 0..stamps.size {
+      if stamps[at] == stamp and placed[at] is some(instant) { instants.has(instant) }
     }
+
+    own = share_out(lines, instants)
+    prove if has_two(stamp, stamps, placed) { differ(instants) }
+    spec before = found
+    put(edit found, positions, own)
+    prove every at in 0..stamps.size { stamps[at] == stamp or found[at] == before[at] }
+    prove if has_two(stamp, stamps, placed) { differ(own) }
+    prove every index in 0..own.size {
+      0 <= positions[index] < stamps.size
+        and stamps[positions[index]] == stamp
+        and found[positions[index]] == own[index]
+    }
+
+    prove every pass in own {
+      any at in 0..stamps.size { stamps[at] == stamp and found[at] == pass }
+    }
+
+    prove keeps_passes(stamp, found, stamps, placed)
+  }
+
+  prove every at in repeated {
+    distinct.has(stamps[at]) and keeps_passes(stamps[at], found, stamps, placed)
+  }
+
+  prove every at in 0..stamps.size {
+    if is_repeated(stamps[at], clock, edge) { keeps_passes(stamps[at], found, stamps, placed) }
   }
 
   found
+}
+
+fn with_stamp(stamp: Int, positions: [Int], stamps: [Int]) -> List<Int> {
+  proved require is_increasing(positions)
+  claim is_increasing(result)
+  claim every at in result { positions.has(at) and stamps[at] == stamp }
+  claim every at in positions { stamps[at] != stamp or result.has(at) }
+
+  positions.filter(at => stamps[at] == stamp)
+}
+
+fn instants_at(positions: [Int], placed: [Int?]) -> List<Int> {
+  claim result.size <= positions.size
+  claim every at in positions {
+    if placed[at] is some(instant) { result.has(instant) }
+  }
+
+  positions.filter_map(at => placed[at])
+}
+
+fn put(edit found: List<Int>, positions: [Int], passes: [Int]) {
+  proved require passes.size == positions.size
+  proved require is_increasing(positions)
+
+  claim found.size == old found.size
+  claim every index, at in positions { found[at] == passes[index] }
+  claim every at in 0..found.size { positions.has(at) or found[at] == (old found)[at] }
+
+  for index, at in positions { found[at] = passes[index] }
+}
+
+spec fn is_increasing(numbers: [Int]) -> Bool {
+  every i in 0..numbers.size {
+    every j in 0..i { numbers[j] < numbers[i] }
+  }
+}
+
+// If two lines with this stamp got an instant, then its lines aren't all for one pass.
+spec fn keeps_passes(stamp: Int, found: [Int], stamps: [Int], placed: [Int?]) -> Bool {
+  not has_two(stamp, stamps, placed) or any one in 0..stamps.size {
+    any other in 0..stamps.size {
+      stamps[one] == stamps[other] == stamp and found[one] != found[other]
+    }
+  }
+}
+
+pub spec fn has_two(stamp: Int, stamps: [Int], placed: [Int?]) -> Bool {
+  any second in 0..stamps.size {
+    any first in 0..second {
+      stamps[first] == stamps[second] == stamp
+        and placed[first] is not none
+        and placed[second] is not none
+    }
+  }
+}
+
+spec fn differ(numbers: [Int]) -> Bool {
+  any one in numbers {
+    any other in numbers { one != other }
+  }
 }
 
 // `shown` is its instant, if the lines around it show that. Two lines have the same `visit` if
@@ -44,7 +163,11 @@ data Line { row: Row, shown: Int?, visit: (Int, Int) }
 
 // For each of the lines with one stamp, the position of its own among that stamp's `instants`.
 fn share_out(lines: [Line], instants: [Int]) -> List<Int> {
+  claim if succeeds { result.size == lines.size }
+  claim if succeeds and lines.size >= instants.size and differ(instants) { differ(result) }
+
   in_turn = List.filled_by(lines.size, at => at % instants.size)
+  prove if lines.size >= instants.size >= 2 { in_turn[0] != in_turn[1] }
   if are_pairs(lines, instants) or lines.all(line => line.row.figure == lines[0].row.figure) {
     return in_turn
   }
@@ -71,12 +194,27 @@ fn are_pairs(lines: [Line], instants: [Int]) -> Bool {
 
 // A line whose pass doesn't show is harmless only if both passes have a line below it.
 fn as_shown(lines: [Line], instants: [Int]) -> List<Int>? {
+  claim if result is some(passes) {
+    passes.size == lines.size and every instant in instants {
+      any pass in passes { instants.get(pass) == some(instant) }
+    }
+  }
+
   var latest = List<Row>(), found = List<Int>()
-  for instant in instants {
+  for at, instant in instants {
+    invariant every done in instants[..at] {
+      any line in lines { line.shown == some(done) }
+    }
+
     latest.push((try lines.filter(line => line.shown == instant).max_by(line => line.row.line)).row)
   }
 
-  for line in lines {
+  for at, line in lines {
+    invariant found.size == at
+    invariant every done in 0..at {
+      lines[done].shown is none or instants.get(found[done]) == lines[done].shown
+    }
+
     if line.shown is some(instant) {
       found.push(try instants.find(instant))
     } else if latest.count(row => row.line > line.row.line) == 2 {

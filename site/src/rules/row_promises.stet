@@ -38,7 +38,7 @@ pub spec fn placed_of(spans: [Span], edge: Edge) -> [Placed] {
   })
 }
 
-spec fn stamp_of(row: Row, convention: Convention) -> Int {
+pub spec fn stamp_of(row: Row, convention: Convention) -> Int {
   row.stamp - (if convention.timebase == :universal { row.offset else 0 } else { 0 })
 }
 
