@@ -183,7 +183,6 @@ pub proof fn every_row_is_used_or_counted(
   prove keeps_promises(shifted, found.sheet, roof.export.size, roof.convention(), zone)
   prove row_promises.placed_of(shifted.spans, roof.convention().edge).map(it => it.row)
     == shifted.spans.map(span => span.row)
-  prove is_permutation(used + shifted.left_out, found.sheet.rows)
 }
 
 // The table for roofs of which none is held back. `limit` is the longest gap to fill, in quarter

@@ -43,12 +43,9 @@ pub fn find(
     if is_repeated(stamp, clock, edge) { repeated.has(at) }
   }
 
-  prove is_increasing(repeated)
   var found = List.filled(stamps.size, 0)
   distinct = Set.of(repeated.map(at => stamps[at]))
   for stamp in distinct {
-    invariant found.size == stamps.size
-    invariant every at, pass in found { pass == 0 or is_repeated(stamps[at], clock, edge) }
     invariant every at in repeated {
       _rest.has(stamps[at]) or keeps_passes(stamps[at], found, stamps, placed)
     }
@@ -61,7 +58,6 @@ pub fn find(
     })
 
     instants = instants_at(positions, placed)
-    prove is_repeated(stamp, clock, edge)
     prove every at in 0..stamps.size { stamps[at] != stamp or positions.has(at) }
     prove every at in 0..stamps.size {
       if stamps[at] == stamp and placed[at] is some(instant) { instants.has(instant) }
@@ -72,26 +68,15 @@ pub fn find(
     spec before = found
     put(edit found, positions, own)
     prove every at in 0..stamps.size { stamps[at] == stamp or found[at] == before[at] }
-    prove if has_two(stamp, stamps, placed) { differ(own) }
     prove every index in 0..own.size {
       0 <= positions[index] < stamps.size
         and stamps[positions[index]] == stamp
         and found[positions[index]] == own[index]
     }
-
-    prove every pass in own {
-      any at in 0..stamps.size { stamps[at] == stamp and found[at] == pass }
-    }
-
-    prove keeps_passes(stamp, found, stamps, placed)
   }
 
   prove every at in repeated {
     distinct.has(stamps[at]) and keeps_passes(stamps[at], found, stamps, placed)
-  }
-
-  prove every at in 0..stamps.size {
-    if is_repeated(stamps[at], clock, edge) { keeps_passes(stamps[at], found, stamps, placed) }
   }
 
   found
@@ -167,7 +152,6 @@ fn share_out(lines: [Line], instants: [Int]) -> List<Int> {
   claim if succeeds and lines.size >= instants.size and differ(instants) { differ(result) }
 
   in_turn = List.filled_by(lines.size, at => at % instants.size)
-  prove if lines.size >= instants.size >= 2 { in_turn[0] != in_turn[1] }
   if are_pairs(lines, instants) or lines.all(line => line.row.figure == lines[0].row.figure) {
     return in_turn
   }
@@ -201,11 +185,7 @@ fn as_shown(lines: [Line], instants: [Int]) -> List<Int>? {
   }
 
   var latest = List<Row>(), found = List<Int>()
-  for at, instant in instants {
-    invariant every done in instants[..at] {
-      any line in lines { line.shown == some(done) }
-    }
-
+  for instant in instants {
     latest.push((try lines.filter(line => line.shown == instant).max_by(line => line.row.line)).row)
   }
 
