@@ -146,6 +146,30 @@ test "any jumble of meter readings is either held back or adds up to its whole r
   }
 }
 
+test "a jumble that's pasted again with other values is held back, or adds up to its card" (
+  jumble: Jumble,
+  night: Night,
+  unit: IntervalUnit,
+  timebase: Timebase,
+  edge: Edge,
+  is_newest_first: Bool,
+) {
+  set_time_limit(120s)
+  (name, date) = night_in(night)
+  zone = WallClock.named(name) else panic("that's a zone")
+  lines = jumble.text(midnight(date) - 90).lines().map(line => Text(line))
+  stale = lines.map(line => "{line.cut(',').0},99999999")
+  text = ((if is_newest_first { stale.reversed() } else { stale }) + lines).join("\n")
+  choices = Choices { unit, timebase, edge, later_lines_correct: true }
+  [roof] = roofs_of([text], zone, choices: choices) else return
+  :shifted(shifted) = roof.standing else return
+  found = roof.corrections else panic("its checkbox is on")
+  expect shifted.spans.size + shifted.left_out.size + found.copies.size + found.corrected.size
+    == 2 * lines.size
+  expect align([roof], zone, 8).roofs[0].totals.sum(total => total.measured)
+    == ledger.energy_in_export(roof.counted(), shifted, unit)
+}
+
 const local_starts = Choices { timebase: :local, edge: :start }
 
 // The table for roofs in Berlin, with gaps of up to two hours filled.
