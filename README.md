@@ -85,10 +85,18 @@ When it's on:
   card counts the two apart, and names the first corrected line. "In the export" leaves both out.
 - **The lines that count decide the rest:** the interval, the size, the 100 MWh limit, a running total's
   fall, the skipped hour, gaps, estimates and the download. A correction is measured. Power or energy
-  whose corrected lines leave it adding up to less than zero is held back.
+  whose corrections leave it adding up to less than zero is held back.
 - **Exports that overlap with different stamps** still hold the roof back. That goes by all the lines.
-- **The repeated hour still has two readings for each stamp.** Its second pass never corrects its first,
-  and a clock that has no room for it still holds the roof back.
+- **The repeated hour is the exception,** since it's never discarded. Each of its stamps has two
+  readings, and a line corrects only its own pass. That's told by the unbroken run of lines that it's in.
+  Failing that, two lines that stand together take the passes in turn. If it's still unclear, as for one
+  line by itself, the roof is held back, unless all the lines with that stamp agree.
+- **A clock that has no room for a repeated hour** still holds the roof back. So may corrections that
+  look just like one: an hour or less that's at some zone's clock change, or a whole hour between 01:00
+  and 05:00 that comes straight after itself. Delete the old lines then.
+- **An end stamp at the very moment of a change** can be written in two ways, which don't correct each
+  other. If their values differ, the roof is held back. So may it be if exports with end stamps run
+  opposite ways through the repeated hour.
 
 ## Where it stops you
 
@@ -106,7 +114,7 @@ The page would rather stop you than give a wrong total.
   this roof's best quarter hour, both just before and just after. If it's the neighbor that you chose,
   the others are tried, the best match first. If none can fill the gap, it stays empty and is listed.
 - **An export whose numbers add up to less than zero** is refused, unless it keeps rising. Otherwise
-  negative readings are kept.
+  negative readings are kept. That goes by all of its lines, even those that a later one would correct.
 - **An export with commas between its cells and no headings** is refused if two cells side by side
   could be one number, as in 0,75 or 500,230, even if they're quoted. Give it a line of headings.
 
@@ -123,15 +131,20 @@ The page would rather stop you than give a wrong total.
   until you choose its unit. And a unit that you chose stands, even for a column that keeps rising.
 - Without a size, a running total whose first reading is a stray zero, or whose last is a stray high
   one, never falls. So that rise counts, up to 100 MWh.
-- Under a wrong clock or zone, a repeated hour can pass for copies if it's beside an overlap of two
-  exports whose lines were then sorted together.
+- Under a wrong clock or zone, a repeated hour can pass for copies, or for corrections, if it's beside
+  an overlap of two exports whose lines were then sorted together.
+- With corrections on, a stamp from the repeated hour that comes just twice can be taken for both
+  passes, though one line was meant to replace the other. So are two corrections in a row with one such
+  stamp, and they go the way that most lines do. Two exports that meet in that hour with no line between
+  them can pass for one.
 - Between commas, an unquoted 0,75 is still cut in two if the headings have a cell to spare for the 75.
 - A neighbor's zeros still fill a gap that has 5% or less on one side, as at dawn.
 
 ## Its rules
 
 The proofs run from an export's rows, once its text has been read, to the table that the page holds.
-These are for a roof of power or energy, and a running total's follow.
+These are for a roof of power or energy, and a running total's follow. Where later lines correct
+earlier ones, they're about the rows that count, and the third table says which those are.
 
 | Rule | What's proved | What's only tested |
 |-|-|-|
@@ -154,6 +167,13 @@ are left out, for gaps over the limit, for the marks, and for a neighbor that's 
 | A gap within the limit gets exactly its rise. | Every such gap is filled, and its shares add up to the rises that lie inside it. A neighbor's shape puts no quarter hour above the roof's best. | How the rise is divided within the gap, and that a neighbor's shape is used whenever it can be. |
 | A fall, or a rise over twice the size, holds it back. | The readings that reach the table never fall, and no rise averages more than twice the size. An export of two readings or more that was written in order by the chosen clock is held back only for a fall, for its size, or as too large. The check of the rises passes if none falls or is over either limit. | That a rise over 100 MWh is stopped, and which line the card names. |
 
+| Rule for corrections | What's proved | What's only tested |
+|-|-|-|
+| A corrected line adds nothing, and the card counts every line that's left out. | Each row is just one of these: a reading that the table is made from, a copy, an idle line in the skipped hour, or a corrected line. | That the card shows those counts, the line that it names, and its sums. Finding the interval from the lines that count. |
+| The line furthest down counts. | A line is set aside only for one with its stamp that counts and isn't above it. It's a copy if it has that line's value, and corrected if not. Outside the repeated hour, no line counts if one below it has its stamp. An export that was written in order loses no line, and corrections don't hold it back. | That a roof with corrections isn't held back without cause, and is for an overlap or a sum below zero. |
+| The repeated hour is never discarded. | A stamp whose first two lines are proved above to be its two passes still has two lines that count, unless the roof is held back. | Which two, and which pass each gets. Holding back a clock that has no room for them. |
+| With the checkbox off, every table is as before. | No line is corrected, and the stages get every row. | The checkbox itself, saving it, and that it changes no suggestion. |
+
 **Where the proofs stop.** These are only tested:
 
 - Reading the text: cutting it into lines, finding where the readings begin, choosing the column, and
@@ -169,7 +189,7 @@ are left out, for gaps over the limit, for the marks, and for a neighbor that's 
   roofs in fourteen zones, and not on real ones.
 
 The download is compared, cell by cell, with a minute-by-minute model in seven zones, and a running
-total's with another, in Berlin.
+total's with another, in Berlin. Corrections of energy are compared with a third, in six zones.
 
 The proofs say nothing about a call that panics. A few conditions are checked at run time, and would
 panic: that a zone's changes and a meter's missing times are in order, that the timeline has room for
@@ -180,9 +200,10 @@ were left out.
 ## Where the brief was silent
 
 - **A roof is held back rather than lose a reading.** That happens if its clock has no room for its
-  repeated hour, if it has energy in the skipped hour, or if it gives two values for one time. There's
-  no download until that's mended. Only an exact copy, or a zero in the skipped hour, is left out, and
-  the card counts those. Copies are taken for a repeated hour if they fill an hour between 01:00 and
+  repeated hour, if it has energy in the skipped hour, or if it gives two values for one time and
+  corrections are off. There's no download until that's mended. Only an exact copy, a corrected line, or
+  a zero in the skipped hour is left out, and the card counts those.
+  Copies are taken for a repeated hour if they fill an hour between 01:00 and
   05:00, lie in the zone's own repeated hour, or fill the very hour that any other zone repeated. If
   they're only copies, delete them.
 - **A suggestion is called a guess** if another fits nearly as well, or if it rests on comparing less
@@ -217,13 +238,14 @@ were left out.
 - **The example isn't saved,** and neither is the day or the stage that's showing.
 
 With a year from each of six roofs, about 300,000 readings in all, adding a roof took about four seconds
-here, and changing a convention about one.
+here, and changing a convention about one. Turning on corrections for 210,000 lines took about one too.
 
 ## The code
 
 In site/src, reading/ turns text into rows, detect/ makes the suggestions, and rules/ has the stages and
 their claims. cooperative.stet holds the state, and views/ draws it. To see just what's proved, read
-row_promises.stet, rise_promises.stet, promises.stet, roof_size.stet and end_to_end.stet in rules/.
+correction_promises.stet, row_promises.stet, rise_promises.stet, promises.stet, roof_size.stet and
+end_to_end.stet in rules/.
 
 The page uses Stet's look, icons, data tables, tabs, dialogs, combobox and file drop zone. It leaves
 out `uploads`' queue, since nothing is sent, and tooltips, since the chart's readout follows the
