@@ -139,21 +139,33 @@ The page would rather stop you than give a wrong total.
   them can pass for one.
 - Between commas, an unquoted 0,75 is still cut in two if the headings have a cell to spare for the 75.
 - A neighbor's zeros still fill a gap that has 5% or less on one side, as at dawn.
+- REVIEWS.md lists more, which aren't mended yet. With corrections on, take most care over an overlap of
+  two exports at different intervals, and over a running total whose unit you haven't chosen.
 
 ## Its rules
 
-The proofs run from an export's rows, once its text has been read, to the table that the page holds.
-These are for a roof of power or energy, and a running total's follow. Where later lines correct
-earlier ones, they're about the rows that count, and the third table says which those are.
+The proofs begin once an export's text has been read into rows, each with a stamp and a number. They end
+at the table that the page holds. Three limits go for all of them, and for a card's tick too:
+
+- **They take the rows as they were read.** A number or a date that was misread is kept just as exactly.
+  Stamps have been rounded to the minute by then, so two lines that are seconds apart can have one stamp.
+- **They take the card's unit, clock and stamp as right,** even if those are only suggested. A suggestion
+  can change when you edit an export or add a roof, so look at the cards again then.
+- **They don't rule out counting an overlap twice,** if two exports have different stamps or intervals.
+
+REVIEWS.md has cases in which each of these gives a wrong figure.
+
+Below, a gap has a fully measured quarter hour on each side. An export is "in order" if a logger on the
+chosen clock could have written its rows one after another. The first table is for power or energy.
 
 | Rule | What's proved | What's only tested |
 |-|-|-|
-| Resampling keeps each roof's measured watt-hours exactly. | Each row becomes one reading, at a time that its stamp could mean, or is left out as a copy or as a zero in the skipped hour. A reading has its own row's energy, in any unit, to within a milliwatt-hour, and a whole export loses less than one. Readings never overlap. One lasts until the next if that's near, and otherwise for one interval: the usual one, or the one that the nearest steady runs on both sides keep. Each quarter hour and each day has its minutes' share of every reading, and the shares add up exactly. | Finding the usual interval, and that another is used wherever the nearest runs agree on it. So a reading's length, and with it the energy of a reading of power, rests partly on tests. |
-| Clock change days have 92 or 100 quarter hours. | A day within which the clocks go forward an hour has 92, back an hour 100, and with no change 96, if there's at most one change from the day before to the day after. The timeline's days have those lengths, on consecutive dates, with nothing between them. Each begins at 00:00 local time, or if the clocks change just then, as soon as they reach its date. | Finding the changes in the time zone database. |
-| The repeated hour is never discarded as a duplicate. | A row is left out only if every instant at which the chosen clock showed its stamp already has a reading. If a logger wrote an export in order by the chosen convention, no row is left out, and the roof can be held back only because a reading is called too large, or is over twice its size. In any order, the first two lines with a stamp from the repeated hour reach the table as its first pass and its second, unless the roof is held back. For end stamps, that leaves out the minute of the change itself, if a line above could mean it too. | Holding a roof back when the chosen clock or zone has no room for its repeated hour (see below). Which pass a stamp gets if it comes only once. That too large means over 100 MWh. |
-| Gaps longer than the limit stay empty. | If a roof has no reading for longer than the limit, no quarter hour that touches that time is estimated, and those within it are empty. Every gap is listed, and just those over the limit are called too long. A gap's estimates come from the same quarter hours of one neighbor, at one scale, and that's the chosen neighbor if there is one, unless its zeros were passed over. An estimate is never negative, or more than the roof's best quarter hour. | That short gaps do get filled, which neighbor is the best match, and the scale. The proofs allow any scale, even zero. |
-| Every estimate is marked. | Every quarter hour of a filled gap is marked as estimated, no other is, and no other has an estimate. Its status begins with "estimated". A roof's daily total keeps its estimates apart from what was measured, and counts them. | Showing the marks, the column for all roofs, and writing the download. |
-| A roof with a size has no reading of more than twice that power in the table. | No reading that reaches the table averages more than twice the size, in any unit and of either sign. The check of the size fails only if one does. | Reading and saving the size, and which line and kW the card names. A reading's power rests on its length, as above. |
+| Resampling keeps each roof's measured watt-hours exactly. | Each row becomes one reading, at a time that its stamp could mean, or is left out as a copy or as a zero in the skipped hour. A reading has its row's energy to within a milliwatt-hour, and so has the whole export. It lasts until the next if that's near, and otherwise for one interval. Each quarter hour and each day has its minutes' share of every reading, and the shares add up exactly. | Finding the interval, and noticing that it has changed. That decides where the gaps are, and how much energy a reading of power comes to. |
+| Clock change days have 92 or 100 quarter hours. | A day has 92 if the clocks go forward an hour in it, 100 if they go back an hour, and 96 with no change. That assumes at most one change in the three days around it. The days follow each other with nothing between. Each begins at 00:00 local time, or if the clocks change just then, as soon as they reach its date. | Finding the changes in the time zone database. |
+| The repeated hour is never discarded as a duplicate. | A row is left out only if every time that its stamp could mean already has a reading. An export that's in order loses no row. In any export, the first two rows with a stamp from the repeated hour both reach the table, one for each pass, unless the roof is held back. The exception is an end stamp at the very moment of the change, if an earlier row could mean it too. | Holding a roof back when the chosen clock or zone has no room for its repeated hour. Which line gets which pass, if the lines aren't oldest first or a stamp comes only once. |
+| Gaps longer than the limit stay empty. | If a roof has no reading for longer than the limit, no quarter hour that touches that time is estimated, and those within it are empty. Every gap is found, and just those over the limit are called too long. A gap's estimates come from the same quarter hours of one neighbor, at one scale. That's the neighbor that you chose, if any, unless its zeros were passed over. An estimate is never negative, or more than the roof's best quarter hour. | That short gaps do get filled, which neighbor is the best match, and the scale. The proofs allow any scale, even zero. The page's list of gaps, which leaves out those that stay empty at night. |
+| Every estimate is marked. | Every quarter hour of a filled gap is marked as estimated, no other is, and no other has an estimate. Its status begins with "estimated". A roof's daily total keeps its estimates apart from what was measured, and counts them. | Showing the marks, the mark "spread", the column for all roofs, and writing the download. |
+| A roof with a size has no reading of more than twice that power in the table. | No reading that reaches the table averages more than twice the size, in any unit and of either sign. The size check passes if no reading does. | Reading and saving the size, and which line and kW the card names. A reading's power depends on its interval, as above. |
 | No gap with sun on both sides is filled from a neighbor that made nothing in it. | If the quarter hours just before and after a filled gap both have over 5% of the roof's best, its neighbor's readings in the gap add up to more than zero. | That another neighbor then does fill it. |
 
 For a running total, what's proved above holds too for the days' lengths, for resampling, for which rows
@@ -162,17 +174,19 @@ are left out, for gaps over the limit, for the marks, and for a neighbor that's 
 | Rule for a running total | What's proved | What's only tested |
 |-|-|-|
 | It adds up to its last reading less its first. | Its quarter hours and unplaced energy come to exactly that, in whole milliwatt-hours, with any limit and any neighbors. So do its daily totals. | Which day has the unplaced energy. The card's sums, "All days", the column for all roofs, and the download. |
-| None of its quarter hours is negative. | Neither what was measured in one nor its share is, and nor is any unplaced energy. | |
-| A rise is the energy between two readings. | The readings are in order of real time, with both passes through the repeated hour. Each rise lies between its own two, is right to within a milliwatt-hour, and is missing time just if they're one and a half intervals or more apart. | Finding the interval, as above. |
+| None of its quarter hours is negative. | Nothing that's measured, estimated or unplaced is below zero. | |
+| A rise is the energy between two readings. | The readings are in order of real time, with both passes through the repeated hour. Each rise lies between its own two readings, and is right to within a milliwatt-hour. Its time counts as missing just when they're one and a half intervals or more apart. | Finding the interval, as above. |
 | A gap within the limit gets exactly its rise. | Every such gap is filled, and its shares add up to the rises that lie inside it. A neighbor's shape puts no quarter hour above the roof's best. | How the rise is divided within the gap, and that a neighbor's shape is used whenever it can be. |
-| A fall, or a rise over twice the size, holds it back. | The readings that reach the table never fall, and no rise averages more than twice the size. An export of two readings or more that was written in order by the chosen clock is held back only for a fall, for its size, or as too large. The check of the rises passes if none falls or is over either limit. | That a rise over 100 MWh is stopped, and which line the card names. |
+| A fall, or a rise over twice the size, holds it back. | The readings that reach the table never fall, and no rise averages more than twice the size. The check of the rises passes if none falls, is over twice the size, or is over 100 MWh. | That a rise over 100 MWh is stopped, and which line the card names. |
+
+With corrections on, the two tables above are about the rows that count. This one says which those are.
 
 | Rule for corrections | What's proved | What's only tested |
 |-|-|-|
-| A corrected line adds nothing, and the card counts every line that's left out. | Each row is just one of these: a reading that the table is made from, a copy, an idle line in the skipped hour, or a corrected line. | That the card shows those counts, the line that it names, and its sums. Finding the interval from the lines that count. |
-| The line furthest down counts. | A line is set aside only for one with its stamp that counts and isn't above it. It's a copy if it has that line's value, and corrected if not. Outside the repeated hour, no line counts if one below it has its stamp. An export that was written in order loses no line, and corrections don't hold it back. | That a roof with corrections isn't held back without cause, and is for an overlap or a sum below zero. |
-| The repeated hour is never discarded. | A stamp whose first two lines are proved above to be its two passes still has two lines that count, unless the roof is held back. | Which two, and which pass each gets. Holding back a clock that has no room for them. |
-| With the checkbox off, every table is as before. | No line is corrected, and the stages get every row. | The checkbox itself, saving it, and that it changes no suggestion. |
+| A corrected line adds nothing, and the card counts every line that's left out. | Each row is just one of these: a reading that the table is made from, a copy, a line with no energy in the skipped hour, or a corrected line. A corrected line can still affect how the others are read, and which unit is suggested. | That the card shows those counts, the line that it names, and its sums. Finding the interval from the lines that count. |
+| The line furthest down counts. | A line is set aside only for one further down that has its stamp, and that counts. It's a copy if it has that line's value, and corrected if not. Outside the repeated hour, no line counts if one below it has its stamp. An export that's in order loses no line. | Holding a roof back if its corrections leave a sum below zero. Nothing checks that a correction covers as long a time as the line that it replaces. |
+| The repeated hour is never discarded. | A stamp that has both passes with the checkbox off still has two lines that count with it on, unless the roof is held back. | Which two, and which pass each gets. Holding back a clock that has no room for them. |
+| With the checkbox off, every table is as before. | No line is corrected, and every row is passed on to be placed. | The checkbox itself, saving it, and that it changes no suggestion. |
 
 **Where the proofs stop.** These are only tested:
 
@@ -180,8 +194,10 @@ are left out, for gaps over the limit, for the marks, and for a neighbor that's 
   reading each stamp and number. It's proved only that each line that was found becomes a row or is
   listed as having none, and that the rows of an export that's read as power or energy add up to zero or
   more.
-- Finding an overlap with different stamps. It's proved only that an export that's in order is never
-  held back for one.
+- Finding an overlap with different stamps.
+- That a roof is never held back without cause. It's proved only that an export that's in order passes
+  the checks for overlaps, clock changes and second readings, with corrections on or off.
+- That a reading over 100 MWh is stopped.
 - Which offsets "local", "universal" and "winter time" stand for, that a choice overrules a suggestion,
   and that the page passes on the chosen zone, limit and neighbor.
 - That roofs within 800 days of each other get a table at all.
