@@ -185,7 +185,7 @@ With corrections on, the two tables above are about the rows that count. This on
 |-|-|-|
 | A corrected line adds nothing, and the card counts every line that's left out. | Each row is just one of these: a reading that the table is made from, a copy, a line with no energy in the skipped hour, or a corrected line. A corrected line can still affect how the others are read, and which unit is suggested. | That the card shows those counts, the line that it names, and its sums. Finding the interval from the lines that count. |
 | The line furthest down counts. | A line is set aside only for one further down that has its stamp, and that counts. It's a copy if it has that line's value, and corrected if not. Outside the repeated hour, no line counts if one below it has its stamp. An export that's in order loses no line. | Holding a roof back if its corrections leave a sum below zero. Nothing checks that a correction covers as long a time as the line that it replaces. |
-| The repeated hour is never discarded. | A stamp that has both passes with the checkbox off still has two lines that count with it on, unless the roof is held back. | Which two, and which pass each gets. Holding back a clock that has no room for them. |
+| The repeated hour is never discarded. | A stamp that has both passes with the checkbox off still has two lines that count with it on, unless the roof is held back. As above, an end stamp at the very moment of the change is an exception. | Which two, and which pass each gets. Holding back a clock that has no room for them. |
 | With the checkbox off, every table is as before. | No line is corrected, and every row is passed on to be placed. | The checkbox itself, saving it, and that it changes no suggestion. |
 
 **Where the proofs stop.** These are only tested:
