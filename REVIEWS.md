@@ -104,3 +104,123 @@ Each of these was seen, and could hurt. README.md gives the rule or names the ga
 | That night under winter time, sorted together with an overlap just after it, with corrections on | The first pass is dropped as corrected, which leaves 26 Wh of 36. |
 | That night with the newest first, below a longer export with the oldest first | The two passes change places. The day's total is right. |
 | A roof's form is open in two tabs. One adds a line and saves, and the other then saves a size. | The added line is lost, with no warning. |
+
+## 9 January 2027, a second look, of 0af78e8
+
+Nine more bugs. The review above set each convention by hand and timed one roof, so this one looked at the
+suggestions, at exports in different forms pasted together, and at large cooperatives. The first bug loses
+readings without a word. In all but the last, the card has a tick and the roof isn't held back.
+
+### What I tried
+
+Everything ran through the released page, in Chromium.
+
+- 150 made-up cooperatives, with 429 roofs that face from east to west, left on their suggestions for two
+  or four weeks. Under clouds, 3 of 299 clocks were wrong and not called a guess. Under a clear sky, 11 of
+  130 were, and 5 stamps.
+- 48 exports over a clock change in eight odd zones, such as Lord Howe, Troll, Santiago and Casablanca. 45
+  downloads matched the browser's own clock in every quarter hour. The other three were held back, since
+  the page's time zone data (2026f) has no change in Havana on 1 November 2026, and the browser's has one.
+- Files in UTF-16 and Windows-1252, an empty one, a picture, the page's own download as a roof, negative
+  readings with a decimal comma, 999999999 as a reading, paging the gaps while they change, renaming and
+  removing a chosen neighbor, and reloading during a save. Nothing panicked, and no proved rule failed.
+- A year from each of 30 roofs. Adding the last took 5 s, and the download 3 s.
+
+The cases are written as in the review above.
+
+### Bugs
+
+**8. A short export vanishes if the one below it has another separator.**
+
+- Input: the headings and 24 hourly lines of 100 Wh for 1 July, with commas. Below them, the same headings
+  and 24 lines for 2 July, with semicolons, or with tabs as from a spreadsheet.
+- Right: 4,800 Wh, or a refusal, or at least a note of the lines that weren't read. "The card counts every
+  line that's left out" (TICKET.md and README.md).
+- Seen: 2,400 Wh. 1 July is gone, and neither the form nor the card mentions any line.
+- It happens with 47 lines in the first export too, and if 16 lines stand above 48 that have the date and
+  the time in two columns. With 96 lines in the first, it's the second that's lost, but its lines are listed.
+
+**9. A meter that slips back at night has its totals counted as each interval's energy.**
+
+- Input: `Time (local),Meter reading (kWh)`, and a week of quarter hours from 1 July, starting at 12000.000.
+  It gains 0.500 in each from 06:00 to 20:00, and loses 0.001 in each of the others, to the inverter's standby.
+- Right: held back for a fall, as README.md says of a running total, or at least called a guess. The meter
+  rises by 195.72 kWh.
+- Seen: "Energy in kWh", marked "Suggested", with 8,141,074 kWh. Unlike bug 2, this needs no correction.
+- A meter in whole kWh that never falls, and gains one a day for a December week, gives 8,066,352 kWh for 7.
+
+**10. In clear weather, a roof that faces east or west can put a clock two hours out, with no doubt shown.**
+
+- Input: two roofs, by quarter hours from 1 to 7 July, both under the usual headings and in local time. For
+  a stamp at hour h, let arc(a, b) be sin(π(h − a)/(b − a)) between a and b, and otherwise 0. East has
+  150 arc(5, 21.5) + 1000 arc(5, 17), and South has 150 arc(5, 21.5) + 1000 arc(7, 19.5), in whole Wh.
+- Right: local time for both, or else a guess. They share dawn and dusk, and both headings say "local".
+  README.md says that a weak suggestion is called a guess.
+- Seen: East is "Universal time (UTC)", marked "Suggested", and all its quarter hours are two hours late.
+- A model of the real sun gives the same over two clear weeks. Beside a roof that faces west, it's the one
+  facing south that's moved. One day of broken cloud was enough to mend the east roof's clock.
+
+**11. A second export in another unit is accepted if its heading begins with a digit.**
+
+- Input: `Start (local),15-min energy (Wh)`, and four quarter hours of 100 from 12:00. Then
+  `Start (local),15-min energy (kWh)`, and four of 0.1 from 13:00.
+- Right: refused, since it "goes on under other headings". It's 800 Wh.
+- Seen: 400.4 Wh, and "Line 6 has no reading". Unlike bug 6, there's no empty row.
+
+**12. A unit that's a toss-up, or comes from a roof's name, isn't called a guess.**
+
+- Input: `Start (local),Power`, and 120, 180, 150 and 110 by quarter hours, in W on a dark December day.
+- Right: 140 Wh, or a guess. With 190 for the 180, the page says W, and README.md says that a suggestion
+  "is called a guess if another fits nearly as well".
+- Seen: "Power in kW", marked "Suggested", and 140,000 Wh. The other way round, 180, 200, 190 and 170 kW
+  from a roof whose size is 250 kW give 185 Wh for 185 kWh, also "Suggested".
+- Four quarter hours of 1.5 kWh under `Start (local),PV Würzburg` give 1.5 Wh for 6,000. That's "Power in W",
+  marked "Suggested", since "Its heading says “PV Würzburg”". Under `PV Wuerzburg` it's right, and a guess.
+  Four of 1500 W under `Barn 10 kW` give 1,500 kWh for 1.5, also "Suggested".
+
+**13. Two exports that write their dates differently are read in one order.**
+
+- Input: hourly lines for `07/01/2026`, `07/02/2026` and `07/03/2026`. Then the headings again, and hourly
+  lines for `04.07.2026`.
+- Right: 1 to 4 July, or a refusal or a question.
+- Seen: the fourth day is 7 April. The form shows that date, but doesn't ask. With `07/01/2026` to
+  `07/05/2026` above `06.07.2026` to `13.07.2026`, it's the first export that moves, and begins on 7 January.
+
+**14. An export that begins at a quarter past is moved by 15 minutes, for a reason that's false.**
+
+- Input: `Time,Energy (Wh)`, and seven days of a daylight curve with start stamps, from 1 July at 14:15 to
+  8 July at 14:00, as "the last 7 days" would give.
+- Right: a guess, since nothing in it tells the start from the end.
+- Seen: "End of interval", marked "Suggested", since "Read this way, it covers whole days". Read that way,
+  it runs from 14:00 to 14:00.
+
+**15. A logger that's a little slower than one a minute gets gaps that it doesn't have.**
+
+- Input: `Start (local),Power (W)`, and 180 lines of 1800, 80 seconds apart from 10:00:00.
+- Right: 7,200 Wh, all measured. README.md allows readings "from a minute to an hour apart".
+- Seen: 5,400 Wh "in the export". All 16 quarter hours are partial, and no gap is listed.
+- Energy gains instead. 116 lines of 10 Wh, 62 seconds apart, beside a complete neighbor, get three gaps
+  filled, and come to 1.19 kWh for 1.16. Unlike bug 5, no two lines share a minute.
+
+**16. Confirming the conventions of a large cooperative makes every click slow.**
+
+- Input: 60 roofs, each with a week of quarter hours, and each with its clock and stamp chosen. I wrote
+  those choices into the saved setup, as the page does.
+- Right: about a second. With nothing chosen, the same roofs take 0.6 s for a click on a checkbox.
+- Seen: a checkbox, a choice of neighbor and a reload each take 33 to 36 s. With 40 roofs they take 6 s,
+  and with 20 under one. Adding 40 roofs of a month each, and choosing by clicks, took four minutes in all.
+
+### For the owner to decide
+
+Each of these was seen, and could hurt.
+
+| Input | What the page does |
+|-|-|
+| `Total power (W),PV1 power (W),PV2 power (W)`, with 2000, 1000 and 1000 | It offers PV1, which is half the roof. Of `Status,Total yield (kWh)`, it offers Status. |
+| She chooses "Total power (W)" there, and later opens a longer file with the same headings in that roof's form | The column goes back to PV1, with no note, and the roof's energy is halved. |
+| A roof has June saved. She opens July's file in its form, and saves. | July replaces June, with no question and no undo. |
+| `Date and time;Power (W);Energy (Wh)` over eight lines like `2026-07-01;12:00;2000;500` | The headings are one column out, so it takes the power for energy: 16,000 Wh for 4,000. |
+| A day of hourly lines with AM or PM in a column of its own | That column is ignored. From 7 AM to 5 PM, the afternoon lands twelve hours early. A whole day is held back, and the checkbox that the message suggests then drops the morning. |
+| Two inverters in one export, as `12:00,East,100` and `12:00,West,150`, for an hour | It's held back, and the message suggests the checkbox, but not two roofs. That leaves 600 Wh of 1,000. |
+| A week with one 65535 at noon and no size, and a gap from 13:00 to 17:00 two days earlier | The gap is "left empty at night", and its day is no longer marked "4 h missing". |
+| A gap of two hours between readings of 800 Wh. The neighbor has 400 in its first quarter hour, and then trips to zero. | "Filled from B", with 800 Wh for about 6,400. |
