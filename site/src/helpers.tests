@@ -1,6 +1,7 @@
 import time
 import ./rules/convention { Unit }
 import ./rules/wall_clock { WallClock, day_minutes }
+import ./wording
 
 pub fn berlin() -> WallClock { WallClock.named("Europe/Berlin") else panic("that's a zone") }
 
@@ -39,4 +40,9 @@ pub fn as_running_total(text: Str) -> Text {
   }
 
   lines.join("\n")
+}
+
+// Readings of one value such as "12:00=5 12:15=5", some minutes apart from a minute of the day.
+pub fn evenly(from: Int, minutes: Int, count: Int, value: Int) -> Text {
+  List.filled_by(count, at => "{wording.time(from + at * minutes)}={value}").join(" ")
 }

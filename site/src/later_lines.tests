@@ -1,7 +1,7 @@
 // These follow a roof whose later lines correct its earlier ones, from its text to the download.
 import csv
 import ./detect/suggest
-import ./helpers { berlin, export_of }
+import ./helpers { berlin, evenly, export_of }
 import ./report
 import ./roof { Choices, Roof, Source }
 import ./rules/convention { Edge }
@@ -119,6 +119,20 @@ test "corrections of every other line are no overlap, and don't set the interval
   below = List.filled(each(1, 4), "12:15=2 12:45=3").join(" ")
   above = each(first, newest_first(first))
   expect measured(roof_of("{above} {below}")) == "1 2 1 3 1 1"
+}
+
+fn day_total(it: Roof) -> Text { download([it], "day total")[0][0] }
+
+test "uneven corrections count, and so does an export that follows at another interval" {
+  a = roof_of("{evenly(720, 15, 12, 100)} 12:15=110 12:45=120 14:00=130")
+  expect day_total(a) == "1260" and left_out(a).1.size == 3
+  expect day_total(roof_of("{evenly(720, 10, 6, 100)} {evenly(780, 15, 4, 150)}")) == "1200"
+}
+
+test "a running total may be read again at another interval" {
+  by_tens = "12:00=1000 12:10=1100 12:20=1200 12:30=1300 12:40=1400 12:50=1500 13:00=1600"
+  by_quarters = "12:00=1000 12:15=1150 12:30=1300 12:45=1450 13:00=1600"
+  expect day_total(roof_of("{by_tens} {by_quarters}", choices: meter)) == "600"
 }
 
 test "corrections can't make a roof's output negative" {

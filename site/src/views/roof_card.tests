@@ -1,6 +1,6 @@
 // What the page shows of a meter's running total, and of lines that are corrected.
 import test_tabs { BrowserTab, becomes_true, css }
-import ../helpers { export_of, from_noon, midnight }
+import ../helpers { evenly, export_of, from_noon, midnight }
 import ../steps { add_roof, open_page, paste_roof }
 import ../wording
 
@@ -238,4 +238,18 @@ test "choices that were saved before there was a checkbox open with it off" {
   tab.reload()
   expect becomes_true(5s, () => figures(tab) == ["500.000 Wh", "500.000 Wh", "0.000 Wh"])
   expect not tab.is_checked(checkbox)
+}
+
+test "exports that overlap at different intervals are held back, though they share stamps" {
+  set_time_limit(120s)
+  (heading, readings) = each(
+    ("Energy (Wh)", "{evenly(720, 10, 6, 100)} {evenly(720, 15, 4, 150)}"),
+    ("Energy (Wh)", "{evenly(720, 15, 12, 100)} {evenly(720, 60, 3, 400)}"),
+    ("Power (W)", "{evenly(720, 10, 6, 600)} {evenly(720, 15, 4, 600)}"),
+  )
+  tab = open_page()
+  add_roof(tab, "A", "Start (local),{heading}\n{export_of("2026-07-01", readings)}")
+  expect tab.has_text(css("article .alert"), "If two exports overlap")
+  tab.click(checkbox)
+  expect tab.has_text(css("article .alert"), "If two exports overlap")
 }
