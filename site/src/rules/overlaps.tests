@@ -1,9 +1,10 @@
 // Pastes exports below one another, and expects that no time is counted twice and no gap is
 // refused.
-import ../helpers { berlin, midnight }
+import ../helpers { IntervalUnit, berlin, midnight }
 import ../reading/sheet { Sheet }
 import ../wording
 import ./convention { Convention, Edge }
+import ./corrections
 import ./shift { Clash, Shifted }
 
 table Interval | minutes: Int {
@@ -69,6 +70,83 @@ fn first_two_within(above: [Int], below: [Int], margin: Int) -> Int? {
       and not above.has(it)
   )
   List.filled_by(below.size - 1, at => is_within[at] and is_within[at + 1]).find(true)
+}
+
+// Its stamps are on a grid of five minutes from noon, so that two exports often share some.
+data Export { start: u8, interval: u8, more: u8, is_newest_first: Bool }
+
+fn Export.minutes(self) -> Int { [5, 10, 15, 20, 30, 60][@interval % 6] }
+
+fn Export.stamps(self) -> List<Int> {
+  first = midnight("2026-07-01") + 12 * hour + Int(@start % 36) * 5
+  rising = List.filled_by(3 + Int(@more % 8), at => first + at * @minutes())
+  if @is_newest_first { rising.reversed() } else { rising }
+}
+
+// Each minute that the reading with this stamp really measured.
+fn Export.time_of(self, stamp: Int, edge: Edge) -> List<Int> {
+  List.filled_by(@minutes(), at => if edge == :start { stamp + at } else { stamp - 1 - at })
+}
+
+fn has_repeats(minutes: [Int]) -> Bool { Set.of(minutes).size < minutes.size }
+
+// The lines that reach the table, from stamps and their values.
+fn lines_that_count(readings: [(Int, Int)], convention: Convention, corrects: Bool) -> List<Int> {
+  lines = readings.map(((stamp, value)) => "{wording.universal(stamp).replace("Z", "")},{value}")
+  pasted = Sheet.parse(lines.join("\n"))
+  sheet = if corrects { corrections.apply(pasted, convention, berlin()).sheet } else { pasted }
+  shift.shift(sheet, convention, berlin()).spans.map(span => span.row.line)
+}
+
+test "exports at different intervals never count a minute twice, and pass if they share none" (
+  first: Export,
+  second: Export,
+  unit: IntervalUnit,
+  edge: Edge,
+  corrects: Bool,
+) {
+  (above, below) = (first.stamps(), second.stamps())
+  if first.minutes() == second.minutes() { return }
+
+  // If a line carries on the export above, the two after it could be corrections.
+  if below.size == 3 and below[0] - above[above.size - 1] == above[1] - above[0] { return }
+
+  times = above.map(it => first.time_of(it, edge)) + below.map(it => second.time_of(it, edge))
+  readings = above.map(it => (it, if unit.is_power { 60 } else { first.minutes() }))
+    + below.map(it => (it, if unit.is_power { 60 } else { second.minutes() }))
+  counted = lines_that_count(
+    readings,
+    Convention { unit, timebase: :local, edge },
+    corrects,
+  ) catch Clash(_) {
+    expect has_repeats(times.flat_map(it => it))
+    return
+  }
+
+  // One whose stamps all come after the other's could be a logger whose setting was changed.
+  (upper, lower) = (above.sorted(), below.sorted())
+  shared = min(upper[upper.size - 1], lower[lower.size - 1]) - max(upper[0], lower[0])
+  expect shared <= 0
+  expect shared < 0 or not has_repeats(counted.flat_map(line => times[line - 1]))
+}
+
+test "an export that lacks some lines is no overlap with itself, above or below" (
+  export: Export,
+  is_missing: List<Bool>,
+  is_below: Bool,
+  edge: Edge,
+  corrects: Bool,
+) {
+  // It keeps out of the small hours, where a copy is taken for a repeated hour.
+  whole = List.filled_by(20, at => (midnight("2026-07-01") + 5 * hour + at * export.minutes(), 1))
+  var holed = List
+    .filled_by(20, at => at)
+    .filter(at => at < 10 or is_missing.get(at - 10) != true)
+    .map(at => whole[at])
+  if export.is_newest_first { holed.reverse() }
+  readings = if is_below { whole + holed } else { holed + whole }
+  convention = Convention { unit: :watt_hours, timebase: :local, edge }
+  expect lines_that_count(readings, convention, corrects).size == 20
 }
 
 // It runs for 12 readings or more, and then is off for some.
