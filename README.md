@@ -59,8 +59,9 @@ The others:
   restarts each day can't be used.
 - **The size and the 100 MWh limit apply to each rise,** and never to the total. A rise's power is
   averaged over all its time, missing or not, and the card names its later line.
-- **Copies, overlaps and the repeated hour** are as for any roof. In the skipped hour, a line that
-  repeats the reading before is left out, and any other holds the roof back, even at 02:00 sharp.
+- **Copies, overlaps and the repeated hour** are as for any roof, except that another interval doesn't
+  by itself make an overlap. In the skipped hour, a line that repeats the reading before is left out,
+  and any other holds the roof back, even at 02:00 sharp.
 - **A meter may stand below zero,** if its column is seen to keep rising. It's then held back if you
   choose power or energy for it.
 - **The list of gaps** shows what's unplaced in each. As for any roof, it leaves out a gap that stays
@@ -86,7 +87,9 @@ When it's on:
 - **The lines that count decide the rest:** the interval, the size, the 100 MWh limit, a running total's
   fall, the skipped hour, gaps, estimates and the download. A correction is measured. Power or energy
   whose corrections leave it adding up to less than zero is held back.
-- **Exports that overlap with different stamps** still hold the roof back. That goes by all the lines.
+- **Exports that overlap with different stamps or intervals** still hold the roof back. That goes by all
+  the lines. Three evenly spaced corrections in a row look like such an export, unless they keep the
+  roof's own interval, so put those in place of the old lines. Unevenly spaced ones count.
 - **The repeated hour is the exception,** since it's never discarded. Each of its stamps has two
   readings, and a line corrects only its own pass. That's told by the unbroken run of lines that it's in.
   Failing that, two lines that stand together take the passes in turn. If it's still unclear, as for one
@@ -110,6 +113,11 @@ The page would rather stop you than give a wrong total.
   Each run of three lines or more that goes one way in time is judged by its own interval. Exact
   copies, lines that fill a gap, and the repeated hour's second pass aren't an overlap. Add two
   inverters as two roofs.
+- **Two exports of power or energy that overlap at different intervals** hold the roof back too, even
+  where they share stamps, whichever is finer, and with corrections on or off. Three or more evenly
+  spaced lines in a row, with no blank or clock change between them, are taken for readings of that
+  length. The card names the first that shares time with a reading above of another interval. Exports
+  that only meet at one stamp pass if the finer one ends there, or with end stamps, begins there.
 - **A neighbor that made nothing doesn't fill a gap with sun on both sides,** which means over 5% of
   this roof's best quarter hour, both just before and just after. If it's the neighbor that you chose,
   the others are tried, the best match first. If none can fill the gap, it stays empty and is listed.
@@ -124,6 +132,10 @@ The page would rather stop you than give a wrong total.
   With one, a code that comes to twice the size or less still counts.
 - Overlapping exports with different stamps count twice if their lines were sorted together, or if no
   two lines in a row fall in the overlap.
+- At different intervals, they can count twice if either lacks three evenly spaced lines in a row, or if
+  the coarser falls only in the other's gaps. So can a few coarse lines that carry straight on from a
+  finer export, which are read as having gaps. One export that begins during the other's last reading
+  passes for a logger whose setting was changed.
 - Eight alternate blanks in a row are taken for a longer interval. An export of energy then lacks half
   of it, marked only as "spread".
 - 26-07-01 is read as 26 July 2001.
@@ -139,8 +151,8 @@ The page would rather stop you than give a wrong total.
   them can pass for one.
 - Between commas, an unquoted 0,75 is still cut in two if the headings have a cell to spare for the 75.
 - A neighbor's zeros still fill a gap that has 5% or less on one side, as at dawn.
-- REVIEWS.md lists more, which aren't mended yet. With corrections on, take most care over an overlap of
-  two exports at different intervals, and over a running total whose unit you haven't chosen.
+- REVIEWS.md lists more, which aren't mended yet. With corrections on, take most care over a running
+  total whose unit you haven't chosen.
 
 ## Its rules
 
@@ -194,7 +206,7 @@ With corrections on, the two tables above are about the rows that count. This on
   reading each stamp and number. It's proved only that each line that was found becomes a row or is
   listed as having none, and that the rows of an export that's read as power or energy add up to zero or
   more.
-- Finding an overlap with different stamps.
+- Finding an overlap with different stamps or intervals.
 - That a roof is never held back without cause. It's proved only that an export that's in order passes
   the checks for overlaps, clock changes and second readings, with corrections on or off.
 - That a reading over 100 MWh is stopped.

@@ -33,6 +33,7 @@ pub fn clash(found: Clash) -> Text {
     :two_values => "Line {line} gives a second, different reading for {time}. Edit the export, and delete the one that's wrong. Or if the line further down is right, turn on “Later lines correct earlier ones”."
     :unclear_correction => "Line {line} gives another reading for {time}, when the clocks change, and it isn't clear which line it corrects. Edit the export, and keep just the lines that are right, in order of time."
     :overlap => "Line {line} has {time}, a time that the lines above already cover, and so does the next. If two exports overlap, delete one's part of the overlap. If they're from two inverters, add them as two roofs. If the clocks went back then, check the clock and the time zone."
+    :other_interval => "Line {line} has {time}, and its reading overlaps a time that the lines above already cover at another interval. If two exports overlap, delete one's part of the overlap. If they're from two inverters, add them as two roofs. If these lines are evenly spaced corrections, put each in place of its old line."
     :too_large => "Line {line} comes to more than 100 MWh. Check the unit, or delete that line."
     :over_size(watts) => "Line {line} comes to {wording.kilowatts(watts)} kW, which is more than twice this roof's size. If it's an error code, blank it. If not, check the unit and the size."
     :falls => "Line {line} is lower than the reading before it in time, and a running total can't fall. If either is an error, blank it. If it's a new meter, add that as a second roof. A total that restarts each day can't be used."

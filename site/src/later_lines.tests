@@ -129,6 +129,32 @@ test "uneven corrections count, and so does an export that follows at another in
   expect day_total(roof_of("{evenly(720, 10, 6, 100)} {evenly(780, 15, 4, 150)}")) == "1200"
 }
 
+test "an overlap at another interval is named by its first line, even if it's one reading long" {
+  ends = Choices { ..checked, edge: :end }
+  for (readings, choices, line) in [
+    ("{evenly(720, 15, 12, 100)} {evenly(720, 60, 3, 400)}", checked, 14),
+    ("{evenly(720, 60, 3, 400)} {evenly(720, 30, 6, 200)}", checked, 6),
+    ("{evenly(720, 15, 12, 100)} {evenly(840, 60, 3, 400)}", checked, 14),
+    ("{evenly(735, 15, 8, 100)} {evenly(840, 60, 3, 400)}", ends, 10),
+    ("{evenly(745, 5, 6, 50)} {evenly(765, 10, 3, 100)}", checked, 8),
+  ] {
+    expect stop(roof_of(readings, choices: choices)) == (:other_interval, line)
+  }
+}
+
+test "three evenly spaced corrections are held back, unless they keep the export's interval" {
+  quarters = evenly(720, 15, 12, 100)
+  expect stop(roof_of("{quarters} 12:15=110 13:00=120 13:45=130")) == (:other_interval, 14)
+  expect day_total(roof_of("{quarters} 12:15=110 12:30=120 12:45=130")) == "1260"
+  expect day_total(roof_of("{quarters} 12:15=110 12:30= 12:45=120 13:00= 13:15=130")) == "1260"
+  expect day_total(roof_of("{quarters} 13:45=110 12:45=120")) == "1230"
+}
+
+test "evenly spaced lines may fill gaps" {
+  above = "12:00=1 12:15=1 12:45=1 13:00=1 13:30=1 13:45=1 14:15=1 14:30=1"
+  expect day_total(roof_of("{above} {evenly(750, 45, 3, 1)}", choices: unchecked)) == "11"
+}
+
 test "a running total may be read again at another interval" {
   by_tens = "12:00=1000 12:10=1100 12:20=1200 12:30=1300 12:40=1400 12:50=1500 13:00=1600"
   by_quarters = "12:00=1000 12:15=1150 12:30=1300 12:45=1450 13:00=1600"

@@ -52,6 +52,9 @@ test "a second export is stopped at the first two lines in a row that the first 
     if clash.kind == :overlap {
       named = clash.row.line - above.size - 1
       expect nearly_covered is some(earliest) and earliest <= named <= (covered else named)
+    } else if clash.kind == :other_interval {
+      // The next test says when that's right.
+      expect first.interval != second.interval and covered is none
     } else {
       // An hour of exact copies in the small hours is taken for a repeated hour.
       expect clash.kind == :repeated_hour and covered is none and below.any(it => above.has(it))
@@ -108,8 +111,9 @@ test "exports at different intervals never count a minute twice, and pass if the
   (above, below) = (first.stamps(), second.stamps())
   if first.minutes() == second.minutes() { return }
 
-  // If a line carries on the export above, the two after it could be corrections.
-  if below.size == 3 and below[0] - above[above.size - 1] == above[1] - above[0] { return }
+  // If one turns back from a line that carries on the other, that line could be either's.
+  turns_back = first.is_newest_first != second.is_newest_first
+  if turns_back and below[0] - above[above.size - 1] == above[1] - above[0] { return }
 
   times = above.map(it => first.time_of(it, edge)) + below.map(it => second.time_of(it, edge))
   readings = above.map(it => (it, if unit.is_power { 60 } else { first.minutes() }))
@@ -118,8 +122,9 @@ test "exports at different intervals never count a minute twice, and pass if the
     readings,
     Convention { unit, timebase: :local, edge },
     corrects,
-  ) catch Clash(_) {
-    expect has_repeats(times.flat_map(it => it))
+  ) catch Clash(clash) {
+    // The first test has an export that turns back just beyond the end of the one above.
+    expect (turns_back and clash.kind == :overlap) or has_repeats(times.flat_map(it => it))
     return
   }
 

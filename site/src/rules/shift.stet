@@ -30,6 +30,7 @@ pub type ClashKind =
   | two_values
   | unclear_correction
   | overlap
+  | other_interval
   | too_large
   | over_size(watts: Int)
   | falls
@@ -145,9 +146,7 @@ pub fn place_rows(
     prove placing.is_placed_well(instants, at, stamps, clock, convention.edge)
   }
 
-  if not sheet.is_corrected {
-    check_overlap(sheet, stamps, instants, clock, convention.edge)
-  }
+  if not sheet.is_corrected { check_overlap(sheet, stamps, instants, convention, clock) }
 
   check_left_over(left_over, kept, sheet, convention, clock, zone)
   (kept, left_over)
@@ -166,7 +165,7 @@ pub fn check_as_pasted(
   proved require placing.is_placing(instants, stamps, clock, convention.edge)
   proved require stamps.size == sheet.rows.size
 
-  check_overlap(sheet, stamps, instants, clock, convention.edge)
+  check_overlap(sheet, stamps, instants, convention, clock)
   (kept, left_over) = divide(sheet.rows, instants)
   leeway = Leeway(sheet.rows, kept.map(it => it.row))
   check_repeats(left_over, kept, sheet, convention, clock, zone, leeway: leeway)
@@ -178,12 +177,24 @@ pub fn check_as_pasted(
   }
 }
 
-fn check_overlap(sheet: Sheet, stamps: [Int], instants: [Int?], clock: WallClock, edge: Edge) {
-  proved require placing.is_placing(instants, stamps, clock, edge)
+fn check_overlap(
+  sheet: Sheet,
+  stamps: [Int],
+  instants: [Int?],
+  convention: Convention,
+  clock: WallClock,
+) {
+  proved require placing.is_placing(instants, stamps, clock, convention.edge)
 
-  if not placing.are_in_order(stamps, instants, clock, edge)
-      and overlaps.first_line(sheet.rows, instants, sheet.step) is some(row) {
+  if placing.are_in_order(stamps, instants, clock, convention.edge) { return }
+  if overlaps.first_line(sheet.rows, instants, sheet.step) is some(row) {
     fail Clash { kind: :overlap, row }
+  }
+
+  // A meter's rises add up to the same, however often it's read.
+  if not convention.unit.is_total
+      and overlaps.first_at_other_interval(sheet, instants, convention.edge) is some(row) {
+    fail Clash { kind: :other_interval, row }
   }
 }
 

@@ -123,7 +123,7 @@ test "spans never overlap, and hold all of the energy" (
     found = spans(autumn, readings, timebase, edge: edge) catch problem {
       // Scattered times may be too far apart to read at all, or go back over those above them.
       if problem is Clash(clash) {
-        expect clash.kind == :overlap and pasted != times.sorted()
+        expect clash.kind is :overlap | :other_interval and pasted != times.sorted()
       } else {
         expect Sheet.parse(export_of(autumn, readings)) fails :too_coarse(_)
       }
