@@ -1,6 +1,6 @@
 import test_tabs { becomes_true, css, open_tab, role }
 import ./example { Plant, Sky }
-import ./helpers { berlin, export_of, from_noon, midnight }
+import ./helpers { berlin, evenly, export_of, from_noon, midnight }
 import ./rules/convention { Convention, Edge, Timebase }
 import ./steps { add_roof, open_page, paste_roof }
 
@@ -248,4 +248,45 @@ test "the form asks for headings, and for positive output" {
   tab.type("Readings", with_watts("-2000|-2000|-2000|-2000"))
   tab.click("Add roof")
   expect tab.has_text(css("dialog .alert"), "Output must be positive") and tab.is_visible("Example")
+}
+
+const energy_headings = "Start (local),Energy (Wh)"
+
+// Hourly lines of 100 for some days from a date in July.
+fn july_hours(from: Int, days: Int, hours: Int = 24) -> Text {
+  List
+    .filled_by(days, at => export_of("2026-07-0{from + at}", evenly(0, 60, hours, 100)))
+    .join("\n")
+}
+
+test "the form refuses readings that go on in another form, and says where" {
+  set_time_limit(120s)
+  (one_day, last_day) = ("{energy_headings}\n{july_hours(1, 1)}", july_hours(5, 1))
+  tab = open_page()
+  tab.click("Add a roof")
+  tab.type("Name", "Ash")
+  for (above, below, line) in [
+    (one_day, "{energy_headings}\n{last_day}".replace(",", ";"), 27),
+    (one_day, "{energy_headings}\n{last_day}".replace(",", "\t"), 27),
+    (
+      "{energy_headings}\n{july_hours(1, 4)}",
+      "{energy_headings}\n{last_day}".replace(",", ";"),
+      99,
+    ),
+    (
+      "{energy_headings}\n{july_hours(1, 1, hours: 16)}",
+      "Date,Time,Energy (Wh)\n{july_hours(2, 2).replace(" ", ",")}",
+      19,
+    ),
+  ] {
+    tab.type("Readings", "")
+    tab.paste("Readings", "{above}\n{below}")
+    tab.click("Add roof")
+    expect tab.has_text(css("dialog .alert.danger"), "Line {line} ")
+  }
+
+  tab.type("Readings", "")
+  tab.paste("Readings", "Exported;2026-07-03 09:00\n{one_day}")
+  tab.click("Add roof")
+  expect tab.texts(css("article dd"))[0] == "2,400.000 Wh" and tab.count(css("article .note")) == 0
 }
