@@ -2,6 +2,7 @@
 // as it was meant, or else refused for a fault that it really has.
 import zone
 import ../example { Sky }
+import ../explain
 import ../helpers { berlin, midnight }
 import ../rules/wall_clock { day_minutes, hour }
 import ../wording
@@ -388,4 +389,80 @@ test "an export is refused just if its numbers add up to less than zero" (
   } else {
     expect readings_in(Sheet.parse(text)).map(reading => reading.1) == all
   }
+}
+
+// Where an export has its stamps.
+table Shape     | headings: Str {
+  stamp_first   | "Time,Wh"
+  date_and_time | "Date,Time,Wh"
+  name_first    | "Roof,Time,Wh"
+  number_first  | "Wh,Time"
+}
+
+fn Shape.cells(self, stamp: Int) -> List<Text> {
+  written = plain_stamp(stamp)
+  match self {
+    :stamp_first => [written, "5"]
+    :date_and_time => [written[..10], written[11..], "5"]
+    :name_first => ["Ash", written, "5"]
+    :number_first => ["5", written]
+  }
+}
+
+// One of several exports that are pasted together, each on a day of its own.
+data Piece { separator: Separator, shape: Shape, is_quoted: Bool, has_headings: Bool, more: u8 }
+
+fn Piece.size(self) -> Int { 1 + Int(@more % 70) }
+
+fn Piece.lines(self, day: Int) -> List<Text> {
+  quote = if @is_quoted { "\"" } else { "" }
+  start = midnight("2026-07-01") + day * day_minutes
+  readings = List.filled_by(@size(), at => @shape.cells(start + at * 15))
+  headings = @shape.headings.split(',').list().map(it => Text(it))
+  (if @has_headings { [headings].list() + readings } else { readings }).map(
+    cells => cells.map(cell => "{quote}{cell}{quote}").join(@separator.text)
+  )
+}
+
+test "whatever is pasted together, each reading is read or listed, or the text is refused" (
+  pieces: (Piece, Piece, Piece?),
+  stamp_damage: u8,
+  line_end: u8,
+) {
+  var text = "", reading_lines = List<Int>(), count = 0
+  for day, piece in [some(pieces.0), some(pieces.1), pieces.2].filter_map(it => it) {
+    for at, line in piece.lines(day) {
+      count += 1
+      if at > 0 or not piece.has_headings { reading_lines.push(count) }
+
+      // The first export may have stamps that can't be read, and its own kind of line end.
+      is_damaged = day == 0 and stamp_damage % 4 == 3
+      text.add(if is_damaged { line.replace("-07-", "-Jul-") } else { line })
+      text.add(if day == 0 { ["\n", "\r\n", "\r"][line_end % 3] } else { "\n" })
+    }
+  }
+
+  sheet = Sheet.parse(text) catch _ { return }
+  named = sheet.rows.map(row => row.line) + sheet.skipped_lines
+  expect reading_lines.all(line => named.has(line))
+}
+
+test "two exports are read if they have one form, and otherwise refused at the second" (
+  first: Piece,
+  second: Piece,
+  title: u8,
+) {
+  // The page needs two readings, and a cell after the stamp.
+  pieces = [first, second].map(it => Piece { ..it, has_headings: true, more: max(it.more % 70, 1) })
+  if pieces.all(it => it.shape == :number_first) { return }
+  above = [titles[title % titles.size]].list() + pieces[0].lines(0)
+  text = (above + pieces[1].lines(1)).join("\n")
+  sheet = Sheet.parse(text) catch problem {
+    expect (first.separator, first.shape) != (second.separator, second.shape)
+    expect explain.unreadable(problem).starts_with("Line {above.size + 2} ")
+    return
+  }
+
+  expect (first.separator, first.shape) == (second.separator, second.shape)
+  expect sheet.rows.size == pieces.sum(it => it.size())
 }
