@@ -123,6 +123,12 @@ The page would rather stop you than give a wrong total.
   the others are tried, the best match first. If none can fill the gap, it stays empty and is listed.
 - **An export whose numbers add up to less than zero** is refused, unless it keeps rising. Otherwise
   negative readings are kept. That goes by all of its lines, even those that a later one would correct.
+- **A text whose readings go on with another separator,** or with the date and time in other columns, is
+  refused, whichever part is longer. The form names the second part's first line of readings. If such a
+  text was saved earlier, the page asks you to edit it. A title or a footer may have a date. One line
+  with a label and a number, or one at the top with no headings, passes for such a title.
+- **A line above the headings is listed as having no reading** if it has a number beside a date or a
+  time. So is an export up there whose dates can't be read, or that has only spaces between its cells.
 - **An export with commas between its cells and no headings** is refused if two cells side by side
   could be one number, as in 0,75 or 500,230, even if they're quoted. Give it a line of headings.
 
@@ -202,10 +208,10 @@ With corrections on, the two tables above are about the rows that count. This on
 
 **Where the proofs stop.** These are only tested:
 
-- Reading the text: cutting it into lines, finding where the readings begin, choosing the column, and
-  reading each stamp and number. It's proved only that each line that was found becomes a row or is
-  listed as having none, and that the rows of an export that's read as power or energy add up to zero or
-  more.
+- Reading the text: cutting it into lines, finding where the readings begin, noticing a second export in
+  another form, choosing the column, and reading each stamp and number. It's proved only that each line
+  that was found becomes a row or is listed as having none, and that the rows of an export that's read
+  as power or energy add up to zero or more.
 - Finding an overlap with different stamps or intervals.
 - That a roof is never held back without cause. It's proved only that an export that's in order passes
   the checks for overlaps, clock changes and second readings, with corrections on or off.

@@ -50,6 +50,7 @@ pub fn unreadable(problem: Unreadable) -> Text {
     :split_number(line) => "Line {line} has more cells than there are headings, as when a number has a comma in it. Put semicolons between the cells, or give each column a heading."
     :needs_headings(line) => "Line {line} could have a number that's cut in two at its comma, as 0,75 would be. Add a line of headings above the readings, with one for each column."
     :other_headings(line) => "Line {line} looks like the start of another export, with other headings. If its columns mean the same, delete that line. If not, add it as a roof of its own."
+    :second_form(line) => "Line {line} looks like the start of another export, with another separator, or with its date and time in other columns. Write both the same way, or add it as a roof of its own."
     :other_unit(heading) => "This column is headed “{heading}”. It needs to be in W, kW, Wh or kWh."
     :mixed_marks => "Some of these numbers have a decimal point and some a decimal comma, so 1,234 could be read two ways. Write them all one way."
     :time_ranges => "These times are ranges, such as 12:00-12:15. Keep just the start of each."

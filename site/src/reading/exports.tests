@@ -396,7 +396,7 @@ table Shape     | headings: Str {
   stamp_first   | "Time,Wh"
   date_and_time | "Date,Time,Wh"
   name_first    | "Roof,Time,Wh"
-  number_first  | "Wh,Time"
+  number_first  | "Wh,Note,Time"
 }
 
 fn Shape.cells(self, stamp: Int) -> List<Text> {
@@ -405,7 +405,7 @@ fn Shape.cells(self, stamp: Int) -> List<Text> {
     :stamp_first => [written, "5"]
     :date_and_time => [written[..10], written[11..], "5"]
     :name_first => ["Ash", written, "5"]
-    :number_first => ["5", written]
+    :number_first => ["5", "ok", written]
   }
 }
 
@@ -452,9 +452,12 @@ test "two exports are read if they have one form, and otherwise refused at the s
   second: Piece,
   title: u8,
 ) {
-  // The page needs two readings, and a cell after the stamp.
+  // The page needs two readings, and within 50 lines, one with a cell after its stamp.
   pieces = [first, second].map(it => Piece { ..it, has_headings: true, more: max(it.more % 70, 1) })
-  if pieces.all(it => it.shape == :number_first) { return }
+  if first.shape == :number_first and (second.shape == :number_first or pieces[0].size() > 45) {
+    return
+  }
+
   above = [titles[title % titles.size]].list() + pieces[0].lines(0)
   text = (above + pieces[1].lines(1)).join("\n")
   sheet = Sheet.parse(text) catch problem {

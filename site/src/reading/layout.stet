@@ -1,6 +1,7 @@
 // Cuts pasted text into cells, and finds where its stamps are.
 import csv
 import ./figure
+import ./forms
 import ./stamp { DateOrder, Stamp }
 
 pub data Line { number: Int, cells: List<Text> }
@@ -18,6 +19,11 @@ pub fn StampColumns.text_in(self, line: Line) -> Text {
 
 fn StampColumns.date_in(self, line: Line) -> Str { line.cell(@first).cut(' ').0.cut('T').0 }
 
+pub fn StampColumns.hold_a_stamp(self, line: Line) -> Bool {
+  text = @text_in(line)
+  DateOrder.all.any(order => Stamp.parse(text, order) is not none)
+}
+
 // A title may have a date in these columns too, but it has no number after that.
 fn StampColumns.hold_a_reading(self, line: Line) -> Bool {
   stamp_columns(line) == self
@@ -28,35 +34,59 @@ fn StampColumns.hold_a_reading(self, line: Line) -> Bool {
 fn StampColumns.seem_filled_in(self, line: Line) -> Bool { seems_dated(line.cell(@first)) }
 
 // The shortest date is like 1/7/26.
-fn seems_dated(text: Str) -> Bool { begins_with_digit(text) and digits_in(text) >= 4 }
+pub fn seems_dated(text: Str) -> Bool { begins_with_digit(text) and digits_in(text) >= 4 }
 fn begins_with_digit(text: Str) -> Bool { not text.is_empty() and text[0].is_digit() }
-fn digits_in(text: Str) -> Int { text.bytes.count(byte => byte.is_digit()) }
+pub fn digits_in(text: Str) -> Int { text.bytes.count(byte => byte.is_digit()) }
 
 // `body` begins at the first line that seems to have a stamp, and `headings` is the line above it.
-pub data Layout { headings: Line, body: List<Line>, stamps: StampColumns, separator: csv.Separator }
+pub data Layout {
+  above: List<Line>,
+  headings: Line,
+  body: List<Line>,
+  stamps: StampColumns,
+  separator: csv.Separator,
+  unread_above: List<Int> = [],  // These lines are above the body, but may have readings.
+  second_form: Int? = none,      // From this line, the readings are written another way.
+}
+
+pub const separators: List<csv.Separator> = [
+  csv.Separator('\t'), csv.Separator(';'), csv.Separator(','), csv.Separator('|'),
+]
 
 // The readings have to begin within this many lines.
 const lines_to_search = 50
 
-pub fn Layout.find(text: Str) -> Layout? {
-  for separator in [
-    csv.Separator('\t'), csv.Separator(';'), csv.Separator(','), csv.Separator('|'),
-  ] {
-    if not text.has(separator) { continue }
-    lines = split(text, separator)
-    found = lines[..min(lines.size, lines_to_search)].map(stamp_columns)
+pub fn Layout.find(pasted: Str) -> Layout? {
+  // Exports that were put together may end their lines in different ways.
+  text = pasted.replace("\r\n", "\n").replace("\r", "\n")
 
-    // A title may have a date too, but the readings outnumber it.
-    stamps =
-      found.filter_map(it => it).max_by(it => found.count(other => other == it)) else continue
-    var at =
-      lines.find_where(line => stamps.hold_a_reading(line)) else found.find(stamps) else continue
-    while at > 0 and stamps.seem_filled_in(lines[at - 1]) { at -= 1 }
-    headings = if at > 0 { lines[at - 1] } else { Line { number: 0, cells: [] } }
-    return Layout { headings, body: lines[at..], stamps, separator }
+  // A title may have a date and a separator of its own, but the readings outnumber it.
+  var best: Layout? = none, most = 0
+  for separator in separators {
+    if most * 2 > lines_to_search or not text.has(separator) { continue }
+    if layout_by(text, separator) is some((layout, count)) and count > most {
+      (best, most) = (layout, count)
+    }
   }
 
-  none
+  var found = try take best
+  texts = text.lines()
+  found.second_form = forms.line_with_second(found, texts)
+  found.unread_above =
+    found.above.map(line => line.number).filter(number => forms.may_be_reading(texts[number - 1]))
+  found
+}
+
+// Also returns how many of the lines that were searched have their stamps in its columns.
+fn layout_by(text: Str, separator: csv.Separator) -> (Layout, Int)? {
+  lines = split(text, separator)
+  found = lines[..min(lines.size, lines_to_search)].map(stamp_columns)
+  stamps = try found.filter_map(it => it).max_by(it => found.count(other => other == it))
+  var at = try (lines.find_where(line => stamps.hold_a_reading(line)) else found.find(stamps))
+  while at > 0 and stamps.seem_filled_in(lines[at - 1]) { at -= 1 }
+  headings = if at > 0 { lines[at - 1] } else { Line { number: 0, cells: [] } }
+  layout = Layout { above: lines[..at], headings, body: lines[at..], stamps, separator }
+  (layout, found.count(it => it == stamps))
 }
 
 // As in 1/7/26 9:00.
@@ -64,7 +94,7 @@ const fewest_stamp_digits = 7
 
 // A stray quote would make one cell of all the lines up to the next. Where that has happened, or
 // the quotes don't pair up, each line is read by itself.
-fn split(text: Str, separator: csv.Separator) -> List<Line> {
+pub fn split(text: Str, separator: csv.Separator) -> List<Line> {
   whole = read_csv(text, separator) catch _ { return split_each_line(text, separator) }
   has_swallowed = whole.any(
     line => line.cells.any(cell => digits_in(cell.cut('\n').1 else "") >= fewest_stamp_digits)
@@ -95,14 +125,12 @@ fn read_csv(text: Str, separator: csv.Separator) -> List<Line> {
 
 // A stamp counts only if another cell follows it, which a title such as "Exported, 1/2/26 10:00"
 // lacks.
-fn stamp_columns(line: Line) -> StampColumns? {
+pub fn stamp_columns(line: Line) -> StampColumns? {
   var found = List<StampColumns>()
   for first in 0..line.cells.size {
     for count in 1..=2 {
       columns = StampColumns { first, count }
-      text = columns.text_in(line)
-      is_stamp = DateOrder.all.any(order => Stamp.parse(text, order) is not none)
-      if is_stamp and first + count < line.cells.size { found.push(columns) }
+      if columns.hold_a_stamp(line) and first + count < line.cells.size { found.push(columns) }
     }
   }
 

@@ -52,6 +52,7 @@ pub type Unreadable =
   | split_number(line: Int)
   | needs_headings(line: Int)
   | other_headings(line: Int)
+  | second_form(line: Int)
   | other_unit(heading: Text)
   | mixed_marks
   | time_ranges
@@ -82,7 +83,7 @@ pub fn number_columns(layout: Layout) -> List<Column> {
 // likeliest.
 pub fn Sheet.read(layout: Layout, column: Int? = none, order: DateOrder? = none) -> Sheet {
   claim if succeeds {
-    has_every_line(result.rows, result.skipped_lines, layout.body)
+    has_every_line(result.rows, result.skipped_lines, layout.unread_above, layout.body)
   }
 
   // A meter may stand below zero. `Roof.new` holds it back if its figures are to be added up.
@@ -90,6 +91,7 @@ pub fn Sheet.read(layout: Layout, column: Int? = none, order: DateOrder? = none)
     result.keeps_rising or result.rows.sum(row => row.figure) >= 0
   }
 
+  if layout.second_form is some(line) { fail Unreadable.second_form(line) }
   if layout.line_with_split_number() is some(line) { fail Unreadable.split_number(line) }
   if layout.line_needing_headings() is some(line) { fail Unreadable.needs_headings(line) }
   columns = number_columns(layout)
@@ -132,16 +134,16 @@ pub fn Sheet.parse(text: Str, column: Int? = none, order: DateOrder? = none) -> 
 }
 
 // No line goes missing unnoticed: each becomes one row, or is listed as having no reading.
-spec fn has_every_line(rows: [Row], skipped_lines: [Int], lines: [Line]) -> Bool {
-  is_permutation(rows.map(row => row.line) + skipped_lines, lines.map(line => line.number))
+spec fn has_every_line(rows: [Row], skipped_lines: [Int], above: [Int], body: [Line]) -> Bool {
+  is_permutation(rows.map(row => row.line) + skipped_lines, above + body.map(line => line.number))
 }
 
 fn read_rows(layout: Layout, column: Int, mark: Mark, order: DateOrder) -> (List<Row>, List<Int>) {
-  claim has_every_line(result.0, result.1, layout.body)
+  claim has_every_line(result.0, result.1, layout.unread_above, layout.body)
 
-  var rows = List<Row>(), skipped_lines = List<Int>()
+  var rows = List<Row>(), skipped_lines = layout.unread_above
   for at, line in layout.body {
-    invariant has_every_line(rows, skipped_lines, layout.body[..at])
+    invariant has_every_line(rows, skipped_lines, layout.unread_above, layout.body[..at])
 
     written = Stamp.parse(layout.stamps.text_in(line), order)
     if written is some(stamp) and figure.parse(line.cell(column), mark) is some(number) {

@@ -161,3 +161,39 @@ test "with no headings, a number that may be cut at its comma is refused" {
       .map(row => Int(row.figure))
     == [750_000, 800_000]
 }
+
+const two_readings = "Time,Wh\n2026-10-25 12:00,1\n2026-10-25 12:15,2"
+
+test "a title with a date is no second export, but it's listed if it has a number too" {
+  for (title, listed) in [
+    ("Exported;2026-10-26 09:00;", List<Int>()),
+    ("2026-10-26 09:00;Plant 7", []),
+    ("2026-10-26 09:00;7", [1]),
+    ("From;2026-10-25 12:00;0\nTo;2026-10-25 12:15;3", [1, 2]),
+  ] {
+    sheet = Sheet.parse("{title}\n{two_readings}\n2026-10-25 12:30,3")
+    expect sheet.rows.size == 3 and sheet.skipped_lines == listed
+  }
+}
+
+test "nor is a footer, or a line that has just one of its two stamps" {
+  footer = "Most,2026-10-25 12:15,2\nLeast,2026-10-25 12:00,1"
+  expect Sheet.parse("{two_readings}\n{footer}").skipped_lines == [4, 5]
+  ranges = ["23:30,2026-10-25 23:45", "23:45,2026-10-26"].map(it => "2026-10-25 {it},1").join("\n")
+  expect Sheet.parse("From,To,Wh\n{ranges}\n2026-10-26,2026-10-26 00:15,1").skipped_lines == [4]
+}
+
+test "one reading in another form is enough, and its blanks belong to it" {
+  expect Sheet.parse("{two_readings}\n2026-10-25 12:30;3") fails :second_form(4)
+  expect Sheet.parse("Time;Wh\n2026-10-25 11:45;3\n{two_readings}") fails :second_form(4)
+  expect Sheet.parse("{two_readings}\n2026-10-25 12:30;\n2026-10-25 12:45;3") fails :second_form(4)
+}
+
+test "readings above the headings that have only spaces between their cells are listed" {
+  expect Sheet.parse("Time Wh\n2026-10-25 11:45 3\n{two_readings}").skipped_lines == [2]
+}
+
+test "a blank first reading doesn't hide a second export's separate time" {
+  text = "Time,Wh\n2026-10-25 11:30,\n2026-10-25 11:45,1\n2026-10-25 12:00,1\n2026-10-25,12:15,2"
+  expect Sheet.parse(text) fails :second_form(5)
+}
