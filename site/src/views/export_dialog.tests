@@ -1,0 +1,57 @@
+// Which column the form reads, once a roof's text has changed.
+import test_tabs { BrowserTab, becomes_true, css }
+import ../helpers { from_noon }
+import ../steps { open_page }
+
+with test_tabs
+
+const total: (Text, Int) = ("Total power (W)", 2000)
+const first: (Text, Int) = ("PV1 power (W)", 1200)
+const second: (Text, Int) = ("PV2 power (W)", 800)
+
+// Each column has one heading and one power, in some quarter hours from noon.
+fn export_with(columns: [(Text, Int)], quarters: Int = 8, date: Str = "2026-07-01") -> Text {
+  cells = columns.map(column => "{column.1}").join(",")
+  lines = from_noon(List.filled(quarters, cells).join("|"), date: date)
+  "Start (local),{columns.map(column => column.0).join(",")}\n{lines}"
+}
+
+fn open_with_total_chosen() -> BrowserTab {
+  tab = open_page()
+  tab.click("Add a roof")
+  tab.type("Name", "Ash")
+  tab.type("Readings", export_with([total, first, second], quarters: 4, date: "2026-06-01"))
+  tab.type("Column to use", total.0)
+  tab.click("Add roof")
+  expect energy(tab) == "2,000.000 Wh"
+  tab
+}
+
+fn open_file(tab: BrowserTab, name: Str, text: Str) {
+  tab.add_file(name, "text/csv", text.bytes)
+  tab.drop_files(css(".drop-zone"), [name])
+  expect becomes_true(5s, () => tab.value("Readings") == text)
+}
+
+fn energy(tab: BrowserTab) -> Text? { tab.texts(css("article dd")).first() }
+
+test "the chosen column is kept for the next file, and after a reload" {
+  set_time_limit(120s)
+  tab = open_with_total_chosen()
+  tab.click("Edit Ash")
+  open_file(tab, "July.csv", export_with([total, first, second]))
+  tab.click("Save")
+  expect energy(tab) == "4,000.000 Wh"
+  tab.reload()
+  expect becomes_true(5s, () => energy(tab) == "4,000.000 Wh")
+}
+
+test "a file without that heading is read by its likeliest column" {
+  set_time_limit(120s)
+  tab = open_with_total_chosen()
+  tab.click("Edit Ash")
+  power = (Text("Power (W)"), 300)
+  open_file(tab, "July.csv", export_with(each([power].list(), [(Text("Grid (W)"), 50), power])))
+  tab.click("Save")
+  expect energy(tab) == "600.000 Wh"
+}
