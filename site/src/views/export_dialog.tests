@@ -55,3 +55,51 @@ test "a file without that heading is read by its likeliest column" {
   tab.click("Save")
   expect energy(tab) == "600.000 Wh"
 }
+
+type Way = opened | pasted
+
+test "whatever texts the form is given, it reads the chosen heading in each one that has it" {
+  set_time_limit(120s)
+  way = each(Way.all)
+  tab = open_with_total_chosen()
+  tab.click("Edit Ash")
+  for at, columns in [
+    [first, total, second].list(),
+    [first, second],
+    [second, total],
+    [total, second, first],
+    [first, second, total],
+  ] {
+    match way {
+      :opened => open_file(tab, "{at}.csv", export_with(columns))
+      :pasted => tab.type("Readings", export_with(columns, quarters: 2))
+    }
+
+    if columns.has(total) { expect tab.texts(css("dialog option:checked")) == [total.0] }
+  }
+
+  tab.click("Save")
+  expect energy(tab) == if way == :opened { "4,000.000 Wh" } else { "1,000.000 Wh" }
+}
+
+test "a chosen column that's blank in the next file isn't swapped for another" {
+  set_time_limit(120s)
+  tab = open_with_total_chosen()
+  tab.click("Edit Ash")
+  open_file(tab, "July.csv", export_with([first, total]).replace(",2000", ","))
+  tab.click("Save")
+  expect tab.texts(css("dialog option:checked")) == [total.0]
+  expect tab.has_text(css("dialog .alert"), "has no numbers")
+  tab.type("Column to use", first.0)
+  tab.click("Save")
+  expect energy(tab) == "2,400.000 Wh"
+}
+
+test "a chosen column stays chosen while its heading is retyped" {
+  set_time_limit(120s)
+  tab = open_with_total_chosen()
+  tab.click("Edit Ash")
+  tab.type("Readings", export_with([(Text("Total (kW)"), 2), first], quarters: 2))
+  tab.click("Save")
+  expect energy(tab) == "1,000.000 Wh"
+}
