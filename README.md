@@ -266,6 +266,10 @@ were left out.
   no reading.
 - **The column that's offered** is the likeliest by its heading. One that's headed Temp, °C, °F, (C) or
   (F), with none of W, kW, Wh and kWh, comes last.
+- **A column that you chose stays chosen** in any text that you open or paste in that roof's form, if one
+  has the very same heading, wherever it stands. Of two such, it's the one nearer its old place. If it
+  has no numbers, the form asks for another. Without that heading, a file gets the likeliest, and saving
+  it forgets your choice, while a text that's typed or pasted keeps the same place.
 - **An export is refused, with the reason,** if it's in a unit such as MWh, has times such as
   12:00-12:15, or goes on under other headings. So is one whose numbers are in doubt, because they have
   both decimal marks, or have a comma that also separates the cells.

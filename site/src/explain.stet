@@ -47,6 +47,7 @@ pub fn unreadable(problem: Unreadable) -> Text {
   match problem {
     :no_stamps => "No readings were found. Each line needs a date, a time and a number, as in 2026-10-25 13:15,840."
     :no_numbers => "There are times here, but no numbers beside them."
+    :blank_column(heading) => "The column that you chose, “{heading}”, has no numbers here. Choose another, or check the export."
     :split_number(line) => "Line {line} has more cells than there are headings, as when a number has a comma in it. Put semicolons between the cells, or give each column a heading."
     :needs_headings(line) => "Line {line} could have a number that's cut in two at its comma, as 0,75 would be. Add a line of headings above the readings, with one for each column."
     :other_headings(line) => "Line {line} looks like the start of another export, with other headings. If its columns mean the same, delete that line. If not, add it as a roof of its own."

@@ -49,6 +49,7 @@ pub fn Sheet.has_offsets(self) -> Bool { @rows.all(row => row.offset is not none
 pub type Unreadable =
   | no_stamps
   | no_numbers
+  | blank_column(heading: Text)
   | split_number(line: Int)
   | needs_headings(line: Int)
   | other_headings(line: Int)
@@ -64,10 +65,23 @@ pub type Unreadable =
 
 // The columns that hold numbers, with the likeliest to be the roof's output first.
 pub fn number_columns(layout: Layout) -> List<Column> {
+  columns_of(layout)
+    .filter(column => layout.body.any(line => figure.is_number(line.cell(column.index))))
+    .sorted_by(column => -promise(column.heading))
+}
+
+// The column with the heading of one that was chosen in another text, or the nearest of several.
+pub fn same_column(layout: Layout, chosen: Column) -> Column? {
+  columns_of(layout)
+    .filter(column => column.heading == chosen.heading)
+    .min_by(column => (column.index - chosen.index).abs())
+}
+
+fn columns_of(layout: Layout) -> List<Column> {
   var columns = List<Column>()
-  for index in 0..(layout.body.map(line => line.cells.size).max() else 0) {
+  width = layout.body.map(line => line.cells.size).max() else 0
+  for index in 0..max(width, layout.headings.cells.size) {
     if 0 <= index - layout.stamps.first < layout.stamps.count { continue }
-    if not layout.body.any(line => figure.is_number(line.cell(index))) { continue }
     heading = layout.headings.cell(index)
     columns.push(Column {
       index,
@@ -75,7 +89,6 @@ pub fn number_columns(layout: Layout) -> List<Column> {
     })
   }
 
-  columns.sort_by(column => -promise(column.heading))
   columns
 }
 

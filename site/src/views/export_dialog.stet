@@ -6,7 +6,7 @@ import widgets/dialog
 import ../cooperative
 import ../explain
 import ../reading/layout { Layout }
-import ../reading/sheet { Sheet, Unreadable }
+import ../reading/sheet { Column, Sheet, Unreadable }
 import ../reading/stamp { DateOrder }
 import ../roof { Source }
 import ../rules/roof_size
@@ -21,6 +21,11 @@ fn preview_of(layout: Layout?, column: Int?, order: DateOrder?) -> Preview {
   }
 }
 
+fn saved_column(saved: Source) -> Column? {
+  index = try saved.column
+  sheet.number_columns(try Layout.find(saved.text)).first_where(column => column.index == index)
+}
+
 // Inverters' own programs often write UTF-16, and Excel on Windows writes its code page.
 fn decode(bytes: [u8]) -> Text {
   if bytes.starts_with([0xff, 0xfe]) { return TextDecoder("utf-16le").decode(bytes) }
@@ -32,15 +37,31 @@ pub view ExportDialog(id: Text?, saved: Source, on.close) {
   var name = saved.name
   var size = saved.size.map(wording.roof_size) else ""
   var text = saved.text
-  var column = saved.column
+  var chosen = saved_column(saved)
+  var is_from_other_file = false
   var order = saved.order else DateOrder.day_first
   var problem = ""
 
   live layout = Layout.find(@text)
-  live columns = @layout.map(found => sheet.number_columns(found)) else []
+  live numbered = @layout.map(found => sheet.number_columns(found)) else []
+
+  // A choice goes by its heading. Failing that, it keeps its place, since she may be retyping it.
+  live column = if @chosen is some(chosen) and @layout is some(found) {
+    sheet.same_column(found, chosen)
+      else @numbered.first_where(it => it.index == chosen.index and not @is_from_other_file)
+  } else {
+    none
+  }
+
+  live blank = if @column is some(it) and not @numbered.has(it) { [it].list() } else { [] }
+  live columns = @numbered + @blank
   live is_order_open = @layout is some(found) and found.date_order() is none
   live chosen_order = if @is_order_open { some(@order) } else { none }
-  live preview = preview_of(@layout, @column, @chosen_order)
+  live preview = if @blank is [it] {
+    Preview.unreadable(:blank_column(it.heading))
+  } else {
+    preview_of(@layout, @column?.index, @chosen_order)
+  }
 
   action open(files: List<File>) {
     restart if running
@@ -55,8 +76,12 @@ pub view ExportDialog(id: Text?, saved: Source, on.close) {
       return
     }
 
-    (@text, @column, @problem) = (decode(bytes), none, "")
+    (@text, @is_from_other_file, @problem) = (decode(bytes), true, "")
     if @name.is_blank() { @name = Files.name(file).cut_last('.').0 }
+  }
+
+  fn choose(index: Int) {
+    (@chosen, @is_from_other_file) = (@columns.first_where(it => it.index == index), false)
   }
 
   fn save() {
@@ -64,7 +89,7 @@ pub view ExportDialog(id: Text?, saved: Source, on.close) {
       ..saved,
       name: @name.trim(),
       text: @text,
-      column: @column,
+      column: @column?.index,
       order: @chosen_order,
       size: roof_size.parse(@size),
     }
@@ -117,10 +142,7 @@ pub view ExportDialog(id: Text?, saved: Source, on.close) {
       if @columns.size > 1 {
         <label>
           "Column to use"
-          <select
-            value={(@columns.first_where(it => it.index == @column) else @columns[0]).index}
-            on.change={@column = value}
-          >
+          <select value={(@column else @columns[0]).index} on.change={choose(value)}>
             for choice in @columns { <option value={choice.index}>{choice.heading}</option> }
           </select>
         </label>
