@@ -243,6 +243,14 @@ were left out.
 - **A suggestion is called a guess** if another fits nearly as well, or if it rests on comparing less
   than a week of curves. The site's longitude isn't asked for, so the time of midday never settles
   between two clocks that are an hour apart, however many roofs agree.
+- **A heading that names the clock holds,** against the other roofs' curves and the time of midday. If
+  they're for another clock, the suggestion is a guess, and so is any roof's clock or stamp that has no
+  clue of its own. The curves then move no stamp against its heading or its whole days either. Midday
+  that's only an hour out doesn't count as disagreeing. Written offsets, what the export does at a clock
+  change, and your choice can still overrule the heading.
+- **The words that name a clock** are "local" or "Ortszeit", and "UTC" or "GMT", in the stamps' heading
+  or else the numbers'. A heading with both kinds and no offset names none, and nor does "CET". An offset
+  other than zero, as in UTC+1 or (+01:00), rules out universal time and leaves the other two open.
 - **There's a third clock,** winter time all year, since some loggers never follow daylight saving.
 - **A gap is counted in the quarter hours that it touches,** so ten minutes across a boundary count as
   thirty. Only its missing minutes are estimated. Time before a roof's first reading, or after its

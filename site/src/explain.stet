@@ -15,6 +15,7 @@ pub fn reason(why: Reason) -> Text {
     :daylight_steady(day) =>
       "Its daylight runs on unmoved through the clock change on {wording.short_day(day)}."
     :heading(text) => "Its heading says “{text}”."
+    :daylight_disagrees => "But its daylight would fit another clock better."
     :keeps_rising => "Its numbers keep rising, as a meter's do."
     :whole_days => "Read this way, it covers whole days."
     :curves(percent, runner_up) => "Its curve matches the other roofs at {percent}%, against {runner_up}% for the next best choice."

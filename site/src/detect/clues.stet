@@ -1,5 +1,5 @@
 // What one export says about its own clock and edge, before it's compared with any other.
-import ../reading/heading { mentions }
+import ../reading/heading { mentions, stated_clock }
 import ../reading/sheet { Row, Sheet }
 import ../rules/convention { Edge, Timebase }
 import ../rules/wall_clock { Change, WallClock, day_minutes, hour }
@@ -20,10 +20,11 @@ pub fn clock_clues(sheet: Sheet, zone: WallClock, rises: Sheet? = none) -> List<
 
   var clues = zone.changes.filter_map(change => clue_at(change, sheet, rises else sheet, zone))
   for heading in [sheet.stamp_heading, sheet.heading] {
-    if mentions(heading, ["utc", "gmt"]) and not heading.has('+') and not heading.has('-') {
-      clues.push(Clue { choices: [:universal], points: 4.0, reason: :heading(heading) })
-    } else if mentions(heading, ["local", "ortszeit"]) {
-      clues.push(Clue { choices: [:local], points: 2.0, reason: :heading(heading) })
+    match stated_clock(heading) {
+      some(:universal) =>
+        clues.push(Clue { choices: [:universal], points: 4.0, reason: :heading(heading) })
+      some(:local) => clues.push(Clue { choices: [:local], points: 2.0, reason: :heading(heading) })
+      else => {}
     }
   }
 

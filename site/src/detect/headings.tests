@@ -109,7 +109,8 @@ test "a heading is called a guess just if the daylight disagrees with it" {
     ([south_roof(local, :local), south_roof(universal, :universal)], [false, false]),
     ([south_roof(local, :universal)], [true]),
     ([south_roof(universal, :local), south_roof(universal, :local)], [true, true]),
-    ([south_roof(local, :local), south_roof(local, :winter)], [false, true]),
+    // The curves can't say which of the two is an hour out.
+    ([south_roof(local, :local), south_roof(local, :winter)], [true, true]),
   ]
   for (sheets, guesses) in cases {
     expect suggest.suggest(sheets, berlin()).map(it => it.timebase.is_guess) == guesses
@@ -123,6 +124,11 @@ test "a heading that the curves disagree with makes nothing else wrong, unless t
     berlin(),
   ) {
     expect found.edge.choice == :start
+  }
+
+  for heading in ["Start (local)", "Time (local)"] {
+    pair = [Timebase.local, :winter].map(kept => south_roof(heading, kept, step: step))
+    expect suggest.suggest(pair, berlin()).all(it => it.edge.choice == :start)
   }
 
   sheets = ["Start (UTC)", "Start"].map(heading => south_roof(heading, :local, step: step))

@@ -7,6 +7,7 @@ pub type Reason =
   | daylight_jumps(day: Int)
   | daylight_steady(day: Int)
   | heading(text: Text)
+  | daylight_disagrees
   | keeps_rising
   | whole_days
   // How well its curve matches the other roofs', in percent, and the best of the other readings.

@@ -6,7 +6,7 @@ import ../rules/wall_clock { WallClock }
 import ./curve { Curve }
 import ./reason { Finding }
 import ./search { Scores, Solution }
-import ./survey { Known, Option, Survey }
+import ./survey { Known, Option, Survey, barred_points }
 import ./units
 import ./verdict { Verdict }
 
@@ -81,13 +81,27 @@ fn Comparison.verdict_given(self, roof: Int, own: Known, known: [Known]) -> Verd
 }
 
 // The best that the roofs can do together, by all that's known and by clues and curves alone.
-data Solutions { plausible: Solution, evident: Solution }
+data Solutions { plausible: Solution, evident: Solution, is_any_disputed: Bool }
 
 fn Comparison.solve(self, known: [Known]) -> Solutions {
-  Solutions {
-    plausible: @scores(known, (survey, option) => survey.plausibility(option)).solve(),
-    evident: @scores(known, (survey, option) => survey.evidence(option)).solve(),
+  var plausible = @scores(known, (survey, option) => survey.plausibility(option)).solve()
+  var is_any_disputed = false, is_any_edge_moved = false
+  for roof, best in plausible.best {
+    if @surveys[roof].is_disputed(best, plausible.held[roof]) { is_any_disputed = true }
+    if known[roof].edge is none and @surveys[roof].options[best].defies_edge_clues() {
+      is_any_edge_moved = true
+    }
   }
+
+  // Curves that weren't allowed to move a clock mustn't move an edge against its clues instead.
+  if is_any_disputed and is_any_edge_moved {
+    plausible = @scores(known, (survey, option) => {
+      survey.plausibility(option) + (if option.defies_edge_clues() { barred_points } else { 0.0 })
+    }).solve()
+  }
+
+  evident = @scores(known, (survey, option) => survey.evidence(option)).solve()
+  Solutions { plausible, evident, is_any_disputed }
 }
 
 fn Comparison.scores(self, known: [Known], points: fn(Survey, Option) -> F64) -> Scores {
@@ -109,6 +123,7 @@ fn Comparison.verdict(self, roof: Int, solutions: Solutions) -> Verdict {
     evidence: solutions.evident.held[roof],
     matches: @surveys[roof].options.map(option => mean_match(option.curve, curves)),
     are_others_brief: others.all(at => @surveys[at].is_brief),
+    is_any_disputed: solutions.is_any_disputed,
   }
 }
 

@@ -19,6 +19,7 @@ pub data Verdict {
   evidence: List<F64>,
   matches: List<F64?>,
   are_others_brief: Bool,
+  is_any_disputed: Bool,  // Some roof's daylight disagrees with the clock in its heading.
 }
 
 pub fn Verdict.timebase(self) -> Finding<Timebase> {
@@ -29,6 +30,11 @@ pub fn Verdict.timebase(self) -> Finding<Timebase> {
   for at, option in @survey.options {
     is_ruled_out = not finding.reasons.is_empty() and @evidence[@best] - @evidence[at] >= clear_lead
     if is_look_alike(option, chosen) and not is_ruled_out { finding.is_guess = true }
+  }
+
+  if chosen.is_barred { finding.is_guess = true }
+  if @survey.clock_heading is some(heading) and @survey.is_disputed(@best, @totals) {
+    return Finding { ..finding, reasons: [:heading(heading), :daylight_disagrees], is_guess: true }
   }
 
   if finding.reasons.is_empty() {
@@ -69,7 +75,8 @@ fn Verdict.finding<T: Equal + Copy + Owned>(
   reasons = [strongest, @curves_reason(rivals)].filter_map(reason => reason)
   is_close = rivals.any(at => @totals[@best] - @totals[at] < clear_lead)
   may_be_chance = reasons is [:curves(_, _)] and (@survey.is_brief or @are_others_brief)
-  Finding { choice, reasons, is_guess: is_close or may_be_chance }
+  may_be_misled = @is_any_disputed and agreeing.is_empty()
+  Finding { choice, reasons, is_guess: is_close or may_be_chance or may_be_misled }
 }
 
 fn Verdict.curves_reason(self, rivals: [Int]) -> Reason? {

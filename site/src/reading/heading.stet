@@ -1,4 +1,4 @@
-// What a column's heading says about its numbers.
+// What a column's heading says about its numbers or its stamps.
 import ../rules/convention { Unit }
 
 // Whether a heading has one of these as a whole word, as "ac_power_w" has "w".
@@ -85,4 +85,42 @@ fn is_temperature(heading: Str) -> Bool {
 fn is_other_quantity(heading: Str) -> Bool {
   ["(v)", "[v]", "(a)", "[a]"].any(sign => heading.lower_ascii().contains(sign))
     or mentions(heading, ["voltage", "irradiance", "frequency", "factor", "reactive"])
+}
+
+// An `offset` other than zero may be for all year or just for winter, so it names no one clock.
+pub type StatedClock = local | universal | offset
+
+// It's none if the heading has both "local" and "UTC", with no offset to explain that.
+pub fn stated_clock(heading: Str) -> StatedClock? {
+  says_local = mentions(heading, ["local", "ortszeit"])
+  if offset_digits(heading) is some(digits) {
+    if says_local { return :local }
+    return if digits.any(it => it is '1'..='9') { :offset } else { :universal }
+  }
+
+  match (says_local, mentions(heading, ["utc", "gmt"])) {
+    (true, false) => :local
+    (false, true) => :universal
+    else => none
+  }
+}
+
+const offset_characters = ascii_set("0123456789:.")
+
+// The 1 of "UTC+1" or the 05:00 of "(-05:00)", but not the 15 of "UTC - 15 min".
+fn offset_digits(heading: Str) -> List<u8>? {
+  tight = heading.lower_ascii().replace(" ", "").replace("−", "-").replace("–", "-").bytes.list()
+  for at, byte in tight {
+    if byte is not '+' | '-' { continue }
+    (before, end) = (tight[..at], tight.skip(at + 1, offset_characters))
+    digits = tight[at + 1..end]
+    is_bare = digits.has(':') and (before.ends_with("(") or before.ends_with("["))
+    if (is_bare or before.ends_with("utc") or before.ends_with("gmt"))
+        and not digits.is_empty()
+        and not ["min", "-min"].any(unit => tight[end..].starts_with(unit)) {
+      return digits.list()
+    }
+  }
+
+  none
 }
