@@ -253,3 +253,27 @@ test "exports that overlap at different intervals are held back, though they sha
   tab.click(checkbox)
   expect tab.has_text(css("article .alert"), "If two exports overlap")
 }
+
+test "a meter that slips back at night is still a running total, and is held back for that" {
+  set_time_limit(120s)
+  tab = open_page()
+  paste_roof(tab, "A", july("Time (local),Meter reading (kWh)", 7 * 96, at => {
+    gains = at / 96 * 56 + (at % 96 - 24).clamp(0, 56)
+    F64(12_000_000 + 500 * gains - (at - gains)) / 1000.0
+  }))
+
+  expect tab.texts(css(".part option:checked"))[0] == "Running total in kWh"
+  expect tab.has_text(css("article .alert"), "Line 3 is lower")
+}
+
+test "a meter that rises just once a day is a running total" {
+  set_time_limit(120s)
+  lines = List.filled_by(7 * 24, at => {
+    "2026-12-0{at / 24 + 1} {wording.time(at * 60)},{12_000 + (at + 12) / 24}"
+  })
+
+  tab = open_page()
+  paste_roof(tab, "A", "Time (local),Meter reading (kWh)\n{lines.join("\n")}")
+  expect tab.texts(css(".part option:checked"))[0] == "Running total in kWh"
+  expect figures(tab)[0] == "7,000.000 Wh"
+}
