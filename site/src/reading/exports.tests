@@ -191,6 +191,56 @@ test "a day or more of a running total is taken for one, and a roof's own output
   expect Sheet.parse(text).keeps_rising == (counter != :each_interval)
 }
 
+// A roof's stamps and watt-hours over some days. It may sleep at night.
+data Weather { interval: Interval, more_days: u8, is_winter: Bool, has_nights: Bool, seed: u8 }
+
+fn Weather.readings(self) -> List<(Int, Int)> {
+  date = if @is_winter { "2026-12-01" } else { "2026-07-01" }
+  simulated(date, (if @has_nights { 1 } else { 2 }) + Int(@more_days % 4), @interval, @seed)
+    .filter(reading => @has_nights or reading.1 > 0)
+}
+
+fn keeps_rising(readings: [(Int, Int)]) -> Bool {
+  Sheet.parse(readings.map(it => "{plain_stamp(it.0)},{it.1}").join("\n")).keeps_rising
+}
+
+test "a day or more of a meter is taken for one, however coarse it is, and though it slips back" (
+  weather: Weather,
+  start: u8,
+  digits: u8,
+  slip: u8,
+) {
+  var total = [12_000_000, 300_000, -5_000_000][start % 3], shown = List<(Int, Int)>()
+  last_digit = Int(10).pow(Int(digits % 4))
+  for (stamp, energy) in weather.readings() {
+    total += if energy > 0 { energy } else { -Int(slip % 3) }
+    shown.push((stamp, total.floor_div(last_digit)))
+  }
+
+  // One that has gained next to nothing could be a roof whose output stands still.
+  if shown[shown.size - 1].1 - shown[0].1 > max(2 * 288 / last_digit, 1) {
+    expect keeps_rising(shown)
+  }
+}
+
+test "a roof's own output is no meter, though it ends on a morning far brighter than the days before" (
+  weather: Weather,
+  dimmed_by: u8,
+  standby: i8,
+  last_hour: u8,
+) {
+  days = Weather { ..weather, more_days: 1 + weather.more_days % 3 }.readings()
+  last_day = days[days.size - 1].0 / day_minutes * day_minutes
+  shown = days
+    .filter(it => it.0 <= last_day + (9 + Int(last_hour % 15)) * hour)
+    .map(((stamp, energy)) => {
+      lit = if stamp < last_day { energy.ceil_div(1 + Int(dimmed_by % 20)) } else { energy }
+      (stamp, if energy > 0 { 100 * lit } else { Int(standby % 3) })
+    })
+
+  expect not keeps_rising(shown)
+}
+
 // One of several exports that are pasted together. It has two readings of 1,500 W.
 data Part {
   is_universal: Bool,
