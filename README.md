@@ -38,6 +38,10 @@ Two rules must always hold:
 
 The others:
 
+- **A column that spans a day or more keeps rising if it holds what it gains.** That is, no reading is
+  more than a tenth below the highest before it, or as far below that as the whole column gains. It goes
+  by the readings from the first above zero, of which there have to be twelve hours' worth. Any other
+  column needs eight rises, and over four for each fall, and if it's under a day, a long climb with none.
 - **The rise from each reading to the next,** in order of real time, is the energy between them.
   Readings that are one and a half intervals or more apart leave all the time between them missing.
 - **A gap within the limit gets exactly its rise,** shared among its missing minutes in the shape of a
@@ -147,6 +151,9 @@ The page would rather stop you than give a wrong total.
 - 26-07-01 is read as 26 July 2001.
 - A short running total, such as one winter day's since midnight, can pass for each interval's energy,
   until you choose its unit. And a unit that you chose stands, even for a column that keeps rising.
+- So can a longer one that gains no more than it slips back, or that has few rises or many falls and also
+  loses over a tenth, as with a stray zero or while it stands near zero. The other way round, power or
+  energy that holds level for twelve hours and then only climbs is suggested as a running total.
 - Without a size, a running total whose first reading is a stray zero, or whose last is a stray high
   one, never falls. So that rise counts, up to 100 MWh.
 - Under a wrong clock or zone, a repeated hour can pass for copies, or for corrections, if it's beside
@@ -158,7 +165,7 @@ The page would rather stop you than give a wrong total.
 - Between commas, an unquoted 0,75 is still cut in two if the headings have a cell to spare for the 75.
 - A neighbor's zeros still fill a gap that has 5% or less on one side, as at dawn.
 - REVIEWS.md lists more, which aren't mended yet. With corrections on, take most care over a running
-  total whose unit you haven't chosen.
+  total of less than a day whose unit you haven't chosen.
 
 ## Its rules
 

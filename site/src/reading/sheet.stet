@@ -127,7 +127,7 @@ pub fn Sheet.read(layout: Layout, column: Int? = none, order: DateOrder? = none)
   stamps = rows.map(row => row.stamp)
   (first_stamp, last_stamp) = (stamps.min() else 0, stamps.max() else 0)
   if last_stamp - first_stamp > most_days * day_minutes { fail Unreadable.too_long }
-  keeps_rising = is_running_total(rows.sorted_by(row => row.stamp))
+  keeps_rising = is_running_total(rows.sorted_by(row => row.stamp), step)
   if not keeps_rising and sum_of(rows) < 0 { fail Unreadable.negative_output }
   stamp_heading = layout.stamps.text_in(layout.headings)
   Sheet {
@@ -199,7 +199,11 @@ pub fn usual_spacing(rows: [Row]) -> Int? {
 
 // A roof's output falls about as often as it rises. A meter's total falls once a day at most.
 // `rows` are in order of their stamps.
-fn is_running_total(rows: [Row]) -> Bool {
+fn is_running_total(rows: [Row], step: Step) -> Bool {
+  (first, last) = (rows[0], rows[rows.size - 1])
+  has_a_day = last.stamp - first.stamp >= day_minutes - hour
+  if has_a_day and holds_its_gain(rows, step) { return true }
+
   var rises = 0, falls = 0
   for at in 1..rows.size {
     if rows[at].figure > rows[at - 1].figure { rises += 1 }
@@ -207,12 +211,26 @@ fn is_running_total(rows: [Row]) -> Bool {
   }
 
   if rises < 8 or rises <= 4 * falls { return false }
-  (first, last) = (rows[0], rows[rows.size - 1])
-  if last.stamp - first.stamp >= day_minutes - hour { return true }
+  if has_a_day { return true }
 
   // Less than a day may be a clear morning. That's over within twelve hours, and gains more than a
   // tenth in three.
   first_rise = rows.first_where(row => row.figure > first.figure) else last
   climb = last.stamp - first_rise.stamp
   falls == 0 and (climb >= 12 * hour or (climb >= 3 * hour and 10 * first.figure > 9 * last.figure))
+}
+
+// A roof's output can't go twelve hours without losing a tenth, however little it changes at a time.
+fn holds_its_gain(rows: [Row], step: Step) -> Bool {
+  // Days of zeros and then a clear morning never fall either.
+  lit = rows[(rows.find_where(row => row.figure > 0) else 0)..]
+  gain = Int(lit[lit.size - 1].figure) - lit[0].figure
+  var highest = Int(lit[0].figure)
+  for row in lit {
+    highest = max(highest, row.figure)
+    fall = highest - row.figure
+    if fall >= gain or 10 * fall > highest.abs() { return false }
+  }
+
+  Set.of(lit.map(row => row.stamp)).size * step >= 12 * hour
 }
