@@ -1,4 +1,4 @@
-import test_tabs { css }
+import test_tabs { BrowserTab, css }
 import ../steps { add_roof, open_page, open_two_roofs }
 
 with test_tabs
@@ -35,4 +35,28 @@ test "a long export opens on its clock change, and has a list of its days" {
   expect tab.texts(css(".day small")).first() == "18" and tab.count(css(".day")) == 14
   tab.type("Go to a day", "2 Mar 2026")
   expect tab.is_visible("Monday 2 March 2026") and tab.texts(css(".name small")) == ["No readings"]
+}
+
+// The time labels that show, once it's checked that each stands clear of the one before.
+fn clear_labels(tab: BrowserTab) -> List<Text> {
+  var shown = List<Text>(), right = -1000.0
+  for at in 1..=tab.count(css(".tick")) + 9 {
+    label = css(".tick:nth-child({at}) small")
+    if not tab.is_visible(label) { continue }
+    box = tab.bounding_box(label)
+    expect box.x >= right + 2.0
+    right = box.x + box.width
+    shown.append(tab.texts(label))
+  }
+
+  shown
+}
+
+test "on a phone, the time labels don't touch on the day that the clocks go forward" {
+  set_time_limit(120s)
+  tab = open_page()
+  add_roof(tab, "Ash", "Start (local),Wh\n2026-03-29 12:00,5\n2026-03-29 12:15,5")
+  expect clear_labels(tab)[..3] == ["00:00", "03:00", "06:00"]
+  tab.resize(360, 740)
+  expect clear_labels(tab).size >= 7
 }

@@ -277,3 +277,36 @@ test "a meter that rises just once a day is a running total" {
   expect tab.texts(css(".part option:checked"))[0] == "Running total in kWh"
   expect figures(tab)[0] == "7,000.000 Wh"
 }
+
+test "a reading that's just over twice the size is shown as over it" {
+  set_time_limit(120s)
+  tab = open_page()
+  tab.click("Add a roof")
+  tab.type("Name", "A")
+  tab.type("Size in kW", "5")
+  tab.type("Readings", "Start (local),Power (W)\n{from_noon("2000|10010|2000")}")
+  tab.click("Add roof")
+  expect tab.has_text(css("article .alert"), "Line 3 comes to 10.01 kW, which is more than twice")
+}
+
+test "a little unplaced energy doesn't read as zero" {
+  set_time_limit(120s)
+  tab = open_page()
+  evening = export_of("2026-07-01", "20:00=1000 20:15=1100 20:30=1200")
+  add_meter(tab, "{evening}\n{export_of("2026-07-02", "06:00=1203 06:15=1300 06:30=1400")}")
+  expect tab.texts(css(".results small.muted")) == List.filled(4, Text("0.003 unplaced"))
+  tab.click("Show 2 Jul 2026")
+  expect tab.texts(css(".name small")) == ["0.20 kWh, 0.003 unplaced"]
+}
+
+test "a roof that's on local time isn't told to choose it" {
+  set_time_limit(120s)
+  tab = open_page()
+  add_energies(tab, "A", "01:00=1 02:00=2 03:00=3 03:00=4 04:00=5 05:00=6")
+  tab.type("Clock of A", "Universal time (UTC)")
+  tab.click(checkbox)
+  expect tab.has_text(css("article .alert"), "Choose local time")
+  tab.type("Clock of A", "Local time")
+  expect tab.has_text(css("article .alert"), "Line 5 repeats")
+  expect not tab.has_text(css("article .alert"), "local time")
+}
