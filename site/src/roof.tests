@@ -4,6 +4,7 @@ import ./explain
 import ./gap_list { GapList }
 import ./helpers { IntervalUnit, berlin, from_noon, midnight }
 import ./plot { Stage }
+import ./reading/figure
 import ./report
 import ./rules/ledger
 import ./wording
@@ -268,13 +269,32 @@ test "a roof is held back just if a reading is over twice its size, in any unit 
   }
 }
 
+test "the figure that a roof is held back for reads as more than twice its size, and is near the truth" (
+  milliwatts: u32,
+  excess: u16,
+  scale: u8,
+  is_total: Bool,
+) {
+  size = roof_size.RoofSize.of(roof_size.Kilowatts.units(Int(milliwatts) + 1))
+  microwatts = 2000 * (Int(milliwatts) + 1) + (Int(excess) + 1) * Int(10).pow(Int(scale % 7))
+  text = "Time;Wh\n2026-07-01 12:00;0\n2026-07-01 13:00;{(F64(microwatts) / 1e6).to_fixed(6)}"
+  choices = Choices { ..local_starts, unit: if is_total { :total_watt_hours } else { :watt_hours } }
+  message = complaint_about(roofs_of([text], berlin(), choices: choices, size: size)[0])
+  written = message?.words().list()[4].replace(",", "") else panic("it's held back")
+  shown = 1000 * Int(figure.parse(written, :point) else panic("that's a number"))
+  expect shown > 2000 * (Int(milliwatts) + 1) and (shown - microwatts).abs() <= 51_000_000
+}
+
 fn in_watt_hours(readings: Str, date: Str = "2026-07-01") -> Text {
   "Time,Energy (Wh)\n" + helpers.export_of(date, readings)
 }
 
 // What the roof's card says, if it's held back.
 fn complaint(text: Text) -> Text? {
-  roof = roofs_of([text], berlin(), choices: local_starts)[0]
+  complaint_about(roofs_of([text], berlin(), choices: local_starts)[0])
+}
+
+fn complaint_about(roof: Roof) -> Text? {
   if roof.standing is :held_back(clash) { explain.clash(clash) } else { none }
 }
 

@@ -220,7 +220,8 @@ fn is_running_total(rows: [Row], step: Step) -> Bool {
   falls == 0 and (climb >= 12 * hour or (climb >= 3 * hour and 10 * first.figure > 9 * last.figure))
 }
 
-// A roof's output can't go twelve hours without losing a tenth, however little it changes at a time.
+// A roof's output can't go twelve hours without losing a tenth, however little it changes at a
+// time.
 fn holds_its_gain(rows: [Row], step: Step) -> Bool {
   // Days of zeros and then a clear morning never fall either.
   lit = rows[(rows.find_where(row => row.figure > 0) else 0)..]

@@ -60,3 +60,17 @@ test "on a phone, the time labels don't touch on the day that the clocks go forw
   tab.resize(360, 740)
   expect clear_labels(tab).size >= 7
 }
+
+// Between them, these put two labels an hour, two hours and two and a half hours apart.
+test "no two time labels touch on the day of a clock change, at any width" {
+  set_time_limit(120s)
+  (zone, date) = each(("athens", "2026-10-25"), ("london", "2026-03-29"), ("howe", "2026-10-04"))
+  tab = open_page()
+  add_roof(tab, "Ash", "Start (local),Wh\n{date} 12:00,5\n{date} 12:15,5")
+  tab.type("Time zone", zone)
+  tab.press("enter")
+  for width in [360, 480, 710, 900, 1280] {
+    tab.resize(width, 740)
+    expect clear_labels(tab).size >= 7 and tab.count(css(".change")) == 1
+  }
+}

@@ -310,3 +310,17 @@ test "a roof that's on local time isn't told to choose it" {
   expect tab.has_text(css("article .alert"), "Line 5 repeats")
   expect not tab.has_text(css("article .alert"), "local time")
 }
+
+test "no amount that's unplaced or estimated reads as zero, wherever it's shown" {
+  set_time_limit(120s)
+  (rise, in_kilowatt_hours, in_watt_hours) =
+    each(("1100.001", "0.000001", "0.001"), ("1100.04", "0.00004", "0.04"), ("1105", "0.01", "5.0"))
+  tab = open_page()
+  add_meter(tab, from_noon("1000|1100|-|{rise}|1200"))
+  expect tab.texts(css(".results small.estimate"))[0] == "{in_kilowatt_hours} estimated"
+  expect tab.texts(css(".gaps tbody td")).last() == in_watt_hours
+  tab.type("Longest gap to fill", "0")
+  expect tab.texts(css(".results small.muted"))[0] == "{in_kilowatt_hours} unplaced"
+  expect tab.texts(css(".name small")) == ["0.20 kWh, {in_kilowatt_hours} unplaced"]
+  expect tab.texts(css(".gaps tbody td")).last() == in_watt_hours
+}
