@@ -110,8 +110,9 @@ When it's on:
 The page would rather stop you than give a wrong total.
 
 - **A reading of more than twice the roof's size** holds the roof back, whatever its sign. That goes
-  by its average power, and the card names the first such line and its kW. The size is optional, and is
-  a number of kW above zero, with a point or a comma before any decimals. It changes no suggestion.
+  by its average power, and the card names the first such line and its kW, with the decimals that show
+  it to be over. The size is optional, and is a number of kW above zero, with a point or a comma before
+  any decimals. It changes no suggestion.
 - **Two exports that overlap with different stamps** hold the roof back, once two lines in a row each
   fall strictly between two readings above that have no gap between them. The card names the first.
   Each run of three lines or more that goes one way in time is judged by its own interval. Exact

@@ -1,6 +1,7 @@
 // The sentences in which the page gives its reasons.
 import ./detect/reason { Reason }
 import ./reading/sheet { Row, Sheet, Unreadable, most_days }
+import ./roof { Roof }
 import ./rules/shift { Clash }
 import ./wording
 
@@ -26,7 +27,7 @@ pub fn reason(why: Reason) -> Text {
   }
 }
 
-pub fn clash(found: Clash) -> Text {
+pub fn clash(found: Clash, roof: Roof) -> Text {
   (line, time) = (found.row.line, wording.date_and_time(found.row.stamp))
   match found.kind {
     :repeated_hour => "Line {line} repeats {time}, as when the clocks go back, but this clock has no room for that hour. Choose local time, and check the time zone. If the lines are only copies, delete them."
@@ -36,7 +37,7 @@ pub fn clash(found: Clash) -> Text {
     :overlap => "Line {line} has {time}, a time that the lines above already cover, and so does the next. If two exports overlap, delete one's part of the overlap. If they're from two inverters, add them as two roofs. If the clocks went back then, check the clock and the time zone."
     :other_interval => "Line {line} has {time}, and its reading overlaps a time that the lines above already cover at another interval. If two exports overlap, delete one's part of the overlap. If they're from two inverters, add them as two roofs. If these lines are evenly spaced corrections, put each in place of its old line."
     :too_large => "Line {line} comes to more than 100 MWh. Check the unit, or delete that line."
-    :over_size(watts) => "Line {line} comes to {wording.kilowatts(watts)} kW, which is more than twice this roof's size. If it's an error code, blank it. If not, check the unit and the size."
+    :over_size(watts) => "Line {line} comes to {wording.kilowatts_over(watts, roof.export.size)} kW, which is more than twice this roof's size. If it's an error code, blank it. If not, check the unit and the size."
     :falls => "Line {line} is lower than the reading before it in time, and a running total can't fall. If either is an error, blank it. If it's a new meter, add that as a second roof. A total that restarts each day can't be used."
     :one_reading => "By this clock it has just one reading, and a running total needs two. Check the clock and the time zone."
     :negative_output => "These numbers add up to less than zero, and output must be positive. They keep rising, so check whether they're a running total."

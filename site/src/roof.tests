@@ -295,7 +295,7 @@ fn complaint(text: Text) -> Text? {
 }
 
 fn complaint_about(roof: Roof) -> Text? {
-  if roof.standing is :held_back(clash) { explain.clash(clash) } else { none }
+  if roof.standing is :held_back(clash) { explain.clash(clash, roof) } else { none }
 }
 
 test "two exports that overlap with different stamps are held back" {

@@ -40,6 +40,11 @@ pub fn watt_hours(energy: Int) -> Text { rounded(energy, 100, 1) }
 pub fn kilowatt_hours(energy: Int) -> Text { rounded(energy, 10 * watt_hour, 2) }
 pub fn kilowatts(watts: Int) -> Text { rounded(watts, 100, 1) }
 
+// With the decimals that it takes to read as more than twice the size.
+pub fn kilowatts_over(watts: Int, size: RoofSize?) -> Text {
+  rounded(watts, 100, 1, above: 2 * (size?.units else 0) / 1000)
+}
+
 // With just the decimals that it needs.
 pub fn roof_size(kw: RoofSize) -> Text {
   var text = kw.text()
@@ -47,9 +52,14 @@ pub fn roof_size(kw: RoofSize) -> Text {
   text.strip_suffix(".") else text
 }
 
-// Writes `amount` with `places` decimals, the last of which is worth `step`.
-fn rounded(amount: Int, step: Int, places: Int) -> Text {
+// Writes `amount` with `places` decimals, the last of which is worth `step`. If it's `above` some
+// amount, whatever its sign, it gets as many more as it takes to show that.
+fn rounded(amount: Int, step: Int, places: Int, above: Int? = none) -> Text {
   (steps, whole) = ((amount.abs() + step / 2) / step, Int(10).pow(places))
+  if above is some(least) and steps * step <= least < amount.abs() {
+    return rounded(amount, step / 10, places + 1, above: least)
+  }
+
   "{if steps > 0 { sign(amount) } else { "" }}{(steps / whole).with_commas()}.{(steps % whole).zero_pad(places)}"
 }
 

@@ -1,5 +1,4 @@
 // The first stage for a meter's running total: turns its readings into the rises between them.
-import ../reading/figure
 import ../reading/sheet { Row, Sheet, Step }
 import ./convention { Convention, Unit }
 import ./energy { milliwatt_hour }
@@ -52,8 +51,8 @@ fn check_rises(readings: [Placed], unit: Unit, size: RoofSize?) {
 
   if size is some(known)
       and first_line(readings, at => is_over(readings, at, unit, known)) is some(at) {
-    watts = exact_rise(readings, at, unit) / (minutes_to(readings, at) * figure.one)
-    fail Clash { kind: :over_size(Int(watts)), row: readings[at].row }
+    watts = roof_size.average_watts(exact_rise(readings, at, unit), minutes_to(readings, at))
+    fail Clash { kind: :over_size(watts), row: readings[at].row }
   }
 
   if first_line(readings, at => energy_to(readings, at, unit) > most_energy) is some(at) {

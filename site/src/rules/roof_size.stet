@@ -36,8 +36,15 @@ pub fn enforce(spans: [Span], unit: Unit, size: RoofSize) {
       .filter(span => exact_energy(span, unit).abs() > i128(size.units) * 2000 * span.minutes)
       .min_by(span => span.row.line)
     else return
-  watts = Int(exact_energy(first, unit) / (first.minutes * figure.one))
+  watts = average_watts(exact_energy(first, unit), first.minutes)
   fail Clash { kind: :over_size(watts), row: first.row }
+}
+
+// From microwatt-minutes. It rounds away from zero, so that a power that's over a limit stays so.
+pub fn average_watts(energy: i128, minutes: Int) -> Int {
+  divisor = i128(minutes) * figure.one
+  watts = Int((energy.abs() + divisor - 1) / divisor)
+  if energy < 0 { -watts } else { watts }
 }
 
 // In microwatt-minutes. A span's own energy has been rounded.

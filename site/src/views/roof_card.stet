@@ -104,7 +104,7 @@ pub view RoofCard(roof: Roof, on.edit, on.remove) {
           on_timeline={cooperative.energy_on_timeline(roof.export.id)}
         />
         :held_back(clash) => <p class="alert danger" role="alert">
-          "Held back. {explain.clash(clash)}"
+          "Held back. {explain.clash(clash, roof)}"
         </p>
       }
       if roof.corrections is some(found)
