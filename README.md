@@ -289,6 +289,8 @@ were left out.
 - **An export is refused, with the reason,** if it's in a unit such as MWh, has times such as
   12:00-12:15, or goes on under other headings. So is one whose numbers are in doubt, because they have
   both decimal marks, or have a comma that also separates the cells.
+- **An amount that's unplaced or estimated never reads as zero** in a day's note or the list of gaps,
+  unless it is. It gets more decimals, as in "0.003 unplaced". The totals themselves keep two.
 - **The example isn't saved,** and neither is the day or the stage that's showing.
 
 With a year from each of six roofs, about 300,000 readings in all, adding a roof took about four seconds

@@ -40,6 +40,10 @@ pub fn watt_hours(energy: Int) -> Text { rounded(energy, 100, 1) }
 pub fn kilowatt_hours(energy: Int) -> Text { rounded(energy, 10 * watt_hour, 2) }
 pub fn kilowatts(watts: Int) -> Text { rounded(watts, 100, 1) }
 
+// For what's unplaced or estimated, which reads as zero only if it is.
+pub fn some_watt_hours(energy: Int) -> Text { rounded(energy, 100, 1, above: 0) }
+pub fn some_kilowatt_hours(energy: Int) -> Text { rounded(energy, 10 * watt_hour, 2, above: 0) }
+
 // With the decimals that it takes to read as more than twice the size.
 pub fn kilowatts_over(watts: Int, size: RoofSize?) -> Text {
   rounded(watts, 100, 1, above: 2 * (size?.units else 0) / 1000)
@@ -72,5 +76,6 @@ expect [45, 120, 135].map(length) == ["45 min", "2 h", "2 h 15 min"]
 expect exact_watt_hours(-5) == "-0.005" and exact_watt_hours(1_234_050) == "1234.050"
 expect full_watt_hours(1_234_050) == "1,234.050"
 expect watt_hours(1950) == "2.0" and watt_hours(-49) == "0.0" and watt_hours(-50) == "-0.1"
+expect [0, 3000, 5000].map(some_kilowatt_hours) == ["0.00", "0.003", "0.01"]
 expect roof_size(1000) == "1000" and roof_size(9.805) == "9.805"
 expect kilowatt_hours(1_234_565_000) == "1,234.57"

@@ -52,8 +52,8 @@ view Cell(row: GapRow, field: Str, zone: WallClock) {
     </button>
     "minutes" => "{wording.length(row.minutes)}"
     "outcome" => <span class="badge" class.estimate={row.is_filled}>{row.outcome}</span>
-    "unplaced" => if row.unplaced is some(energy) { "{wording.watt_hours(energy)}" }
-    else => if row.is_filled { "{wording.watt_hours(row.estimated)}" }
+    "unplaced" => if row.unplaced is some(energy) { "{wording.some_watt_hours(energy)}" }
+    else => if row.is_filled { "{wording.some_watt_hours(row.estimated)}" }
   }
 }
 

@@ -55,7 +55,7 @@ fn day_total(aligned: Alignment, roof: Int, index: Int) -> Text {
   day = aligned.timeline.days[index]
   energy = "{wording.kilowatt_hours(total.energy())} kWh"
   if total.unplaced > 0 {
-    return "{energy}, {wording.kilowatt_hours(total.unplaced)} unplaced"
+    return "{energy}, {wording.some_kilowatt_hours(total.unplaced)} unplaced"
   }
 
   if aligned.missing_in_daylight(roof, day.from, day.to) > 0 { return "{energy}, incomplete" }

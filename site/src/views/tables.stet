@@ -88,10 +88,10 @@ view DayCell(aligned: Alignment, row: Row, column: Int) {
     if @total.is_empty() { "–" } else { "{wording.kilowatt_hours(@total.energy())}" }
   </span>
   if @total.estimates > 0 {
-    <small class="estimate">"{wording.kilowatt_hours(@total.estimated)} estimated"</small>
+    <small class="estimate">"{wording.some_kilowatt_hours(@total.estimated)} estimated"</small>
   }
   if @total.unplaced > 0 {
-    <small class="muted">"{wording.kilowatt_hours(@total.unplaced)} unplaced"</small>
+    <small class="muted">"{wording.some_kilowatt_hours(@total.unplaced)} unplaced"</small>
   }
   if @missing > 0 {
     <small class="danger">"{wording.length(@missing * quarter_hour)} missing"</small>
