@@ -30,7 +30,15 @@ pub fn reason(why: Reason) -> Text {
 pub fn clash(found: Clash, roof: Roof) -> Text {
   (line, time) = (found.row.line, wording.date_and_time(found.row.stamp))
   match found.kind {
-    :repeated_hour => "Line {line} repeats {time}, as when the clocks go back, but this clock has no room for that hour. Choose local time, and check the time zone. If the lines are only copies, delete them."
+    :repeated_hour => {
+      advice = if roof.convention().timebase == :local {
+        "Check the time zone. If the lines are only copies or corrections, delete the old ones."
+      } else {
+        "Choose local time, and check the time zone. If the lines are only copies, delete them."
+      }
+
+      "Line {line} repeats {time}, as when the clocks go back, but this clock has no room for that hour. {advice}"
+    }
     :skipped_time => "Line {line} has energy at {time}, a time that this clock skipped. Choose another clock, or check the time zone."
     :two_values => "Line {line} gives a second, different reading for {time}. Edit the export, and delete the one that's wrong. Or if the line further down is right, turn on “Later lines correct earlier ones”."
     :unclear_correction => "Line {line} gives another reading for {time}, when the clocks change, and it isn't clear which line it corrects. Edit the export, and keep just the lines that are right, in order of time."
