@@ -291,6 +291,7 @@ were left out.
   both decimal marks, or have a comma that also separates the cells.
 - **An amount that's unplaced or estimated never reads as zero** in a day's note or the list of gaps,
   unless it is. It gets more decimals, as in "0.003 unplaced". The totals themselves keep two.
+- **On a narrow screen, the chart leaves out a time label** that a clock change brings close to the last.
 - **The example isn't saved,** and neither is the day or the stage that's showing.
 
 With a year from each of six roofs, about 300,000 readings in all, adding a roof took about four seconds

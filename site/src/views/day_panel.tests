@@ -69,7 +69,7 @@ test "no two time labels touch on the day of a clock change, at any width" {
   add_roof(tab, "Ash", "Start (local),Wh\n{date} 12:00,5\n{date} 12:15,5")
   tab.type("Time zone", zone)
   tab.press("enter")
-  for width in [360, 480, 710, 900, 1280] {
+  for width in [360, 480, 710, 900, 1220] {
     tab.resize(width, 740)
     expect clear_labels(tab).size >= 7 and tab.count(css(".change")) == 1
   }

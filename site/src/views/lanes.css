@@ -32,6 +32,14 @@ path { vector-effect: non-scaling-stroke; stroke-linejoin: round; }
 .cursor small { bottom: 100%; left: 0; padding: 0 0.4rem; border-radius: 0.25rem; background: var(--foreground); color: var(--background); }
 .cursor.late small { left: auto; right: 0; }
 
+@media (max-width: 76rem) {
+  .closest small { display: none; }
+}
+
+@media (max-width: 56rem) {
+  .close small { display: none; }
+}
+
 /* On a phone each name is above its lane. */
 @media (max-width: 44rem) {
   .lanes { --lane: 6rem; grid-template-columns: minmax(0, 1fr); }

@@ -4,7 +4,7 @@ import ../report
 import ../roof { Export }
 import ../rules/alignment { Alignment }
 import ../rules/timeline { Day, Timeline }
-import ../rules/wall_clock { quarter_hour }
+import ../rules/wall_clock { hour, quarter_hour }
 import ../wording
 
 // `exports` has one for each of the alignment's roofs.
@@ -101,8 +101,14 @@ view Lane(aligned: Alignment, roof: Int, export: Export, day: Day, stage: Stage)
 }
 
 view Axis(timeline: Timeline, day: Day) {
-  for (minute, stamp) in plot.ticks(timeline, day) key minute {
-    <div class="tick" style.left="{across(minute, day)}%"><small>{wording.time(stamp)}</small></div>
+  live ticks = plot.ticks(timeline, day)
+
+  for at, tick in @ticks key tick.0 {
+    // A clock change can bring two of them closer together than there's room for.
+    room = if at > 0 { tick.0 - @ticks[at - 1].0 } else { 3 * hour }
+    <div class="tick" class.close={room < 3 * hour} class.closest={room < 2 * hour} style.left="{across(tick.0, day)}%">
+      <small>{wording.time(tick.1)}</small>
+    </div>
   }
   if plot.clock_change(timeline, day) is some((minute, jump)) {
     // When the clocks go back, the band covers both passes through the hour.
