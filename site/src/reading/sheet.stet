@@ -96,7 +96,10 @@ fn columns_of(layout: Layout) -> List<Column> {
 // likeliest.
 pub fn Sheet.read(layout: Layout, column: Int? = none, order: DateOrder? = none) -> Sheet {
   claim if succeeds {
-    has_every_line(result.rows, result.skipped_lines, layout.unread_above, layout.body)
+    is_permutation(
+      result.rows.map(row => row.line) + result.skipped_lines,
+      layout.unread_above + layout.body.map(line => line.number),
+    )
   }
 
   // A meter may stand below zero. `Roof.new` holds it back if its figures are to be added up.
@@ -137,7 +140,7 @@ pub fn Sheet.read(layout: Layout, column: Int? = none, order: DateOrder? = none)
     last_stamp,
     stamp_heading,
     heading: chosen.heading,
-    skipped_lines,
+    skipped_lines: layout.unread_above + skipped_lines,
     keeps_rising,
   }
 }
@@ -147,16 +150,16 @@ pub fn Sheet.parse(text: Str, column: Int? = none, order: DateOrder? = none) -> 
 }
 
 // No line goes missing unnoticed: each becomes one row, or is listed as having no reading.
-spec fn has_every_line(rows: [Row], skipped_lines: [Int], above: [Int], body: [Line]) -> Bool {
-  is_permutation(rows.map(row => row.line) + skipped_lines, above + body.map(line => line.number))
+spec fn has_every_line(rows: [Row], skipped_lines: [Int], lines: [Line]) -> Bool {
+  is_permutation(rows.map(row => row.line) + skipped_lines, lines.map(line => line.number))
 }
 
 fn read_rows(layout: Layout, column: Int, mark: Mark, order: DateOrder) -> (List<Row>, List<Int>) {
-  claim has_every_line(result.0, result.1, layout.unread_above, layout.body)
+  claim has_every_line(result.0, result.1, layout.body)
 
-  var rows = List<Row>(), skipped_lines = layout.unread_above
+  var rows = List<Row>(), skipped_lines = List<Int>()
   for at, line in layout.body {
-    invariant has_every_line(rows, skipped_lines, layout.unread_above, layout.body[..at])
+    invariant has_every_line(rows, skipped_lines, layout.body[..at])
 
     written = Stamp.parse(layout.stamps.text_in(line), order)
     if written is some(stamp) and figure.parse(line.cell(column), mark) is some(number) {

@@ -106,7 +106,12 @@ view Axis(timeline: Timeline, day: Day) {
   for at, tick in @ticks key tick.0 {
     // A clock change can bring two of them closer together than there's room for.
     room = if at > 0 { tick.0 - @ticks[at - 1].0 } else { 3 * hour }
-    <div class="tick" class.close={room < 3 * hour} class.closest={room < 2 * hour} style.left="{across(tick.0, day)}%">
+    <div
+      class="tick"
+      class.close={room < 3 * hour}
+      class.closest={room < 2 * hour}
+      style.left="{across(tick.0, day)}%"
+    >
       <small>{wording.time(tick.1)}</small>
     </div>
   }
