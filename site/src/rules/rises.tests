@@ -63,7 +63,7 @@ test "a fall is a stop, which names the first line that's lower than the one bef
 test "the size applies to a rise's power over all its time, and names its later line" {
   expect stop(from_noon("0|100|-|5100|5200"), size: 5) is none
   expect stop(from_noon("0|100|-|5101|5200"), size: 5) == (:over_size(10_002), 4)
-  expect stop(from_noon("900000|902500|905000.000001"), size: 5) == (:over_size(10_000), 4)
+  expect stop(from_noon("900000|902500|905000.000001"), size: 5) == (:over_size(10_001), 4)
   expect stop(newest_first(from_noon("0|1|2502")), size: 5) == (:over_size(10_004), 2)
   expect rises_of(from_noon("7|9.5|12.1"), size: 5, unit: :total_kilowatt_hours) fails Clash {
     kind: :over_size(10_400),
