@@ -107,7 +107,14 @@ When it's on:
 
 ## Where it stops you
 
-The page would rather stop you than give a wrong total.
+The page would rather stop you than give a wrong total. Three rules must always hold, and are tested but
+not proved:
+
+- No reading is lost unless the form or the card says so.
+- Two exports of the same time never both count, within the limits below.
+- A column that you chose stays chosen while the export has it.
+
+These stop you, or tell you:
 
 - **A reading of more than twice the roof's size** holds the roof back, whatever its sign. That goes
   by its average power, and the card names the first such line and its kW, with the decimals that show
@@ -165,6 +172,12 @@ The page would rather stop you than give a wrong total.
   them can pass for one.
 - Between commas, an unquoted 0,75 is still cut in two if the headings have a cell to spare for the 75.
 - A neighbor's zeros still fill a gap that has 5% or less on one side, as at dawn.
+- A dip to zero in a neighbor, partway through a gap, is copied into the estimate. One error code can
+  make a gap in daylight pass for night.
+- Of a total beside its parts, a part may be the column that's offered. Headings that are one column out
+  are believed, and an AM or PM in a column of its own is ignored.
+- Two inverters on alternate lines look like corrections, and the checkbox then drops one of them.
+- Opening a file in a saved roof's form replaces its readings. So does saving that form in a second tab.
 - REVIEWS.md lists more, which aren't mended yet. With corrections on, take most care over a running
   total of less than a day whose unit you haven't chosen.
 

@@ -1,5 +1,9 @@
 # Reviews
 
+Since these were written, bugs 1, 8, 9 and 10 have been mended, and so has bug 2 for a meter with a day or
+more of readings. A chosen column now stays chosen when a file is opened. The other bugs are open, and the
+owner has left the other questions as limits.
+
 ## 9 January 2027, of 036a87b
 
 Seven bugs, each of which gives a wrong figure or date with a tick on the card. The first two matter
