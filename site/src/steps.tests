@@ -38,3 +38,10 @@ pub fn open_two_roofs() -> BrowserTab {
   add_plain_roof(tab, "Birch", "11:45=200 12:00=300 12:15=450 12:30=350 12:45=500")
   tab
 }
+
+// Downloads the table, and returns its lines without their quotes.
+pub fn downloaded(tab: BrowserTab) -> List<Text> {
+  tab.click("Download table")
+  file = tab.downloads().last() else panic("there's a download")
+  file.text().lines().map(line => line.replace("\"", ""))
+}

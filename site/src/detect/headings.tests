@@ -1,11 +1,13 @@
 // A heading that names a roof's clock, against what its daylight seems to say.
 import math { pi }
+import test_tabs { css }
 import ../example { Plant, Sky }
 import ../helpers { berlin, midnight }
 import ../reading/sheet { Sheet }
 import ../rules/convention { Convention, Timebase }
 import ../rules/shift
 import ../rules/wall_clock { day_minutes, hour }
+import ../steps { downloaded, open_page, paste_roof }
 import ../wording
 import ./suggest
 
@@ -23,13 +25,17 @@ fn south(hours: F64) -> F64 {
 }
 
 // Each day has the same stamps, whatever the clocks do.
-fn sheet_of(heading: Str, date: Str, days: Int, output: fn(F64) -> F64, step: Int = 15) -> Sheet {
+fn text_of(heading: Str, date: Str, days: Int, output: fn(F64) -> F64, step: Int = 15) -> Text {
   lines = List.filled_by(days * day_minutes / step, at => {
     energy = output(F64(at * step % day_minutes) / F64(hour))
     "{wording.universal(midnight(date) + at * step).replace("Z", "")},{energy.to_fixed(0)}"
   })
 
-  Sheet.parse("{heading},Energy (Wh)\n{lines.join("\n")}")
+  "{heading},Energy (Wh)\n{lines.join("\n")}"
+}
+
+fn sheet_of(heading: Str, date: Str, days: Int, output: fn(F64) -> F64, step: Int = 15) -> Sheet {
+  Sheet.parse(text_of(heading, date, days, output, step: step))
 }
 
 test "a roof that faces east keeps its heading's clock beside one that faces south" {
@@ -150,4 +156,25 @@ test "written offsets and a clock change still overrule a heading" {
     sheets = [plant, example.plants[2]].map(it => Sheet.parse(it.export(sky, berlin())))
     expect suggest.suggest(sheets, berlin())[0].timebase.choice == timebase
   }
+}
+
+test "a card says when the daylight disputes its heading, and a choice overrules it"
+    with test_tabs {
+  set_time_limit(120s)
+  tab = open_page()
+  paste_roof(tab, "East", text_of("Start (local)", "2026-07-01", 7, east))
+  paste_roof(tab, "South", text_of("Start (local)", "2026-07-01", 7, south))
+  clocks = css("select[aria-label^=Clock] option:checked")
+  expect tab.texts(clocks) == ["Local time", "Local time"]
+  badges = tab.texts(css(".part .badge"))
+  expect badges[1] == "A guess" and badges[4] == "Suggested"
+  expect tab.texts(css(".why"))[1]
+    == "Its heading says “Start (local)”. But its daylight would fit another clock better. Confirm"
+
+  tab.type("Clock of East", "Universal time (UTC)")
+  expect tab.texts(css(".why"))[1] == "The page suggests “Local time”. Use that"
+  expect tab.texts(clocks) == ["Universal time (UTC)", "Local time"]
+  expect downloaded(tab).any(
+    it => it.starts_with("quarter hour,2026-07-02,13:00,UTC+02:00,2026-07-02T11:00Z,1,1136.000,")
+  )
 }

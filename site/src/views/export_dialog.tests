@@ -1,5 +1,5 @@
 // Which column the form reads, once a roof's text has changed.
-import test_tabs { BrowserTab, becomes_true, css }
+import test_tabs { BrowserTab, becomes_true, css, role }
 import ../helpers { from_noon }
 import ../steps { open_page }
 
@@ -102,4 +102,59 @@ test "a chosen column stays chosen while its heading is retyped" {
   tab.type("Readings", export_with([(Text("Total (kW)"), 2), first], quarters: 2))
   tab.click("Save")
   expect energy(tab) == "1,000.000 Wh"
+}
+
+test "of two columns with the chosen heading, the one in the old one's place is read" {
+  set_time_limit(120s)
+  power = Text("Power (W)")
+  tab = open_page()
+  tab.click("Add a roof")
+  tab.type("Name", "Ash")
+  tab.type("Readings", export_with([(power, 400), (power, 800)], quarters: 4))
+  tab.press_in("Column to use", "down")
+  tab.click("Add roof")
+  expect energy(tab) == "800.000 Wh"
+  tab.click("Edit Ash")
+  columns = [(Text("Temp (C)"), 30), (power, 1200), (power, 1600)]
+  open_file(tab, "July.csv", export_with(columns, quarters: 4))
+  tab.click("Save")
+  expect energy(tab) == "1,200.000 Wh"
+}
+
+test "a title and a footer are listed, but a footer's label that comes again is another export" {
+  set_time_limit(120s)
+  titles = "Plant,Barn\nPeak,2026-06-30 13:00,950\nStart (local),Energy (Wh)"
+  text = "{titles}\n{from_noon("100|200|300")}Peak;2026-07-01 12:30;300"
+  tab = open_page()
+  tab.click("Add a roof")
+  tab.type("Name", "Ash")
+  tab.type("Readings", text)
+  expect tab.has_text(css("dialog .alert"), "Lines 2, 7 have no reading.")
+  tab.click("Add roof")
+  expect energy(tab) == "600.000 Wh"
+  tab.click("Edit Ash")
+  tab.type("Readings", "{text}\nPeak;2026-07-02 12:30;400")
+  tab.click("Save")
+  expect tab.has_text(css("dialog .alert.danger"), "Line 7 looks like the start of another export")
+}
+
+test "a file in Windows-1252 is opened if it comes alone, and no roof can be called All roofs" {
+  set_time_limit(120s)
+  rest = "d (kWh);Ertrag Nord (kWh)\n13.07.2026 12:00;1,5;0,5\n13.07.2026 12:15;2,5;0,5"
+  tab = open_page()
+  tab.add_file("Mill.csv", "text/csv", concat(["Zeit;Ertrag S", [u8(0xfc)], rest]))
+  tab.add_file("Barn.csv", "text/csv", export_with([total]).bytes)
+  tab.click("Add a roof")
+  tab.drop_files(css(".drop-zone"), ["Mill.csv", "Barn.csv"])
+  expect tab.texts(role(:alert)) == ["Add one roof's file at a time."]
+  expect tab.value("Readings") == ""
+  tab.drop_files(css(".drop-zone"), ["Mill.csv"])
+  expect becomes_true(5s, () => tab.value("Name") == "Mill")
+  expect tab.texts(css("dialog option"))[0] == "Ertrag Süd (kWh)"
+  tab.type("Name", "all roofs")
+  tab.click("Add roof")
+  expect tab.texts(role(:alert)) == ["The table already has a column called “all roofs”."]
+  tab.type("Name", "Mill")
+  tab.click("Add roof")
+  expect energy(tab) == "4,000.000 Wh"
 }

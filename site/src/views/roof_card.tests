@@ -1,7 +1,7 @@
 // What the page shows of a meter's running total, and of lines that are corrected.
 import test_tabs { BrowserTab, becomes_true, css }
 import ../helpers { evenly, export_of, from_noon, midnight }
-import ../steps { add_roof, open_page, paste_roof }
+import ../steps { add_roof, downloaded, open_page, paste_roof }
 import ../wording
 
 with test_tabs
@@ -323,4 +323,69 @@ test "no amount that's unplaced or estimated reads as zero, wherever it's shown"
   expect tab.texts(css(".results small.muted"))[0] == "{in_kilowatt_hours} unplaced"
   expect tab.texts(css(".name small")) == ["0.20 kWh, {in_kilowatt_hours} unplaced"]
   expect tab.texts(css(".gaps tbody td")).last() == in_watt_hours
+}
+
+fn alert(tab: BrowserTab) -> Text { tab.texts(css("article .alert")).join("") }
+
+fn replace_readings(tab: BrowserTab, text: Str) {
+  tab.click("Edit A")
+  tab.type("Readings", text)
+  tab.click("Save")
+}
+
+test "energy in the skipped hour is named before a second reading, with corrections on or off" {
+  set_time_limit(120s)
+  readings = "01:30=1 01:45=2 01:45=3 02:00=7 03:00=4 03:15=5"
+  text = "Start (local),Energy (Wh)\n{export_of("2026-03-29", readings)}"
+  skipped = "Held back. Line 5 has energy at 29 Mar 2026, 02:00, a time that this clock skipped."
+  tab = open_page()
+  add_roof(tab, "A", text)
+  tab.type("Clock of A", "Local time")
+  expect alert(tab).starts_with(skipped) and notes(tab).is_empty()
+  tab.click(checkbox)
+  expect alert(tab).starts_with(skipped) and notes(tab) == ["Corrected: 1 line, which is line 3."]
+  replace_readings(tab, "{text}\n2026-03-29 02:00,0")
+  expect figures(tab) == ["13.000 Wh", "13.000 Wh"]
+  expect notes(tab) == [one_copy, "Corrected: 2 lines, of which the first is line 3."]
+  tab.click(checkbox)
+  expect alert(tab).starts_with(skipped)
+}
+
+test "an overlap with other stamps is named before one at another interval that's above it" {
+  set_time_limit(120s)
+  readings = "{evenly(720, 15, 6, 100)} {evenly(720, 30, 3, 200)}"
+  tab = open_page()
+  add_energies(tab, "A", "{readings} 12:05=100 12:20=100")
+  for is_checked in [false, true] {
+    if is_checked { tab.click(checkbox) }
+    expect alert(tab).starts_with("Held back. Line 11 has")
+    expect alert(tab).contains("a time that the lines above already cover, and so does the next")
+  }
+
+  replace_readings(tab, "Start (local),Energy (Wh)\n{export_of("2026-07-01", readings)}")
+  expect alert(tab).starts_with("Held back. Line 8 has")
+  expect alert(tab).contains("at another interval")
+}
+
+test "a rise of just twice the size is kept, and is shared or unplaced by the limit" {
+  set_time_limit(120s)
+  readings = export_of("2026-07-01", "12:00=100 12:15=102.5 12:30=105 13:30=115.001 13:45=116")
+  tab = open_page()
+  add_meter(tab, readings, unit: "kWh")
+  tab.click("Edit A")
+  tab.type("Size in kW", "5")
+  tab.click("Save")
+  expect alert(tab).starts_with("Held back. Line 5 comes to 10.001 kW")
+  replace_readings(tab, "Time (local),Meter\n{readings.replace("115.001", "115")}")
+  expect figures(tab) == ["16,000.000 Wh", "16,000.000 Wh", "0.000 Wh"]
+  expect tab.texts(css(".gaps tbody td"))[1..]
+    == ["1 Jul 2026, 12:30", "1 h", "Filled evenly", "10,000.0"]
+
+  tab.type("Longest gap to fill", "3")
+  expect figures(tab) == ["16,000.000 Wh", "6,000.000 Wh", "10,000.000 Wh"]
+  tab.type("Number format", "Decimal comma (1,5)")
+  expect downloaded(tab)[97..] == [
+    "unplaced;2026-07-01;;;;;10000,000;;unplaced;10000,000;;unplaced",
+    "day total;2026-07-01;;;;96;16000,000;;93 empty + unplaced;16000,000;;93 empty + unplaced",
+  ]
 }
