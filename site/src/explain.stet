@@ -2,7 +2,7 @@
 import ./detect/reason { Reason }
 import ./reading/sheet { Row, Sheet, Unreadable, most_days }
 import ./roof { Roof }
-import ./rules/shift { Clash }
+import ./rules/clash { Clash }
 import ./wording
 
 pub fn reason(why: Reason) -> Text {

@@ -4,9 +4,9 @@ import ./detect/suggest
 import ./helpers { berlin, evenly, export_of }
 import ./report
 import ./roof { Choices, Roof, Source }
+import ./rules/clash { ClashKind }
 import ./rules/convention { Edge }
 import ./rules/roof_size { RoofSize }
-import ./rules/shift { ClashKind }
 
 const unchecked = Choices { unit: :watt_hours, timebase: :local, edge: :start }
 const checked = Choices { ..unchecked, later_lines_correct: true }

@@ -4,6 +4,7 @@ import ./detect/suggest { Suggestion }
 import ./reading/sheet { Sheet, sum_of }
 import ./reading/stamp { DateOrder }
 import ./rules/alignment { Alignment, Input }
+import ./rules/clash { Clash }
 import ./rules/convention { Convention, Edge, Timebase, Unit }
 import ./rules/correction_promises
 import ./rules/corrections { Corrections }
@@ -12,7 +13,7 @@ import ./rules/rise_promises
 import ./rules/rises
 import ./rules/roof_size { RoofSize }
 import ./rules/row_promises
-import ./rules/shift { Clash, Shifted }
+import ./rules/shift { Shifted }
 import ./rules/wall_clock { WallClock }
 
 // An export as it was pasted. `number` gives the roof its place in the list, and its color.

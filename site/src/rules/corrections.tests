@@ -1,8 +1,9 @@
 // Compares the corrections with a plain model that knows when each line was really written.
 import ../helpers { midnight }
 import ../wording
+import ./clash { Clash }
 import ./convention { Edge, Timebase }
-import ./shift { Clash }
+import ./shift
 import ./wall_clock { hour }
 
 table Place | zone_name: Str {

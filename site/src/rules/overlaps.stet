@@ -2,7 +2,8 @@
 // copies, so their energy would count twice.
 import ../reading/sheet { Row, Sheet, Step, usual_spacing }
 import ./convention { Edge }
-import ./shift { Placed, intervals, is_near }
+import ./intervals { intervals, is_near }
+import ./shift { Placed }
 import ./wall_clock { hour }
 
 // The interval that a reading's own export kept on each side of it.

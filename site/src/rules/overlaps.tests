@@ -3,9 +3,10 @@
 import ../helpers { IntervalUnit, berlin, midnight }
 import ../reading/sheet { Sheet }
 import ../wording
+import ./clash { Clash }
 import ./convention { Convention, Edge }
 import ./corrections
-import ./shift { Clash, Shifted }
+import ./shift { Shifted }
 
 table Interval | minutes: Int {
   two          | 2

@@ -1,9 +1,10 @@
 // Tells which pass through the repeated hour a line is for, so that one never corrects the other.
 import ../reading/sheet { Row, Sheet, Step }
+import ./clash { Clash }
 import ./convention { Edge }
 import ./correction_promises { is_repeated }
+import ./intervals { is_near }
 import ./placing
-import ./shift { Clash, is_near }
 import ./wall_clock { WallClock }
 
 // Each row's pass, counted from 0. `placed` is what `placing.place` made of the stamps, and a stamp

@@ -1,11 +1,13 @@
 // The first stage for a meter's running total: turns its readings into the rises between them.
-import ../reading/sheet { Row, Sheet, Step }
+import ../reading/sheet { Sheet, Step }
+import ./clash { Clash }
 import ./convention { Convention, Unit }
 import ./energy { milliwatt_hour }
+import ./intervals { intervals, is_near }
 import ./rise_promises { are_possible, has_rise, has_rises, keeps_size, never_falls }
 import ./roof_size { RoofSize }
 import ./row_promises
-import ./shift { Clash, Placed, Shifted, Span, intervals, is_near, is_rising, most_energy }
+import ./shift { Placed, Shifted, Span, is_rising, most_energy }
 import ./wall_clock { WallClock }
 
 // Missing time between two readings, from the instant `start` up to `end`, and the rise over it.

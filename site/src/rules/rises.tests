@@ -1,4 +1,5 @@
 import ../helpers { berlin, export_of, from_noon, midnight }
+import ./clash { ClashKind }
 import ./energy { watt_hour }
 
 fn rises_of(text: Str, size: RoofSize? = none, unit: Unit = :total_watt_hours) -> Shifted {
@@ -14,7 +15,7 @@ fn spans(date: Str, readings: Str) -> List<(Int, Int, Int)> {
 
 fn newest_first(text: Str) -> Text { text.lines().reversed().join("\n") }
 
-fn stop(text: Str, size: RoofSize? = none) -> (shift.ClashKind, Int)? {
+fn stop(text: Str, size: RoofSize? = none) -> (ClashKind, Int)? {
   _ = rises_of(text, size: size) catch Clash(clash) { return (clash.kind, clash.row.line) }
   none
 }

@@ -1,8 +1,9 @@
 // A roof's size, by which an inverter's error code is told from a reading.
 import ../reading/figure
+import ./clash { Clash }
 import ./convention { Unit }
 import ./energy { Reading, worth }
-import ./shift { Clash, Span }
+import ./shift { Span }
 
 pub type Kilowatts = Decimal(6)
 pub type RoofSize = Kilowatts where it > 0

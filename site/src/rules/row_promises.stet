@@ -2,8 +2,9 @@
 import ../reading/sheet { Row, Sheet, Step }
 import ./convention { Convention, Edge, Unit }
 import ./energy { Length, milliwatt_hour, worth }
+import ./intervals { steady_run }
 import ./placing { Passes, are_both_passes, could_be_times, could_mean }
-import ./shift { Placed, Shifted, Span, steady_run }
+import ./shift { Placed, Shifted, Span }
 import ./wall_clock { WallClock }
 
 pub spec fn are_kept(

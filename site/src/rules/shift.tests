@@ -1,6 +1,6 @@
 import ../helpers { berlin, export_of, midnight }
 import ../wording
-import ./convention { Timebase }
+import ./convention { Edge, Timebase }
 import ./wall_clock { hour }
 
 const autumn = "2026-10-25"
