@@ -1,12 +1,11 @@
-import ./helpers { berlin }
+import ./helpers { berlin, shifted_by }
 import ./reading/sheet { Sheet }
-import ./rules/shift
 
 test "each of the example's exports reads by its own convention, with the sun up at midday" {
   sky = Sky(berlin(), first_day, day_count, 1)
   for plant in plants {
     sheet = Sheet.parse(plant.export(sky, berlin()))
-    shifted = shift.shift(sheet, plant.convention, berlin())
+    shifted = shifted_by(sheet, plant.convention, berlin())
     expect sheet.step == plant.step
       and sheet.skipped_lines.is_empty()
       and shifted.left_out.is_empty()

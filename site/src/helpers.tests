@@ -1,5 +1,10 @@
 import time
-import ./rules/convention { Unit }
+import ./reading/sheet { Sheet }
+import ./rules/convention { Convention, Unit }
+import ./rules/corrections { Corrections }
+import ./rules/first_stage
+import ./rules/roof_size { RoofSize }
+import ./rules/shift { Shifted }
 import ./rules/wall_clock { WallClock, day_minutes }
 import ./wording
 
@@ -45,4 +50,23 @@ pub fn as_running_total(text: Str) -> Text {
 // Readings of one value such as "12:00=5 12:15=5", some minutes apart from a minute of the day.
 pub fn evenly(from: Int, minutes: Int, count: Int, value: Int) -> Text {
   List.filled_by(count, at => "{wording.time(from + at * minutes)}={value}").join(" ")
+}
+
+// The first stage by itself. It fails with the Clash that would hold the roof back.
+pub fn staged(
+  sheet: Sheet,
+  convention: Convention,
+  zone: WallClock,
+  size: RoofSize? = none,
+  corrects: Bool = false,
+) -> (Corrections?, Shifted) {
+  (found, standing) = first_stage.run(sheet, convention, zone, size, corrects)
+  match standing {
+    :shifted(shifted) => (found, shifted)
+    :held_back(clash) => fail clash
+  }
+}
+
+pub fn shifted_by(sheet: Sheet, convention: Convention, zone: WallClock) -> Shifted {
+  staged(sheet, convention, zone).1
 }

@@ -1,15 +1,14 @@
-import ./helpers { berlin, export_of }
+import ./helpers { berlin, export_of, shifted_by }
 import ./reading/sheet { Sheet }
 import ./rules/alignment { Input }
 import ./rules/convention { Convention }
-import ./rules/shift
 
 // Two roofs in UTC, stamped at the end. The first has no reading for 11:15 to 11:30 local time.
 fn two_roofs(date: Str) -> Alignment {
   convention = Convention { unit: :watts, timebase: :universal, edge: :end }
   inputs = ["10:15=400 10:45=800 11:00=800", "10:15=100 10:30=150 10:45=200 11:00=200"].map(
     text => Input {
-      spans: shift.shift(Sheet.parse(export_of(date, text)), convention, berlin()).spans,
+      spans: shifted_by(Sheet.parse(export_of(date, text)), convention, berlin()).spans,
     }
   )
   alignment.align(inputs, berlin(), 1)

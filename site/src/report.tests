@@ -1,15 +1,14 @@
-import ./helpers { berlin, export_of }
+import ./helpers { berlin, export_of, shifted_by }
 import ./reading/sheet { Sheet }
 import ./rules/alignment { Input }
 import ./rules/convention { Convention }
-import ./rules/shift
 
 const names: List<Text> = ["Ash", "=Birch"]
 
 fn table_of(readings: [Str], dialect: Dialect, date: Str = "2026-10-25") -> List<List<Text>> {
   convention = Convention { unit: :watt_hours, timebase: :local, edge: :start }
   inputs = readings.map(text => Input {
-    spans: shift.shift(Sheet.parse(export_of(date, text)), convention, berlin()).spans,
+    spans: shifted_by(Sheet.parse(export_of(date, text)), convention, berlin()).spans,
   })
 
   csv.rows(

@@ -1,16 +1,14 @@
 // A roof on the page: what was pasted, what the treasurer chose, and what came of the two.
 import json { Json }
 import ./detect/suggest { Suggestion }
-import ./reading/sheet { Sheet, sum_of }
+import ./reading/sheet { Sheet }
 import ./reading/stamp { DateOrder }
 import ./rules/alignment { Alignment, Input }
-import ./rules/clash { Clash }
 import ./rules/convention { Convention, Edge, Timebase, Unit }
 import ./rules/correction_promises
 import ./rules/corrections { Corrections }
 import ./rules/end_to_end { Journey }
-import ./rules/rise_promises
-import ./rules/rises
+import ./rules/first_stage { Standing, keeps_promises }
 import ./rules/roof_size { RoofSize }
 import ./rules/row_promises
 import ./rules/shift { Shifted }
@@ -48,9 +46,6 @@ pub fn Source.read(self, id: Str) -> Export? {
   Export { id, name: @name, color: @number.floor_mod(color_count), size: @size, sheet }
 }
 
-// A roof that's held back isn't on the timeline, since it would lose a reading there.
-pub type Standing = shifted(Shifted) | held_back(Clash)
-
 // It has no `corrections` unless its later lines correct its earlier ones.
 pub data Roof {
   export: Export,
@@ -77,46 +72,13 @@ pub fn Roof.new(export: Export, suggestion: Suggestion, choices: Choices, zone: 
   }
 
   convention = choices.convention(suggestion)
-  var found: Corrections? = none
-  standing = {
-    if choices.later_lines_correct { found = corrections.apply(export.sheet, convention, zone) }
-    Standing.shifted(first_stage(export, counted(export, found), convention, zone))
-  } catch clash {
-    Standing.held_back(clash)
-  }
-
-  Roof { export, suggestion, choices, corrections: found, standing }
+  (corrections, standing) =
+    first_stage.run(export.sheet, convention, zone, export.size, choices.later_lines_correct)
+  Roof { export, suggestion, choices, corrections, standing }
 }
 
 // The export's sheet, less any lines that later ones replace.
-pub fn Roof.counted(self) -> read Sheet { counted(@export, @corrections) }
-
-fn counted(export: Export, found: Corrections?) -> read Sheet {
-  if found is some(made) { made.sheet } else { export.sheet }
-}
-
-// `sheet` has the export's lines that count.
-fn first_stage(export: Export, sheet: Sheet, convention: Convention, zone: WallClock) -> Shifted {
-  proved require not convention.unit.is_total or convention.edge == :start
-  claim if succeeds { keeps_promises(result, sheet, export.size, convention, zone) }
-  claim if succeeds and export.sheet.keeps_rising and not convention.unit.is_total {
-    export.sheet.rows.sum(row => row.figure) >= 0
-  }
-
-  if convention.unit.is_total {
-    return rises.take_rises(sheet, convention, zone, export.size)
-  }
-
-  if export.sheet.keeps_rising and sum_of(export.sheet.rows) < 0 {
-    fail Clash { kind: :negative_output, row: sheet.rows[0] }
-  }
-
-  if sheet.is_corrected and sum_of(sheet.rows) < 0 {
-    fail Clash { kind: :corrected_below_zero, row: sheet.rows[0] }
-  }
-
-  shift.shift(sheet, convention, zone, size: export.size)
-}
+pub fn Roof.counted(self) -> read Sheet { first_stage.counted(@export.sheet, @corrections) }
 
 // The parts of the convention that the treasurer hasn't overruled are as suggested. A running
 // total has no edge to choose, since each rise starts at a stamp.
@@ -137,24 +99,6 @@ pub spec fn Roof.is_shifted_by(self, zone: WallClock) -> Bool {
     keeps_promises(shifted, @counted(), @export.size, @convention(), zone)
   } else {
     true
-  }
-}
-
-spec fn keeps_promises(
-  shifted: Shifted,
-  sheet: Sheet,
-  size: RoofSize?,
-  convention: Convention,
-  zone: WallClock,
-) -> Bool {
-  opaque
-
-  if convention.unit.is_total {
-    rise_promises.are_kept(shifted, sheet, convention, zone, size)
-  } else {
-    row_promises.are_kept(shifted, sheet, convention, zone)
-      and roof_size.is_kept(shifted.spans, convention.unit, size)
-      and shifted.meter is none
   }
 }
 

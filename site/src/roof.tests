@@ -6,6 +6,7 @@ import ./helpers { IntervalUnit, berlin, from_noon, midnight }
 import ./plot { Stage }
 import ./reading/figure
 import ./report
+import ./rules/clash { Clash }
 import ./rules/ledger
 import ./wording
 

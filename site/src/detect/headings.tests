@@ -2,10 +2,9 @@
 import math { pi }
 import test_tabs { css }
 import ../example { Plant, Sky }
-import ../helpers { berlin, midnight }
+import ../helpers { berlin, midnight, shifted_by }
 import ../reading/sheet { Sheet }
 import ../rules/convention { Convention, Timebase }
-import ../rules/shift
 import ../rules/wall_clock { day_minutes, hour }
 import ../steps { downloaded, open_page, paste_roof }
 import ../wording
@@ -45,7 +44,7 @@ test "a roof that faces east keeps its heading's clock beside one that faces sou
   ]
   found = suggest.suggest(sheets, berlin())
   expect found.all(it => it.timebase.choice == :local)
-  spans = shift.shift(sheets[0], found[0].convention(), berlin()).spans
+  spans = shifted_by(sheets[0], found[0].convention(), berlin()).spans
   expect spans.first_where(span => span.start == midnight("2026-07-02") + 9 * hour)?.energy
     == 1_136_000
 }

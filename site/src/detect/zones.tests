@@ -1,10 +1,9 @@
 // The suggestions around the world, and not only in the example's zone.
 import ../example { Plant, Site, Sky }
-import ../helpers { midnight }
+import ../helpers { midnight, shifted_by }
 import ../reading/sheet { Sheet }
 import ../rules/convention { Convention, Edge, Timebase }
 import ../rules/wall_clock { WallClock, day_minutes }
-import ../rules/shift
 import ./suggest
 
 // India and Nepal don't change their clocks, and borrow Europe's dates.
@@ -37,7 +36,7 @@ fn Town.skies(self) -> List<Sky> {
 
 // Two clocks are as good as each other if they give the same times, as in a London winter.
 fn times(sheet: Sheet, convention: Convention, zone: WallClock) -> List<Int>? {
-  shifted = shift.shift(sheet, convention, zone) catch _ { return none }
+  shifted = shifted_by(sheet, convention, zone) catch _ { return none }
   shifted.spans.map(span => span.start)
 }
 

@@ -41,7 +41,6 @@ pub data Sheet {
   heading: Text = "",
   skipped_lines: List<Int> = [],  // These have no stamp or no number.
   keeps_rising: Bool = false,     // It looks like a meter's running total.
-  is_corrected: Bool = false,     // It has lost the lines that later ones replace.
 }
 
 pub fn Sheet.has_offsets(self) -> Bool { @rows.all(row => row.offset is not none) }

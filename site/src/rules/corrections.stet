@@ -1,38 +1,23 @@
-// Comes before the first stage, for a roof whose later lines correct its earlier ones.
+// Picks the lines that count, for a roof whose later lines correct its earlier ones.
 import ../reading/sheet { Row, Sheet, Step, usual_spacing }
-import ./convention { Convention }
+import ./convention
 import ./correction_promises
 import ./passes
+import ./placed_rows { PlacedRows }
 import ./placing { Passes }
 import ./row_promises
-import ./shift
-import ./wall_clock { WallClock }
 
 // `sheet` has just the rows that count. Each of the others is a copy, or else is corrected.
 pub data Corrections { sheet: Sheet, copies: List<Row> = [], corrected: List<Row> = [] }
 
-pub fn apply(sheet: Sheet, convention: Convention, zone: WallClock) -> Corrections {
+// Fails with a Clash if it's unclear which pass through the repeated hour a line corrects.
+pub fn apply(pasted: PlacedRows) -> Corrections {
+  proved require not pasted.left_over.is_empty()
   claim if succeeds {
-    correction_promises.are_kept(result, sheet, convention, zone)
+    correction_promises.are_kept(result, pasted.sheet, pasted.convention, pasted.zone)
   }
 
-  claim if row_promises.is_true_export(sheet, convention, zone) { succeeds }
-
-  clock = convention.timebase.clock(zone, sheet.first_stamp)
-  stamps = sheet.rows.map(row => row.stamp_by(convention.timebase))
-  instants = placing.place(stamps, clock, convention.edge)
-  prove stamps == row_promises.stamps_of(sheet, convention)
-  prove every written: List<Int> {
-    if placing.could_be_times(stamps, written, clock, convention.edge) {
-      instants.all(instant => instant is not none)
-    }
-  } by {
-    placing.keeps_a_true_export(instants, stamps, written, clock, convention.edge, stamps.size)
-  }
-
-  if instants.all(instant => instant is not none) { return Corrections { sheet } }
-
-  shift.check_as_pasted(sheet, stamps, instants, convention, clock, zone)
+  PlacedRows { sheet, convention, clock, stamps, instants, .. } = pasted
   found = passes.find(sheet, stamps, instants, clock, convention.edge)
   times = List.filled_by(stamps.size, at => Time { stamp: stamps[at], pass: found[at] })
   (counting, copies, corrected) = divide(sheet.rows, times)
@@ -58,7 +43,7 @@ pub fn apply(sheet: Sheet, convention: Convention, zone: WallClock) -> Correctio
   // Readings that are mostly over an hour apart have gaps between them, and not a new interval.
   spacing = usual_spacing(rows.sorted_by(row => row.plain_stamp()))
   step = Step.of(spacing else sheet.step) else sheet.step
-  Corrections { sheet: Sheet { ..sheet, rows, step, is_corrected: true }, copies, corrected }
+  Corrections { sheet: Sheet { ..sheet, rows, step }, copies, corrected }
 }
 
 // What a line is a reading for. Only the repeated hour has a `pass` other than 0.

@@ -1,10 +1,9 @@
 // Compares the corrections with a plain model that knows when each line was really written.
-import ../helpers { midnight }
+import ../helpers { midnight, shifted_by, staged }
 import ../wording
 import ./clash { Clash }
-import ./convention { Edge, Timebase }
-import ./shift
-import ./wall_clock { hour }
+import ./convention { Convention, Edge, Timebase }
+import ./wall_clock { WallClock, hour }
 
 table Place | zone_name: Str {
   berlin    | "Europe/Berlin"
@@ -78,8 +77,8 @@ fn compare(lines: [Written], convention: Convention, zone: WallClock) {
   for it in readings { latest[it.instant] = it }
 
   clock = convention.timebase.clock(zone, lines[0].instant)
-  found = apply(sheet_of(lines, clock), convention, zone)
-  shifted = shift.shift(found.sheet, convention, zone)
+  (some(found), shifted) = staged(sheet_of(lines, clock), convention, zone, corrects: true)
+    else panic("its checkbox is on")
   is_start = convention.edge == :start
   expect shifted.spans.map(
     it => (if is_start { it.start } else { it.end() }, some(it.energy / 1000))
@@ -100,7 +99,7 @@ fn compare(lines: [Written], convention: Convention, zone: WallClock) {
 // These lines look like a repeated hour with no room, whether the checkbox is on or off.
 fn expect_as_unchecked(clash: Clash, lines: [Written], convention: Convention, zone: WallClock) {
   expect clash.kind == :repeated_hour
-  expect shift.shift(sheet_of(lines, zone), convention, zone) fails Clash {
+  expect shifted_by(sheet_of(lines, zone), convention, zone) fails Clash {
     kind: :repeated_hour,
     ..,
   }
@@ -172,13 +171,8 @@ test "under any zone and clock, no second pass is taken for a correction" (
     if is_hourly { 60 } else { 15 },
   )
   convention = Convention { unit: :watt_hours, timebase, edge }
-  shifted = shift.shift(
-    apply(sheet_of(lines, place.zone()), convention, chosen.zone()).sheet,
-    convention,
-    chosen.zone(),
-  ) catch Clash(_) {
-    return
-  }
+  sheet = sheet_of(lines, place.zone())
+  (_, shifted) = staged(sheet, convention, chosen.zone(), corrects: true) catch Clash(_) { return }
 
   expect shifted.spans.size >= Set.of(lines.map(it => it.instant)).size
 }

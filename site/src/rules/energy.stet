@@ -4,6 +4,9 @@ import ./convention { Unit }
 
 pub const watt_hour = 1000
 
+// No roof makes 100 MWh in one reading, and under this limit no total can overflow.
+pub const most_energy = 100_000_000 * watt_hour
+
 // How long a reading lasts. Hourly is the coarsest, and the rest allows for a logger that runs
 // late.
 pub type Length = Int where 1 <= it <= 90

@@ -1,4 +1,4 @@
-import ../helpers { berlin, export_of }
+import ../helpers { berlin, export_of, shifted_by }
 import ../reading/sheet { Row }
 import ./convention { Convention }
 
@@ -6,7 +6,7 @@ import ./convention { Convention }
 const readings = "11:30=40 11:45=80 12:00=120 12:15=300 12:35=600 12:45=60 12:55=6 11:45=80"
 
 fn shifted_as(sheet: Sheet, unit: Unit) -> Shifted {
-  shift.shift(sheet, Convention { unit, timebase: :local, edge: :start }, berlin())
+  shifted_by(sheet, Convention { unit, timebase: :local, edge: :start }, berlin())
 }
 
 test "an export's rows count once each, for as long as they last" {

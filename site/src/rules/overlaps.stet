@@ -3,7 +3,7 @@
 import ../reading/sheet { Row, Sheet, Step, usual_spacing }
 import ./convention { Edge }
 import ./intervals { intervals, is_near }
-import ./shift { Placed }
+import ./placed_rows { Placed }
 import ./wall_clock { hour }
 
 // The interval that a reading's own export kept on each side of it.

@@ -1,11 +1,10 @@
 // Pastes exports below one another, and expects that no time is counted twice and no gap is
 // refused.
-import ../helpers { IntervalUnit, berlin, midnight }
+import ../helpers { IntervalUnit, berlin, midnight, shifted_by, staged }
 import ../reading/sheet { Sheet }
 import ../wording
 import ./clash { Clash }
 import ./convention { Convention, Edge }
-import ./corrections
 import ./shift { Shifted }
 
 table Interval | minutes: Int {
@@ -20,7 +19,7 @@ table Interval | minutes: Int {
 fn shifted(instants: [Int], edge: Edge) -> Shifted {
   zone = berlin()
   lines = instants.map(it => "{wording.universal(zone.stamp_at(it)).replace("Z", "")},1")
-  shift.shift(
+  shifted_by(
     Sheet.parse(lines.join("\n")),
     Convention { unit: :watt_hours, timebase: :local, edge },
     zone,
@@ -97,9 +96,8 @@ fn has_repeats(minutes: [Int]) -> Bool { Set.of(minutes).size < minutes.size }
 // The lines that reach the table, from stamps and their values.
 fn lines_that_count(readings: [(Int, Int)], convention: Convention, corrects: Bool) -> List<Int> {
   lines = readings.map(((stamp, value)) => "{wording.universal(stamp).replace("Z", "")},{value}")
-  pasted = Sheet.parse(lines.join("\n"))
-  sheet = if corrects { corrections.apply(pasted, convention, berlin()).sheet } else { pasted }
-  shift.shift(sheet, convention, berlin()).spans.map(span => span.row.line)
+  sheet = Sheet.parse(lines.join("\n"))
+  staged(sheet, convention, berlin(), corrects: corrects).1.spans.map(span => span.row.line)
 }
 
 test "exports at different intervals never count a minute twice, and pass if they share none" (

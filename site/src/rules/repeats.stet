@@ -2,9 +2,50 @@
 // at night, when every reading is zero, so the second pass looks just like a copy.
 import tzdata
 import ../reading/sheet { Row, Step }
-import ./convention { Convention }
+import ./placed_rows { PlacedRows }
 import ./placing
 import ./wall_clock { WallClock, day_minutes, hour }
+
+// The first line of a repeated hour among the rows that are left over.
+pub fn first_without_room(placed: PlacedRows) -> Row? {
+  claim if placed.left_over.is_empty() { result is none }
+
+  find(placed, none)
+}
+
+// The same where those rows may be corrections, which get some leeway.
+pub fn first_among_corrections(placed: PlacedRows) -> Row? {
+  leeway = some(Leeway(placed.sheet.rows, placed.kept.map(it => it.row)))
+
+  // One of the exports may run the other way, and its passes mustn't correct each other either.
+  find(placed, leeway) else at_step_back(placed.sheet.rows.reversed(), placed, leeway)
+}
+
+fn find(placed: PlacedRows, leeway: Leeway?) -> Row? {
+  if placed.left_over.is_empty() { return none }
+  for _, round in rounds(placed) {
+    if among_copies(round, placed.sheet.step, placed.zone, leeway) is some(row) { return row }
+  }
+
+  at_step_back(placed.sheet.rows, placed, leeway)
+}
+
+// An export that's pasted twice has its repeated hour four times, among a whole round of copies
+// that would hide it. So each round is looked at by itself.
+fn rounds(placed: PlacedRows) -> Map<Int, List<Row>> {
+  var found = Map<Int, List<Row>>(), seen = Map<Int, Int>()
+  for row in placed.left_over {
+    stamp = row.stamp_by(placed.convention.timebase)
+    instants = placed.meanings_of(row)
+    if instants.is_empty() { continue }
+    in_each_round = max(instants.count(instant => placed.row_at(instant)?.stamp == row.stamp), 1)
+    earlier = seen.get(stamp) else 0
+    found.get_or_insert(earlier / in_each_round, []).push(row)
+    seen[stamp] = earlier + 1
+  }
+
+  found
+}
 
 // The first stamp and the length of each stretch that some zone's clocks show twice, in order.
 const known_repeats: List<(Int, Int)> = repeats_of_every_zone()
@@ -33,9 +74,9 @@ fn is_repeated_somewhere(stamp: Int, minutes: Int, step: Step) -> Bool {
 // What tells a few corrections from a repeated hour. The stamps in `kept_twice` got both passes.
 // Wherever the lines come back to a stamp within an hour's range, `loops` has the end of that range
 // by its start.
-pub type Leeway { kept_twice: Set<Int>, loops: Map<Int, Int> }
+type Leeway { kept_twice: Set<Int>, loops: Map<Int, Int> }
 
-pub fn Leeway.new(rows: [Row], kept: [Row]) -> Leeway {
+fn Leeway.new(rows: [Row], kept: [Row]) -> Leeway {
   var kept_once = Set<Int>(), kept_twice = Set<Int>()
   for row in kept {
     if kept_once.has(row.stamp) { kept_twice.add(row.stamp) }
@@ -76,7 +117,7 @@ fn Leeway.allows(self, stretch: [Row], did_go_back: Bool) -> Bool {
 
 // Finds it among the rows that were left over. Two exports that overlap are told from it by
 // repeating more than an hour, or another time. Only a roof that takes corrections has `leeway`.
-pub fn among_copies(copies: [Row], step: Step, zone: WallClock, leeway: Leeway?) -> Row? {
+fn among_copies(copies: [Row], step: Step, zone: WallClock, leeway: Leeway?) -> Row? {
   sorted = copies.sorted_by(row => row.stamp)
   var first = 0
   for at, row in sorted {
@@ -100,14 +141,9 @@ pub fn among_copies(copies: [Row], step: Step, zone: WallClock, leeway: Leeway?)
 }
 
 // Finds it by where the export steps back in time, which shows even inside an overlap.
-pub fn at_step_back(
-  rows: [Row],
-  step: Step,
-  convention: Convention,
-  clock: WallClock,
-  leeway: Leeway?,
-) -> Row? {
-  stamps = rows.map(row => row.stamp_by(convention.timebase))
+fn at_step_back(rows: [Row], placed: PlacedRows, leeway: Leeway?) -> Row? {
+  step = placed.sheet.step
+  stamps = rows.map(row => row.stamp_by(placed.convention.timebase))
   for at in 1..stamps.size {
     if stamps[at] > stamps[at - 1] { continue }
     if leeway?.allows_step_back(stamps, at, rows[at]) == true { continue }
@@ -118,9 +154,7 @@ pub fn at_step_back(
     }
 
     if is_repeated_somewhere(stamps[at], stamps[at - 1] + step - stamps[at], step)
-        and stamps[at - 1..=at].any(
-          stamp => placing.meanings(stamp, clock, convention.edge).size < 2
-        ) {
+        and rows[at - 1..=at].any(row => placed.meanings_of(row).size < 2) {
       return rows[at]
     }
   }

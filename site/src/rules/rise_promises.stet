@@ -2,10 +2,11 @@
 import ../reading/sheet { Sheet, Step }
 import ./convention { Convention, Unit }
 import ./energy { milliwatt_hour, worth }
+import ./placed_rows { Placed, is_rising }
 import ./rises { Outage }
 import ./roof_size { RoofSize }
 import ./row_promises
-import ./shift { Placed, Shifted, Span, is_rising }
+import ./shift { Shifted, Span }
 import ./wall_clock { WallClock }
 
 pub spec fn are_kept(

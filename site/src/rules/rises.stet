@@ -1,14 +1,12 @@
-// The first stage for a meter's running total: turns its readings into the rises between them.
-import ../reading/sheet { Sheet, Step }
-import ./clash { Clash }
-import ./convention { Convention, Unit }
-import ./energy { milliwatt_hour }
+// Turns a running total's readings into the rises between them, and finds any that can't be right.
+import ../reading/sheet { Row, Step }
+import ./convention { Unit }
+import ./energy { milliwatt_hour, most_energy }
 import ./intervals { intervals, is_near }
+import ./placed_rows { Placed, PlacedRows, is_rising }
 import ./rise_promises { are_possible, has_rise, has_rises, keeps_size, never_falls }
 import ./roof_size { RoofSize }
-import ./row_promises
-import ./shift { Placed, Shifted, Span, is_rising, most_energy }
-import ./wall_clock { WallClock }
+import ./shift { Shifted, Span }
 
 // Missing time between two readings, from the instant `start` up to `end`, and the rise over it.
 pub data Outage { start: Int, end: Int, energy: Int } where start < end and energy >= 0
@@ -16,54 +14,41 @@ pub data Outage { start: Int, end: Int, energy: Int } where start < end and ener
 // Both are in order of time. Any other rise is a span, which has its earlier reading's row.
 pub data Meter { readings: List<Placed>, outages: List<Outage> }
 
-pub fn take_rises(
-  sheet: Sheet,
-  convention: Convention,
-  zone: WallClock,
-  size: RoofSize?,
-) -> Shifted {
-  require convention.unit.is_total and convention.edge == :start
-  claim if succeeds {
-    rise_promises.are_kept(result, sheet, convention, zone, size)
-  }
+pub fn take_rises(placed: PlacedRows) -> Shifted {
+  proved require placed.convention.unit.is_total and placed.loses_nothing() and placed.kept.size > 1
+  proved require never_falls(placed.kept)
+  claim rise_promises.are_kept(result, placed.sheet, placed.convention, placed.zone, none)
 
-  // A meter that was read by this clock is held back only for what it shows.
-  claim if row_promises.is_true_export(sheet, convention, zone) and sheet.rows.size > 1 {
-    succeeds or fails Clash { kind: :falls | :over_size(_) | :too_large, .. }
-  }
-
-  (readings, left_out) = shift.place_rows(sheet, convention, zone)
-  if readings.size < 2 { fail Clash { kind: :one_reading, row: sheet.rows[0] } }
-  check_rises(readings, convention.unit, size)
-  (spans, outages) = divide(readings, sheet.step, convention.unit)
-  Shifted { spans, left_out, meter: Meter { readings, outages } }
+  (spans, outages) = divide(placed.kept, placed.sheet.step, placed.convention.unit)
+  Shifted { spans, left_out: placed.left_over, meter: Meter { readings: placed.kept, outages } }
 }
 
-// A fall comes first, since the rise after a stray zero would look too large.
-fn check_rises(readings: [Placed], unit: Unit, size: RoofSize?) {
+pub fn first_fall(readings: [Placed]) -> Row? {
+  claim (result is none) == never_falls(readings)
+
+  at = try first_pasted(readings, it => readings[it].row.figure < readings[it - 1].row.figure)
+  readings[at].row
+}
+
+// The first line with a rise of over twice the size, and its watts.
+pub fn first_over_size(readings: [Placed], unit: Unit, size: RoofSize) -> (Row, Int)? {
   proved require unit.is_total
-  spec is_sound = never_falls(readings) and keeps_size(readings, unit, size)
-  claim if succeeds { is_sound }
-  claim if is_sound and are_possible(readings, unit) { succeeds }
-  claim succeeds or fails Clash { kind: :falls | :over_size(_) | :too_large, .. }
+  claim (result is none) == keeps_size(readings, unit, size)
 
-  if first_line(readings, at => readings[at].row.figure < readings[at - 1].row.figure) is some(at) {
-    fail Clash { kind: :falls, row: readings[at].row }
-  }
+  at = try first_pasted(readings, it => is_over(readings, it, unit, size))
+  watts = roof_size.average_watts(exact_rise(readings, at, unit), minutes_to(readings, at))
+  (readings[at].row, watts)
+}
 
-  if size is some(known)
-      and first_line(readings, at => is_over(readings, at, unit, known)) is some(at) {
-    watts = roof_size.average_watts(exact_rise(readings, at, unit), minutes_to(readings, at))
-    fail Clash { kind: :over_size(watts), row: readings[at].row }
-  }
+pub fn first_too_large(readings: [Placed], unit: Unit) -> Row? {
+  proved require unit.is_total
+  claim if are_possible(readings, unit) { result is none }
 
-  if first_line(readings, at => energy_to(readings, at, unit) > most_energy) is some(at) {
-    fail Clash { kind: :too_large, row: readings[at].row }
-  }
+  readings[try first_pasted(readings, it => energy_to(readings, it, unit) > most_energy)].row
 }
 
 // Of the readings whose rise from the one before `is_wrong`, the one that was pasted first.
-fn first_line(readings: [Placed], is_wrong: fn(Int) -> Bool) -> Int? {
+fn first_pasted(readings: [Placed], is_wrong: fn(Int) -> Bool) -> Int? {
   var first: Int? = none
   for at in 1..readings.size {
     if is_wrong(at) and readings[at].row.line <= readings[first else at].row.line { first = at }

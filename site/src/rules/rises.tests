@@ -1,10 +1,12 @@
-import ../helpers { berlin, export_of, from_noon, midnight }
-import ./clash { ClashKind }
+import ../helpers { berlin, export_of, from_noon, midnight, staged }
+import ../reading/sheet { Sheet }
+import ./clash { Clash, ClashKind }
+import ./convention { Convention }
 import ./energy { watt_hour }
 
 fn rises_of(text: Str, size: RoofSize? = none, unit: Unit = :total_watt_hours) -> Shifted {
   convention = Convention { unit, timebase: :local, edge: :start }
-  take_rises(Sheet.parse("Time,Meter\n{text}"), convention, berlin(), size)
+  staged(Sheet.parse("Time,Meter\n{text}"), convention, berlin(), size: size).1
 }
 
 // Each span's start in minutes from midnight UTC, its length and its watt-hours.

@@ -1,6 +1,6 @@
 // A roof's size, by which an inverter's error code is told from a reading.
 import ../reading/figure
-import ./clash { Clash }
+import ../reading/sheet { Row }
 import ./convention { Unit }
 import ./energy { Reading, worth }
 import ./shift { Span }
@@ -28,17 +28,14 @@ pub spec fn is_kept(spans: [Span], unit: Unit, size: RoofSize?) -> Bool {
   }
 }
 
-// Fails with the first line that's over, which needn't be the earliest reading.
-pub fn enforce(spans: [Span], unit: Unit, size: RoofSize) {
-  claim succeeds == is_kept(spans, unit, size)
-  claim succeeds or fails Clash { kind: :over_size(_), .. }
+// The first line that's over, which needn't be the earliest reading, and its watts.
+pub fn first_over(spans: [Span], unit: Unit, size: RoofSize) -> (Row, Int)? {
+  claim (result is none) == is_kept(spans, unit, size)
 
-  first = spans
-      .filter(span => exact_energy(span, unit).abs() > i128(size.units) * 2000 * span.minutes)
-      .min_by(span => span.row.line)
-    else return
-  watts = average_watts(exact_energy(first, unit), first.minutes)
-  fail Clash { kind: :over_size(watts), row: first.row }
+  first = try spans
+    .filter(span => exact_energy(span, unit).abs() > i128(size.units) * 2000 * span.minutes)
+    .min_by(span => span.row.line)
+  (first.row, average_watts(exact_energy(first, unit), first.minutes))
 }
 
 // From microwatt-minutes. It rounds away from zero, so that a power that's over a limit stays so.

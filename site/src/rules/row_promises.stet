@@ -1,10 +1,11 @@
-// What the first stage promises about an export's rows. `shift` claims all of it.
+// What the first stage promises about an export's rows. `shift.shift` claims all of it.
 import ../reading/sheet { Row, Sheet, Step }
 import ./convention { Convention, Edge, Unit }
 import ./energy { Length, milliwatt_hour, worth }
 import ./intervals { steady_run }
+import ./placed_rows { Placed }
 import ./placing { Passes, are_both_passes, could_be_times, could_mean }
-import ./shift { Placed, Shifted, Span }
+import ./shift { Shifted, Span }
 import ./wall_clock { WallClock }
 
 pub spec fn are_kept(

@@ -1,6 +1,7 @@
-import ../helpers { berlin, export_of, midnight }
+import ../helpers { berlin, export_of, midnight, shifted_by }
 import ../wording
 import ./convention { Edge, Timebase }
+import ./energy { watt_hour }
 import ./wall_clock { hour }
 
 const autumn = "2026-10-25"
@@ -13,7 +14,7 @@ fn spans(
   edge: Edge = :start,
 ) -> List<(Int, Int, Int)> {
   sheet = Sheet.parse(export_of(date, readings))
-  shifted = shift(sheet, Convention { unit: :watt_hours, timebase, edge }, berlin())
+  shifted = shifted_by(sheet, Convention { unit: :watt_hours, timebase, edge }, berlin())
   shifted.spans.map(
     span => (span.start - midnight(date), Int(span.minutes), span.energy / watt_hour)
   )
@@ -76,7 +77,7 @@ test "nor does pasting it again hide its repeated hour from a clock that has no 
 
 test "each line becomes a span or is listed as left out" {
   sheet = Sheet.parse(export_of("2026-03-29", "01:00=1 02:00=0 03:00=2 12:00=3 13:00=4 12:00=3"))
-  shifted = shift(sheet, Convention { unit: :watts, timebase: :local, edge: :start }, berlin())
+  shifted = shifted_by(sheet, Convention { unit: :watts, timebase: :local, edge: :start }, berlin())
   expect shifted.spans.map(span => span.row.line) == [1, 3, 4, 5]
   expect shifted.left_out.map(row => row.line) == [2, 6]
 }
@@ -184,7 +185,7 @@ test "under any zone and clock, a night that the clocks went back is kept whole 
   to = min(from + Int((overlap?.to else 0) % 12) * hour / step, night.size)
   sheet = zeros_at(night[..to].list() + night[from..])
   convention = Convention { unit: :watt_hours, timebase, edge }
-  shifted = shift(sheet, convention, zone_at(chosen_zone)) catch _ { return }
+  shifted = shifted_by(sheet, convention, zone_at(chosen_zone)) catch _ { return }
   expect shifted.spans.size >= night.size
 }
 
@@ -194,7 +195,7 @@ test "exports that overlap on a night of a clock change, in universal time, coun
   pasted = night + night[each(0, 6) * hour / step..]
   sheet = zeros_at(if each(false, true) { pasted.sorted() } else { pasted })
   convention = Convention { unit: :watt_hours, timebase: :universal, edge: :start }
-  expect shift(sheet, convention, berlin()).spans.size == night.size
+  expect shifted_by(sheet, convention, berlin()).spans.size == night.size
 }
 
 test "an outage is a gap while the logger's interval is shorter than usual" {
@@ -202,7 +203,7 @@ test "an outage is a gap while the logger's interval is shorter than usual" {
   hourly = List.filled_by(30, at => 4 * hour + at * hour)
   sheet = zeros_at((times + hourly).map(minute => midnight("2026-07-01") + minute))
   convention = Convention { unit: :watts, timebase: :universal, edge: :start }
-  expect shift(sheet, convention, berlin()).spans[11].minutes == 5
+  expect shifted_by(sheet, convention, berlin()).spans[11].minutes == 5
 }
 
 // A logger writes 12 readings or more at one interval, is off for some, and then writes 12 more.
@@ -225,7 +226,7 @@ test "every reading lasts as long as its logger was set to, on either side of an
 
   sheet =
     zeros_at(truth.map(((start, minutes)) => if edge == :start { start } else { start + minutes }))
-  shifted = shift(sheet, Convention { unit: :watts, timebase: :universal, edge }, berlin())
+  shifted = shifted_by(sheet, Convention { unit: :watts, timebase: :universal, edge }, berlin())
   expect shifted.spans.map(span => (span.start, Int(span.minutes))) == truth
 }
 
