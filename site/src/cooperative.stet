@@ -4,11 +4,10 @@ import locale
 import page
 import storage
 import unicode
-import ./detect/suggest { Comparison }
-import ./detect/survey { Known }
+import ./chain
 import ./example
 import ./report
-import ./roof { Choices, Roof, Source }
+import ./roof { Choices, Source }
 import ./rules/alignment { Alignment }
 import ./rules/wall_clock { WallClock }
 
@@ -41,21 +40,13 @@ live ids = @sources.keys().sorted_by(id => (@sources.get(id)?.number else 0, id)
 live exports = @ids.filter_map(id => @sources.get(id)?.read(id))
 live choices_in_order = @exports.map(export => @choices.get(export.id) else Choices {})
 
-live are_totals = List.filled_by(@exports.size, at => {
-  @choices_in_order[at].unit?.is_total else @exports[at].sheet.keeps_rising
-})
-
-live comparison = Comparison(@exports.map(export => export.sheet), @zone, @are_totals)
-
-live suggestions =
-  @comparison.suggest(@choices_in_order.map(it => Known { timebase: it.timebase, edge: it.edge }))
+live are_totals = chain.are_totals(@exports, @choices_in_order)
+live comparison = chain.compare(@exports, @are_totals, @zone)
+live suggestions = chain.suggestions(@comparison, @choices_in_order)
+pub live roofs = chain.roofs(@exports, @suggestions, @choices_in_order, @zone)
 
 // Only an export that another version of the page saved can be among these.
 pub live unreadable = @ids.filter(id => not @exports.any(export => export.id == id))
-
-pub live roofs = List.filled_by(@exports.size, at => {
-  Roof(@exports[at], @suggestions[at], @choices_in_order[at], @zone)
-})
 
 // The roofs on the timeline, in the order that `aligned` has them.
 pub live placed = @roofs.filter(roof => not roof.is_held_back())

@@ -1,11 +1,9 @@
 // Compares the download, cell by cell, with a plain model that knows each minute's true energy.
-import csv
 import tzdata
 import zone { Zone }
-import ./detect/suggest
+import ./chain { download_of, roofs_of }
 import ./helpers { IntervalUnit, midnight }
-import ./report
-import ./roof { Choices, Roof, Source }
+import ./roof { Choices }
 import ./rules/convention { Edge, Timebase }
 import ./rules/wall_clock { WallClock }
 
@@ -86,13 +84,8 @@ fn Logger.text(self, is_neighbor: Bool) -> Text {
 
 fn Logger.download(self, limit: Int) -> List<List<Text>> {
   clock = WallClock.named(@place.zone_name) else panic("that's a zone")
-  exports = [false, true].filter_map(
-    is_neighbor => Source { number: 0, name: "", text: @text(is_neighbor) }.read("{is_neighbor}")
-  )
   choices = Choices { unit: @unit, timebase: @timebase, edge: @edge }
-  roofs =
-    exports.map(export => Roof(export, suggest.suggest([export.sheet], clock)[0], choices, clock))
-  csv.rows(report.write(roof.align(roofs, clock, limit), ["Ash", "Birch"], :commas), ',')[1..]
+  download_of(roofs_of([@text(false), @text(true)], clock, choices: choices), clock, limit)
 }
 
 // In milliwatt-hours, what the sun gave the roof in a quarter hour and what its logger saw of that.
@@ -133,7 +126,7 @@ fn compare(logger: Logger, limit: Int) {
     is_empty = truth.minutes_seen == 0 and estimated is none
     expect amount(row[6]) == if is_empty { none } else { some(truth.seen + (estimated else 0)) }
     expect amount(row[7]) == estimated and amount(row[13]) == estimated
-    expect (row[8] == "estimated from Birch") == (estimated is not none)
+    expect (row[8] == "estimated from B") == (estimated is not none)
     expect row[14].contains("estimated") == (estimated is not none)
     expect (row[8] == "empty") == is_empty
     expect (row[8] is "measured" | "spread") == (truth.minutes_seen == 15)
@@ -178,7 +171,7 @@ test "an outage is filled at the limit, and left empty under it" {
 
   for limit in [2, 3] {
     compare(logger, limit)
-    expect logger.download(limit).count(row => row[8] == "estimated from Birch")
+    expect logger.download(limit).count(row => row[8] == "estimated from B")
       == if limit == 3 { 3 } else { 0 }
   }
 }

@@ -15,6 +15,9 @@ pub fn midnight(date: Str) -> Int {
   (time.Date.read(date) else panic("that's a date")).day_number() * day_minutes
 }
 
+// A stamp as an export writes it, with no offset.
+pub fn plain_stamp(stamp: Int) -> Text { wording.universal(stamp).replace("Z", "") }
+
 // An export for one date, from readings such as "02:00=5 02:15=7".
 pub fn export_of(date: Str, readings: Str) -> Text {
   readings.words().list().map(word => "{date} {word.replace("=", ",")}").join("\n")

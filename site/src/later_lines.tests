@@ -1,10 +1,7 @@
 // These follow a roof whose later lines correct its earlier ones, from its text to the download.
-import csv
-import ./detect/suggest
+import ./chain { download_of, lone_roof, stop }
 import ./helpers { berlin, evenly, export_of }
-import ./report
-import ./roof { Choices, Roof, Source }
-import ./rules/clash { ClashKind }
+import ./roof { Choices, Roof }
 import ./rules/convention { Edge }
 import ./rules/roof_size { RoofSize }
 
@@ -21,22 +18,16 @@ fn roof_of(
   date: Str = "2026-07-01",
   size: RoofSize? = none,
 ) -> Roof {
-  source = Source { number: 0, name: "", text: "Time,Value\n{export_of(date, readings)}", size }
-  export = source.read("id") else panic("it can be read")
-  Roof(export, suggest.suggest([export.sheet], berlin())[0], choices, berlin())
+  lone_roof("Time,Value\n{export_of(date, readings)}", choices, size: size)
 }
 
 fn newest_first(readings: Str) -> Text { readings.words().list().reversed().join(" ") }
 
-fn stop(it: Roof) -> (ClashKind, Int)? {
-  if it.standing is :held_back(clash) { (clash.kind, clash.row.line) } else { none }
-}
-
 // The figures and statuses in each row of one kind, without the decimals of a whole number.
 fn download(roofs: [Roof], kind: Str, limit: Int = 8) -> List<List<Text>> {
-  names: List<Text> = ["A", "B"]
-  text = report.write(roof.align(roofs, berlin(), limit), names[..roofs.size], :commas)
-  csv.rows(text.replace(".000", ""), ',').filter(row => row[0] == kind).map(row => row[6..].list())
+  download_of(roofs, berlin(), limit)
+    .filter(row => row[0] == kind)
+    .map(row => row[6..].map(cell => cell.replace(".000", "")))
 }
 
 // The watt-hours in the roof's quarter hours, apart from those that are empty.
@@ -203,11 +194,8 @@ test "nor does it under a clock that has no room for it, or on the wrong night" 
 test "nor in an export that runs the other way, beside an overlap" {
   evening = List.filled_by(18, at => "2026-10-24 {12 + at / 4}:{(at % 4 * 15).zero_pad(2)},0\n")
   text = evening.join("") + export_of(autumn, "01:30=0 01:45=0 {newest_first(night)}")
-  export = Source { number: 0, name: "", text }.read("id") else panic("it can be read")
-  suggestion = suggest.suggest([export.sheet], berlin())[0]
-  expect stop(Roof(export, suggestion, Choices { ..checked, timebase: :winter }, berlin()))?.0
-    == :repeated_hour
-  expect measured(Roof(export, suggestion, checked, berlin())).ends_with("0 1 2 3 4 5 6 7 8 0 0")
+  expect stop(lone_roof(text, Choices { ..checked, timebase: :winter }))?.0 == :repeated_hour
+  expect measured(lone_roof(text, checked)).ends_with("0 1 2 3 4 5 6 7 8 0 0")
 }
 
 test "an export that runs the other way isn't taken for another zone's repeated hour" {

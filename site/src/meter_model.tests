@@ -1,10 +1,8 @@
 // Compares a running total's download with a plain model that goes minute by minute.
-import csv
 import zone
-import ./detect/suggest
+import ./chain { download_of, roofs_from }
 import ./helpers { berlin, midnight }
-import ./report
-import ./roof { Choices, Roof, Source }
+import ./roof { Choices }
 
 type Digit = Int where 0 <= it <= 9
 type Limit = Int where 0 <= it <= 12
@@ -83,15 +81,9 @@ fn download(meter: Meter, pattern: [Digit], limit: Int) -> List<List<Text>> {
     unit: if meter.is_in_kilowatt_hours { :total_kilowatt_hours } else { :total_watt_hours },
   }
 
-  roofs = [
-    (meter.text(), own),
-    (neighbor.join("\n"), Choices { unit: :watt_hours, edge: :start }),
-  ].map(((text, choices)) => {
-    export = Source { number: 0, name: "", text }.read("id") else panic("it can be read")
-    Roof(export, suggest.suggest([export.sheet], berlin())[0], choices, berlin())
-  })
-
-  csv.rows(report.write(roof.align(roofs, berlin(), limit), ["A", "B"], :commas), ',')[1..]
+  theirs = Choices { unit: :watt_hours, edge: :start }
+  roofs = roofs_from([(meter.text(), own), (neighbor.join("\n"), theirs)], berlin())
+  download_of(roofs, berlin(), limit)
 }
 
 // In watt-hours. `unplaced` is what had its last missing minute here.

@@ -1,25 +1,15 @@
 // These follow exports through every stage, from their text to the table.
+import ./chain { local_starts, lone_roof, roofs_of }
 import ./example { Plant, Sky }
 import ./explain
 import ./gap_list { GapList }
-import ./helpers { IntervalUnit, berlin, from_noon, midnight }
+import ./helpers { IntervalUnit, berlin, from_noon, midnight, plain_stamp }
 import ./plot { Stage }
 import ./reading/figure
 import ./report
 import ./rules/clash { Clash }
 import ./rules/ledger
 import ./wording
-
-fn roofs_of(
-  texts: [Text],
-  zone: WallClock,
-  choices: Choices = Choices {},
-  size: RoofSize? = none,
-) -> List<Roof> {
-  exports = texts.filter_map(text => Source { number: 0, name: "Roof", text, size }.read("id"))
-  suggestions = suggest.suggest(exports.map(export => export.sheet), zone)
-  List.filled_by(exports.size, at => Roof(exports[at], suggestions[at], choices, zone))
-}
 
 test "a year of the example comes out at what its texts add up to" {
   set_time_limit(120s)
@@ -73,7 +63,7 @@ fn Jumble.text(self, start: Int) -> Text {
   var text = "", stamp = start
   for (drift, figure) in @readings {
     stamp += Int(@step % 60) + 1 + (if drift % 4 == 0 { Int(drift) } else { 0 })
-    text.add("{wording.universal(stamp).replace("Z", "")},{sign * (figure / 1000)}\n")
+    text.add("{plain_stamp(stamp)},{sign * (figure / 1000)}\n")
   }
 
   text
@@ -172,8 +162,6 @@ test "a jumble that's pasted again with other values is held back, or adds up to
     == ledger.energy_in_export(roof.counted(), shifted, unit)
 }
 
-const local_starts = Choices { timebase: :local, edge: :start }
-
 // The table for roofs in Berlin, with gaps of up to two hours filled.
 fn table_of(texts: [Text]) -> Alignment {
   align(roofs_of(texts, berlin(), choices: local_starts), berlin(), 8)
@@ -211,9 +199,7 @@ test "a temperature isn't offered in place of a total power" {
 
 fn energies(values: Str) -> Text { "Time,Energy (Wh)\n" + from_noon(values) }
 
-fn five_kilowatts(text: Text) -> Roof {
-  roofs_of([text], berlin(), choices: local_starts, size: 5)[0]
-}
+fn five_kilowatts(text: Text) -> Roof { lone_roof(text, local_starts, size: 5) }
 
 test "twice a roof's size is kept, and any more is held back, whatever its sign" {
   expect not five_kilowatts(energies("2500|2500|2500|2500|2500")).is_held_back()
@@ -280,7 +266,7 @@ test "the figure that a roof is held back for reads as more than twice its size,
   microwatts = 2000 * (Int(milliwatts) + 1) + (Int(excess) + 1) * Int(10).pow(Int(scale % 7))
   text = "Time;Wh\n2026-07-01 12:00;0\n2026-07-01 13:00;{(F64(microwatts) / 1e6).to_fixed(6)}"
   choices = Choices { ..local_starts, unit: if is_total { :total_watt_hours } else { :watt_hours } }
-  message = complaint_about(roofs_of([text], berlin(), choices: choices, size: size)[0])
+  message = complaint_about(lone_roof(text, choices, size: size))
   written = message?.words().list()[4].replace(",", "") else panic("it's held back")
   shown = 1000 * Int(figure.parse(written, :point) else panic("that's a number"))
   expect shown > 2000 * (Int(milliwatts) + 1) and (shown - microwatts).abs() <= 51_000_000
@@ -291,9 +277,7 @@ fn in_watt_hours(readings: Str, date: Str = "2026-07-01") -> Text {
 }
 
 // What the roof's card says, if it's held back.
-fn complaint(text: Text) -> Text? {
-  complaint_about(roofs_of([text], berlin(), choices: local_starts)[0])
-}
+fn complaint(text: Text) -> Text? { complaint_about(lone_roof(text, local_starts)) }
 
 fn complaint_about(roof: Roof) -> Text? {
   if roof.standing is :held_back(clash) { explain.clash(clash, roof) } else { none }

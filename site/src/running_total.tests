@@ -1,12 +1,8 @@
 // These follow a meter's running total from its text to the download. It's roof A.
-import csv
-import ./detect/suggest
+import ./chain { download_of, local_starts, roofs_from }
 import ./helpers { berlin, export_of, from_noon }
-import ./report
-import ./roof { Choices, Roof, Source }
+import ./roof { Choices }
 import ./rules/convention { Unit }
-
-const names: List<Text> = ["A", "B", "C"]
 
 // Any other roof has energy in Wh, with start stamps.
 fn download(
@@ -15,19 +11,13 @@ fn download(
   unit: Unit = :total_watt_hours,
   neighbor: Text? = none,
 ) -> List<List<Text>> {
-  roofs = List.filled_by(texts.size, at => {
-    source = Source { number: at, name: names[at], text: "Time,Meter\n{texts[at]}" }
-    export = source.read(names[at]) else panic("it can be read")
-    choices = if at == 0 {
-      Choices { unit, timebase: :local, neighbor }
-    } else {
-      Choices { unit: :watt_hours, timebase: :local, edge: :start }
-    }
-
-    Roof(export, suggest.suggest([export.sheet], berlin())[0], choices, berlin())
-  })
-
-  csv.rows(report.write(roof.align(roofs, berlin(), limit), names[..texts.size], :commas), ',')[1..]
+  meter = Choices { unit, timebase: :local, neighbor }
+  other = Choices { ..local_starts, unit: :watt_hours }
+  pasted = List.filled_by(
+    texts.size,
+    at => ("Time,Meter\n{texts[at]}", if at == 0 { meter } else { other }),
+  )
+  download_of(roofs_from(pasted, berlin()), berlin(), limit)
 }
 
 // Some of a row's cells, without the decimals of a whole number.

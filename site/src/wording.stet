@@ -12,7 +12,6 @@ pub fn time(stamp: Int) -> Text { formatted("%H:%M", stamp) }
 pub fn date_and_time(stamp: Int) -> Text { formatted("%-d %b %Y, %H:%M", stamp) }
 pub fn universal(instant: Int) -> Text { formatted("%FT%H:%MZ", instant) }
 pub fn short_day(day: Int) -> Text { formatted("%-d %b", day * day_minutes) }
-pub fn weekday(day: Int) -> Text { formatted("%a", day * day_minutes) }
 pub fn day(number: Int) -> Text { formatted("%-d %b %Y", number * day_minutes) }
 pub fn long_day(day: Int) -> Text { formatted("%A %-d %B %Y", day * day_minutes) }
 

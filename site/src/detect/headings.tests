@@ -1,14 +1,13 @@
 // A heading that names a roof's clock, against what its daylight seems to say.
 import math { pi }
 import test_tabs { css }
+import ../chain { as_suggested, suggestions_for }
 import ../example { Plant, Sky }
-import ../helpers { berlin, midnight, shifted_by }
+import ../helpers { berlin, midnight, plain_stamp, shifted_by }
 import ../reading/sheet { Sheet }
 import ../rules/convention { Convention, Timebase }
 import ../rules/wall_clock { day_minutes, hour }
 import ../steps { downloaded, open_page, paste_roof }
-import ../wording
-import ./suggest
 
 // A clear day's output at an hour, from a sun that shines between two others.
 fn arc(hours: F64, from: F64, to: F64) -> F64 {
@@ -27,7 +26,7 @@ fn south(hours: F64) -> F64 {
 fn text_of(heading: Str, date: Str, days: Int, output: fn(F64) -> F64, step: Int = 15) -> Text {
   lines = List.filled_by(days * day_minutes / step, at => {
     energy = output(F64(at * step % day_minutes) / F64(hour))
-    "{wording.universal(midnight(date) + at * step).replace("Z", "")},{energy.to_fixed(0)}"
+    "{plain_stamp(midnight(date) + at * step)},{energy.to_fixed(0)}"
   })
 
   "{heading},Energy (Wh)\n{lines.join("\n")}"
@@ -42,16 +41,16 @@ test "a roof that faces east keeps its heading's clock beside one that faces sou
     sheet_of("Start (local)", "2026-07-01", 7, east),
     sheet_of("Start (local)", "2026-07-01", 7, south),
   ]
-  found = suggest.suggest(sheets, berlin())
+  found = suggestions_for(sheets, berlin())
   expect found.all(it => it.timebase.choice == :local)
-  spans = shifted_by(sheets[0], found[0].convention(), berlin()).spans
+  spans = shifted_by(sheets[0], as_suggested(found[0]), berlin()).spans
   expect spans.first_where(span => span.start == midnight("2026-07-02") + 9 * hour)?.energy
     == 1_136_000
 }
 
 test "a roof that's headed UTC+1 isn't in universal time" {
   sheet = sheet_of("Start (UTC+1)", "2026-10-20", 10, hours => 1000.0 * arc(hours, 6.0, 16.0))
-  expect suggest.suggest([sheet], berlin())[0].timebase.choice == :winter
+  expect suggestions_for([sheet], berlin())[0].timebase.choice == :winter
 }
 
 // Each heading, and the clocks that it leaves open.
@@ -98,7 +97,7 @@ test "away from a clock change, no roof is suggested a clock that its heading ru
   set_time_limit(120s)
   drawn = [some(roofs.0), roofs.1, roofs.2].filter_map(it => it)
   sheets = drawn.map(it => it.sheet(1 + more_days % 8, if is_hourly { 60 } else { 15 }))
-  for at, found in suggest.suggest(sheets, berlin()) {
+  for at, found in suggestions_for(sheets, berlin()) {
     expect drawn[at].open_clocks().has(found.timebase.choice)
   }
 }
@@ -118,13 +117,13 @@ test "a heading is called a guess just if the daylight disagrees with it" {
     ([south_roof(local, :local), south_roof(local, :winter)], [true, true]),
   ]
   for (sheets, guesses) in cases {
-    expect suggest.suggest(sheets, berlin()).map(it => it.timebase.is_guess) == guesses
+    expect suggestions_for(sheets, berlin()).map(it => it.timebase.is_guess) == guesses
   }
 }
 
 test "a heading that the curves disagree with makes nothing else wrong, unless that's a guess" {
   step = each(15, 30, 60)
-  for found in suggest.suggest(
+  for found in suggestions_for(
     [east, south].map(facing => sheet_of("Start (local)", "2026-07-01", 8, facing, step: step)),
     berlin(),
   ) {
@@ -133,11 +132,11 @@ test "a heading that the curves disagree with makes nothing else wrong, unless t
 
   for heading in ["Start (local)", "Time (local)"] {
     pair = [Timebase.local, :winter].map(kept => south_roof(heading, kept, step: step))
-    expect suggest.suggest(pair, berlin()).all(it => it.edge.choice == :start)
+    expect suggestions_for(pair, berlin()).all(it => it.edge.choice == :start)
   }
 
   sheets = ["Start (UTC)", "Start"].map(heading => south_roof(heading, :local, step: step))
-  found = suggest.suggest(sheets, berlin())[1].timebase
+  found = suggestions_for(sheets, berlin())[1].timebase
   expect found.choice == :local or found.is_guess
 }
 
@@ -153,7 +152,7 @@ test "written offsets and a clock change still overrule a heading" {
     plant = Plant { ..gym, heading: "{heading},Wh", convention, pattern, sleeps_at_night }
     sky = Sky(berlin(), example.first_day, example.day_count, 1)
     sheets = [plant, example.plants[2]].map(it => Sheet.parse(it.export(sky, berlin())))
-    expect suggest.suggest(sheets, berlin())[0].timebase.choice == timebase
+    expect suggestions_for(sheets, berlin())[0].timebase.choice == timebase
   }
 }
 

@@ -1,7 +1,7 @@
 // Suggests each roof's convention, from its own clues and from how its daylight fits the others'.
 import math
 import ../reading/sheet { Sheet }
-import ../rules/convention { Convention, Edge, Timebase, Unit }
+import ../rules/convention { Edge, Timebase, Unit }
 import ../rules/wall_clock { WallClock }
 import ./curve { Curve }
 import ./reason { Finding }
@@ -11,10 +11,6 @@ import ./units
 import ./verdict { Verdict }
 
 pub data Suggestion { unit: Finding<Unit>, timebase: Finding<Timebase>, edge: Finding<Edge> }
-
-pub fn Suggestion.convention(self) -> Convention {
-  Convention { unit: @unit.choice, timebase: @timebase.choice, edge: @edge.choice }
-}
 
 // What a perfect match between a roof and all of the others is worth, in a clue's points.
 const match_points = 20.0
@@ -35,12 +31,6 @@ pub fn Comparison.new(sheets: [Sheet], zone: WallClock, are_totals: [Bool]) -> C
   together =
     surveys.map(survey => survey.options.map(option => agreements(option, surveys, weight)))
   Comparison { are_totals, units: units.suggest(sheets, are_totals), surveys, together }
-}
-
-// The suggestions before the treasurer has chosen anything.
-pub fn suggest(sheets: [Sheet], zone: WallClock) -> List<Suggestion> {
-  Comparison(sheets, zone, sheets.map(sheet => sheet.keeps_rising))
-    .suggest(List.filled(sheets.size, Known {}))
 }
 
 // `chosen` has one for each roof. A suggestion takes every choice as true, apart from the one that

@@ -1,10 +1,12 @@
+import ../chain { as_suggested, suggestions_for }
 import ../example { Plant, Sky }
 import ../helpers { as_running_total, berlin, export_of, midnight }
+import ../rules/convention { Convention }
 import ../rules/wall_clock { day_minutes }
 
 fn suggested(plants: [Plant], date: Str, days: Int, seed: Int) -> List<Suggestion> {
   sky = Sky(berlin(), midnight(date) / day_minutes, days, seed)
-  suggest(plants.map(plant => Sheet.parse(plant.export(sky, berlin()))), berlin())
+  suggestions_for(plants.map(plant => Sheet.parse(plant.export(sky, berlin()))), berlin())
 }
 
 test "the example's conventions are found, in any weather and at either clock change" {
@@ -12,7 +14,7 @@ test "the example's conventions are found, in any weather and at either clock ch
   date = each("2026-10-20", "2026-03-24")
   for seed in 0..5 {
     found = suggested(example.plants, date, 10, seed)
-    expect found.map(it => it.convention()) == example.plants.map(plant => plant.convention)
+    expect found.map(as_suggested) == example.plants.map(plant => plant.convention)
     expect not found.any(it => it.timebase.is_guess or it.edge.is_guess or it.unit.is_guess)
   }
 }
@@ -41,7 +43,7 @@ test "in summer the curves alone find a roof's clock and edge, whichever way it 
   )
   known = Plant { ..example.plants[0], heading: "Start (local),Wh" }
   found = suggested([known, plant], "2026-07-01", 5, 3)[1]
-  expect found.convention() == plant.convention
+  expect as_suggested(found) == plant.convention
   expect found.timebase.reasons is [:curves(_, _)] and found.edge.reasons is [:curves(_, _)]
 }
 
@@ -62,8 +64,8 @@ test "roofs with no daylight or no days in common still get suggestions" {
     export_of("2026-01-05", "01:00=0 01:15=0"),
     export_of("2026-07-05", "12:00Z=5 12:15Z=6"),
   ].map(text => Sheet.parse(text))
-  expect suggest(sheets, berlin()).map(it => it.timebase.choice) == [:local, :universal]
-  expect suggest([], berlin()).is_empty()
+  expect suggestions_for(sheets, berlin()).map(it => it.timebase.choice) == [:local, :universal]
+  expect suggestions_for([], berlin()).is_empty()
 }
 
 test "two roofs that are an hour out together don't vouch for each other" {
@@ -90,7 +92,7 @@ test "a choice is never its own suggestion's reason, and confirming a guess chan
 
   confirmed = Known { timebase: before[0].timebase.choice, edge: before[0].edge.choice }
   after = comparison.suggest([confirmed, Known {}])
-  expect after.map(it => it.convention()) == before.map(it => it.convention())
+  expect after.map(as_suggested) == before.map(as_suggested)
   expect before[1].edge.is_guess and not after[1].edge.is_guess
 }
 
@@ -137,7 +139,7 @@ test "the curves find a running total's clock by its rises, whatever edge was on
   found = comparison.suggest([Known {}, Known {}])[1]
   expect found.unit.choice == :total_watt_hours
   expect found.timebase.choice == plant.convention.timebase and not found.timebase.is_guess
-  as_energy = suggest([sheets[0], Sheet.parse(plant.export(sky, berlin()))], berlin())[1]
+  as_energy = suggestions_for([sheets[0], Sheet.parse(plant.export(sky, berlin()))], berlin())[1]
   expect found.timebase.reasons is [:curves(percent, _)]
     and as_energy.timebase.reasons is [:curves(expected, _)]
     and percent == expected
@@ -154,7 +156,7 @@ test "a running total shows its clock at a clock change, as any roof does" {
   sky = Sky(berlin(), midnight(each("2026-10-20", "2026-03-24")) / day_minutes, 10, 1)
   text = plant.export(sky, berlin())
   [own, total] = [text, as_running_total(text)].map(
-    it => suggest([Sheet.parse(it)], berlin())[0].timebase
+    it => suggestions_for([Sheet.parse(it)], berlin())[0].timebase
   ) else panic("there are two")
   expect total.choice == plant.convention.timebase and total == own
 }

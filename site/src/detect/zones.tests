@@ -1,10 +1,10 @@
 // The suggestions around the world, and not only in the example's zone.
+import ../chain { as_suggested, suggestions_for }
 import ../example { Plant, Site, Sky }
 import ../helpers { midnight, shifted_by }
 import ../reading/sheet { Sheet }
 import ../rules/convention { Convention, Edge, Timebase }
 import ../rules/wall_clock { WallClock, day_minutes }
-import ./suggest
 
 // India and Nepal don't change their clocks, and borrow Europe's dates.
 table Town  | zone_name: Str        | latitude: F64 | longitude: F64 | forward: Str | back: Str {
@@ -59,10 +59,10 @@ test "the example's roofs are put at their true times, wherever they're moved to
   zone = town.zone()
   for sky in town.skies() {
     sheets = example.plants.map(plant => Sheet.parse(plant.export(sky, zone)))
-    for at, found in suggest.suggest(sheets, zone) {
+    for at, found in suggestions_for(sheets, zone) {
       truth = example.plants[at].convention
       expect found.unit.choice == truth.unit and found.edge.choice == truth.edge
-      expect times(sheets[at], found.convention(), zone)
+      expect times(sheets[at], as_suggested(found), zone)
         == (times(sheets[at], truth, zone) else panic("it's read by its own convention"))
     }
   }
@@ -80,7 +80,7 @@ test "a roof by itself is either read rightly, or told that it's a guess" {
         plant = lone_roof(timebase, edge, step, sleeps_at_night)
         for sky in skies {
           sheet = Sheet.parse(plant.export(sky, zone))
-          found = suggest.suggest([sheet], zone)[0]
+          found = suggestions_for([sheet], zone)[0]
           suggested = Convention { ..plant.convention, timebase: found.timebase.choice }
           expect found.timebase.is_guess
             or times(sheet, suggested, zone) == times(sheet, plant.convention, zone)
@@ -96,8 +96,8 @@ test "a local roof's clock change and whole days leave nothing to guess" {
   town = each(Town.all.filter(it => it is not :pune | :kathmandu))
   plant = lone_roof(:local, each(Edge.all), 15, false)
   for sky in town.skies()[..2] {
-    found = suggest.suggest([Sheet.parse(plant.export(sky, town.zone()))], town.zone())[0]
-    expect found.convention() == plant.convention
+    found = suggestions_for([Sheet.parse(plant.export(sky, town.zone()))], town.zone())[0]
+    expect as_suggested(found) == plant.convention
     expect not found.timebase.is_guess
     expect not found.edge.is_guess
   }
@@ -116,7 +116,7 @@ test "roofs that keep one clock are either read rightly, or told that it's a gue
     for sky in skies {
       sheets = plants.map(plant => Sheet.parse(plant.export(sky, zone)))
       for count in 2..=sheets.size {
-        for at, found in suggest.suggest(sheets[..count], zone) {
+        for at, found in suggestions_for(sheets[..count], zone) {
           suggested = Convention { ..plants[at].convention, timebase: found.timebase.choice }
           expect found.timebase.is_guess
             or times(sheets[at], suggested, zone) == times(sheets[at], plants[at].convention, zone)

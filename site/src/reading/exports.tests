@@ -3,7 +3,7 @@
 import zone
 import ../example { Sky }
 import ../explain
-import ../helpers { berlin, midnight }
+import ../helpers { berlin, midnight, plain_stamp }
 import ../rules/wall_clock { day_minutes, hour }
 import ../wording
 import ./figure { Mark }
@@ -23,8 +23,6 @@ fn afternoon(amounts: [u32]) -> List<Reading> {
   all = [250, 500].list() + amounts.map(amount => Int(amount) % 9_000_000)
   List.filled_by(min(all.size, 40), at => (midnight("2026-07-01") + 12 * hour + at * 15, all[at]))
 }
-
-fn plain_stamp(stamp: Int) -> Text { wording.universal(stamp).replace("Z", "") }
 
 table Separator | text: Str {
   tab           | "\t"

@@ -1,6 +1,5 @@
 // Compares the corrections with a plain model that knows when each line was really written.
-import ../helpers { midnight, shifted_by, staged }
-import ../wording
+import ../helpers { midnight, plain_stamp, shifted_by, staged }
 import ./clash { Clash }
 import ./convention { Convention, Edge, Timebase }
 import ./wall_clock { WallClock, hour }
@@ -64,7 +63,7 @@ fn written(pastes: [Paste], evening: Int, step: Int) -> List<Written> {
 
 fn sheet_of(lines: [Written], clock: WallClock) -> Sheet {
   texts = lines.map(it => {
-    stamp = wording.universal(clock.stamp_at(it.instant)).replace("Z", "")
+    stamp = plain_stamp(clock.stamp_at(it.instant))
     "{stamp};{it.value.map(value => "{value}") else ""}"
   })
 

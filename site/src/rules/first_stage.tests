@@ -1,5 +1,4 @@
-import ../helpers { berlin, export_of, midnight, shifted_by }
-import ../wording
+import ../helpers { berlin, export_of, midnight, plain_stamp, shifted_by }
 import ./convention { Edge, Timebase }
 import ./energy { watt_hour }
 import ./wall_clock { hour }
@@ -164,7 +163,7 @@ fn zone_at(position: u8) -> WallClock {
 }
 
 fn zeros_at(stamps: [Int]) -> Sheet {
-  Sheet.parse(stamps.map(stamp => "{wording.universal(stamp).replace("Z", "")},0").join("\n"))
+  Sheet.parse(stamps.map(stamp => "{plain_stamp(stamp)},0").join("\n"))
 }
 
 test "under any zone and clock, a night that the clocks went back is kept whole or held back" (

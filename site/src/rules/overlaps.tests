@@ -1,8 +1,7 @@
 // Pastes exports below one another, and expects that no time is counted twice and no gap is
 // refused.
-import ../helpers { IntervalUnit, berlin, midnight, shifted_by, staged }
+import ../helpers { IntervalUnit, berlin, midnight, plain_stamp, shifted_by, staged }
 import ../reading/sheet { Sheet }
-import ../wording
 import ./clash { Clash }
 import ./convention { Convention, Edge }
 import ./shift { Shifted }
@@ -18,7 +17,7 @@ table Interval | minutes: Int {
 // Each instant gets a line of 1 Wh, in Berlin's local time.
 fn shifted(instants: [Int], edge: Edge) -> Shifted {
   zone = berlin()
-  lines = instants.map(it => "{wording.universal(zone.stamp_at(it)).replace("Z", "")},1")
+  lines = instants.map(it => "{plain_stamp(zone.stamp_at(it))},1")
   shifted_by(
     Sheet.parse(lines.join("\n")),
     Convention { unit: :watt_hours, timebase: :local, edge },
@@ -95,7 +94,7 @@ fn has_repeats(minutes: [Int]) -> Bool { Set.of(minutes).size < minutes.size }
 
 // The lines that reach the table, from stamps and their values.
 fn lines_that_count(readings: [(Int, Int)], convention: Convention, corrects: Bool) -> List<Int> {
-  lines = readings.map(((stamp, value)) => "{wording.universal(stamp).replace("Z", "")},{value}")
+  lines = readings.map(((stamp, value)) => "{plain_stamp(stamp)},{value}")
   sheet = Sheet.parse(lines.join("\n"))
   staged(sheet, convention, berlin(), corrects: corrects).1.spans.map(span => span.row.line)
 }

@@ -1,6 +1,6 @@
 // What the page shows of a meter's running total, and of lines that are corrected.
 import test_tabs { BrowserTab, becomes_true, css }
-import ../helpers { evenly, export_of, from_noon, midnight }
+import ../helpers { evenly, export_of, from_noon, midnight, plain_stamp }
 import ../steps { add_roof, downloaded, open_page, paste_roof }
 import ../wording
 
@@ -112,7 +112,7 @@ test "the card counts a line that was left out of the skipped hour" {
 // Readings a quarter hour apart from the start of July, given as the number of quarter hours since.
 fn july(heading: Str, count: Int, reading: fn(Int) -> F64) -> Text {
   lines = List.filled_by(count, at => {
-    "{wording.universal(midnight("2026-07-01") + at * 15).replace("Z", "")},{reading(at)}"
+    "{plain_stamp(midnight("2026-07-01") + at * 15)},{reading(at)}"
   })
 
   "{heading}\n{lines.join("\n")}"
