@@ -73,3 +73,10 @@ pub fn staged(
 pub fn shifted_by(sheet: Sheet, convention: Convention, zone: WallClock) -> Shifted {
   staged(sheet, convention, zone).1
 }
+
+// Three quarter hours from noon in local time, of 100, 200 and 300.
+pub fn noon(heading: Str) -> Text {
+  "Start (local),{heading}\n" + export_of("2026-07-01", "12:00=100 12:15=200 12:30=300")
+}
+
+pub fn with_watts(values: Str) -> Text { "Start (local),Power (W)\n" + from_noon(values) }

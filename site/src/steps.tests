@@ -1,5 +1,5 @@
 // Steps that the page tests share.
-import test_tabs { BrowserTab, becomes_true, open_blank_tab }
+import test_tabs { BrowserTab, becomes_true, css, open_blank_tab }
 import ./helpers { export_of }
 
 // The page, once it has read what's saved, on a device that's set to Berlin's time.
@@ -45,3 +45,13 @@ pub fn downloaded(tab: BrowserTab) -> List<Text> {
   file = tab.downloads().last() else panic("there's a download")
   file.text().lines().map(line => line.replace("\"", ""))
 }
+
+// The rest are about the roof called A.
+pub fn add_meter(tab: BrowserTab, readings: Str, unit: Str = "Wh") {
+  add_roof(tab, "A", "Time (local),Meter\n{readings}")
+  tab.type("Unit of A", "Running total in {unit}")
+  tab.type("Clock of A", "Local time")
+}
+
+pub fn figures(tab: BrowserTab) -> List<Text> { tab.texts(css("article[aria-label=A] dd")) }
+pub fn has_tick(tab: BrowserTab) -> Bool { tab.count(css("article[aria-label=A] dd svg")) == 1 }

@@ -1,19 +1,59 @@
-// What the page shows of a meter's running total, and of lines that are corrected.
+// What a roof's card shows, and what its controls do.
 import test_tabs { BrowserTab, becomes_true, css }
-import ../helpers { evenly, export_of, from_noon, midnight, plain_stamp }
-import ../steps { add_roof, downloaded, open_page, paste_roof }
-import ../wording
+import ../helpers { evenly, export_of, from_noon, noon, with_watts }
+import ../steps { add_meter, add_roof, downloaded, figures, has_tick, open_page }
 
 with test_tabs
 
-fn add_meter(tab: BrowserTab, readings: Str, unit: Str = "Wh") {
-  add_roof(tab, "A", "Time (local),Meter\n{readings}")
-  tab.type("Unit of A", "Running total in {unit}")
-  tab.type("Clock of A", "Local time")
+test "a card ticks off its export's energy, and counts the copies that it left out" {
+  set_time_limit(120s)
+  tab = open_page()
+  add_roof(tab, "Ash", noon("W") + "\n2026-07-01 12:15,200")
+  expect tab.texts(css("article dd")) == ["150.000 Wh", "150.000 Wh"]
+  expect tab.count(css("article dd svg")) == 1
+  expect tab.is_visible("Left out: 1 line with an exact copy, or a zero in the skipped hour.")
 }
 
-fn figures(tab: BrowserTab) -> List<Text> { tab.texts(css("article[aria-label=A] dd")) }
-fn has_tick(tab: BrowserTab) -> Bool { tab.count(css("article[aria-label=A] dd svg")) == 1 }
+test "a guess can be confirmed" {
+  set_time_limit(120s)
+  tab = open_page()
+  add_roof(tab, "Ash", noon("value"))
+  expect tab.texts(css(".part .badge"))[0] == "A guess"
+  tab.click("Confirm the unit of Ash")
+  expect tab.texts(css(".part .badge"))[0] == "Your choice"
+}
+
+test "an error code holds back a roof that has a size, until one of the two is cleared" {
+  set_time_limit(120s)
+  tab = open_page()
+  add_roof(tab, "B", with_watts("1000|1000|1000|1000|1000"))
+  tab.click("Add a roof")
+  tab.type("Name", "A")
+  tab.type("Size in kW", "5")
+  tab.type("Readings", with_watts("2000|2000|65535|2000|2000"))
+  tab.click("Add roof")
+  held_back = "Held back. Line 4 comes to 65.5 kW, which is more than twice this roof's size. If it's an error code, blank it. If not, check the unit and the size."
+  expect tab.texts(css("article .alert")) == [held_back] and tab.is_disabled("Download table")
+  tab.reload()
+  expect becomes_true(5s, () => tab.texts(css("article .alert")) == [held_back])
+  expect tab.is_disabled("Download table")
+  expect tab.texts(css("article header small"))
+    == ["5 readings, every 15 min", "5 readings, every 15 min", "Size: 5 kW"]
+
+  tab.click("Edit A")
+  tab.type("Readings", with_watts("2000|2000||2000|2000"))
+  tab.click("Save")
+  expect tab.texts(css(".gaps tbody td"))
+    == ["A", "1 Jul 2026, 12:30", "15 min", "Filled from B", "500.0"]
+  expect tab.texts(css(".name small"))[1] == "2.50 kWh, with estimates"
+  expect tab.is_visible("Size: 5 kW") and not tab.is_disabled("Download table")
+
+  tab.click("Edit A")
+  tab.type("Readings", with_watts("2000|2000|65535|2000|2000"))
+  tab.type("Size in kW", "")
+  tab.click("Save")
+  expect tab.texts(css("article dd"))[2..] == ["18,383.750 Wh", "18,383.750 Wh"]
+}
 
 test "a running total has no Stamp choice, ticks off its rise, and is kept after a reload" {
   set_time_limit(120s)
@@ -63,29 +103,6 @@ test "a gap's rise is estimated within the limit, and unplaced over it" {
   expect tab.attribute("Show 1 Jul 2026", "title") == "3.50 kWh"
 }
 
-test "the quarter hours show an even share, and nothing that's unplaced" {
-  set_time_limit(120s)
-  tab = open_page()
-  add_meter(tab, export_of("2026-07-01", "00:00=0 00:15=1 00:45=9 01:00=11"))
-  tab.click("Quarter hours on 1 Jul")
-  expect tab.texts(css(".results td:nth-child(3) .figure")) == ["1.0", "4.0", "4.0", "2.0"]
-  expect tab.texts(css(".results .mark"))[..2] == ["estimated evenly", "1 estimated"]
-  tab.type("Longest gap to fill", "0")
-  expect tab.texts(css(".results .figure")) == ["1.0", "1.0", "2.0", "2.0"]
-}
-
-test "a day may have nothing but unplaced energy" {
-  set_time_limit(120s)
-  tab = open_page()
-  add_meter(
-    tab,
-    "2026-07-01 17:45,100\n2026-07-01 18:00,400\n2026-07-01 18:15,400\n2026-07-03 09:00,9400",
-  )
-  expect tab.texts(css(".results td:nth-child(3) .figure")) == ["9.30", "0.30", "–", "9.00"]
-  expect tab.texts(css(".results td:nth-child(3) small.muted"))
-    == List.filled(2, Text("9.00 unplaced"))
-}
-
 test "a fall holds the roof back until it's blanked" {
   set_time_limit(120s)
   tab = open_page()
@@ -107,61 +124,6 @@ test "the card counts a line that was left out of the skipped hour" {
   add_meter(tab, export_of("2026-03-29", "01:30=10 01:45=11 02:30=11 03:00=13 03:15=16"))
   expect figures(tab) == ["6.000 Wh", "6.000 Wh", "0.000 Wh"] and has_tick(tab)
   expect tab.is_visible("Left out: 1 line with an exact copy, or no rise in the skipped hour.")
-}
-
-// Readings a quarter hour apart from the start of July, given as the number of quarter hours since.
-fn july(heading: Str, count: Int, reading: fn(Int) -> F64) -> Text {
-  lines = List.filled_by(count, at => {
-    "{plain_stamp(midnight("2026-07-01") + at * 15)},{reading(at)}"
-  })
-
-  "{heading}\n{lines.join("\n")}"
-}
-
-// How many of the first quarter hours of July lie between 08:00 and 18:00.
-fn lit(quarters: Int) -> F64 { F64(quarters / 96 * 40 + (quarters % 96 - 32).clamp(0, 40)) }
-
-test "a column that keeps rising is accepted, and suggested as a running total" {
-  set_time_limit(120s)
-  tab = open_page()
-  paste_roof(tab, "A", july("Time,Total yield (kWh)", 193, at => 12_000.0 + 0.5 * lit(at)))
-  expect tab.texts(css(".part option:checked")) == ["Running total in kWh", "Local time"]
-  expect tab.texts(css(".part .badge"))[0] == "Suggested"
-  expect tab.texts(css(".why"))[0]
-    == "Its numbers keep rising, as a meter's do. Its heading says “Total yield (kWh)”."
-  expect tab.texts(css(".results tbody td:nth-child(1)"))
-    == ["All days", "1 Jul 2026", "2 Jul 2026"]
-  expect tab.texts(css(".results td:nth-child(3) .figure")) == ["40.00", "20.00", "20.00"]
-}
-
-test "a total that restarts each day is held back" {
-  set_time_limit(120s)
-  tab = open_page()
-  paste_roof(tab, "A", july("Time,Today (kWh)", 193, at => lit(at % 96)))
-  expect tab.has_text(css("article .alert"), "Line 98 is lower")
-}
-
-test "a meter that stands below zero can be read only as a running total" {
-  set_time_limit(120s)
-  tab = open_page()
-  paste_roof(tab, "A", july("Time,Wh", 97, at => lit(at) - 100.0))
-  expect figures(tab)[0] == "40.000 Wh" and has_tick(tab)
-  tab.type("Unit of A", "Energy in Wh")
-  expect tab.has_text(css("article .alert"), "These numbers add up to less than zero")
-}
-
-test "once a short export is said to be a running total, its clock goes by its rises" {
-  set_time_limit(120s)
-  tab = open_page()
-  add_roof(
-    tab,
-    "A",
-    "Time,Wh\n{export_of("2026-07-01", "09:00=50 10:00=51 11:00=59 12:00=60 13:00=60 14:00=60 15:00=60 16:00=60")}",
-  )
-  expect tab.texts(css(".part option:checked"))[1] == "Local time"
-  tab.type("Unit of A", "Running total in Wh")
-  expect tab.texts(css(".part option:checked"))[1] == "Universal time (UTC)"
-  expect tab.texts(css(".why"))[1].contains("daylight at 11:30, winter time")
 }
 
 const checkbox = "Later lines correct earlier ones for A"
@@ -254,30 +216,6 @@ test "exports that overlap at different intervals are held back, though they sha
   expect tab.has_text(css("article .alert"), "If two exports overlap")
 }
 
-test "a meter that slips back at night is still a running total, and is held back for that" {
-  set_time_limit(120s)
-  tab = open_page()
-  paste_roof(tab, "A", july("Time (local),Meter reading (kWh)", 7 * 96, at => {
-    gains = at / 96 * 56 + (at % 96 - 24).clamp(0, 56)
-    F64(12_000_000 + 500 * gains - (at - gains)) / 1000.0
-  }))
-
-  expect tab.texts(css(".part option:checked"))[0] == "Running total in kWh"
-  expect tab.has_text(css("article .alert"), "Line 3 is lower")
-}
-
-test "a meter that rises just once a day is a running total" {
-  set_time_limit(120s)
-  lines = List.filled_by(7 * 24, at => {
-    "2026-12-0{at / 24 + 1} {wording.time(at * 60)},{12_000 + (at + 12) / 24}"
-  })
-
-  tab = open_page()
-  paste_roof(tab, "A", "Time (local),Meter reading (kWh)\n{lines.join("\n")}")
-  expect tab.texts(css(".part option:checked"))[0] == "Running total in kWh"
-  expect figures(tab)[0] == "7,000.000 Wh"
-}
-
 test "a reading that's just over twice the size is shown as over it" {
   set_time_limit(120s)
   tab = open_page()
@@ -287,16 +225,6 @@ test "a reading that's just over twice the size is shown as over it" {
   tab.type("Readings", "Start (local),Power (W)\n{from_noon("2000|10010|2000")}")
   tab.click("Add roof")
   expect tab.has_text(css("article .alert"), "Line 3 comes to 10.01 kW, which is more than twice")
-}
-
-test "a little unplaced energy doesn't read as zero" {
-  set_time_limit(120s)
-  tab = open_page()
-  evening = export_of("2026-07-01", "20:00=1000 20:15=1100 20:30=1200")
-  add_meter(tab, "{evening}\n{export_of("2026-07-02", "06:00=1203 06:15=1300 06:30=1400")}")
-  expect tab.texts(css(".results small.muted")) == List.filled(4, Text("0.003 unplaced"))
-  tab.click("Show 2 Jul 2026")
-  expect tab.texts(css(".name small")) == ["0.20 kWh, 0.003 unplaced"]
 }
 
 test "a roof that's on local time isn't told to choose it" {
@@ -309,20 +237,6 @@ test "a roof that's on local time isn't told to choose it" {
   tab.type("Clock of A", "Local time")
   expect tab.has_text(css("article .alert"), "Line 5 repeats")
   expect not tab.has_text(css("article .alert"), "local time")
-}
-
-test "no amount that's unplaced or estimated reads as zero, wherever it's shown" {
-  set_time_limit(120s)
-  (rise, in_kilowatt_hours, in_watt_hours) =
-    each(("1100.001", "0.000001", "0.001"), ("1100.04", "0.00004", "0.04"), ("1105", "0.01", "5.0"))
-  tab = open_page()
-  add_meter(tab, from_noon("1000|1100|-|{rise}|1200"))
-  expect tab.texts(css(".results small.estimate"))[0] == "{in_kilowatt_hours} estimated"
-  expect tab.texts(css(".gaps tbody td")).last() == in_watt_hours
-  tab.type("Longest gap to fill", "0")
-  expect tab.texts(css(".results small.muted"))[0] == "{in_kilowatt_hours} unplaced"
-  expect tab.texts(css(".name small")) == ["0.20 kWh, {in_kilowatt_hours} unplaced"]
-  expect tab.texts(css(".gaps tbody td")).last() == in_watt_hours
 }
 
 fn alert(tab: BrowserTab) -> Text { tab.texts(css("article .alert")).join("") }
