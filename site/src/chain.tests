@@ -1,14 +1,17 @@
 // The tests' one way from texts to the download, by the page's own steps.
 import csv
 import test_tabs
+import ./explain
 import ./helpers { berlin, from_noon }
 import ./reading/sheet { Sheet }
 import ./report
 import ./roof { Source }
+import ./rules/alignment { Alignment }
 import ./rules/clash { ClashKind }
 import ./rules/convention { Convention }
 import ./rules/roof_size { RoofSize }
 import ./steps { add_roof, downloaded, open_page }
+import ./wording
 
 // Roofs get these names in turn, and a roof's id is its name.
 pub const names: List<Text> = ["A", "B", "C", "D"]
@@ -70,6 +73,28 @@ pub fn stop(it: Roof) -> (ClashKind, Int)? {
 pub fn download_of(placed: [Roof], zone: WallClock, limit: Int) -> List<List<Text>> {
   text = report.write(roof.align(placed, zone, limit), names[..placed.size], :commas)
   csv.rows(text, ',')[1..]
+}
+
+// The table for roofs in Berlin, with gaps of up to two hours filled.
+pub fn table_of(texts: [Text]) -> Alignment {
+  roof.align(roofs_of(texts, berlin(), choices: local_starts), berlin(), 8)
+}
+
+// The first roof's quarter hours from noon on one of the table's days, in watt-hours.
+pub fn afternoon(aligned: Alignment, count: Int, day: Int = 0) -> List<Text> {
+  noon = aligned.timeline.days[day].from + 48
+  aligned.roofs[0].entries[noon..noon + count].map(
+    entry => "{wording.exact_watt_hours(entry.energy()).replace(".000", "")} {entry.mark.name}"
+  )
+}
+
+pub fn first_day_total(aligned: Alignment) -> Text {
+  wording.full_watt_hours(aligned.roofs[0].totals[0].energy())
+}
+
+// What the roof's card says, if it's held back.
+pub fn complaint_about(it: Roof) -> Text? {
+  if it.standing is :held_back(clash) { explain.clash(clash, it) } else { none }
 }
 
 test "the page's download is the one that these steps give, choices and all" with test_tabs {

@@ -80,3 +80,5 @@ pub fn noon(heading: Str) -> Text {
 }
 
 pub fn with_watts(values: Str) -> Text { "Start (local),Power (W)\n" + from_noon(values) }
+
+pub fn with_energies(values: Str) -> Text { "Time,Energy (Wh)\n" + from_noon(values) }

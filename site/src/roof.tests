@@ -1,13 +1,10 @@
 // These follow exports through every stage, from their text to the table.
-import ./chain { local_starts, lone_roof, roofs_of }
+import ./chain { afternoon, first_day_total, roofs_of, table_of }
 import ./example { Plant, Sky }
-import ./explain
 import ./gap_list { GapList }
 import ./helpers { IntervalUnit, berlin, from_noon, midnight, plain_stamp }
 import ./plot { Stage }
-import ./reading/figure
 import ./report
-import ./rules/clash { Clash }
 import ./rules/ledger
 import ./wording
 
@@ -31,18 +28,6 @@ fn last_number(line: Str, plant: Plant) -> Int {
   cell =
     line.cut_last(plant.pattern[plant.pattern.size - 1]).1 else panic("each line has two cells")
   cell.replace(".", "").replace(",", "").to_int() else panic("that's a number")
-}
-
-test "an estimate is near what the roof would have measured" {
-  sky = Sky(berlin(), example.first_day, example.day_count, 1)
-  totals = [example.plants, example.plants.map(plant => Plant { ..plant, outages: [] })].map(
-    plants => {
-      roofs = roofs_of(plants.map(plant => plant.export(sky, berlin())), berlin())
-      align(roofs, berlin(), 8).total([0, 1], 0, 964)
-    }
-  )
-  truth = totals[1].measured - totals[0].measured
-  expect truth > 0 and (totals[0].estimated - truth).abs() * 10 < truth
 }
 
 type Night = autumn | spring | midnight_change | half_hour_change
@@ -162,23 +147,6 @@ test "a jumble that's pasted again with other values is held back, or adds up to
     == ledger.energy_in_export(roof.counted(), shifted, unit)
 }
 
-// The table for roofs in Berlin, with gaps of up to two hours filled.
-fn table_of(texts: [Text]) -> Alignment {
-  align(roofs_of(texts, berlin(), choices: local_starts), berlin(), 8)
-}
-
-// The first roof's quarter hours from noon on one of the table's days, in watt-hours.
-fn afternoon(aligned: Alignment, count: Int, day: Int = 0) -> List<Text> {
-  noon = aligned.timeline.days[day].from + 48
-  aligned.roofs[0].entries[noon..noon + count].map(
-    entry => "{wording.exact_watt_hours(entry.energy()).replace(".000", "")} {entry.mark.name}"
-  )
-}
-
-fn first_day_total(aligned: Alignment) -> Text {
-  wording.full_watt_hours(aligned.roofs[0].totals[0].energy())
-}
-
 fn powers(values: Str) -> Text { "Time;Power (W)\n" + from_noon(values, separator: ";") }
 
 test "a space or an apostrophe may separate thousands" {
@@ -197,159 +165,9 @@ test "a temperature isn't offered in place of a total power" {
   expect first_day_total(table_of([text])) == "2,100.000"
 }
 
-fn energies(values: Str) -> Text { "Time,Energy (Wh)\n" + from_noon(values) }
-
-fn five_kilowatts(text: Text) -> Roof { lone_roof(text, local_starts, size: 5) }
-
-test "twice a roof's size is kept, and any more is held back, whatever its sign" {
-  expect not five_kilowatts(energies("2500|2500|2500|2500|2500")).is_held_back()
-  expect five_kilowatts(energies("2500|2500|{each("2501", "-2501", "2500.000001")}|2500|2500"))
-    .is_held_back()
-}
-
-test "the first line that's over the size is named, though a later one is over 100 MWh" {
-  expect five_kilowatts(energies("2500|3000|999999999|2500")).standing
-    is :held_back(Clash { kind: :over_size(12_000), row: sheet.Row { line: 3, .. } })
-}
-
-test "a size changes no suggestion" {
-  texts = example.sources().values().map(source => source.text)
-  expect roofs_of(texts, berlin(), size: 0.5).map(roof => roof.suggestion)
-    == roofs_of(texts, berlin()).map(roof => roof.suggestion)
-}
-
-// A reading's average power, as a percentage of the roof's size.
-type Percent = Int where -250 <= it <= 250
-
-test "a roof is held back just if a reading is over twice its size, in any unit and at any interval" (
-  percents: List<Percent>,
-  tenths: u8,
-  unit: IntervalUnit,
-  edge: Edge,
-  interval: u8,
-  is_newest_first: Bool,
-) {
-  (size_watts, minutes) = (100 * (Int(tenths) + 1), [3, 6, 15, 30, 60][interval % 5])
-
-  // After each drawn reading comes one at the very limit, so the sum is never negative.
-  drawn = percents[..min(percents.size, 8)].flat_map(it => [Int(it), 200, 200].list())
-  watts = ([200, 0].list() + drawn).map(percent => size_watts * percent / 100)
-  var lines = List.filled_by(watts.size, at => {
-    amount = F64(watts[at]) * (if unit.is_power { 1.0 } else { F64(minutes) / 60.0 })
-      / (if unit is :kilowatts | :kilowatt_hours { 1000.0 } else { 1.0 })
-    "{wording.universal(midnight("2026-07-01") + at * minutes)};{amount.to_fixed(6)}"
-  })
-
-  if is_newest_first { lines.reverse() }
-  size = roof_size.parse((F64(size_watts) / 1000.0).to_fixed(1))
-  roofs = roofs_of([lines.join("\n")], berlin(), choices: Choices { unit, edge }, size: size)
-  expect roofs[0].is_held_back() == watts.any(it => it.abs() > 2 * size_watts)
-  if roofs[0].standing is :held_back(clash) {
-    in_lines = if is_newest_first { watts.reversed() } else { watts }
-    first = in_lines.find_where(it => it.abs() > 2 * size_watts) else panic("one is over")
-    expect clash.row.line == first + 1 and clash.kind == :over_size(in_lines[first])
-    return
-  }
-
-  for entry in align(roofs, berlin(), 8).roofs[0].entries {
-    expect entry.energy().abs() * 4 <= 2 * size_watts * 1000
-  }
-}
-
-test "the figure that a roof is held back for reads as more than twice its size, and is near the truth" (
-  milliwatts: u32,
-  excess: u16,
-  scale: u8,
-  is_total: Bool,
-) {
-  size = roof_size.RoofSize.of(roof_size.Kilowatts.units(Int(milliwatts) + 1))
-  microwatts = 2000 * (Int(milliwatts) + 1) + (Int(excess) + 1) * Int(10).pow(Int(scale % 7))
-  text = "Time;Wh\n2026-07-01 12:00;0\n2026-07-01 13:00;{(F64(microwatts) / 1e6).to_fixed(6)}"
-  choices = Choices { ..local_starts, unit: if is_total { :total_watt_hours } else { :watt_hours } }
-  message = complaint_about(lone_roof(text, choices, size: size))
-  written = message?.words().list()[4].replace(",", "") else panic("it's held back")
-  shown = 1000 * Int(figure.parse(written, :point) else panic("that's a number"))
-  expect shown > 2000 * (Int(milliwatts) + 1) and (shown - microwatts).abs() <= 51_000_000
-}
-
-fn in_watt_hours(readings: Str, date: Str = "2026-07-01") -> Text {
-  "Time,Energy (Wh)\n" + helpers.export_of(date, readings)
-}
-
-// What the roof's card says, if it's held back.
-fn complaint(text: Text) -> Text? { complaint_about(lone_roof(text, local_starts)) }
-
-fn complaint_about(roof: Roof) -> Text? {
-  if roof.standing is :held_back(clash) { explain.clash(clash, roof) } else { none }
-}
-
-test "two exports that overlap with different stamps are held back" {
-  text =
-    in_watt_hours("12:00=500 12:15=500 12:30=500 12:45=500 12:05=500 12:20=500 12:35=500 12:50=500")
-  expect complaint(text)
-    == "Line 6 has 1 Jul 2026, 12:05, a time that the lines above already cover, and so does the next. If two exports overlap, delete one's part of the overlap. If they're from two inverters, add them as two roofs. If the clocks went back then, check the clock and the time zone."
-}
-
-test "lines below may fill a real gap" {
-  aligned = table_of([in_watt_hours("12:00=500 12:15=500 13:00=500 13:15=500 12:30=500 12:45=500")])
-  expect afternoon(aligned, 6) == List.filled(6, "500 measured")
-  expect first_day_total(aligned) == "3,000.000"
-}
-
-test "the repeated hour's second pass may have other stamps than its first" {
-  first = List.filled_by(8, at => "{wording.time(60 + at * 15)}=1")
-  second = List.filled_by(8, at => "{wording.time(121 + at * 15)}=2")
-  aligned = table_of([in_watt_hours((first + second).join(" "), date: "2026-10-25")])
-  expect first_day_total(aligned) == "24.000" and aligned.timeline.days[0].size() == 100
-}
-
-test "an overlap is found below a coarser export, or one with the newest first" {
-  for (readings, line) in [
-    ("12:00=4 13:00=4 14:00=4 12:05=1 12:20=1 12:35=1 12:50=1 13:05=1", 5),
-    ("12:45=1 12:30=1 12:15=1 12:00=1 12:20=1 12:05=1", 6),
-    ("12:00=1 12:15=1 12:30=1 12:04=1 12:02=1 12:00=1", 5),
-    ("12:00=1 12:15=1 13:00=1 13:15=1 12:30=1 12:45=1 12:20=1 12:35=1", 8),
-  ] {
-    expect complaint(in_watt_hours(readings))?.starts_with("Line {line} has") == true
-  }
-}
-
-test "one line between two others isn't an overlap" {
-  expect complaint(in_watt_hours("12:00=1 12:15=1 12:30=1 12:45=1 12:05=1 12:15=1 12:20=1")) is none
-}
-
-test "a neighbor's zeros don't fill a gap that has sun on both sides" {
-  neighbor = energies("250|250|0|0|250|250")
-  aligned = table_of([energies("500|500|-|-|500|500"), neighbor])
-  expect afternoon(aligned, 4)[2..] == ["0 empty", "0 empty"]
-  expect GapList(aligned, ["A", "B"]).rows.map(row => row.outcome)
-    == ["Empty: no neighbor to go by"]
-
-  // 25 is just 5% of the best quarter hour.
-  dim = table_of([energies(each("500|25|-|-|500|500", "500|500|-|-|25|500")), neighbor])
-  expect afternoon(dim, 4)[2..] == ["0 estimated", "0 estimated"]
-  expect GapList(dim, ["A", "B"]).rows.map(row => row.outcome) == ["Filled from B"]
-}
-
 test "output that's written as negative is refused, but a standby's draw is kept" {
   expect Sheet.parse(powers("-2000|-2000|-2000|-2000")) fails :negative_output
   expect first_day_total(table_of([powers("-2|-2|2000|-2")])) == "498.500"
-}
-
-test "an estimate is scaled by the hour on either side, before the day" {
-  aligned = table_of([
-    energies("900|900|200|200|200|200|-|200|200|200|200"),
-    energies(List.filled(11, "100").join("|")),
-  ])
-  expect afternoon(aligned, 7)[6] == "200 estimated"
-}
-
-test "an estimate is scaled by the week, if the day was too dark" {
-  aligned = table_of([
-    energies("600|600|600") + from_noon("0|-|0", date: "2026-07-04"),
-    energies("200|200|200") + from_noon("0|100|0", date: "2026-07-04"),
-  ])
-  expect afternoon(aligned, 2, day: 3)[1] == "300 estimated"
 }
 
 test "an outage isn't counted as measured because steady runs further off were coarser" {

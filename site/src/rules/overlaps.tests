@@ -1,10 +1,12 @@
 // Pastes exports below one another, and expects that no time is counted twice and no gap is
 // refused.
-import ../helpers { IntervalUnit, berlin, midnight, plain_stamp, shifted_by, staged }
+import ../chain { afternoon, complaint_about, first_day_total, local_starts, lone_roof, table_of }
+import ../helpers { IntervalUnit, berlin, export_of, midnight, plain_stamp, shifted_by, staged }
 import ../reading/sheet { Sheet }
 import ./clash { Clash }
 import ./convention { Convention, Edge }
 import ./shift { Shifted }
+import ../wording
 
 table Interval | minutes: Int {
   two          | 2
@@ -188,4 +190,45 @@ test "days may be pasted in any order, each with its own interval" (days: List<(
   }
 
   expect shifted(pasted, :start).spans.size == pasted.size
+}
+
+fn in_watt_hours(readings: Str, date: Str = "2026-07-01") -> Text {
+  "Time,Energy (Wh)\n" + export_of(date, readings)
+}
+
+fn complaint(text: Text) -> Text? { complaint_about(lone_roof(text, local_starts)) }
+
+test "two exports that overlap with different stamps are held back" {
+  text =
+    in_watt_hours("12:00=500 12:15=500 12:30=500 12:45=500 12:05=500 12:20=500 12:35=500 12:50=500")
+  expect complaint(text)
+    == "Line 6 has 1 Jul 2026, 12:05, a time that the lines above already cover, and so does the next. If two exports overlap, delete one's part of the overlap. If they're from two inverters, add them as two roofs. If the clocks went back then, check the clock and the time zone."
+}
+
+test "lines below may fill a real gap" {
+  aligned = table_of([in_watt_hours("12:00=500 12:15=500 13:00=500 13:15=500 12:30=500 12:45=500")])
+  expect afternoon(aligned, 6) == List.filled(6, "500 measured")
+  expect first_day_total(aligned) == "3,000.000"
+}
+
+test "the repeated hour's second pass may have other stamps than its first" {
+  first = List.filled_by(8, at => "{wording.time(60 + at * 15)}=1")
+  second = List.filled_by(8, at => "{wording.time(121 + at * 15)}=2")
+  aligned = table_of([in_watt_hours((first + second).join(" "), date: "2026-10-25")])
+  expect first_day_total(aligned) == "24.000" and aligned.timeline.days[0].size() == 100
+}
+
+test "an overlap is found below a coarser export, or one with the newest first" {
+  for (readings, line) in [
+    ("12:00=4 13:00=4 14:00=4 12:05=1 12:20=1 12:35=1 12:50=1 13:05=1", 5),
+    ("12:45=1 12:30=1 12:15=1 12:00=1 12:20=1 12:05=1", 6),
+    ("12:00=1 12:15=1 12:30=1 12:04=1 12:02=1 12:00=1", 5),
+    ("12:00=1 12:15=1 13:00=1 13:15=1 12:30=1 12:45=1 12:20=1 12:35=1", 8),
+  ] {
+    expect complaint(in_watt_hours(readings))?.starts_with("Line {line} has") == true
+  }
+}
+
+test "one line between two others isn't an overlap" {
+  expect complaint(in_watt_hours("12:00=1 12:15=1 12:30=1 12:45=1 12:05=1 12:15=1 12:20=1")) is none
 }
