@@ -1,5 +1,5 @@
 // What one export says about its own clock and edge, before it's compared with any other.
-import ../reading/heading { mentions, stated_clock }
+import ../reading/heading { mentions }
 import ../reading/sheet { Row, Sheet }
 import ../rules/convention { Edge, Timebase }
 import ../rules/wall_clock { Change, WallClock, day_minutes, hour }
@@ -10,25 +10,25 @@ import ./reason { Reason }
 // Evidence for some choices over the rest. One point is about what it takes to overturn a habit.
 pub data Clue<T> { choices: List<T>, points: F64, reason: Reason }
 
+pub fn points_for<T: Equal>(choice: T, clues: [Clue<T>]) -> F64 {
+  var points = 0.0
+  for clue in clues {
+    if clue.choices.has(choice) { points += clue.points }
+  }
+
+  points
+}
+
 const conclusive = 100.0
 
-// A running total's stamps are counted in `sheet`, and its daylight is in its `rises`.
+// What the stamps themselves show. A running total's are counted in `sheet`, and its daylight is in
+// its `rises`.
 pub fn clock_clues(sheet: Sheet, zone: WallClock, rises: Sheet? = none) -> List<Clue<Timebase>> {
   if sheet.has_offsets() {
     return [Clue { choices: [:universal], points: conclusive, reason: :written_offsets }]
   }
 
-  var clues = zone.changes.filter_map(change => clue_at(change, sheet, rises else sheet, zone))
-  for heading in [sheet.stamp_heading, sheet.heading] {
-    match stated_clock(heading) {
-      some(:universal) =>
-        clues.push(Clue { choices: [:universal], points: 4.0, reason: :heading(heading) })
-      some(:local) => clues.push(Clue { choices: [:local], points: 2.0, reason: :heading(heading) })
-      else => {}
-    }
-  }
-
-  clues
+  zone.changes.filter_map(change => clue_at(change, sheet, rises else sheet, zone))
 }
 
 // What an export does at one of the zone's clock changes.

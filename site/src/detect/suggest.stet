@@ -4,9 +4,10 @@ import ../reading/sheet { Sheet }
 import ../rules/convention { Edge, Timebase, Unit }
 import ../rules/wall_clock { WallClock }
 import ./curve { Curve }
+import ./named_clock { Dispute, NamedClock }
 import ./reason { Finding }
 import ./search { Scores, Solution }
-import ./survey { Known, Option, Survey, barred_points }
+import ./survey { Known, Option, Survey }
 import ./units
 import ./verdict { Verdict }
 
@@ -21,16 +22,18 @@ pub type Comparison {
   are_totals: List<Bool>,
   units: List<Finding<Unit>>,
   surveys: List<Survey>,
+  named: List<NamedClock>,
   together: List<List<List<List<F64>>>>,
 }
 
 pub fn Comparison.new(sheets: [Sheet], zone: WallClock, are_totals: [Bool]) -> Comparison {
   stride = curve.stride_for(sheets)
   surveys = List.filled_by(sheets.size, at => Survey(sheets[at], zone, stride, are_totals[at]))
+  named = List.filled_by(sheets.size, at => NamedClock(sheets[at], surveys[at]))
   weight = match_points / F64(max(surveys.size - 1, 1))
   together =
     surveys.map(survey => survey.options.map(option => agreements(option, surveys, weight)))
-  Comparison { are_totals, units: units.suggest(sheets, are_totals), surveys, together }
+  Comparison { are_totals, units: units.suggest(sheets, are_totals), surveys, named, together }
 }
 
 // `chosen` has one for each roof. A suggestion takes every choice as true, apart from the one that
@@ -71,32 +74,18 @@ fn Comparison.verdict_given(self, roof: Int, own: Known, known: [Known]) -> Verd
 }
 
 // The best that the roofs can do together, by all that's known and by clues and curves alone.
-data Solutions { plausible: Solution, evident: Solution, is_any_disputed: Bool }
+data Solutions { plausible: Solution, evident: Solution, disputes: List<Dispute> }
 
 fn Comparison.solve(self, known: [Known]) -> Solutions {
-  var plausible = @scores(known, (survey, option) => survey.plausibility(option)).solve()
-  var is_any_disputed = false, is_any_edge_moved = false
-  for roof, best in plausible.best {
-    if @surveys[roof].is_disputed(best, plausible.held[roof]) { is_any_disputed = true }
-    if known[roof].edge is none and @surveys[roof].options[best].defies_edge_clues() {
-      is_any_edge_moved = true
-    }
-  }
-
-  // Curves that weren't allowed to move a clock mustn't move an edge against its clues instead.
-  if is_any_disputed and is_any_edge_moved {
-    plausible = @scores(known, (survey, option) => {
-      survey.plausibility(option) + (if option.defies_edge_clues() { barred_points } else { 0.0 })
-    }).solve()
-  }
-
-  evident = @scores(known, (survey, option) => survey.evidence(option)).solve()
-  Solutions { plausible, evident, is_any_disputed }
+  by_all = @scores(known, (roof, option) => @named[roof].plausibility(@surveys[roof], option))
+  (plausible, disputes) = named_clock.settle(by_all, @surveys, @named, known)
+  evident = @scores(known, (roof, option) => @named[roof].evidence(@surveys[roof], option)).solve()
+  Solutions { plausible, evident, disputes }
 }
 
-fn Comparison.scores(self, known: [Known], points: fn(Survey, Option) -> F64) -> Scores {
+fn Comparison.scores(self, known: [Known], points: fn(Int, Option) -> F64) -> Scores {
   alone = List.filled_by(@surveys.size, roof => @surveys[roof].options.map(option => {
-    if known[roof].allows(option) { points(@surveys[roof], option) } else { -F64.infinity() }
+    if known[roof].allows(option) { points(roof, option) } else { -F64.infinity() }
   }))
 
   Scores { alone, together: @together }
@@ -108,12 +97,13 @@ fn Comparison.verdict(self, roof: Int, solutions: Solutions) -> Verdict {
   curves = others.map(at => @surveys[at].options[best[at]].curve)
   Verdict {
     survey: @surveys[roof],
+    named: @named[roof],
     best: best[roof],
     totals: solutions.plausible.held[roof],
     evidence: solutions.evident.held[roof],
     matches: @surveys[roof].options.map(option => mean_match(option.curve, curves)),
     are_others_brief: others.all(at => @surveys[at].is_brief),
-    is_any_disputed: solutions.is_any_disputed,
+    dispute: solutions.disputes[roof],
   }
 }
 

@@ -3,6 +3,7 @@ import ../rules/convention { Edge, Timebase }
 import ../rules/wall_clock { hour }
 import ./clues { Clue }
 import ./daylight
+import ./named_clock { Dispute, NamedClock }
 import ./reason { Finding, Reason }
 import ./survey { Option, Survey }
 
@@ -14,17 +15,19 @@ const clear_lead = 1.5
 // fits the other roofs' chosen ones. An option that the treasurer has ruled out scores -∞.
 pub data Verdict {
   survey: Survey,
+  named: NamedClock,
   best: Int,
   totals: List<F64>,
   evidence: List<F64>,
   matches: List<F64?>,
   are_others_brief: Bool,
-  is_any_disputed: Bool,  // Some roof's daylight disagrees with the clock in its heading.
+  dispute: Dispute,
 }
 
 pub fn Verdict.timebase(self) -> Finding<Timebase> {
   chosen = @survey.options[@best]
-  var finding = @finding(chosen.timebase(), @survey.clock_clues, option => option.timebase())
+  clues = @survey.clock_clues + @named.clues
+  var finding = @finding(chosen.timebase(), clues, option => option.timebase())
 
   // Curves that match would still match if every roof were an hour out.
   for at, option in @survey.options {
@@ -32,16 +35,11 @@ pub fn Verdict.timebase(self) -> Finding<Timebase> {
     if is_look_alike(option, chosen) and not is_ruled_out { finding.is_guess = true }
   }
 
-  if chosen.is_barred { finding.is_guess = true }
-  if @survey.clock_heading is some(heading) and @survey.is_disputed(@best, @totals) {
-    return Finding { ..finding, reasons: [:heading(heading), :daylight_disagrees], is_guess: true }
-  }
-
   if finding.reasons.is_empty() {
     finding.reasons.push(if chosen.midday is some(minute) { :midday(minute) } else { :usual })
   }
 
-  finding
+  @named.qualify(finding, chosen, @dispute)
 }
 
 // The sun is more than an hour late in the west of Spain. So without the site's longitude, midday
@@ -75,7 +73,7 @@ fn Verdict.finding<T: Equal + Copy + Owned>(
   reasons = [strongest, @curves_reason(rivals)].filter_map(reason => reason)
   is_close = rivals.any(at => @totals[@best] - @totals[at] < clear_lead)
   may_be_chance = reasons is [:curves(_, _)] and (@survey.is_brief or @are_others_brief)
-  may_be_misled = @is_any_disputed and agreeing.is_empty()
+  may_be_misled = @dispute.casts_doubt(agreeing)
   Finding { choice, reasons, is_guess: is_close or may_be_chance or may_be_misled }
 }
 
