@@ -3,7 +3,8 @@ import ../rules/convention { Timebase }
 import ../rules/wall_clock { Offset, day_minutes, hour }
 import ./figure { Figure, Mark }
 import ./heading { has_other_unit, promise }
-import ./layout { Layout, Line }
+import ./layout { Layout }
+import ./lines { Line }
 import ./stamp { DateOrder, Stamp }
 
 // One mistyped year would otherwise make a table of millions of rows.
@@ -106,7 +107,7 @@ pub fn Sheet.read(layout: Layout, column: Int? = none, order: DateOrder? = none)
     result.keeps_rising or result.rows.sum(row => row.figure) >= 0
   }
 
-  if layout.second_form is some(line) { fail Unreadable.second_form(line) }
+  if layout.line_with_second_form() is some(line) { fail Unreadable.second_form(line) }
   if layout.line_with_split_number() is some(line) { fail Unreadable.split_number(line) }
   if layout.line_needing_headings() is some(line) { fail Unreadable.needs_headings(line) }
   columns = number_columns(layout)
