@@ -1,6 +1,7 @@
 // The sentences in which the page gives its reasons.
 import ./detect/reason { Reason }
-import ./reading/sheet { Row, Sheet, Unreadable, most_days }
+import ./reading/row { Row }
+import ./reading/sheet { Sheet, Unreadable, most_days }
 import ./roof { Roof }
 import ./rules/clash { Clash }
 import ./wording

@@ -82,3 +82,11 @@ pub fn noon(heading: Str) -> Text {
 pub fn with_watts(values: Str) -> Text { "Start (local),Power (W)\n" + from_noon(values) }
 
 pub fn with_energies(values: Str) -> Text { "Time,Energy (Wh)\n" + from_noon(values) }
+
+// How far apart a logger's readings are.
+pub table Interval | minutes: Int {
+  five             | 5
+  quarter          | 15
+  half             | 30
+  hourly           | 60
+}

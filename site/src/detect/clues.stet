@@ -1,6 +1,7 @@
 // What one export says about its own clock and edge, before it's compared with any other.
 import ../reading/heading { mentions }
-import ../reading/sheet { Row, Sheet }
+import ../reading/row { Row }
+import ../reading/sheet { Sheet }
 import ../rules/convention { Edge, Timebase }
 import ../rules/wall_clock { Change, WallClock, day_minutes, hour }
 import ./curve

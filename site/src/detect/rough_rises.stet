@@ -1,6 +1,7 @@
 // A running total as an export of energy with start stamps, for the suggestions to go by.
 import ../reading/figure { Figure }
-import ../reading/sheet { Row, Sheet }
+import ../reading/row { Row }
+import ../reading/sheet { Sheet }
 import ../rules/intervals { is_near }
 
 // Its clock isn't known yet, so this goes by the stamps as they're written. It leaves out a fall,

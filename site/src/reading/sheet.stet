@@ -1,35 +1,15 @@
 // Reads one roof's export into rows, without yet deciding what its stamps and numbers mean.
-import ../rules/convention { Timebase }
-import ../rules/wall_clock { Offset, day_minutes, hour }
-import ./figure { Figure, Mark }
+import ../rules/wall_clock { day_minutes, hour }
+import ./figure { Mark }
 import ./heading { has_other_unit, promise }
 import ./layout { Layout }
 import ./lines { Line }
+import ./rising
+import ./row { Row, Step, spacings, sum_of, usual_spacing }
 import ./stamp { DateOrder, Stamp }
 
 // One mistyped year would otherwise make a table of millions of rows.
 pub const most_days = 800
-
-pub data Row { line: Int, stamp: Int, offset: Offset? = none, figure: Figure }
-
-// The stamp with its written offset taken off, which puts rows in order across a clock change.
-pub fn Row.plain_stamp(self) -> Int { @stamp - (@offset else 0) }
-
-// Some loggers write a Z after a local time. So a written offset counts only in universal time.
-pub fn Row.stamp_by(self, timebase: Timebase) -> Int {
-  if timebase == :universal { @plain_stamp() } else { @stamp }
-}
-
-pub fn sum_of(rows: [Row]) -> i128 {
-  claim result == rows.sum(row => row.figure)
-
-  var sum: i128 = 0
-  for row in rows { sum += row.figure }
-  sum
-}
-
-// The usual number of minutes between two readings.
-pub type Step = Int where 1 <= it <= hour
 
 pub data Column { key index: Int, heading: Text }
 
@@ -130,7 +110,7 @@ pub fn Sheet.read(layout: Layout, column: Int? = none, order: DateOrder? = none)
   stamps = rows.map(row => row.stamp)
   (first_stamp, last_stamp) = (stamps.min() else 0, stamps.max() else 0)
   if last_stamp - first_stamp > most_days * day_minutes { fail Unreadable.too_long }
-  keeps_rising = is_running_total(rows.sorted_by(row => row.stamp), step)
+  keeps_rising = rising.keeps_rising(rows, step)
   if not keeps_rising and sum_of(rows) < 0 { fail Unreadable.negative_output }
   stamp_heading = layout.stamps.text_in(layout.headings)
   Sheet {
@@ -185,56 +165,4 @@ fn are_ranges(rows: [Row]) -> Bool {
     row => row.offset is some(offset) and (-offset - row.stamp).floor_mod(day_minutes) <= hour
   )
   ranges * 2 > rows.size and rows.any(row => row.offset != rows[0].offset)
-}
-
-fn spacings(rows: [Row]) -> List<Int> {
-  List.filled_by(max(rows.size - 1, 0), at => rows[at + 1].plain_stamp() - rows[at].plain_stamp())
-}
-
-pub fn usual_spacing(rows: [Row]) -> Int? {
-  var counts = Map<Int, Int>()
-  for minutes in spacings(rows) {
-    if minutes != 0 { counts.get_or_insert(minutes.abs(), 0) += 1 }
-  }
-
-  counts.keys().max_by(minutes => (counts.get(minutes) else 0, -minutes))
-}
-
-// A roof's output falls about as often as it rises. A meter's total falls once a day at most.
-// `rows` are in order of their stamps.
-fn is_running_total(rows: [Row], step: Step) -> Bool {
-  (first, last) = (rows[0], rows[rows.size - 1])
-  has_a_day = last.stamp - first.stamp >= day_minutes - hour
-  if has_a_day and holds_its_gain(rows, step) { return true }
-
-  var rises = 0, falls = 0
-  for at in 1..rows.size {
-    if rows[at].figure > rows[at - 1].figure { rises += 1 }
-    if rows[at].figure < rows[at - 1].figure { falls += 1 }
-  }
-
-  if rises < 8 or rises <= 4 * falls { return false }
-  if has_a_day { return true }
-
-  // Less than a day may be a clear morning. That's over within twelve hours, and gains more than a
-  // tenth in three.
-  first_rise = rows.first_where(row => row.figure > first.figure) else last
-  climb = last.stamp - first_rise.stamp
-  falls == 0 and (climb >= 12 * hour or (climb >= 3 * hour and 10 * first.figure > 9 * last.figure))
-}
-
-// A roof's output can't go twelve hours without losing a tenth, however little it changes at a
-// time.
-fn holds_its_gain(rows: [Row], step: Step) -> Bool {
-  // Days of zeros and then a clear morning never fall either.
-  lit = rows[(rows.find_where(row => row.figure > 0) else 0)..]
-  gain = Int(lit[lit.size - 1].figure) - lit[0].figure
-  var highest = Int(lit[0].figure)
-  for row in lit {
-    highest = max(highest, row.figure)
-    fall = highest - row.figure
-    if fall >= gain or 10 * fall > highest.abs() { return false }
-  }
-
-  Set.of(lit.map(row => row.stamp)).size * step >= 12 * hour
 }

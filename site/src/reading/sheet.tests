@@ -53,12 +53,6 @@ test "what can't be put on a quarter-hour timeline is refused" {
   expect Sheet.parse("2026-10-25 12:00,1\n2026-10-25 12:15,1\n2062-10-25 12:30,1") fails :too_long
 }
 
-test "a meter's total is accepted, even if it stands below zero" {
-  start = each(5000, -5000)
-  meter = List.filled_by(24, at => "2026-10-25 {at}:00,{start + at.clamp(7, 17)}").join("\n")
-  expect Sheet.parse(meter).keeps_rising
-}
-
 test "no text makes it panic" (before: Text, after: Text) {
   _ = Sheet.parse("{before}2026-10-25 12:00,1\n2026-10-25 12:15,{after}") catch _ { return }
 }
@@ -91,22 +85,6 @@ test "the end of a range of times isn't taken for an offset from UTC" {
   expect Sheet.parse(
     "Datum;Zeit;kWh\n25.10.2026;12:00-12:15;1\n25.10.2026;12:15-12:30;2"
   ) fails :time_ranges
-}
-
-test "a meter's total is told if its days are out of order, or it leaves out the night" {
-  shuffled = [2, 3, 0, 1].flat_map(
-    day => List.filled_by(
-      24,
-      at => "2026-07-0{day + 1} {at}:00,{5000 + day * 10 + at.clamp(7, 17)}",
-    )
-  )
-  daylight = List.filled_by(16, at => "2026-07-01 {at + 5}:00,{at * 3}")
-  expect Sheet.parse(each(shuffled, daylight).join("\n")).keeps_rising
-}
-
-test "a clear morning isn't taken for a running total" {
-  morning = List.filled_by(13, at => "2026-07-01 {at}:00,{max(at - 4, 0) * 500}")
-  expect not Sheet.parse(morning[each(0, 5)..].join("\n")).keeps_rising
 }
 
 test "a second export isn't read by the first one's headings" {

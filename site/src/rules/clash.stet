@@ -1,6 +1,6 @@
 // Why a roof is held back: its export can't be read by its convention without losing a reading, or
 // counting one that can't be right.
-import ../reading/sheet { Row }
+import ../reading/row { Row }
 
 pub type ClashKind =
   | repeated_hour

@@ -1,6 +1,7 @@
 // What's promised of a roof whose later lines correct its earlier ones. `corrections.apply` claims
 // all of it. The stages then keep their own promises for the rows that count.
-import ../reading/sheet { Row, Sheet }
+import ../reading/row { Row }
+import ../reading/sheet { Sheet }
 import ./convention { Convention, Edge }
 import ./corrections { Corrections }
 import ./placing { Passes, are_both_passes, could_mean }

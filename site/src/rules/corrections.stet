@@ -1,5 +1,6 @@
 // Picks the lines that count, for a roof whose later lines correct its earlier ones.
-import ../reading/sheet { Row, Sheet, Step, usual_spacing }
+import ../reading/row { Row, Step, usual_spacing }
+import ../reading/sheet { Sheet }
 import ./convention
 import ./correction_promises
 import ./passes

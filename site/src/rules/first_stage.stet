@@ -1,6 +1,7 @@
 // Takes a sheet through the first stage, to spans of real time. Every check that can hold a roof
 // back is made from here, in the order that it's written, and the first to fail gives the reason.
-import ../reading/sheet { Row, Sheet, sum_of }
+import ../reading/row { Row, sum_of }
+import ../reading/sheet { Sheet }
 import ./clash { Clash, ClashKind }
 import ./convention { Convention, Unit }
 import ./correction_promises

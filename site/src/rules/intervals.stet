@@ -1,5 +1,5 @@
 // Finds the interval that a logger kept, and so how long each reading lasts and where the gaps are.
-import ../reading/sheet { Step }
+import ../reading/row { Step }
 import ./convention { Edge }
 import ./energy { Length }
 import ./row_promises

@@ -1,5 +1,6 @@
 // What an export comes to by its own rows, for the treasurer to set beside what's on the timeline.
-import ../reading/sheet { Sheet, sum_of }
+import ../reading/row { sum_of }
+import ../reading/sheet { Sheet }
 import ./convention { Unit }
 import ./energy { milliwatt_hour, worth }
 import ./shift { Shifted, Span }

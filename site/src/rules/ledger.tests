@@ -1,5 +1,5 @@
 import ../helpers { berlin, export_of, shifted_by }
-import ../reading/sheet { Row }
+import ../reading/row { Row }
 import ./convention { Convention }
 
 // The reading at 12:15 lasts 20 minutes, the two after it 10, and the last line is a copy.

@@ -1,6 +1,7 @@
 // Finds where one export was pasted over another's time. With different stamps, its lines aren't
 // copies, so their energy would count twice.
-import ../reading/sheet { Row, Sheet, Step, usual_spacing }
+import ../reading/row { Row, Step, usual_spacing }
+import ../reading/sheet { Sheet }
 import ./convention { Edge }
 import ./intervals { intervals, is_near }
 import ./placed_rows { Placed }

@@ -1,5 +1,6 @@
 // Tells which pass through the repeated hour a line is for, so that one never corrects the other.
-import ../reading/sheet { Row, Sheet, Step }
+import ../reading/row { Row, Step }
+import ../reading/sheet { Sheet }
 import ./clash { Clash }
 import ./convention { Edge }
 import ./correction_promises { is_repeated }

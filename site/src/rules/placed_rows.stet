@@ -1,5 +1,6 @@
 // Puts a sheet's rows in order of real time, and finds those that have no place in it.
-import ../reading/sheet { Row, Sheet }
+import ../reading/row { Row }
+import ../reading/sheet { Sheet }
 import ./convention { Convention }
 import ./placing { Passes }
 import ./row_promises { accounts_for_rows, adds_nothing, is_true_export }

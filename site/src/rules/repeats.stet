@@ -1,7 +1,7 @@
 // Tells a repeated hour from copies, when the chosen clock has no room for it. The clocks go back
 // at night, when every reading is zero, so the second pass looks just like a copy.
 import tzdata
-import ../reading/sheet { Row, Step }
+import ../reading/row { Row, Step }
 import ./placed_rows { PlacedRows }
 import ./placing
 import ./wall_clock { WallClock, day_minutes, hour }

@@ -1,5 +1,6 @@
 // What the first stage promises about a running total. `take_rises` claims all of it.
-import ../reading/sheet { Sheet, Step }
+import ../reading/row { Step }
+import ../reading/sheet { Sheet }
 import ./convention { Convention, Unit }
 import ./energy { milliwatt_hour, worth }
 import ./placed_rows { Placed, is_rising }

@@ -1,5 +1,5 @@
 // Turns a running total's readings into the rises between them, and finds any that can't be right.
-import ../reading/sheet { Row, Step }
+import ../reading/row { Row, Step }
 import ./convention { Unit }
 import ./energy { milliwatt_hour, most_energy }
 import ./intervals { intervals, is_near }

@@ -1,6 +1,6 @@
 // A roof's size, by which an inverter's error code is told from a reading.
 import ../reading/figure
-import ../reading/sheet { Row }
+import ../reading/row { Row }
 import ./convention { Unit }
 import ./energy { Reading, worth }
 import ./shift { Span }

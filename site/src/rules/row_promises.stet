@@ -1,5 +1,6 @@
 // What the first stage promises about an export's rows. `shift.shift` claims all of it.
-import ../reading/sheet { Row, Sheet, Step }
+import ../reading/row { Row, Step }
+import ../reading/sheet { Sheet }
 import ./convention { Convention, Edge, Unit }
 import ./energy { Length, milliwatt_hour, worth }
 import ./intervals { steady_run }

@@ -1,5 +1,5 @@
 // Turns rows of power or energy into spans of real time, each with its energy.
-import ../reading/sheet { Row }
+import ../reading/row { Row }
 import ./energy { Length, Reading, worth }
 import ./intervals { lengths }
 import ./placed_rows { Placed, PlacedRows }
