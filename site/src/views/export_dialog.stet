@@ -14,7 +14,7 @@ import ../wording
 
 type Preview = readable(Sheet) | unreadable(Unreadable)
 
-fn preview_of(layout: Layout?, column: Int?, order: DateOrder?) -> Preview {
+fn preview_of(layout: Layout?, column: Int?, order: DateOrder) -> Preview {
   found = layout else return :unreadable(:no_stamps)
   Preview.readable(Sheet.read(found, column: column, order: order)) catch problem {
     Preview.unreadable(problem)
@@ -55,12 +55,13 @@ pub view ExportDialog(id: Text?, saved: Source, on.close) {
 
   live blank = if @column is some(it) and not @numbered.has(it) { [it].list() } else { [] }
   live columns = @numbered + @blank
-  live is_order_open = @layout is some(found) and found.date_order() is none
+  live likeliest_order = @layout?.date_order()
+  live is_order_open = @layout is not none and @likeliest_order is none
   live chosen_order = if @is_order_open { some(@order) } else { none }
   live preview = if @blank is [it] {
     Preview.unreadable(:blank_column(it.heading))
   } else {
-    preview_of(@layout, @column?.index, @chosen_order)
+    preview_of(@layout, @column?.index, @likeliest_order else @order)
   }
 
   action open(files: List<File>) {
