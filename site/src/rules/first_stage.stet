@@ -7,7 +7,9 @@ import ./convention { Convention, Unit }
 import ./correction_promises
 import ./corrections { Corrections }
 import ./energy { most_energy }
-import ./overlaps
+import ./overlaps/other_interval
+import ./overlaps/other_stamps
+import ./overlaps/pasted_lines { PastedLines }
 import ./placed_rows { Placed, PlacedRows }
 import ./placing
 import ./repeats
@@ -149,12 +151,13 @@ fn check_overlaps(pasted: PlacedRows) {
 
   PlacedRows { sheet, convention, clock, stamps, instants, .. } = pasted
   if placing.are_in_order(stamps, instants, clock, convention.edge) { return }
-  hold_back(:overlap, overlaps.first_line(sheet.rows, instants, sheet.step))
+  lines = PastedLines(pasted)
+  hold_back(:overlap, other_stamps.first_overlap(lines))
 
   // A meter's rises add up to the same, however often it's read.
-  if not convention.unit.is_total {
-    hold_back(:other_interval, overlaps.first_at_other_interval(sheet, instants, convention.edge))
-  }
+  if convention.unit.is_total { return }
+  found = other_interval.first_overlap(lines, sheet.skipped_lines, convention.edge)
+  hold_back(:other_interval, found)
 }
 
 // A fall comes first, since the rise after a stray zero would look too large.

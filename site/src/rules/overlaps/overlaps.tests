@@ -1,12 +1,15 @@
 // Pastes exports below one another, and expects that no time is counted twice and no gap is
 // refused.
-import ../chain { afternoon, complaint_about, first_day_total, local_starts, lone_roof, table_of }
-import ../helpers { IntervalUnit, berlin, export_of, midnight, plain_stamp, shifted_by, staged }
-import ../reading/sheet { Sheet }
-import ./clash { Clash }
-import ./convention { Convention, Edge }
-import ./shift { Shifted }
-import ../wording
+import ../../chain {
+  afternoon, complaint_about, first_day_total, local_starts, lone_roof, table_of,
+}
+import ../../helpers { IntervalUnit, berlin, export_of, midnight, plain_stamp, shifted_by, staged }
+import ../../reading/sheet { Sheet }
+import ../../wording
+import ../clash { Clash }
+import ../convention { Convention, Edge }
+import ../shift { Shifted }
+import ../wall_clock { hour }
 
 table Interval | minutes: Int {
   two          | 2
