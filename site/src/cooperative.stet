@@ -8,7 +8,7 @@ import ./chain
 import ./example
 import ./report
 import ./roof { Choices, Source }
-import ./rules/alignment { Alignment }
+import ./rules/alignment { Alignment, Holding }
 import ./rules/wall_clock { WallClock }
 
 // The longest gap to fill, in quarter hours.
@@ -55,17 +55,10 @@ pub live names = @placed.map(roof => roof.export.name)
 // It's none if no roof is placed, or if they're too far apart.
 pub live aligned: Alignment? = some(roof.align(@placed, @zone, @limit)) catch _ { none }
 
-// What the timeline holds of the energy that a roof measured.
-pub fn energy_on_timeline(id: Str) -> Int? {
+// What the timeline holds of the energy in a roof's export.
+pub fn on_timeline(id: Str) -> Holding? {
   at = try @placed.find_where(roof => roof.export.id == id)
-  (try @aligned).roofs[at].entries.sum(entry => entry.measured)
-}
-
-// What a running total has in its quarter hours, shares included, and what's unplaced.
-pub fn rise_on_timeline(id: Str) -> (Int, Int)? {
-  at = try @placed.find_where(roof => roof.export.id == id)
-  column = (try @aligned).roofs[at]
-  (column.entries.sum(entry => entry.energy()), try column.unplaced_in(0, column.entries.size))
+  (try @aligned).roofs[at].holding()
 }
 
 fn change_setup(change: pure fn(edit Setup)) {

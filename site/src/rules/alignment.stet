@@ -39,6 +39,20 @@ pub data Roof {
 
 pub fn Roof.unplaced_in(self, from: Int, to: Int) -> Int? { (try @unplaced)[from..to].sum() }
 
+// What a column holds of its roof's own energy. Only a running total has any `unplaced`.
+pub data Holding { in_quarter_hours: Int, unplaced: Int? = none }
+
+pub fn Holding.energy(self) -> Int { @in_quarter_hours + (@unplaced else 0) }
+
+// A running total's estimates are shares of its own rise, and any other roof's aren't its own.
+pub fn Roof.holding(self) -> Holding {
+  if @unplaced is some(unplaced) {
+    Holding { in_quarter_hours: @entries.sum(entry => entry.energy()), unplaced: unplaced.sum() }
+  } else {
+    Holding { in_quarter_hours: @entries.sum(entry => entry.measured) }
+  }
+}
+
 // The neighbor that a quarter hour was estimated from, if it was.
 pub fn Roof.neighbor_at(self, position: Int) -> Int? {
   (gap, outcome) = try @gaps.get(@gaps.partition_point(((gap, _)) => gap.to <= position))

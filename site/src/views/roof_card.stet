@@ -7,13 +7,13 @@ import ../reading/sheet { Sheet }
 import ../roof { Choices, Roof }
 import ../rules/convention { Edge, Timebase, Unit }
 import ../rules/ledger
+import ../rules/shift { Shifted }
 import ../wording
 
 pub view RoofCard(roof: Roof, on.edit, on.remove) {
   live name = roof.export.name
   live sheet = roof.export.sheet
   live unit = roof.convention().unit
-  live copies = roof.corrections?.copies.size else 0
 
   fn choose(choices: Choices) { cooperative.choose(roof.export.id, choices) }
 
@@ -93,16 +93,7 @@ pub view RoofCard(roof: Roof, on.edit, on.remove) {
         "Later lines correct earlier ones"
       </label>
       match roof.standing {
-        :shifted(shifted) if @unit.is_total => <MeterLedger
-          in_export={ledger.rise_in_export(roof.counted(), @unit)}
-          left_out={shifted.left_out.size + @copies}
-          on_timeline={cooperative.rise_on_timeline(roof.export.id)}
-        />
-        :shifted(shifted) => <Ledger
-          in_export={ledger.energy_in_export(roof.counted(), shifted, @unit)}
-          left_out={shifted.left_out.size + @copies}
-          on_timeline={cooperative.energy_on_timeline(roof.export.id)}
-        />
+        :shifted(shifted) => <Ledger roof={roof} shifted={shifted}/>
         :held_back(clash) => <p class="alert danger" role="alert">
           "Held back. {explain.clash(clash, roof)}"
         </p>
@@ -174,46 +165,42 @@ view Part<T: Equal + Copy + Owned>(
 }
 
 // The two sums are made separately, from the export's rows and from the table, for the treasurer to
-// compare.
-view Ledger(in_export: Int, left_out: Int, on_timeline: Int?) {
+// compare. A running total's sum in the table has two parts, so its tick is beside the export's.
+view Ledger(roof: Roof, shifted: Shifted) {
+  live unit = roof.convention().unit
+  live in_export = if @unit.is_total {
+    ledger.rise_in_export(roof.counted(), @unit)
+  } else {
+    ledger.energy_in_export(roof.counted(), shifted, @unit)
+  }
+
+  live holding = cooperative.on_timeline(roof.export.id)
+  live agrees = @holding?.energy() == @in_export
+  live left_out = shifted.left_out.size + (roof.corrections?.copies.size else 0)
+
   <dl>
-    <dt>"In the export"</dt>
-    <dd>"{wording.full_watt_hours(in_export)} Wh"</dd>
-    if on_timeline is some(energy) {
-      <dt>"Resampled"</dt>
-      <dd>
-        if energy == in_export { <Icon name={icons.check}/> }
-        "{wording.full_watt_hours(energy)} Wh"
-      </dd>
+    <Sum label="In the export" energy={@in_export} has_tick={@agrees and @unit.is_total}/>
+    if @holding is some(held) {
+      if held.unplaced is some(unplaced) {
+        <Sum label="In quarter hours" energy={held.in_quarter_hours}/>
+        <Sum label="Unplaced" energy={unplaced}/>
+      } else {
+        <Sum label="Resampled" energy={held.in_quarter_hours} has_tick={@agrees}/>
+      }
     }
   </dl>
-  if left_out > 0 {
+  if @left_out > 0 {
+    idle = if @unit.is_total { "no rise" } else { "a zero" }
     <small class="note">
-      "Left out: {left_out.with_noun("line", "lines")} with an exact copy, or a zero in the skipped hour."
+      "Left out: {@left_out.with_noun("line", "lines")} with an exact copy, or {idle} in the skipped hour."
     </small>
   }
 }
 
-// The same for a running total, whose tick says that the two parts add up to the export's rise.
-view MeterLedger(in_export: Int, left_out: Int, on_timeline: (Int, Int)?) {
-  <dl>
-    <dt>"In the export"</dt>
-    <dd>
-      if on_timeline is some((placed, unplaced)) and placed + unplaced == in_export {
-        <Icon name={icons.check}/>
-      }
-      "{wording.full_watt_hours(in_export)} Wh"
-    </dd>
-    if on_timeline is some((placed, unplaced)) {
-      <dt>"In quarter hours"</dt>
-      <dd>"{wording.full_watt_hours(placed)} Wh"</dd>
-      <dt>"Unplaced"</dt>
-      <dd>"{wording.full_watt_hours(unplaced)} Wh"</dd>
-    }
-  </dl>
-  if left_out > 0 {
-    <small class="note">
-      "Left out: {left_out.with_noun("line", "lines")} with an exact copy, or no rise in the skipped hour."
-    </small>
-  }
+view Sum(label: Str, energy: Int, has_tick: Bool = false) {
+  <dt>{label}</dt>
+  <dd>
+    if has_tick { <Icon name={icons.check}/> }
+    "{wording.full_watt_hours(energy)} Wh"
+  </dd>
 }

@@ -10,7 +10,8 @@ test "a card ticks off its export's energy, and counts the copies that it left o
   tab = open_page()
   add_roof(tab, "Ash", noon("W") + "\n2026-07-01 12:15,200")
   expect tab.texts(css("article dd")) == ["150.000 Wh", "150.000 Wh"]
-  expect tab.count(css("article dd svg")) == 1
+  expect tab.count(css("article dd svg")) == 1 and tab.count(css("article dd:last-child svg")) == 1
+  expect tab.texts(css("article dt")) == ["In the export", "Resampled"]
   expect tab.is_visible("Left out: 1 line with an exact copy, or a zero in the skipped hour.")
 }
 
@@ -63,7 +64,8 @@ test "a running total has no Stamp choice, ticks off its rise, and is kept after
     expect becomes_true(5s, () => figures(tab) == ["2,000.000 Wh", "2,000.000 Wh", "0.000 Wh"])
     expect has_tick(tab) and tab.texts(css(".part strong")) == ["Unit", "Clock"]
     expect tab.texts(css(".part option:checked")) == ["Running total in kWh", "Local time"]
-    expect tab.is_visible("peak 3.0 kW")
+    expect tab.is_visible("peak 3.0 kW") and tab.count(css("article dd:first-of-type svg")) == 1
+    expect tab.texts(css("article dt")) == ["In the export", "In quarter hours", "Unplaced"]
     tab.reload()
   }
 }
