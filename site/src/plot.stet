@@ -1,7 +1,7 @@
 // The shapes in the chart of one day. Across, a unit is a minute of that day, and down, it's a
 // hundredth of a lane's height.
 import math
-import ./rules/alignment { Alignment, Roof }
+import ./rules/alignment { Alignment, RoofColumn }
 import ./rules/entry { Entry }
 import ./rules/timeline { Day, Timeline }
 import ./rules/wall_clock { day_minutes, hour, quarter_hour }
@@ -18,7 +18,7 @@ pub data Bar { from: Int, to: Int, watts: F64 }
 fn watts(energy: Int, minutes: Int) -> F64 { F64(energy) / 1000.0 * F64(hour) / F64(minutes) }
 
 // What a roof measured, as it stands after a stage.
-pub fn measured_bars(roof: Roof, timeline: Timeline, day: Day, stage: Stage) -> List<Bar> {
+pub fn measured_bars(roof: RoofColumn, timeline: Timeline, day: Day, stage: Stage) -> List<Bar> {
   if stage is :resampled | :filled {
     return quarter_bars(
       roof,
@@ -42,11 +42,11 @@ pub fn measured_bars(roof: Roof, timeline: Timeline, day: Day, stage: Stage) -> 
 }
 
 // These reach from the ground to the top of the estimate, and are drawn behind what was measured.
-pub fn estimated_bars(roof: Roof, day: Day) -> List<Bar> {
+pub fn estimated_bars(roof: RoofColumn, day: Day) -> List<Bar> {
   quarter_bars(roof, day, entry => if entry.mark == :estimated { entry.energy() } else { none })
 }
 
-fn quarter_bars(roof: Roof, day: Day, energy_of: fn(Entry) -> Int?) -> List<Bar> {
+fn quarter_bars(roof: RoofColumn, day: Day, energy_of: fn(Entry) -> Int?) -> List<Bar> {
   var bars = List<Bar>()
   for at, entry in roof.entries[day.from..day.to] {
     energy = energy_of(entry) else continue
@@ -96,7 +96,7 @@ pub fn others_bars(aligned: Alignment, roof: Int, day: Day) -> List<Bar> {
 }
 
 // Each quarter hour as a share of the day's best, so that a large roof doesn't drown a small one.
-fn shape(roof: Roof, day: Day) -> List<F64?> {
+fn shape(roof: RoofColumn, day: Day) -> List<F64?> {
   entries = roof.entries[day.from..day.to]
   best = entries.map(entry => entry.energy()).max() else 0
   entries.map(entry => if entry.is_missing() or best <= 0 {
@@ -108,7 +108,7 @@ fn shape(roof: Roof, day: Day) -> List<F64?> {
 
 // The most power that a roof shows on a day at any stage, so that its scale holds still between
 // them.
-pub fn peak_watts(roof: Roof, timeline: Timeline, day: Day) -> F64 {
+pub fn peak_watts(roof: RoofColumn, timeline: Timeline, day: Day) -> F64 {
   var peak = 0.0
   for bar in measured_bars(roof, timeline, day, :shifted) + estimated_bars(roof, day) {
     peak = max(peak, bar.watts)

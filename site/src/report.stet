@@ -1,6 +1,6 @@
 // The one table that the treasurer exports: each quarter hour, and after each day its total.
 import csv
-import ./rules/alignment { Alignment, Roof }
+import ./rules/alignment { Alignment, RoofColumn }
 import ./rules/entry { Total }
 import ./rules/timeline { Day }
 import ./wording
@@ -97,7 +97,7 @@ fn number(energy: Int, dialect: Dialect) -> Text {
   wording.exact_watt_hours(energy).replace(".", dialect.decimal_mark)
 }
 
-pub fn status(roof: Roof, position: Int, names: [Text]) -> Text {
+pub fn status(roof: RoofColumn, position: Int, names: [Text]) -> Text {
   claim result.starts_with("estimated") == (roof.entries[position].mark == :estimated)
 
   mark = roof.entries[position].mark

@@ -1,7 +1,7 @@
 // How times and amounts are written, on the page and in the exported table.
 import zone
 import ./rules/energy { watt_hour }
-import ./rules/roof_size { RoofSize }
+import ./rules/roof_size { RoofSize, most_watts }
 import ./rules/wall_clock { day_minutes, hour }
 
 fn formatted(pattern: Str, minute: Int) -> Text {
@@ -45,7 +45,7 @@ pub fn some_kilowatt_hours(energy: Int) -> Text { rounded(energy, 10 * watt_hour
 
 // With the decimals that it takes to read as more than twice the size.
 pub fn kilowatts_over(watts: Int, size: RoofSize?) -> Text {
-  rounded(watts, 100, 1, above: 2 * (size?.units else 0) / 1000)
+  rounded(watts, 100, 1, above: size.map(most_watts) else 0)
 }
 
 // With just the decimals that it needs.

@@ -29,7 +29,7 @@ fn Input.end(self) -> Int? {
 // There's an entry for each quarter hour of the timeline, and a total for each of its days.
 // A running total has `unplaced`, with the energy that's in no entry, by the quarter hour of its
 // last missing minute.
-pub data Roof {
+pub data RoofColumn {
   spans: List<Span>,
   entries: List<Entry>,
   totals: List<Total>,
@@ -37,7 +37,7 @@ pub data Roof {
   unplaced: List<Int>? = none,
 }
 
-pub fn Roof.unplaced_in(self, from: Int, to: Int) -> Int? { (try @unplaced)[from..to].sum() }
+pub fn RoofColumn.unplaced_in(self, from: Int, to: Int) -> Int? { (try @unplaced)[from..to].sum() }
 
 // What a column holds of its roof's own energy. Only a running total has any `unplaced`.
 pub data Holding { in_quarter_hours: Int, unplaced: Int? = none }
@@ -45,7 +45,7 @@ pub data Holding { in_quarter_hours: Int, unplaced: Int? = none }
 pub fn Holding.energy(self) -> Int { @in_quarter_hours + (@unplaced else 0) }
 
 // A running total's estimates are shares of its own rise, and any other roof's aren't its own.
-pub fn Roof.holding(self) -> Holding {
+pub fn RoofColumn.holding(self) -> Holding {
   if @unplaced is some(unplaced) {
     Holding { in_quarter_hours: @entries.sum(entry => entry.energy()), unplaced: unplaced.sum() }
   } else {
@@ -54,13 +54,13 @@ pub fn Roof.holding(self) -> Holding {
 }
 
 // The neighbor that a quarter hour was estimated from, if it was.
-pub fn Roof.neighbor_at(self, position: Int) -> Int? {
+pub fn RoofColumn.neighbor_at(self, position: Int) -> Int? {
   (gap, outcome) = try @gaps.get(@gaps.partition_point(((gap, _)) => gap.to <= position))
   if gap.from <= position and outcome is :filled(neighbor) { neighbor } else { none }
 }
 
 // `is_night` has an answer for each quarter hour.
-pub data Alignment { timeline: Timeline, roofs: List<Roof>, is_night: List<Bool> }
+pub data Alignment { timeline: Timeline, roofs: List<RoofColumn>, is_night: List<Bool> }
 
 pub type Unaligned = no_roofs | too_long(first_day: Int, last_day: Int)
 
@@ -77,7 +77,7 @@ pub fn align(inputs: [Input], zone: WallClock, limit: Int) -> Alignment {
   timeline = timeline_for(inputs, zone)
   measured = inputs.map(input => resample.resample(input.spans, timeline.first, timeline.size))
   curves = measured.map(quarters => curve(quarters))
-  var roofs = List<Roof>()
+  var roofs = List<RoofColumn>()
   for at in 0..inputs.size {
     invariant roofs.size == at and every done in 0..at {
       promises.are_kept(roofs[done], inputs[done], inputs, timeline, limit)
@@ -104,7 +104,7 @@ fn align_roof(
   neighbors: [Int],
   timeline: Timeline,
   limit: Int,
-) -> Roof {
+) -> RoofColumn {
   proved require 0 <= at < inputs.size and measured.size == inputs.size
   proved require every roof, input in inputs { is_resampled(measured[roof], input.spans, timeline) }
   claim promises.keeps_energy(result, inputs[at].spans)
@@ -155,7 +155,7 @@ fn align_roof(
     measured_adds_up(measured[other], input.spans, timeline, listed.0.from, listed.0.to)
   }
 
-  Roof { spans, entries, totals, gaps: filled.gaps }
+  RoofColumn { spans, entries, totals, gaps: filled.gaps }
 }
 
 fn align_total(
@@ -166,7 +166,7 @@ fn align_total(
   timeline: Timeline,
   limit: Int,
   outages: [Outage],
-) -> Roof {
+) -> RoofColumn {
   proved require 0 <= at < inputs.size and measured.size == inputs.size
   proved require every roof, input in inputs { is_resampled(measured[roof], input.spans, timeline) }
   claim promises.keeps_energy(result, inputs[at].spans)
@@ -214,7 +214,7 @@ fn align_total(
     estimates_carry_over(entries, measured[at], filled.estimates, listed.0.from, listed.0.to)
   }
 
-  Roof { spans, entries, totals, gaps: filled.gaps, unplaced }
+  RoofColumn { spans, entries, totals, gaps: filled.gaps, unplaced }
 }
 
 spec fn is_resampled(quarters: [Measured], spans: [Span], timeline: Timeline) -> Bool {

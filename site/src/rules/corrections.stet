@@ -21,7 +21,7 @@ pub fn apply(pasted: PlacedRows) -> Corrections {
   PlacedRows { sheet, convention, clock, stamps, instants, .. } = pasted
   found = passes.find(sheet, stamps, instants, clock, convention.edge)
   times = List.filled_by(stamps.size, at => Time { stamp: stamps[at], pass: found[at] })
-  (counting, copies, corrected) = divide(sheet.rows, times)
+  (counting, copies, corrected) = pick_last_lines(sheet.rows, times)
   rows = counting.map(at => sheet.rows[at])
   prove every both: Passes {
     if placing.are_both_passes(stamps, both, clock, convention.edge) {
@@ -51,7 +51,7 @@ pub fn apply(pasted: PlacedRows) -> Corrections {
 data Time { stamp: Int, pass: Int }
 
 // Returns the position of each time's row that's furthest down, its copies, and those it corrects.
-fn divide(rows: [Row], times: [Time]) -> (List<Int>, List<Row>, List<Row>) {
+fn pick_last_lines(rows: [Row], times: [Time]) -> (List<Int>, List<Row>, List<Row>) {
   proved require times.size == rows.size
   claim is_permutation(result.0.map(at => rows[at]) + result.1 + result.2, rows)
   claim every at in result.0 { is_last(at, rows, times) }

@@ -1,6 +1,6 @@
 // What the stages' promises come to together, from an export's rows to its column of the table.
 import ../reading/sheet { Sheet }
-import ./alignment { Input, Roof }
+import ./alignment { Input, RoofColumn }
 import ./convention { Convention }
 import ./energy { milliwatt_hour, worth }
 import ./entry { Entry }
@@ -24,7 +24,7 @@ pub data Journey {
   size: RoofSize?,
   limit: Int,
   shifted: Shifted,
-  column: Roof,
+  column: RoofColumn,
   timeline: Timeline,
 }
 

@@ -39,7 +39,7 @@ pub fn PlacedRows.new(sheet: Sheet, convention: Convention, zone: WallClock) -> 
   clock = convention.timebase.clock(zone, sheet.first_stamp)
   stamps = sheet.rows.map(row => row.stamp_by(convention.timebase))
   instants = placing.place(stamps, clock, convention.edge)
-  (kept, left_over) = sort_out(sheet.rows, instants)
+  (kept, left_over) = kept_and_left_over(sheet.rows, instants)
   prove stamps == row_promises.stamps_of(sheet, convention)
   prove every passes: Passes {
     if placing.are_both_passes(stamps, passes, clock, convention.edge) {
@@ -67,7 +67,7 @@ pub fn PlacedRows.new(sheet: Sheet, convention: Convention, zone: WallClock) -> 
 }
 
 // Returns the rows that have an instant, in order of time, and those that have none.
-fn sort_out(rows: [Row], instants: [Int?]) -> (List<Placed>, List<Row>) {
+fn kept_and_left_over(rows: [Row], instants: [Int?]) -> (List<Placed>, List<Row>) {
   proved require instants.size == rows.size
   proved require every at, found in instants {
     if found is some(instant) { placing.is_free(instants, at, instant) }

@@ -1,5 +1,5 @@
 // What the aligned table promises about a roof, in terms of its readings. `align` claims all of it.
-import ./alignment { Input, Roof }
+import ./alignment { Input, RoofColumn }
 import ./entry { Entry, Total, is_total_of }
 import ./fill { Gap, Outcome, scaled }
 import ./resample { energy_in, minutes_in }
@@ -10,7 +10,7 @@ import ./timeline { Timeline }
 import ./wall_clock { quarter_hour }
 
 pub spec fn are_kept(
-  roof: Roof,
+  roof: RoofColumn,
   input: Input,
   inputs: [Input],
   timeline: Timeline,
@@ -36,7 +36,7 @@ pub spec fn are_kept(
 }
 
 // What a roof measured is all in its quarter hours, and all in its daily totals.
-pub spec fn keeps_energy(roof: Roof, spans: [Span]) -> Bool {
+pub spec fn keeps_energy(roof: RoofColumn, spans: [Span]) -> Bool {
   measured = spans.sum(span => span.energy)
   roof.entries.sum(entry => entry.measured) == measured
     and roof.totals.sum(total => total.measured) == measured
@@ -66,7 +66,7 @@ pub spec fn is_entry_for(entry: Entry, spans: [Span], quarter: Int) -> Bool {
 pub spec fn is_whole(entry: Entry) -> Bool { entry.mark is :measured | :spread }
 
 // Each day's total is that of its own quarter hours, so no energy moves from one day to another.
-pub spec fn has_days(roof: Roof, spans: [Span], timeline: Timeline) -> Bool {
+pub spec fn has_days(roof: RoofColumn, spans: [Span], timeline: Timeline) -> Bool {
   roof.totals.size == timeline.days.size and every at, day in timeline.days {
     0 <= day.from <= day.to <= roof.entries.size
       and is_total_of(roof.totals[at], roof.entries[day.from..day.to])
@@ -102,7 +102,7 @@ pub spec fn has_modest_estimates(entries: [Entry]) -> Bool {
 
 // Every gap is listed, in order, and just those over the limit are called too long. One that's
 // called filled is marked all through, and any other has no estimate.
-pub spec fn lists_gaps(roof: Roof, limit: Int) -> Bool {
+pub spec fn lists_gaps(roof: RoofColumn, limit: Int) -> Bool {
   fill.are_in_order(roof.gaps)
     and (every gap: Gap {
       if is_gap(roof.entries, gap) {
@@ -121,7 +121,7 @@ spec fn is_listed_truly(gap: Gap, outcome: Outcome, entries: [Entry], limit: Int
 }
 
 // A filled gap has its neighbor's shape.
-pub spec fn follows_neighbors(roof: Roof, input: Input, inputs: [Input], first: Int) -> Bool {
+pub spec fn follows_neighbors(roof: RoofColumn, input: Input, inputs: [Input], first: Int) -> Bool {
   follows_choice(roof, input, inputs, first) and every listed in roof.gaps {
     if listed.1 is :filled(neighbor) {
       is_shaped_like(roof.entries, listed.0, input.spans, inputs[neighbor].spans, first)
@@ -130,7 +130,7 @@ pub spec fn follows_neighbors(roof: Roof, input: Input, inputs: [Input], first: 
 }
 
 // A gap is filled from the neighbor that was chosen, if one was and it isn't passed over.
-pub spec fn follows_choice(roof: Roof, input: Input, inputs: [Input], first: Int) -> Bool {
+pub spec fn follows_choice(roof: RoofColumn, input: Input, inputs: [Input], first: Int) -> Bool {
   every listed in roof.gaps {
     if listed.1 is :filled(neighbor) {
       wanted = input.neighbor else neighbor
@@ -150,7 +150,7 @@ pub spec fn is_passed_over(entries: [Entry], gap: Gap, theirs: [Span], first: In
 }
 
 // No gap with sun on both sides is filled from a neighbor that made nothing in it.
-pub spec fn takes_no_zeros_in_sun(roof: Roof, inputs: [Input], first: Int) -> Bool {
+pub spec fn takes_no_zeros_in_sun(roof: RoofColumn, inputs: [Input], first: Int) -> Bool {
   every listed in roof.gaps {
     if listed.1 is :filled(neighbor) and has_sun_around(roof.entries, listed.0) {
       0 <= neighbor < inputs.size
@@ -202,7 +202,7 @@ pub spec fn is_scaled(
 }
 
 // Only a running total has an even share, or anything unplaced.
-pub spec fn has_no_rises(roof: Roof) -> Bool {
+pub spec fn has_no_rises(roof: RoofColumn) -> Bool {
   roof.unplaced is none
     and (every total in roof.totals { total.unplaced == 0 })
     and every listed in roof.gaps { listed.1 != :evenly }
@@ -210,7 +210,7 @@ pub spec fn has_no_rises(roof: Roof) -> Bool {
 
 // The rise over a running total's outages is all either shared out or unplaced, by the quarter hour
 // and by the day. Neither part is ever negative.
-pub spec fn keeps_rises(roof: Roof, outages: [Outage]) -> Bool {
+pub spec fn keeps_rises(roof: RoofColumn, outages: [Outage]) -> Bool {
   missing = outages.sum(it => it.energy)
   roof.unplaced is some(unplaced)
     and roof.entries.sum(entry => entry.estimated) + unplaced.sum() == missing
@@ -221,7 +221,7 @@ pub spec fn keeps_rises(roof: Roof, outages: [Outage]) -> Bool {
 }
 
 // Every gap that isn't too long is filled, with exactly the rise over the outages inside it.
-pub spec fn shares_rises(roof: Roof, outages: [Outage], first: Int) -> Bool {
+pub spec fn shares_rises(roof: RoofColumn, outages: [Outage], first: Int) -> Bool {
   every listed in roof.gaps {
     (gap, outcome) = listed
     outcome == :too_long
@@ -233,7 +233,7 @@ pub spec fn shares_rises(roof: Roof, outages: [Outage], first: Int) -> Bool {
 }
 
 // A neighbor's shape never puts a quarter hour above the best that the roof measured.
-pub spec fn has_modest_shapes(roof: Roof) -> Bool {
+pub spec fn has_modest_shapes(roof: RoofColumn) -> Bool {
   every listed in roof.gaps {
     if listed.1 is :filled(_) {
       every at in listed.0.from..listed.0.to {

@@ -19,7 +19,7 @@ pub fn take_rises(placed: PlacedRows) -> Shifted {
   proved require never_falls(placed.kept)
   claim rise_promises.are_kept(result, placed.sheet, placed.convention, placed.zone, none)
 
-  (spans, outages) = divide(placed.kept, placed.sheet.step, placed.convention.unit)
+  (spans, outages) = spans_and_outages(placed.kept, placed.sheet.step, placed.convention.unit)
   Shifted { spans, left_out: placed.left_over, meter: Meter { readings: placed.kept, outages } }
 }
 
@@ -58,7 +58,7 @@ fn first_pasted(readings: [Placed], is_wrong: fn(Int) -> Bool) -> Int? {
 }
 
 fn is_over(readings: [Placed], at: Int, unit: Unit, size: RoofSize) -> Bool {
-  exact_rise(readings, at, unit) > i128(size.units) * 2000 * minutes_to(readings, at)
+  roof_size.exceeds(exact_rise(readings, at, unit), minutes_to(readings, at), size)
 }
 
 fn minutes_to(readings: [Placed], at: Int) -> Int {
@@ -79,7 +79,7 @@ fn since_first(readings: [Placed], at: Int, unit: Unit) -> Int {
   (Int(readings[at].row.figure) - readings[0].row.figure).floor_div(unit.divisor)
 }
 
-fn divide(readings: [Placed], step: Step, unit: Unit) -> (List<Span>, List<Outage>) {
+fn spans_and_outages(readings: [Placed], step: Step, unit: Unit) -> (List<Span>, List<Outage>) {
   proved require unit.is_total
     and readings.size > 1
     and is_rising(readings)

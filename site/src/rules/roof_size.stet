@@ -15,6 +15,18 @@ pub fn parse(text: Str) -> RoofSize? {
 
 expect parse(" 9,805") == 9.805 and parse("0.0") is none
 
+// The most power that a reading may average, which is twice the size. A size is in millionths of a
+// kilowatt, and so in milliwatts.
+fn most_milliwatts(size: RoofSize) -> Int { 2 * size.units }
+
+// The same in whole watts.
+pub fn most_watts(size: RoofSize) -> Int { most_milliwatts(size) / 1000 }
+
+// Whether an energy in microwatt-minutes is more than the roof could make in some minutes.
+pub fn exceeds(energy: i128, minutes: Int, size: RoofSize) -> Bool {
+  energy > i128(most_milliwatts(size)) * 1000 * minutes
+}
+
 // The reading's average power, whatever its sign, is more than twice the size.
 pub spec fn is_over(span: Span, unit: Unit, size: RoofSize) -> Bool {
   worth(span.row.figure, span.minutes, unit).abs() > 2 * worth(size.units, span.minutes, :kilowatts)
@@ -33,7 +45,7 @@ pub fn first_over(spans: [Span], unit: Unit, size: RoofSize) -> (Row, Int)? {
   claim (result is none) == is_kept(spans, unit, size)
 
   first = try spans
-    .filter(span => exact_energy(span, unit).abs() > i128(size.units) * 2000 * span.minutes)
+    .filter(span => exceeds(exact_energy(span, unit).abs(), span.minutes, size))
     .min_by(span => span.row.line)
   (first.row, average_watts(exact_energy(first, unit), first.minutes))
 }
