@@ -1,7 +1,7 @@
 // Runs the later stages over every roof, to put them all on one timeline.
 import ../reading/sheet { most_days }
 import ./entry { Entry, Total, is_total_of }
-import ./fill { Gap, Outcome }
+import ./fill { Filled, Gap, Outcome }
 import ./likeness { likeness }
 import ./night
 import ./promises
@@ -121,8 +121,7 @@ fn align_roof(
   filled = fill.fill(measured[at], measured, neighbors, limit, chosen: inputs[at].neighbor)
   entries = entries_of(measured[at], filled.estimates)
   totals = daily_totals(entries, timeline)
-  proof days_add_up(entries, spans, timeline)
-  proof gaps_carry_over(entries, measured[at], filled.estimates)
+  proof filling_carries_over(entries, filled, at, inputs, measured, timeline)
   prove every listed in filled.gaps {
     if listed.1 is :filled(other) {
       promises.is_shaped_like(entries, listed.0, spans, inputs[other].spans, timeline.first)
@@ -140,19 +139,6 @@ fn align_roof(
         timeline,
       )
     }
-  }
-
-  prove every listed in filled.gaps {
-    promises.has_sun_around(entries, listed.0) == fill.has_sun_around(measured[at], listed.0)
-  }
-
-  prove every listed in filled.gaps {
-    every other, input in inputs {
-      fill.made_in(measured[other], listed.0)
-        == energy_in(input.spans, timeline.first + listed.0.from, timeline.first + listed.0.to)
-    }
-  } by {
-    measured_adds_up(measured[other], input.spans, timeline, listed.0.from, listed.0.to)
   }
 
   RoofColumn { spans, entries, totals, gaps: filled.gaps }
@@ -192,21 +178,7 @@ fn align_total(
   )
   entries = entries_of(measured[at], filled.estimates)
   totals = with_unplaced(daily_totals(entries, timeline), unplaced, timeline)
-  proof days_add_up(entries, spans, timeline)
-  proof gaps_carry_over(entries, measured[at], filled.estimates)
-  prove every listed in filled.gaps {
-    promises.has_sun_around(entries, listed.0) == fill.has_sun_around(measured[at], listed.0)
-  }
-
-  prove every listed in filled.gaps {
-    every other, input in inputs {
-      fill.made_in(measured[other], listed.0)
-        == energy_in(input.spans, timeline.first + listed.0.from, timeline.first + listed.0.to)
-    }
-  } by {
-    measured_adds_up(measured[other], input.spans, timeline, listed.0.from, listed.0.to)
-  }
-
+  proof filling_carries_over(entries, filled, at, inputs, measured, timeline)
   prove every listed in filled.gaps {
     entries[listed.0.from..listed.0.to].sum(entry => entry.estimated)
       == filled.estimates[listed.0.from..listed.0.to].sum(it => it else 0)
