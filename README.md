@@ -1,321 +1,295 @@
 # Solar Readings Clock Repair
 
-A web page that puts a cooperative's rooftop solar exports onto one quarter-hour timeline. It works
-out whether each has power, energy or a running total, which clock it keeps, and which end of an
-interval it stamps. It has no server, and the readings stay in your browser.
+This web page puts an energy cooperative's rooftop solar exports onto one quarter-hour timeline. It
+suggests whether each export has power, energy or a meter's running total, which clock it keeps, and
+which end of an interval it stamps. It fills short gaps from a neighboring roof, and gives you one table
+to download. It has no server, and the readings stay in your browser.
 
-It's written in Stet, whose pages are experimental, and has been tried only in Chromium.
-
-    stet run --watch    # serves it at http://127.0.0.1:8080
-    stet test           # runs the tests, some of which need Chromium
-    stet prove          # proves the claims
-    stet release        # writes the site to site/dist
+Once an export has been read into rows, it's proved that the table keeps each roof's watt-hours, keeps
+the repeated hour, leaves long gaps empty and marks every estimate. Reading the text, the suggestions,
+finding overlaps, drawing the page and writing the download are only tested. So check each roof's card,
+and look through the [limits](#limits).
 
 ## Using it
 
-The page opens on an example, which your first roof replaces.
+It's written in Stet, whose pages are experimental, and has been tried only in Chromium. Run
+`stet run --watch`, and open http://127.0.0.1:8080. The page shows an example until you add a roof.
 
-1. **Add a roof,** by pasting its export or opening the file. Give its size if you know it, so that
-   an error code is caught. Check the time zone at the top.
-2. **Check its card.** Each suggestion gives its reasons, and one that's weak is called a guess. You
-   can overrule any of them, and the other suggestions then take your choice as true. The chart's tabs
-   show a day at each stage, beside the other roofs' curve.
+1. **Add a roof,** by pasting its export or opening the file. Give its size if you know it, so that an
+   error code is caught. Check the time zone at the top.
+2. **Check its card.** Each suggestion gives its reasons. You can overrule any, and the others then take
+   your choice as true. The chart shows a day at each stage. If a roof is *held back* from the table, its
+   card says why, and there's no download until that's mended.
 3. **Choose the longest gap to fill,** from none to 8 hours, and if you like each roof's neighbor.
-4. **Download the table.** It has a row for each quarter hour, and a total after each day, so filter
-   by its first column before adding one up. A running total can add an "unplaced" row.
+4. **Download the table.** It has a total after each day, so filter by its first column before you add
+   up another.
 
-## A meter's running total
+### An example
 
-Any roof's unit can be a running total in Wh or kWh. That's suggested for a column that keeps rising,
-as a guess if its heading gives neither Wh nor kWh. A stamp is when the meter was read, so there's no
-Stamp to choose. The clock's suggestion, the chart and the match between neighbors go by the rises.
+Add a roof called School with these readings, which lack 12:30, and set the time zone to Europe/Berlin.
 
-Two rules must always hold:
+```
+Start (local),Energy (Wh)
+2026-07-01 12:00,400
+2026-07-01 12:15,500
+2026-07-01 12:45,600
+```
 
-- Its quarter hours and its unplaced energy add up to its last reading less its first, to the
-  milliwatt-hour, whatever the limit and the neighbors. So do its daily totals.
-- None of its quarter hours is negative.
+Add one called Barn, which reports the same hour as power, by its ends in universal time.
 
-The others:
+```
+End (UTC),Power (W)
+2026-07-01 10:15,800
+2026-07-01 10:30,1000
+2026-07-01 10:45,1100
+2026-07-01 11:00,1200
+```
 
-- **A column that spans a day or more keeps rising if it holds what it gains.** That is, no reading is
-  more than a tenth below the highest before it, or as far below that as the whole column gains. It goes
-  by the readings from the first above zero, of which there have to be twelve hours' worth. Any other
-  column needs eight rises, and over four for each fall, and if it's under a day, a long climb with none.
-- **The rise from each reading to the next,** in order of real time, is the energy between them.
-  Readings that are one and a half intervals or more apart leave all the time between them missing.
-- **A gap within the limit gets exactly its rise,** shared among its missing minutes in the shape of a
-  neighbor, which is picked as for any roof. The neighbor's negative quarter hours count as zero.
-- **It's "estimated evenly"** if there's no such neighbor, if that made nothing in the gap, or if its
-  shape would put a quarter hour above this roof's best. An even share may exceed that best. Both
-  kinds are estimates, and never fill another roof's gap.
-- **The rise over a longer gap is "unplaced",** and so is the rise over missing time that has no fully
-  measured quarter hour before it, or none after. It counts in the day that holds its last missing
-  minute, in no quarter hour, and isn't an estimate. The download gives such a day an "unplaced" row
-  just before its total, which includes it.
-- **A lone reading inside a gap still counts.** The gap is one gap, for the limit and the neighbor, but
-  each rise stays between its own two readings, and if it's unplaced, counts in the day where it ends.
-  If the neighbor made nothing during one of them, each is shared evenly.
-- **The card's "In the export"** is the last reading less the first. Its tick means that the quarter
-  hours, shares included, and the unplaced energy add up to that.
-- **A reading that's lower than the one before it in time** holds the roof back, and the card names
-  the first such line. Blank it if it's an error. A new meter is a second roof, and a total that
-  restarts each day can't be used.
-- **The size and the 100 MWh limit apply to each rise,** and never to the total. A rise's power is
-  averaged over all its time, missing or not, and the card names its later line.
-- **Copies, overlaps and the repeated hour** are as for any roof, except that another interval doesn't
-  by itself make an overlap. In the skipped hour, a line that repeats the reading before is left out,
-  and any other holds the roof back, even at 02:00 sharp.
-- **A meter may stand below zero,** if its column is seen to keep rising. It's then held back if you
-  choose power or energy for it.
-- **The list of gaps** shows what's unplaced in each. As for any roof, it leaves out a gap that stays
-  empty at night, and missing time at either end. The daily totals still show their energy.
+The download has these rows, among its headings and 92 empty quarter hours. After the times come the
+watt-hours, how many of them are estimated, and a status, for School, for Barn and for all roofs.
 
-## Later lines that correct earlier ones
+```
+quarter hour,2026-07-01,12:00,UTC+02:00,2026-07-01T10:00Z,1,400.000,,measured,200.000,,measured,600.000,,measured
+quarter hour,2026-07-01,12:15,UTC+02:00,2026-07-01T10:15Z,1,500.000,,measured,250.000,,measured,750.000,,measured
+quarter hour,2026-07-01,12:30,UTC+02:00,2026-07-01T10:30Z,1,550.000,550.000,estimated from Barn,275.000,,measured,825.000,550.000,1 estimated
+quarter hour,2026-07-01,12:45,UTC+02:00,2026-07-01T10:45Z,1,600.000,,measured,300.000,,measured,900.000,,measured
+"day total","2026-07-01","","","","96","2050.000","550.000","1 estimated + 92 empty","1025.000","","92 empty","3075.000","550.000","1 estimated + 184 empty"
+```
 
-If you paste a revised export under the last, turn on "Later lines correct earlier ones" on that roof's
-card. It starts off, is saved, changes no suggestion, and leaves your text and its line numbers alone.
+## The rules that must always hold
 
-Three rules must always hold:
-
-- A corrected line adds nothing to any quarter hour or total.
-- The card counts every line that's left out.
-- With the checkbox off, no line is corrected, and a second, different reading holds the roof back.
-
-When it's on:
-
-- **Of the lines with one date and time, the one furthest down counts,** in any unit, and whichever way
-  the lines run in time. A line with a blank or unreadable value corrects nothing.
-- **Each of the others is a copy** if it has the value that counts, and otherwise it's corrected. The
-  card counts the two apart, and names the first corrected line. "In the export" leaves both out.
-- **The lines that count decide the rest:** the interval, the size, the 100 MWh limit, a running total's
-  fall, the skipped hour, gaps, estimates and the download. A correction is measured. Power or energy
-  whose corrections leave it adding up to less than zero is held back.
-- **Exports that overlap with different stamps or intervals** still hold the roof back. That goes by all
-  the lines. Three evenly spaced corrections in a row look like such an export, unless they keep the
-  roof's own interval, so put those in place of the old lines. Unevenly spaced ones count.
-- **The repeated hour is the exception,** since it's never discarded. Each of its stamps has two
-  readings, and a line corrects only its own pass. That's told by the unbroken run of lines that it's in.
-  Failing that, two lines that stand together take the passes in turn. If it's still unclear, as for one
-  line by itself, the roof is held back, unless all the lines with that stamp agree.
-- **A clock that has no room for a repeated hour** still holds the roof back. So may corrections that
-  look just like one: an hour or less that's at some zone's clock change, or a whole hour between 01:00
-  and 05:00 that comes straight after itself. Delete the old lines then.
-- **An end stamp at the very moment of a change** can be written in two ways, which don't correct each
-  other. If their values differ, the roof is held back. So may it be if exports with end stamps run
-  opposite ways through the repeated hour.
-
-## Where it stops you
-
-The page would rather stop you than give a wrong total. Three rules must always hold, and are tested but
-not proved:
-
-- No reading is lost unless the form or the card says so.
-- Two exports of the same time never both count, within the limits below.
-- A column that you chose stays chosen while the export has it.
-
-These stop you, or tell you:
-
-- **A reading of more than twice the roof's size** holds the roof back, whatever its sign. That goes
-  by its average power, and the card names the first such line and its kW, with the decimals that show
-  it to be over. The size is optional, and is a number of kW above zero, with a point or a comma before
-  any decimals. It changes no suggestion.
-- **Two exports that overlap with different stamps** hold the roof back, once two lines in a row each
-  fall strictly between two readings above that have no gap between them. The card names the first.
-  Each run of three lines or more that goes one way in time is judged by its own interval. Exact
-  copies, lines that fill a gap, and the repeated hour's second pass aren't an overlap. Add two
-  inverters as two roofs.
-- **Two exports of power or energy that overlap at different intervals** hold the roof back too, even
-  where they share stamps, whichever is finer, and with corrections on or off. Three or more evenly
-  spaced lines in a row, with no blank or clock change between them, are taken for readings of that
-  length. The card names the first that shares time with a reading above of another interval. Exports
-  that only meet at one stamp pass if the finer one ends there, or with end stamps, begins there.
-- **A neighbor that made nothing doesn't fill a gap with sun on both sides,** which means over 5% of
-  this roof's best quarter hour, both just before and just after. If it's the neighbor that you chose,
-  the others are tried, the best match first. If none can fill the gap, it stays empty and is listed.
-- **An export whose numbers add up to less than zero** is refused, unless it keeps rising. Otherwise
-  negative readings are kept. That goes by all of its lines, even those that a later one would correct.
-- **A text whose readings go on with another separator,** or with the date and time in other columns, is
-  refused, whichever part is longer. The form names the second part's first line of readings. If such a
-  text was saved earlier, the page asks you to edit it. A title or a footer may have a date. One line
-  with a label and a number, or one at the top with no headings, passes for such a title.
-- **A line above the headings is listed as having no reading** if it has a number beside a date or a
-  time. So is an export up there whose dates can't be read, or that has only spaces between its cells.
-- **An export with commas between its cells and no headings** is refused if two cells side by side
-  could be one number, as in 0,75 or 500,230, even if they're quoted. Give it a line of headings.
-
-### What can still give a wrong figure without a warning
-
-- Without a size, an error code of 65535 counts as 65 kW, and only a reading over 100 MWh is stopped.
-  With one, a code that comes to twice the size or less still counts.
-- Overlapping exports with different stamps count twice if their lines were sorted together, or if no
-  two lines in a row fall in the overlap.
-- At different intervals, they can count twice if either lacks three evenly spaced lines in a row, or if
-  the coarser falls only in the other's gaps. So can a few coarse lines that carry straight on from a
-  finer export, which are read as having gaps. One export that begins during the other's last reading
-  passes for a logger whose setting was changed.
-- Eight alternate blanks in a row are taken for a longer interval. An export of energy then lacks half
-  of it, marked only as "spread".
-- 26-07-01 is read as 26 July 2001.
-- A short running total, such as one winter day's since midnight, can pass for each interval's energy,
-  until you choose its unit. And a unit that you chose stands, even for a column that keeps rising.
-- So can a longer one that gains no more than it slips back, or that has few rises or many falls and also
-  loses over a tenth, as with a stray zero or while it stands near zero. The other way round, power or
-  energy that holds level for twelve hours and then only climbs is suggested as a running total.
-- Without a size, a running total whose first reading is a stray zero, or whose last is a stray high
-  one, never falls. So that rise counts, up to 100 MWh.
-- Under a wrong clock or zone, a repeated hour can pass for copies, or for corrections, if it's beside
-  an overlap of two exports whose lines were then sorted together.
-- With corrections on, a stamp from the repeated hour that comes just twice can be taken for both
-  passes, though one line was meant to replace the other. So are two corrections in a row with one such
-  stamp, and they go the way that most lines do. Two exports that meet in that hour with no line between
-  them can pass for one.
-- Between commas, an unquoted 0,75 is still cut in two if the headings have a cell to spare for the 75.
-- A neighbor's zeros still fill a gap that has 5% or less on one side, as at dawn.
-- A dip to zero in a neighbor, partway through a gap, is copied into the estimate. One error code can
-  make a gap in daylight pass for night.
-- Of a total beside its parts, a part may be the column that's offered. Headings that are one column out
-  are believed, and an AM or PM in a column of its own is ignored.
-- Two inverters on alternate lines look like corrections, and the checkbox then drops one of them.
-- Opening a file in a saved roof's form replaces its readings. So does saving that form in a second tab.
-- REVIEWS.md lists more, which aren't mended yet. With corrections on, take most care over a running
-  total of less than a day whose unit you haven't chosen.
-
-## Its rules
-
-The proofs begin once an export's text has been read into rows, each with a stamp and a number. They end
-at the table that the page holds. Three limits go for all of them, and for a card's tick too:
-
-- **They take the rows as they were read.** A number or a date that was misread is kept just as exactly.
-  Stamps have been rounded to the minute by then, so two lines that are seconds apart can have one stamp.
-- **They take the card's unit, clock and stamp as right,** even if those are only suggested. A suggestion
-  can change when you edit an export or add a roof, so look at the cards again then.
-- **They don't rule out counting an overlap twice,** if two exports have different stamps or intervals.
-
-REVIEWS.md has cases in which each of these gives a wrong figure.
-
-Below, a gap has a fully measured quarter hour on each side. An export is "in order" if a logger on the
-chosen clock could have written its rows one after another. The first table is for power or energy.
+The proofs begin at an export's rows, and end at the table that the page holds. They take the rows as
+they were read, and the card's unit, clock and stamp as right. So does a card's tick, which compares the
+table with the export's own rows as the page runs. With corrections on, the rows are those that count.
 
 | Rule | What's proved | What's only tested |
 |-|-|-|
-| Resampling keeps each roof's measured watt-hours exactly. | Each row becomes one reading, at a time that its stamp could mean, or is left out as a copy or as a zero in the skipped hour. A reading has its row's energy to within a milliwatt-hour, and so has the whole export. It lasts until the next if that's near, and otherwise for one interval. Each quarter hour and each day has its minutes' share of every reading, and the shares add up exactly. | Finding the interval, and noticing that it has changed. That decides where the gaps are, and how much energy a reading of power comes to. |
-| Clock change days have 92 or 100 quarter hours. | A day has 92 if the clocks go forward an hour in it, 100 if they go back an hour, and 96 with no change. That assumes at most one change in the three days around it. The days follow each other with nothing between. Each begins at 00:00 local time, or if the clocks change just then, as soon as they reach its date. | Finding the changes in the time zone database. |
-| The repeated hour is never discarded as a duplicate. | A row is left out only if every time that its stamp could mean already has a reading. An export that's in order loses no row. In any export, the first two rows with a stamp from the repeated hour both reach the table, one for each pass, unless the roof is held back. The exception is an end stamp at the very moment of the change, if an earlier row could mean it too. | Holding a roof back when the chosen clock or zone has no room for its repeated hour. Which line gets which pass, if the lines aren't oldest first or a stamp comes only once. |
-| Gaps longer than the limit stay empty. | If a roof has no reading for longer than the limit, no quarter hour that touches that time is estimated, and those within it are empty. Every gap is found, and just those over the limit are called too long. A gap's estimates come from the same quarter hours of one neighbor, at one scale. That's the neighbor that you chose, if any, unless its zeros were passed over. An estimate is never negative, or more than the roof's best quarter hour. | That short gaps do get filled, which neighbor is the best match, and the scale. The proofs allow any scale, even zero. The page's list of gaps, which leaves out those that stay empty at night. |
-| Every estimate is marked. | Every quarter hour of a filled gap is marked as estimated, no other is, and no other has an estimate. Its status begins with "estimated". A roof's daily total keeps its estimates apart from what was measured, and counts them. | Showing the marks, the mark "spread", the column for all roofs, and writing the download. |
-| A roof with a size has no reading of more than twice that power in the table. | No reading that reaches the table averages more than twice the size, in any unit and of either sign. The size check passes if no reading does. | Reading and saving the size, and which line and kW the card names. A reading's power depends on its interval, as above. |
-| No gap with sun on both sides is filled from a neighbor that made nothing in it. | If the quarter hours just before and after a filled gap both have over 5% of the roof's best, its neighbor's readings in the gap add up to more than zero. | That another neighbor then does fill it. |
+| Resampling keeps each roof's measured watt-hours exactly. | Each reading is at a time that its stamp could mean, and lasts until the next if that's near. It has its row's energy or its rise to within a milliwatt-hour, as has the whole export. Each quarter hour and each day has its minutes' share of every reading, and the shares add up exactly. | Finding the interval, which decides where the gaps are and what a power comes to. |
+| Clock change days have 92 or 100 quarter hours. | That's so for a change of an hour, and other days have 96, given at most one change in three days. Each day begins as the clock reaches its date, with nothing between. | Finding the zone's changes. |
+| The repeated hour is never discarded. | A row is left out only if every time that its stamp could mean has a reading. The first two rows with one of its stamps both reach the table, unless the roof is held back. With corrections on, two rows with that stamp still count. The exception is an end stamp at the very moment of the change. | Holding back a clock that has no room for it. Which line gets which pass, if the lines aren't oldest first, are corrected, or have a stamp only once. |
+| Gaps longer than the limit stay empty. | Every gap is found, and just those over the limit are called too long. No quarter hour that touches such a time is estimated, and those within it are empty. | That short gaps do get filled, and the page's list of them. |
+| Every estimate is marked. | Just the quarter hours of a filled gap are marked as estimated, and no other has an estimate. A daily total keeps its estimates apart, and counts them. | Showing the marks, and the column for all roofs. |
+| No gap with sun on both sides is filled from a neighbor that made nothing in it. | The neighbor's readings in such a gap add up to more than zero. For power or energy, a gap's estimates also come from the same quarter hours of one neighbor, at one scale, and lie between zero and the roof's best. A neighbor that you chose gives way only if its zeros are passed over. | The best match, the scale, which the proofs allow to be zero, and that another neighbor steps in. |
+| A roof with a size has no reading of more than twice that power in the table. | No reading or rise that reaches the table averages more, whatever its sign, and the size check passes if none does. | Saving the size, and the line and kW that the card names. |
+| A running total adds up to its last reading less its first. | Its quarter hours and unplaced energy come to exactly that, with any limit and neighbors, and so do its daily totals. Each rise lies between its own two readings. Every gap within the limit gets exactly its rise, and a neighbor's shape puts no quarter hour above the roof's best. | How a gap's rise is divided, and which day has what's unplaced. |
+| None of a running total's quarter hours is negative. | Its readings in the table never fall, and nothing that's measured, estimated or unplaced is below zero. | The line that the card names for a fall. |
+| No reading is lost unless the form or the card says so, and the card counts every line that's left out. | Each line that was found becomes a row or is listed as having no reading. Each row is just one of these: a reading, a copy, a line with no energy in the skipped hour, or a corrected line. | Finding the lines, and showing the counts. |
+| A corrected line adds nothing to any quarter hour or total. | A line is set aside only for one further down that has its stamp and counts. Outside the repeated hour, no line counts if one below has its stamp. It can still change how the others are read. | That a correction covers as long a time as the line that it replaces. |
+| With corrections off, no line is corrected, and a second, different reading holds the roof back. | Every row is placed, and one that has no time left holds the roof back unless it adds nothing. | The checkbox, and saving it. |
+| Two exports of the same time never both count, within the limits below. | Nothing, if their stamps or intervals differ. | Finding the overlap. |
+| A column that you chose stays chosen while the export has it. | Nothing. | All of it. |
 
-For a running total, what's proved above holds too for the days' lengths, for resampling, for which rows
-are left out, for gaps over the limit, for the marks, and for a neighbor that's chosen or made nothing.
+It's also proved that an export that a logger wrote in order, by the chosen clock, loses no row, and is
+held back only for its amounts, or for being a running total of one reading. That no other roof is held
+back without cause is only tested. So are the 100 MWh limit, which offsets each clock stands for, that
+the page passes on your choices, and that roofs within 800 days of each other get a table at all. The
+proofs say nothing of a call that panics, as one would if a sum overflowed.
 
-| Rule for a running total | What's proved | What's only tested |
-|-|-|-|
-| It adds up to its last reading less its first. | Its quarter hours and unplaced energy come to exactly that, in whole milliwatt-hours, with any limit and any neighbors. So do its daily totals. | Which day has the unplaced energy. The card's sums, "All days", the column for all roofs, and the download. |
-| None of its quarter hours is negative. | Nothing that's measured, estimated or unplaced is below zero. | |
-| A rise is the energy between two readings. | The readings are in order of real time, with both passes through the repeated hour. Each rise lies between its own two readings, and is right to within a milliwatt-hour. Its time counts as missing just when they're one and a half intervals or more apart. | Finding the interval, as above. |
-| A gap within the limit gets exactly its rise. | Every such gap is filled, and its shares add up to the rises that lie inside it. A neighbor's shape puts no quarter hour above the roof's best. | How the rise is divided within the gap, and that a neighbor's shape is used whenever it can be. |
-| A fall, or a rise over twice the size, holds it back. | The readings that reach the table never fall, and no rise averages more than twice the size. The check of the rises passes if none falls, is over twice the size, or is over 100 MWh. | That a rise over 100 MWh is stopped, and which line the card names. |
+The tests compare the download with a minute-by-minute model in seven zones, a running total's with
+another in Berlin, and corrections with a third in six zones. The suggestions have been tried on
+simulated roofs in fourteen zones, and not on real ones.
 
-With corrections on, the two tables above are about the rows that count. This one says which those are.
+## The other rules
 
-| Rule for corrections | What's proved | What's only tested |
-|-|-|-|
-| A corrected line adds nothing, and the card counts every line that's left out. | Each row is just one of these: a reading that the table is made from, a copy, a line with no energy in the skipped hour, or a corrected line. A corrected line can still affect how the others are read, and which unit is suggested. | That the card shows those counts, the line that it names, and its sums. Finding the interval from the lines that count. |
-| The line furthest down counts. | A line is set aside only for one further down that has its stamp, and that counts. It's a copy if it has that line's value, and corrected if not. Outside the repeated hour, no line counts if one below it has its stamp. An export that's in order loses no line. | Holding a roof back if its corrections leave a sum below zero. Nothing checks that a correction covers as long a time as the line that it replaces. |
-| The repeated hour is never discarded. | A stamp that has both passes with the checkbox off still has two lines that count with it on, unless the roof is held back. As above, an end stamp at the very moment of the change is an exception. | Which two, and which pass each gets. Holding back a clock that has no room for them. |
-| With the checkbox off, every table is as before. | No line is corrected, and every row is passed on to be placed. | The checkbox itself, saving it, and that it changes no suggestion. |
+### Reading an export
 
-**Where the proofs stop.** These are only tested:
+- An export has a date, a time and a number on each line, with commas, semicolons, tabs or bars between.
+  Its readings are from a minute to an hour apart, in the years 2000 to 2099, over at most 800 days.
+- Times are rounded to the minute, and numbers to six decimals. A space or an apostrophe between groups
+  of three digits separates thousands, and in such a column 1,234 has decimals. Any other space, as in
+  12 00, makes a number unreadable.
+- A blank or unreadable value is a gap, and its line is listed. So is a number over a thousand million,
+  so give a meter past 1 GWh in kWh. A line above the headings is listed if it has a number beside a date
+  or a time, even one that can't be read.
+- The column that's offered is the likeliest by its heading, and a temperature with no W, kW, Wh or kWh
+  comes last. One that you chose is found by its heading in any text that the roof's form is given, and
+  of two such it's the one nearer its old place. If it has no numbers, the form asks for another. Without
+  that heading, a typed or pasted text keeps the same place, while a file gets the likeliest and saving
+  it forgets your choice.
+- The form refuses a unit such as MWh, and times such as 12:00-12:15. It refuses numbers that mix their
+  decimal marks, or that a comma between cells may have cut in two. With no headings, that's any two
+  cells that could be one number, such as 0,75 or 500,230, even if they're quoted.
+- It refuses numbers that add up to less than zero, counting every line, unless they keep rising.
+  Otherwise negative readings are kept.
+- It refuses readings that go on with another separator, with the date and time in other columns, or
+  directly under other headings that don't begin with a digit, and it names the line. A title or a footer
+  may have a date, and a number too if it has a label of its own or is at the top with no headings over
+  it. If a saved text is now refused, the page asks you to edit it.
 
-- Reading the text: cutting it into lines, finding where the readings begin, noticing a second export in
-  another form, choosing the column, and reading each stamp and number. It's proved only that each line
-  that was found becomes a row or is listed as having none, and that the rows of an export that's read
-  as power or energy add up to zero or more.
-- Finding an overlap with different stamps or intervals.
-- That a roof is never held back without cause. It's proved only that an export that's in order passes
-  the checks for overlaps, clock changes and second readings, with corrections on or off.
-- That a reading over 100 MWh is stopped.
-- Which offsets "local", "universal" and "winter time" stand for, that a choice overrules a suggestion,
-  and that the page passes on the chosen zone, limit and neighbor.
-- That roofs within 800 days of each other get a table at all.
-- The suggestions, the chart and all else that's drawn. The suggestions have been tried on simulated
-  roofs in fourteen zones, and not on real ones.
+### Suggestions
 
-The download is compared, cell by cell, with a minute-by-minute model in seven zones, and a running
-total's with another, in Berlin. Corrections of energy are compared with a third, in six zones.
+- A clock is local time, universal time, or winter time all year, since some loggers never change.
+- A clock or a stamp is called a guess if another fits nearly as well, or if it rests on under a week of
+  curves. The time of midday never settles between two clocks that are an hour apart.
+- A heading that names the clock holds, against the other roofs' curves and the time of midday. Written
+  offsets, what the export does at a clock change, and your choice overrule it. If the daylight is for
+  another clock, by more than a midday that's an hour out, it's called a guess. So then is any roof's
+  clock or stamp that has no clue of its own, and the curves move no stamp against its clues.
+- The words that name a clock are "local" or "Ortszeit", and "UTC" or "GMT", in the stamps' heading or
+  else the numbers'. "CET" names none, and nor do both kinds together with no offset. An offset other
+  than zero, as in UTC+1, only rules out universal time.
+- A column that keeps rising is suggested as a running total, and as a guess if its heading gives neither
+  Wh nor kWh. It keeps rising if it has eight rises and over four for each fall, or in under a day, a long
+  climb with no fall. A day or more also does if, over twelve hours' worth of readings from the first
+  above zero, it never falls by more than a tenth, or by as much as it gains.
+- Neither a roof's size nor the checkbox for corrections changes a suggestion. Editing an export or
+  adding a roof can, so look at the cards again then.
 
-The proofs say nothing about a call that panics. A few conditions are checked at run time, and would
-panic: that a zone's changes and a meter's missing times are in order, that the timeline has room for
-every reading, and that no sum overflows. A card's tick is a check at run time too. It compares the
-table with "In the export", which is added up from the export's own rows, less those that the card says
-were left out.
+### What holds a roof back
 
-## Where the brief was silent
+Only an exact copy, a corrected line, or a line with no energy in the skipped hour is left out. A roof is
+held back for any of these, and the card names a line.
 
-- **A roof is held back rather than lose a reading.** That happens if its clock has no room for its
-  repeated hour, if it has energy in the skipped hour, or if it gives two values for one time and
-  corrections are off. There's no download until that's mended. Only an exact copy, a corrected line, or
-  a zero in the skipped hour is left out, and the card counts those.
-  Copies are taken for a repeated hour if they fill an hour between 01:00 and
-  05:00, lie in the zone's own repeated hour, or fill the very hour that any other zone repeated. If
-  they're only copies, delete them.
-- **A suggestion is called a guess** if another fits nearly as well, or if it rests on comparing less
-  than a week of curves. The site's longitude isn't asked for, so the time of midday never settles
-  between two clocks that are an hour apart, however many roofs agree.
-- **A heading that names the clock holds,** against the other roofs' curves and the time of midday. If
-  they're for another clock, the suggestion is a guess, and so is any roof's clock or stamp that has no
-  clue of its own. The curves then move no stamp against its heading or its whole days either. Midday
-  that's only an hour out doesn't count as disagreeing. Written offsets, what the export does at a clock
-  change, and your choice can still overrule the heading.
-- **The words that name a clock** are "local" or "Ortszeit", and "UTC" or "GMT", in the stamps' heading
-  or else the numbers'. A heading with both kinds and no offset names none, and nor does "CET". An offset
-  other than zero, as in UTC+1 or (+01:00), rules out universal time and leaves the other two open.
-- **There's a third clock,** winter time all year, since some loggers never follow daylight saving.
-- **A gap is counted in the quarter hours that it touches,** so ten minutes across a boundary count as
-  thirty. Only its missing minutes are estimated. Time before a roof's first reading, or after its
-  last, is never filled. A blank or unreadable value is a gap, and not a zero.
-- **An estimate** is the neighbor's output, scaled by how the two roofs compare in the hour on either
-  side, or over a day or a week if that hour was too dark. It's never made from another estimate.
-  A neighbor that says zero is also passed over if it's been off while this roof had sun, or if
-  another neighbor saw sun in the gap. In those cases no other stands in for one that you chose.
-- **A share of a longer reading is marked "spread".** It counts as measured, since its total was.
-- **Gaps at night** are empty in the download like any other, but the page doesn't call them missing.
-  Night is the longest stretch of the day in which that week's output stays under 5% of its peak.
-- **A reading lasts until the next,** if that's less than one and a half usual intervals away. Eight
-  equal intervals in a row are taken for a logger whose setting was changed. Between two such runs of
-  one length, that length counts as the usual one.
-- **An export** has a date, a time and a number on each line, with commas, semicolons, tabs or bars
-  between. Its readings are from a minute to an hour apart, in the years 2000 to 2099, over at most 800
-  days. Times are rounded to the minute, and numbers to six decimals. A number over a thousand million
-  is no reading, and its line is listed, so a meter past 1 GWh has to be given in kWh. A space (plain,
-  no-break or narrow no-break) or an apostrophe (' or ’) between groups of three digits separates
-  thousands, and in such a column 1,234 has decimals. Any other space, as in 12 00, leaves the line with
-  no reading.
-- **The column that's offered** is the likeliest by its heading. One that's headed Temp, °C, °F, (C) or
-  (F), with none of W, kW, Wh and kWh, comes last.
-- **A column that you chose stays chosen** in any text that you open or paste in that roof's form, if one
-  has the very same heading, wherever it stands. Of two such, it's the one nearer its old place. If it
-  has no numbers, the form asks for another. Without that heading, a file gets the likeliest, and saving
-  it forgets your choice, while a text that's typed or pasted keeps the same place.
-- **An export is refused, with the reason,** if it's in a unit such as MWh, has times such as
-  12:00-12:15, or goes on under other headings. So is one whose numbers are in doubt, because they have
-  both decimal marks, or have a comma that also separates the cells.
-- **An amount that's unplaced or estimated never reads as zero** in a day's note or the list of gaps,
-  unless it is. It gets more decimals, as in "0.003 unplaced". The totals themselves keep two.
-- **On a narrow screen, the chart leaves out a time label** that a clock change brings close to the last.
-- **The example isn't saved,** and neither is the day or the stage that's showing.
+- It has energy in the skipped hour, or two values for one time with corrections off.
+- Its clock has no room for its repeated hour. Copies or corrections can pass for one if they lie in the
+  zone's own repeated hour, fill the very hour that another zone repeated, or fill an hour between 01:00
+  and 05:00, which corrections do only straight after that hour. Delete the old lines then.
+- Two exports overlap, going by all the lines, with corrections on or off. That's so if two lines in a
+  row each fall strictly between readings above that have no gap between them, by the interval of their
+  own run of lines. For power or energy, it's also so if three or more evenly spaced lines, with no blank
+  or clock change between them, share time with a reading above of another interval. Exact copies, lines
+  that fill a gap, and the repeated hour's second pass are no overlap. Nor are exports that meet at one
+  stamp, if the finer ends there, or with end stamps begins there. Put evenly spaced corrections in place
+  of their old lines, and add two inverters as two roofs.
+- A reading is over 100 MWh, or averages more than twice the roof's size, whatever its sign. The size is
+  an optional number of kW above zero, with a point or a comma before any decimals. The card gives the
+  first such line's kW, with the decimals that show it to be over.
+- A running total is lower than the reading before it in time. Blank an error, and add a new meter as a
+  second roof. A total that restarts each day can't be used.
+- Power or energy adds up to less than zero, once it's corrected or because it's really a meter's.
 
-With a year from each of six roofs, about 300,000 readings in all, adding a roof took about four seconds
-here, and changing a convention about one. Turning on corrections for 210,000 lines took about one too.
+### Gaps and estimates
+
+- A reading lasts until the next, if that's less than one and a half usual intervals away. Eight equal
+  intervals in a row are taken for a changed setting, which holds up to the next such run of that length.
+  A share of a longer reading is marked "spread", and counts as measured.
+- A gap has a fully measured quarter hour on each side, so time at either end is never filled. It's
+  counted in the quarter hours that it touches, though only its missing minutes are estimated.
+- An estimate is the neighbor's output, scaled by how the two roofs compare in the hour on either side,
+  or over a day or a week if that was too dark. It's never made from another estimate.
+- A gap has sun on both sides if the quarter hours there have over 5% of the roof's best. A neighbor that
+  made nothing in it is then passed over for the next best match, even if you chose it. One that says
+  zero is also passed over if it's been off while this roof had sun, or if another saw sun in the gap,
+  but then no other stands in for one that you chose. A gap that none can fill stays empty.
+- A gap that stays empty at night is empty in the download, but isn't listed or called missing. Night is
+  the longest stretch of the day in which that week's output stays under 5% of its peak.
+
+### Running totals
+
+- The rise from each reading to the next, in order of real time, is the energy between them, so there's
+  no Stamp to choose. The suggestions, the chart, the neighbors, the size and the 100 MWh limit all go by
+  the rises. A rise's power is averaged over all its time, and the card names its later line.
+- Readings that are one and a half intervals or more apart leave all the time between them missing. A
+  gap within the limit shares its rise in a neighbor's shape, with negative quarter hours as zero.
+- It's "estimated evenly" if there's no such neighbor, if that made nothing, or if its shape would put a
+  quarter hour above this roof's best. An even share may exceed that best.
+- The rise over a longer gap, or over missing time at either end, is "unplaced". It counts in the day of
+  its last missing minute, in no quarter hour, and isn't an estimate. The download gives it a row just
+  before the day's total, which includes it. The list of gaps shows each one's. The card's tick means
+  that it and the quarter hours add up to the last reading less the first.
+- A lone reading inside a gap leaves it one gap, but each rise stays between its own two readings. If the
+  neighbor made nothing during one of them, each is shared evenly.
+- In the skipped hour, only a line that repeats the reading before has no energy.
+
+### Corrections
+
+If you paste a revised export under the last, turn on "Later lines correct earlier ones" on that roof's
+card. It starts off, is saved, and leaves your text alone.
+
+- Of the lines with one date and time, the one furthest down counts as measured, whichever way the lines
+  run in time. A blank corrects nothing. Each of the others is a copy if it has the value that counts, and
+  otherwise it's corrected. The card counts the two apart, and names the first corrected line.
+- The lines that count decide the interval, the card's sums, the table, and every check apart from those
+  for overlaps and a repeated hour with no room.
+- In the repeated hour, a line corrects only its own pass, which is told by the unbroken run of lines that
+  it's in. Failing that, two lines that stand together take the passes in turn. If it's still unclear,
+  the roof is held back, unless all the lines with that stamp agree.
+- The two ways to write an end stamp at the very moment of a change don't correct each other, so the roof
+  is held back if they differ. It may be too if exports with end stamps run opposite ways through that hour.
+
+### The page
+
+- An amount that's unplaced or estimated gets the decimals that it needs not to read as zero.
+- On a narrow screen, the chart leaves out a time label that a clock change crowds.
+- The example isn't saved, and neither is the day or the stage that's showing.
+
+## Limits
+
+Most of these can give a wrong figure with no warning, and with a tick on the card.
+
+**Numbers and columns**
+
+- Whole numbers that all have one thousands separator, as in "200,000" or 12.000, are read as decimals.
+  Take the separators out.
+- A corrected 65535 among numbers such as 2.000 turns their points into thousands separators. Delete the
+  old line.
+- Between commas, an unquoted 0,75 is cut in two if the headings have a cell to spare. Use semicolons.
+- A second export in another unit is accepted if a row such as `,` or `-----` is under its headings, or if
+  its heading begins with a digit, as in "15-min energy (kWh)". Convert it, or add it as a second roof.
+- The column that's offered may be a part of the total, or a status. Choose the right one.
+- Headings that are one column out are believed, and an AM or PM in its own column is ignored. Mend the
+  headings, or join the cells.
+
+**Dates and times**
+
+- 26-07-01 is read as 26 July 2001. Dates such as 01.07.2026 and 01.08.2026 can be read as 7 and 8 January
+  with no question, and two exports that write their dates differently are read in one order. Check the
+  dates that the form shows, and write them as 2026-07-01 if they're wrong.
+- Lines that round to one minute are dropped as copies or corrected, and a logger that's a little slower
+  than one a minute gets gaps that it doesn't have. Export at five minutes or more.
+- Eight alternate blanks in a row pass for a longer interval, so energy lacks half. A few coarse lines
+  straight after a finer export are read as having gaps. Export again, at one interval.
+
+**Suggestions**
+
+- A unit isn't called a guess when "Power" could be W or kW, or when it comes from a roof's name, as in
+  "Barn 10 kW" or "PV Würzburg". Check the chart's peak, and choose the unit.
+- Start stamps that run for whole days from a quarter past, as "the last 7 days" may, are suggested as
+  end stamps, which moves them by 15 minutes. Choose the stamp.
+- A running total can pass for each interval's energy. That's so for under a day of it, above all once a
+  later line revises it downward, and for a longer one that gains no more than it slips, or that loses
+  over a tenth and has few rises or many falls. The other way round, output that's level for twelve hours
+  and then only climbs passes for a meter. Choose the unit, which then stands whatever the column does.
+
+**Error codes and estimates**
+
+- Without a size, an error code of 65535 counts as 65 kW, and can make a gap in daylight pass for night.
+  A meter's stray first or last reading counts too. Give the size, and blank any code under twice that.
+- A negative code that takes the sum below zero is refused, even if a later line corrects it. Delete it.
+- A neighbor's zeros still fill a gap with 5% or less on one side, as at dawn, and its dip to zero partway
+  through a gap is copied. Look at the chart, and choose another neighbor or a shorter limit.
+
+**Overlaps and corrections**
+
+- Overlapping exports with different stamps count twice if their lines were sorted together, or if no two
+  lines in a row fall in the overlap. At different intervals they can if either lacks three evenly spaced
+  lines, if the coarser falls only in the other's gaps, or if one begins during the other's last reading.
+  Delete one's part of the overlap.
+- Two inverters on alternate lines look like corrections, and the checkbox drops one. Add two roofs.
+- The repeated hour can go wrong where exports are put together. Under a wrong clock, it can pass for
+  copies or corrections beside an overlap that was sorted. A correction in it can be taken for its other
+  pass, and two exports that meet in it can pass for one. Its passes change places in a night that's
+  newest first below a longer export that isn't. Paste that night once, with the oldest line first.
+
+**Saving and speed**
+
+- Opening a file in a saved roof's form replaces its readings, and so does saving that form in a second
+  tab. Keep your files, paste a new month under the old, and edit in one tab.
+- With a year from each of six roofs, adding one takes about four seconds, and a choice about one. But
+  with a clock and a stamp chosen for each of 40 roofs, every click takes 6 seconds, and for 60 over 30.
+  Choose only where the suggestion is wrong.
 
 ## The code
 
+    stet test       # runs the tests, some of which need Chromium
+    stet prove      # proves the claims
+    stet release    # writes the site to site/dist
+
 In site/src, reading/ turns text into rows, detect/ makes the suggestions, and rules/ has the stages and
-their claims. cooperative.stet holds the state, and views/ draws it. To see just what's proved, read
-correction_promises.stet, row_promises.stet, rise_promises.stet, promises.stet, roof_size.stet and
-end_to_end.stet in rules/.
+their claims. chain.stet joins them, cooperative.stet holds the state, and views/ draws it. Start at
+rules/first_stage.stet to see what holds a roof back, and which reason wins. What's proved is in rules/,
+in end_to_end.stet, roof_size.stet and the four files of promises. The spec functions, the tests' models
+and rules/ledger.stet look like the code that they check, and must stay separate from it.
 
 The page uses Stet's look, icons, data tables, tabs, dialogs, combobox and file drop zone. It leaves
 out `uploads`' queue, since nothing is sent, and tooltips, since the chart's readout follows the

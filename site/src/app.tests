@@ -80,3 +80,33 @@ test "the date that Samoa skipped can be pointed at" {
   tab.hover(css(".plots"))
   expect tab.is_visible("0 quarter hours") and tab.texts(css(".name small")) == ["No readings"]
 }
+
+test "README.md's example gives the rows that it shows" {
+  set_time_limit(120s)
+  school = """
+    Start (local),Energy (Wh)
+    2026-07-01 12:00,400
+    2026-07-01 12:15,500
+    2026-07-01 12:45,600
+    """
+  barn = """
+    End (UTC),Power (W)
+    2026-07-01 10:15,800
+    2026-07-01 10:30,1000
+    2026-07-01 10:45,1100
+    2026-07-01 11:00,1200
+    """
+  tab = open_page()
+  steps.add_roof(tab, "School", school)
+  steps.add_roof(tab, "Barn", barn)
+  tab.click("Download table")
+  lines = tab.downloads()[0].text().lines()
+  expect lines.size == 98
+  expect (lines[49..53] + lines[97..]).join("\n") == """
+    quarter hour,2026-07-01,12:00,UTC+02:00,2026-07-01T10:00Z,1,400.000,,measured,200.000,,measured,600.000,,measured
+    quarter hour,2026-07-01,12:15,UTC+02:00,2026-07-01T10:15Z,1,500.000,,measured,250.000,,measured,750.000,,measured
+    quarter hour,2026-07-01,12:30,UTC+02:00,2026-07-01T10:30Z,1,550.000,550.000,estimated from Barn,275.000,,measured,825.000,550.000,1 estimated
+    quarter hour,2026-07-01,12:45,UTC+02:00,2026-07-01T10:45Z,1,600.000,,measured,300.000,,measured,900.000,,measured
+    "day total","2026-07-01","","","","96","2050.000","550.000","1 estimated + 92 empty","1025.000","","92 empty","3075.000","550.000","1 estimated + 184 empty"
+    """
+}
