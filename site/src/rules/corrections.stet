@@ -1,7 +1,6 @@
 // Picks the lines that count, for a roof whose later lines correct its earlier ones.
 import ../reading/row { Row, Step, usual_spacing }
 import ../reading/sheet { Sheet }
-import ./convention
 import ./correction_promises
 import ./passes
 import ./placed_rows { PlacedRows }
@@ -11,7 +10,6 @@ import ./row_promises
 // `sheet` has just the rows that count. Each of the others is a copy, or else is corrected.
 pub data Corrections { sheet: Sheet, copies: List<Row> = [], corrected: List<Row> = [] }
 
-// Fails with a Clash if it's unclear which pass through the repeated hour a line corrects.
 pub fn apply(pasted: PlacedRows) -> Corrections {
   proved require not pasted.left_over.is_empty()
   claim if succeeds {

@@ -23,8 +23,8 @@ import ./wall_clock { WallClock }
 // A roof that's held back isn't on the timeline, since it would lose a reading there.
 pub type Standing = shifted(Shifted) | held_back(Clash)
 
-// The corrections are none unless `later_lines_correct`, or if the roof is held back before they're
-// made.
+// There are corrections only if `later_lines_correct`, and no check holds the roof back before
+// they're made.
 pub fn run(
   sheet: Sheet,
   convention: Convention,
@@ -94,6 +94,8 @@ fn correct(pasted: PlacedRows) -> Corrections {
 
   check_overlaps(pasted)
   hold_back(:repeated_hour, repeats.first_among_corrections(pasted))
+
+  // This fails with :unclear_correction for a line that could correct either pass.
   corrections.apply(pasted)
 }
 

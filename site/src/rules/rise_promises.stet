@@ -1,4 +1,4 @@
-// What the first stage promises about a running total. `take_rises` claims all of it.
+// What the first stage promises about a running total. `first_stage.run` claims all of it.
 import ../reading/row { Step }
 import ../reading/sheet { Sheet }
 import ./convention { Convention, Unit }

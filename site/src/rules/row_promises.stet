@@ -1,4 +1,4 @@
-// What the first stage promises about an export's rows. `shift.shift` claims all of it.
+// What the first stage promises about an export's rows. `first_stage.run` claims all of it.
 import ../reading/row { Row, Step }
 import ../reading/sheet { Sheet }
 import ./convention { Convention, Edge, Unit }
