@@ -27,6 +27,7 @@ pub fn apply(pasted: PlacedRows) -> Corrections {
         and correction_promises.is_repeated(stamps[both.first], clock, convention.edge)
     }
   } by {
+    // Both lines got an instant, so each has a pass of its own.
     placing.keeps_both_passes(instants, stamps, both, clock, convention.edge)
   }
 

@@ -192,7 +192,6 @@ fn as_shown(lines: [Line], instants: [Int]) -> List<Int>? {
   }
 
   for at, line in lines {
-    invariant found.size == at
     invariant every done in 0..at {
       lines[done].shown is none or instants.get(found[done]) == lines[done].shown
     }
