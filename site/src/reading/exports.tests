@@ -228,6 +228,7 @@ test "dates in either order are read rightly, unless the page asks which it is" 
   stamps = List.filled_by((1 + Int(more_days % 3)) * day_minutes / step, at => start + at * step)
   lines = stamps.map(stamp => "{zone.format(pattern, Moment.from_seconds(stamp * 60))},1")
   layout = Layout.find(lines.join("\n")) else panic("it has stamps")
+  expect sheet.flaw_in(layout) is none
   sheet = Sheet.read(layout, order: layout.date_order() else order)
   expect sheet.rows.map(row => row.stamp) == stamps
 }

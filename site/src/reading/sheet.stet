@@ -72,7 +72,15 @@ fn columns_of(layout: Layout) -> List<Column> {
   columns
 }
 
-// Reads the given column, or else the likeliest, with the given order of dates, or else the
+// Why none of a layout's columns can be read.
+pub fn flaw_in(layout: Layout) -> Unreadable? {
+  if layout.line_with_second_form() is some(line) { return :second_form(line) }
+  if layout.line_with_split_number() is some(line) { return :split_number(line) }
+  if layout.line_needing_headings() is some(line) { return :needs_headings(line) }
+  none
+}
+
+// Reads a layout that has no flaw. It takes the given column and order of dates, or else the
 // likeliest.
 pub fn Sheet.read(layout: Layout, column: Int? = none, order: DateOrder? = none) -> Sheet {
   claim if succeeds {
@@ -87,9 +95,6 @@ pub fn Sheet.read(layout: Layout, column: Int? = none, order: DateOrder? = none)
     result.keeps_rising or result.rows.sum(row => row.figure) >= 0
   }
 
-  if layout.line_with_second_form() is some(line) { fail Unreadable.second_form(line) }
-  if layout.line_with_split_number() is some(line) { fail Unreadable.split_number(line) }
-  if layout.line_needing_headings() is some(line) { fail Unreadable.needs_headings(line) }
   columns = number_columns(layout)
   chosen = columns.first_where(other => other.index == column)
     else columns.first()
@@ -126,7 +131,9 @@ pub fn Sheet.read(layout: Layout, column: Int? = none, order: DateOrder? = none)
 }
 
 pub fn Sheet.parse(text: Str, column: Int? = none, order: DateOrder? = none) -> Sheet {
-  Sheet.read(Layout.find(text) else fail Unreadable.no_stamps, column: column, order: order)
+  layout = Layout.find(text) else fail Unreadable.no_stamps
+  if flaw_in(layout) is some(flaw) { fail flaw }
+  Sheet.read(layout, column: column, order: order)
 }
 
 // No line goes missing unnoticed: each becomes one row, or is listed as having no reading.

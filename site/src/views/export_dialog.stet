@@ -43,6 +43,7 @@ pub view ExportDialog(id: Text?, saved: Source, on.close) {
   var problem = ""
 
   live layout = Layout.find(@text)
+  live flaw = if @layout is some(found) { sheet.flaw_in(found) } else { none }
   live numbered = @layout.map(found => sheet.number_columns(found)) else []
 
   // A choice goes by its heading. Failing that, it keeps its place, since she may be retyping it.
@@ -60,6 +61,8 @@ pub view ExportDialog(id: Text?, saved: Source, on.close) {
   live chosen_order = if @is_order_open { some(@order) } else { none }
   live preview = if @blank is [it] {
     Preview.unreadable(:blank_column(it.heading))
+  } else if @flaw is some(found) {
+    Preview.unreadable(found)
   } else {
     preview_of(@layout, @column?.index, @likeliest_order else @order)
   }
